@@ -1,0 +1,101 @@
+// Finds a Go module's packages on disk, and the packages that they import.
+import io
+
+pub data SourceFile { name: Text, contents: List<u8> }
+
+pub data Package {
+  folder: Text,  // This is how messages name the folder. It's empty for the module's top.
+  is_standard: Bool,
+  files: List<SourceFile>,
+}
+
+pub type Module { pub readonly path: Text, root: Path, standard_library: Path }
+
+pub data NoModulePath {}
+
+// Returns the path on go.mod's `module` line, which may be quoted or in parentheses.
+fn module_path(go_mod: Str) -> Text? {
+  var in_module_block = false
+  for line in go_mod.lines() {
+    (code, _) = line.cut_text("//")
+    words = code.replace("(", " ( ").words().map(word => copy word.trim_chars(quotes))
+    match words {
+      ["module", "("] => in_module_block = true
+      ["module", path] => return path
+      [path] if in_module_block and path != ")" => return path
+      else => {}
+    }
+  }
+
+  none
+}
+
+const quotes = ascii_set("\"`")
+
+pub fn Module.open(take root: Path, take standard_library: Path) -> Module {
+  path = module_path(io.read_text("{root}/go.mod")) else fail NoModulePath {}
+  Module { path, root, standard_library }
+}
+
+// The go command passes over files and folders with these names.
+fn is_hidden(name: Str) -> Bool { name.starts_with(".") or name.starts_with("_") }
+
+fn is_source(name: Str) -> Bool { name.ends_with(".go") and not is_hidden(name) }
+
+fn add_packages(folder: Path, import_path: Str, entries: [io.Entry], edit found: List<Text>) {
+  if entries.any(entry => entry.stat.kind != :folder and is_source(entry.name)) {
+    found.push(import_path)
+  }
+
+  for entry in entries {
+    name = entry.name
+    if entry.stat.kind != :folder or is_hidden(name) or name is "testdata" | "vendor" { continue }
+
+    below: Path = "{folder}/{name}"
+    entries_below = io.list(below)
+    is_another_module = entries_below.any(inner => inner.name == "go.mod")
+    if not is_another_module {
+      add_packages(below, "{import_path}/{name}", entries_below, edit found)
+    }
+  }
+}
+
+// Returns the import paths of the packages that `./...` means at the module's top.
+pub fn Module.packages(self) -> List<Text> {
+  var found = List<Text>()
+  add_packages(@root, @path, io.list(@root), edit found)
+  found
+}
+
+// Returns none if there's no such folder, or it has no Go files.
+fn read_sources(folder: Path?) -> List<SourceFile>? {
+  path = try folder
+  entries = io.list(path) catch io.Error { reason: :missing | :not_folder, .. } { return none }
+  var files = List<SourceFile>()
+  for entry in entries {
+    if entry.stat.kind == :folder or not is_source(entry.name) { continue }
+    if entry.name.ends_with("_test.go") { continue }
+    files.push(SourceFile { name: entry.name, contents: io.read("{path}/{entry.name}") })
+  }
+
+  if files.is_empty() { none } else { files }
+}
+
+// Looks for a package in the module, then in the standard library, and then in vendor/.
+pub fn Module.find(self, import_path: Str) -> Package? {
+  if import_path == @path and read_sources(@root) is some(files) {
+    return Package { folder: "", is_standard: false, files }
+  }
+
+  if import_path.strip_prefix("{@path}/") is some(folder)
+      and read_sources(@root.inside(folder)) is some(files) {
+    return Package { folder, is_standard: false, files }
+  }
+
+  if read_sources(@standard_library.inside(import_path)) is some(files) {
+    return Package { folder: "$GOROOT/src/{import_path}", is_standard: true, files }
+  }
+
+  vendored = "vendor/{import_path}"
+  Package { folder: vendored, is_standard: false, files: try read_sources(@root.inside(vendored)) }
+}
