@@ -40,13 +40,13 @@ pub fn Module.open(take root: Path, take standard_library: Path) -> Module {
 // The go command passes over files and folders with these names.
 fn is_hidden(name: Str) -> Bool { name.starts_with(".") or name.starts_with("_") }
 
-fn is_source(name: Str) -> Bool { name.ends_with(".go") and not is_hidden(name) }
+fn is_source(entry: io.Entry) -> Bool {
+  if entry.stat.kind == :folder or is_hidden(entry.name) { return false }
+  entry.name.ends_with(".go") and not entry.name.ends_with("_test.go")
+}
 
 fn add_packages(folder: Path, import_path: Str, entries: [io.Entry], edit found: List<Text>) {
-  if entries.any(entry => entry.stat.kind != :folder and is_source(entry.name)) {
-    found.push(import_path)
-  }
-
+  if entries.any(is_source) { found.push(import_path) }
   for entry in entries {
     name = entry.name
     if entry.stat.kind != :folder or is_hidden(name) or name is "testdata" | "vendor" { continue }
@@ -73,8 +73,7 @@ fn read_sources(folder: Path?) -> List<SourceFile>? {
   entries = io.list(path) catch io.Error { reason: :missing | :not_folder, .. } { return none }
   var files = List<SourceFile>()
   for entry in entries {
-    if entry.stat.kind == :folder or not is_source(entry.name) { continue }
-    if entry.name.ends_with("_test.go") { continue }
+    if not is_source(entry) { continue }
     files.push(SourceFile { name: entry.name, contents: io.read("{path}/{entry.name}") })
   }
 

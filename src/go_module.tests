@@ -7,6 +7,7 @@ fn sample_disk() -> FakeDisk {
     "shop/main.go", "shop/main_test.go", "shop/_draft.go", "shop/notes.txt", "shop/cart/cart.go",
     "shop/cart/testdata/a.go", "shop/internal/tax/tax.go", "shop/.git/a.go", "shop/tools/go.mod",
     "shop/tools/lint/a.go", "shop/vendor/other.org/money/money.go", "std/os/file.go", "secret/a.go",
+    "shop/e2e/only_test.go",
   ] {
     disk.files[name] = copy "package p".bytes
   }
@@ -30,7 +31,7 @@ test "the module's path is read in each of its spellings" {
 expect module_path("go 1.22\n") is none
 expect module_path("module (\n)\n") is none
 
-test "hidden folders, test data, vendored code and other modules aren't the module's packages" {
+test "hidden folders, tests, their data, vendored code and other modules aren't the module's packages" {
   expect Module.open("shop", "std").packages()
     == ["example.com/shop", "example.com/shop/cart", "example.com/shop/internal/tax"]
 }

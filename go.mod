@@ -1,0 +1,3 @@
+module errtrack
+
+go 1.23

@@ -1,0 +1,23 @@
+// Asks go/parser and go/types about a package. syntax.go answers the port.
+import glue
+import ./go_module { Package }
+
+pub data CheckedPackage {
+  problems: List<Text>,  // Why it couldn't be parsed or type-checked.
+  files_checked: Size,
+  files_left_out: Size,  // Their build constraints aren't met.
+}
+
+// Remembers the types of the packages that have been imported so far.
+pub foreign type Checker
+
+pub port Syntax {
+  Checker.new() -> Checker
+
+  // The Go side can't open files, so it calls `find` for each package that it needs.
+  Checker.check(
+    edit self,
+    import_path: Str,
+    find: fn(Str) -> Package? fails glue.Stopped,
+  ) -> CheckedPackage
+}

@@ -1,0 +1,157 @@
+// Package typecheck parses and type-checks Go packages from source. It opens no files and runs no
+// programs, so its caller supplies every package, even the standard library's.
+package typecheck
+
+import (
+	"bytes"
+	"errors"
+	"fmt"
+	"go/ast"
+	"go/build"
+	"go/parser"
+	"go/scanner"
+	"go/token"
+	"go/types"
+	"io"
+	"path"
+	"slices"
+	"strings"
+)
+
+type File struct {
+	Name     string
+	Contents []byte
+}
+
+// Source is the Go files in one folder.
+type Source struct {
+	Folder     string
+	IsStandard bool
+	Files      []File
+}
+
+// A Finder returns the source for an import path, or nil if there is none.
+type Finder func(importPath string) (*Source, error)
+
+// Package is a checked package. Its syntax and types are only complete if it has no problems.
+type Package struct {
+	Files    []*ast.File
+	Types    *types.Package
+	LeftOut  int // the number of files whose build constraints aren't met
+	Problems []string
+}
+
+type Checker struct {
+	Positions *token.FileSet
+	imported  map[string]*Package // A package is nil here while its imports are being checked.
+}
+
+func New() *Checker {
+	return &Checker{Positions: token.NewFileSet(), imported: map[string]*Package{}}
+}
+
+// Check checks a package, and records its types in info. With no info, it skips function bodies.
+func (c *Checker) Check(importPath string, find Finder, info *types.Info) *Package {
+	source, err := find(importPath)
+	if err != nil {
+		return &Package{Problems: []string{err.Error()}}
+	}
+	if source == nil {
+		return &Package{Problems: []string{"it isn't in the module, in vendor/ or in $GOROOT/src"}}
+	}
+
+	pkg := c.parse(source)
+	if len(pkg.Problems) > 0 || len(pkg.Files) == 0 {
+		return pkg
+	}
+
+	config := types.Config{
+		IgnoreFuncBodies: info == nil,
+		FakeImportC:      true,
+		Importer:         importer{c, find, source.IsStandard},
+		Sizes:            types.SizesFor("gc", build.Default.GOARCH),
+		Error: func(err error) {
+			if problem, ok := err.(types.Error); !ok || !pkg.canIgnore(problem) {
+				pkg.Problems = append(pkg.Problems, err.Error())
+			}
+		},
+	}
+	pkg.Types, _ = config.Check(importPath, c.Positions, pkg.Files, info) // Error has seen them all.
+	return pkg
+}
+
+// canIgnore accepts a soft error, such as an unused variable, since the types are still complete.
+// It also accepts one that only arises because the types of cgo's names aren't known.
+func (pkg *Package) canIgnore(problem types.Error) bool {
+	return problem.Soft ||
+		strings.Contains(problem.Msg, "invalid type") && slices.ContainsFunc(pkg.Files, usesCgo)
+}
+
+func usesCgo(file *ast.File) bool {
+	return slices.ContainsFunc(file.Imports, func(spec *ast.ImportSpec) bool {
+		return spec.Path.Value == `"C"`
+	})
+}
+
+func (c *Checker) parse(source *Source) *Package {
+	pkg := &Package{}
+	context := build.Default
+	// The standard library has plain Go versions of what it does with cgo.
+	context.CgoEnabled = !source.IsStandard
+	for _, file := range source.Files {
+		context.OpenFile = func(string) (io.ReadCloser, error) {
+			return io.NopCloser(bytes.NewReader(file.Contents)), nil
+		}
+		name := path.Join(source.Folder, file.Name)
+		isBuilt, err := context.MatchFile(source.Folder, file.Name)
+		if err != nil {
+			pkg.Problems = append(pkg.Problems, fmt.Sprintf("%s: %v", name, err))
+			continue
+		}
+		if !isBuilt {
+			pkg.LeftOut++
+			continue
+		}
+
+		tree, err := parser.ParseFile(c.Positions, name, file.Contents, parser.SkipObjectResolution)
+		if err != nil {
+			for _, problem := range err.(scanner.ErrorList) {
+				pkg.Problems = append(pkg.Problems, problem.Error())
+			}
+			continue
+		}
+		pkg.Files = append(pkg.Files, tree)
+	}
+	return pkg
+}
+
+type importer struct {
+	checker      *Checker
+	find         Finder
+	fromStandard bool
+}
+
+func (i importer) Import(importPath string) (*types.Package, error) {
+	if importPath == "unsafe" {
+		return types.Unsafe, nil
+	}
+	if i.fromStandard && strings.HasPrefix(importPath, "golang.org/") {
+		importPath = "vendor/" + importPath // The standard library has its own copies.
+	}
+
+	pkg, isKnown := i.checker.imported[importPath]
+	if !isKnown {
+		i.checker.imported[importPath] = nil
+		pkg = i.checker.Check(importPath, i.find, nil)
+		i.checker.imported[importPath] = pkg
+	}
+	switch {
+	case pkg == nil:
+		return nil, errors.New("import cycle")
+	case len(pkg.Problems) > 0:
+		return nil, errors.New(pkg.Problems[0])
+	case len(pkg.Files) == 0:
+		return nil, errors.New("build constraints leave out all its files")
+	}
+	return pkg.Types, nil
+}
