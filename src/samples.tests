@@ -1,4 +1,7 @@
 // What the tests need to check Go code on a simulated machine.
+import ./go_module { Package, SourceFile }
+import ./syntax { Checker }
+import ./tree { Declaration }
 
 // Stands in for Go's standard library. test/run.sh uses the real one.
 pub const standard_library: List<(Text, Text)> = [
@@ -13,3 +16,38 @@ pub const standard_library: List<(Text, Text)> = [
       `,
   ),
 ]
+
+// Any sample may call these.
+const helpers = `
+  package sample
+  func f() error
+  func g() error
+  func pair() (int, error)
+  func maybe() bool
+  func use(...any)
+  `
+
+fn source_file(name: Str, text: Str) -> SourceFile {
+  SourceFile { name, contents: copy text.bytes }
+}
+
+fn find_package(import_path: Str, sample: Str) -> Package? {
+  if import_path == "sample" {
+    files = [
+      source_file("sample.go", "package sample; {sample}"),
+      source_file("helpers.go", helpers),
+    ]
+    return Package { folder: "", is_standard: false, files: copy files[..] }
+  }
+
+  (_, text) = try standard_library.first_where(((name, _)) => name.contains("/{import_path}/"))
+  Package { folder: import_path, is_standard: true, files: [source_file("a.go", text)] }
+}
+
+// Type-checks a Go file that lacks only its package clause.
+pub fn declarations(sample: Str) -> List<Declaration> {
+  var checker = Checker.new()
+  package = checker.check("sample", import_path => find_package(import_path, sample))
+  if package.problems.first() is some(problem) { panic("the sample doesn't compile: {problem}") }
+  package.declarations
+}

@@ -2,6 +2,8 @@
 package main
 
 import (
+	"go/ast"
+	"go/token"
 	"go/types"
 	"strings"
 
@@ -13,13 +15,29 @@ type Checker struct{ checker *typecheck.Checker }
 func NewChecker() *Checker { return &Checker{typecheck.New()} }
 
 func (c *Checker) Check(importPath string, find func(string) (*Package, error)) CheckedPackage {
-	pkg := c.checker.Check(importPath, finder(find), &types.Info{})
+	info := &types.Info{
+		Types: map[ast.Expr]types.TypeAndValue{},
+		Defs:  map[*ast.Ident]types.Object{},
+		Uses:  map[*ast.Ident]types.Object{},
+	}
+	pkg := c.checker.Check(importPath, finder(find), info)
 	result := CheckedPackage{FilesLeftOut: pkg.LeftOut}
 	for _, problem := range pkg.Problems {
 		result.Problems = append(result.Problems, oneLine(problem))
 	}
-	if len(pkg.Problems) == 0 {
-		result.FilesChecked = len(pkg.Files)
+	if len(pkg.Problems) > 0 {
+		return result
+	}
+
+	result.FilesChecked = len(pkg.Files)
+	for _, file := range pkg.Files {
+		for _, declaration := range file.Decls {
+			t := translator{positions: c.checker.Positions, info: info, ids: map[*types.Var]Int{}}
+			t.declaration(declaration)
+			if len(t.out.Functions) > 0 && !t.isUnsupported {
+				result.Declarations = append(result.Declarations, t.out)
+			}
+		}
 	}
 	return result
 }
@@ -40,4 +58,285 @@ func finder(find func(string) (*Package, error)) typecheck.Finder {
 
 func oneLine(text string) string {
 	return strings.Join(strings.Fields(strings.ToValidUTF8(text, "\uFFFD")), " ")
+}
+
+// A translator turns one top-level declaration into the form that tree.stet describes.
+type translator struct {
+	positions *token.FileSet
+	info      *types.Info
+	ids       map[*types.Var]Int
+	results   *types.Tuple // of the function that's being translated
+	out       Declaration
+
+	isUnsupported bool // It has a construct that the tree can't describe yet.
+}
+
+// add appends an item to a list, and returns its position there.
+func add[T any](list *[]T, item T) Int {
+	*list = append(*list, item)
+	return len(*list) - 1
+}
+
+// at ignores //line directives, so a position is always in the file that was read.
+func (t *translator) at(pos token.Pos) Position {
+	position := t.positions.PositionFor(pos, false)
+	return Position{Line: position.Line, Column: position.Column}
+}
+
+// quote returns an expression's source, shortened to fit in a line of the report.
+func quote(expr ast.Expr) string {
+	const maxLength = 60
+	text := []rune(oneLine(types.ExprString(expr)))
+	if len(text) > maxLength {
+		return string(text[:maxLength/2]) + "…" + string(text[len(text)-maxLength/2:])
+	}
+	return string(text)
+}
+
+// Declarations and variables
+
+func (t *translator) declaration(declaration ast.Decl) {
+	t.out.File = t.positions.File(declaration.Pos()).Name()
+	if function, ok := declaration.(*ast.FuncDecl); ok && function.Body != nil {
+		name := function.Name.Name
+		if function.Recv != nil && len(function.Recv.List) > 0 {
+			name = strings.TrimPrefix(quote(function.Recv.List[0].Type), "*") + "." + name
+		}
+		t.function(name, t.info.Defs[function.Name].Type().(*types.Signature), function.Body)
+	}
+}
+
+func (t *translator) function(name string, signature *types.Signature, body *ast.BlockStmt) Int {
+	t.results = signature.Results()
+	function := Function{
+		Name:       name,
+		Parameters: t.variables(signature.Params()),
+		Results:    t.variables(signature.Results()),
+	}
+	if id, ok := t.variable(signature.Recv()); ok {
+		function.Parameters = append(function.Parameters, id)
+	}
+	function.Body = t.block(body)
+	return add(&t.out.Functions, function)
+}
+
+var errorInterface = types.Universe.Lookup("error").Type().Underlying().(*types.Interface)
+
+// isError avoids types.Implements, which accepts the unknown types of cgo's names.
+func isError(candidate types.Type) bool {
+	if candidate == nil {
+		return false
+	}
+	missing, _ := types.MissingMethod(candidate, errorInterface, true)
+	return missing == nil
+}
+
+// variable returns an object's id, if it's a named variable that can hold an error. Ids go by the
+// type checker's objects and never by names, which keeps variables of the same spelling apart.
+func (t *translator) variable(object types.Object) (Int, bool) {
+	v, _ := object.(*types.Var)
+	if v == nil || v.IsField() || v.Name() == "" || v.Name() == "_" || !isError(v.Type()) {
+		return 0, false
+	}
+	if _, isKnown := t.ids[v]; !isKnown {
+		variable := Variable{Name: v.Name()}
+		if v.Parent() != v.Pkg().Scope() {
+			at := t.at(v.Pos())
+			variable.DeclaredAt = &at
+		}
+		t.ids[v] = add(&t.out.Variables, variable)
+	}
+	return t.ids[v], true
+}
+
+func (t *translator) variables(tuple *types.Tuple) (ids []Int) {
+	for i := range tuple.Len() {
+		if id, ok := t.variable(tuple.At(i)); ok {
+			ids = append(ids, id)
+		}
+	}
+	return ids
+}
+
+// Expressions
+
+func (t *translator) value(expr ast.Expr) Int {
+	if id, ok := t.essential(expr); ok {
+		return id
+	}
+	return t.uses(expr)
+}
+
+func (t *translator) values(exprs []ast.Expr) (ids []Int) {
+	for _, expr := range exprs {
+		ids = append(ids, t.value(expr))
+	}
+	return ids
+}
+
+// uses returns an expression that uses each of exprs, and has no error as its own value.
+func (t *translator) uses(exprs ...ast.Expr) Int {
+	return add[Expression](&t.out.Expressions, ExpressionOther{t.operands(exprs...)})
+}
+
+// operands returns the outermost essential expressions in exprs, from left to right.
+func (t *translator) operands(exprs ...ast.Expr) (ids []Int) {
+	for _, expr := range exprs {
+		ast.Inspect(expr, func(node ast.Node) bool {
+			part, ok := node.(ast.Expr)
+			if !ok {
+				return true
+			}
+			id, isEssential := t.essential(part)
+			if isEssential {
+				ids = append(ids, id)
+			}
+			return !isEssential
+		})
+	}
+	return ids
+}
+
+// essential translates an expression that has a case of its own in the tree.
+func (t *translator) essential(expr ast.Expr) (Int, bool) {
+	switch expr := ast.Unparen(expr).(type) {
+	case *ast.Ident:
+		if id, ok := t.variable(t.info.Uses[expr]); ok {
+			mention := Mention{Variable: id, At: t.at(expr.Pos())}
+			return add[Expression](&t.out.Expressions, ExpressionVariable{mention}), true
+		}
+	case *ast.CallExpr:
+		return t.call(expr)
+	case *ast.FuncLit:
+		t.isUnsupported = true
+	}
+	return 0, false
+}
+
+func (t *translator) call(expr *ast.CallExpr) (Int, bool) {
+	callee := t.info.Types[expr.Fun]
+	if callee.IsType() && isError(callee.Type) && len(expr.Args) == 1 {
+		return t.value(expr.Args[0]), true // A conversion gives the same error another type.
+	}
+	if callee.IsType() || callee.IsBuiltin() {
+		return 0, false
+	}
+
+	call := Call{ErrorResults: errorResults(t.info.TypeOf(expr))}
+	if len(call.ErrorResults) == 0 {
+		return 0, false
+	}
+	call.Name, call.At = quote(expr.Fun), t.at(expr.Pos())
+	call.Operands = append(t.operands(expr.Fun), t.operands(expr.Args...)...)
+	return add[Expression](&t.out.Expressions, ExpressionCall{call}), true
+}
+
+func errorResults(result types.Type) (positions []Int) {
+	tuple, isTuple := result.(*types.Tuple)
+	if !isTuple && isError(result) {
+		return []Int{0}
+	}
+	for i := range tuple.Len() {
+		if isError(tuple.At(i).Type()) {
+			positions = append(positions, i)
+		}
+	}
+	return positions
+}
+
+// Statements
+
+func (t *translator) block(block *ast.BlockStmt) Block {
+	return Block{Statements: t.statements(block.List...), End: t.at(block.Rbrace)}
+}
+
+func (t *translator) statements(list ...ast.Stmt) (ids []Int) {
+	for _, statement := range list {
+		for _, translated := range t.statement(statement) {
+			ids = append(ids, add(&t.out.Statements, translated))
+		}
+	}
+	return ids
+}
+
+func (t *translator) statement(statement ast.Stmt) []Statement {
+	switch s := statement.(type) {
+	case nil, *ast.EmptyStmt:
+		return nil
+	case *ast.ExprStmt:
+		return []Statement{StatementEvaluate{t.value(s.X)}}
+	case *ast.SendStmt:
+		return []Statement{StatementEvaluate{t.uses(s.Chan, s.Value)}}
+	case *ast.IncDecStmt:
+		return []Statement{StatementEvaluate{t.uses(s.X)}}
+	case *ast.GoStmt:
+		return []Statement{StatementLaunch{t.value(s.Call)}}
+	case *ast.AssignStmt:
+		if s.Tok != token.ASSIGN && s.Tok != token.DEFINE {
+			return []Statement{StatementEvaluate{t.uses(s.Lhs[0], s.Rhs[0])}}
+		}
+		return []Statement{StatementAssign{Assignment{t.targets(s.Lhs...), t.values(s.Rhs)}}}
+	case *ast.DeclStmt:
+		return t.variableSpecs(s.Decl.(*ast.GenDecl))
+	case *ast.BlockStmt:
+		return []Statement{StatementBlock{t.block(s)}}
+	case *ast.ReturnStmt:
+		return []Statement{StatementLeave{t.leave(s)}}
+	}
+	t.isUnsupported = true
+	return nil
+}
+
+func (t *translator) variableSpecs(declaration *ast.GenDecl) (statements []Statement) {
+	if declaration.Tok != token.VAR {
+		return nil
+	}
+	for _, spec := range declaration.Specs {
+		spec := spec.(*ast.ValueSpec)
+		assignment := Assignment{Values: t.values(spec.Values)}
+		for _, name := range spec.Names {
+			assignment.Targets = append(assignment.Targets, t.targets(name)...)
+		}
+		statements = append(statements, StatementAssign{assignment})
+	}
+	return statements
+}
+
+func (t *translator) targets(exprs ...ast.Expr) (targets []Target) {
+	for _, expr := range exprs {
+		targets = append(targets, Target{Place: t.place(expr), At: t.at(expr.Pos())})
+	}
+	return targets
+}
+
+func (t *translator) place(expr ast.Expr) Place {
+	if name, ok := ast.Unparen(expr).(*ast.Ident); ok {
+		if name.Name == "_" {
+			return PlaceBlank{}
+		}
+		if id, ok := t.variable(t.info.Defs[name]); ok {
+			return PlaceNewVariable{id}
+		}
+		if id, ok := t.variable(t.info.Uses[name]); ok {
+			return PlaceVariable{id}
+		}
+	}
+	return PlaceElsewhere{t.uses(expr)}
+}
+
+func (t *translator) leave(s *ast.ReturnStmt) Return {
+	leave := Return{At: t.at(s.Pos()), Results: Assignment{Values: t.values(s.Results)}}
+	if len(s.Results) == 0 {
+		return leave
+	}
+	for i := range t.results.Len() {
+		target := Target{At: leave.At}
+		if id, ok := t.variable(t.results.At(i)); ok {
+			target.Place = PlaceVariable{id}
+		} else {
+			target.Place = PlaceElsewhere{t.uses()}
+		}
+		leave.Results.Targets = append(leave.Results.Targets, target)
+	}
+	return leave
 }

@@ -1,9 +1,11 @@
 // Asks go/parser and go/types about a package. syntax.go answers the port.
 import glue
 import ./go_module { Package }
+import ./tree { Declaration }
 
 pub data CheckedPackage {
-  problems: List<Text>,  // Why it couldn't be parsed or type-checked.
+  problems: List<Text>,             // Why it couldn't be parsed or type-checked.
+  declarations: List<Declaration>,  // There are none if there's a problem.
   files_checked: Size,
   files_left_out: Size,  // Their build constraints aren't met.
 }

@@ -1,0 +1,69 @@
+// Go code, cut down to what matters for following errors. Only variables whose types implement
+// `error` appear, and each has its own id, so nothing that reads a tree has to look a name up.
+//
+// A part refers to the parts inside it by their positions in a Declaration's lists, since a value
+// from Go can't nest as deeply as a long chain of `else if` does.
+
+pub type VariableId = Size
+pub type ExpressionId = Size
+pub type StatementId = Size
+
+pub data Position { line: Size, column: Size }
+
+// A top-level declaration that has code in it.
+pub data Declaration {
+  file: Text,
+  variables: List<Variable>,
+  expressions: List<Expression>,
+  statements: List<Statement>,
+  functions: List<Function>,  // The last is the declaration itself.
+}
+
+pub data Variable {
+  name: Text,
+  declared_at: Position?,  // It's none for a variable of the package.
+}
+
+pub data Function {
+  name: Text,
+  parameters: List<VariableId>,
+  results: List<VariableId>,  // Only named results are variables.
+  body: Block,
+}
+
+pub type Expression =
+  | variable(Mention)
+  | call(Call)
+  | other(List<ExpressionId>)  // anything else, with the parts that it uses, in order
+
+pub data Mention { variable: VariableId, at: Position }
+
+pub data Call {
+  name: Text,
+  at: Position,
+  operands: List<ExpressionId>,
+  error_results: List<Size>,  // the positions of the results that are errors
+}
+
+pub type Statement =
+  | evaluate(ExpressionId)  // Its value is dropped.
+  | launch(ExpressionId)    // go
+  | assign(Assignment)
+  | block(Block)
+  | leave(Return)
+
+pub data Block { statements: List<StatementId>, end: Position }
+
+// There's a value for each target, or else one that has several results, or none at all.
+pub data Assignment { targets: List<Target>, values: List<ExpressionId> }
+
+pub data Target { place: Place, at: Position }
+
+pub type Place =
+  | variable(VariableId)
+  | new_variable(VariableId)
+  | blank
+  | elsewhere(ExpressionId)  // a field, an element, an unnamed result or a variable of another type
+
+// `return a, b` assigns to the function's results, and then leaves.
+pub data Return { at: Position, results: Assignment }
