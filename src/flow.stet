@@ -25,7 +25,7 @@ data Visit { state: State, parent: Size? }
 
 // Returns the slots that hold the error after `node`. They're sorted, so that the same slots always
 // make the same state.
-fn holders_after(node: Node, holders: [Slot]) -> List<Slot> {
+pub fn holders_after(node: Node, holders: [Slot]) -> List<Slot> {
   if node.next.is_empty() { return [] }
   var after = copy holders
   if node.store is some(store) {

@@ -10,6 +10,8 @@ pub type StatementId = Size
 
 pub data Position { line: Size, column: Size }
 
+pub Position is Ordered
+
 // A top-level declaration that has code in it.
 pub data Declaration {
   file: Text,

@@ -1,0 +1,173 @@
+// Builds the graph of each function in a declaration.
+import ./flow { Node, NodeId, Slot, Store }
+import ./graph { Discard, Event, Graph, Origin, Step }
+import ./tree {
+  Assignment, Block, Declaration, ExpressionId, Function, Position, StatementId, Target, VariableId,
+}
+
+type Builder {
+  source: read Declaration,
+  graph: Graph,
+  open: List<NodeId> = [],  // Control goes from each of these to the next node that's added.
+  slot_count: Size,
+  locals: Set<VariableId> = Set(),
+  scopes: List<List<VariableId>> = [],  // the variables of each open scope, outermost first
+  results: List<VariableId>,
+}
+
+pub fn build(source: Declaration) -> List<Graph> {
+  source.functions.map(function => {
+    var builder = Builder {
+      source,
+      graph: Graph { function: function.name },
+      slot_count: source.variables.size,
+      results: function.results,
+    }
+
+    builder.function(function)
+    take builder.graph
+  })
+}
+
+// Nodes
+
+fn Builder.add(edit self, at: Position, take event: Event, take node: Node = Node {}) {
+  id = @graph.nodes.size
+  @graph.nodes.push(node)
+  @graph.steps.push(Step { at, event })
+  @jump_to(id)
+  @open = [id]
+}
+
+fn Builder.jump_to(edit self, target: NodeId) {
+  for from in replace(edit @open, []) { @graph.nodes[from].next.push(target) }
+}
+
+fn Builder.new_slot(edit self) -> Slot {
+  @slot_count += 1
+  @slot_count - 1
+}
+
+// Scopes
+
+fn Builder.declare(edit self, variable: VariableId) {
+  @locals.add(variable)
+  @scopes[@scopes.size - 1].push(variable)
+}
+
+// Adds a node that empties the variables of every scope but the outermost `depth`.
+fn Builder.leave_scopes(edit self, depth: Size, at: Position) {
+  clears = @scopes[depth..].flat_map(scope => copy scope)
+  if not clears.is_empty() { @add(at, :ends_scope, Node { clears }) }
+}
+
+fn Builder.block(edit self, block: Block) {
+  depth = @scopes.size
+  @scopes.push([])
+  for id in block.statements { @statement(id) }
+  @leave_scopes(depth, block.end)
+  @scopes.truncate(depth)
+}
+
+// Expressions
+
+// Evaluates an expression whose value is tested or passed on.
+fn Builder.examine(edit self, id: ExpressionId) {
+  match @source.expressions[id] {
+    :variable(mention) => {
+      @add(mention.at, :reads(mention.variable), Node { examines: [mention.variable] })
+    }
+    :call(call) => for operand in call.operands { @examine(operand) }
+    :other(operands) => for operand in operands { @examine(operand) }
+  }
+}
+
+// Evaluates an expression whose value is still to be followed. Returns a temporary slot for each of
+// its results that's an error, by the result's position.
+fn Builder.load(edit self, id: ExpressionId) -> Map<Size, Slot> {
+  var slots = Map<Size, Slot>()
+  match @source.expressions[id] {
+    :variable(mention) => {
+      slots[0] = @new_slot()
+      store = Store { to: slots[0], from: mention.variable }
+      @add(mention.at, :reads(mention.variable), Node { store })
+    }
+    :call(call) => {
+      @examine(id)
+      for position in call.error_results {
+        slots[position] = @new_slot()
+        suffix = if call.error_results.size > 1 { " (result {position + 1})" } else { "" }
+        name = "{call.name}{suffix}"
+        @graph.origins.push(Origin { node: @graph.nodes.size, slot: slots[position], name })
+        @add(call.at, :calls)
+      }
+    }
+    else => @examine(id)
+  }
+
+  slots
+}
+
+fn Builder.discard(edit self, id: ExpressionId, how: Discard) {
+  :call(call) = @source.expressions[id] else return @examine(id)
+  @add(call.at, :discards(how), Node { clears: @load(id).values() })
+}
+
+// Statements
+
+// As in Go, every value is worked out before any is stored, so `a, b = b, a` loses nothing.
+fn Builder.assign(edit self, assignment: Assignment, is_return: Bool = false) {
+  for target in assignment.targets {
+    if target.place is :elsewhere(operands) { @examine(operands) }
+  }
+
+  var slots = Map<Size, Slot>()
+  for first, value in assignment.values {
+    for position, slot in @load(value) { slots[first + position] = slot }
+  }
+
+  for position, target in assignment.targets { @store(target, slots.get(position), is_return) }
+}
+
+// `value` is none if what's stored isn't an error that's followed, as with nil.
+fn Builder.store(edit self, target: Target, value: Slot?, is_return: Bool) {
+  if target.place is :new_variable(variable) { @declare(variable) }
+  match target.place {
+    :variable(variable) | :new_variable(variable) if @locals.has(variable) => {
+      event: Event = if is_return { :sets_result(variable) } else { :assigns(variable) }
+      @add(target.at, event, match value {
+        some(from) => Node { store: Store { to: variable, from }, clears: [from] }
+        none => Node { clears: [variable] }
+      })
+    }
+    :blank => if value is some(slot) { @add(target.at, :discards(:blank), Node { clears: [slot] }) }
+    // The function doesn't own this place, so an error that goes there has been passed on.
+    else => if value is some(slot) { @add(target.at, :passes, Node { examines: [slot] }) }
+  }
+}
+
+fn Builder.leave_function(edit self, at: Position, take event: Event) {
+  @add(at, event, Node { examines: @results })
+  @open = []
+}
+
+fn Builder.statement(edit self, id: StatementId) {
+  match @source.statements[id] {
+    :evaluate(expression) => @discard(expression, :ignored)
+    :launch(expression) => @discard(expression, :launched)
+    :assign(assignment) => @assign(assignment)
+    :block(block) => @block(block)
+    :leave(leave) => {
+      @assign(leave.results, is_return: true)
+      @leave_function(leave.at, :returns)
+    }
+  }
+}
+
+fn Builder.function(edit self, function: Function) {
+  @add(function.body.end, :passes)
+  @scopes.push([])
+  for variable in function.parameters + function.results { @declare(variable) }
+  for id in function.body.statements { @statement(id) }
+  @leave_function(function.body.end, :ends_function)
+}

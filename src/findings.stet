@@ -1,0 +1,89 @@
+// Follows every error in a declaration, and tells the story of each path that loses one.
+import ./builder
+import ./flow { NodeId, Slot }
+import ./graph { Discard, Graph, Origin }
+import ./tree { Declaration, Position, Variable }
+
+pub type Kind = overwritten | abandoned
+
+pub data Remark { at: Position, text: Text }
+
+pub data Finding {
+  file: Text,
+  function: Text,
+  callee: Text,
+  kind: Kind,
+  call: Remark,
+  steps: List<Remark>,  // between the call and the loss
+  loss: Remark,
+}
+
+table describe_discard(how: Discard) -> Str {
+  :blank    => "it is assigned to _"
+  :ignored  => "the result is ignored"
+  :launched => "the go statement throws the result away"
+}
+
+// Says what a node does to the error that's in `holders`, if it's worth a line.
+fn describe(variables: [Variable], graph: Graph, id: NodeId, holders: [Slot]) -> Text? {
+  node = graph.nodes[id]
+  names = holders.filter_map(slot => variables.get(slot)?.name).join(" and ")
+  match graph.steps[id].event {
+    :assigns(variable) | :sets_result(variable)
+        if node.store is some(store) and holders.has(store.from) => {
+      "it is stored in {variables[variable].name}"
+    }
+    :assigns(variable) if holders.has(variable) => "{variables[variable].name} is assigned again"
+    :sets_result(variable) if holders.has(variable) => {
+      "the function returns another value in place of {variables[variable].name}"
+    }
+    :discards(how) if holders.all(slot => node.clears.has(slot)) => describe_discard(how)
+    :ends_scope if holders.any(slot => node.clears.has(slot)) => {
+      ended = holders.filter(slot => node.clears.has(slot)).map(slot => variables[slot].name)
+      "the scope of {ended.join(" and ")} ends"
+    }
+    :returns => "the function returns without examining {names}"
+    :ends_function => "the function ends without examining {names}"
+    else => none
+  }
+}
+
+fn explain(source: Declaration, graph: Graph, origin: Origin, path: [NodeId]) -> Finding {
+  var steps = List<Remark>(), holders: List<Slot> = [origin.slot]
+  for id in path[1..] {
+    if describe(source.variables, graph, id, holders) is some(text) {
+      steps.push(Remark { at: graph.steps[id].at, text })
+    }
+
+    holders = flow.holders_after(graph.nodes[id], holders)
+  }
+
+  last = graph.steps[path[path.size - 1]]
+  loss = steps.pop() else panic("a node that loses an error has a description")
+  Finding {
+    file: source.file,
+    function: graph.function,
+    callee: origin.name,
+    kind: if last.event is :assigns(_) { :overwritten } else { :abandoned },
+    call: Remark { at: graph.steps[origin.node].at, text: "{origin.name} returns an error" },
+    steps,
+    loss,
+  }
+}
+
+// Returns a finding for each call and each place that loses its error, in the order of the source.
+pub fn find(source: Declaration) -> List<Finding> {
+  var findings = List<Finding>()
+  for graph in builder.build(source) {
+    live = graph.reachable([0])
+    for origin in graph.origins {
+      if not live.has(origin.node) { continue }
+      for path in flow.losing_paths(graph.nodes, origin.node, origin.slot) {
+        findings.push(explain(source, graph, origin, path))
+      }
+    }
+  }
+
+  findings.sort_by(finding => (finding.call.at, finding.loss.at))
+  findings
+}

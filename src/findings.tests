@@ -1,0 +1,106 @@
+import ./samples
+
+// Returns each finding's kind and the lines that its path shows, as in "abandoned 2 3 5".
+fn lost(sample: Str) -> List<Text> {
+  samples.declarations(sample).flat_map(find).map(finding => {
+    var lines = ([finding.call] + finding.steps + [finding.loss]).map(remark => remark.at.line)
+    lines.dedup()
+    "{finding.kind} {lines.map(line => "{line}").join(" ")}"
+  })
+}
+
+// Checks a function whose body is one line, and returns the words of each finding's path.
+fn stories(body: Str) -> List<Text> {
+  samples.declarations("func a() \{ {body} }").flat_map(find).map(finding => {
+    ([finding.call] + finding.steps + [finding.loss]).map(remark => remark.text).join("; ")
+  })
+}
+
+// Straight-line code
+
+test "an error that's tested, returned or passed on isn't lost" {
+  body = each(
+    "err := f(); return err",
+    "return f()",
+    "err := f(); use(err); return nil",
+    "use(f()); use(pair()); return nil",
+    "failed := f() != nil; use(failed); return nil",
+    "err := f(); use(err.Error()); return nil",
+    "err := f(); _, ok := err.(any); use(ok); return nil",
+    "err := f(); c <- err; return nil",
+    "_, list[0] = pair(); return nil",
+    "global = f(); global = g(); return nil",
+    "var other any = f(); use(other); return nil",
+    "err := f(); go use(err); return nil",
+  )
+
+  expect lost("var global error; func a(c chan error, list []error) error \{ {body} }").is_empty()
+}
+
+test "an error that's never stored is abandoned at the call" {
+  expect stories("f()") == ["f returns an error; the result is ignored"]
+  expect stories("_ = f()") == ["f returns an error; it is assigned to _"]
+  expect stories("n, _ := pair(); use(n)") == ["pair returns an error; it is assigned to _"]
+  expect stories("go f()") == ["f returns an error; the go statement throws the result away"]
+  expect stories("_ = error(f())") == ["f returns an error; it is assigned to _"]
+}
+
+test "an error is overwritten by the next assignment" {
+  expect lost(`
+    func a() error {
+      err := f()
+      n, err := pair()
+      use(n)
+      err = nil
+      return err
+    }
+    `)
+    == ["overwritten 2 3", "overwritten 3 5"]
+}
+
+test "wrapping an error passes it on, and the wrapped one is followed" {
+  expect stories("var wrap func(error) error; err := f(); err = wrap(err)")
+    == ["wrap returns an error; it is stored in err; the function ends without examining err"]
+}
+
+test "assigning a variable to _ doesn't examine it" {
+  expect stories("err := f(); _ = err")
+    == ["f returns an error; it is stored in err; the function ends without examining err"]
+}
+
+test "an error is followed into its copies" {
+  expect stories("err := f(); saved := err; err = nil; use(saved)").is_empty()
+  expect stories("a, b := f(), g(); a, b = b, a; a = a; use(a, b)").is_empty()
+  expect stories("err := f(); saved := err; err = nil; use(err); saved = nil") == [
+    "f returns an error; it is stored in err; it is stored in saved; err is assigned again; "
+      + "saved is assigned again",
+  ]
+}
+
+test "each error of a call that returns two is followed" {
+  expect stories("var two func() (error, error); err, _ := two(); use(err)")
+    == ["two (result 2) returns an error; it is assigned to _"]
+  expect lost(`func a() (err error) { err, err = f(), g(); return }`) == ["overwritten 1"]
+}
+
+test "a bare return returns the named results, and any other replaces them" {
+  expect lost(`func a() (err error) { err = f(); return }`).is_empty()
+  expect lost(`func a() (n int, err error) { n, err = pair(); return 0, err }`).is_empty()
+  expect lost(`func a() (n int, _ error) { return pair() }`).is_empty()
+  expect lost(`func a() (err error) { err = f(); return nil }`) == ["abandoned 1"]
+}
+
+test "a parameter is a variable of the function" {
+  expect lost(`func a(err error) { err = f() }`) == ["abandoned 1"]
+}
+
+test "an inner variable's assignment doesn't overwrite an outer one" {
+  expect stories("err := f(); \{ err := g(); use(err) }; use(err)").is_empty()
+}
+
+test "an error is abandoned where its variable's scope ends" {
+  expect stories("\{ err := f() }; err := g(); use(err)")
+    == ["f returns an error; it is stored in err; the scope of err ends"]
+}
+
+test "a call that can't be reached loses nothing" { expect stories("return; f()").is_empty() }
