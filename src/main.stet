@@ -5,7 +5,9 @@ import cli
 import io
 import printf
 import settings
+import ./findings
 import ./go_module { Module }
+import ./report
 import ./syntax { Checker }
 
 // Shows where the errors that a Go module's calls return are lost. Reads Go's standard library
@@ -16,10 +18,16 @@ data Options {
 
 Options is cli.Cli { folder as "FOLDER" }
 
-data Totals { files_checked: Size = 0, files_left_out: Size = 0, broken_packages: Size = 0 }
+data Totals {
+  findings: Size = 0,
+  files_checked: Size = 0,
+  files_left_out: Size = 0,
+  broken_packages: Size = 0,
+}
 
 fn Totals.summary(self) -> Text {
-  var summary = "{@files_checked.with_noun("file", "files")} checked"
+  var summary = @findings.with_noun("finding", "findings")
+  summary.add(" in {@files_checked.with_noun("file", "files")}")
   if @files_left_out > 0 {
     summary.add("; build constraints left out {@files_left_out.with_noun("file", "files")}")
   }
@@ -32,7 +40,7 @@ fn Totals.summary(self) -> Text {
 }
 
 fn Totals.exit_code(self) -> u8 {
-  if @broken_packages > 0 { 2 } else { 0 }
+  if @broken_packages > 0 { 2 } else if @findings > 0 { 1 } else { 0 }
 }
 
 fn print_error(message: Str) { io.print_error(printf.replace_control_chars(message)) }
@@ -45,6 +53,13 @@ fn check_module(options: Options) -> Totals {
     package = checker.check(import_path, imported => module.find(imported))
     for problem in package.problems { print_error(problem) }
     if not package.problems.is_empty() { totals.broken_packages += 1 }
+    for declaration in package.declarations {
+      for finding in findings.find(declaration) {
+        io.write_stdout(report.render(finding))
+        totals.findings += 1
+      }
+    }
+
     totals.files_checked += package.files_checked
     totals.files_left_out += package.files_left_out
   }

@@ -22,6 +22,46 @@ fn expect_refusal(files: [(Str, Str)], problem: Str) {
   })
 }
 
+test "each finding is printed with its path" with scenarios {
+  source = `
+    package store
+
+    import "os"
+
+    type Store struct{ lock, data string }
+
+    func (s *Store) Clear() error {
+      err := os.Remove(s.data)
+      err = os.Remove(s.lock)
+      os.Remove("cache")
+      return err
+    }
+    `
+
+  expected = `
+    store/a.go:8:10: overwritten: the error from os.Remove is lost at line 9, in Store.Clear
+        8:10  os.Remove returns an error
+        8:3   it is stored in err
+        9:3   err is assigned again
+
+    store/a.go:10:3: abandoned: the error from os.Remove is lost at line 10, in Store.Clear
+        10:3  os.Remove returns an error
+        10:3  the result is ignored
+    `
+
+  expect_result([("m/store/a.go", source)], CommandResult {
+    exit_code: 1,
+    stdout: "{expected}\n\n",
+    stderr: "errtrack: 2 findings in 1 file\n",
+  })
+}
+
+test "a file's name can't send control characters to the terminal" with scenarios {
+  with_files([("m/a\u{1b}.go", `package m; func A(f func() error) { f() }`)], () => {
+    expect run_command("m").stdout.starts_with("a\u{fffd}.go:1:37: abandoned")
+  })
+}
+
 test "a module's packages import each other, the standard library and vendored code"
     with scenarios {
   expect_result(
@@ -30,7 +70,7 @@ test "a module's packages import each other, the standard library and vendored c
       ("m/b/b.go", `package b; import ("os"; "x.org/c"); func Open() *os.File { return c.File }`),
       ("m/vendor/x.org/c/c.go", `package c; import "os"; var File *os.File`),
     ],
-    CommandResult { stderr: "errtrack: 2 files checked\n" },
+    CommandResult { stderr: "errtrack: 0 findings in 2 files\n" },
   )
 }
 
@@ -41,20 +81,22 @@ test "files whose build constraints aren't met are left out, and counted" with s
       ("m/a_plan9.go", "package m; var x = undefined"),
       ("m/gen/gen.go", "//go:build ignore\n\npackage main; var x = undefined"),
     ],
-    CommandResult { stderr: "errtrack: 1 file checked; build constraints left out 2 files\n" },
+    CommandResult {
+      stderr: "errtrack: 0 findings in 1 file; build constraints left out 2 files\n",
+    },
   )
 }
 
 test "an unused variable or import doesn't stop the check" with scenarios {
   expect_result([("m/a.go", `package m; import "os"; func A() { unused := 1 }`)], CommandResult {
-    stderr: "errtrack: 1 file checked\n",
+    stderr: "errtrack: 0 findings in 1 file\n",
   })
 }
 
 test "a package that uses cgo is checked without C's types" with scenarios {
   expect_result(
     [("m/a.go", `package m; import "C"; func p() *C.int; func A() { *p() = 1; _ = uint64(*p()) }`)],
-    CommandResult { stderr: "errtrack: 1 file checked\n" },
+    CommandResult { stderr: "errtrack: 0 findings in 1 file\n" },
   )
 }
 
@@ -64,7 +106,7 @@ test "a package with a type error isn't checked, and the others are" with scenar
     CommandResult {
       exit_code: 2,
       stderr: "a/a.go:1:23: undefined: missing\n"
-        + "errtrack: 1 file checked; 1 package couldn't be checked\n",
+        + "errtrack: 0 findings in 1 file; 1 package couldn't be checked\n",
     },
   )
 }

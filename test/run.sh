@@ -35,7 +35,17 @@ func Status(url string) (int, error) {
 }
 GO
 expect_exit 0 "$PROGRAM"
-expect_text err '1 file checked'
+expect_text err '0 findings in 1 file'
+
+cat > clean.go <<'GO'
+package fetch
+
+import "os"
+
+func Clean() { os.RemoveAll("cache") }
+GO
+expect_exit 1 "$PROGRAM"
+expect_text out 'clean.go:5:16: abandoned: the error from os.RemoveAll'
 
 expect_exit 2 env GOROOT=nowhere "$PROGRAM"
 expect_text err 'could not import net/http'
