@@ -2,7 +2,8 @@
 import ./flow { Node, NodeId, Slot, Store }
 import ./graph { Discard, Event, Graph, Origin, Step }
 import ./tree {
-  Assignment, Block, Declaration, ExpressionId, Function, Position, StatementId, Target, VariableId,
+  Assignment, Block, ConditionId, Declaration, ExpressionId, Function, Position, StatementId,
+  Target, VariableId,
 }
 
 type Builder {
@@ -78,6 +79,10 @@ fn Builder.examine(edit self, id: ExpressionId) {
       @add(mention.at, :reads(mention.variable), Node { examines: [mention.variable] })
     }
     :call(call) => for operand in call.operands { @examine(operand) }
+    :logic(condition) => {
+      when_false = @decide(condition)
+      @open.append(when_false)
+    }
     :other(operands) => for operand in operands { @examine(operand) }
   }
 }
@@ -111,6 +116,38 @@ fn Builder.load(edit self, id: ExpressionId) -> Map<Size, Slot> {
 fn Builder.discard(edit self, id: ExpressionId, how: Discard) {
   :call(call) = @source.expressions[id] else return @examine(id)
   @add(call.at, :discards(how), Node { clears: @load(id).values() })
+}
+
+// Leaves open the paths on which a condition is true, and returns the ends of the others.
+fn Builder.decide(edit self, id: ConditionId) -> List<NodeId> {
+  match @source.conditions[id] {
+    :leaf(leaf) => {
+      @examine(leaf.operand)
+      fork = copy @open
+      @add(leaf.at, :answers(leaf.question, false))
+      when_false = replace(edit @open, fork)
+      @add(leaf.at, :answers(leaf.question, true))
+      when_false
+    }
+    :constant(value) => if value { [] } else { replace(edit @open, []) }
+    :negation(inner) => {
+      when_true = @decide(inner)
+      replace(edit @open, when_true)
+    }
+    :both(left, right) => {
+      var when_false = @decide(left)
+      when_false.append(@decide(right))
+      when_false
+    }
+    :either(left, right) => {
+      left_is_false = @decide(left)
+      var when_true = replace(edit @open, left_is_false)
+      when_false = @decide(right)
+      when_true.extend(@open)
+      @open = when_true
+      when_false
+    }
+  }
 }
 
 // Statements
@@ -157,6 +194,13 @@ fn Builder.statement(edit self, id: StatementId) {
     :launch(expression) => @discard(expression, :launched)
     :assign(assignment) => @assign(assignment)
     :block(block) => @block(block)
+    :branch(branch) => {
+      when_false = @decide(branch.condition)
+      @block(branch.then)
+      after_then = replace(edit @open, when_false)
+      for otherwise in branch.otherwise { @statement(otherwise) }
+      @open.append(after_then)
+    }
     :leave(leave) => {
       @assign(leave.results, is_return: true)
       @leave_function(leave.at, :returns)

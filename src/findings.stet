@@ -38,6 +38,7 @@ fn describe(variables: [Variable], graph: Graph, id: NodeId, holders: [Slot]) ->
       "the function returns another value in place of {variables[variable].name}"
     }
     :discards(how) if holders.all(slot => node.clears.has(slot)) => describe_discard(how)
+    :answers(:is_true(condition), answer) => "`{condition}` is {answer}"
     :ends_scope if holders.any(slot => node.clears.has(slot)) => {
       ended = holders.filter(slot => node.clears.has(slot)).map(slot => variables[slot].name)
       "the scope of {ended.join(" and ")} ends"

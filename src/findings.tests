@@ -104,3 +104,50 @@ test "an error is abandoned where its variable's scope ends" {
 }
 
 test "a call that can't be reached loses nothing" { expect stories("return; f()").is_empty() }
+
+// Branches
+
+test "an error that every branch examines isn't lost" {
+  body = each(
+    "if err := f(); err != nil \{ return }",
+    "err := f(); if maybe() \{ use(err) } else if maybe() \{ use(err) } else \{ use(err) }",
+    "var err error; if maybe() \{ err = f() } else \{ err = g() }; use(err)",
+    "err := f(); if err == nil \{ err = g() }; use(err)",
+    "err := f(); saved := err; if maybe() \{ use(err) } else \{ use(saved) }",
+    "err := f(); if err != nil && maybe() \{ return }",
+    "err := f(); if !(maybe() && err == nil) \{ use(err) }",
+  )
+
+  expect stories(body).is_empty()
+}
+
+test "each place that loses an error gets its own path" {
+  expect lost(`
+    func a() error {
+      err := f()
+      if maybe() {
+        return nil
+      }
+      if maybe() {
+        err = g()
+      }
+      return err
+    }
+    `)
+    == ["abandoned 2 3 4", "overwritten 2 3 6 7"]
+}
+
+test "&& and || can skip the test on their right" {
+  ending = "the function ends without examining err"
+  expect stories("err := f(); if maybe() && err != nil \{}")
+    == ["f returns an error; it is stored in err; `maybe()` is false; {ending}"]
+  expect stories("err := f(); if !maybe() || err != nil \{}")
+    == ["f returns an error; it is stored in err; `maybe()` is false; {ending}"]
+  expect stories("err := f(); use(maybe() || err != nil)")
+    == ["f returns an error; it is stored in err; `maybe()` is true; {ending}"]
+}
+
+test "a constant condition goes only one way" {
+  expect stories("const on = 1 < 2; err := f(); if on \{ use(err) } else \{ g() }").is_empty()
+  expect stories("err := f(); if false && maybe() \{ use(err) }").size == 1
+}

@@ -1,6 +1,6 @@
 // A function's graph: what each node does to errors, and what it stands for in the source.
 import ./flow { Node, NodeId, Slot }
-import ./tree { Position, VariableId }
+import ./tree { Position, Question, VariableId }
 
 // The function starts at node 0. A variable's slot is its id, and later slots are temporary.
 pub data Graph {
@@ -22,6 +22,7 @@ pub type Event =
   | assigns(VariableId)
   | sets_result(VariableId)  // A return statement assigns to a named result.
   | discards(Discard)
+  | answers(Question, Bool)
   | ends_scope
   | returns
   | ends_function

@@ -3,6 +3,7 @@ package main
 
 import (
 	"go/ast"
+	"go/constant"
 	"go/token"
 	"go/types"
 	"strings"
@@ -207,6 +208,10 @@ func (t *translator) essential(expr ast.Expr) (Int, bool) {
 		}
 	case *ast.CallExpr:
 		return t.call(expr)
+	case *ast.BinaryExpr:
+		if expr.Op == token.LAND || expr.Op == token.LOR {
+			return add[Expression](&t.out.Expressions, ExpressionLogic{t.condition(expr)}), true
+		}
 	case *ast.FuncLit:
 		t.isUnsupported = true
 	}
@@ -242,6 +247,33 @@ func errorResults(result types.Type) (positions []Int) {
 		}
 	}
 	return positions
+}
+
+// Conditions
+
+func (t *translator) condition(expr ast.Expr) Int {
+	expr = ast.Unparen(expr)
+	unary, _ := expr.(*ast.UnaryExpr)
+	binary, _ := expr.(*ast.BinaryExpr)
+	var condition Condition
+	switch value := t.info.Types[expr].Value; {
+	case value != nil && value.Kind() == constant.Bool:
+		condition = ConditionConstant{constant.BoolVal(value)}
+	case unary != nil && unary.Op == token.NOT:
+		condition = ConditionNegation{t.condition(unary.X)}
+	case binary != nil && binary.Op == token.LAND:
+		condition = ConditionBoth{t.condition(binary.X), t.condition(binary.Y)}
+	case binary != nil && binary.Op == token.LOR:
+		condition = ConditionEither{t.condition(binary.X), t.condition(binary.Y)}
+	default:
+		return t.test(expr.Pos(), QuestionIsTrue{quote(expr)}, expr)
+	}
+	return add(&t.out.Conditions, condition)
+}
+
+func (t *translator) test(pos token.Pos, question Question, operands ...ast.Expr) Int {
+	test := Test{At: t.at(pos), Question: question, Operand: t.uses(operands...)}
+	return add[Condition](&t.out.Conditions, ConditionLeaf{test})
 }
 
 // Statements
@@ -280,11 +312,23 @@ func (t *translator) statement(statement ast.Stmt) []Statement {
 		return t.variableSpecs(s.Decl.(*ast.GenDecl))
 	case *ast.BlockStmt:
 		return []Statement{StatementBlock{t.block(s)}}
+	case *ast.IfStmt:
+		return t.scoped(s, t.statements(s.Init), StatementBranch{If{
+			Condition: t.condition(s.Cond),
+			Then:      t.block(s.Body),
+			Otherwise: t.statements(s.Else),
+		}})
 	case *ast.ReturnStmt:
 		return []Statement{StatementLeave{t.leave(s)}}
 	}
 	t.isUnsupported = true
 	return nil
+}
+
+// scoped wraps a statement and its setup in the implicit block that Go puts around them.
+func (t *translator) scoped(whole ast.Stmt, setup []Int, statement Statement) []Statement {
+	statements := append(setup, add(&t.out.Statements, statement))
+	return []Statement{StatementBlock{Block{Statements: statements, End: t.at(whole.End() - 1)}}}
 }
 
 func (t *translator) variableSpecs(declaration *ast.GenDecl) (statements []Statement) {

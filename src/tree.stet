@@ -6,6 +6,7 @@
 
 pub type VariableId = Size
 pub type ExpressionId = Size
+pub type ConditionId = Size
 pub type StatementId = Size
 
 pub data Position { line: Size, column: Size }
@@ -17,6 +18,7 @@ pub data Declaration {
   file: Text,
   variables: List<Variable>,
   expressions: List<Expression>,
+  conditions: List<Condition>,
   statements: List<Statement>,
   functions: List<Function>,  // The last is the declaration itself.
 }
@@ -36,6 +38,7 @@ pub data Function {
 pub type Expression =
   | variable(Mention)
   | call(Call)
+  | logic(ConditionId)         // && or ||, which may skip its right side
   | other(List<ExpressionId>)  // anything else, with the parts that it uses, in order
 
 pub data Mention { variable: VariableId, at: Position }
@@ -47,11 +50,24 @@ pub data Call {
   error_results: List<Size>,  // the positions of the results that are errors
 }
 
+pub type Condition =
+  | leaf(Test)
+  | constant(Bool)
+  | negation(ConditionId)
+  | both(ConditionId, ConditionId)
+  | either(ConditionId, ConditionId)
+
+pub data Test { at: Position, question: Question, operand: ExpressionId }
+
+// What a test asks, with the source that the report quotes.
+pub type Question = is_true(Text)
+
 pub type Statement =
   | evaluate(ExpressionId)  // Its value is dropped.
   | launch(ExpressionId)    // go
   | assign(Assignment)
   | block(Block)
+  | branch(If)
   | leave(Return)
 
 pub data Block { statements: List<StatementId>, end: Position }
@@ -66,6 +82,9 @@ pub type Place =
   | new_variable(VariableId)
   | blank
   | elsewhere(ExpressionId)  // a field, an element, an unnamed result or a variable of another type
+
+// A statement that comes before the condition, as in `if x := f(); x`, is in a block around this.
+pub data If { condition: ConditionId, then: Block, otherwise: List<StatementId> }
 
 // `return a, b` assigns to the function's results, and then leaves.
 pub data Return { at: Position, results: Assignment }
