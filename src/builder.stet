@@ -2,8 +2,8 @@
 import ./flow { Node, NodeId, Slot, Store }
 import ./graph { Discard, Event, Graph, Origin, Step }
 import ./tree {
-  Assignment, Block, ConditionId, Declaration, ExpressionId, Function, Position, StatementId,
-  Target, VariableId,
+  Assignment, Block, ConditionId, Declaration, ExpressionId, Function, Jump, Loop, Position,
+  StatementId, Target, VariableId,
 }
 
 type Builder {
@@ -13,7 +13,16 @@ type Builder {
   slot_count: Size,
   locals: Set<VariableId> = Set(),
   scopes: List<List<VariableId>> = [],  // the variables of each open scope, outermost first
+  enclosing: List<Breakable> = [],      // outermost first
   results: List<VariableId>,
+}
+
+// A statement that `break` can leave, with the ends of the paths that have jumped so far.
+data Breakable {
+  label: Text?,
+  depth: Size,  // how many scopes are open around it
+  breaks: List<NodeId> = [],
+  continues: List<NodeId> = [],
 }
 
 pub fn build(source: Declaration) -> List<Graph> {
@@ -183,6 +192,44 @@ fn Builder.store(edit self, target: Target, value: Slot?, is_return: Bool) {
   }
 }
 
+fn Builder.repeat(edit self, statement: Loop) {
+  head = @graph.nodes.size
+  @add(statement.at, :passes)
+  when_false = @decide(statement.condition)
+  @enclosing.push(Breakable { label: statement.label, depth: @scopes.size })
+  @block(statement.body)
+  jumps = @enclosing.pop() else panic("the loop was pushed above")
+  @open.extend(jumps.continues)
+  @add(statement.body.end, :repeats)
+  for post in statement.post { @statement(post) }
+  @jump_to(head)
+  @open = when_false + jumps.breaks
+}
+
+// Goes as far as the edge of the statement that a jump names, and returns its place in `enclosing`.
+fn Builder.leave_to(edit self, label: Text?, at: Position) -> Size {
+  target = @enclosing.find_last_where(around => label is none or around.label == label)
+    else panic("the type checker has matched each jump with a statement")
+  @leave_scopes(@enclosing[target].depth, at)
+  target
+}
+
+fn Builder.jump(edit self, jump: Jump) {
+  @add(jump.at, :jumps(jump.destination))
+  match jump.destination {
+    :break_out(label) => {
+      target = @leave_to(label, jump.at)
+      @enclosing[target].breaks.extend(@open)
+    }
+    :next_turn(label) => {
+      target = @leave_to(label, jump.at)
+      @enclosing[target].continues.extend(@open)
+    }
+  }
+
+  @open = []
+}
+
 fn Builder.leave_function(edit self, at: Position, take event: Event) {
   @add(at, event, Node { examines: @results })
   @open = []
@@ -201,6 +248,8 @@ fn Builder.statement(edit self, id: StatementId) {
       for otherwise in branch.otherwise { @statement(otherwise) }
       @open.append(after_then)
     }
+    :repeat(statement) => @repeat(statement)
+    :jump(jump) => @jump(jump)
     :leave(leave) => {
       @assign(leave.results, is_return: true)
       @leave_function(leave.at, :returns)

@@ -2,7 +2,7 @@
 import ./builder
 import ./flow { NodeId, Slot }
 import ./graph { Discard, Graph, Origin }
-import ./tree { Declaration, Position, Variable }
+import ./tree { Declaration, Destination, Position, Variable }
 
 pub type Kind = overwritten | abandoned
 
@@ -24,6 +24,15 @@ table describe_discard(how: Discard) -> Str {
   :launched => "the go statement throws the result away"
 }
 
+fn describe_jump(destination: Destination) -> Text {
+  match destination {
+    :break_out(none) => "break"
+    :break_out(some(label)) => "break {label}"
+    :next_turn(none) => "continue"
+    :next_turn(some(label)) => "continue {label}"
+  }
+}
+
 // Says what a node does to the error that's in `holders`, if it's worth a line.
 fn describe(variables: [Variable], graph: Graph, id: NodeId, holders: [Slot]) -> Text? {
   node = graph.nodes[id]
@@ -39,6 +48,10 @@ fn describe(variables: [Variable], graph: Graph, id: NodeId, holders: [Slot]) ->
     }
     :discards(how) if holders.all(slot => node.clears.has(slot)) => describe_discard(how)
     :answers(:is_true(condition), answer) => "`{condition}` is {answer}"
+    :answers(:has_item(items), true) => "the range over `{items}` takes an item"
+    :answers(:has_item(items), false) => "the range over `{items}` has no more items"
+    :repeats => "the loop goes back to its start"
+    :jumps(destination) => describe_jump(destination)
     :ends_scope if holders.any(slot => node.clears.has(slot)) => {
       ended = holders.filter(slot => node.clears.has(slot)).map(slot => variables[slot].name)
       "the scope of {ended.join(" and ")} ends"

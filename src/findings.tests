@@ -151,3 +151,70 @@ test "a constant condition goes only one way" {
   expect stories("const on = 1 < 2; err := f(); if on \{ use(err) } else \{ g() }").is_empty()
   expect stories("err := f(); if false && maybe() \{ use(err) }").size == 1
 }
+
+// Loops
+
+test "an error that's examined in each turn, or after the last, isn't lost" {
+  body = each(
+    `for maybe() { if err := f(); err != nil { continue } }`,
+    `var err error; for maybe() && err == nil { err = f() }; use(err)`,
+    `for err := f(); err != nil; err = g() {}`,
+    `var err error; for { if err = f(); maybe() { break }; use(err) }; use(err)`,
+    `err := f(); for { use(err); if maybe() { break } }`,
+  )
+
+  expect stories(body).is_empty()
+}
+
+test "a loop's next turn overwrites the error of the one before" {
+  expect stories(`var err error; for range 3 { err = f() }; use(err)`) == [
+    "f returns an error; it is stored in err; the loop goes back to its start; "
+      + "the range over `3` takes an item; err is assigned again",
+  ]
+}
+
+test "a loop that examines an error may not run at all" {
+  expect stories(`var items []int; err := f(); for range items { use(err) }`) == [
+    "f returns an error; it is stored in err; the range over `items` has no more items; "
+      + "the function ends without examining err",
+  ]
+}
+
+test "a range assigns to its variables" {
+  expect lost(`func a(all []error) { err := f(); for _, err = range all {}; use(err) }`)
+    == ["overwritten 1"]
+  expect lost(`func a(all []error) { err := f(); for _, err := range all { use(err) }; use(err) }`)
+    .is_empty()
+}
+
+test "break and continue end the scopes that they leave, and no others" {
+  expect lost(`
+    func a() {
+    outer:
+      for maybe() {
+        first := f()
+        for maybe() {
+          if maybe() { continue }
+          if maybe() { break }
+          if maybe() { continue outer }
+          if maybe() { break outer }
+        }
+        use(first)
+      }
+    }
+    `)
+    == ["abandoned 4 5 6 7 8", "abandoned 4 5 6 7 8 9"]
+}
+
+test "continue runs the loop's last clause" {
+  expect lost(`
+    func a(err error) {
+      for ; maybe(); err = nil {
+        err = f()
+        if maybe() { continue }
+        use(err)
+      }
+    }
+    `)
+    == ["overwritten 3 4 6 2"]
+}

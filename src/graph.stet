@@ -1,6 +1,6 @@
 // A function's graph: what each node does to errors, and what it stands for in the source.
 import ./flow { Node, NodeId, Slot }
-import ./tree { Position, Question, VariableId }
+import ./tree { Destination, Position, Question, VariableId }
 
 // The function starts at node 0. A variable's slot is its id, and later slots are temporary.
 pub data Graph {
@@ -23,6 +23,8 @@ pub type Event =
   | sets_result(VariableId)  // A return statement assigns to a named result.
   | discards(Discard)
   | answers(Question, Bool)
+  | repeats
+  | jumps(Destination)
   | ends_scope
   | returns
   | ends_function

@@ -6,6 +6,7 @@ import (
 	"go/constant"
 	"go/token"
 	"go/types"
+	"slices"
 	"strings"
 
 	"errtrack/src/typecheck"
@@ -284,14 +285,14 @@ func (t *translator) block(block *ast.BlockStmt) Block {
 
 func (t *translator) statements(list ...ast.Stmt) (ids []Int) {
 	for _, statement := range list {
-		for _, translated := range t.statement(statement) {
+		for _, translated := range t.statement(statement, nil) {
 			ids = append(ids, add(&t.out.Statements, translated))
 		}
 	}
 	return ids
 }
 
-func (t *translator) statement(statement ast.Stmt) []Statement {
+func (t *translator) statement(statement ast.Stmt, label *string) []Statement {
 	switch s := statement.(type) {
 	case nil, *ast.EmptyStmt:
 		return nil
@@ -318,6 +319,14 @@ func (t *translator) statement(statement ast.Stmt) []Statement {
 			Then:      t.block(s.Body),
 			Otherwise: t.statements(s.Else),
 		}})
+	case *ast.ForStmt:
+		return t.forLoop(s, label)
+	case *ast.RangeStmt:
+		return t.rangeLoop(s, label)
+	case *ast.LabeledStmt:
+		return t.statement(s.Stmt, &s.Label.Name)
+	case *ast.BranchStmt:
+		return t.jump(s)
 	case *ast.ReturnStmt:
 		return []Statement{StatementLeave{t.leave(s)}}
 	}
@@ -329,6 +338,53 @@ func (t *translator) statement(statement ast.Stmt) []Statement {
 func (t *translator) scoped(whole ast.Stmt, setup []Int, statement Statement) []Statement {
 	statements := append(setup, add(&t.out.Statements, statement))
 	return []Statement{StatementBlock{Block{Statements: statements, End: t.at(whole.End() - 1)}}}
+}
+
+func (t *translator) forLoop(s *ast.ForStmt, label *string) []Statement {
+	setup := t.statements(s.Init)
+	loop := Loop{Label: label, At: t.at(s.Pos()), Body: t.block(s.Body), Post: t.statements(s.Post)}
+	if s.Cond == nil {
+		loop.Condition = add[Condition](&t.out.Conditions, ConditionConstant{true})
+	} else {
+		loop.Condition = t.condition(s.Cond)
+	}
+	return t.scoped(s, setup, StatementRepeat{loop})
+}
+
+func (t *translator) rangeLoop(s *ast.RangeStmt, label *string) []Statement {
+	setup := add[Statement](&t.out.Statements, StatementEvaluate{t.uses(s.X)})
+	var nextItem Assignment
+	for _, variable := range []ast.Expr{s.Key, s.Value} {
+		if variable != nil {
+			nextItem.Targets = append(nextItem.Targets, t.targets(variable)...)
+		}
+	}
+	body := t.block(s.Body)
+	body.Statements = slices.Insert(
+		body.Statements, 0, add[Statement](&t.out.Statements, StatementAssign{nextItem}))
+	return t.scoped(s, []Int{setup}, StatementRepeat{Loop{
+		Label:     label,
+		At:        t.at(s.Pos()),
+		Condition: t.test(s.Pos(), QuestionHasItem{quote(s.X)}),
+		Body:      body,
+	}})
+}
+
+func (t *translator) jump(s *ast.BranchStmt) []Statement {
+	var label *string
+	if s.Label != nil {
+		label = &s.Label.Name
+	}
+	jump := Jump{At: t.at(s.Pos())}
+	switch s.Tok {
+	case token.BREAK:
+		jump.Destination = DestinationBreakOut{label}
+	case token.CONTINUE:
+		jump.Destination = DestinationNextTurn{label}
+	default:
+		t.isUnsupported = true
+	}
+	return []Statement{StatementJump{jump}}
 }
 
 func (t *translator) variableSpecs(declaration *ast.GenDecl) (statements []Statement) {

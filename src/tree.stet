@@ -60,7 +60,7 @@ pub type Condition =
 pub data Test { at: Position, question: Question, operand: ExpressionId }
 
 // What a test asks, with the source that the report quotes.
-pub type Question = is_true(Text)
+pub type Question = is_true(Text) | has_item(Text)
 
 pub type Statement =
   | evaluate(ExpressionId)  // Its value is dropped.
@@ -68,6 +68,8 @@ pub type Statement =
   | assign(Assignment)
   | block(Block)
   | branch(If)
+  | repeat(Loop)
+  | jump(Jump)
   | leave(Return)
 
 pub data Block { statements: List<StatementId>, end: Position }
@@ -85,6 +87,20 @@ pub type Place =
 
 // A statement that comes before the condition, as in `if x := f(); x`, is in a block around this.
 pub data If { condition: ConditionId, then: Block, otherwise: List<StatementId> }
+
+// A range loop is one whose body starts by assigning to its variables.
+pub data Loop {
+  label: Text?,
+  at: Position,
+  condition: ConditionId,
+  body: Block,
+  post: List<StatementId>,
+}
+
+pub data Jump { at: Position, destination: Destination }
+
+// Each case has the statement's label, if any.
+pub type Destination = break_out(Text?) | next_turn(Text?)
 
 // `return a, b` assigns to the function's results, and then leaves.
 pub data Return { at: Position, results: Assignment }
