@@ -2,8 +2,8 @@
 import ./flow { Node, NodeId, Slot, Store }
 import ./graph { Discard, Event, Graph, Origin, Step }
 import ./tree {
-  Assignment, Block, ConditionId, Declaration, ExpressionId, Function, Jump, Loop, Position,
-  StatementId, Target, VariableId,
+  Assignment, Block, ConditionId, Declaration, Destination, ExpressionId, Function, Jump, Loop,
+  Position, StatementId, Switch, Target, VariableId,
 }
 
 type Builder {
@@ -20,9 +20,10 @@ type Builder {
 // A statement that `break` can leave, with the ends of the paths that have jumped so far.
 data Breakable {
   label: Text?,
+  is_loop: Bool,
   depth: Size,  // how many scopes are open around it
   breaks: List<NodeId> = [],
-  continues: List<NodeId> = [],
+  continues: List<NodeId> = [],  // to a loop's next turn, or a switch's next clause
 }
 
 pub fn build(source: Declaration) -> List<Graph> {
@@ -196,7 +197,7 @@ fn Builder.repeat(edit self, statement: Loop) {
   head = @graph.nodes.size
   @add(statement.at, :passes)
   when_false = @decide(statement.condition)
-  @enclosing.push(Breakable { label: statement.label, depth: @scopes.size })
+  @enclosing.push(Breakable { label: statement.label, is_loop: true, depth: @scopes.size })
   @block(statement.body)
   jumps = @enclosing.pop() else panic("the loop was pushed above")
   @open.extend(jumps.continues)
@@ -206,28 +207,66 @@ fn Builder.repeat(edit self, statement: Loop) {
   @open = when_false + jumps.breaks
 }
 
-// Goes as far as the edge of the statement that a jump names, and returns its place in `enclosing`.
-fn Builder.leave_to(edit self, label: Text?, at: Position) -> Size {
-  target = @enclosing.find_last_where(around => label is none or around.label == label)
-    else panic("the type checker has matched each jump with a statement")
-  @leave_scopes(@enclosing[target].depth, at)
-  target
+fn Builder.choose(edit self, switch: Switch) {
+  if switch.is_select and switch.clauses.is_empty() {
+    @add(switch.at, :blocks_forever)
+    @open = []
+    return
+  }
+
+  // The guards are tried in order, and the default comes last wherever it's written.
+  var entries = List<List<NodeId>>()
+  for clause in switch.clauses {
+    match clause.guard {
+      :holds(condition) => {
+        when_false = @decide(condition)
+        entries.push(replace(edit @open, when_false))
+      }
+      :may_match(operand) => {
+        @examine(operand)
+        entries.push(@open)
+      }
+      :otherwise => entries.push([])
+    }
+  }
+
+  if switch.clauses.find_where(clause => clause.guard is :otherwise) is some(fallback) {
+    entries[fallback] = replace(edit @open, [])
+  } else if switch.is_select {
+    @open = []  // It waits until it can take a case.
+  } else {
+    @add(switch.at, :takes_no_clause)
+  }
+
+  around = @enclosing.size
+  breaks = replace(edit @open, [])
+  @enclosing.push(Breakable { label: switch.label, is_loop: false, depth: @scopes.size, breaks })
+  for index, clause in switch.clauses {
+    @open = entries[index] + replace(edit @enclosing[around].continues, [])
+    @add(clause.at, :takes_clause(clause.title))
+    @block(clause.body)
+    @enclosing[around].breaks.extend(@open)
+  }
+
+  @open = (@enclosing.pop() else panic("the switch was pushed above")).breaks
+}
+
+fn Breakable.is_target_of(self, destination: Destination) -> Bool {
+  match destination {
+    :break_out(some(label)) | :next_turn(some(label)) => @label == label
+    :next_turn(none) => @is_loop
+    :break_out(none) | :next_clause => true
+  }
 }
 
 fn Builder.jump(edit self, jump: Jump) {
   @add(jump.at, :jumps(jump.destination))
-  match jump.destination {
-    :break_out(label) => {
-      target = @leave_to(label, jump.at)
-      @enclosing[target].breaks.extend(@open)
-    }
-    :next_turn(label) => {
-      target = @leave_to(label, jump.at)
-      @enclosing[target].continues.extend(@open)
-    }
-  }
-
-  @open = []
+  target = @enclosing.find_last_where(around => around.is_target_of(jump.destination))
+    else panic("the type checker has matched each jump with a statement")
+  @leave_scopes(@enclosing[target].depth, jump.at)
+  edit around = @enclosing[target]
+  edit ends = if jump.destination is :break_out(_) { around.breaks } else { around.continues }
+  ends.append(replace(edit @open, []))
 }
 
 fn Builder.leave_function(edit self, at: Position, take event: Event) {
@@ -249,6 +288,7 @@ fn Builder.statement(edit self, id: StatementId) {
       @open.append(after_then)
     }
     :repeat(statement) => @repeat(statement)
+    :choose(switch) => @choose(switch)
     :jump(jump) => @jump(jump)
     :leave(leave) => {
       @assign(leave.results, is_return: true)

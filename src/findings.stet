@@ -30,6 +30,7 @@ fn describe_jump(destination: Destination) -> Text {
     :break_out(some(label)) => "break {label}"
     :next_turn(none) => "continue"
     :next_turn(some(label)) => "continue {label}"
+    :next_clause => "fallthrough"
   }
 }
 
@@ -50,6 +51,9 @@ fn describe(variables: [Variable], graph: Graph, id: NodeId, holders: [Slot]) ->
     :answers(:is_true(condition), answer) => "`{condition}` is {answer}"
     :answers(:has_item(items), true) => "the range over `{items}` takes an item"
     :answers(:has_item(items), false) => "the range over `{items}` has no more items"
+    :takes_clause(title) => "`{title}` is taken"
+    :takes_no_clause => "no case of the switch matches"
+    :blocks_forever => "the select waits forever, and {names} is never examined"
     :repeats => "the loop goes back to its start"
     :jumps(destination) => describe_jump(destination)
     :ends_scope if holders.any(slot => node.clears.has(slot)) => {

@@ -218,3 +218,67 @@ test "continue runs the loop's last clause" {
     `)
     == ["overwritten 3 4 6 2"]
 }
+
+// Switches
+
+test "an error that a switch or a select examines on every path isn't lost" {
+  body = each(
+    `switch err := f(); err { case nil: }`,
+    `switch f().(type) {}`,
+    `err := f(); switch e := err.(type) { case nil: use(e) }`,
+    `err := f(); switch { default: case err != nil: }`,
+    `err := f(); switch true { case maybe() && err != nil: ; default: use(err) }`,
+    `err := f(); switch n := 1; n { case 1: fallthrough; default: use(err) }`,
+    `err := f(); switch { case maybe(): break }; use(err)`,
+    `var c chan error; err := f(); select { case c <- err: ; case <-c: }`,
+    `var c chan int; err := f(); select { case <-c: use(err); case c <- 1: use(err) }`,
+  )
+
+  expect stories(body).is_empty()
+}
+
+test "a switch with no default may take no case" {
+  expect stories(`n, err := pair(); switch n { case 1, 2: use(err) }`) == [
+    "pair returns an error; it is stored in err; no case of the switch matches; "
+      + "the function ends without examining err",
+  ]
+}
+
+test "a case that's taken skips the tests below it" {
+  expect stories(`n, err := pair(); switch { case n > 0: return; case err != nil: }`) == [
+    "pair returns an error; it is stored in err; `n > 0` is true; `case n > 0` is taken; "
+      + "the function returns without examining err",
+  ]
+}
+
+test "fallthrough runs the next clause, and continue passes a switch by" {
+  expect lost(`
+    func a(n int, err error) {
+      for ; maybe(); err = nil {
+        switch n {
+        case 1:
+          err = f()
+          if maybe() { continue }
+          fallthrough
+        case 2:
+          err = g()
+        }
+        use(err)
+      }
+    }
+    `)
+    == ["overwritten 5 6 12 2", "overwritten 5 6 7 8 9"]
+}
+
+test "a receive overwrites its variable, and a select with no cases never ends" {
+  expect lost(`func a(c chan error) { err := f(); select { case err = <-c: }; use(err) }`)
+    == ["overwritten 1"]
+  expect stories(`err := f(); select {}; use(err)`) == [
+    "f returns an error; it is stored in err; the select waits forever, and err is never examined",
+  ]
+}
+
+test "a type switch's variable is a new one in each clause" {
+  expect lost(`func a(e error) { switch e := e.(type) { default: e = f() }; use(e) }`)
+    == ["abandoned 1"]
+}

@@ -23,6 +23,9 @@ pub type Event =
   | sets_result(VariableId)  // A return statement assigns to a named result.
   | discards(Discard)
   | answers(Question, Bool)
+  | takes_clause(Text)
+  | takes_no_clause
+  | blocks_forever
   | repeats
   | jumps(Destination)
   | ends_scope

@@ -18,9 +18,10 @@ func NewChecker() *Checker { return &Checker{typecheck.New()} }
 
 func (c *Checker) Check(importPath string, find func(string) (*Package, error)) CheckedPackage {
 	info := &types.Info{
-		Types: map[ast.Expr]types.TypeAndValue{},
-		Defs:  map[*ast.Ident]types.Object{},
-		Uses:  map[*ast.Ident]types.Object{},
+		Types:     map[ast.Expr]types.TypeAndValue{},
+		Defs:      map[*ast.Ident]types.Object{},
+		Uses:      map[*ast.Ident]types.Object{},
+		Implicits: map[ast.Node]types.Object{},
 	}
 	pkg := c.checker.Check(importPath, finder(find), info)
 	result := CheckedPackage{FilesLeftOut: pkg.LeftOut}
@@ -323,6 +324,12 @@ func (t *translator) statement(statement ast.Stmt, label *string) []Statement {
 		return t.forLoop(s, label)
 	case *ast.RangeStmt:
 		return t.rangeLoop(s, label)
+	case *ast.SwitchStmt:
+		return t.valueSwitch(s, label)
+	case *ast.TypeSwitchStmt:
+		return t.typeSwitch(s, label)
+	case *ast.SelectStmt:
+		return t.selectSwitch(s, label)
 	case *ast.LabeledStmt:
 		return t.statement(s.Stmt, &s.Label.Name)
 	case *ast.BranchStmt:
@@ -340,6 +347,16 @@ func (t *translator) scoped(whole ast.Stmt, setup []Int, statement Statement) []
 	return []Statement{StatementBlock{Block{Statements: statements, End: t.at(whole.End() - 1)}}}
 }
 
+func (t *translator) evaluate(exprs ...ast.Expr) Int {
+	return add[Statement](&t.out.Statements, StatementEvaluate{t.uses(exprs...)})
+}
+
+// beginWith has a block start by assigning to targets. Their values don't come from a call.
+func (t *translator) beginWith(block *Block, targets []Target) {
+	id := add[Statement](&t.out.Statements, StatementAssign{Assignment{Targets: targets}})
+	block.Statements = slices.Insert(block.Statements, 0, id)
+}
+
 func (t *translator) forLoop(s *ast.ForStmt, label *string) []Statement {
 	setup := t.statements(s.Init)
 	loop := Loop{Label: label, At: t.at(s.Pos()), Body: t.block(s.Body), Post: t.statements(s.Post)}
@@ -352,22 +369,106 @@ func (t *translator) forLoop(s *ast.ForStmt, label *string) []Statement {
 }
 
 func (t *translator) rangeLoop(s *ast.RangeStmt, label *string) []Statement {
-	setup := add[Statement](&t.out.Statements, StatementEvaluate{t.uses(s.X)})
-	var nextItem Assignment
+	setup := t.evaluate(s.X)
+	var targets []Target
 	for _, variable := range []ast.Expr{s.Key, s.Value} {
 		if variable != nil {
-			nextItem.Targets = append(nextItem.Targets, t.targets(variable)...)
+			targets = append(targets, t.targets(variable)...)
 		}
 	}
 	body := t.block(s.Body)
-	body.Statements = slices.Insert(
-		body.Statements, 0, add[Statement](&t.out.Statements, StatementAssign{nextItem}))
+	t.beginWith(&body, targets)
 	return t.scoped(s, []Int{setup}, StatementRepeat{Loop{
 		Label:     label,
 		At:        t.at(s.Pos()),
 		Condition: t.test(s.Pos(), QuestionHasItem{quote(s.X)}),
 		Body:      body,
 	}})
+}
+
+// clause translates a case that may be chosen once exprs are evaluated, or else a default.
+func (t *translator) clause(whole ast.Stmt, exprs []ast.Expr, body []ast.Stmt) Clause {
+	clause := Clause{
+		At:    t.at(whole.Pos()),
+		Title: "default",
+		Guard: GuardOtherwise{},
+		Body:  Block{Statements: t.statements(body...), End: t.at(whole.End() - 1)},
+	}
+	if len(exprs) > 0 {
+		clause.Title, clause.Guard = "case "+quote(exprs[0]), GuardMayMatch{t.uses()}
+	}
+	if len(exprs) > 1 {
+		clause.Title += ", …"
+	}
+	return clause
+}
+
+func (t *translator) valueSwitch(s *ast.SwitchStmt, label *string) []Statement {
+	setup := t.statements(s.Init)
+	hasTag := s.Tag != nil && t.info.Types[s.Tag].Value != constant.MakeBool(true)
+	if hasTag {
+		setup = append(setup, t.evaluate(s.Tag))
+	}
+	choice := Switch{Label: label, At: t.at(s.Pos())}
+	for _, statement := range s.Body.List {
+		c := statement.(*ast.CaseClause)
+		clause := t.clause(c, c.List, c.Body)
+		if len(c.List) > 0 && hasTag {
+			clause.Guard = GuardMayMatch{t.uses(c.List...)}
+		} else if len(c.List) > 0 {
+			condition := t.condition(c.List[0])
+			for _, next := range c.List[1:] {
+				condition = add[Condition](&t.out.Conditions, ConditionEither{condition, t.condition(next)})
+			}
+			clause.Guard = GuardHolds{condition}
+		}
+		choice.Clauses = append(choice.Clauses, clause)
+	}
+	return t.scoped(s, setup, StatementChoose{choice})
+}
+
+func (t *translator) typeSwitch(s *ast.TypeSwitchStmt, label *string) []Statement {
+	setup := append(t.statements(s.Init), t.evaluate(rightSide(s.Assign)))
+	choice := Switch{Label: label, At: t.at(s.Pos())}
+	for _, statement := range s.Body.List {
+		c := statement.(*ast.CaseClause)
+		clause := t.clause(c, c.List, c.Body)
+		if id, ok := t.variable(t.info.Implicits[c]); ok {
+			t.beginWith(&clause.Body, []Target{{Place: PlaceNewVariable{id}, At: clause.At}})
+		}
+		choice.Clauses = append(choice.Clauses, clause)
+	}
+	return t.scoped(s, setup, StatementChoose{choice})
+}
+
+// selectSwitch evaluates every case's channel and value before it chooses one, as Go does.
+func (t *translator) selectSwitch(s *ast.SelectStmt, label *string) []Statement {
+	var setup []Int
+	choice := Switch{Label: label, At: t.at(s.Pos()), IsSelect: true}
+	for _, statement := range s.Body.List {
+		c := statement.(*ast.CommClause)
+		var exprs []ast.Expr
+		if send, ok := c.Comm.(*ast.SendStmt); ok {
+			exprs = []ast.Expr{&ast.BinaryExpr{X: send.Chan, Op: token.ARROW, Y: send.Value}}
+		} else if c.Comm != nil {
+			exprs = []ast.Expr{rightSide(c.Comm)}
+		}
+		setup = append(setup, t.evaluate(exprs...))
+		clause := t.clause(c, exprs, c.Body)
+		if receive, ok := c.Comm.(*ast.AssignStmt); ok {
+			t.beginWith(&clause.Body, t.targets(receive.Lhs...))
+		}
+		choice.Clauses = append(choice.Clauses, clause)
+	}
+	return t.scoped(s, setup, StatementChoose{choice})
+}
+
+// rightSide returns x, from either of the statements `v := x` and `x`.
+func rightSide(statement ast.Stmt) ast.Expr {
+	if assignment, ok := statement.(*ast.AssignStmt); ok {
+		return assignment.Rhs[0]
+	}
+	return statement.(*ast.ExprStmt).X
 }
 
 func (t *translator) jump(s *ast.BranchStmt) []Statement {
@@ -381,6 +482,8 @@ func (t *translator) jump(s *ast.BranchStmt) []Statement {
 		jump.Destination = DestinationBreakOut{label}
 	case token.CONTINUE:
 		jump.Destination = DestinationNextTurn{label}
+	case token.FALLTHROUGH:
+		jump.Destination = DestinationNextClause{}
 	default:
 		t.isUnsupported = true
 	}

@@ -69,6 +69,7 @@ pub type Statement =
   | block(Block)
   | branch(If)
   | repeat(Loop)
+  | choose(Switch)
   | jump(Jump)
   | leave(Return)
 
@@ -97,10 +98,20 @@ pub data Loop {
   post: List<StatementId>,
 }
 
+// A switch or a select. What it evaluates before it chooses is in a block around this.
+pub data Switch { label: Text?, at: Position, is_select: Bool, clauses: List<Clause> }
+
+pub data Clause { at: Position, title: Text, guard: Guard, body: Block }
+
+pub type Guard =
+  | holds(ConditionId)  // in a switch with no tag
+  | may_match(ExpressionId)
+  | otherwise
+
 pub data Jump { at: Position, destination: Destination }
 
-// Each case has the statement's label, if any.
-pub type Destination = break_out(Text?) | next_turn(Text?)
+// A case's text is the label that the statement names.
+pub type Destination = break_out(Text?) | next_turn(Text?) | next_clause
 
 // `return a, b` assigns to the function's results, and then leaves.
 pub data Return { at: Position, results: Assignment }
