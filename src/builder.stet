@@ -14,8 +14,12 @@ type Builder {
   locals: Set<VariableId> = Set(),
   scopes: List<List<VariableId>> = [],  // the variables of each open scope, outermost first
   enclosing: List<Breakable> = [],      // outermost first
+  labels: Map<Text, Landing> = Map(),
   results: List<VariableId>,
 }
+
+// A label's node, and how many scopes are open there.
+data Landing { node: NodeId, depth: Size }
 
 // A statement that `break` can leave, with the ends of the paths that have jumped so far.
 data Breakable {
@@ -42,10 +46,22 @@ pub fn build(source: Declaration) -> List<Graph> {
 
 // Nodes
 
-fn Builder.add(edit self, at: Position, take event: Event, take node: Node = Node {}) {
-  id = @graph.nodes.size
+fn Builder.add_unlinked(
+  edit self,
+  at: Position,
+  take event: Event,
+  take node: Node = Node {},
+) -> NodeId {
   @graph.nodes.push(node)
   @graph.steps.push(Step { at, event })
+  @graph.nodes.size - 1
+}
+
+fn Builder.add(edit self, at: Position, take event: Event, take node: Node = Node {}) {
+  @continue_at(@add_unlinked(at, event, node))
+}
+
+fn Builder.continue_at(edit self, id: NodeId) {
   @jump_to(id)
   @open = [id]
 }
@@ -72,10 +88,20 @@ fn Builder.leave_scopes(edit self, depth: Size, at: Position) {
   if not clears.is_empty() { @add(at, :ends_scope, Node { clears }) }
 }
 
+fn Builder.statements(edit self, ids: [StatementId]) {
+  // A goto may come before its label, so the labels get their nodes first.
+  for id in ids {
+    :label(label) = @source.statements[id] else continue
+    @labels[label.name] = Landing { node: @add_unlinked(label.at, :passes), depth: @scopes.size }
+  }
+
+  for id in ids { @statement(id) }
+}
+
 fn Builder.block(edit self, block: Block) {
   depth = @scopes.size
   @scopes.push([])
-  for id in block.statements { @statement(id) }
+  @statements(block.statements)
   @leave_scopes(depth, block.end)
   @scopes.truncate(depth)
 }
@@ -256,11 +282,17 @@ fn Breakable.is_target_of(self, destination: Destination) -> Bool {
     :break_out(some(label)) | :next_turn(some(label)) => @label == label
     :next_turn(none) => @is_loop
     :break_out(none) | :next_clause => true
+    :goto(_) => false
   }
 }
 
 fn Builder.jump(edit self, jump: Jump) {
   @add(jump.at, :jumps(jump.destination))
+  if jump.destination is :goto(label) {
+    @leave_scopes(@labels[label].depth, jump.at)
+    return @jump_to(@labels[label].node)
+  }
+
   target = @enclosing.find_last_where(around => around.is_target_of(jump.destination))
     else panic("the type checker has matched each jump with a statement")
   @leave_scopes(@enclosing[target].depth, jump.at)
@@ -289,6 +321,7 @@ fn Builder.statement(edit self, id: StatementId) {
     }
     :repeat(statement) => @repeat(statement)
     :choose(switch) => @choose(switch)
+    :label(label) => @continue_at(@labels[label.name].node)
     :jump(jump) => @jump(jump)
     :leave(leave) => {
       @assign(leave.results, is_return: true)
@@ -301,6 +334,6 @@ fn Builder.function(edit self, function: Function) {
   @add(function.body.end, :passes)
   @scopes.push([])
   for variable in function.parameters + function.results { @declare(variable) }
-  for id in function.body.statements { @statement(id) }
+  @statements(function.body.statements)
   @leave_function(function.body.end, :ends_function)
 }

@@ -31,6 +31,7 @@ fn describe_jump(destination: Destination) -> Text {
     :next_turn(none) => "continue"
     :next_turn(some(label)) => "continue {label}"
     :next_clause => "fallthrough"
+    :goto(label) => "goto {label}"
   }
 }
 

@@ -282,3 +282,30 @@ test "a type switch's variable is a new one in each clause" {
   expect lost(`func a(e error) { switch e := e.(type) { default: e = f() }; use(e) }`)
     == ["abandoned 1"]
 }
+
+// Goto
+
+test "a goto can reach a test, or skip one" {
+  expect stories(`err := f(); if maybe() { goto done }; use(); done: use(err)`).is_empty()
+  expect stories(`err := f(); if maybe() { goto done }; use(err); done:`) == [
+    "f returns an error; it is stored in err; `maybe()` is true; goto done; "
+      + "the function ends without examining err",
+  ]
+}
+
+test "a goto that goes back overwrites the error of the try before" {
+  expect lost(`
+    func a() (err error) {
+    again:
+      err = f()
+      if maybe() { goto again }
+      return
+    }
+    `)
+    == ["overwritten 3 4 3"]
+}
+
+test "a goto ends the scopes that it leaves" {
+  expect stories(`{ err := f(); goto done; use(err) }; done:`)
+    == ["f returns an error; it is stored in err; goto done; the scope of err ends"]
+}

@@ -331,7 +331,11 @@ func (t *translator) statement(statement ast.Stmt, label *string) []Statement {
 	case *ast.SelectStmt:
 		return t.selectSwitch(s, label)
 	case *ast.LabeledStmt:
-		return t.statement(s.Stmt, &s.Label.Name)
+		if s.Label.Name == "_" {
+			return t.statement(s.Stmt, nil)
+		}
+		marker := StatementLabel{Label{Name: s.Label.Name, At: t.at(s.Pos())}}
+		return append([]Statement{marker}, t.statement(s.Stmt, &s.Label.Name)...)
 	case *ast.BranchStmt:
 		return t.jump(s)
 	case *ast.ReturnStmt:
@@ -484,8 +488,8 @@ func (t *translator) jump(s *ast.BranchStmt) []Statement {
 		jump.Destination = DestinationNextTurn{label}
 	case token.FALLTHROUGH:
 		jump.Destination = DestinationNextClause{}
-	default:
-		t.isUnsupported = true
+	case token.GOTO:
+		jump.Destination = DestinationGoto{*label}
 	}
 	return []Statement{StatementJump{jump}}
 }

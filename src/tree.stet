@@ -70,6 +70,7 @@ pub type Statement =
   | branch(If)
   | repeat(Loop)
   | choose(Switch)
+  | label(Label)
   | jump(Jump)
   | leave(Return)
 
@@ -108,10 +109,13 @@ pub type Guard =
   | may_match(ExpressionId)
   | otherwise
 
+// Marks the place that a goto goes to.
+pub data Label { name: Text, at: Position }
+
 pub data Jump { at: Position, destination: Destination }
 
 // A case's text is the label that the statement names.
-pub type Destination = break_out(Text?) | next_turn(Text?) | next_clause
+pub type Destination = break_out(Text?) | next_turn(Text?) | next_clause | goto(Text)
 
 // `return a, b` assigns to the function's results, and then leaves.
 pub data Return { at: Position, results: Assignment }
