@@ -40,6 +40,7 @@ pub fn build(source: Declaration) -> List<Graph> {
     }
 
     builder.function(function)
+    builder.graph.pass_on_shared_errors()
     take builder.graph
   })
 }
@@ -108,11 +109,22 @@ fn Builder.block(edit self, block: Block) {
 
 // Expressions
 
+fn Builder.share(edit self, variable: VariableId, at: Position) {
+  @add(at, :shares(variable), Node { examines: [variable] })
+}
+
 // Evaluates an expression whose value is tested or passed on.
 fn Builder.examine(edit self, id: ExpressionId) {
   match @source.expressions[id] {
     :variable(mention) => {
       @add(mention.at, :reads(mention.variable), Node { examines: [mention.variable] })
+    }
+    :address(mention) => @share(mention.variable, mention.at)
+    :closure(closure) => {
+      function = @source.functions[closure]
+      for capture in function.captures {
+        if capture.is_read { @share(capture.variable, function.at) }
+      }
     }
     :call(call) => for operand in call.operands { @examine(operand) }
     :logic(condition) => {
@@ -310,6 +322,7 @@ fn Builder.statement(edit self, id: StatementId) {
   match @source.statements[id] {
     :evaluate(expression) => @discard(expression, :ignored)
     :launch(expression) => @discard(expression, :launched)
+    :postpone(expression) => @discard(expression, :deferred)
     :assign(assignment) => @assign(assignment)
     :block(block) => @block(block)
     :branch(branch) => {
@@ -331,7 +344,7 @@ fn Builder.statement(edit self, id: StatementId) {
 }
 
 fn Builder.function(edit self, function: Function) {
-  @add(function.body.end, :passes)
+  @add(function.at, :passes)
   @scopes.push([])
   for variable in function.parameters + function.results { @declare(variable) }
   @statements(function.body.statements)

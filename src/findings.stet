@@ -21,6 +21,7 @@ pub data Finding {
 table describe_discard(how: Discard) -> Str {
   :blank    => "it is assigned to _"
   :ignored  => "the result is ignored"
+  :deferred => "the defer statement throws the result away"
   :launched => "the go statement throws the result away"
 }
 
@@ -94,7 +95,7 @@ fn explain(source: Declaration, graph: Graph, origin: Origin, path: [NodeId]) ->
 pub fn find(source: Declaration) -> List<Finding> {
   var findings = List<Finding>()
   for graph in builder.build(source) {
-    live = graph.reachable([0])
+    live = graph.reachable([0], _ => true)
     for origin in graph.origins {
       if not live.has(origin.node) { continue }
       for path in flow.losing_paths(graph.nodes, origin.node, origin.slot) {

@@ -42,6 +42,7 @@ test "an error that's never stored is abandoned at the call" {
   expect stories("_ = f()") == ["f returns an error; it is assigned to _"]
   expect stories("n, _ := pair(); use(n)") == ["pair returns an error; it is assigned to _"]
   expect stories("go f()") == ["f returns an error; the go statement throws the result away"]
+  expect stories("defer f()") == ["f returns an error; the defer statement throws the result away"]
   expect stories("_ = error(f())") == ["f returns an error; it is assigned to _"]
 }
 
@@ -308,4 +309,57 @@ test "a goto that goes back overwrites the error of the try before" {
 test "a goto ends the scopes that it leaves" {
   expect stories(`{ err := f(); goto done; use(err) }; done:`)
     == ["f returns an error; it is stored in err; goto done; the scope of err ends"]
+}
+
+// Closures and pointers
+
+test "a variable that a closure or a pointer can read passes its errors on" {
+  body = each(
+    `err := f(); go func() { use(err) }()`,
+    `var err error; check := func() { use(err) }; err = f(); check(); err = g(); check()`,
+    `var err error; run := func() { func() { use(err) }() }; err = f(); run()`,
+    `var err error; p := &err; err = f(); use(*p); err = g(); use(*p)`,
+    `var err error; p := &(err); other := f(); err = other; use(*p)`,
+    `var err error; func() { err = f() }(); use(err)`,
+    `for maybe() { err := f(); defer func() { use(err) }() }`,
+  )
+
+  expect stories(body).is_empty()
+}
+
+test "a method can take the address of an error that's a plain value" {
+  expect lost(`
+    type Code int
+    func (Code) Error() string
+    func (*Code) Show()
+    func a(next func() Code) { var code Code; show := code.Show; code = next(); show() }
+    `)
+    .is_empty()
+}
+
+test "an error can be lost before its variable is shared" {
+  expect lost(`func a() { err := f(); err = g(); use(&err) }`) == ["overwritten 1"]
+  expect lost(`func a() { for { err := f(); if maybe() { continue }; use(&err) } }`)
+    == ["abandoned 1"]
+}
+
+test "a closure doesn't examine a variable that it only assigns, or one that it hides" {
+  body = each(`err = nil`, `err := g(); use(err)`, `func(err error) { use(err) }(nil)`)
+  expect stories("err := f(); use(func() \{ {body} })").size == 1
+}
+
+test "function literals and package-level variables are checked too" {
+  found = samples.declarations(`
+    var failure = f()
+    var n, _ = pair()
+    var hook = func() { err := f(); err = g(); use(err) }
+    func a() { use(func() { f() }) }
+    `)
+    .flat_map(find)
+
+  expect found.map(finding => "{finding.call.at.line}: {finding.function}") == [
+    "2: a var declaration",
+    "3: a function literal in a var declaration",
+    "4: a function literal in a",
+  ]
 }

@@ -19,6 +19,7 @@ pub type Event =
   | passes  // The node only joins or splits paths.
   | calls
   | reads(VariableId)
+  | shares(VariableId)  // From here on, other code can read the variable at any time.
   | assigns(VariableId)
   | sets_result(VariableId)  // A return statement assigns to a named result.
   | discards(Discard)
@@ -32,12 +33,13 @@ pub type Event =
   | returns
   | ends_function
 
-pub type Discard = blank | ignored | launched
+pub type Discard = blank | ignored | launched | deferred
 
-// Returns the nodes that control can reach from `starts`, including those.
-pub fn Graph.reachable(self, starts: [NodeId]) -> Set<NodeId> {
+// Returns `starts`, and the nodes that control can reach from them through nodes that it may pass.
+pub fn Graph.reachable(self, starts: [NodeId], may_pass: fn(NodeId) -> Bool) -> Set<NodeId> {
   var reached = Set.of(starts), pending = copy starts
   while pending.pop() is some(id) {
+    if not may_pass(id) { continue }
     for next in @nodes[id].next {
       if reached.has(next) { continue }
       reached.add(next)
@@ -46,4 +48,26 @@ pub fn Graph.reachable(self, starts: [NodeId]) -> Set<NodeId> {
   }
 
   reached
+}
+
+// Marks an error as passed on when it's stored in a variable that a closure or a pointer may be
+// watching, since the graph can't show when they read it.
+pub fn Graph.pass_on_shared_errors(edit self) {
+  var shares = Map<VariableId, List<NodeId>>()
+  for id, step in @steps {
+    if step.event is :shares(variable) { shares.get_or_insert(variable, []).push(id) }
+  }
+
+  for variable, starts in shares {
+    // When its scope is entered again, it's a new variable that nothing has seen yet.
+    watched = @reachable(starts, id => not @ends_scope_of(id, variable))
+    for id in watched {
+      edit node = @nodes[id]
+      if node.store is some(store) and store.to == variable { node.examines.push(store.from) }
+    }
+  }
+}
+
+fn Graph.ends_scope_of(self, id: NodeId, variable: VariableId) -> Bool {
+  @steps[id].event is :ends_scope and @nodes[id].clears.has(variable)
 }

@@ -2,6 +2,7 @@
 package main
 
 import (
+	"fmt"
 	"go/ast"
 	"go/constant"
 	"go/token"
@@ -37,7 +38,7 @@ func (c *Checker) Check(importPath string, find func(string) (*Package, error)) 
 		for _, declaration := range file.Decls {
 			t := translator{positions: c.checker.Positions, info: info, ids: map[*types.Var]Int{}}
 			t.declaration(declaration)
-			if len(t.out.Functions) > 0 && !t.isUnsupported {
+			if len(t.out.Functions) > 0 {
 				result.Declarations = append(result.Declarations, t.out)
 			}
 		}
@@ -68,10 +69,15 @@ type translator struct {
 	positions *token.FileSet
 	info      *types.Info
 	ids       map[*types.Var]Int
-	results   *types.Tuple // of the function that's being translated
+	name      string          // of the declaration
+	open      []*openFunction // the functions around the code in hand, outermost first
 	out       Declaration
+}
 
-	isUnsupported bool // It has a construct that the tree can't describe yet.
+type openFunction struct {
+	Function
+	start     token.Pos
+	signature *types.Signature
 }
 
 // add appends an item to a list, and returns its position there.
@@ -100,28 +106,38 @@ func quote(expr ast.Expr) string {
 
 func (t *translator) declaration(declaration ast.Decl) {
 	t.out.File = t.positions.File(declaration.Pos()).Name()
-	if function, ok := declaration.(*ast.FuncDecl); ok && function.Body != nil {
-		name := function.Name.Name
-		if function.Recv != nil && len(function.Recv.List) > 0 {
-			name = strings.TrimPrefix(quote(function.Recv.List[0].Type), "*") + "." + name
+	switch d := declaration.(type) {
+	case *ast.FuncDecl:
+		t.name = d.Name.Name
+		if d.Recv != nil && len(d.Recv.List) > 0 {
+			t.name = strings.TrimPrefix(quote(d.Recv.List[0].Type), "*") + "." + t.name
 		}
-		t.function(name, t.info.Defs[function.Name].Type().(*types.Signature), function.Body)
+		if d.Body != nil {
+			t.function(t.name, d.Pos(), t.info.Defs[d.Name].Type(), d.Body)
+		}
+	case *ast.GenDecl:
+		if d.Tok == token.VAR {
+			t.name = "a var declaration"
+			body := &ast.BlockStmt{List: []ast.Stmt{&ast.DeclStmt{Decl: d}}, Rbrace: d.End() - 1}
+			t.function(t.name, d.Pos(), &types.Signature{}, body)
+		}
 	}
 }
 
-func (t *translator) function(name string, signature *types.Signature, body *ast.BlockStmt) Int {
-	t.results = signature.Results()
-	function := Function{
-		Name:       name,
-		Parameters: t.variables(signature.Params()),
-		Results:    t.variables(signature.Results()),
+func (t *translator) function(name string, start token.Pos, kind types.Type, body *ast.BlockStmt) Int {
+	f := &openFunction{start: start, signature: kind.(*types.Signature)}
+	f.Name, f.At = name, t.at(start)
+	f.Parameters, f.Results = t.variables(f.signature.Params()), t.variables(f.signature.Results())
+	if id, ok := t.variable(f.signature.Recv()); ok {
+		f.Parameters = append(f.Parameters, id)
 	}
-	if id, ok := t.variable(signature.Recv()); ok {
-		function.Parameters = append(function.Parameters, id)
-	}
-	function.Body = t.block(body)
-	return add(&t.out.Functions, function)
+	t.open = append(t.open, f)
+	f.Body = t.block(body)
+	t.open = t.open[:len(t.open)-1]
+	return add(&t.out.Functions, f.Function)
 }
+
+func (t *translator) innermost() *openFunction { return t.open[len(t.open)-1] }
 
 var errorInterface = types.Universe.Lookup("error").Type().Underlying().(*types.Interface)
 
@@ -143,13 +159,32 @@ func (t *translator) variable(object types.Object) (Int, bool) {
 	}
 	if _, isKnown := t.ids[v]; !isKnown {
 		variable := Variable{Name: v.Name()}
-		if v.Parent() != v.Pkg().Scope() {
+		if !isGlobal(v) {
 			at := t.at(v.Pos())
 			variable.DeclaredAt = &at
 		}
 		t.ids[v] = add(&t.out.Variables, variable)
 	}
 	return t.ids[v], true
+}
+
+func isGlobal(object types.Object) bool { return object.Parent() == object.Pkg().Scope() }
+
+// mention resolves a use of a variable, and tells each function literal that captures it.
+func (t *translator) mention(expr ast.Expr, isRead bool) (Mention, bool) {
+	name, _ := ast.Unparen(expr).(*ast.Ident)
+	object := t.info.Uses[name]
+	id, ok := t.variable(object)
+	if !ok {
+		return Mention{}, false
+	}
+	for _, f := range t.open {
+		capture := Capture{Variable: id, IsRead: isRead}
+		if !isGlobal(object) && object.Pos() < f.start && !slices.Contains(f.Captures, capture) {
+			f.Captures = append(f.Captures, capture)
+		}
+	}
+	return Mention{Variable: id, At: t.at(name.Pos())}, true
 }
 
 func (t *translator) variables(tuple *types.Tuple) (ids []Int) {
@@ -204,9 +239,19 @@ func (t *translator) operands(exprs ...ast.Expr) (ids []Int) {
 func (t *translator) essential(expr ast.Expr) (Int, bool) {
 	switch expr := ast.Unparen(expr).(type) {
 	case *ast.Ident:
-		if id, ok := t.variable(t.info.Uses[expr]); ok {
-			mention := Mention{Variable: id, At: t.at(expr.Pos())}
+		if mention, ok := t.mention(expr, true); ok {
 			return add[Expression](&t.out.Expressions, ExpressionVariable{mention}), true
+		}
+	case *ast.UnaryExpr:
+		if expr.Op == token.AND {
+			return t.address(expr.X)
+		}
+	case *ast.SelectorExpr:
+		// A method of an error that's a plain value may take its address, with no & in sight.
+		if kind := t.info.TypeOf(expr.X); kind != nil && !types.IsInterface(kind) {
+			if _, isPointer := kind.Underlying().(*types.Pointer); !isPointer {
+				return t.address(expr.X)
+			}
 		}
 	case *ast.CallExpr:
 		return t.call(expr)
@@ -215,9 +260,18 @@ func (t *translator) essential(expr ast.Expr) (Int, bool) {
 			return add[Expression](&t.out.Expressions, ExpressionLogic{t.condition(expr)}), true
 		}
 	case *ast.FuncLit:
-		t.isUnsupported = true
+		id := t.function("a function literal in "+t.name, expr.Pos(), t.info.TypeOf(expr), expr.Body)
+		return add[Expression](&t.out.Expressions, ExpressionClosure{id}), true
 	}
 	return 0, false
+}
+
+func (t *translator) address(expr ast.Expr) (Int, bool) {
+	mention, ok := t.mention(expr, true)
+	if !ok {
+		return 0, false
+	}
+	return add[Expression](&t.out.Expressions, ExpressionAddress{mention}), true
 }
 
 func (t *translator) call(expr *ast.CallExpr) (Int, bool) {
@@ -305,6 +359,8 @@ func (t *translator) statement(statement ast.Stmt, label *string) []Statement {
 		return []Statement{StatementEvaluate{t.uses(s.X)}}
 	case *ast.GoStmt:
 		return []Statement{StatementLaunch{t.value(s.Call)}}
+	case *ast.DeferStmt:
+		return []Statement{StatementPostpone{t.value(s.Call)}}
 	case *ast.AssignStmt:
 		if s.Tok != token.ASSIGN && s.Tok != token.DEFINE {
 			return []Statement{StatementEvaluate{t.uses(s.Lhs[0], s.Rhs[0])}}
@@ -341,8 +397,7 @@ func (t *translator) statement(statement ast.Stmt, label *string) []Statement {
 	case *ast.ReturnStmt:
 		return []Statement{StatementLeave{t.leave(s)}}
 	}
-	t.isUnsupported = true
-	return nil
+	panic(fmt.Sprintf("unknown statement %T", statement))
 }
 
 // scoped wraps a statement and its setup in the implicit block that Go puts around them.
@@ -521,11 +576,11 @@ func (t *translator) place(expr ast.Expr) Place {
 		if name.Name == "_" {
 			return PlaceBlank{}
 		}
-		if id, ok := t.variable(t.info.Defs[name]); ok {
+		if id, ok := t.variable(t.info.Defs[name]); ok && !isGlobal(t.info.Defs[name]) {
 			return PlaceNewVariable{id}
 		}
-		if id, ok := t.variable(t.info.Uses[name]); ok {
-			return PlaceVariable{id}
+		if mention, ok := t.mention(name, false); ok {
+			return PlaceVariable{mention.Variable}
 		}
 	}
 	return PlaceElsewhere{t.uses(expr)}
@@ -536,9 +591,10 @@ func (t *translator) leave(s *ast.ReturnStmt) Return {
 	if len(s.Results) == 0 {
 		return leave
 	}
-	for i := range t.results.Len() {
+	results := t.innermost().signature.Results()
+	for i := range results.Len() {
 		target := Target{At: leave.At}
-		if id, ok := t.variable(t.results.At(i)); ok {
+		if id, ok := t.variable(results.At(i)); ok {
 			target.Place = PlaceVariable{id}
 		} else {
 			target.Place = PlaceElsewhere{t.uses()}

@@ -8,6 +8,7 @@ pub type VariableId = Size
 pub type ExpressionId = Size
 pub type ConditionId = Size
 pub type StatementId = Size
+pub type FunctionId = Size
 
 pub data Position { line: Size, column: Size }
 
@@ -20,7 +21,7 @@ pub data Declaration {
   expressions: List<Expression>,
   conditions: List<Condition>,
   statements: List<Statement>,
-  functions: List<Function>,  // The last is the declaration itself.
+  functions: List<Function>,  // its function literals, and then itself
 }
 
 pub data Variable {
@@ -30,13 +31,20 @@ pub data Variable {
 
 pub data Function {
   name: Text,
+  at: Position,
   parameters: List<VariableId>,
   results: List<VariableId>,  // Only named results are variables.
+  captures: List<Capture>,
   body: Block,
 }
 
+// A variable of an enclosing function that a literal mentions. It may only be assigned to.
+pub data Capture { variable: VariableId, is_read: Bool }
+
 pub type Expression =
   | variable(Mention)
+  | address(Mention)
+  | closure(FunctionId)
   | call(Call)
   | logic(ConditionId)         // && or ||, which may skip its right side
   | other(List<ExpressionId>)  // anything else, with the parts that it uses, in order
@@ -65,6 +73,7 @@ pub type Question = is_true(Text) | has_item(Text)
 pub type Statement =
   | evaluate(ExpressionId)  // Its value is dropped.
   | launch(ExpressionId)    // go
+  | postpone(ExpressionId)  // defer
   | assign(Assignment)
   | block(Block)
   | branch(If)
