@@ -2,8 +2,8 @@
 import ./flow { Node, NodeId, Slot, Store }
 import ./graph { Discard, Event, Graph, Origin, Step }
 import ./tree {
-  Assignment, Block, ConditionId, Declaration, Destination, ExpressionId, Function, Jump, Loop,
-  Position, StatementId, Switch, Target, VariableId,
+  Assignment, Block, ConditionId, Declaration, Defer, Destination, ExpressionId, Function,
+  FunctionId, Jump, Loop, Position, StatementId, Switch, Target, VariableId,
 }
 
 type Builder {
@@ -13,10 +13,21 @@ type Builder {
   slot_count: Size,
   locals: Set<VariableId> = Set(),
   scopes: List<List<VariableId>> = [],  // the variables of each open scope, outermost first
-  enclosing: List<Breakable> = [],      // outermost first
-  labels: Map<Text, Landing> = Map(),
-  results: List<VariableId>,
+  frame: Frame,
+  inlined: List<FunctionId> = [],  // deferred literals that are part of this graph
 }
+
+// What belongs to the function in hand, which may be a deferred literal inside the graph's own.
+data Frame {
+  function: FunctionId,
+  depth: Size = 0,                  // how many scopes are open around it
+  enclosing: List<Breakable> = [],  // outermost first
+  labels: Map<Text, Landing> = Map(),
+  cleanup: Cleanup? = none,
+}
+
+// The deferred calls that run when the function returns, and the variables that they may need.
+data Cleanup { entry: NodeId, needs: Set<VariableId> }
 
 // A label's node, and how many scopes are open there.
 data Landing { node: NodeId, depth: Size }
@@ -31,18 +42,27 @@ data Breakable {
 }
 
 pub fn build(source: Declaration) -> List<Graph> {
-  source.functions.map(function => {
+  var graphs = List<Graph>(), inlined = Set<FunctionId>()
+
+  // Backwards, a function comes before the literals in it, so it's known which ones it took in.
+  for id, function in reverse source.functions {
+    if inlined.has(id) { continue }
     var builder = Builder {
       source,
       graph: Graph { function: function.name },
       slot_count: source.variables.size,
-      results: function.results,
+      frame: Frame { function: id },
     }
 
-    builder.function(function)
+    builder.graph.entries.push(0)
+    builder.add(function.at, :passes)
+    builder.function_body()
     builder.graph.pass_on_shared_errors()
-    take builder.graph
-  })
+    inlined.extend(builder.inlined)
+    graphs.push(take builder.graph)
+  }
+
+  graphs
 }
 
 // Nodes
@@ -93,7 +113,10 @@ fn Builder.statements(edit self, ids: [StatementId]) {
   // A goto may come before its label, so the labels get their nodes first.
   for id in ids {
     :label(label) = @source.statements[id] else continue
-    @labels[label.name] = Landing { node: @add_unlinked(label.at, :passes), depth: @scopes.size }
+    @frame.labels[label.name] = Landing {
+      node: @add_unlinked(label.at, :passes),
+      depth: @scopes.size,
+    }
   }
 
   for id in ids { @statement(id) }
@@ -235,9 +258,9 @@ fn Builder.repeat(edit self, statement: Loop) {
   head = @graph.nodes.size
   @add(statement.at, :passes)
   when_false = @decide(statement.condition)
-  @enclosing.push(Breakable { label: statement.label, is_loop: true, depth: @scopes.size })
+  @frame.enclosing.push(Breakable { label: statement.label, is_loop: true, depth: @scopes.size })
   @block(statement.body)
-  jumps = @enclosing.pop() else panic("the loop was pushed above")
+  jumps = @frame.enclosing.pop() else panic("the loop was pushed above")
   @open.extend(jumps.continues)
   @add(statement.body.end, :repeats)
   for post in statement.post { @statement(post) }
@@ -276,17 +299,23 @@ fn Builder.choose(edit self, switch: Switch) {
     @add(switch.at, :takes_no_clause)
   }
 
-  around = @enclosing.size
+  around = @frame.enclosing.size
   breaks = replace(edit @open, [])
-  @enclosing.push(Breakable { label: switch.label, is_loop: false, depth: @scopes.size, breaks })
+  @frame.enclosing.push(Breakable {
+    label: switch.label,
+    is_loop: false,
+    depth: @scopes.size,
+    breaks,
+  })
+
   for index, clause in switch.clauses {
-    @open = entries[index] + replace(edit @enclosing[around].continues, [])
+    @open = entries[index] + replace(edit @frame.enclosing[around].continues, [])
     @add(clause.at, :takes_clause(clause.title))
     @block(clause.body)
-    @enclosing[around].breaks.extend(@open)
+    @frame.enclosing[around].breaks.extend(@open)
   }
 
-  @open = (@enclosing.pop() else panic("the switch was pushed above")).breaks
+  @open = (@frame.enclosing.pop() else panic("the switch was pushed above")).breaks
 }
 
 fn Breakable.is_target_of(self, destination: Destination) -> Bool {
@@ -301,28 +330,23 @@ fn Breakable.is_target_of(self, destination: Destination) -> Bool {
 fn Builder.jump(edit self, jump: Jump) {
   @add(jump.at, :jumps(jump.destination))
   if jump.destination is :goto(label) {
-    @leave_scopes(@labels[label].depth, jump.at)
-    return @jump_to(@labels[label].node)
+    @leave_scopes(@frame.labels[label].depth, jump.at)
+    return @jump_to(@frame.labels[label].node)
   }
 
-  target = @enclosing.find_last_where(around => around.is_target_of(jump.destination))
+  target = @frame.enclosing.find_last_where(around => around.is_target_of(jump.destination))
     else panic("the type checker has matched each jump with a statement")
-  @leave_scopes(@enclosing[target].depth, jump.at)
-  edit around = @enclosing[target]
+  @leave_scopes(@frame.enclosing[target].depth, jump.at)
+  edit around = @frame.enclosing[target]
   edit ends = if jump.destination is :break_out(_) { around.breaks } else { around.continues }
   ends.append(replace(edit @open, []))
-}
-
-fn Builder.leave_function(edit self, at: Position, take event: Event) {
-  @add(at, event, Node { examines: @results })
-  @open = []
 }
 
 fn Builder.statement(edit self, id: StatementId) {
   match @source.statements[id] {
     :evaluate(expression) => @discard(expression, :ignored)
     :launch(expression) => @discard(expression, :launched)
-    :postpone(expression) => @discard(expression, :deferred)
+    :postpone(statement) => @postpone(statement)
     :assign(assignment) => @assign(assignment)
     :block(block) => @block(block)
     :branch(branch) => {
@@ -334,7 +358,7 @@ fn Builder.statement(edit self, id: StatementId) {
     }
     :repeat(statement) => @repeat(statement)
     :choose(switch) => @choose(switch)
-    :label(label) => @continue_at(@labels[label.name].node)
+    :label(label) => @continue_at(@frame.labels[label.name].node)
     :jump(jump) => @jump(jump)
     :leave(leave) => {
       @assign(leave.results, is_return: true)
@@ -343,10 +367,76 @@ fn Builder.statement(edit self, id: StatementId) {
   }
 }
 
-fn Builder.function(edit self, function: Function) {
-  @add(function.at, :passes)
+// Functions
+
+fn Builder.function(self) -> read Function { @source.functions[@frame.function] }
+
+fn Builder.function_body(edit self) {
+  function = @source.functions[@frame.function]
   @scopes.push([])
   for variable in function.parameters + function.results { @declare(variable) }
   @statements(function.body.statements)
   @leave_function(function.body.end, :ends_function)
+  @scopes.truncate(@frame.depth)
+}
+
+fn Builder.leave_function(edit self, at: Position, take event: Event) {
+  if @frame.cleanup is some(cleanup) {
+    variables = @scopes[@frame.depth..].flat_map(scope => copy scope)
+    clears = variables.filter(variable => not cleanup.needs.has(variable))
+    @add(at, event, Node { clears, next: [cleanup.entry] })
+  } else {
+    @add(at, event, Node { examines: @function().results })
+  }
+
+  @open = []
+}
+
+fn Builder.postpone(edit self, statement: Defer) {
+  @discard(statement.call, :deferred)
+  captures = if statement.literal is some(id) { copy @source.functions[id].captures } else { [] }
+  pointers = statement.pointers.map(pointer => pointer.variable)
+  reads = pointers + captures.filter(capture => capture.is_read).map(capture => capture.variable)
+
+  // Only here is it certain that the call runs at each return below, and at none above.
+  runs_once = @scopes.size == @frame.depth + 1 and not @function().has_goto
+  if not runs_once {
+    for variable in reads { @share(variable, statement.at) }
+    return
+  }
+
+  rest = @frame.cleanup else @new_cleanup()
+  body = replace(edit @open, [])
+  entry = @graph.nodes.size
+  if statement.literal is some(literal) and can_inline(@source.functions[literal]) {
+    @add(statement.at, :runs_deferred, Node { examines: pointers })
+    @inline(literal, entry, rest)
+  } else {
+    @add(statement.at, :passes, Node { examines: reads })
+    @jump_to(rest.entry)
+  }
+
+  needs = rest.needs.union(Set.of(pointers + captures.map(capture => capture.variable)))
+  @frame.cleanup = Cleanup { entry, needs }
+  @open = body
+}
+
+// Returns a cleanup that only hands the results to the caller.
+fn Builder.new_cleanup(edit self) -> Cleanup {
+  results = copy @function().results
+  entry = @add_unlinked(@function().body.end, :ends_function, Node { examines: results })
+  Cleanup { entry, needs: Set.of(results) }
+}
+
+// What a literal does after `recover` doesn't happen on a return, which the graph can't show.
+fn can_inline(literal: Function) -> Bool {
+  not literal.calls_recover and literal.results.is_empty()
+}
+
+fn Builder.inline(edit self, literal: FunctionId, entry: NodeId, take rest: Cleanup) {
+  @inlined.push(literal)
+  @graph.entries.push(entry)
+  outer = replace(edit @frame, Frame { function: literal, depth: @scopes.size, cleanup: rest })
+  @function_body()
+  @frame = outer
 }

@@ -40,6 +40,7 @@ fn describe_jump(destination: Destination) -> Text {
 fn describe(variables: [Variable], graph: Graph, id: NodeId, holders: [Slot]) -> Text? {
   node = graph.nodes[id]
   names = holders.filter_map(slot => variables.get(slot)?.name).join(" and ")
+  is_loss = flow.holders_after(node, holders).is_empty()
   match graph.steps[id].event {
     :assigns(variable) | :sets_result(variable)
         if node.store is some(store) and holders.has(store.from) => {
@@ -49,7 +50,7 @@ fn describe(variables: [Variable], graph: Graph, id: NodeId, holders: [Slot]) ->
     :sets_result(variable) if holders.has(variable) => {
       "the function returns another value in place of {variables[variable].name}"
     }
-    :discards(how) if holders.all(slot => node.clears.has(slot)) => describe_discard(how)
+    :discards(how) if is_loss => describe_discard(how)
     :answers(:is_true(condition), answer) => "`{condition}` is {answer}"
     :answers(:has_item(items), true) => "the range over `{items}` takes an item"
     :answers(:has_item(items), false) => "the range over `{items}` has no more items"
@@ -62,8 +63,10 @@ fn describe(variables: [Variable], graph: Graph, id: NodeId, holders: [Slot]) ->
       ended = holders.filter(slot => node.clears.has(slot)).map(slot => variables[slot].name)
       "the scope of {ended.join(" and ")} ends"
     }
-    :returns => "the function returns without examining {names}"
-    :ends_function => "the function ends without examining {names}"
+    :returns if is_loss => "the function returns without examining {names}"
+    :returns => "the function starts to return"
+    :runs_deferred => "the deferred function runs"
+    :ends_function if is_loss => "the function ends without examining {names}"
     else => none
   }
 }
@@ -95,7 +98,7 @@ fn explain(source: Declaration, graph: Graph, origin: Origin, path: [NodeId]) ->
 pub fn find(source: Declaration) -> List<Finding> {
   var findings = List<Finding>()
   for graph in builder.build(source) {
-    live = graph.reachable([0], _ => true)
+    live = graph.reachable(graph.entries, _ => true)
     for origin in graph.origins {
       if not live.has(origin.node) { continue }
       for path in flow.losing_paths(graph.nodes, origin.node, origin.slot) {

@@ -363,3 +363,67 @@ test "function literals and package-level variables are checked too" {
     "4: a function literal in a",
   ]
 }
+
+// Deferred calls
+
+test "an error that a deferred call examines or returns isn't lost" {
+  body = each(
+    `defer func() { use(err) }(); err = f(); return nil`,
+    `defer use(&err); err = f(); return nil`,
+    `defer func(p *error) { use(*p) }(&err); err = f(); return nil`,
+    `err = f(); defer use(err); return nil`,
+    `defer func() { result = err }(); err = f(); return nil`,
+    `defer func() { use(err) }(); defer func() { err = f() }(); return nil`,
+    `defer func() { defer func() { use(err) }(); err = f() }(); return nil`,
+    `defer func() { if result == nil { result = g() } }(); return f()`,
+    `defer func() { if recover() != nil { result = g() } }(); return f()`,
+    `if maybe() { defer func() { use(err) }(); err = f() }; return nil`,
+    `top: if maybe() { err = f(); goto end }; return nil; end: defer use(&err); goto top`,
+  )
+
+  expect lost("func a(err error) (result error) \{ {body} }").is_empty()
+}
+
+test "a deferred call sees only the variable's last error" {
+  defer = each(`func() { use(err) }()`, `use(&err)`, `func() { use(recover(), err) }()`)
+  expect lost("func a(err error) \{ defer {defer}; err = f(); err = g() }") == ["overwritten 1"]
+}
+
+test "a return above a defer statement doesn't run it" {
+  expect lost(`
+    func a() {
+      err := f()
+      if maybe() { return }
+      defer func() { use(err) }()
+    }
+    `)
+    == ["abandoned 2 3"]
+}
+
+test "a deferred function can overwrite the error that's being returned" {
+  expect lost(`
+    func a() (err error) {
+      defer func() {
+        err = g()
+      }()
+      return f()
+    }
+    `)
+    == ["overwritten 5 2 3"]
+}
+
+test "an error that a deferred function stores is lost unless the variable is a result" {
+  expect lost(`
+    func a() error {
+      var err error
+      defer func() { err = f() }()
+      return err
+    }
+    `)
+    == ["abandoned 3 5"]
+}
+
+test "a deferred function's own errors are reported once, even if the function never returns" {
+  expect stories(`defer func() { f() }(); for {}`) == ["f returns an error; the result is ignored"]
+  expect stories(`defer func() error { return f() }()`).size == 1
+}

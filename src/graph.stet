@@ -2,11 +2,12 @@
 import ./flow { Node, NodeId, Slot }
 import ./tree { Destination, Position, Question, VariableId }
 
-// The function starts at node 0. A variable's slot is its id, and later slots are temporary.
+// A variable's slot is its id, and later slots are temporary.
 pub data Graph {
   function: Text,
   nodes: List<Node> = [],
-  steps: List<Step> = [],  // There's one for each node.
+  steps: List<Step> = [],      // There's one for each node.
+  entries: List<NodeId> = [],  // where the function starts, and each deferred one that's in it
   origins: List<Origin> = [],
 }
 
@@ -31,6 +32,7 @@ pub type Event =
   | jumps(Destination)
   | ends_scope
   | returns
+  | runs_deferred
   | ends_function
 
 pub type Discard = blank | ignored | launched | deferred

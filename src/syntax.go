@@ -137,6 +137,10 @@ func (t *translator) function(name string, start token.Pos, kind types.Type, bod
 	return add(&t.out.Functions, f.Function)
 }
 
+func (t *translator) literal(expr *ast.FuncLit) Int {
+	return t.function("a function literal in "+t.name, expr.Pos(), t.info.TypeOf(expr), expr.Body)
+}
+
 func (t *translator) innermost() *openFunction { return t.open[len(t.open)-1] }
 
 var errorInterface = types.Universe.Lookup("error").Type().Underlying().(*types.Interface)
@@ -254,14 +258,13 @@ func (t *translator) essential(expr ast.Expr) (Int, bool) {
 			}
 		}
 	case *ast.CallExpr:
-		return t.call(expr)
+		return t.call(expr, append([]ast.Expr{expr.Fun}, expr.Args...))
 	case *ast.BinaryExpr:
 		if expr.Op == token.LAND || expr.Op == token.LOR {
 			return add[Expression](&t.out.Expressions, ExpressionLogic{t.condition(expr)}), true
 		}
 	case *ast.FuncLit:
-		id := t.function("a function literal in "+t.name, expr.Pos(), t.info.TypeOf(expr), expr.Body)
-		return add[Expression](&t.out.Expressions, ExpressionClosure{id}), true
+		return add[Expression](&t.out.Expressions, ExpressionClosure{t.literal(expr)}), true
 	}
 	return 0, false
 }
@@ -274,7 +277,26 @@ func (t *translator) address(expr ast.Expr) (Int, bool) {
 	return add[Expression](&t.out.Expressions, ExpressionAddress{mention}), true
 }
 
-func (t *translator) call(expr *ast.CallExpr) (Int, bool) {
+// calleeName returns a name such as "recover", "os.Exit" or "(*log.Logger).Fatal". It returns ""
+// for the call of a function value.
+func (t *translator) calleeName(call *ast.CallExpr) string {
+	name, _ := ast.Unparen(call.Fun).(*ast.Ident)
+	if selector, ok := ast.Unparen(call.Fun).(*ast.SelectorExpr); ok {
+		name = selector.Sel
+	}
+	switch callee := t.info.Uses[name].(type) {
+	case *types.Builtin:
+		return callee.Name()
+	case *types.Func:
+		return callee.FullName()
+	}
+	return ""
+}
+
+func (t *translator) call(expr *ast.CallExpr, operands []ast.Expr) (Int, bool) {
+	if t.calleeName(expr) == "recover" {
+		t.innermost().CallsRecover = true
+	}
 	callee := t.info.Types[expr.Fun]
 	if callee.IsType() && isError(callee.Type) && len(expr.Args) == 1 {
 		return t.value(expr.Args[0]), true // A conversion gives the same error another type.
@@ -288,7 +310,7 @@ func (t *translator) call(expr *ast.CallExpr) (Int, bool) {
 		return 0, false
 	}
 	call.Name, call.At = quote(expr.Fun), t.at(expr.Pos())
-	call.Operands = append(t.operands(expr.Fun), t.operands(expr.Args...)...)
+	call.Operands = t.operands(operands...)
 	return add[Expression](&t.out.Expressions, ExpressionCall{call}), true
 }
 
@@ -360,7 +382,7 @@ func (t *translator) statement(statement ast.Stmt, label *string) []Statement {
 	case *ast.GoStmt:
 		return []Statement{StatementLaunch{t.value(s.Call)}}
 	case *ast.DeferStmt:
-		return []Statement{StatementPostpone{t.value(s.Call)}}
+		return []Statement{StatementPostpone{t.postpone(s)}}
 	case *ast.AssignStmt:
 		if s.Tok != token.ASSIGN && s.Tok != token.DEFINE {
 			return []Statement{StatementEvaluate{t.uses(s.Lhs[0], s.Rhs[0])}}
@@ -545,8 +567,35 @@ func (t *translator) jump(s *ast.BranchStmt) []Statement {
 		jump.Destination = DestinationNextClause{}
 	case token.GOTO:
 		jump.Destination = DestinationGoto{*label}
+		t.innermost().HasGoto = true
 	}
 	return []Statement{StatementJump{jump}}
+}
+
+func (t *translator) postpone(s *ast.DeferStmt) Defer {
+	statement := Defer{At: t.at(s.Pos())}
+	var operands []ast.Expr
+	if literal, ok := ast.Unparen(s.Call.Fun).(*ast.FuncLit); ok {
+		id := t.literal(literal)
+		statement.Literal = &id
+	} else {
+		operands = append(operands, s.Call.Fun)
+	}
+	for _, argument := range s.Call.Args {
+		if unary, ok := ast.Unparen(argument).(*ast.UnaryExpr); ok && unary.Op == token.AND {
+			if mention, ok := t.mention(unary.X, true); ok {
+				statement.Pointers = append(statement.Pointers, mention)
+				continue
+			}
+		}
+		operands = append(operands, argument)
+	}
+	call, isEssential := t.call(s.Call, operands)
+	if !isEssential {
+		call = t.uses(operands...)
+	}
+	statement.Call = call
+	return statement
 }
 
 func (t *translator) variableSpecs(declaration *ast.GenDecl) (statements []Statement) {

@@ -35,6 +35,8 @@ pub data Function {
   parameters: List<VariableId>,
   results: List<VariableId>,  // Only named results are variables.
   captures: List<Capture>,
+  has_goto: Bool,
+  calls_recover: Bool,
   body: Block,
 }
 
@@ -73,7 +75,7 @@ pub type Question = is_true(Text) | has_item(Text)
 pub type Statement =
   | evaluate(ExpressionId)  // Its value is dropped.
   | launch(ExpressionId)    // go
-  | postpone(ExpressionId)  // defer
+  | postpone(Defer)
   | assign(Assignment)
   | block(Block)
   | branch(If)
@@ -82,6 +84,13 @@ pub type Statement =
   | label(Label)
   | jump(Jump)
   | leave(Return)
+
+pub data Defer {
+  at: Position,
+  literal: FunctionId?,     // the function that's called, if it's written in the statement
+  pointers: List<Mention>,  // the arguments of the form &err
+  call: ExpressionId,       // Its operands leave out those two.
+}
 
 pub data Block { statements: List<StatementId>, end: Position }
 
