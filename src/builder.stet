@@ -3,7 +3,7 @@ import ./flow { Node, NodeId, Slot, Store }
 import ./graph { Discard, Event, Graph, Origin, Step }
 import ./tree {
   Assignment, Block, ConditionId, Declaration, Defer, Destination, ExpressionId, Function,
-  FunctionId, Jump, Loop, Position, StatementId, Switch, Target, VariableId,
+  FunctionId, Jump, Loop, Position, StatementId, Stop, Switch, Target, VariableId,
 }
 
 type Builder {
@@ -364,6 +364,7 @@ fn Builder.statement(edit self, id: StatementId) {
       @assign(leave.results, is_return: true)
       @leave_function(leave.at, :returns)
     }
+    :stop(stop) => @stop(stop)
   }
 }
 
@@ -389,6 +390,18 @@ fn Builder.leave_function(edit self, at: Position, take event: Event) {
     @add(at, event, Node { examines: @function().results })
   }
 
+  @open = []
+}
+
+fn Builder.stop(edit self, stop: Stop) {
+  @examine(stop.operands)
+
+  // A deferred call may recover from a panic, and then the function returns its results.
+  if stop.runs_deferred and (@function().has_defer or @frame.cleanup is not none) {
+    return @leave_function(stop.at, :stops(stop.name))
+  }
+
+  @add(stop.at, :stops(stop.name))
   @open = []
 }
 

@@ -65,6 +65,8 @@ fn describe(variables: [Variable], graph: Graph, id: NodeId, holders: [Slot]) ->
     }
     :returns if is_loss => "the function returns without examining {names}"
     :returns => "the function starts to return"
+    :stops(name) if is_loss => "{name} stops the function before {names} is examined"
+    :stops(name) => "{name} stops the function"
     :runs_deferred => "the deferred function runs"
     :ends_function if is_loss => "the function ends without examining {names}"
     else => none

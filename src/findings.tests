@@ -427,3 +427,35 @@ test "a deferred function's own errors are reported once, even if the function n
   expect stories(`defer func() { f() }(); for {}`) == ["f returns an error; the result is ignored"]
   expect stories(`defer func() error { return f() }()`).size == 1
 }
+
+// Calls that never return
+
+test "a path ends at a call that never returns" {
+  stop = each("panic(1)", "os.Exit(1)", "log.Fatal()", `l.Panicf("")`)
+  expect lost("""
+    import ("log"; "os")
+    func a(l *log.Logger) error \{
+      err := f()
+      if maybe() \{
+        {stop}
+        g()
+      }
+      return err
+    }
+    """)
+    == ["abandoned 3 4 5"]
+}
+
+test "a call that only has the name of one that never returns does return" {
+  expect stories(`panic := use; err := f(); panic(); use(err)`).is_empty()
+}
+
+test "a panic passes its argument on" { expect stories(`err := f(); panic(err)`).is_empty() }
+
+test "a panic runs the deferred calls, and an exit doesn't" {
+  expect stories(`err := f(); defer func() { use(err) }(); panic(1)`).is_empty()
+  expect lost(`func a(h func()) (err error) { if maybe() { defer h() }; err = f(); panic(1) }`)
+    .is_empty()
+  expect lost(`import "os"; func a() { err := f(); defer func() { use(err) }(); os.Exit(1) }`)
+    == ["abandoned 1"]
+}

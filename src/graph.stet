@@ -32,6 +32,7 @@ pub type Event =
   | jumps(Destination)
   | ends_scope
   | returns
+  | stops(Text)
   | runs_deferred
   | ends_function
 

@@ -13,6 +13,16 @@ pub const standard_library: List<(Text, Text)> = [
       func Open(name string) (*File, error)
       func (f *File) Close() error
       func Remove(name string) error
+      func Exit(code int)
+      `,
+  ),
+  (
+    "goroot/src/log/log.go",
+    `
+      package log
+      type Logger struct{}
+      func Fatal(v ...any)
+      func (l *Logger) Panicf(format string, v ...any)
       `,
   ),
 ]

@@ -7,6 +7,7 @@ import (
 	"go/constant"
 	"go/token"
 	"go/types"
+	"regexp"
 	"slices"
 	"strings"
 
@@ -374,6 +375,9 @@ func (t *translator) statement(statement ast.Stmt, label *string) []Statement {
 	case nil, *ast.EmptyStmt:
 		return nil
 	case *ast.ExprStmt:
+		if stop, ok := t.stop(s.X); ok {
+			return []Statement{StatementStop{stop}}
+		}
 		return []Statement{StatementEvaluate{t.value(s.X)}}
 	case *ast.SendStmt:
 		return []Statement{StatementEvaluate{t.uses(s.Chan, s.Value)}}
@@ -572,7 +576,33 @@ func (t *translator) jump(s *ast.BranchStmt) []Statement {
 	return []Statement{StatementJump{jump}}
 }
 
+// These match the names of the calls that never return.
+var (
+	exits   = regexp.MustCompile(`^((os|syscall)\.Exit|(log|\(\*log\.Logger\))\.Fatal(f|ln)?)$`)
+	unwinds = regexp.MustCompile(`^(panic|runtime\.Goexit|(log|\(\*log\.Logger\))\.Panic(f|ln)?|` +
+		`\(\*?testing\.(common|TB)\)\.(Fatalf?|FailNow|Skipf?|SkipNow))$`)
+)
+
+func (t *translator) stop(expr ast.Expr) (Stop, bool) {
+	call, ok := ast.Unparen(expr).(*ast.CallExpr)
+	if !ok {
+		return Stop{}, false
+	}
+	name := t.calleeName(call)
+	runsDeferred := unwinds.MatchString(name)
+	if !runsDeferred && !exits.MatchString(name) {
+		return Stop{}, false
+	}
+	return Stop{
+		At:           t.at(call.Pos()),
+		Name:         quote(call.Fun),
+		Operands:     t.uses(call),
+		RunsDeferred: runsDeferred,
+	}, true
+}
+
 func (t *translator) postpone(s *ast.DeferStmt) Defer {
+	t.innermost().HasDefer = true
 	statement := Defer{At: t.at(s.Pos())}
 	var operands []ast.Expr
 	if literal, ok := ast.Unparen(s.Call.Fun).(*ast.FuncLit); ok {

@@ -36,6 +36,7 @@ pub data Function {
   results: List<VariableId>,  // Only named results are variables.
   captures: List<Capture>,
   has_goto: Bool,
+  has_defer: Bool,
   calls_recover: Bool,
   body: Block,
 }
@@ -84,6 +85,7 @@ pub type Statement =
   | label(Label)
   | jump(Jump)
   | leave(Return)
+  | stop(Stop)
 
 pub data Defer {
   at: Position,
@@ -137,3 +139,6 @@ pub type Destination = break_out(Text?) | next_turn(Text?) | next_clause | goto(
 
 // `return a, b` assigns to the function's results, and then leaves.
 pub data Return { at: Position, results: Assignment }
+
+// A call that never returns. A panic runs the deferred calls, and os.Exit doesn't.
+pub data Stop { at: Position, name: Text, operands: ExpressionId, runs_deferred: Bool }
