@@ -58,6 +58,7 @@ pub fn build(source: Declaration) -> List<Graph> {
     builder.add(function.at, :passes)
     builder.function_body()
     builder.graph.pass_on_shared_errors()
+    builder.graph.abandon_in_endless_loops(builder.locals)
     inlined.extend(builder.inlined)
     graphs.push(take builder.graph)
   }
@@ -114,7 +115,7 @@ fn Builder.statements(edit self, ids: [StatementId]) {
   for id in ids {
     :label(label) = @source.statements[id] else continue
     @frame.labels[label.name] = Landing {
-      node: @add_unlinked(label.at, :passes),
+      node: @add_unlinked(label.at, :may_loop),
       depth: @scopes.size,
     }
   }
@@ -256,7 +257,7 @@ fn Builder.store(edit self, target: Target, value: Slot?, is_return: Bool) {
 
 fn Builder.repeat(edit self, statement: Loop) {
   head = @graph.nodes.size
-  @add(statement.at, :passes)
+  @add(statement.at, :may_loop)
   when_false = @decide(statement.condition)
   @frame.enclosing.push(Breakable { label: statement.label, is_loop: true, depth: @scopes.size })
   @block(statement.body)

@@ -57,6 +57,7 @@ fn describe(variables: [Variable], graph: Graph, id: NodeId, holders: [Slot]) ->
     :takes_clause(title) => "`{title}` is taken"
     :takes_no_clause => "no case of the switch matches"
     :blocks_forever => "the select waits forever, and {names} is never examined"
+    :may_loop if is_loss => "the code from here on runs forever, and never examines {names}"
     :repeats => "the loop goes back to its start"
     :jumps(destination) => describe_jump(destination)
     :ends_scope if holders.any(slot => node.clears.has(slot)) => {

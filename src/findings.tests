@@ -181,6 +181,13 @@ test "a loop that examines an error may not run at all" {
   ]
 }
 
+test "an error is abandoned at an endless loop that never looks at it" {
+  ending = "the code from here on runs forever, and never examines err"
+  endless = each(`for { use() }`, `for true { for maybe() {} }`, `top: use(); goto top`)
+  expect stories("err := f(); {endless}") == ["f returns an error; it is stored in err; {ending}"]
+  expect stories(`err := f(); for { saved := err; use(saved) }`).is_empty()
+}
+
 test "a range assigns to its variables" {
   expect lost(`func a(all []error) { err := f(); for _, err = range all {}; use(err) }`)
     == ["overwritten 1"]

@@ -28,6 +28,7 @@ pub type Event =
   | takes_clause(Text)
   | takes_no_clause
   | blocks_forever
+  | may_loop  // the head of a loop, or a label
   | repeats
   | jumps(Destination)
   | ends_scope
@@ -73,4 +74,32 @@ pub fn Graph.pass_on_shared_errors(edit self) {
 
 fn Graph.ends_scope_of(self, id: NodeId, variable: VariableId) -> Bool {
   @steps[id].event is :ends_scope and @nodes[id].clears.has(variable)
+}
+
+// Returns the nodes from which some path gets to the function's end.
+fn Graph.nodes_that_can_end(self) -> Set<NodeId> {
+  var reversed = Graph { function: @function, nodes: @nodes.map(_ => Node {}) }
+  var ends = List<NodeId>()
+  for id, node in @nodes {
+    if node.next.is_empty() { ends.push(id) }
+    for next in node.next { reversed.nodes[next].next.push(id) }
+  }
+
+  reversed.reachable(ends, _ => true)
+}
+
+// Empties each variable at the head of a loop that never ends and never touches it. Without this,
+// its error would go round forever, neither examined nor lost.
+pub fn Graph.abandon_in_endless_loops(edit self, variables: Set<VariableId>) {
+  can_end = @nodes_that_can_end()
+  for head in 0..@nodes.size {
+    if @steps[head].event is not :may_loop or can_end.has(head) { continue }
+    var touched = Set<Slot>()
+    for id in @reachable([head], _ => true) {
+      touched.extend(@nodes[id].examines)
+      if @steps[id].event is :reads(variable) | :assigns(variable) { touched.add(variable) }
+    }
+
+    @nodes[head].clears = variables.difference(touched).keys()
+  }
 }
