@@ -2,9 +2,10 @@
 import ./builder
 import ./flow { NodeId, Slot }
 import ./graph { Discard, Graph, Origin }
+import ./mistakes { Mistake }
 import ./tree { Declaration, Destination, Position, Variable }
 
-pub type Kind = overwritten | abandoned
+pub type Kind = overwritten | abandoned | mistaken
 
 pub data Remark { at: Position, text: Text }
 
@@ -16,6 +17,7 @@ pub data Finding {
   call: Remark,
   steps: List<Remark>,  // between the call and the loss
   loss: Remark,
+  mistake: Remark?,  // where another error is examined in its place
 }
 
 table describe_discard(how: Discard) -> Str {
@@ -36,6 +38,22 @@ fn describe_jump(destination: Destination) -> Text {
   }
 }
 
+// Tells a variable apart from the others of its name.
+fn identify(variable: Variable) -> Text {
+  at = variable.declared_at else return "the package's {variable.name}"
+  "the {variable.name} declared at {at.line}:{at.column}"
+}
+
+fn describe_mistake(variables: [Variable], mistake: Mistake) -> Remark {
+  other = identify(variables[mistake.other])
+  text = match mistake.mix_up {
+    :outer_for_inner => "this examines {other}, which never got the error"
+    :inner_for_outer => "this examines {other}, which hides the one that holds the error"
+  }
+
+  Remark { at: mistake.at, text }
+}
+
 // Says what a node does to the error that's in `holders`, if it's worth a line.
 fn describe(variables: [Variable], graph: Graph, id: NodeId, holders: [Slot]) -> Text? {
   node = graph.nodes[id]
@@ -44,7 +62,9 @@ fn describe(variables: [Variable], graph: Graph, id: NodeId, holders: [Slot]) ->
   match graph.steps[id].event {
     :assigns(variable) | :sets_result(variable)
         if node.store is some(store) and holders.has(store.from) => {
-      "it is stored in {variables[variable].name}"
+      stored = "it is stored in {variables[variable].name}"
+      hidden = variables[variable].hides else return stored
+      "{stored}, which hides {identify(variables[hidden])}"
     }
     :assigns(variable) if holders.has(variable) => "{variables[variable].name} is assigned again"
     :sets_result(variable) if holders.has(variable) => {
@@ -75,25 +95,36 @@ fn describe(variables: [Variable], graph: Graph, id: NodeId, holders: [Slot]) ->
 }
 
 fn explain(source: Declaration, graph: Graph, origin: Origin, path: [NodeId]) -> Finding {
-  var steps = List<Remark>(), holders: List<Slot> = [origin.slot]
-  for id in path[1..] {
+  last = path[path.size - 1]
+  var steps = List<Remark>(), holders: List<Slot> = [origin.slot], mistake: Mistake? = none
+  for id in path[1..path.size - 1] {
     if describe(source.variables, graph, id, holders) is some(text) {
       steps.push(Remark { at: graph.steps[id].at, text })
     }
 
+    mistake = mistake else mistakes.on_path(source, graph, id, holders)
     holders = flow.holders_after(graph.nodes[id], holders)
   }
 
-  last = graph.steps[path[path.size - 1]]
-  loss = steps.pop() else panic("a node that loses an error has a description")
+  mistake = mistake else mistakes.after_scope(source, graph, last, holders)
+  loss = describe(source.variables, graph, last, holders)
+    else panic("a node that loses an error has a description")
+  is_overwritten = graph.steps[last].event is :assigns(_)
   Finding {
     file: source.file,
     function: graph.function,
     callee: origin.name,
-    kind: if last.event is :assigns(_) { :overwritten } else { :abandoned },
+    kind: if mistake is not none {
+      :mistaken
+    } else if is_overwritten {
+      :overwritten
+    } else {
+      :abandoned
+    },
     call: Remark { at: graph.steps[origin.node].at, text: "{origin.name} returns an error" },
     steps,
-    loss,
+    loss: Remark { at: graph.steps[last].at, text: loss },
+    mistake: mistake.map(found => describe_mistake(source.variables, found)),
   }
 }
 

@@ -288,7 +288,7 @@ test "a receive overwrites its variable, and a select with no cases never ends" 
 
 test "a type switch's variable is a new one in each clause" {
   expect lost(`func a(e error) { switch e := e.(type) { default: e = f() }; use(e) }`)
-    == ["abandoned 1"]
+    == ["mistaken 1"]
 }
 
 // Goto
@@ -465,4 +465,67 @@ test "a panic runs the deferred calls, and an exit doesn't" {
     .is_empty()
   expect lost(`import "os"; func a() { err := f(); defer func() { use(err) }(); os.Exit(1) }`)
     == ["abandoned 1"]
+}
+
+// Errors that are mistaken for others
+
+// Returns what each finding says about the other variable.
+fn mix_ups(sample: Str) -> List<Text> {
+  samples.declarations(sample).flat_map(find).map(finding => {
+    mistake = finding.mistake else return "{finding.kind}"
+    "{finding.kind}: line {mistake.at.line}: {mistake.text}"
+  })
+}
+
+test "an inner variable takes the error, and the outer one is checked" {
+  sample = `
+    func a() error {
+      var err error
+      if maybe() {
+        n, err := pair()
+        use(n)
+      }
+      return err
+    }
+    `
+
+  expect lost(sample) == ["mistaken 4 6"]
+  expect mix_ups(sample)
+    == ["mistaken: line 7: this examines the err declared at 2:7, which never got the error"]
+}
+
+test "the outer variable may be a result, the package's, or several scopes out" {
+  sample = each(
+    `func a() (err error) { { err := f() }; return }`,
+    `func a() (err error) { defer func() { err := f() }(); return }`,
+    `var err error; func a() { { err := f() }; use(err) }`,
+    `func a(err error) { { var err error; { err := f() } }; use(err) }`,
+  )
+
+  expect lost(sample) == ["mistaken 1"]
+}
+
+test "the outer variable takes the error, and an inner one is checked" {
+  expect mix_ups(`
+    func a() {
+      err := f()
+      if err := g(); err != nil { use() }
+    }
+    `)
+    == [
+      "mistaken: line 3: this examines the err declared at 3:6, "
+        + "which hides the one that holds the error",
+    ]
+}
+
+test "it's no mistake if the outer variable gets a new value first, or is declared later" {
+  expect mix_ups(`func a(err error) { { err := f() }; err = g(); use(err) }`) == ["abandoned"]
+  expect mix_ups(`func a() { { err := f() }; var err error; use(err) }`) == ["abandoned"]
+}
+
+test "a closure's own variable is shown to hide the one outside it" {
+  expect stories(`var err error; func() { err := f() }(); use(err)`) == [
+    "f returns an error; it is stored in err, which hides the err declared at 1:32; "
+      + "the function ends without examining err",
+  ]
 }

@@ -17,6 +17,10 @@ pub data Node {
   next: List<NodeId> = [],  // The function ends at a node that has none, and every slot is emptied.
 }
 
+pub fn Node.reads(self, slot: Slot) -> Bool { @examines.has(slot) or @store?.from == slot }
+
+pub fn Node.replaces(self, slot: Slot) -> Bool { @clears.has(slot) or @store?.to == slot }
+
 // The error has just passed `node`, unexamined, and is in each of `holders`.
 data State { node: NodeId, holders: List<Slot> }
 

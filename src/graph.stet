@@ -40,9 +40,11 @@ pub type Event =
 pub type Discard = blank | ignored | launched | deferred
 
 // Returns `starts`, and the nodes that control can reach from them through nodes that it may pass.
+// The nearest come first.
 pub fn Graph.reachable(self, starts: [NodeId], may_pass: fn(NodeId) -> Bool) -> Set<NodeId> {
-  var reached = Set.of(starts), pending = copy starts
-  while pending.pop() is some(id) {
+  var reached = Set.of(starts), pending = copy starts, done = 0
+  while pending.get(done) is some(id) {
+    done += 1
     if not may_pass(id) { continue }
     for next in @nodes[id].next {
       if reached.has(next) { continue }

@@ -56,6 +56,30 @@ test "each finding is printed with its path" with scenarios {
   })
 }
 
+test "a mistaken error's finding says which variable was examined" with scenarios {
+  source = `
+    package m
+
+    func Load(read func() (string, error), fresh bool) (text string, err error) {
+      if fresh {
+        data, err := read()
+        text = data
+      }
+      return text, err
+    }
+    `
+
+  expected = `
+    a.go:5:18: mistaken: the error from read is lost at line 7, in Load
+        5:18  read returns an error
+        5:11  it is stored in err, which hides the err declared at 3:66
+        7:3   the scope of err ends
+        note: 8:16: this examines the err declared at 3:66, which never got the error
+    `
+
+  with_files([("m/a.go", source)], () => { expect run_command("m").stdout == "{expected}\n\n" })
+}
+
 test "a file's name can't send control characters to the terminal" with scenarios {
   with_files([("m/a\u{1b}.go", `package m; func A(f func() error) { f() }`)], () => {
     expect run_command("m").stdout.starts_with("a\u{fffd}.go:1:37: abandoned")

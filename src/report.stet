@@ -18,6 +18,10 @@ pub fn render(finding: Finding) -> Text {
     lines.push("    {place(remark.at).pad_end(width)}  {remark.text}")
   }
 
+  if finding.mistake is some(mistake) {
+    lines.push("    note: {place(mistake.at)}: {mistake.text}")
+  }
+
   // Names come from files that the user may not have written.
   lines.map(line => printf.replace_control_chars(line) + "\n").join("") + "\n"
 }

@@ -167,10 +167,22 @@ func (t *translator) variable(object types.Object) (Int, bool) {
 		if !isGlobal(v) {
 			at := t.at(v.Pos())
 			variable.DeclaredAt = &at
+			variable.Hides = t.hiddenBy(v)
 		}
 		t.ids[v] = add(&t.out.Variables, variable)
 	}
 	return t.ids[v], true
+}
+
+func (t *translator) hiddenBy(v *types.Var) *Int {
+	if v.Parent() == nil {
+		return nil
+	}
+	_, outer := v.Parent().Parent().LookupParent(v.Name(), v.Pos())
+	if id, ok := t.variable(outer); ok {
+		return &id
+	}
+	return nil
 }
 
 func isGlobal(object types.Object) bool { return object.Parent() == object.Pkg().Scope() }

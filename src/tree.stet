@@ -27,6 +27,7 @@ pub data Declaration {
 pub data Variable {
   name: Text,
   declared_at: Position?,  // It's none for a variable of the package.
+  hides: VariableId?,      // what its name would mean if it hadn't been declared
 }
 
 pub data Function {
