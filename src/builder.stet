@@ -1,6 +1,6 @@
 // Builds the graph of each function in a declaration.
 import ./flow { Node, NodeId, Slot, Store }
-import ./graph { Discard, Event, Graph, Origin, Step }
+import ./graph { Discard, Event, Graph, Origin, Step, Write }
 import ./tree {
   Assignment, Block, ConditionId, Declaration, Defer, Destination, ExpressionId, Function,
   FunctionId, Jump, Loop, Position, StatementId, Stop, Switch, Target, VariableId,
@@ -11,7 +11,6 @@ type Builder {
   graph: Graph,
   open: List<NodeId> = [],  // Control goes from each of these to the next node that's added.
   slot_count: Size,
-  locals: Set<VariableId> = Set(),
   scopes: List<List<VariableId>> = [],  // the variables of each open scope, outermost first
   frame: Frame,
   inlined: List<FunctionId> = [],  // deferred literals that are part of this graph
@@ -58,7 +57,7 @@ pub fn build(source: Declaration) -> List<Graph> {
     builder.add(function.at, :passes)
     builder.function_body()
     builder.graph.pass_on_shared_errors()
-    builder.graph.abandon_in_endless_loops(builder.locals)
+    builder.graph.abandon_in_endless_loops()
     inlined.extend(builder.inlined)
     graphs.push(take builder.graph)
   }
@@ -100,7 +99,7 @@ fn Builder.new_slot(edit self) -> Slot {
 // Scopes
 
 fn Builder.declare(edit self, variable: VariableId) {
-  @locals.add(variable)
+  @graph.locals.add(variable)
   @scopes[@scopes.size - 1].push(variable)
 }
 
@@ -225,7 +224,7 @@ fn Builder.decide(edit self, id: ConditionId) -> List<NodeId> {
 // Statements
 
 // As in Go, every value is worked out before any is stored, so `a, b = b, a` loses nothing.
-fn Builder.assign(edit self, assignment: Assignment, is_return: Bool = false) {
+fn Builder.assign(edit self, assignment: Assignment, write: Write) {
   for target in assignment.targets {
     if target.place is :elsewhere(operands) { @examine(operands) }
   }
@@ -235,16 +234,15 @@ fn Builder.assign(edit self, assignment: Assignment, is_return: Bool = false) {
     for position, slot in @load(value) { slots[first + position] = slot }
   }
 
-  for position, target in assignment.targets { @store(target, slots.get(position), is_return) }
+  for position, target in assignment.targets { @store(target, slots.get(position), write) }
 }
 
 // `value` is none if what's stored isn't an error that's followed, as with nil.
-fn Builder.store(edit self, target: Target, value: Slot?, is_return: Bool) {
+fn Builder.store(edit self, target: Target, value: Slot?, write: Write) {
   if target.place is :new_variable(variable) { @declare(variable) }
   match target.place {
-    :variable(variable) | :new_variable(variable) if @locals.has(variable) => {
-      event: Event = if is_return { :sets_result(variable) } else { :assigns(variable) }
-      @add(target.at, event, match value {
+    :variable(variable) | :new_variable(variable) if @graph.locals.has(variable) => {
+      @add(target.at, :assigns(variable, write), match value {
         some(from) => Node { store: Store { to: variable, from }, clears: [from] }
         none => Node { clears: [variable] }
       })
@@ -348,7 +346,8 @@ fn Builder.statement(edit self, id: StatementId) {
     :evaluate(expression) => @discard(expression, :ignored)
     :launch(expression) => @discard(expression, :launched)
     :postpone(statement) => @postpone(statement)
-    :assign(assignment) => @assign(assignment)
+    :assign(assignment) =>
+      @assign(assignment, if assignment.values.is_empty() { :zero } else { :value })
     :block(block) => @block(block)
     :branch(branch) => {
       when_false = @decide(branch.condition)
@@ -362,7 +361,7 @@ fn Builder.statement(edit self, id: StatementId) {
     :label(label) => @continue_at(@frame.labels[label.name].node)
     :jump(jump) => @jump(jump)
     :leave(leave) => {
-      @assign(leave.results, is_return: true)
+      @assign(leave.results, :result)
       @leave_function(leave.at, :returns)
     }
     :stop(stop) => @stop(stop)
@@ -377,6 +376,7 @@ fn Builder.function_body(edit self) {
   function = @source.functions[@frame.function]
   @scopes.push([])
   for variable in function.parameters + function.results { @declare(variable) }
+  for variable in function.parameters { @add(function.at, :assigns(variable, :value)) }
   @statements(function.body.statements)
   @leave_function(function.body.end, :ends_function)
   @scopes.truncate(@frame.depth)

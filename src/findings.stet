@@ -49,6 +49,7 @@ fn describe_mistake(variables: [Variable], mistake: Mistake) -> Remark {
   text = match mistake.mix_up {
     :outer_for_inner => "this examines {other}, which never got the error"
     :inner_for_outer => "this examines {other}, which hides the one that holds the error"
+    :stale => "this tests {other}, which has no new error in it"
   }
 
   Remark { at: mistake.at, text }
@@ -60,16 +61,15 @@ fn describe(variables: [Variable], graph: Graph, id: NodeId, holders: [Slot]) ->
   names = holders.filter_map(slot => variables.get(slot)?.name).join(" and ")
   is_loss = flow.holders_after(node, holders).is_empty()
   match graph.steps[id].event {
-    :assigns(variable) | :sets_result(variable)
-        if node.store is some(store) and holders.has(store.from) => {
+    :assigns(variable, _) if node.store is some(store) and holders.has(store.from) => {
       stored = "it is stored in {variables[variable].name}"
       hidden = variables[variable].hides else return stored
       "{stored}, which hides {identify(variables[hidden])}"
     }
-    :assigns(variable) if holders.has(variable) => "{variables[variable].name} is assigned again"
-    :sets_result(variable) if holders.has(variable) => {
+    :assigns(variable, :result) if holders.has(variable) => {
       "the function returns another value in place of {variables[variable].name}"
     }
+    :assigns(variable, _) if holders.has(variable) => "{variables[variable].name} is assigned again"
     :discards(how) if is_loss => describe_discard(how)
     :answers(:is_true(condition), answer) => "`{condition}` is {answer}"
     :answers(:has_item(items), true) => "the range over `{items}` takes an item"
@@ -94,7 +94,13 @@ fn describe(variables: [Variable], graph: Graph, id: NodeId, holders: [Slot]) ->
   }
 }
 
-fn explain(source: Declaration, graph: Graph, origin: Origin, path: [NodeId]) -> Finding {
+fn explain(
+  source: Declaration,
+  graph: Graph,
+  origin: Origin,
+  path: [NodeId],
+  stale_test: Mistake?,
+) -> Finding {
   last = path[path.size - 1]
   var steps = List<Remark>(), holders: List<Slot> = [origin.slot], mistake: Mistake? = none
   for id in path[1..path.size - 1] {
@@ -106,10 +112,10 @@ fn explain(source: Declaration, graph: Graph, origin: Origin, path: [NodeId]) ->
     holders = flow.holders_after(graph.nodes[id], holders)
   }
 
-  mistake = mistake else mistakes.after_scope(source, graph, last, holders)
+  mistake = mistake else mistakes.after_scope(source, graph, last, holders) else stale_test
   loss = describe(source.variables, graph, last, holders)
     else panic("a node that loses an error has a description")
-  is_overwritten = graph.steps[last].event is :assigns(_)
+  is_overwritten = graph.steps[last].event is :assigns(_, :value | :zero)
   Finding {
     file: source.file,
     function: graph.function,
@@ -133,10 +139,12 @@ pub fn find(source: Declaration) -> List<Finding> {
   var findings = List<Finding>()
   for graph in builder.build(source) {
     live = graph.reachable(graph.entries, _ => true)
+    news = mistakes.News.of(source, graph)
     for origin in graph.origins {
       if not live.has(origin.node) { continue }
+      stale_test = news.stale_test_after(graph, origin.node)
       for path in flow.losing_paths(graph.nodes, origin.node, origin.slot) {
-        findings.push(explain(source, graph, origin, path))
+        findings.push(explain(source, graph, origin, path, stale_test))
       }
     }
   }

@@ -523,6 +523,37 @@ test "it's no mistake if the outer variable gets a new value first, or is declar
   expect mix_ups(`func a() { { err := f() }; var err error; use(err) }`) == ["abandoned"]
 }
 
+test "the test that follows a call looks at an older error" {
+  expect mix_ups(`
+    func a() error {
+      err := f()
+      if err != nil { return err }
+      n, err2 := pair()
+      if err != nil { return err2 }
+      use(n)
+      return nil
+    }
+    `)
+    == ["mistaken: line 5: this tests the err declared at 2:3, which has no new error in it"]
+
+  body = each(`f()`, `n, _ := pair()`, `other := f()`)
+  expect lost("func a() \{ var err error; {body}; if err != nil \{ use() } }") == ["mistaken 1"]
+}
+
+test "it's no mistake to test a variable that may have an error of its own" {
+  body = each(
+    `first := f(); second := g(); if first != nil { return }; use(second)`,
+    `f(); if given != nil {}`,
+    `var first error; for maybe() { if e := f(); first == nil { first = e } }; use(first)`,
+    `var err error; func() { err = f() }(); g(); if err != nil {}`,
+    `var err error; use(&err); g(); if err != nil {}`,
+    `err := <-c; g(); if err != nil {}`,
+    `var err error; g(); use(err)`,
+  )
+
+  expect mix_ups("func a(given error, c chan error) \{ {body} }").all(kind => kind == "abandoned")
+}
+
 test "a closure's own variable is shown to hide the one outside it" {
   expect stories(`var err error; func() { err := f() }(); use(err)`) == [
     "f returns an error; it is stored in err, which hides the err declared at 1:32; "

@@ -5,6 +5,7 @@ import ./tree { Destination, Position, Question, VariableId }
 // A variable's slot is its id, and later slots are temporary.
 pub data Graph {
   function: Text,
+  locals: Set<VariableId> = Set(),
   nodes: List<Node> = [],
   steps: List<Step> = [],      // There's one for each node.
   entries: List<NodeId> = [],  // where the function starts, and each deferred one that's in it
@@ -21,8 +22,7 @@ pub type Event =
   | calls
   | reads(VariableId)
   | shares(VariableId)  // From here on, other code can read the variable at any time.
-  | assigns(VariableId)
-  | sets_result(VariableId)  // A return statement assigns to a named result.
+  | assigns(VariableId, Write)
   | discards(Discard)
   | answers(Question, Bool)
   | takes_clause(Text)
@@ -36,6 +36,10 @@ pub type Event =
   | stops(Text)
   | runs_deferred
   | ends_function
+
+// A `result` is a named result that a return statement assigns to, and `zero` is a declaration that
+// has no value.
+pub type Write = value | result | zero
 
 pub type Discard = blank | ignored | launched | deferred
 
@@ -74,7 +78,7 @@ pub fn Graph.pass_on_shared_errors(edit self) {
   }
 }
 
-fn Graph.ends_scope_of(self, id: NodeId, variable: VariableId) -> Bool {
+pub fn Graph.ends_scope_of(self, id: NodeId, variable: VariableId) -> Bool {
   @steps[id].event is :ends_scope and @nodes[id].clears.has(variable)
 }
 
@@ -92,16 +96,16 @@ fn Graph.nodes_that_can_end(self) -> Set<NodeId> {
 
 // Empties each variable at the head of a loop that never ends and never touches it. Without this,
 // its error would go round forever, neither examined nor lost.
-pub fn Graph.abandon_in_endless_loops(edit self, variables: Set<VariableId>) {
+pub fn Graph.abandon_in_endless_loops(edit self) {
   can_end = @nodes_that_can_end()
   for head in 0..@nodes.size {
     if @steps[head].event is not :may_loop or can_end.has(head) { continue }
     var touched = Set<Slot>()
     for id in @reachable([head], _ => true) {
       touched.extend(@nodes[id].examines)
-      if @steps[id].event is :reads(variable) | :assigns(variable) { touched.add(variable) }
+      if @steps[id].event is :reads(variable) | :assigns(variable, _) { touched.add(variable) }
     }
 
-    @nodes[head].clears = variables.difference(touched).keys()
+    @nodes[head].clears = @locals.difference(touched).keys()
   }
 }

@@ -450,7 +450,8 @@ func (t *translator) evaluate(exprs ...ast.Expr) Int {
 
 // beginWith has a block start by assigning to targets. Their values don't come from a call.
 func (t *translator) beginWith(block *Block, targets []Target) {
-	id := add[Statement](&t.out.Statements, StatementAssign{Assignment{Targets: targets}})
+	assignment := Assignment{Targets: targets, Values: []Int{t.uses()}}
+	id := add[Statement](&t.out.Statements, StatementAssign{assignment})
 	block.Statements = slices.Insert(block.Statements, 0, id)
 }
 

@@ -97,7 +97,7 @@ pub data Defer {
 
 pub data Block { statements: List<StatementId>, end: Position }
 
-// There's a value for each target, or else one that has several results, or none at all.
+// There's a value for each target, or else one for them all. In `var err error` there are none.
 pub data Assignment { targets: List<Target>, values: List<ExpressionId> }
 
 pub data Target { place: Place, at: Position }
