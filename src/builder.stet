@@ -195,9 +195,9 @@ fn Builder.decide(edit self, id: ConditionId) -> List<NodeId> {
     :leaf(leaf) => {
       @examine(leaf.operand)
       fork = copy @open
-      @add(leaf.at, :answers(leaf.question, false))
+      @add(leaf.at, :answers(leaf, false))
       when_false = replace(edit @open, fork)
-      @add(leaf.at, :answers(leaf.question, true))
+      @add(leaf.at, :answers(leaf, true))
       when_false
     }
     :constant(value) => if value { [] } else { replace(edit @open, []) }

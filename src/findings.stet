@@ -3,7 +3,7 @@ import ./builder
 import ./flow { NodeId, Slot }
 import ./graph { Discard, Graph, Origin }
 import ./mistakes { Mistake }
-import ./tree { Declaration, Destination, Position, Variable }
+import ./tree { Declaration, Destination, Position, Question, Variable }
 
 pub type Kind = overwritten | abandoned | mistaken
 
@@ -25,6 +25,14 @@ table describe_discard(how: Discard) -> Str {
   :ignored  => "the result is ignored"
   :deferred => "the defer statement throws the result away"
   :launched => "the go statement throws the result away"
+}
+
+fn describe_answer(question: Question, answer: Bool) -> Text {
+  match question {
+    :is_true(condition) => "`{condition}` is {answer}"
+    :has_item(items) if answer => "the range over `{items}` takes an item"
+    :has_item(items) => "the range over `{items}` has no more items"
+  }
 }
 
 fn describe_jump(destination: Destination) -> Text {
@@ -49,7 +57,7 @@ fn describe_mistake(variables: [Variable], mistake: Mistake) -> Remark {
   text = match mistake.mix_up {
     :outer_for_inner => "this examines {other}, which never got the error"
     :inner_for_outer => "this examines {other}, which hides the one that holds the error"
-    :stale => "this tests {other}, which has no new error in it"
+    :stale => "this tests {other}, which is always nil here"
   }
 
   Remark { at: mistake.at, text }
@@ -71,9 +79,7 @@ fn describe(variables: [Variable], graph: Graph, id: NodeId, holders: [Slot]) ->
     }
     :assigns(variable, _) if holders.has(variable) => "{variables[variable].name} is assigned again"
     :discards(how) if is_loss => describe_discard(how)
-    :answers(:is_true(condition), answer) => "`{condition}` is {answer}"
-    :answers(:has_item(items), true) => "the range over `{items}` takes an item"
-    :answers(:has_item(items), false) => "the range over `{items}` has no more items"
+    :answers(asked, answer) => describe_answer(asked.question, answer)
     :takes_clause(title) => "`{title}` is taken"
     :takes_no_clause => "no case of the switch matches"
     :blocks_forever => "the select waits forever, and {names} is never examined"
@@ -139,10 +145,10 @@ pub fn find(source: Declaration) -> List<Finding> {
   var findings = List<Finding>()
   for graph in builder.build(source) {
     live = graph.reachable(graph.entries, _ => true)
-    news = mistakes.News.of(source, graph)
+    nilness = mistakes.Nilness.of(source, graph)
     for origin in graph.origins {
       if not live.has(origin.node) { continue }
-      stale_test = news.stale_test_after(graph, origin.node)
+      stale_test = nilness.stale_test_after(graph, origin.node)
       for path in flow.losing_paths(graph.nodes, origin.node, origin.slot) {
         findings.push(explain(source, graph, origin, path, stale_test))
       }

@@ -534,7 +534,7 @@ test "the test that follows a call looks at an older error" {
       return nil
     }
     `)
-    == ["mistaken: line 5: this tests the err declared at 2:3, which has no new error in it"]
+    == ["mistaken: line 5: this tests the err declared at 2:3, which is always nil here"]
 
   body = each(`f()`, `n, _ := pair()`, `other := f()`)
   expect lost("func a() \{ var err error; {body}; if err != nil \{ use() } }") == ["mistaken 1"]
@@ -549,6 +549,8 @@ test "it's no mistake to test a variable that may have an error of its own" {
     `var err error; use(&err); g(); if err != nil {}`,
     `err := <-c; g(); if err != nil {}`,
     `var err error; g(); use(err)`,
+    `err := f(); if err != nil { use(err) }; g(); if err != nil {}`,
+    `err := f(); if err == nil { return }; g(); if err == given {}`,
   )
 
   expect mix_ups("func a(given error, c chan error) \{ {body} }").all(kind => kind == "abandoned")

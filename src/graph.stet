@@ -1,6 +1,6 @@
 // A function's graph: what each node does to errors, and what it stands for in the source.
 import ./flow { Node, NodeId, Slot }
-import ./tree { Destination, Position, Question, VariableId }
+import ./tree { Destination, Position, Test, VariableId }
 
 // A variable's slot is its id, and later slots are temporary.
 pub data Graph {
@@ -24,7 +24,7 @@ pub type Event =
   | shares(VariableId)  // From here on, other code can read the variable at any time.
   | assigns(VariableId, Write)
   | discards(Discard)
-  | answers(Question, Bool)
+  | answers(Test, Bool)
   | takes_clause(Text)
   | takes_no_clause
   | blocks_forever

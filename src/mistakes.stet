@@ -1,8 +1,8 @@
 // Works out whether a lost error was mistaken for another. This only chooses a finding's words, and
 // never whether there is a finding.
 import ./flow { NodeId, Slot }
-import ./graph { Graph }
-import ./tree { Declaration, Position, VariableId }
+import ./graph { Event, Graph }
+import ./tree { Declaration, NilCheck, Position, VariableId }
 
 // A place where the code examines `other`, and seems to mean the lost error.
 pub data Mistake { at: Position, other: VariableId, mix_up: MixUp }
@@ -10,7 +10,7 @@ pub data Mistake { at: Position, other: VariableId, mix_up: MixUp }
 pub type MixUp =
   | outer_for_inner  // The error was in an inner variable, which hid `other`.
   | inner_for_outer  // `other` hides the variable that holds the error.
-  | stale            // `other` is tested right after the call, though nothing new can be in it.
+  | stale            // `other` is tested right after the call, though it can only be nil.
 
 fn hides(source: Declaration, inner: Slot, outer: Slot) -> Bool {
   var hidden = source.variables.get(inner)?.hides
@@ -53,11 +53,14 @@ pub fn after_scope(source: Declaration, graph: Graph, loss: NodeId, holders: [Sl
   none
 }
 
-// For each variable that only its own function assigns to, the nodes where it may have a value that
-// hasn't been examined yet.
-pub type News { unexamined_at: Map<VariableId, Set<NodeId>> }
+// For each variable that only its own function assigns to, the nodes where it may not be nil.
+pub type Nilness { may_be_set_at: Map<VariableId, Set<NodeId>> }
 
-pub fn News.of(source: Declaration, graph: Graph) -> News {
+fn shows_nil(event: Event, variable: VariableId) -> Bool {
+  event is :answers(asked, answer) and asked.nil_check == NilCheck { variable, is_nil_when: answer }
+}
+
+pub fn Nilness.of(source: Declaration, graph: Graph) -> Nilness {
   var writes = Map.of(graph.locals.keys(), variable => (variable, List<NodeId>()))
   for id, step in graph.steps {
     if step.event is :assigns(variable, :value | :result) { writes[variable].push(id) }
@@ -71,32 +74,27 @@ pub fn News.of(source: Declaration, graph: Graph) -> News {
     if expression is :address(mention) { _ = writes.swap_remove(mention.variable) }
   }
 
-  var unexamined_at = Map<VariableId, Set<NodeId>>()
+  var may_be_set_at = Map<VariableId, Set<NodeId>>()
   for variable, starts in writes {
-    unexamined_at[variable] = graph.reachable(starts, id => {
-      not graph.nodes[id].examines.has(variable) and not graph.ends_scope_of(id, variable)
+    may_be_set_at[variable] = graph.reachable(starts, id => {
+      not shows_nil(graph.steps[id].event, variable) and not graph.ends_scope_of(id, variable)
     })
   }
 
-  News { unexamined_at }
+  Nilness { may_be_set_at }
 }
 
-// Looks for a test of an old value that follows a call, as in `n, err2 := g(); if err != nil`.
-pub fn News.stale_test_after(self, graph: Graph, call: NodeId) -> Mistake? {
-  var at = call, suspect: Mistake? = none
+// Looks for a pointless test that follows a call, as in `n, err2 := g(); if err != nil`.
+pub fn Nilness.stale_test_after(self, graph: Graph, call: NodeId) -> Mistake? {
+  var at = call
   while graph.nodes[at].next is [next] {
+    if graph.steps[next].event is not :reads(_) | :assigns(_, _) | :discards(_) { return none }
     at = next
-    step = graph.steps[at]
-    match step.event {
-      :reads(other) => if @unexamined_at.get(other) is some(nodes) {
-        if nodes.has(at) { return none }
-        suspect = Mistake { at: step.at, other, mix_up: :stale }
-      }
-      :assigns(_, _) | :discards(_) if suspect is none => {}
-      else => return none
-    }
   }
 
-  is_test = graph.nodes[at].next.any(next => graph.steps[next].event is :answers(_, _))
-  if is_test { suspect } else { none }
+  step = graph.steps[try graph.nodes[at].next.first()]
+  :answers(asked, _) = step.event else return none
+  other = try asked.nil_check?.variable
+  if (try @may_be_set_at.get(other)).has(at) { return none }
+  Mistake { at: step.at, other, mix_up: :stale }
 }

@@ -357,14 +357,25 @@ func (t *translator) condition(expr ast.Expr) Int {
 	case binary != nil && binary.Op == token.LOR:
 		condition = ConditionEither{t.condition(binary.X), t.condition(binary.Y)}
 	default:
-		return t.test(expr.Pos(), QuestionIsTrue{quote(expr)}, expr)
+		condition = ConditionLeaf{Test{
+			At:       t.at(expr.Pos()),
+			Question: QuestionIsTrue{quote(expr)},
+			Operand:  t.uses(expr),
+			NilCheck: t.nilCheck(binary),
+		}}
 	}
 	return add(&t.out.Conditions, condition)
 }
 
-func (t *translator) test(pos token.Pos, question Question, operands ...ast.Expr) Int {
-	test := Test{At: t.at(pos), Question: question, Operand: t.uses(operands...)}
-	return add[Condition](&t.out.Conditions, ConditionLeaf{test})
+func (t *translator) nilCheck(comparison *ast.BinaryExpr) *NilCheck {
+	if comparison == nil || !t.info.Types[comparison.Y].IsNil() {
+		return nil
+	}
+	mention, ok := t.mention(comparison.X, true)
+	if !ok {
+		return nil
+	}
+	return &NilCheck{Variable: mention.Variable, IsNilWhen: comparison.Op == token.EQL}
 }
 
 // Statements
@@ -476,10 +487,11 @@ func (t *translator) rangeLoop(s *ast.RangeStmt, label *string) []Statement {
 	}
 	body := t.block(s.Body)
 	t.beginWith(&body, targets)
+	hasItem := Test{At: t.at(s.Pos()), Question: QuestionHasItem{quote(s.X)}, Operand: t.uses()}
 	return t.scoped(s, []Int{setup}, StatementRepeat{Loop{
 		Label:     label,
 		At:        t.at(s.Pos()),
-		Condition: t.test(s.Pos(), QuestionHasItem{quote(s.X)}),
+		Condition: add[Condition](&t.out.Conditions, ConditionLeaf{hasItem}),
 		Body:      body,
 	}})
 }

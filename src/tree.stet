@@ -69,7 +69,10 @@ pub type Condition =
   | both(ConditionId, ConditionId)
   | either(ConditionId, ConditionId)
 
-pub data Test { at: Position, question: Question, operand: ExpressionId }
+pub data Test { at: Position, question: Question, operand: ExpressionId, nil_check: NilCheck? }
+
+// A test of the form `err == nil` or `err != nil`.
+pub data NilCheck { variable: VariableId, is_nil_when: Bool }
 
 // What a test asks, with the source that the report quotes.
 pub type Question = is_true(Text) | has_item(Text)
