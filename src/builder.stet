@@ -442,9 +442,10 @@ fn Builder.new_cleanup(edit self) -> Cleanup {
   Cleanup { entry, needs: Set.of(results) }
 }
 
-// What a literal does after `recover` doesn't happen on a return, which the graph can't show.
+// What a literal does once it has detected a panic doesn't happen on a return, but the graph would
+// show a path from one to the other.
 fn can_inline(literal: Function) -> Bool {
-  not literal.calls_recover and literal.results.is_empty()
+  not literal.may_detect_panic and literal.results.is_empty()
 }
 
 fn Builder.inline(edit self, literal: FunctionId, entry: NodeId, take rest: Cleanup) {

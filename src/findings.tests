@@ -384,6 +384,7 @@ test "an error that a deferred call examines or returns isn't lost" {
     `defer func() { defer func() { use(err) }(); err = f() }(); return nil`,
     `defer func() { if result == nil { result = g() } }(); return f()`,
     `defer func() { if recover() != nil { result = g() } }(); return f()`,
+    `done := false; defer func() { if !done { result = g() } }(); done = true; return f()`,
     `if maybe() { defer func() { use(err) }(); err = f() }; return nil`,
     `top: if maybe() { err = f(); goto end }; return nil; end: defer use(&err); goto top`,
   )

@@ -187,6 +187,10 @@ func (t *translator) hiddenBy(v *types.Var) *Int {
 
 func isGlobal(object types.Object) bool { return object.Parent() == object.Pkg().Scope() }
 
+func (f *openFunction) captures(object types.Object) bool {
+	return !isGlobal(object) && object.Pos() < f.start
+}
+
 // mention resolves a use of a variable, and tells each function literal that captures it.
 func (t *translator) mention(expr ast.Expr, isRead bool) (Mention, bool) {
 	name, _ := ast.Unparen(expr).(*ast.Ident)
@@ -197,7 +201,7 @@ func (t *translator) mention(expr ast.Expr, isRead bool) (Mention, bool) {
 	}
 	for _, f := range t.open {
 		capture := Capture{Variable: id, IsRead: isRead}
-		if !isGlobal(object) && object.Pos() < f.start && !slices.Contains(f.Captures, capture) {
+		if f.captures(object) && !slices.Contains(f.Captures, capture) {
 			f.Captures = append(f.Captures, capture)
 		}
 	}
@@ -308,7 +312,7 @@ func (t *translator) calleeName(call *ast.CallExpr) string {
 
 func (t *translator) call(expr *ast.CallExpr, operands []ast.Expr) (Int, bool) {
 	if t.calleeName(expr) == "recover" {
-		t.innermost().CallsRecover = true
+		t.innermost().MayDetectPanic = true
 	}
 	callee := t.info.Types[expr.Fun]
 	if callee.IsType() && isError(callee.Type) && len(expr.Args) == 1 {
@@ -357,6 +361,9 @@ func (t *translator) condition(expr ast.Expr) Int {
 	case binary != nil && binary.Op == token.LOR:
 		condition = ConditionEither{t.condition(binary.X), t.condition(binary.Y)}
 	default:
+		if flag, ok := expr.(*ast.Ident); ok && t.innermost().captures(t.info.Uses[flag]) {
+			t.innermost().MayDetectPanic = true
+		}
 		condition = ConditionLeaf{Test{
 			At:       t.at(expr.Pos()),
 			Question: QuestionIsTrue{quote(expr)},

@@ -38,7 +38,7 @@ pub data Function {
   captures: List<Capture>,
   has_goto: Bool,
   has_defer: Bool,
-  calls_recover: Bool,
+  may_detect_panic: Bool,  // It calls recover, or tests a flag of the function around it.
   body: Block,
 }
 
