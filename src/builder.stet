@@ -174,7 +174,13 @@ fn Builder.load(edit self, id: ExpressionId) -> Map<Size, Slot> {
         slots[position] = @new_slot()
         suffix = if call.error_results.size > 1 { " (result {position + 1})" } else { "" }
         name = "{call.name}{suffix}"
-        @graph.origins.push(Origin { node: @graph.nodes.size, slot: slots[position], name })
+        @graph.origins.push(Origin {
+          node: @graph.nodes.size,
+          slot: slots[position],
+          name,
+          is_routine: call.is_routine,
+        })
+
         @add(call.at, :calls)
       }
     }

@@ -14,6 +14,7 @@ pub data Finding {
   function: Text,
   callee: Text,
   kind: Kind,
+  is_routine: Bool,  // It's a print whose error was never even stored.
   call: Remark,
   steps: List<Remark>,  // between the call and the loss
   loss: Remark,
@@ -133,6 +134,7 @@ fn explain(
     } else {
       :abandoned
     },
+    is_routine: origin.is_routine and steps.is_empty(),
     call: Remark { at: graph.steps[origin.node].at, text: "{origin.name} returns an error" },
     steps,
     loss: Remark { at: graph.steps[last].at, text: loss },

@@ -563,3 +563,18 @@ test "a closure's own variable is shown to hide the one outside it" {
       + "the function ends without examining err",
   ]
 }
+
+// Routine prints
+
+test "only the unstored error of a print to the console or to memory is routine" {
+  found = samples.declarations(`
+    import ("bytes"; "fmt"; "os")
+    func a(file *os.File, b bytes.Buffer) {
+      fmt.Println(); _, _ = fmt.Fprint(os.Stderr); fmt.Fprint(&b); b.WriteByte(0)
+      fmt.Fprint(file); fmt.Fprint(os.Stdin); b.ReadByte(); _, err := fmt.Println()
+    }
+    `)
+    .flat_map(find)
+
+  expect found.size == 8 and found.all(finding => finding.is_routine == (finding.call.at.line == 3))
+}

@@ -13,7 +13,7 @@ pub data Graph {
 }
 
 // A call's node, and the temporary slot that it leaves an error in.
-pub data Origin { node: NodeId, slot: Slot, name: Text }
+pub data Origin { node: NodeId, slot: Slot, name: Text, is_routine: Bool }
 
 pub data Step { at: Position, event: Event }
 

@@ -1,4 +1,4 @@
-// errtrack [FOLDER]
+// errtrack [OPTIONS] [FOLDER]
 //
 // Reports the errors that are lost in the Go module in FOLDER.
 import cli
@@ -14,12 +14,14 @@ import ./syntax { Checker }
 // from $GOROOT, or else from /usr/local/go.
 data Options {
   folder: cli.File?,  // the folder that has go.mod, if it isn't this one
+  all: Bool,          // also show prints to the console or to memory whose errors are ignored
 }
 
 Options is cli.Cli { folder as "FOLDER" }
 
 data Totals {
   findings: Size = 0,
+  routine_findings: Size = 0,  // those that weren't shown
   files_checked: Size = 0,
   files_left_out: Size = 0,
   broken_packages: Size = 0,
@@ -28,6 +30,10 @@ data Totals {
 fn Totals.summary(self) -> Text {
   var summary = @findings.with_noun("finding", "findings")
   summary.add(" in {@files_checked.with_noun("file", "files")}")
+  if @routine_findings > 0 {
+    summary.add("; --all shows {@routine_findings.with_commas()} more")
+  }
+
   if @files_left_out > 0 {
     summary.add("; build constraints left out {@files_left_out.with_noun("file", "files")}")
   }
@@ -55,8 +61,12 @@ fn check_module(options: Options) -> Totals {
     if not package.problems.is_empty() { totals.broken_packages += 1 }
     for declaration in package.declarations {
       for finding in findings.find(declaration) {
-        io.write_stdout(report.render(finding))
-        totals.findings += 1
+        if finding.is_routine and not options.all {
+          totals.routine_findings += 1
+        } else {
+          io.write_stdout(report.render(finding))
+          totals.findings += 1
+        }
       }
     }
 

@@ -80,6 +80,15 @@ test "a mistaken error's finding says which variable was examined" with scenario
   with_files([("m/a.go", source)], () => { expect run_command("m").stdout == "{expected}\n\n" })
 }
 
+test "routine prints are counted, and --all shows them" with scenarios {
+  with_files([("m/a.go", `package m; import "fmt"; func A() { fmt.Println() }`)], () => {
+    expect run_command("m")
+      == CommandResult { stderr: "errtrack: 0 findings in 1 file; --all shows 1 more\n" }
+    all = run_command("--all m")
+    expect all.exit_code == 1 and all.stdout.contains("the error from fmt.Println is lost")
+  })
+}
+
 test "a file's name can't send control characters to the terminal" with scenarios {
   with_files([("m/a\u{1b}.go", `package m; func A(f func() error) { f() }`)], () => {
     expect run_command("m").stdout.starts_with("a\u{fffd}.go:1:37: abandoned")

@@ -14,8 +14,18 @@ pub const standard_library: List<(Text, Text)> = [
       func (f *File) Close() error
       func Remove(name string) error
       func Exit(code int)
+      var Stdin, Stdout, Stderr *File
       `,
   ),
+  (
+    "goroot/src/fmt/fmt.go",
+    `package fmt; func Println(...any) (int, error); func Fprint(any, ...any) (int, error)`,
+  ),
+  (
+    "goroot/src/bytes/bytes.go",
+    `package bytes; type Buffer struct{}; func (*Buffer) WriteByte(byte) error; func (*Buffer) ReadByte() (byte, error)`,
+  ),
+  ("goroot/src/errors/errors.go", `package errors; func AsType[E error](error) (E, bool)`),
   (
     "goroot/src/log/log.go",
     `

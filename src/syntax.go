@@ -297,8 +297,12 @@ func (t *translator) address(expr ast.Expr) (Int, bool) {
 // calleeName returns a name such as "recover", "os.Exit" or "(*log.Logger).Fatal". It returns ""
 // for the call of a function value.
 func (t *translator) calleeName(call *ast.CallExpr) string {
-	name, _ := ast.Unparen(call.Fun).(*ast.Ident)
-	if selector, ok := ast.Unparen(call.Fun).(*ast.SelectorExpr); ok {
+	function := ast.Unparen(call.Fun)
+	if generic, ok := function.(*ast.IndexExpr); ok {
+		function = generic.X
+	}
+	name, _ := function.(*ast.Ident)
+	if selector, ok := function.(*ast.SelectorExpr); ok {
 		name = selector.Sel
 	}
 	switch callee := t.info.Uses[name].(type) {
@@ -318,7 +322,8 @@ func (t *translator) call(expr *ast.CallExpr, operands []ast.Expr) (Int, bool) {
 	if callee.IsType() && isError(callee.Type) && len(expr.Args) == 1 {
 		return t.value(expr.Args[0]), true // A conversion gives the same error another type.
 	}
-	if callee.IsType() || callee.IsBuiltin() {
+	// What errors.AsType returns isn't a failure of its own, but the answer to a test.
+	if callee.IsType() || callee.IsBuiltin() || t.calleeName(expr) == "errors.AsType" {
 		return 0, false
 	}
 
@@ -326,9 +331,34 @@ func (t *translator) call(expr *ast.CallExpr, operands []ast.Expr) (Int, bool) {
 	if len(call.ErrorResults) == 0 {
 		return 0, false
 	}
-	call.Name, call.At = quote(expr.Fun), t.at(expr.Pos())
+	call.Name, call.At, call.IsRoutine = quote(expr.Fun), t.at(expr.Pos()), t.isRoutine(expr)
 	call.Operands = t.operands(operands...)
 	return add[Expression](&t.out.Expressions, ExpressionCall{call}), true
+}
+
+var (
+	memoryWriters  = regexp.MustCompile(`^(\*?(bytes\.Buffer|strings\.Builder)|hash\.Hash(32|64)?)$`)
+	writingMethods = regexp.MustCompile(`^Write(Byte|Rune|String)?$`)
+)
+
+func (t *translator) isRoutine(call *ast.CallExpr) bool {
+	switch t.calleeName(call) {
+	case "fmt.Print", "fmt.Printf", "fmt.Println":
+		return true
+	case "fmt.Fprint", "fmt.Fprintf", "fmt.Fprintln", "io.WriteString":
+		return len(call.Args) > 0 && t.isConsoleOrMemory(call.Args[0])
+	}
+	method, ok := ast.Unparen(call.Fun).(*ast.SelectorExpr)
+	return ok && writingMethods.MatchString(method.Sel.Name) && t.isConsoleOrMemory(method.X)
+}
+
+func (t *translator) isConsoleOrMemory(writer ast.Expr) bool {
+	if selector, ok := ast.Unparen(writer).(*ast.SelectorExpr); ok {
+		if v, ok := t.info.Uses[selector.Sel].(*types.Var); ok && isGlobal(v) && v.Pkg().Path() == "os" {
+			return v.Name() == "Stdout" || v.Name() == "Stderr"
+		}
+	}
+	return memoryWriters.MatchString(types.TypeString(t.info.TypeOf(writer), nil))
 }
 
 func errorResults(result types.Type) (positions []Int) {

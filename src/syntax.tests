@@ -26,6 +26,10 @@ test "a type that's only named error isn't an error" {
   expect calls(`type error int; func h() error; func a() { h() }`).is_empty()
 }
 
+test "errors.AsType is a test, and not a call that fails" {
+  expect calls(`import "errors"; func a() { errors.AsType[error](f()) }`) == ["f [0]"]
+}
+
 test "each declaration of a name is a variable of its own" {
   sample = `
     func a() {

@@ -60,6 +60,7 @@ pub data Call {
   at: Position,
   operands: List<ExpressionId>,
   error_results: List<Size>,  // the positions of the results that are errors
+  is_routine: Bool,  // It prints to the console or to memory, where nobody checks for errors.
 }
 
 pub type Condition =
