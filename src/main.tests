@@ -148,6 +148,10 @@ test "a syntax error is refused" with scenarios {
   expect_refusal([("m/a.go", "package m\nfunc A( \{")], "a.go:2:9: expected")
 }
 
+test "a label that's declared twice is refused" with scenarios {
+  expect_refusal([("m/a.go", `package m; func A() { goto a; a: { a: } }`)], "label a already")
+}
+
 test "a broken build constraint is refused" with scenarios {
   expect_refusal([("m/a.go", "//go:build &&\n\npackage m")], "a.go: parsing //go:build line")
 }

@@ -25,7 +25,10 @@ pub const standard_library: List<(Text, Text)> = [
     "goroot/src/bytes/bytes.go",
     `package bytes; type Buffer struct{}; func (*Buffer) WriteByte(byte) error; func (*Buffer) ReadByte() (byte, error)`,
   ),
-  ("goroot/src/errors/errors.go", `package errors; func AsType[E error](error) (E, bool)`),
+  (
+    "goroot/src/errors/errors.go",
+    `package errors; func AsType[E error](error) (e E, ok bool) { return }`,
+  ),
   (
     "goroot/src/log/log.go",
     `

@@ -188,7 +188,8 @@ func (t *translator) hiddenBy(v *types.Var) *Int {
 func isGlobal(object types.Object) bool { return object.Parent() == object.Pkg().Scope() }
 
 func (f *openFunction) captures(object types.Object) bool {
-	return !isGlobal(object) && object.Pos() < f.start
+	v, ok := object.(*types.Var)
+	return ok && !isGlobal(v) && v.Pos() < f.start
 }
 
 // mention resolves a use of a variable, and tells each function literal that captures it.

@@ -80,10 +80,10 @@ func (c *Checker) Check(importPath string, find Finder, info *types.Info) *Packa
 	return pkg
 }
 
-// canIgnore accepts a soft error, such as an unused variable, since the types are still complete.
+// canIgnore accepts the error for an unused variable, label or import, which leaves types complete.
 // It also accepts one that only arises because the types of cgo's names aren't known.
 func (pkg *Package) canIgnore(problem types.Error) bool {
-	return problem.Soft ||
+	return problem.Soft && strings.HasSuffix(strings.Split(problem.Msg, ":")[0], "not used") ||
 		strings.Contains(problem.Msg, "invalid type") && slices.ContainsFunc(pkg.Files, usesCgo)
 }
 
