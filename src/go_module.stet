@@ -9,7 +9,7 @@ pub data Package {
   files: List<SourceFile>,
 }
 
-pub type Module { pub readonly path: Text, root: Path, standard_library: Path }
+pub type Module { pub readonly path: Text, root: Path, standard_library: Path, with_tests: Bool }
 
 pub data NoModulePath {}
 
@@ -32,21 +32,31 @@ fn module_path(go_mod: Str) -> Text? {
 
 const quotes = ascii_set("\"`")
 
-pub fn Module.open(take root: Path, take standard_library: Path) -> Module {
+pub fn Module.open(
+  take root: Path,
+  take standard_library: Path,
+  with_tests: Bool = false,
+) -> Module {
   path = module_path(io.read_text("{root}/go.mod")) else fail NoModulePath {}
-  Module { path, root, standard_library }
+  Module { path, root, standard_library, with_tests }
 }
 
 // The go command passes over files and folders with these names.
 fn is_hidden(name: Str) -> Bool { name.starts_with(".") or name.starts_with("_") }
 
-fn is_source(entry: io.Entry) -> Bool {
+fn is_source(entry: io.Entry, with_tests: Bool) -> Bool {
   if entry.stat.kind == :folder or is_hidden(entry.name) { return false }
-  entry.name.ends_with(".go") and not entry.name.ends_with("_test.go")
+  entry.name.ends_with(".go") and (with_tests or not entry.name.ends_with("_test.go"))
 }
 
-fn add_packages(folder: Path, import_path: Str, entries: [io.Entry], edit found: List<Text>) {
-  if entries.any(is_source) { found.push(import_path) }
+fn Module.add_packages(
+  self,
+  folder: Path,
+  import_path: Str,
+  entries: [io.Entry],
+  edit found: List<Text>,
+) {
+  if entries.any(entry => is_source(entry, @with_tests)) { found.push(import_path) }
   for entry in entries {
     name = entry.name
     if entry.stat.kind != :folder or is_hidden(name) or name is "testdata" | "vendor" { continue }
@@ -55,7 +65,7 @@ fn add_packages(folder: Path, import_path: Str, entries: [io.Entry], edit found:
     entries_below = io.list(below)
     is_another_module = entries_below.any(inner => inner.name == "go.mod")
     if not is_another_module {
-      add_packages(below, "{import_path}/{name}", entries_below, edit found)
+      @add_packages(below, "{import_path}/{name}", entries_below, edit found)
     }
   }
 }
@@ -63,17 +73,17 @@ fn add_packages(folder: Path, import_path: Str, entries: [io.Entry], edit found:
 // Returns the import paths of the packages that `./...` means at the module's top.
 pub fn Module.packages(self) -> List<Text> {
   var found = List<Text>()
-  add_packages(@root, @path, io.list(@root), edit found)
+  @add_packages(@root, @path, io.list(@root), edit found)
   found
 }
 
 // Returns none if there's no such folder, or it has no Go files.
-fn read_sources(folder: Path?) -> List<SourceFile>? {
+fn read_sources(folder: Path?, with_tests: Bool = false) -> List<SourceFile>? {
   path = try folder
   entries = io.list(path) catch io.Error { reason: :missing | :not_folder, .. } { return none }
   var files = List<SourceFile>()
   for entry in entries {
-    if not is_source(entry) { continue }
+    if not is_source(entry, with_tests) { continue }
     files.push(SourceFile { name: entry.name, contents: io.read("{path}/{entry.name}") })
   }
 
@@ -82,12 +92,12 @@ fn read_sources(folder: Path?) -> List<SourceFile>? {
 
 // Looks for a package in the module, then in the standard library, and then in vendor/.
 pub fn Module.find(self, import_path: Str) -> Package? {
-  if import_path == @path and read_sources(@root) is some(files) {
+  if import_path == @path and read_sources(@root, @with_tests) is some(files) {
     return Package { folder: "", is_standard: false, files }
   }
 
   if import_path.strip_prefix("{@path}/") is some(folder)
-      and read_sources(@root.inside(folder)) is some(files) {
+      and read_sources(@root.inside(folder), @with_tests) is some(files) {
     return Package { folder, is_standard: false, files }
   }
 

@@ -15,9 +15,11 @@ import ./syntax { Checker }
 data Options {
   folder: cli.File?,  // the folder that has go.mod, if it isn't this one
   all: Bool,          // also show prints to the console or to memory whose errors are ignored
+  tests: Bool,        // also check the _test.go files
+  tags: Text = "",    // build tags, with commas between them
 }
 
-Options is cli.Cli { folder as "FOLDER" }
+Options is cli.Cli { folder as "FOLDER", tags as "--tags TAGS" }
 
 data Totals {
   findings: Size = 0,
@@ -53,8 +55,9 @@ fn print_error(message: Str) { io.print_error(printf.replace_control_chars(messa
 
 fn check_module(options: Options) -> Totals {
   standard_library = settings.path("GOROOT/src") else "/usr/local/go/src"
-  module = Module.open(options.folder?.path() else ".", standard_library)
-  var checker = Checker.new(), totals = Totals {}
+  module = Module.open(options.folder?.path() else ".", standard_library, options.tests)
+  tags = options.tags.split(',').map(tag => copy tag.trim())
+  var checker = Checker.new(tags), totals = Totals {}
   for import_path in module.packages() {
     package = checker.check(import_path, imported => module.find(imported))
     for problem in package.problems { print_error(problem) }

@@ -120,6 +120,32 @@ test "files whose build constraints aren't met are left out, and counted" with s
   )
 }
 
+test "--tags brings in the files that need those tags" with scenarios {
+  source = "//go:build fast && big\n\npackage m; func A(f func() error) \{ f() }"
+  with_files([("m/a.go", source)], () => {
+    expect run_command("m --tags fast").exit_code == 0
+    expect run_command("m --tags fast,big").exit_code == 1
+  })
+}
+
+test "--tests checks a package's own tests and its external ones" with scenarios {
+  files = [
+    ("m/a/a.go", `package a; type T struct{}; func (T) run() error`),
+    ("m/a/a_test.go", `package a; func (t T) Run() error { t.run(); return nil }`),
+    ("m/a/x_test.go", `package a_test; import "example.com/m/b"; func X() { b.New().Run() }`),
+    ("m/b/b.go", `package b; import "example.com/m/a"; func New() a.T`),
+    ("m/b.go", `package m; import "example.com/m/b"; var _ = b.New()`),
+    ("m/c/c_test.go", `package c_test; import "example.com/m/b"; var _ = b.New()`),
+  ]
+
+  with_files(files, () => {
+    expect run_command("m") == CommandResult { stderr: "errtrack: 0 findings in 3 files\n" }
+    result = run_command("m --tests")
+    expect result.stderr == "errtrack: 2 findings in 6 files\n"
+    expect result.stdout.contains("a/a_test.go:1:37") and result.stdout.contains("a/x_test.go:1:54")
+  })
+}
+
 test "an unused variable or import doesn't stop the check" with scenarios {
   expect_result([("m/a.go", `package m; import "os"; func A() { unused := 1 }`)], CommandResult {
     stderr: "errtrack: 0 findings in 1 file\n",

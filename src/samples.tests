@@ -69,7 +69,7 @@ fn find_package(import_path: Str, sample: Str) -> Package? {
 
 // Type-checks a Go file that lacks only its package clause.
 pub fn declarations(sample: Str) -> List<Declaration> {
-  var checker = Checker.new()
+  var checker = Checker.new([])
   package = checker.check("sample", import_path => find_package(import_path, sample))
   if package.problems.first() is some(problem) { panic("the sample doesn't compile: {problem}") }
   package.declarations

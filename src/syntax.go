@@ -16,7 +16,7 @@ import (
 
 type Checker struct{ checker *typecheck.Checker }
 
-func NewChecker() *Checker { return &Checker{typecheck.New()} }
+func NewChecker(tags []string) *Checker { return &Checker{typecheck.New(tags)} }
 
 func (c *Checker) Check(importPath string, find func(string) (*Package, error)) CheckedPackage {
 	info := &types.Info{

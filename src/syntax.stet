@@ -14,7 +14,7 @@ pub data CheckedPackage {
 pub foreign type Checker
 
 pub port Syntax {
-  Checker.new() -> Checker
+  Checker.new(build_tags: [Text]) -> Checker
 
   // The Go side can't open files, so it calls `find` for each package that it needs.
   Checker.check(

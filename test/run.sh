@@ -47,6 +47,10 @@ GO
 expect_exit 1 "$PROGRAM"
 expect_text out 'clean.go:5:16: abandoned: the error from os.RemoveAll'
 
+mv clean.go clean_plan9.go
+expect_exit 0 "$PROGRAM"
+expect_exit 1 env GOOS=plan9 GOARCH=amd64 "$PROGRAM"
+
 expect_exit 2 env GOROOT=nowhere "$PROGRAM"
 expect_text err 'could not import net/http'
 

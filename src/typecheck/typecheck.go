@@ -39,36 +39,71 @@ type Package struct {
 	Types    *types.Package
 	LeftOut  int // the number of files whose build constraints aren't met
 	Problems []string
+
+	isStandard bool
 }
 
 type Checker struct {
 	Positions *token.FileSet
+	tags      []string
 	imported  map[string]*Package // A package is nil here while its imports are being checked.
 }
 
-func New() *Checker {
-	return &Checker{Positions: token.NewFileSet(), imported: map[string]*Package{}}
+// New returns a checker for a build that has these tags.
+func New(tags []string) *Checker {
+	return &Checker{Positions: token.NewFileSet(), tags: tags, imported: map[string]*Package{}}
 }
 
-// Check checks a package, and records its types in info. With no info, it skips function bodies.
+// Check checks a package and any tests that find returns with it, and records their types in info.
 func (c *Checker) Check(importPath string, find Finder, info *types.Info) *Package {
-	source, err := find(importPath)
-	if err != nil {
-		return &Package{Problems: []string{err.Error()}}
-	}
-	if source == nil {
-		return &Package{Problems: []string{"it isn't in the module, in vendor/ or in $GOROOT/src"}}
-	}
-
-	pkg := c.parse(source)
-	if len(pkg.Problems) > 0 || len(pkg.Files) == 0 {
+	pkg := c.parse(importPath, find, true)
+	external := &Package{}
+	pkg.Files = slices.DeleteFunc(pkg.Files, func(file *ast.File) bool {
+		isExternal := isTest(c.Positions.File(file.Pos()).Name()) && strings.HasSuffix(file.Name.Name, "_test")
+		if isExternal {
+			external.Files = append(external.Files, file)
+		}
+		return isExternal
+	})
+	c.checkTypes(importPath, pkg, find, info)
+	if len(external.Files) == 0 || len(pkg.Problems) > 0 {
 		return pkg
 	}
 
+	// Package x_test sees x with the additions of x's own tests, and so does all that it imports.
+	c.forget(importPath)
+	c.imported[importPath] = pkg
+	c.checkTypes(importPath+"_test", external, find, info)
+	c.forget(importPath)
+	pkg.Files, pkg.Problems = append(pkg.Files, external.Files...), external.Problems
+	return pkg
+}
+
+func isTest(name string) bool { return strings.HasSuffix(name, "_test.go") }
+
+// forget drops what's known of a package, and of each one that depends on it.
+func (c *Checker) forget(importPath string) {
+	if _, isKnown := c.imported[importPath]; !isKnown {
+		return
+	}
+	delete(c.imported, importPath)
+	isForgotten := func(imported *types.Package) bool { return imported.Path() == importPath }
+	for other, pkg := range c.imported {
+		if pkg.Types != nil && slices.ContainsFunc(pkg.Types.Imports(), isForgotten) {
+			c.forget(other)
+		}
+	}
+}
+
+// checkTypes skips function bodies if there's no info to fill in.
+func (c *Checker) checkTypes(importPath string, pkg *Package, find Finder, info *types.Info) {
+	if len(pkg.Problems) > 0 || len(pkg.Files) == 0 {
+		return
+	}
 	config := types.Config{
 		IgnoreFuncBodies: info == nil,
 		FakeImportC:      true,
-		Importer:         importer{c, find, source.IsStandard},
+		Importer:         importer{c, find, pkg.isStandard},
 		Sizes:            types.SizesFor("gc", build.Default.GOARCH),
 		Error: func(err error) {
 			if problem, ok := err.(types.Error); !ok || !pkg.canIgnore(problem) {
@@ -77,7 +112,6 @@ func (c *Checker) Check(importPath string, find Finder, info *types.Info) *Packa
 		},
 	}
 	pkg.Types, _ = config.Check(importPath, c.Positions, pkg.Files, info) // Error has seen them all.
-	return pkg
 }
 
 // canIgnore accepts the error for an unused variable, label or import, which leaves types complete.
@@ -93,12 +127,24 @@ func usesCgo(file *ast.File) bool {
 	})
 }
 
-func (c *Checker) parse(source *Source) *Package {
-	pkg := &Package{}
+func (c *Checker) parse(importPath string, find Finder, withTests bool) *Package {
+	source, err := find(importPath)
+	if err != nil {
+		return &Package{Problems: []string{err.Error()}}
+	}
+	if source == nil {
+		return &Package{Problems: []string{"it isn't in the module, in vendor/ or in $GOROOT/src"}}
+	}
+
+	pkg := &Package{isStandard: source.IsStandard}
 	context := build.Default
+	context.BuildTags = c.tags
 	// The standard library has plain Go versions of what it does with cgo.
 	context.CgoEnabled = !source.IsStandard
 	for _, file := range source.Files {
+		if isTest(file.Name) && !withTests {
+			continue
+		}
 		context.OpenFile = func(string) (io.ReadCloser, error) {
 			return io.NopCloser(bytes.NewReader(file.Contents)), nil
 		}
@@ -142,7 +188,8 @@ func (i importer) Import(importPath string) (*types.Package, error) {
 	pkg, isKnown := i.checker.imported[importPath]
 	if !isKnown {
 		i.checker.imported[importPath] = nil
-		pkg = i.checker.Check(importPath, i.find, nil)
+		pkg = i.checker.parse(importPath, i.find, false)
+		i.checker.checkTypes(importPath, pkg, i.find, nil)
 		i.checker.imported[importPath] = pkg
 	}
 	switch {
