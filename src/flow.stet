@@ -1,5 +1,6 @@
 // Follows one error through a function's graph. This module knows nothing about Go: a graph is a
 // list of nodes, and each node examines, copies or empties some numbered slots.
+part flow_proofs
 
 // A place that can hold an error: a variable, or a value in the middle of a statement.
 pub type Slot = Size
@@ -21,15 +22,63 @@ pub fn Node.reads(self, slot: Slot) -> Bool { @examines.has(slot) or @store?.fro
 
 pub fn Node.replaces(self, slot: Slot) -> Bool { @clears.has(slot) or @store?.to == slot }
 
+// What it means to lose an error. In each of these, `path` starts at a call that leaves its error
+// in the slot `origin`.
+
+// Whether the error is in `slot` at the end of `path`.
+pub spec fn is_in(nodes: [Node], origin: Slot, path: [NodeId], slot: Slot) -> Bool {
+  if path.size <= 1 { return slot == origin }
+  node = nodes.get(path[path.size - 1]) else return false
+  if node.next.is_empty() or node.clears.has(slot) { return false }
+  source = if node.store is some(store) and store.to == slot { store.from } else { slot }
+  is_in(nodes, origin, path[..path.size - 1], source)
+}
+
+pub spec fn is_held(nodes: [Node], origin: Slot, path: [NodeId]) -> Bool {
+  any slot: Slot { is_in(nodes, origin, path, slot) }
+}
+
+pub spec fn is_edge(nodes: [Node], from: NodeId, to: NodeId) -> Bool {
+  from < nodes.size and to < nodes.size and nodes[from].next.has(to)
+}
+
+// Whether `path` goes from `call` along the graph's edges, and no node on it examines the error.
+pub spec fn is_unexamined(nodes: [Node], call: NodeId, origin: Slot, path: [NodeId]) -> Bool {
+  if path.size <= 1 { return path == [call] }
+  before = path[..path.size - 1]
+  last = path[path.size - 1]
+  is_unexamined(nodes, call, origin, before)
+    and is_edge(nodes, path[path.size - 2], last)
+    and every slot in nodes[last].examines { not is_in(nodes, origin, before, slot) }
+}
+
+// Whether the last node of `path` loses the last copy of an error that was never examined.
+pub spec fn loses(nodes: [Node], call: NodeId, origin: Slot, path: [NodeId]) -> Bool {
+  path.size >= 2
+    and is_unexamined(nodes, call, origin, path)
+    and is_held(nodes, origin, path[..path.size - 1])
+    and not is_held(nodes, origin, path)
+}
+
+// The search
+
 // The error has just passed `node`, unexamined, and is in each of `holders`.
 data State { node: NodeId, holders: List<Slot> }
 
-// A state, and the position of the visit that first led to it.
-data Visit { state: State, parent: Size? }
+// A state, the position of the visit that first led to it, and the whole path that did.
+data Visit { state: State, parent: Size?, trail: ProofOnly<List<NodeId>> }
+
+data Search {
+  visits: List<Visit>,
+  seen: Map<State, Size>,  // each state's position in `visits`
+  losses: Map<NodeId, List<NodeId>>,
+}
 
 // Returns the slots that hold the error after `node`. They're sorted, so that the same slots always
 // make the same state.
 pub fn holders_after(node: Node, holders: [Slot]) -> List<Slot> {
+  claim is_step(node, holders, result)
+
   if node.next.is_empty() { return [] }
   var after = copy holders
   if node.store is some(store) {
@@ -42,37 +91,75 @@ pub fn holders_after(node: Node, holders: [Slot]) -> List<Slot> {
 }
 
 fn path_to(visits: [Visit], last: Size) -> List<NodeId> {
-  var path: List<NodeId> = [visits[last].state.node], at = last
+  proved require last < visits.size and are_linked(visits)
+  claim result == visits[last].trail
+
+  var backwards = List<NodeId>(), at = last
   while visits[at].parent is some(parent) {
-    path.push(visits[parent].state.node)
+    invariant at < visits.size and visits[at].trail + backwards.reversed() == visits[last].trail
+
+    backwards.push(visits[at].state.node)
     at = parent
   }
 
-  path.reversed()
+  [visits[at].state.node] + backwards.reversed()
 }
 
-// Follows the error that the node `call` leaves in `slot`. For each node that can lose the error's
-// last copy before any copy is examined, returns a shortest path from the call to that node.
-pub fn losing_paths(nodes: [Node], call: NodeId, slot: Slot) -> List<List<NodeId>> {
-  start = State { node: call, holders: [slot] }
-  var visits: List<Visit> = [Visit { state: start, parent: none }]
-  var seen = Set.of([start]), losses = Map<NodeId, List<NodeId>>(), done = 0
-  while done < visits.size {
-    from = visits[done].state
-    for next in nodes[from.node].next {
-      if nodes[next].examines.any(examined => from.holders.has(examined)) { continue }
+// Takes the edge from a visit's node to `next`.
+fn Search.advance(
+  edit self,
+  nodes: [Node],
+  call: NodeId,
+  origin: Slot,
+  parent: Size,
+  next: NodeId,
+) {
+  proved require is_sound(nodes, call, origin, self) and parent < @visits.size
+  proved require @visits[parent].state.node < nodes.size
+    and nodes[@visits[parent].state.node].next.has(next)
+  claim is_sound(nodes, call, origin, self)
+  claim @visits.size >= (old @visits).size and @visits[parent].state == (old @visits)[parent].state
 
-      state = State { node: next, holders: holders_after(nodes[next], from.holders) }
-      if state.holders.is_empty() {
-        if not losses.has(next) { losses[next] = path_to(visits, done) + [next] }
-      } else if not seen.has(state) {
-        seen.add(state)
-        visits.push(Visit { state, parent: done })
-      }
+  from = @visits[parent]
+  if nodes[next].examines.any(slot => from.state.holders.has(slot)) { return }
+
+  state = State { node: next, holders: holders_after(nodes[next], from.state.holders) }
+  proof one_step(nodes, call, origin, from.trail, from.state, state)
+  if state.holders.is_empty() {
+    if not @losses.has(next) { @losses[next] = path_to(@visits, parent) + [next] }
+  } else if not @seen.has(state) {
+    @seen[state] = @visits.size
+    @visits.push(Visit { state, parent, trail: proof_only(from.trail + [next]) })
+  }
+}
+
+// Follows the error that the node `call` leaves in `origin`. For each node that can lose the
+// error's last copy before any copy is examined, returns a shortest path from the call to that
+// node.
+pub fn losing_paths(nodes: [Node], call: NodeId, origin: Slot) -> List<List<NodeId>> {
+  claim every path in result { loses(nodes, call, origin, path) }
+
+  start = State { node: call, holders: [origin] }
+  var done = 0
+  var search = Search {
+    visits: [Visit { state: start, parent: none, trail: proof_only([call]) }],
+    seen: Map.of_pairs([(start, 0)]),
+    losses: Map(),
+  }
+
+  while done < search.visits.size {
+    invariant 0 <= done and is_sound(nodes, call, origin, search)
+
+    node = search.visits[done].state.node
+    for next in nodes[node].next {
+      invariant is_sound(nodes, call, origin, search)
+      invariant done < search.visits.size and search.visits[done].state.node == node
+
+      search.advance(nodes, call, origin, done, next)
     }
 
     done += 1
   }
 
-  losses.values()
+  search.losses.values()
 }
