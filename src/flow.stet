@@ -118,7 +118,8 @@ fn Search.advance(
   proved require @visits[parent].state.node < nodes.size
     and nodes[@visits[parent].state.node].next.has(next)
   claim is_sound(nodes, call, origin, self)
-  claim @visits.size >= (old @visits).size and @visits[parent].state == (old @visits)[parent].state
+  claim extends(old self, self)
+  claim is_followed(nodes, self, @visits[parent].state, next)
 
   from = @visits[parent]
   if nodes[next].examines.any(slot => from.state.holders.has(slot)) { return }
@@ -139,6 +140,13 @@ fn Search.advance(
 pub fn losing_paths(nodes: [Node], call: NodeId, origin: Slot) -> List<List<NodeId>> {
   claim every path in result { loses(nodes, call, origin, path) }
 
+  // No place where the error can be lost is missed.
+  claim every path: List<NodeId> {
+    if loses(nodes, call, origin, path) {
+      any found in result { found.last() == path.last() }
+    }
+  }
+
   start = State { node: call, holders: [origin] }
   var done = 0
   var search = Search {
@@ -148,17 +156,32 @@ pub fn losing_paths(nodes: [Node], call: NodeId, origin: Slot) -> List<List<Node
   }
 
   while done < search.visits.size {
-    invariant 0 <= done and is_sound(nodes, call, origin, search)
+    invariant 0 <= done <= search.visits.size and is_sound(nodes, call, origin, search)
+    invariant search.visits.size > 0
+      and search.visits[0].state == State { node: call, holders: [origin] }
+    invariant is_followed_up_to(nodes, search, done)
 
-    node = search.visits[done].state.node
-    for next in nodes[node].next {
-      invariant is_sound(nodes, call, origin, search)
-      invariant done < search.visits.size and search.visits[done].state.node == node
+    spec before = search
+    state = copy search.visits[done].state
+    for index, next in nodes[state.node].next {
+      invariant is_sound(nodes, call, origin, search) and extends(before, search)
+      invariant every earlier in nodes[state.node].next[..index] {
+        is_followed(nodes, search, state, earlier)
+      }
 
+      spec last = search
       search.advance(nodes, call, origin, done, next)
+      proof stays_followed(nodes, last, search)
     }
 
+    proof stays_followed(nodes, before, search)
     done += 1
+  }
+
+  prove every path: List<NodeId> {
+    if loses(nodes, call, origin, path) { search.losses.has(path[path.size - 1]) }
+  } by {
+    finds_loss(nodes, call, origin, search, path)
   }
 
   search.losses.values()

@@ -36,6 +36,9 @@ spec fn is_real(nodes: [Node], call: NodeId, origin: Slot, visit: Visit) -> Bool
 // Each visit and each loss so far comes from a real path.
 spec fn is_sound(nodes: [Node], call: NodeId, origin: Slot, search: Search) -> Bool {
   are_linked(search.visits)
+    and (every state, at in search.seen {
+      at < search.visits.size and search.visits[at].state == state
+    })
     and (every visit in search.visits { is_real(nodes, call, origin, visit) })
     and every node, path in search.losses {
       loses(nodes, call, origin, path) and path[path.size - 1] == node
@@ -60,4 +63,80 @@ proof fn one_step(
 
   prove (path + [to.node])[..path.size] == path
   prove is_in(nodes, origin, path, from.holders[0])
+}
+
+// Whether the search has dealt with the edge from a state's node to `next`.
+spec fn is_followed(nodes: [Node], search: Search, from: State, next: NodeId) -> Bool {
+  node = nodes.get(next) else return false
+  node.examines.any(slot => from.holders.has(slot))
+    or (search.losses.has(next) and is_step(node, from.holders, []))
+    or any at in 0..search.visits.size {
+      search.visits[at].state.node == next
+        and is_step(node, from.holders, search.visits[at].state.holders)
+    }
+}
+
+spec fn is_followed_up_to(nodes: [Node], search: Search, done: Int) -> Bool {
+  done <= search.visits.size and every at in 0..done {
+    search.visits[at].state.node < nodes.size
+      and every next in nodes[search.visits[at].state.node].next {
+        is_followed(nodes, search, search.visits[at].state, next)
+      }
+  }
+}
+
+spec fn extends(before: Search, after: Search) -> Bool {
+  before.visits.size <= after.visits.size
+    and (every at in 0..before.visits.size { after.visits[at].state == before.visits[at].state })
+    and every node, _ in before.losses { after.losses.has(node) }
+}
+
+proof fn stays_followed(nodes: [Node], before: Search, after: Search) {
+  require extends(before, after)
+  claim every from: State {
+    every next: NodeId {
+      if is_followed(nodes, before, from, next) { is_followed(nodes, after, from, next) }
+    }
+  }
+}
+
+spec fn is_finished(nodes: [Node], call: NodeId, origin: Slot, search: Search) -> Bool {
+  search.visits.size > 0
+    and search.visits[0].state.node == call
+    and search.visits[0].state.holders == [origin]
+    and is_followed_up_to(nodes, search, search.visits.size)
+}
+
+spec fn is_visited(nodes: [Node], origin: Slot, search: Search, path: [NodeId]) -> Bool {
+  any at in 0..search.visits.size { leads_to(nodes, origin, path, search.visits[at].state) }
+}
+
+// A path that goes one node beyond a visited one is visited too, or else ends in a known loss.
+proof fn follows_edge(nodes: [Node], call: NodeId, origin: Slot, search: Search, path: [NodeId]) {
+  require is_finished(nodes, call, origin, search) and is_unexamined(nodes, call, origin, path)
+  require path.size >= 2 and is_visited(nodes, origin, search, path[..path.size - 1])
+  claim is_visited(nodes, origin, search, path)
+    or (search.losses.has(path[path.size - 1]) and not is_held(nodes, origin, path))
+}
+
+proof fn visits_path(nodes: [Node], call: NodeId, origin: Slot, search: Search, path: [NodeId]) {
+  require is_finished(nodes, call, origin, search)
+  require is_unexamined(nodes, call, origin, path) and is_held(nodes, origin, path)
+  claim is_visited(nodes, origin, search, path)
+
+  if path.size >= 2 {
+    visits_path(nodes, call, origin, search, path[..path.size - 1])
+    follows_edge(nodes, call, origin, search, path)
+  } else {
+    prove leads_to(nodes, origin, path, search.visits[0].state)
+  }
+}
+
+proof fn finds_loss(nodes: [Node], call: NodeId, origin: Slot, search: Search, path: [NodeId]) {
+  require is_finished(nodes, call, origin, search) and is_sound(nodes, call, origin, search)
+  require loses(nodes, call, origin, path)
+  claim search.losses.has(path[path.size - 1])
+
+  visits_path(nodes, call, origin, search, path[..path.size - 1])
+  follows_edge(nodes, call, origin, search, path)
 }
