@@ -186,3 +186,44 @@ pub fn losing_paths(nodes: [Node], call: NodeId, origin: Slot) -> List<List<Node
 
   search.losses.values()
 }
+
+// The rules as a user would put them
+
+pub spec fn is_connected(nodes: [Node], call: NodeId, path: [NodeId]) -> Bool {
+  path.first() == call and every at in 1..path.size { is_edge(nodes, path[at - 1], path[at]) }
+}
+
+pub spec fn is_examined_on(nodes: [Node], origin: Slot, path: [NodeId]) -> Bool {
+  any at in 1..path.size {
+    path[at] < nodes.size
+      and any slot in nodes[path[at]].examines { is_in(nodes, origin, path[..at], slot) }
+  }
+}
+
+// An error that's examined on every path, before the path has run out of copies, is never reported.
+pub proof fn examined_errors_are_not_reported(nodes: [Node], call: NodeId, origin: Slot) {
+  require every path: List<NodeId> {
+    if is_connected(nodes, call, path) and not is_held(nodes, origin, path) {
+      is_examined_on(nodes, origin, path)
+    }
+  }
+
+  claim losing_paths(nodes, call, origin).is_empty()
+
+  prove every path in losing_paths(nodes, call, origin) { false } by {
+    unexamined_throughout(nodes, call, origin, path)
+  }
+}
+
+// Each path starts at the call, skips nothing, and ends at a node that really destroys something.
+pub proof fn paths_are_connected(nodes: [Node], call: NodeId, origin: Slot) {
+  claim every path in losing_paths(nodes, call, origin) {
+    is_connected(nodes, call, path) and can_destroy(nodes[path[path.size - 1]])
+  } by {
+    unexamined_throughout(nodes, call, origin, path)
+  }
+}
+
+pub spec fn can_destroy(node: Node) -> Bool {
+  node.next.is_empty() or node.store is not none or not node.clears.is_empty()
+}

@@ -140,3 +140,14 @@ proof fn finds_loss(nodes: [Node], call: NodeId, origin: Slot, search: Search, p
   visits_path(nodes, call, origin, search, path[..path.size - 1])
   follows_edge(nodes, call, origin, search, path)
 }
+
+proof fn unexamined_throughout(nodes: [Node], call: NodeId, origin: Slot, path: [NodeId]) {
+  require is_unexamined(nodes, call, origin, path)
+  claim is_connected(nodes, call, path) and not is_examined_on(nodes, origin, path)
+
+  if path.size >= 2 {
+    before = path[..path.size - 1]
+    unexamined_throughout(nodes, call, origin, before)
+    prove every at in 1..before.size { before[..at] == path[..at] }
+  }
+}
