@@ -157,8 +157,6 @@ pub fn losing_paths(nodes: [Node], call: NodeId, origin: Slot) -> List<List<Node
 
   while done < search.visits.size {
     invariant 0 <= done <= search.visits.size and is_sound(nodes, call, origin, search)
-    invariant search.visits.size > 0
-      and search.visits[0].state == State { node: call, holders: [origin] }
     invariant is_followed_up_to(nodes, search, done)
 
     spec before = search
@@ -219,8 +217,6 @@ pub proof fn examined_errors_are_not_reported(nodes: [Node], call: NodeId, origi
 pub proof fn paths_are_connected(nodes: [Node], call: NodeId, origin: Slot) {
   claim every path in losing_paths(nodes, call, origin) {
     is_connected(nodes, call, path) and can_destroy(nodes[path[path.size - 1]])
-  } by {
-    unexamined_throughout(nodes, call, origin, path)
   }
 }
 

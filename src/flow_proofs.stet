@@ -60,9 +60,6 @@ proof fn one_step(
   claim is_unexamined(nodes, call, origin, path + [to.node])
   claim leads_to(nodes, origin, path + [to.node], to)
   claim if to.holders.is_empty() { loses(nodes, call, origin, path + [to.node]) }
-
-  prove (path + [to.node])[..path.size] == path
-  prove is_in(nodes, origin, path, from.holders[0])
 }
 
 // Whether the search has dealt with the edge from a state's node to `next`.
@@ -126,9 +123,9 @@ proof fn visits_path(nodes: [Node], call: NodeId, origin: Slot, search: Search, 
 
   if path.size >= 2 {
     visits_path(nodes, call, origin, search, path[..path.size - 1])
+
+    // The error is still held, so the last edge led to a visit and not to a loss.
     follows_edge(nodes, call, origin, search, path)
-  } else {
-    prove leads_to(nodes, origin, path, search.visits[0].state)
   }
 }
 
@@ -148,6 +145,5 @@ proof fn unexamined_throughout(nodes: [Node], call: NodeId, origin: Slot, path: 
   if path.size >= 2 {
     before = path[..path.size - 1]
     unexamined_throughout(nodes, call, origin, before)
-    prove every at in 1..before.size { before[..at] == path[..at] }
   }
 }
