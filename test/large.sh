@@ -1,0 +1,35 @@
+#!/bin/sh
+# Runs the built program, $PROGRAM, on large inputs. It starts in an empty folder.
+set -eu
+GOROOT=$(go env GOROOT)
+export GOROOT
+
+# Checks the module in the folder $1, which has to have findings, and a summary that matches $2.
+expect_findings() {
+  code=0
+  "$PROGRAM" "$1" > out 2> err || code=$?
+  if [ "$code" != 1 ] || ! grep -qE "$2" err; then
+    echo "$1: exit code $code: $(head -5 err)"
+    exit 1
+  fi
+}
+
+# Go's own commands are a real module, with vendored packages and about a thousand files.
+expect_findings "$GOROOT/src/cmd" '^errtrack: [0-9,]+ findings in [0-9,]{3,} files'
+
+# Each of these functions is very long or very deep, and loses one error.
+mkdir long
+echo 'module long' > long/go.mod
+{
+  echo 'package long; func f() error; func maybe() bool; func use(error)'
+  echo 'func statements() (err error) {'
+  yes 'if err = f(); err != nil { return }' | head -20000
+  echo 'err = f(); return nil }'
+  echo 'func conditions() { err := f(); if'
+  yes 'maybe() ||' | head -20000
+  echo 'err != nil {} }'
+  echo 'func branches() { err := f(); if maybe() {'
+  yes 'use(err) } else if maybe() {' | head -2000
+  echo 'use(err) } }'
+} > long/long.go
+expect_findings long '^errtrack: 3 findings in 1 file$'
