@@ -5,6 +5,8 @@
   or pass it on. Assigning it to `_` is none of them, so it's reported, and so is `defer f.Close()`.
 - **What is "every path"?** It's every path through the function's graph. Only constant conditions
   are worked out, so two `if ok` in a row count as four paths, though only two can run.
+- **Is an error "returned" if a deferred function then overwrites it?** It's taken not to be, since
+  the caller never gets it. So `defer func() { err = f.Close() }()` is reported at `return work()`.
 
 ## Rules that must always hold
 1. An error that's examined on every path is never reported.
@@ -12,3 +14,33 @@
 3. Each finding gives a connected path from the call to the place where its error is lost.
 4. Every place where a path loses an error is reported.
 5. Code that couldn't be read or type-checked is never called clean.
+
+## Other rules
+- An error is any result whose type implements `error`, even one from `errors.New`. The result of
+  `errors.AsType` isn't, nor is a value from a channel, a map or a range.
+- Any use of an error examines it, even a test that does nothing about it. `_ = err` doesn't, and a
+  copy to another error variable of the same function is followed instead.
+- An error is passed on when it's stored in anything else: a field, an element, a variable of another
+  type, or a variable of the package or of an enclosing function. So is one that a `select` offers
+  to send.
+- Once a closure that reads a variable has been made, or its address taken, every error in that
+  variable counts as passed on.
+- A `defer` at the top level of a function with no `goto` is the exception. It runs at each return
+  below it, and sees only the variable's last error. If it's a literal, its code is part of the
+  path, unless it calls `recover`, tests an outer flag or has a named error result.
+- `&&` and `||` can skip their right side, so `a != nil || b != nil` loses b when a isn't nil.
+- An error is abandoned by a panic, `os.Exit`, `log.Fatal`, `t.Fatal` and their like, and by a loop
+  that never ends and never touches it. The module's own functions are all taken to return.
+- A named result counts as returned by a panic if its function has a `defer`, which may recover.
+- Code that can't be reached, as under a constant that's false, has no findings outside its closures.
+- A call gets one finding for each place that can lose its error. Its path shows each choice, jump and
+  store on the way, and leaves out the statements between them.
+- A finding is "mistaken" if the path examines a variable that hides the error's, if the variable
+  that the error's had hidden is examined afterward, or if the call is followed by a nil test of
+  another variable that can only be nil.
+- The prints that need `--all` are fmt's Print functions, and writes to os.Stdout, os.Stderr, a
+  bytes.Buffer, a strings.Builder or a hash.Hash. Once stored, their errors are like any other.
+- The packages checked are those of `./...`. Links to folders, `replace` lines, go.work and //line
+  comments are ignored, and a link to a file outside the module is refused.
+- A package with a type error isn't checked, and the others still are. Unused variables, labels and
+  imports are overlooked. Calls into C through cgo aren't followed.

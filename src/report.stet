@@ -9,7 +9,8 @@ fn place(at: Position) -> Text { "{at.line}:{at.column}" }
 pub fn render(finding: Finding) -> Text {
   var lines: List<Text> = [
     "{finding.file}:{place(finding.call.at)}: {finding.kind}: "
-      + "the error from {finding.callee} is lost at line {finding.loss.at.line}, in {finding.function}",
+      + "the error from {finding.callee} is lost at line {finding.loss.at.line}, "
+      + "in {finding.function}",
   ]
 
   remarks = [finding.call] + finding.steps + [finding.loss]

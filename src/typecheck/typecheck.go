@@ -59,7 +59,8 @@ func (c *Checker) Check(importPath string, find Finder, info *types.Info) *Packa
 	pkg := c.parse(importPath, find, true)
 	external := &Package{}
 	pkg.Files = slices.DeleteFunc(pkg.Files, func(file *ast.File) bool {
-		isExternal := isTest(c.Positions.File(file.Pos()).Name()) && strings.HasSuffix(file.Name.Name, "_test")
+		name := c.Positions.File(file.Pos()).Name()
+		isExternal := isTest(name) && strings.HasSuffix(file.Name.Name, "_test")
 		if isExternal {
 			external.Files = append(external.Files, file)
 		}
