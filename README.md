@@ -7,8 +7,8 @@ shows the paths on which it's lost. A finding is one of three kinds:
 - **mistaken:** another error is examined in its place, as when an inner `err` hides an outer one.
 
 ## Running it
-Build it with `stet release -o out/errtrack`, which needs Go 1.23 or later and a C compiler, and keep
-the files in out/ together. Given a module with this config.go:
+Build it with `stet release -o out/errtrack`, which needs a C compiler and Go 1.23 or later, no older
+than the code that you'll check. Keep the files in out/ together. Given a module with this config.go:
 
 ```go
 package config
@@ -59,7 +59,7 @@ Stet finds and reads the files (src/go_module.stet). Go, in a sandbox, parses an
 (src/syntax.go, src/tree.stet). Stet then builds the function's graph (src/builder.stet), searches it
 for each call's error (src/flow.stet), and puts the paths into words (src/findings.stet).
 
-It checks the thousand files of Go's own commands in about 5 seconds. The search keeps track of which
+It checks the thousand files of Go's own commands in 5 to 10 seconds. The search keeps track of which
 variables hold an error, so its time doubles with each variable that one unexamined error may or may
 not have been copied into. With 18 such copies, it takes about a second.
 
