@@ -541,6 +541,14 @@ test "the test that follows a call looks at an older error" {
   expect lost("func a() \{ var err error; {body}; if err != nil \{ use() } }") == ["mistaken 1"]
 }
 
+test "a nil test counts however it's written" {
+  is_set = each(`err != nil`, `nil != err`, `(nil) != (err)`, `!(nil == err)`)
+  expect mix_ups("func a() \{ err := f(); if {is_set} \{ return }; g(); if {is_set} \{} }")
+    == ["mistaken: line 1: this tests the err declared at 1:28, which is always nil here"]
+  expect mix_ups("func a() \{ err := f(); if !({is_set}) \{ return }; g(); if {is_set} \{} }")
+    == ["abandoned"]
+}
+
 test "it's no mistake to test a variable that may have an error of its own" {
   body = each(
     `first := f(); second := g(); if first != nil { return }; use(second)`,

@@ -406,10 +406,17 @@ func (t *translator) condition(expr ast.Expr) Int {
 }
 
 func (t *translator) nilCheck(comparison *ast.BinaryExpr) *NilCheck {
-	if comparison == nil || !t.info.Types[comparison.Y].IsNil() {
+	if comparison == nil {
 		return nil
 	}
-	mention, ok := t.mention(comparison.X, true)
+	tested, against := comparison.X, comparison.Y
+	if t.info.Types[tested].IsNil() {
+		tested, against = against, tested
+	}
+	if !t.info.Types[against].IsNil() {
+		return nil
+	}
+	mention, ok := t.mention(tested, true)
 	if !ok {
 		return nil
 	}

@@ -72,7 +72,7 @@ pub type Condition =
 
 pub data Test { at: Position, question: Question, operand: ExpressionId, nil_check: NilCheck? }
 
-// A test of the form `err == nil` or `err != nil`.
+// A test of the form `err == nil` or `err != nil`, with nil on either side.
 pub data NilCheck { variable: VariableId, is_nil_when: Bool }
 
 // What a test asks, with the source that the report quotes.
