@@ -288,9 +288,14 @@ fn Builder.choose(edit self, switch: Switch) {
         when_false = @decide(condition)
         entries.push(replace(edit @open, when_false))
       }
-      :may_match(operand) => {
-        @examine(operand)
-        entries.push(@open)
+      :may_match(candidates) => {
+        var matched = Set<NodeId>()
+        for candidate in candidates {
+          @examine(candidate)
+          matched.extend(@open)
+        }
+
+        entries.push(matched.keys())
       }
       :otherwise => entries.push([])
     }

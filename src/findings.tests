@@ -259,6 +259,16 @@ test "a case that's taken skips the tests below it" {
   ]
 }
 
+test "a value that matches skips the rest of its case" {
+  expect stories(`var x error; err := f(); switch x { case nil, err: }`) == [
+    "f returns an error; it is stored in err; `case nil, …` is taken; "
+      + "the function ends without examining err",
+  ]
+
+  clause = each(`case err, nil:`, `case nil, err: use(err)`, `case f(), err, g(): use(err)`)
+  expect stories("var x error; err := f(); switch x \{ {clause} }").is_empty()
+}
+
 test "fallthrough runs the next clause, and continue passes a switch by" {
   expect lost(`
     func a(n int, err error) {

@@ -550,7 +550,7 @@ func (t *translator) clause(whole ast.Stmt, exprs []ast.Expr, body []ast.Stmt) C
 		Body:  Block{Statements: t.statements(body...), End: t.at(whole.End() - 1)},
 	}
 	if len(exprs) > 0 {
-		clause.Title, clause.Guard = "case "+quote(exprs[0]), GuardMayMatch{t.uses()}
+		clause.Title, clause.Guard = "case "+quote(exprs[0]), GuardMayMatch{[]Int{t.uses()}}
 	}
 	if len(exprs) > 1 {
 		clause.Title += ", …"
@@ -569,7 +569,7 @@ func (t *translator) valueSwitch(s *ast.SwitchStmt, label *string) []Statement {
 		c := statement.(*ast.CaseClause)
 		clause := t.clause(c, c.List, c.Body)
 		if len(c.List) > 0 && hasTag {
-			clause.Guard = GuardMayMatch{t.uses(c.List...)}
+			clause.Guard = GuardMayMatch{t.values(c.List)}
 		} else if len(c.List) > 0 {
 			condition := t.condition(c.List[0])
 			for _, next := range c.List[1:] {

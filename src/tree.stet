@@ -130,8 +130,8 @@ pub data Switch { label: Text?, at: Position, is_select: Bool, clauses: List<Cla
 pub data Clause { at: Position, title: Text, guard: Guard, body: Block }
 
 pub type Guard =
-  | holds(ConditionId)  // in a switch with no tag
-  | may_match(ExpressionId)
+  | holds(ConditionId)             // in a switch with no tag
+  | may_match(List<ExpressionId>)  // The first that matches skips the rest.
   | otherwise
 
 // Marks the place that a goto goes to.
