@@ -170,6 +170,29 @@ test "a package with a type error isn't checked, and the others are" with scenar
   )
 }
 
+test "no error that's overlooked hides a type error" with scenarios {
+  overlooked = each(
+    "",
+    `func A() { unused := 1 }`,
+    `func A() { unused: for {} }`,
+    `import "C"`,
+    `import "C"; func p() *C.int; func A() { *p() = 1; _ = uint64(*p()) }`,
+  )
+
+  mistake = each(
+    `func B() { var s int = "invalid type"; _ = s }`,
+    "func B() int \{ return `an invalid operand` }",
+    `func B() int { return "invalid " + "type" }`,
+    `func B() int { return "\" invalid type" }`,
+    `func B() int { return string('"') + "invalid type" }`,
+    "const long = \"invalid type {"x".repeat(100)}\"; func B() int \{ return long }",
+    `func B(f func(invalid typeID)) int { return f }; type typeID int`,
+    `func B[T any]() { B[*T]() }`,
+  )
+
+  expect_refusal([("m/a.go", "package m; {overlooked}\n{mistake}")], "a.go:2:")
+}
+
 test "a syntax error is refused" with scenarios {
   expect_refusal([("m/a.go", "package m\nfunc A( \{")], "a.go:2:9: expected")
 }

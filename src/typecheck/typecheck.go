@@ -14,6 +14,8 @@ import (
 	"go/types"
 	"io"
 	"path"
+	"reflect"
+	"regexp"
 	"slices"
 	"strings"
 )
@@ -101,25 +103,49 @@ func (c *Checker) checkTypes(importPath string, pkg *Package, find Finder, info 
 	if len(pkg.Problems) > 0 || len(pkg.Files) == 0 {
 		return
 	}
+	var checker *types.Checker
 	config := types.Config{
 		IgnoreFuncBodies: info == nil,
 		FakeImportC:      true,
 		Importer:         importer{c, find, pkg.isStandard},
 		Sizes:            types.SizesFor("gc", build.Default.GOARCH),
 		Error: func(err error) {
-			if problem, ok := err.(types.Error); !ok || !pkg.canIgnore(problem) {
+			problem, ok := err.(types.Error)
+			if !ok || !pkg.canIgnore(problem) || len(pkg.Problems) == 0 && !forgetError(checker) {
 				pkg.Problems = append(pkg.Problems, err.Error())
 			}
 		},
 	}
-	pkg.Types, _ = config.Check(importPath, c.Positions, pkg.Files, info) // Error has seen them all.
+	pkg.Types = types.NewPackage(importPath, "")
+	checker = types.NewChecker(&config, c.Positions, pkg.Types, info)
+	_ = checker.Files(pkg.Files) // Error has seen them all.
 }
+
+// forgetError has a checker go on as if it had found no error yet. After its first, go/types skips
+// a check and drops each error whose message has "invalid type" in it, even in a quoted string, so
+// an error that we ignore could hide one that matters. It has no option for this. If a later Go
+// lacks the field, this returns false, and nothing may be ignored.
+func forgetError(checker *types.Checker) bool {
+	field := reflect.ValueOf(checker).Elem().FieldByName("firstErr")
+	if !field.IsValid() {
+		return false
+	}
+	reflect.NewAt(field.Type(), field.Addr().UnsafePointer()).Elem().SetZero()
+	return true
+}
+
+var (
+	// A long string is cut short in a message, and then has no closing quote.
+	quotation   = regexp.MustCompile("`[^`]*`?" + `|'\\?.'|"(\\.|[^"\\])*"?`)
+	unknownType = regexp.MustCompile(`\binvalid (type|operand)\b`)
+)
 
 // canIgnore accepts the error for an unused variable, label or import, which leaves types complete.
 // It also accepts one that only arises because the types of cgo's names aren't known.
 func (pkg *Package) canIgnore(problem types.Error) bool {
-	return problem.Soft && strings.HasSuffix(strings.Split(problem.Msg, ":")[0], "not used") ||
-		strings.Contains(problem.Msg, "invalid type") && slices.ContainsFunc(pkg.Files, usesCgo)
+	words := quotation.ReplaceAllString(problem.Msg, `""`) // What it quotes could say anything.
+	return problem.Soft && strings.HasSuffix(strings.Split(words, ":")[0], "not used") ||
+		unknownType.MatchString(words) && slices.ContainsFunc(pkg.Files, usesCgo)
 }
 
 func usesCgo(file *ast.File) bool {
