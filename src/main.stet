@@ -8,7 +8,7 @@ import settings
 import ./findings
 import ./go_module { Module }
 import ./report
-import ./syntax { Checker }
+import ./syntax { CheckedPackage, Checker }
 
 // Shows where the errors that a Go module's calls return are lost. Reads Go's standard library
 // from $GOROOT, or else from /usr/local/go.
@@ -53,13 +53,37 @@ fn Totals.exit_code(self) -> u8 {
 
 fn print_error(message: Str) { io.print_error(printf.replace_control_chars(message)) }
 
+// A claim can't see how `Checker.check` ends, since it takes a function, so they name this.
+fn check_package(edit checker: Checker, module: Module, import_path: Str) -> CheckedPackage {
+  checker.check(import_path, imported => module.find(imported))
+}
+
 fn check_module(options: Options) -> Totals {
+  // Each package that was listed is checked, and no failure is swallowed.
+  claim if succeeds {
+    any Module.packages returned listed {
+      every wanted in listed { check_package(import_path: wanted) returned _ }
+    }
+  }
+
+  claim if succeeds { check_package never failed and io.write_stdout never failed }
+
+  // The totals say what happened.
+  claim if succeeds { result.findings == io.write_stdout.calls.size }
+  claim if succeeds {
+    (result.broken_packages == 0)
+      == every check_package returned package { package.problems.is_empty() }
+  }
+
   standard_library = settings.path("GOROOT/src") else "/usr/local/go/src"
   module = Module.open(options.folder?.path() else ".", standard_library, options.tests)
   tags = options.tags.split(',').map(tag => copy tag.trim())
   var checker = Checker.new(tags), totals = Totals {}
-  for import_path in module.packages() {
-    package = checker.check(import_path, imported => module.find(imported))
+  import_paths = module.packages()
+  for done, import_path in import_paths {
+    invariant every wanted in import_paths[..done] { check_package(import_path: wanted) returned _ }
+
+    package = check_package(edit checker, module, import_path)
     for problem in package.problems { print_error(problem) }
     if not package.problems.is_empty() { totals.broken_packages += 1 }
     for declaration in package.declarations {
@@ -81,6 +105,17 @@ fn check_module(options: Options) -> Totals {
 }
 
 fn main() -> u8 {
+  // The exit code is 2 if a failure stopped the check, or a package had a problem.
+  claim if check_module failed _ { result == 2 }
+  claim every check_package returned package { package.problems.is_empty() or result == 2 }
+
+  // Otherwise it says whether a finding was printed.
+  claim every check_module returned totals {
+    if totals.broken_packages == 0 {
+      result == if totals.findings == 0 { 0 } else { 1 }
+    }
+  }
+
   options = cli.read<Options>("errtrack") catch e { return cli.report(e) }
   totals = check_module(options) catch e {
     return match e {

@@ -229,6 +229,62 @@ test "an import cycle is refused" with scenarios {
   )
 }
 
+// A module with no findings, whose check has to read one file of each kind.
+const clean_module: List<(Str, Str)> = [
+  ("m/a.go", `package m; import ("os"; "x.org/c"); var _, _ = os.Stdin, c.X`),
+  ("m/b/c/c.go", "package c"),
+  ("m/b/c/d.go", "package c"),
+  ("m/vendor/x.org/c/c.go", "package c; var X int"),
+]
+
+test "a file or a folder that can't be read is refused" with scenarios {
+  denied = each(
+    "m/go.mod",
+    "m/a.go",
+    "m/b",
+    "m/b/c",
+    "m/b/c/d.go",
+    "m/vendor/x.org/c",
+    "m/vendor/x.org/c/c.go",
+    "goroot/src/os",
+    "goroot/src/os/os.go",
+  )
+
+  with_files(clean_module, () => {
+    expect run_command("m") == CommandResult { stderr: "errtrack: 0 findings in 3 files\n" }
+    scenarios.main_host().edit_disk(disk => disk.denied.push(denied))
+    result = run_command("m")
+    expect result.exit_code == 2 and result.stderr.ends_with("access is denied\n")
+  })
+}
+
+test "whichever call of the disk fails, the module isn't called clean" with scenarios {
+  // The error is only found if every file has been read, since d.go's call needs c.go's types.
+  files = [
+    ("m/a.go", "package m"),
+    ("m/b/c.go", `package b; import "x.org/c"; var f = c.F`),
+    ("m/b/d.go", `package b; func D() { f() }`),
+    ("m/vendor/x.org/c/c.go", "package c; func F() error"),
+  ]
+
+  with_files(files, () => {
+    found = run_command("m")
+    expect found.stderr == "errtrack: 1 finding in 3 files\n"
+    var refusals = 0
+    loop {
+      scenarios.main_host().edit_disk(disk => { disk.failing_calls = [refusals] })
+      result = run_command("m")
+      if result == found { break }
+      expect result.exit_code == 2
+      refusals += 1
+    }
+
+    // The loop ended because the run had no more calls, and not because it got over a failure.
+    expect not scenarios.main_host().edit_disk(disk => disk.failing_calls.is_empty())
+    expect refusals > files.size
+  })
+}
+
 test "a folder that isn't a module is refused" with scenarios {
   with_files([("bad/go.mod", "go 1.22")], () => {
     expect run_command("nowhere") == CommandResult {
