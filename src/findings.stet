@@ -142,18 +142,33 @@ fn explain(
   }
 }
 
+data Loss { origin: Origin, path: List<NodeId> }
+
+// Returns a path for each error and each place that loses it. Several nodes may stand for one
+// place, and then the shortest path is kept.
+fn losses(graph: Graph) -> List<Loss> {
+  var by_place = Map<(Slot, Position), Loss>()
+  live = graph.reachable(graph.entries, _ => true)
+  for origin in graph.origins {
+    if not live.has(origin.node) { continue }
+    for path in flow.losing_paths(graph.nodes, origin.node, origin.slot) {
+      place = (origin.slot, graph.steps[path[path.size - 1]].at)
+      if by_place.get(place) is some(known) and known.path.size <= path.size { continue }
+      by_place[place] = Loss { origin, path }
+    }
+  }
+
+  by_place.values()
+}
+
 // Returns a finding for each call and each place that loses its error, in the order of the source.
 pub fn find(source: Declaration) -> List<Finding> {
   var findings = List<Finding>()
   for graph in builder.build(source) {
-    live = graph.reachable(graph.entries, _ => true)
     nilness = mistakes.Nilness.of(source, graph)
-    for origin in graph.origins {
-      if not live.has(origin.node) { continue }
-      stale_test = nilness.stale_test_after(graph, origin.node)
-      for path in flow.losing_paths(graph.nodes, origin.node, origin.slot) {
-        findings.push(explain(source, graph, origin, path, stale_test))
-      }
+    for loss in losses(graph) {
+      stale_test = nilness.stale_test_after(graph, loss.origin.node)
+      findings.push(explain(source, graph, loss.origin, loss.path, stale_test))
     }
   }
 

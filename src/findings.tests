@@ -138,6 +138,17 @@ test "each place that loses an error gets its own path" {
     == ["abandoned 2 3 4", "overwritten 2 3 6 7"]
 }
 
+test "a place is reported once, even if it can lose an error in two ways" {
+  expect lost(`
+    func a(saved error) (err error) {
+      err = f()
+      if maybe() { saved = err }
+      return nil
+    }
+    `)
+    == ["abandoned 2 3 4"]
+}
+
 test "&& and || can skip the test on their right" {
   ending = "the function ends without examining err"
   expect stories("err := f(); if maybe() && err != nil \{}")
