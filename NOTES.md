@@ -32,7 +32,8 @@
 - An error is abandoned by a panic, `os.Exit`, `log.Fatal`, `t.Fatal` and their like, and by a loop
   that never ends and never touches it. The module's own functions are all taken to return.
 - A named result counts as returned by a panic if its function has a `defer`, which may recover.
-- Code that can't be reached, as under a constant that's false, has no findings outside its closures.
+- Code that can't be reached, as under a constant that's false, has no findings, except in a
+  closure that's checked by itself.
 - A call gets one finding for each place that can lose its error. Its path shows each choice, jump and
   store on the way, and leaves out the statements between them.
 - A finding is "mistaken" if the path examines a variable that hides the error's, if the variable

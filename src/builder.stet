@@ -1,4 +1,5 @@
 // Builds the graph of each function in a declaration.
+import ./draft { Deferred, Draft }
 import ./flow { Node, NodeId, Slot, Store }
 import ./graph { Discard, Event, Graph, Origin, Step, Write }
 import ./tree {
@@ -8,7 +9,7 @@ import ./tree {
 
 type Builder {
   source: read Declaration,
-  graph: Graph,
+  draft: Draft,
   open: List<NodeId> = [],  // Control goes from each of these to the next node that's added.
   slot_count: Size,
   scopes: List<List<VariableId>> = [],  // the variables of each open scope, outermost first
@@ -22,11 +23,9 @@ data Frame {
   depth: Size = 0,                  // how many scopes are open around it
   enclosing: List<Breakable> = [],  // outermost first
   labels: Map<Text, Landing> = Map(),
-  cleanup: Cleanup? = none,
+  variables: List<VariableId> = [],  // all that it has declared so far
+  exit: NodeId? = none,  // where its returns go. Until it has one, each is the end of its path.
 }
-
-// The deferred calls that run when the function returns, and the variables that they may need.
-data Cleanup { entry: NodeId, needs: Set<VariableId> }
 
 // A label's node, and how many scopes are open there.
 data Landing { node: NodeId, depth: Size }
@@ -48,18 +47,15 @@ pub fn build(source: Declaration) -> List<Graph> {
     if inlined.has(id) { continue }
     var builder = Builder {
       source,
-      graph: Graph { function: function.name },
+      draft: Draft { function: function.name },
       slot_count: source.variables.size,
       frame: Frame { function: id },
     }
 
-    builder.graph.entries.push(0)
     builder.add(function.at, :passes)
     builder.function_body()
-    builder.graph.pass_on_shared_errors()
-    builder.graph.abandon_in_endless_loops()
     inlined.extend(builder.inlined)
-    graphs.push(take builder.graph)
+    graphs.push(builder.draft.unfold())
   }
 
   graphs
@@ -73,9 +69,9 @@ fn Builder.add_unlinked(
   take event: Event,
   take node: Node = Node {},
 ) -> NodeId {
-  @graph.nodes.push(node)
-  @graph.steps.push(Step { at, event })
-  @graph.nodes.size - 1
+  @draft.nodes.push(node)
+  @draft.steps.push(Step { at, event })
+  @draft.nodes.size - 1
 }
 
 fn Builder.add(edit self, at: Position, take event: Event, take node: Node = Node {}) {
@@ -88,7 +84,7 @@ fn Builder.continue_at(edit self, id: NodeId) {
 }
 
 fn Builder.jump_to(edit self, target: NodeId) {
-  for from in replace(edit @open, []) { @graph.nodes[from].next.push(target) }
+  for from in replace(edit @open, []) { @draft.nodes[from].next.push(target) }
 }
 
 fn Builder.new_slot(edit self) -> Slot {
@@ -99,7 +95,8 @@ fn Builder.new_slot(edit self) -> Slot {
 // Scopes
 
 fn Builder.declare(edit self, variable: VariableId) {
-  @graph.locals.add(variable)
+  @draft.locals.add(variable)
+  @frame.variables.push(variable)
   @scopes[@scopes.size - 1].push(variable)
 }
 
@@ -174,14 +171,7 @@ fn Builder.load(edit self, id: ExpressionId) -> Map<Size, Slot> {
         slots[position] = @new_slot()
         suffix = if call.error_results.size > 1 { " (result {position + 1})" } else { "" }
         name = "{call.name}{suffix}"
-        @graph.origins.push(Origin {
-          node: @graph.nodes.size,
-          slot: slots[position],
-          name,
-          is_routine: call.is_routine,
-        })
-
-        @add(call.at, :calls)
+        @add(call.at, :calls(Origin { slot: slots[position], name, is_routine: call.is_routine }))
       }
     }
     else => @examine(id)
@@ -247,7 +237,7 @@ fn Builder.assign(edit self, assignment: Assignment, write: Write) {
 fn Builder.store(edit self, target: Target, value: Slot?, write: Write) {
   if target.place is :new_variable(variable) { @declare(variable) }
   match target.place {
-    :variable(variable) | :new_variable(variable) if @graph.locals.has(variable) => {
+    :variable(variable) | :new_variable(variable) if @draft.locals.has(variable) => {
       @add(target.at, :assigns(variable, write), match value {
         some(from) => Node { store: Store { to: variable, from }, clears: [from] }
         none => Node { clears: [variable] }
@@ -260,7 +250,7 @@ fn Builder.store(edit self, target: Target, value: Slot?, write: Write) {
 }
 
 fn Builder.repeat(edit self, statement: Loop) {
-  head = @graph.nodes.size
+  head = @draft.nodes.size
   @add(statement.at, :may_loop)
   when_false = @decide(statement.condition)
   @frame.enclosing.push(Breakable { label: statement.label, is_loop: true, depth: @scopes.size })
@@ -394,22 +384,28 @@ fn Builder.function_body(edit self) {
 }
 
 fn Builder.leave_function(edit self, at: Position, take event: Event) {
-  if @frame.cleanup is some(cleanup) {
+  results = copy @function().results
+  if @frame.exit is some(exit) {
     variables = @scopes[@frame.depth..].flat_map(scope => copy scope)
-    clears = variables.filter(variable => not cleanup.needs.has(variable))
-    @add(at, event, Node { clears, next: [cleanup.entry] })
+    @add(at, event, Node { clears: variables.filter(variable => not results.has(variable)) })
+    @jump_to(exit)
   } else {
-    @add(at, event, Node { examines: @function().results })
+    @add(at, event, Node { examines: results })
+    @open = []
   }
+}
 
-  @open = []
+// Adds a node that hands a function's results to its caller.
+fn Builder.add_exit(edit self, id: FunctionId) -> NodeId {
+  function = @source.functions[id]
+  @add_unlinked(function.body.end, :ends_function, Node { examines: function.results })
 }
 
 fn Builder.stop(edit self, stop: Stop) {
   @examine(stop.operands)
 
   // A deferred call may recover from a panic, and then the function returns its results.
-  if stop.runs_deferred and (@function().has_defer or @frame.cleanup is not none) {
+  if stop.runs_deferred and (@function().has_defer or @frame.exit is not none) {
     return @leave_function(stop.at, :stops(stop.name))
   }
 
@@ -419,9 +415,11 @@ fn Builder.stop(edit self, stop: Stop) {
 
 fn Builder.postpone(edit self, statement: Defer) {
   @discard(statement.call, :deferred)
+  if statement.literal is none and statement.pointers.is_empty() { return }
   captures = if statement.literal is some(id) { copy @source.functions[id].captures } else { [] }
   pointers = statement.pointers.map(pointer => pointer.variable)
   reads = pointers + captures.filter(capture => capture.is_read).map(capture => capture.variable)
+  needs = pointers + captures.map(capture => capture.variable)
 
   // Only here is it certain that the call runs at each return below, and at none above.
   runs_once = @scopes.size == @frame.depth + 1 and not @function().has_goto
@@ -430,27 +428,21 @@ fn Builder.postpone(edit self, statement: Defer) {
     return
   }
 
-  rest = @frame.cleanup else @new_cleanup()
+  exit = @frame.exit else @add_exit(@frame.function)
+  @frame.exit = exit
   body = replace(edit @open, [])
-  entry = @graph.nodes.size
+  entry = @draft.nodes.size
   if statement.literal is some(literal) and can_inline(@source.functions[literal]) {
     @add(statement.at, :runs_deferred, Node { examines: pointers })
-    @inline(literal, entry, rest)
+    @inline(literal)
   } else {
-    @add(statement.at, :passes, Node { examines: reads })
-    @jump_to(rest.entry)
+    @add(statement.at, :calls_deferred, Node { examines: reads })
   }
 
-  needs = rest.needs.union(Set.of(pointers + captures.map(capture => capture.variable)))
-  @frame.cleanup = Cleanup { entry, needs }
+  @jump_to(exit)
   @open = body
-}
-
-// Returns a cleanup that only hands the results to the caller.
-fn Builder.new_cleanup(edit self) -> Cleanup {
-  results = copy @function().results
-  entry = @add_unlinked(@function().body.end, :ends_function, Node { examines: results })
-  Cleanup { entry, needs: Set.of(results) }
+  @draft.deferred[@draft.nodes.size] = Deferred { entry, exit, needs }
+  @add(statement.at, :passes)
 }
 
 // What a literal does once it has detected a panic doesn't happen on a return, but the graph would
@@ -459,10 +451,12 @@ fn can_inline(literal: Function) -> Bool {
   not literal.may_detect_panic and literal.results.is_empty()
 }
 
-fn Builder.inline(edit self, literal: FunctionId, entry: NodeId, take rest: Cleanup) {
+// Adds a literal's code, as if it were called here.
+fn Builder.inline(edit self, literal: FunctionId) {
   @inlined.push(literal)
-  @graph.entries.push(entry)
-  outer = replace(edit @frame, Frame { function: literal, depth: @scopes.size, cleanup: rest })
+  exit = @add_exit(literal)
+  outer = replace(edit @frame, Frame { function: literal, depth: @scopes.size, exit })
   @function_body()
-  @frame = outer
+  @draft.nodes[exit].clears = replace(edit @frame, outer).variables
+  @open = [exit]
 }

@@ -135,7 +135,7 @@ fn explain(
       :abandoned
     },
     is_routine: origin.is_routine and steps.is_empty(),
-    call: Remark { at: graph.steps[origin.node].at, text: "{origin.name} returns an error" },
+    call: Remark { at: graph.steps[path[0]].at, text: "{origin.name} returns an error" },
     steps,
     loss: Remark { at: graph.steps[last].at, text: loss },
     mistake: mistake.map(found => describe_mistake(source.variables, found)),
@@ -148,10 +148,9 @@ data Loss { origin: Origin, path: List<NodeId> }
 // place, and then the shortest path is kept.
 fn losses(graph: Graph) -> List<Loss> {
   var by_place = Map<(Slot, Position), Loss>()
-  live = graph.reachable(graph.entries, _ => true)
-  for origin in graph.origins {
-    if not live.has(origin.node) { continue }
-    for path in flow.losing_paths(graph.nodes, origin.node, origin.slot) {
+  for call, step in graph.steps {
+    :calls(origin) = step.event else continue
+    for path in flow.losing_paths(graph.nodes, call, origin.slot) {
       place = (origin.slot, graph.steps[path[path.size - 1]].at)
       if by_place.get(place) is some(known) and known.path.size <= path.size { continue }
       by_place[place] = Loss { origin, path }
@@ -167,7 +166,7 @@ pub fn find(source: Declaration) -> List<Finding> {
   for graph in builder.build(source) {
     nilness = mistakes.Nilness.of(source, graph)
     for loss in losses(graph) {
-      stale_test = nilness.stale_test_after(graph, loss.origin.node)
+      stale_test = nilness.stale_test_after(graph, loss.path[0])
       findings.push(explain(source, graph, loss.origin, loss.path, stale_test))
     }
   }

@@ -104,7 +104,9 @@ test "an error is abandoned where its variable's scope ends" {
     == ["f returns an error; it is stored in err; the scope of err ends"]
 }
 
-test "a call that can't be reached loses nothing" { expect stories("return; f()").is_empty() }
+test "a call that can't be reached loses nothing" {
+  expect stories(each("return; f()", `return; defer func() { f() }()`)).is_empty()
+}
 
 // Branches
 

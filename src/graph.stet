@@ -3,23 +3,21 @@ import ./flow { Node, NodeId, Slot }
 import ./tree { Destination, Position, Test, VariableId }
 
 // A variable's slot is its id, and later slots are temporary.
-pub data Graph {
-  function: Text,
-  locals: Set<VariableId> = Set(),
-  nodes: List<Node> = [],
-  steps: List<Step> = [],      // There's one for each node.
-  entries: List<NodeId> = [],  // where the function starts, and each deferred one that's in it
-  origins: List<Origin> = [],
+pub type Graph {
+  pub readonly function: Text,
+  pub readonly locals: Set<VariableId>,
+  pub readonly nodes: List<Node>,
+  pub readonly steps: List<Step>,  // There's one for each node.
 }
 
-// A call's node, and the temporary slot that it leaves an error in.
-pub data Origin { node: NodeId, slot: Slot, name: Text, is_routine: Bool }
+// A call, and the temporary slot that it leaves an error in.
+pub data Origin { slot: Slot, name: Text, is_routine: Bool }
 
 pub data Step { at: Position, event: Event }
 
 pub type Event =
   | passes  // The node only joins or splits paths.
-  | calls
+  | calls(Origin)
   | reads(VariableId)
   | shares(VariableId)  // From here on, other code can read the variable at any time.
   | assigns(VariableId, Write)
@@ -34,7 +32,8 @@ pub type Event =
   | ends_scope
   | returns
   | stops(Text)
-  | runs_deferred
+  | runs_deferred   // Its code comes next.
+  | calls_deferred  // Its code isn't in the graph.
   | ends_function
 
 // A `result` is a named result that a return statement assigns to, and `zero` is a declaration that
@@ -43,14 +42,31 @@ pub type Write = value | result | zero
 
 pub type Discard = blank | ignored | launched | deferred
 
+// Whether the variables that its node clears have gone out of scope.
+pub fn Event.ends_scopes(self) -> Bool {
+  self is :ends_scope | :returns | :stops(_) | :ends_function
+}
+
+pub fn Graph.new(
+  take function: Text,
+  take locals: Set<VariableId>,
+  take nodes: List<Node>,
+  take steps: List<Step>,
+) -> Graph {
+  var graph = Graph { function, locals, nodes, steps }
+  graph.pass_on_shared_errors()
+  graph.abandon_in_endless_loops()
+  graph
+}
+
 // Returns `starts`, and the nodes that control can reach from them through nodes that it may pass.
 // The nearest come first.
-pub fn Graph.reachable(self, starts: [NodeId], may_pass: fn(NodeId) -> Bool) -> Set<NodeId> {
+pub fn reachable(nodes: [Node], starts: [NodeId], may_pass: fn(NodeId) -> Bool) -> Set<NodeId> {
   var reached = Set.of(starts), pending = copy starts, done = 0
   while pending.get(done) is some(id) {
     done += 1
     if not may_pass(id) { continue }
-    for next in @nodes[id].next {
+    for next in nodes[id].next {
       if reached.has(next) { continue }
       reached.add(next)
       pending.push(next)
@@ -62,7 +78,7 @@ pub fn Graph.reachable(self, starts: [NodeId], may_pass: fn(NodeId) -> Bool) -> 
 
 // Marks an error as passed on when it's stored in a variable that a closure or a pointer may be
 // watching, since the graph can't show when they read it.
-pub fn Graph.pass_on_shared_errors(edit self) {
+fn Graph.pass_on_shared_errors(edit self) {
   var shares = Map<VariableId, List<NodeId>>()
   for id, step in @steps {
     if step.event is :shares(variable) { shares.get_or_insert(variable, []).push(id) }
@@ -70,7 +86,7 @@ pub fn Graph.pass_on_shared_errors(edit self) {
 
   for variable, starts in shares {
     // When its scope is entered again, it's a new variable that nothing has seen yet.
-    watched = @reachable(starts, id => not @ends_scope_of(id, variable))
+    watched = reachable(@nodes, starts, id => not @ends_scope_of(id, variable))
     for id in watched {
       edit node = @nodes[id]
       if node.store is some(store) and store.to == variable { node.examines.push(store.from) }
@@ -79,29 +95,28 @@ pub fn Graph.pass_on_shared_errors(edit self) {
 }
 
 pub fn Graph.ends_scope_of(self, id: NodeId, variable: VariableId) -> Bool {
-  @steps[id].event is :ends_scope and @nodes[id].clears.has(variable)
+  @steps[id].event.ends_scopes() and @nodes[id].clears.has(variable)
 }
 
 // Returns the nodes from which some path gets to the function's end.
 fn Graph.nodes_that_can_end(self) -> Set<NodeId> {
-  var reversed = Graph { function: @function, nodes: @nodes.map(_ => Node {}) }
-  var ends = List<NodeId>()
+  var reversed = @nodes.map(_ => Node {}), ends = List<NodeId>()
   for id, node in @nodes {
     if node.next.is_empty() { ends.push(id) }
-    for next in node.next { reversed.nodes[next].next.push(id) }
+    for next in node.next { reversed[next].next.push(id) }
   }
 
-  reversed.reachable(ends, _ => true)
+  reachable(reversed, ends, _ => true)
 }
 
 // Empties each variable at the head of a loop that never ends and never touches it. Without this,
 // its error would go round forever, neither examined nor lost.
-pub fn Graph.abandon_in_endless_loops(edit self) {
+fn Graph.abandon_in_endless_loops(edit self) {
   can_end = @nodes_that_can_end()
   for head in 0..@nodes.size {
     if @steps[head].event is not :may_loop or can_end.has(head) { continue }
     var touched = Set<Slot>()
-    for id in @reachable([head], _ => true) {
+    for id in reachable(@nodes, [head], _ => true) {
       touched.extend(@nodes[id].examines)
       if @steps[id].event is :reads(variable) | :assigns(variable, _) { touched.add(variable) }
     }

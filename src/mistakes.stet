@@ -1,7 +1,7 @@
 // Works out whether a lost error was mistaken for another. This only chooses a finding's words, and
 // never whether there is a finding.
 import ./flow { NodeId, Slot }
-import ./graph { Event, Graph }
+import ./graph { Event, Graph, reachable }
 import ./tree { Declaration, NilCheck, Position, VariableId }
 
 // A place where the code examines `other`, and seems to mean the lost error.
@@ -32,7 +32,7 @@ pub fn on_path(source: Declaration, graph: Graph, id: NodeId, holders: [Slot]) -
 
 // Returns the nearest node after `start` that reads the value which `variable` has there.
 fn next_read(graph: Graph, start: NodeId, variable: VariableId) -> NodeId? {
-  reached = graph.reachable([start], id => not graph.nodes[id].replaces(variable))
+  reached = reachable(graph.nodes, [start], id => not graph.nodes[id].replaces(variable))
   reached.keys().first_where(id => graph.nodes[id].reads(variable))
 }
 
@@ -76,7 +76,7 @@ pub fn Nilness.of(source: Declaration, graph: Graph) -> Nilness {
 
   var may_be_set_at = Map<VariableId, Set<NodeId>>()
   for variable, starts in writes {
-    may_be_set_at[variable] = graph.reachable(starts, id => {
+    may_be_set_at[variable] = reachable(graph.nodes, starts, id => {
       not shows_nil(graph.steps[id].event, variable) and not graph.ends_scope_of(id, variable)
     })
   }

@@ -1,0 +1,81 @@
+// Turns the builder's draft of a function into its graph.
+//
+// In a draft, a return goes straight to its function's exit, and the code of each deferred call
+// stands apart. Which of those calls run depends on the path that came before. So the graph has a
+// copy of a node for each stack of deferred calls that can be pending there, and no copy of one
+// that can't be reached.
+import ./flow { Node, NodeId }
+import ./graph { Graph, Step }
+import ./tree { VariableId }
+
+// The function starts at node 0.
+pub data Draft {
+  function: Text,
+  locals: Set<VariableId> = Set(),
+  nodes: List<Node> = [],
+  steps: List<Step> = [],                   // There's one for each node.
+  deferred: Map<NodeId, Deferred> = Map(),  // by the node of the defer statement
+}
+
+// A call's code starts at `entry`, and ends with an edge to the `exit` that it comes before.
+pub data Deferred { entry: NodeId, exit: NodeId, needs: List<VariableId> }
+
+// A draft's node, and the copy of the latest defer statement whose call is pending there. That
+// copy's own `pending` is the one before it.
+data Copy { of: NodeId, pending: NodeId? }
+
+// A copy's position in the list is its id in the graph.
+data Copies { list: List<Copy> = [], ids: Map<Copy, NodeId> = Map() }
+
+fn Copies.id_of(edit self, wanted: Copy) -> NodeId {
+  id = @ids.get_or_insert(wanted, @list.size)
+  if id == @list.size { @list.push(wanted) }
+  id
+}
+
+// Returns where an edge to `target` really leads.
+fn Copies.follow(self, draft: Draft, target: NodeId, pending: NodeId?) -> Copy {
+  if pending is some(latest) {
+    call = draft.deferred[@list[latest].of]
+    if call.exit == target {
+      return Copy { of: call.entry, pending: @list[latest].pending }
+    }
+  }
+
+  Copy { of: target, pending }
+}
+
+fn Copies.is_needed(self, draft: Draft, variable: VariableId, pending: NodeId?) -> Bool {
+  var left = pending
+  while left is some(latest) {
+    if draft.deferred[@list[latest].of].needs.has(variable) { return true }
+    left = @list[latest].pending
+  }
+
+  false
+}
+
+pub fn Draft.unfold(self) -> Graph {
+  var copies = Copies {}, nodes = List<Node>(), steps = List<Step>()
+  _ = copies.id_of(Copy { of: 0, pending: none })
+  while nodes.size < copies.list.size {
+    original = copies.list[nodes.size].of
+    step = @steps[original]
+    var node = copy @nodes[original], pending = copies.list[nodes.size].pending
+    if @deferred.get(original) is some(call) {
+      // Its code is checked even if the function never returns, since a panic would run it.
+      _ = copies.id_of(Copy { of: call.entry, pending })
+      pending = nodes.size
+    }
+
+    if step.event.ends_scopes() {
+      node.clears.retain(variable => not copies.is_needed(self, variable, pending))
+    }
+
+    for edit next in node.next { next = copies.id_of(copies.follow(self, next, pending)) }
+    nodes.push(node)
+    steps.push(step)
+  }
+
+  Graph.new(@function, @locals, nodes, steps)
+}
