@@ -2,8 +2,12 @@
 """Compares the built program, $PROGRAM, with what Go really does. It starts in an empty folder.
 
 It makes random functions in which every condition is a free choice, and has Go run each of them
-with every sequence of choices. The calls whose errors went unexamined in some run must be exactly
-those that are reported, and some such run must have made the choices that each path shows.
+with every sequence of choices. The lines where some run lost a call's error must be exactly those
+that are reported. Some such run must also have made just the choices that a finding's path shows,
+and have lost the error in the way that its kind says.
+
+The code between « and » is only in the copy that runs, where it tells against_go.go what's
+happening. An @ there stands for the line's number. SEED=n gives other functions.
 """
 import itertools
 import os
@@ -11,201 +15,312 @@ import random
 import re
 import subprocess
 import sys
+from collections import Counter, namedtuple
+from dataclasses import dataclass, field, replace
 from pathlib import Path
 
 FUNCTION_COUNT = 2000
+MAX_CHOICES = 7  # in a function's text. Its loops can make more.
 NAMES = ["err", "other"]  # With so few, inner variables often hide outer ones.
 rng = random.Random(int(os.environ.get("SEED", "1")))
 numbers = itertools.count(1)
+
+Variable = namedtuple("Variable", "id function")
+
+
+@dataclass(eq=False)
+class Function:
+    outer: "Function | None" = None
+    captures: set = field(default_factory=set)
+    has_goto: bool = False
+    has_defer: bool = False
+
+
+@dataclass
+class Scope:
+    function: Function
+    variables: dict
+    depth: int
+    jumps: list  # Each makes a statement that may end a block, given that block's scope.
+
+    def inner(self, *more_jumps):
+        return replace(self, variables=dict(self.variables), depth=self.depth + 1,
+                       jumps=self.jumps + [*more_jumps] * 2)
+
+    def declare(self, name):
+        """Returns the call that has to follow the declaration."""
+        hidden = self.variables[name].id if name in self.variables else 0
+        self.variables[name] = Variable(next(numbers), self.function)
+        return f"declare(&{name}, {self.variables[name].id}, {hidden}, {self.depth})"
+
+    def mention(self, name=None):
+        name = name or rng.choice(NAMES)
+        function = self.function
+        while function is not self.variables[name].function:
+            function.captures.add(name)
+            function = function.outer
+        return name
+
+    def read(self, name=None):
+        return f"«load(&»{self.mention(name)}«)»"
+
+    def resume(self):
+        """Returns the code that ends the scopes inside this one."""
+        return f"«; leave(@, {self.depth});»"
+
+    def jump(self, text):
+        """Returns a way to jump to this scope."""
+        def make(scope):
+            scope.function.has_goto |= text.startswith("goto")
+            return self.resume() + text
+        return make
+
+
+def one_of(*makers):
+    return rng.choice(makers)()
 
 
 def call():
     return f"fail({next(numbers)})"
 
 
-def choice():
-    return rng.choice([f"choose({next(numbers)})", f"choose({next(numbers)}, {rng.choice(NAMES)})"])
+def arguments(scope):
+    return one_of(lambda: f"{next(numbers)}", lambda: f"{next(numbers)}, {scope.read()}")
 
 
-def condition():
+def choice(scope):
+    return f"choose({arguments(scope)})"
+
+
+def condition(scope):
     form = rng.choice(["{}", "{}", "{}", "!{}", "{} && {}", "{} || !{}", "!({} && {})"])
-    return form.format(choice(), choice())
+    return form.format(*(choice(scope) for _ in range(form.count("{}"))))
 
 
-def value():
-    return rng.choice([call(), call(), call(), rng.choice(NAMES), "error(nil)"])
+def value(scope):
+    return one_of(call, call, call, scope.read, lambda: "error(nil)")
 
 
-def block(depth, jumps):
-    """Returns some lines. `jumps` has the statements that may end them."""
-    lines = []
+def stored(*names):
+    return f'«; stored(@, "overwritten", {", ".join("&" + name for name in names)})»'
+
+
+def simple_statement(scope):
+    def assign():
+        name = scope.mention()
+        return f"{name} = {value(scope)}{stored(name)}"
+
+    return one_of(
+        assign, assign,
+        lambda: f"use({scope.read()})", lambda: f"use({scope.read()})",
+        lambda: f"use({scope.read('err')}, {scope.read('other')})",
+        lambda: f"{scope.mention('err')}, {scope.mention('other')} = {scope.read()}, {value(scope)}"
+        + stored(*NAMES),
+        lambda: f'_ = {value(scope)}«; stored(@, "abandoned")»',
+    )
+
+
+def block(outer, depth, *more_jumps):
+    scope, lines = outer.inner(*more_jumps), []
     if rng.random() < 0.3:
         name = rng.choice(NAMES)
-        lines += [f"{name} := {value()}", f"_ = {name}"]
-    for _ in range(rng.randint(1, 2)):
-        lines += statement(depth, jumps)
+        lines.append(f"{name} := {value(scope)}«; {scope.declare(name)}»")
+    lines += [statement(scope, depth) for _ in range(rng.randint(1, 2))]
     if rng.random() < 0.3:
-        lines.append(rng.choice(jumps))
-    return ["{", *lines, "}"]
+        lines.append(rng.choice(scope.jumps)(scope))
+    return "\n".join(["{", *lines, outer.resume() + "}"])
 
 
-def simple_statement():
-    name = rng.choice(NAMES)
-    return rng.choice([
-        f"{name} = {value()}", f"{name} = {value()}", f"use({name})", f"use({name})",
-        "use(err, other)", f"err, other = {rng.choice(NAMES)}, {value()}", f"_ = {value()}",
+def statement(scope, depth):
+    if depth == 0 or rng.random() < 0.45:
+        return simple_statement(scope)
+    return rng.choice(COMPOUND_STATEMENTS)(scope, depth - 1)
+
+
+def plain_if(scope, depth):
+    return f"if {condition(scope)} {block(scope, depth)}"
+
+
+def if_else(scope, depth):
+    return f"{plain_if(scope, depth)} else {block(scope, depth)}"
+
+
+def if_with_variable(outer, depth):
+    scope, name = outer.inner(), rng.choice(NAMES)
+    start = f"if {name} := {call()}; «{scope.declare(name)} && (»{condition(scope)}«)»"
+    return f"{start} {block(scope, depth)}{outer.resume()}"
+
+
+def for_loop(scope, depth):
+    body = block(scope, depth, scope.jump("break"), scope.jump("continue"))
+    return f"for ; {choice(scope)}; «func() {{»{simple_statement(scope)}«}}()» {body}"
+
+
+def new_label():
+    label = f"L{next(numbers)}"
+    return label, f"«if false {{ goto {label} }};»"  # Go refuses a label that nothing names.
+
+
+def labeled_loop(scope, depth):
+    label, naming = new_label()
+    body = block(scope, depth, scope.jump(f"break {label}"), scope.jump(f"continue {label}"))
+    return f"{{\n{naming}{label}:\nfor {choice(scope)} {body}\n}}"
+
+
+def clause(scope, depth):
+    """Returns what follows a case's colon."""
+    return block(scope, depth, scope.jump("break"))
+
+
+def maybe_fallthrough():
+    return rng.choice(["", "fallthrough"])
+
+
+def plain_switch(scope, depth):
+    return "\n".join([
+        "switch {",
+        f"case {condition(scope)}: {clause(scope, depth)}", maybe_fallthrough(),
+        f"default: {clause(scope, depth)}",
+        f"case {choice(scope)}, {choice(scope)}: {clause(scope, depth)}",
+        "}",
     ])
 
 
-def statement(depth, jumps):
-    if depth == 0 or rng.random() < 0.45:
-        return [simple_statement()]
+def forward_goto(scope, depth):
+    label, naming = new_label()
+    return f"{{\n{naming}{block(scope, depth, scope.jump(f'goto {label}'))}\n{label}:\n}}"
 
-    def body(*more_jumps):
-        return "\n".join(block(depth - 1, jumps + [*more_jumps] * 2))
 
-    name, label = rng.choice(NAMES), f"L{next(numbers)}"
-    uses_label = f"if false {{ goto {label} }}"  # Go refuses a label that nothing names.
-    forms = [
-        lambda: f"if {condition()} {body()}",
-        lambda: f"if {condition()} {body()} else {body()}",
-        lambda: f"if {name} := {call()}; {condition()} {body()} else {{ _ = {name} }}",
-        lambda: f"for ; {choice()}; {simple_statement()} {body('break', 'continue')}",
-        lambda: f"{{\n{uses_label}\n{label}:\nfor {choice()} "
-        + body(f"break {label}", f"continue {label}") + "\n}",
-        lambda: f"switch {{\ncase {condition()}: {body('break')}\n{rng.choice(['', 'fallthrough'])}\n"
-        + f"default: {body('break')}\ncase {choice()}, {choice()}: {body()}\n}}",
-        lambda: f"{{\n{uses_label}\n{body(f'goto {label}')}\n{label}:\n}}",
-        lambda: f"{{\n{label}:\n{body()}\nif {choice()} {{ goto {label} }}\n}}",
-    ]
-    return [rng.choice(forms)()]
+def backward_goto(scope, depth):
+    label, _ = new_label()
+    again = scope.jump(f"goto {label}")(scope)
+    return f"{{\n{label}:\n{block(scope, depth)}\nif {choice(scope)} {{ {again} }}\n}}"
+
+
+def returning(_scope):
+    return "«returns(@);»return"
+
+
+def giving(scope):
+    return f"return «gives(@, »{one_of(scope.read, scope.read, lambda: 'nil')}«)»"
+
+
+def panicking(_scope):
+    return "«panics(@);»panic(stopped{})"
+
+
+def function_body(lines, frame, start=""):
+    text = "\n".join(["", *lines, "}"])
+    return f"{{«enter(frame{{{frame}}}); defer finish(@+{text.count(chr(10))}); {start}»{text}"
+
+
+def defer(outer, depth):
+    outer.function.has_defer = True
+    literal = Function(outer=outer.function)
+    scope = replace(outer.inner(), function=literal, jumps=[returning])
+    body = function_body([block(scope, depth)], "")
+    needs = "".join(f", &{name}" for name in sorted(literal.captures))
+    return f"«postpone(@{needs});»defer func() {body}()"
+
+
+COMPOUND_STATEMENTS = [
+    plain_if, if_else, if_with_variable, for_loop, labeled_loop, plain_switch, forward_goto,
+    backward_goto,
+]
 
 
 def function(name):
-    """Functions with a defer have no goto or panic, where the program only approximates it."""
+    """Functions with a defer have no goto, where the program only approximates it."""
     while True:
-        jumps = ["return err", "return other", "return nil", "panic(stopped{})"]
-        lines = []
+        scope = Scope(Function(), {}, 1, [giving, giving, giving, panicking])
+        start = scope.declare("err")
+        lines = [f"var other error«; {scope.declare('other')}»"]
         for _ in range(rng.randint(2, 4)):
             if rng.random() < 0.15:
-                lines += ["defer func() {", *block(1, ["return"]), "}()"]
-            lines += statement(2, jumps)
-        text = "\n".join([*lines, rng.choice(["return", "return other", "use(other)\nreturn"])])
-        is_exact = "defer" not in text or not re.search("goto|panic", text)
-        if is_exact and text.count("choose") <= 7:
-            return f"func {name}() (err error) {{\nvar other error\n_ = other\n{text}\n}}\n"
+                lines.append(defer(scope, 1))
+            lines.append(statement(scope, 2))
+        lines += one_of(lambda: [returning(scope)], lambda: [giving(scope)],
+                        lambda: [f"use({scope.read('other')})", returning(scope)])
+        frame = f"result: &err, hasDefer: {str(scope.function.has_defer).lower()}"
+        text = f"func {name}() (err error) {function_body(lines, frame, start)}\n"
+        is_exact = not (scope.function.has_defer and scope.function.has_goto)
+        if is_exact and text.count("choose") <= MAX_CHOICES:
+            return text
 
 
-# Reads paths such as "12 13=true 15=false", and prints those that no losing run took. Then prints
-# each call whose error some run lost.
-DRIVER = """package main
+def write_module(folder, source):
+    os.mkdir(folder)
+    driver = Path(__file__).with_suffix(".go").read_text()
+    Path(folder, "go.mod").write_text("module sample\ngo 1.23\n")
+    Path(folder, "functions.go").write_text(source)
+    Path(folder, "driver.go").write_text(driver.removeprefix("//go:build ignore"))
 
-import ("bufio"; "fmt"; "os"; "strconv"; "strings")
 
-type failure struct{ call, start int; examined bool }
-type stopped struct{}
+Finding = namedtuple("Finding", "call line kind path")
 
-func (*failure) Error() string { return "" }
 
-var (
-	script   []bool // the choices to make, after which each one is false
-	made     int
-	trace    []byte
-	failures []*failure
-)
+def check(source):
+    """Returns what the program finds in the plain copy."""
+    write_module("plain", source)
+    checked = subprocess.run([os.environ["PROGRAM"], "plain"], capture_output=True, text=True)
+    assert checked.returncode == 1, checked.stderr
 
-func fail(call int) error {
-	failures = append(failures, &failure{call: call, start: len(trace)})
-	return failures[len(failures)-1]
-}
+    lines, findings, places = source.split("\n"), [], set()
+    for text in checked.stdout.split("\n\n"):
+        heading = re.match(r"functions.go:(\d+):(\d+): (\w+): .* is lost at line (\d+)", text)
+        if not heading:
+            continue
+        row, column, kind, line = heading.groups()
+        steps = re.findall(r"^    (\d+):(\d+) +(.*)", text, re.M)
+        assert steps[0][:2] == (row, column) and steps[-1][0] == line, f"a path is astray:\n{text}"
+        assert (row, column, steps[-1][:2]) not in places, f"a place is reported twice:\n{text}"
+        places.add((row, column, steps[-1][:2]))
+        number = re.search(r"\d+", lines[int(row) - 1][int(column) - 1:])[0]
+        path = f"{number} {line}" + "".join(map(traced, steps))
+        findings.append(Finding(number, line, kind, path))
+    return findings
 
-func use(errs ...error) {
-	for _, err := range errs {
-		if err != nil { err.(*failure).examined = true }
-	}
-}
 
-func choose(id int, errs ...error) bool {
-	use(errs...)
-	answer := made < len(script) && script[made]
-	made++
-	trace = append(strconv.AppendInt(append(trace, ' '), int64(id), 10), '=')
-	trace = strconv.AppendBool(trace, answer)
-	return answer
-}
+def traced(step):
+    """Returns what a run that takes this step of a path adds to its trace."""
+    _, _, words = step
+    if asked := re.fullmatch(r"`choose\((\d+).*` is (true|false)", words):
+        return f" {asked[1]}={asked[2]}"
+    return ""
 
-func run(function func() error) {
-	defer func() {
-		if r := recover(); r != nil { _ = r.(stopped) }
-	}()
-	use(function())
-}
 
-func main() {
-	const maxChoices = 16
-	untaken, lost := map[int]map[string]bool{}, map[int]bool{}
-	for lines := bufio.NewScanner(os.Stdin); lines.Scan(); {
-		number, _, _ := strings.Cut(lines.Text(), " ")
-		call, _ := strconv.Atoi(number)
-		if untaken[call] == nil { untaken[call] = map[string]bool{} }
-		untaken[call][lines.Text()[len(number):]] = true
-	}
-	var explore func(function func() error, choices []bool)
-	explore = func(function func() error, choices []bool) {
-		script, made, trace, failures = choices, 0, trace[:0], failures[:0]
-		run(function)
-		for _, f := range failures {
-			if f.examined { continue }
-			lost[f.call] = true
-			for path := range untaken[f.call] {
-				if strings.HasPrefix(string(trace[f.start:]), path) { delete(untaken[f.call], path) }
-			}
-		}
-		for turn, end := len(choices), min(made, maxChoices); turn < end; turn++ {
-			next := make([]bool, turn+1)
-			copy(next, choices)
-			next[turn] = true
-			explore(function, next)
-		}
-	}
-	for _, function := range functions { explore(function, nil) }
-	for call, paths := range untaken {
-		for path := range paths { fmt.Println("untaken", call, path) }
-	}
-	for call := range lost { fmt.Println("lost", call) }
-}
-"""
+def run(source, findings):
+    """Returns what against_go.go prints."""
+    write_module("watched", source)
+    paths = "".join(finding.path + "\n" for finding in findings)
+    return subprocess.check_output(["go", "run", "."], cwd="watched", input=paths, text=True)
 
-names = [f"f{n}" for n in range(FUNCTION_COUNT)]
-source = "package main\n" + "".join(map(function, names))
-source += f"var functions = []func() error{{{', '.join(names)}}}\n"
-os.mkdir("sample")  # Go ignores a go.mod at the top of the temporary folder.
-os.chdir("sample")
-Path("go.mod").write_text("module sample\ngo 1.22\n")
-Path("functions.go").write_text(source)
-Path("driver.go").write_text(DRIVER)
 
-os.environ["GOROOT"] = subprocess.check_output(["go", "env", "GOROOT"], text=True).strip()
-checked = subprocess.run([os.environ["PROGRAM"]], capture_output=True, text=True)
-assert checked.returncode == 1, checked.stderr
+def main():
+    names = [f"f{n}" for n in range(FUNCTION_COUNT)]
+    source = "package main\n" + "".join(map(function, names))
+    source += f"var functions = []func() error{{{', '.join(names)}}}\n"
+    numbered = (line.replace("@", str(n)) for n, line in enumerate(source.split("\n"), 1))
 
-lines, reported, paths = source.split("\n"), set(), ""
-for finding in checked.stdout.split("\n\n"):
-    place = re.match(r"functions.go:(\d+):(\d+)", finding)
-    if place:
-        number = re.match(r"fail\((\d+)", lines[int(place[1]) - 1][int(place[2]) - 1:])[1]
-        reported.add(number)
-        choices = re.findall(r"`choose\((\d+)[^`]*` is (true|false)", finding)
-        paths += number + "".join(f" {asked}={answer}" for asked, answer in choices) + "\n"
+    os.environ["GOROOT"] = subprocess.check_output(["go", "env", "GOROOT"], text=True).strip()
+    findings = check(re.sub("«.*?»", "", source))
+    seen = run(re.sub("[«»]", "", "\n".join(numbered)), findings)
 
-ran = subprocess.check_output(["go", "run", "."], input=paths, text=True)
-lost = set(re.findall(r"^lost (\d+)", ran, re.M))
-problems = re.findall(r"^untaken.*", ran, re.M)
-problems += [f"fail({number}) is reported, but no run lost it" for number in reported - lost]
-problems += [f"a run lost fail({number}), but it isn't reported" for number in lost - reported]
-if problems:
-    sys.exit("\n".join(problems))
+    lost = set(re.findall(r"^lost (\d+) (\d+)", seen, re.M))
+    taken = set(re.findall(r"^took (\w+) (.*)", seen, re.M))
+    reported = {(finding.call, finding.line) for finding in findings}
+    problems = [f"line {line} loses call {number}'s error, but it isn't reported"
+                for number, line in lost - reported]
+    problems += [f"no run is like {finding}"
+                 for finding in findings if (finding.kind, finding.path) not in taken]
+    if problems:
+        sys.exit("\n".join(problems))
 
-calls = source.count("fail(")
-print(f"{calls} calls, {len(lost)} of them lost, on {paths.count(chr(10))} paths")
-assert calls / 10 < len(lost) < calls * 9 / 10, "too few calls are on one side to show much"
+    calls, lost_calls = source.count("fail("), len({number for number, _ in lost})
+    kinds = Counter(finding.kind for finding in findings)
+    print(f"{calls} calls, {lost_calls} of them lost, at {len(lost)} places: {dict(kinds)}")
+    assert calls / 10 < lost_calls < calls * 9 / 10, "too few calls are on one side to show much"
+    assert len(kinds) == 3 and min(kinds.values()) > 100, "a kind of finding is too rare"
+
+
+main()
