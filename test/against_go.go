@@ -3,7 +3,7 @@
 // The Go half of against_go.py. It runs each of `functions` with every sequence of choices, and
 // watches the real variables to see where each error's last copy goes.
 //
-// It reads the reported paths, such as "12 40 13=true 15=false" for a call, the line of its loss
+// It reads the reported paths, such as "12 40 13=true case@35" for a call, the line of its loss
 // and the choices between them. It prints each call that ran, each line that lost its error, and
 // the kinds of loss that it saw on the reported paths.
 package main
@@ -59,6 +59,7 @@ type stopped struct{}
 var (
 	script    []bool // the choices to make, after which each one is false
 	made      int
+	hasReady  bool // A channel of the select in hand is ready.
 	trace     []byte
 	frames    []*frame
 	variables []*variable // those that are alive
@@ -105,7 +106,73 @@ func choose(id int, errs ...error) bool {
 	return answer
 }
 
+func tag(errs ...error) int {
+	use(errs...)
+	return 1
+}
+
+func matches(errs ...error) int {
+	if pick(errs...) {
+		return tag()
+	}
+	return 0
+}
+
+type (
+	left   struct{ error }
+	middle struct{ error }
+	right  struct{ error }
+	none   struct{ error }
+)
+
+func someType(errs ...error) error {
+	if pick(errs...) {
+		return left{}
+	} else if pick() {
+		return right{}
+	}
+	return none{}
+}
+
+func items(id int) func(func(error) bool) {
+	return func(yield func(error) bool) {
+		for choose(id) && yield(nil) {
+		}
+	}
+}
+
+// At most one of a select's channels is ready, and it can both send and receive.
+func ready() chan error {
+	if hasReady || !pick() {
+		return nil
+	}
+	return lastReady()
+}
+
+func lastReady() chan error {
+	if hasReady {
+		return nil
+	}
+	hasReady = true
+	channel := make(chan error, 2)
+	channel <- nil
+	return channel
+}
+
 // These are called only by the copy that runs.
+
+func took(line int) { trace = strconv.AppendInt(append(trace, " case@"...), int64(line), 10) }
+
+func selected(line int) {
+	hasReady = false
+	took(line)
+}
+
+// offer follows NOTES.md in passing on what a select offers to send, even if it isn't sent.
+func offer(err error) error {
+	use(err)
+	return err
+}
 
 func find(place *error) *variable {
 	for _, v := range variables {

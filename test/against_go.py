@@ -19,7 +19,7 @@ from collections import Counter, namedtuple
 from dataclasses import dataclass, field, replace
 from pathlib import Path
 
-FUNCTION_COUNT = 2000
+FUNCTION_COUNT = 3000
 MAX_CHOICES = 7  # in a function's text. Its loops can make more.
 NAMES = ["err", "other"]  # With so few, inner variables often hide outer ones.
 rng = random.Random(int(os.environ.get("SEED", "1")))
@@ -44,8 +44,9 @@ class Scope:
     jumps: list  # Each makes a statement that may end a block, given that block's scope.
 
     def inner(self, *more_jumps):
-        return replace(self, variables=dict(self.variables), depth=self.depth + 1,
-                       jumps=self.jumps + [*more_jumps] * 2)
+        # A plain break or continue goes to the nearest statement that takes it.
+        jumps = [jump for jump in self.jumps if jump not in more_jumps] + [*more_jumps] * 2
+        return replace(self, variables=dict(self.variables), depth=self.depth + 1, jumps=jumps)
 
     def declare(self, name):
         """Returns the call that has to follow the declaration."""
@@ -69,11 +70,17 @@ class Scope:
         return f"«; leave(@, {self.depth});»"
 
     def jump(self, text):
-        """Returns a way to jump to this scope."""
-        def make(scope):
-            scope.function.has_goto |= text.startswith("goto")
-            return self.resume() + text
-        return make
+        return Jump(text, self)
+
+
+@dataclass
+class Jump:
+    text: str
+    target: Scope = field(compare=False)
+
+    def __call__(self, scope):
+        scope.function.has_goto |= self.text.startswith("goto")
+        return self.target.resume() + self.text
 
 
 def one_of(*makers):
@@ -163,13 +170,18 @@ def new_label():
 
 def labeled_loop(scope, depth):
     label, naming = new_label()
-    body = block(scope, depth, scope.jump(f"break {label}"), scope.jump(f"continue {label}"))
+    jumps = ["break", "continue", f"break {label}", f"continue {label}"]
+    body = block(scope, depth, *map(scope.jump, jumps))
     return f"{{\n{naming}{label}:\nfor {choice(scope)} {body}\n}}"
 
 
 def clause(scope, depth):
     """Returns what follows a case's colon."""
     return block(scope, depth, scope.jump("break"))
+
+
+def case(scope, depth, title):
+    return f"{title}: «took(@);»{clause(scope, depth)}"
 
 
 def maybe_fallthrough():
@@ -179,11 +191,65 @@ def maybe_fallthrough():
 def plain_switch(scope, depth):
     return "\n".join([
         "switch {",
-        f"case {condition(scope)}: {clause(scope, depth)}", maybe_fallthrough(),
-        f"default: {clause(scope, depth)}",
-        f"case {choice(scope)}, {choice(scope)}: {clause(scope, depth)}",
+        case(scope, depth, f"case {condition(scope)}"), maybe_fallthrough(),
+        case(scope, depth, "default"),
+        case(scope, depth, f"case {choice(scope)}, {choice(scope)}"),
         "}",
     ])
+
+
+def tagged_switch(scope, depth):
+    def title():
+        values = [f"matches({one_of(str, scope.read)})" for _ in range(rng.randint(1, 2))]
+        return f"case {', '.join(values)}"
+
+    titles = [title(), rng.choice([title, lambda: "default"])()]
+    rng.shuffle(titles)
+    first, second = (case(scope, depth, title) for title in titles)
+    return f"switch tag({one_of(str, scope.read)}) {{\n{first}\n{maybe_fallthrough()}\n{second}\n}}"
+
+
+def receiver(outer):
+    """Returns a scope for a body, where its value goes, and the code that the body starts with."""
+    scope, name = outer.inner(), rng.choice(NAMES)
+    return scope, *one_of(
+        lambda: ("", ""),
+        lambda: (f"{scope.mention(name)} = ", stored(name)),
+        lambda: (f"{name} := ", f"«; {scope.declare(name)}»"),
+    )
+
+
+def type_switch(outer, depth):
+    name = rng.choice(NAMES)
+    lines = [f"switch {name} := someType({one_of(str, outer.read)}).(type) {{"]
+    for title in rng.sample(["case nil, left", "case right, middle", "default"], 2):
+        scope = outer.inner()
+        start = f"{title}: «took(@); {scope.declare(name)};»"
+        lines.append(start + block(scope, depth, outer.jump("break")) + outer.resume())
+    return "\n".join([*lines, "}"])
+
+
+def select(outer, depth):
+    lines, has_default = ["select {"], rng.random() < 0.5
+    for is_last in [False, True]:
+        channel = "lastReady()" if is_last and not has_default else "ready()"
+        if rng.random() < 0.3:
+            scope, title, start = outer, f"{channel} <- «offer(»{outer.read()}«)»", ""
+        else:
+            scope, target, start = receiver(outer)
+            title = f"{target}<-{channel}"
+        body = block(scope, depth, outer.jump("break"))
+        lines.append(f"case {title}: «selected(@)»{start}«;»{body}{outer.resume()}")
+    if has_default:
+        lines.append(f"default: «selected(@);»{clause(outer, depth)}")
+    return "\n".join([*lines, "}"])
+
+
+def range_loop(outer, depth):
+    items = f"items({next(numbers)})"
+    scope, target, start = receiver(outer)
+    body = block(scope, depth, outer.jump("break"), outer.jump("continue"))
+    return f"for {target}range {items} {{{start}\n{body}\n{outer.resume()}}}"
 
 
 def forward_goto(scope, depth):
@@ -224,8 +290,8 @@ def defer(outer, depth):
 
 
 COMPOUND_STATEMENTS = [
-    plain_if, if_else, if_with_variable, for_loop, labeled_loop, plain_switch, forward_goto,
-    backward_goto,
+    plain_if, if_else, if_with_variable, for_loop, labeled_loop, plain_switch, tagged_switch,
+    type_switch, select, range_loop, forward_goto, backward_goto,
 ]
 
 
@@ -244,7 +310,7 @@ def function(name):
         frame = f"result: &err, hasDefer: {str(scope.function.has_defer).lower()}"
         text = f"func {name}() (err error) {function_body(lines, frame, start)}\n"
         is_exact = not (scope.function.has_defer and scope.function.has_goto)
-        if is_exact and text.count("choose") <= MAX_CHOICES:
+        if is_exact and len(re.findall("choose|matches|someType|ready|items", text)) <= MAX_CHOICES:
             return text
 
 
@@ -283,9 +349,13 @@ def check(source):
 
 def traced(step):
     """Returns what a run that takes this step of a path adds to its trace."""
-    _, _, words = step
+    line, _, words = step
     if asked := re.fullmatch(r"`choose\((\d+).*` is (true|false)", words):
         return f" {asked[1]}={asked[2]}"
+    if asked := re.fullmatch(r"the range over `items\((\d+)\)` (takes|has no).*", words):
+        return f" {asked[1]}={'true' if asked[2] == 'takes' else 'false'}"
+    if words.endswith("` is taken"):
+        return f" case@{line}"
     return ""
 
 
