@@ -25,9 +25,11 @@
   to send.
 - Once a closure that reads a variable has been made, or its address taken, every error in that
   variable counts as passed on.
-- A `defer` at the top level of a function with no `goto` is the exception. It runs at each return
-  below it, and sees only the variable's last error. If it's a literal, its code is part of the
-  path, unless it calls `recover`, tests an outer flag or has a named error result.
+- A `defer` is the exception. It runs at the end of each path that passed it, and sees only the
+  variable's last error. If it's a literal, its code is part of the path, unless it calls
+  `recover`, tests an outer flag or has a named error result.
+- But a `defer` is like any other closure if it's in a loop or in a function with a `goto`, or if
+  it's in a branch and comes after four such others that use error variables.
 - `&&` and `||` can skip their right side, so `a != nil || b != nil` loses b when a isn't nil.
 - An error is abandoned by a panic, `os.Exit`, `log.Fatal`, `t.Fatal` and their like, and by a loop
   that never ends and never touches it. The module's own functions are all taken to return.

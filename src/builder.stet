@@ -15,7 +15,11 @@ type Builder {
   scopes: List<List<VariableId>> = [],  // the variables of each open scope, outermost first
   frame: Frame,
   inlined: List<FunctionId> = [],  // deferred literals that are part of this graph
+  optional_defers: Size = 0,
 }
+
+// Each defer that a path may skip can double the graph. Any more are treated as other closures are.
+const max_optional_defers = 4
 
 // What belongs to the function in hand, which may be a deferred literal inside the graph's own.
 data Frame {
@@ -421,13 +425,15 @@ fn Builder.postpone(edit self, statement: Defer) {
   reads = pointers + captures.filter(capture => capture.is_read).map(capture => capture.variable)
   needs = pointers + captures.map(capture => capture.variable)
 
-  // Only here is it certain that the call runs at each return below, and at none above.
-  runs_once = @scopes.size == @frame.depth + 1 and not @function().has_goto
-  if not runs_once {
+  may_repeat = @function().has_goto or @frame.enclosing.any(around => around.is_loop)
+  is_optional = @scopes.size > @frame.depth + 1
+  is_worth_copies = not needs.is_empty() and @optional_defers < max_optional_defers
+  if may_repeat or (is_optional and not is_worth_copies) {
     for variable in reads { @share(variable, statement.at) }
     return
   }
 
+  if is_optional { @optional_defers += 1 }
   exit = @frame.exit else @add_exit(@frame.function)
   @frame.exit = exit
   body = replace(edit @open, [])

@@ -454,6 +454,55 @@ test "an error that a deferred function stores is lost unless the variable is a 
     == ["abandoned 3 5"]
 }
 
+test "a defer in a branch can overwrite the error that's being returned" {
+  expect lost(`
+    func a() (err error) {
+      if maybe() {
+        defer func() {
+          err = g()
+        }()
+      }
+      return f()
+    }
+    `)
+    == ["overwritten 7 3 4"]
+}
+
+test "a defer in a branch runs only on the paths that passed it" {
+  body = each(
+    `if maybe() { defer func() { err = g() }(); return nil }; return f()`,
+    `if maybe() { defer func() { err = g() }() } else { err = f() }; return`,
+    `if maybe() { defer use(&err); defer func() { err = f() }(); for {} }; return`,
+    `if maybe() { inner := f(); defer func() { use(inner) }() }; return nil`,
+    `if maybe() { var e error; defer func() { err = e }(); defer func() { e = f() }() }; return`,
+  )
+
+  expect lost("func a() (err error) \{ {body} }").is_empty()
+  expect lost(`
+    func a() {
+      err := f()
+      if maybe() { defer func() { use(err) }() }
+      if maybe() { return }
+    }
+    `)
+    == ["abandoned 2 3 4", "abandoned 2 3 4 5"]
+}
+
+test "a test isn't stale if its variable is only set where a defer was passed" {
+  expect mix_ups(
+    `func a() { var e error; if maybe() { defer use(&e); e = f() }; g(); if e != nil {} }`
+  ) == ["abandoned"]
+}
+
+test "a defer that may repeat, or is a fifth in a branch, is like any other closure" {
+  reads = `if maybe() { defer func() { use(other) }() };`
+  writes = `if maybe() { defer func() { err = g() }() };`
+  expect lost("func a(other error) (err error) \{ {reads.repeat(3)} {writes} return f() }").size
+    == 1
+  before = each(reads.repeat(4) + writes, reads.repeat(60), "for maybe() \{ {writes} };")
+  expect lost("func a(other error) (err error) \{ {before} return f() }").is_empty()
+}
+
 test "a deferred function's own errors are reported once, even if the function never returns" {
   expect stories(`defer func() { f() }(); for {}`) == ["f returns an error; the result is ignored"]
   expect stories(`defer func() error { return f() }()`).size == 1

@@ -53,8 +53,9 @@ pub fn after_scope(source: Declaration, graph: Graph, loss: NodeId, holders: [Sl
   none
 }
 
-// For each variable that only its own function assigns to, the nodes where it may not be nil.
-pub type Nilness { may_be_set_at: Map<VariableId, Set<NodeId>> }
+// For each variable that only its own function assigns to, the places where it may not be nil.
+// They aren't nodes, since a test is only pointless if it's so in each of its copies.
+pub type Nilness { may_be_set_at: Map<VariableId, Set<Position>> }
 
 fn shows_nil(event: Event, variable: VariableId) -> Bool {
   event is :answers(asked, answer) and asked.nil_check == NilCheck { variable, is_nil_when: answer }
@@ -74,11 +75,13 @@ pub fn Nilness.of(source: Declaration, graph: Graph) -> Nilness {
     if expression is :address(mention) { _ = writes.swap_remove(mention.variable) }
   }
 
-  var may_be_set_at = Map<VariableId, Set<NodeId>>()
+  var may_be_set_at = Map<VariableId, Set<Position>>()
   for variable, starts in writes {
-    may_be_set_at[variable] = reachable(graph.nodes, starts, id => {
+    reached = reachable(graph.nodes, starts, id => {
       not shows_nil(graph.steps[id].event, variable) and not graph.ends_scope_of(id, variable)
     })
+
+    may_be_set_at[variable] = Set.of(reached.map(id => graph.steps[id].at))
   }
 
   Nilness { may_be_set_at }
@@ -95,6 +98,6 @@ pub fn Nilness.stale_test_after(self, graph: Graph, call: NodeId) -> Mistake? {
   step = graph.steps[try graph.nodes[at].next.first()]
   :answers(asked, _) = step.event else return none
   other = try asked.nil_check?.variable
-  if (try @may_be_set_at.get(other)).has(at) { return none }
+  if (try @may_be_set_at.get(other)).has(graph.steps[at].at) { return none }
   Mistake { at: step.at, other, mix_up: :stale }
 }

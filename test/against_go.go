@@ -93,6 +93,8 @@ func use(errs ...error) {
 	}
 }
 
+func useAt(place *error) { use(peek(place)) }
+
 func pick(errs ...error) bool {
 	use(errs...)
 	made++

@@ -6,6 +6,9 @@ with every sequence of choices. The lines where some run lost a call's error mus
 that are reported. Some such run must also have made just the choices that a finding's path shows,
 and have lost the error in the way that its kind says.
 
+NOTES.md lets the program miss losses around some closures. Of the "loose" functions that have one,
+this only asks that no error is reported if every run examined it.
+
 The code between « and » is only in the copy that runs, where it tells against_go.go what's
 happening. An @ there stands for the line's number. SEED=n gives other functions.
 """
@@ -19,8 +22,9 @@ from collections import Counter, namedtuple
 from dataclasses import dataclass, field, replace
 from pathlib import Path
 
-FUNCTION_COUNT = 3000
+EXACT_COUNT, LOOSE_COUNT = 2000, 300
 MAX_CHOICES = 7  # in a function's text. Its loops can make more.
+MAX_DEFERS = 4  # The program follows at least this many.
 NAMES = ["err", "other"]  # With so few, inner variables often hide outer ones.
 rng = random.Random(int(os.environ.get("SEED", "1")))
 numbers = itertools.count(1)
@@ -34,6 +38,13 @@ class Function:
     captures: set = field(default_factory=set)
     has_goto: bool = False
     has_defer: bool = False
+    has_loose_closure: bool = False  # one that's checked by itself
+    inner: list = field(default_factory=list)  # its literals
+
+    def is_exact(self):
+        """Whether NOTES.md has all of its code be part of the path."""
+        is_loose = self.has_loose_closure or self.has_defer and self.has_goto
+        return not is_loose and all(literal.is_exact() for literal in self.inner)
 
 
 @dataclass
@@ -139,6 +150,8 @@ def block(outer, depth, *more_jumps):
 
 
 def statement(scope, depth):
+    if rng.random() < 0.06 and scope.depth < 5:
+        return defer(scope, rng.randint(0, 1))
     if depth == 0 or rng.random() < 0.45:
         return simple_statement(scope)
     return rng.choice(COMPOUND_STATEMENTS)(scope, depth - 1)
@@ -282,9 +295,16 @@ def function_body(lines, frame, start=""):
 
 def defer(outer, depth):
     outer.function.has_defer = True
+    outer.function.has_loose_closure |= Jump("continue", outer) in outer.jumps
+    if rng.random() < 0.2:
+        name = outer.mention()
+        return f"«postpone(@, &{name});»defer useAt(&{name})"
+
     literal = Function(outer=outer.function)
-    scope = replace(outer.inner(), function=literal, jumps=[returning])
+    outer.function.inner.append(literal)
+    scope = replace(outer.inner(), function=literal, jumps=[returning, returning, panicking])
     body = function_body([block(scope, depth)], "")
+    outer.function.has_loose_closure |= outer.depth > 1 and not literal.captures
     needs = "".join(f", &{name}" for name in sorted(literal.captures))
     return f"«postpone(@{needs});»defer func() {body}()"
 
@@ -295,22 +315,22 @@ COMPOUND_STATEMENTS = [
 ]
 
 
-def function(name):
-    """Functions with a defer have no goto, where the program only approximates it."""
+def function(name, wants_exact):
     while True:
         scope = Scope(Function(), {}, 1, [giving, giving, giving, panicking])
         start = scope.declare("err")
         lines = [f"var other error«; {scope.declare('other')}»"]
         for _ in range(rng.randint(2, 4)):
-            if rng.random() < 0.15:
+            if rng.random() < 0.1:
                 lines.append(defer(scope, 1))
             lines.append(statement(scope, 2))
         lines += one_of(lambda: [returning(scope)], lambda: [giving(scope)],
                         lambda: [f"use({scope.read('other')})", returning(scope)])
         frame = f"result: &err, hasDefer: {str(scope.function.has_defer).lower()}"
         text = f"func {name}() (err error) {function_body(lines, frame, start)}\n"
-        is_exact = not (scope.function.has_defer and scope.function.has_goto)
-        if is_exact and len(re.findall("choose|matches|someType|ready|items", text)) <= MAX_CHOICES:
+        is_exact = scope.function.is_exact() and text.count("postpone") <= MAX_DEFERS
+        choices = re.findall("choose|matches|someType|ready|items", text)
+        if is_exact == wants_exact and len(choices) <= MAX_CHOICES:
             return text
 
 
@@ -367,8 +387,10 @@ def run(source, findings):
 
 
 def main():
-    names = [f"f{n}" for n in range(FUNCTION_COUNT)]
-    source = "package main\n" + "".join(map(function, names))
+    names = [f"f{n}" for n in range(EXACT_COUNT + LOOSE_COUNT)]
+    source = "package main\n" + "".join(function(name, True) for name in names[:EXACT_COUNT])
+    first_loose = next(numbers)
+    source += "".join(function(name, False) for name in names[EXACT_COUNT:])
     source += f"var functions = []func() error{{{', '.join(names)}}}\n"
     numbered = (line.replace("@", str(n)) for n, line in enumerate(source.split("\n"), 1))
 
@@ -378,18 +400,23 @@ def main():
 
     lost = set(re.findall(r"^lost (\d+) (\d+)", seen, re.M))
     taken = set(re.findall(r"^took (\w+) (.*)", seen, re.M))
+    lost_calls = {number for number, _ in lost}
+    always_examined = set(re.findall(r"^ran (\d+)", seen, re.M)) - lost_calls
     reported = {(finding.call, finding.line) for finding in findings}
-    problems = [f"line {line} loses call {number}'s error, but it isn't reported"
-                for number, line in lost - reported]
+    exact = [finding for finding in findings if int(finding.call) < first_loose]
+    problems = [f"every run examines the error of {finding}"
+                for finding in findings if finding.call in always_examined]
     problems += [f"no run is like {finding}"
-                 for finding in findings if (finding.kind, finding.path) not in taken]
+                 for finding in exact if (finding.kind, finding.path) not in taken]
+    problems += [f"line {line} loses call {number}'s error, but it isn't reported"
+                 for number, line in lost - reported if int(number) < first_loose]
     if problems:
         sys.exit("\n".join(problems))
 
-    calls, lost_calls = source.count("fail("), len({number for number, _ in lost})
-    kinds = Counter(finding.kind for finding in findings)
-    print(f"{calls} calls, {lost_calls} of them lost, at {len(lost)} places: {dict(kinds)}")
-    assert calls / 10 < lost_calls < calls * 9 / 10, "too few calls are on one side to show much"
+    kinds = Counter(finding.kind for finding in exact)
+    print(f"{len(always_examined)} calls always examined, {len(lost_calls)} lost: {dict(kinds)}")
+    share = len(lost_calls) / (len(lost_calls) + len(always_examined))
+    assert 0.1 < share < 0.9, "too few calls are on one side to show much"
     assert len(kinds) == 3 and min(kinds.values()) > 100, "a kind of finding is too rare"
 
 
