@@ -21,11 +21,14 @@
 - Any use of an error examines it, even a test that does nothing about it. `_ = err` doesn't, and a
   copy to another error variable of the same function is followed instead.
 - An error is passed on when it's stored in anything else: a field, an element, a variable of another
-  type, or a variable of the package or of an enclosing function. So is one that a `select` offers
-  to send.
+  type, or a variable of the package. So is one that a `select` offers to send.
+- A closure may run at any time, so it's checked by itself. An error that it stores in an outer
+  variable is passed on, and it's never taken to overwrite one there.
 - Once a closure that reads a variable has been made, or its address taken, every error in that
   variable counts as passed on.
-- A `defer` is the exception. It runs at the end of each path that passed it, and sees only the
+- A literal that's called on the spot, as in `func() { … }()`, is an exception. Its code is part of
+  the path, unless it has both a `defer` and a panic.
+- A `defer` is the other exception. It runs at the end of each path that passed it, and sees only the
   variable's last error. If it's a literal, its code is part of the path, unless it calls
   `recover`, tests an outer flag or has a named error result.
 - But a `defer` is like any other closure if it's in a loop or in a function with a `goto`, or if

@@ -14,14 +14,14 @@ type Builder {
   slot_count: Size,
   scopes: List<List<VariableId>> = [],  // the variables of each open scope, outermost first
   frame: Frame,
-  inlined: List<FunctionId> = [],  // deferred literals that are part of this graph
+  inlined: List<FunctionId> = [],  // the literals that are part of this graph
   optional_defers: Size = 0,
 }
 
 // Each defer that a path may skip can double the graph. Any more are treated as other closures are.
 const max_optional_defers = 4
 
-// What belongs to the function in hand, which may be a deferred literal inside the graph's own.
+// What belongs to the function in hand, which may be a literal inside the graph's own.
 data Frame {
   function: FunctionId,
   depth: Size = 0,                  // how many scopes are open around it
@@ -29,7 +29,15 @@ data Frame {
   labels: Map<Text, Landing> = Map(),
   variables: List<VariableId> = [],  // all that it has declared so far
   exit: NodeId? = none,  // where its returns go. Until it has one, each is the end of its path.
+  caller: WayOut? = none,  // where a panic goes, if this is called on the spot
 }
+
+// The parts of a Frame that it takes to leave its function.
+data WayOut { function: FunctionId, depth: Size, exit: NodeId? }
+
+fn Frame.on_return(self) -> WayOut { WayOut { function: @function, depth: @depth, exit: @exit } }
+
+fn Frame.on_panic(self) -> WayOut { @caller else @on_return() }
 
 // A label's node, and how many scopes are open there.
 data Landing { node: NodeId, depth: Size }
@@ -137,6 +145,23 @@ fn Builder.share(edit self, variable: VariableId, at: Position) {
   @add(at, :shares(variable), Node { examines: [variable] })
 }
 
+// Makes a closure, which may run at any time, and is checked by itself.
+fn Builder.enclose(edit self, literal: FunctionId) {
+  function = @source.functions[literal]
+  for capture in function.captures {
+    if capture.is_read { @share(capture.variable, function.at) }
+  }
+}
+
+fn Builder.invoke(edit self, literal: FunctionId) {
+  function = @source.functions[literal]
+
+  // The graph can't tell whether it would recover, and so where its panic would lead.
+  if function.has_panic and function.has_defer { return @enclose(literal) }
+  @add(function.at, :runs_literal)
+  @inline(literal, caller: @frame.on_panic())
+}
+
 // Evaluates an expression whose value is tested or passed on.
 fn Builder.examine(edit self, id: ExpressionId) {
   match @source.expressions[id] {
@@ -144,12 +169,8 @@ fn Builder.examine(edit self, id: ExpressionId) {
       @add(mention.at, :reads(mention.variable), Node { examines: [mention.variable] })
     }
     :address(mention) => @share(mention.variable, mention.at)
-    :closure(closure) => {
-      function = @source.functions[closure]
-      for capture in function.captures {
-        if capture.is_read { @share(capture.variable, function.at) }
-      }
-    }
+    :closure(literal) => @enclose(literal)
+    :invoked(literal) => @invoke(literal)
     :call(call) => for operand in call.operands { @examine(operand) }
     :logic(condition) => {
       when_false = @decide(condition)
@@ -367,7 +388,7 @@ fn Builder.statement(edit self, id: StatementId) {
     :jump(jump) => @jump(jump)
     :leave(leave) => {
       @assign(leave.results, :result)
-      @leave_function(leave.at, :returns)
+      @leave_function(@frame.on_return(), leave.at, :returns)
     }
     :stop(stop) => @stop(stop)
   }
@@ -383,14 +404,14 @@ fn Builder.function_body(edit self) {
   for variable in function.parameters + function.results { @declare(variable) }
   for variable in function.parameters { @add(function.at, :assigns(variable, :value)) }
   @statements(function.body.statements)
-  @leave_function(function.body.end, :ends_function)
+  @leave_function(@frame.on_return(), function.body.end, :ends_function)
   @scopes.truncate(@frame.depth)
 }
 
-fn Builder.leave_function(edit self, at: Position, take event: Event) {
-  results = copy @function().results
-  if @frame.exit is some(exit) {
-    variables = @scopes[@frame.depth..].flat_map(scope => copy scope)
+fn Builder.leave_function(edit self, way: WayOut, at: Position, take event: Event) {
+  results = @source.functions[way.function].results
+  if way.exit is some(exit) {
+    variables = @scopes[way.depth..].flat_map(scope => copy scope)
     @add(at, event, Node { clears: variables.filter(variable => not results.has(variable)) })
     @jump_to(exit)
   } else {
@@ -409,8 +430,9 @@ fn Builder.stop(edit self, stop: Stop) {
   @examine(stop.operands)
 
   // A deferred call may recover from a panic, and then the function returns its results.
-  if stop.runs_deferred and (@function().has_defer or @frame.exit is not none) {
-    return @leave_function(stop.at, :stops(stop.name))
+  way = @frame.on_panic()
+  if stop.runs_deferred and (@source.functions[way.function].has_defer or way.exit is not none) {
+    return @leave_function(way, stop.at, :stops(stop.name))
   }
 
   @add(stop.at, :stops(stop.name))
@@ -440,7 +462,7 @@ fn Builder.postpone(edit self, statement: Defer) {
   entry = @draft.nodes.size
   if statement.literal is some(literal) and can_inline(@source.functions[literal]) {
     @add(statement.at, :runs_deferred, Node { examines: pointers })
-    @inline(literal)
+    @inline(literal, caller: none)
   } else {
     @add(statement.at, :calls_deferred, Node { examines: reads })
   }
@@ -458,10 +480,10 @@ fn can_inline(literal: Function) -> Bool {
 }
 
 // Adds a literal's code, as if it were called here.
-fn Builder.inline(edit self, literal: FunctionId) {
+fn Builder.inline(edit self, literal: FunctionId, caller: WayOut?) {
   @inlined.push(literal)
   exit = @add_exit(literal)
-  outer = replace(edit @frame, Frame { function: literal, depth: @scopes.size, exit })
+  outer = replace(edit @frame, Frame { function: literal, depth: @scopes.size, exit, caller })
   @function_body()
   @draft.nodes[exit].clears = replace(edit @frame, outer).variables
   @open = [exit]

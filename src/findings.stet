@@ -67,7 +67,8 @@ fn describe_mistake(variables: [Variable], mistake: Mistake) -> Remark {
 // Says what a node does to the error that's in `holders`, if it's worth a line.
 fn describe(variables: [Variable], graph: Graph, id: NodeId, holders: [Slot]) -> Text? {
   node = graph.nodes[id]
-  names = holders.filter_map(slot => variables.get(slot)?.name).join(" and ")
+  held_in = holders.filter_map(slot => variables.get(slot)?.name)
+  names = if held_in.is_empty() { "it" } else { held_in.join(" and ") }
   is_loss = flow.holders_after(node, holders).is_empty()
   match graph.steps[id].event {
     :assigns(variable, _) if node.store is some(store) and holders.has(store.from) => {
@@ -95,6 +96,7 @@ fn describe(variables: [Variable], graph: Graph, id: NodeId, holders: [Slot]) ->
     :returns => "the function starts to return"
     :stops(name) if is_loss => "{name} stops the function before {names} is examined"
     :stops(name) => "{name} stops the function"
+    :runs_literal => "the function literal runs"
     :runs_deferred => "the deferred function runs"
     :ends_function if is_loss => "the function ends without examining {names}"
     else => none

@@ -394,6 +394,60 @@ test "function literals and package-level variables are checked too" {
   ]
 }
 
+// Literals that are called on the spot
+
+test "a literal that's called on the spot can overwrite an error" {
+  expect stories(`err := f(); func() { err = g() }(); use(err)`)
+    == ["f returns an error; it is stored in err; the function literal runs; err is assigned again"]
+
+  call = each(
+    `use(func(error) int { err = nil; return 1 }(g()))`,
+    `if (func() bool { err = nil; return true })() {}`,
+    `use(func() error { err = nil; return g() }())`,
+    `func() { defer func() { err = nil }() }()`,
+    `func() { func() { err = nil }() }()`,
+  )
+
+  expect lost("func a() error \{ err := f(); {call}; return err }") == ["overwritten 1"]
+}
+
+test "an error that such a literal examines, returns or leaves for its caller isn't lost" {
+  body = each(
+    `err := f(); func() { use(err) }()`,
+    `err := f(); func(e error) { err = nil }(err)`,
+    `var err error; func() { err = f(); return }(); use(err)`,
+    `use(func() (err error) { err = f(); return }())`,
+    `err := f(); func() { defer use(&err); if maybe() { return } }()`,
+    `var err error; defer use(&err); func() { err = f(); panic(1) }(); err = nil`,
+    `err := f(); func() { defer func() { recover() }(); panic(1) }(); use(err)`,
+    `err := f(); go func() { err = nil }(); use(err)`,
+    `var e error; var ok bool; defer use(&e); defer func() { func() { if !ok { e = nil } }() }(); e = f()`,
+  )
+
+  expect stories(body).is_empty()
+}
+
+test "such a literal only examines what its variable holds at the time" {
+  expect lost(`
+    func a(err error) {
+      func() { use(err) }()
+      err = f()
+    }
+    `)
+    == ["abandoned 3 4"]
+}
+
+test "such a literal's own errors are reported once, and so is the one that it returns" {
+  expect stories(`func() { f() }()`) == ["f returns an error; the result is ignored"]
+  expect lost(`func a() { _ = func() error { return f() }() }`) == ["abandoned 1"]
+}
+
+test "a panic in such a literal stops its caller too" {
+  expect stories(`_, _ = f(), func() int { panic(1) }()`) == [
+    "f returns an error; the function literal runs; panic stops the function before it is examined",
+  ]
+}
+
 // Deferred calls
 
 test "an error that a deferred call examines or returns isn't lost" {

@@ -32,6 +32,7 @@ pub type Event =
   | ends_scope
   | returns
   | stops(Text)
+  | runs_literal
   | runs_deferred   // Its code comes next.
   | calls_deferred  // Its code isn't in the graph.
   | ends_function

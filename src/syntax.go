@@ -276,6 +276,9 @@ func (t *translator) essential(expr ast.Expr) (Int, bool) {
 			}
 		}
 	case *ast.CallExpr:
+		if literal, ok := ast.Unparen(expr.Fun).(*ast.FuncLit); ok {
+			return t.invoke(expr, literal), true
+		}
 		return t.call(expr, append([]ast.Expr{expr.Fun}, expr.Args...))
 	case *ast.BinaryExpr:
 		if expr.Op == token.LAND || expr.Op == token.LOR {
@@ -328,13 +331,46 @@ func (t *translator) call(expr *ast.CallExpr, operands []ast.Expr) (Int, bool) {
 		return 0, false
 	}
 
-	call := Call{ErrorResults: errorResults(t.info.TypeOf(expr))}
-	if len(call.ErrorResults) == 0 {
+	if !t.canFail(expr) {
 		return 0, false
 	}
-	call.Name, call.At, call.IsRoutine = quote(expr.Fun), t.at(expr.Pos()), t.isRoutine(expr)
-	call.Operands = t.operands(operands...)
-	return add[Expression](&t.out.Expressions, ExpressionCall{call}), true
+	return t.failingCall(expr, t.operands(operands...)), true
+}
+
+func (t *translator) canFail(call *ast.CallExpr) bool {
+	return len(errorResults(t.info.TypeOf(call))) > 0
+}
+
+func (t *translator) failingCall(expr *ast.CallExpr, operands []Int) Int {
+	return add[Expression](&t.out.Expressions, ExpressionCall{Call{
+		Name:         quote(expr.Fun),
+		At:           t.at(expr.Pos()),
+		Operands:     operands,
+		ErrorResults: errorResults(t.info.TypeOf(expr)),
+		IsRoutine:    t.isRoutine(expr),
+	}})
+}
+
+// invoke translates the call of a literal that runs on the spot.
+func (t *translator) invoke(call *ast.CallExpr, literal *ast.FuncLit) Int {
+	operands := t.operands(call.Args...)
+	id := t.literal(literal)
+	caller, callee := t.innermost(), t.out.Functions[id]
+	caller.HasPanic = caller.HasPanic || callee.HasPanic
+	caller.MayDetectPanic = caller.MayDetectPanic || callee.MayDetectPanic
+	operands = append(operands, add[Expression](&t.out.Expressions, ExpressionInvoked{id}))
+	if t.canFail(call) {
+		return t.failingCall(call, operands)
+	}
+	return add[Expression](&t.out.Expressions, ExpressionOther{operands})
+}
+
+// laterCall translates the call in a go or a defer statement.
+func (t *translator) laterCall(call *ast.CallExpr, operands []ast.Expr) Int {
+	if id, isEssential := t.call(call, operands); isEssential {
+		return id
+	}
+	return t.uses(operands...)
 }
 
 var (
@@ -452,7 +488,8 @@ func (t *translator) statement(statement ast.Stmt, label *string) []Statement {
 	case *ast.IncDecStmt:
 		return []Statement{StatementEvaluate{t.uses(s.X)}}
 	case *ast.GoStmt:
-		return []Statement{StatementLaunch{t.value(s.Call)}}
+		operands := append([]ast.Expr{s.Call.Fun}, s.Call.Args...)
+		return []Statement{StatementLaunch{t.laterCall(s.Call, operands)}}
 	case *ast.DeferStmt:
 		return []Statement{StatementPostpone{t.postpone(s)}}
 	case *ast.AssignStmt:
@@ -663,6 +700,7 @@ func (t *translator) stop(expr ast.Expr) (Stop, bool) {
 	if !runsDeferred && !exits.MatchString(name) {
 		return Stop{}, false
 	}
+	t.innermost().HasPanic = t.innermost().HasPanic || runsDeferred
 	return Stop{
 		At:           t.at(call.Pos()),
 		Name:         quote(call.Fun),
@@ -678,6 +716,7 @@ func (t *translator) postpone(s *ast.DeferStmt) Defer {
 	if literal, ok := ast.Unparen(s.Call.Fun).(*ast.FuncLit); ok {
 		id := t.literal(literal)
 		statement.Literal = &id
+		t.innermost().HasPanic = t.innermost().HasPanic || t.out.Functions[id].HasPanic
 	} else {
 		operands = append(operands, s.Call.Fun)
 	}
@@ -690,11 +729,7 @@ func (t *translator) postpone(s *ast.DeferStmt) Defer {
 		}
 		operands = append(operands, argument)
 	}
-	call, isEssential := t.call(s.Call, operands)
-	if !isEssential {
-		call = t.uses(operands...)
-	}
-	statement.Call = call
+	statement.Call = t.laterCall(s.Call, operands)
 	return statement
 }
 

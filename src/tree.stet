@@ -38,6 +38,7 @@ pub data Function {
   captures: List<Capture>,
   has_goto: Bool,
   has_defer: Bool,
+  has_panic: Bool,         // in its own code, or in a literal that it defers or calls on the spot
   may_detect_panic: Bool,  // It calls recover, or tests a flag of the function around it.
   body: Block,
 }
@@ -49,6 +50,7 @@ pub type Expression =
   | variable(Mention)
   | address(Mention)
   | closure(FunctionId)
+  | invoked(FunctionId)  // a literal that's called on the spot. It comes after its arguments.
   | call(Call)
   | logic(ConditionId)         // && or ||, which may skip its right side
   | other(List<ExpressionId>)  // anything else, with the parts that it uses, in order

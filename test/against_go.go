@@ -22,12 +22,17 @@ type variable struct {
 	place     *error
 	id, depth int
 	frame     *frame
-	isKept    bool // A deferred call needs it, so it outlives its scope.
+}
+
+// isKept says whether a deferred call needs it, so that it outlives its scope.
+func (v *variable) isKept() bool {
+	return slices.ContainsFunc(frames, func(f *frame) bool { return slices.Contains(f.needs, v.place) })
 }
 
 // A frame is one call of a function.
 type frame struct {
-	result      *error // if it's named
+	result      *error   // if it's named
+	needs       []*error // what its deferred calls mention
 	hasDefer    bool
 	passesPanic bool // Its caller's variables are lost where it panics.
 }
@@ -207,9 +212,7 @@ func declare(place *error, id, hidden, depth int) bool {
 
 func postpone(line int, needs ...*error) {
 	deferred = append(deferred, line)
-	for _, place := range needs {
-		find(place).isKept = true
-	}
+	innermost().needs = append(innermost().needs, needs...)
 }
 
 // load is a read of a variable by its name.
@@ -288,13 +291,16 @@ func drop(line int, endsScope bool, ends func(*variable) bool) {
 // leave ends the scopes that are deeper than depth.
 func leave(line, depth int) {
 	f := innermost()
-	drop(line, true, func(v *variable) bool { return v.frame == f && v.depth > depth && !v.isKept })
+	drop(line, true, func(v *variable) bool { return v.frame == f && v.depth > depth && !v.isKept() })
 }
 
 func returns(line int) {
 	f := innermost()
-	drop(line, false, func(v *variable) bool { return v.frame == f && v.place != f.result && !v.isKept })
+	drop(line, false, func(v *variable) bool { return v.frame == f && v.place != f.result && !v.isKept() })
 }
+
+// returned makes a literal's result the error of its call, which the program follows afresh.
+func returned(call int, _ error) error { return fail(call) }
 
 // gives is a return statement that has a value.
 func gives(line int, value error) error {
@@ -316,7 +322,7 @@ func panics(line int) {
 	}
 	drop(line, false, func(v *variable) bool {
 		isReturned := frames[at].hasDefer && v.place == frames[at].result
-		return slices.Contains(frames[at:], v.frame) && !v.isKept && !isReturned
+		return slices.Contains(frames[at:], v.frame) && !v.isKept() && !isReturned
 	})
 }
 

@@ -36,6 +36,8 @@ Variable = namedtuple("Variable", "id function")
 class Function:
     outer: "Function | None" = None
     captures: set = field(default_factory=set)
+    may_panic: bool = True
+    may_defer: bool = True
     has_goto: bool = False
     has_defer: bool = False
     has_loose_closure: bool = False  # one that's checked by itself
@@ -119,8 +121,8 @@ def value(scope):
     return one_of(call, call, call, scope.read, lambda: "error(nil)")
 
 
-def stored(*names):
-    return f'«; stored(@, "overwritten", {", ".join("&" + name for name in names)})»'
+def stored(*names, lines_above=0):
+    return f'«; stored(@-{lines_above}, "overwritten", {", ".join("&" + name for name in names)})»'
 
 
 def simple_statement(scope):
@@ -150,7 +152,7 @@ def block(outer, depth, *more_jumps):
 
 
 def statement(scope, depth):
-    if rng.random() < 0.06 and scope.depth < 5:
+    if rng.random() < 0.06 and scope.depth < 6 and scope.function.may_defer:
         return defer(scope, rng.randint(0, 1))
     if depth == 0 or rng.random() < 0.45:
         return simple_statement(scope)
@@ -293,6 +295,13 @@ def function_body(lines, frame, start=""):
     return f"{{«enter(frame{{{frame}}}); defer finish(@+{text.count(chr(10))}); {start}»{text}"
 
 
+def literal_scope(outer, ending, **allowed):
+    literal = Function(outer=outer.function, **allowed)
+    outer.function.inner.append(literal)
+    jumps = [ending, ending, panicking] if literal.may_panic else [ending]
+    return replace(outer.inner(), function=literal, jumps=jumps)
+
+
 def defer(outer, depth):
     outer.function.has_defer = True
     outer.function.has_loose_closure |= Jump("continue", outer) in outer.jumps
@@ -300,18 +309,47 @@ def defer(outer, depth):
         name = outer.mention()
         return f"«postpone(@, &{name});»defer useAt(&{name})"
 
-    literal = Function(outer=outer.function)
-    outer.function.inner.append(literal)
-    scope = replace(outer.inner(), function=literal, jumps=[returning, returning, panicking])
+    scope = literal_scope(outer, returning, may_panic=outer.function.may_panic)
     body = function_body([block(scope, depth)], "")
-    outer.function.has_loose_closure |= outer.depth > 1 and not literal.captures
-    needs = "".join(f", &{name}" for name in sorted(literal.captures))
+    outer.function.has_loose_closure |= outer.depth > 1 and not scope.function.captures
+    needs = "".join(f", &{name}" for name in sorted(scope.function.captures))
     return f"«postpone(@{needs});»defer func() {body}()"
+
+
+def invoked_literal(outer, depth):
+    # The program takes one that has a defer to return, as it does any function that's called.
+    may_panic = outer.function.may_panic and rng.random() < 0.5
+    result = rng.choice(["", "", "error", "(err error)"])
+    ending = giving if result else returning
+    scope = literal_scope(outer, ending, may_panic=may_panic, may_defer=not may_panic)
+    frame, start = "passesPanic: true", ""
+    if "(" in result:
+        frame, start = frame + ", result: &err", scope.declare("err")
+    lines = [block(scope, depth), *([giving(scope)] if result else [])]
+    number, body = next(numbers), function_body(lines, frame, start)
+    if not result:
+        return f"func() {body}()"
+    name = outer.mention()
+    return (f"{name} = «returned({number}, »func(/*{number}*/) {result} {body}()«)»"
+            + stored(name, lines_above=body.count("\n")))
+
+
+def stored_closure(outer, depth):
+    outer.function.has_loose_closure = True
+    scope = literal_scope(outer, returning, may_panic=False)
+    body = function_body([block(scope, 0)], "")
+    return f"{{\nlater := func() {body}\n{block(outer, depth)}\nlater()\n}}"
+
+
+def pointer(scope, depth):
+    scope.function.has_loose_closure = True
+    return f"{{\np := &{scope.mention()}\n{block(scope, depth)}\nuseAt(p)\n}}"
 
 
 COMPOUND_STATEMENTS = [
     plain_if, if_else, if_with_variable, for_loop, labeled_loop, plain_switch, tagged_switch,
-    type_switch, select, range_loop, forward_goto, backward_goto,
+    type_switch, select, range_loop, forward_goto, backward_goto, invoked_literal, invoked_literal,
+    stored_closure, pointer,
 ]
 
 
