@@ -70,8 +70,23 @@ data Visit { state: State, parent: Size?, trail: ProofOnly<List<NodeId>> }
 
 data Search {
   visits: List<Visit>,
-  seen: Map<State, Size>,  // each state's position in `visits`
+  waiting: Heap<(Size, Size)>,  // the rank and position of each visit that hasn't had its turn
+  seen: Map<State, Size>,       // each state's position in `visits`
   losses: Map<NodeId, List<NodeId>>,
+  patience: Size,
+}
+
+// The nearest visits go first, which finds the shortest paths. But if the paths that copy an error
+// are the short ones, no state is ever covered. So in the end, those with the fewest copies go
+// first.
+fn Search.wait_for_turn(edit self, at: Size) {
+  rank = if at < @patience { 0 } else { @visits[at].state.holders.size }
+  @waiting.push((rank, at), (a, b) => a < b)
+}
+
+fn Search.next_turn(edit self) -> Size {
+  (_, at) = @waiting.pop((a, b) => a < b) else panic("a visit is waiting")
+  at
 }
 
 // Returns the slots that hold the error after `node`. They're sorted, so that the same slots always
@@ -118,7 +133,7 @@ fn Search.advance(
   proved require @visits[parent].state.node < nodes.size
     and nodes[@visits[parent].state.node].next.has(next)
   claim is_sound(nodes, call, origin, self)
-  claim extends(old self, self)
+  claim extends(old self, self) and keeps_waiting(old self, self)
   claim is_followed(nodes, self, @visits[parent].state, next)
 
   from = @visits[parent]
@@ -131,13 +146,72 @@ fn Search.advance(
   } else if not @seen.has(state) {
     @seen[state] = @visits.size
     @visits.push(Visit { state, parent, trail: proof_only(from.trail + [next]) })
+    @wait_for_turn(@visits.size - 1)
+  }
+}
+
+// Takes each edge from a visit's node.
+fn Search.expand(edit self, nodes: [Node], call: NodeId, origin: Slot, at: Size) {
+  proved require is_sound(nodes, call, origin, self) and at < @visits.size
+  claim is_sound(nodes, call, origin, self)
+  claim extends(old self, self) and keeps_waiting(old self, self)
+  claim is_expanded(nodes, self, @visits[at].state)
+
+  spec before = self
+  state = copy @visits[at].state
+  for index, next in nodes[state.node].next {
+    invariant is_sound(nodes, call, origin, self) and extends(before, self)
+    invariant keeps_waiting(before, self)
+    invariant every earlier in nodes[state.node].next[..index] {
+      is_followed(nodes, self, state, earlier)
+    }
+
+    spec last = self
+    @advance(nodes, call, origin, at, next)
+    proof stays_followed(nodes, last, self)
+  }
+}
+
+// The states that have been expanded. For each node and each slot, this keeps the holders of the
+// smallest one there that had the error in that slot.
+data Expanded {
+  smallest: Map<(NodeId, Slot), Frozen<List<Slot>>> = Map(),
+  all: ProofOnly<List<State>> = proof_only([]),
+}
+
+// Whether `state` is the union of some smaller ones. Any path that loses its error then loses one
+// of theirs at the same node, so there's no need to expand it. Without this, each variable that
+// may or may not get a copy would double the search.
+fn Expanded.covers(self, state: State) -> Bool {
+  proved require is_indexed(self)
+  claim if result { is_covered(@all, state) }
+
+  state.holders.all(slot => {
+    @smallest.get((state.node, slot)) is some(part) and part.all(held => state.holders.has(held))
+  })
+}
+
+fn Expanded.add(edit self, state: State) {
+  proved require is_indexed(self)
+  claim is_indexed(self) and @all == old @all + [state]
+
+  @all = proof_only(@all + [state])
+  holders = Frozen.of(state.holders)
+  for slot in state.holders {
+    if @smallest.get((state.node, slot)) is some(known) and known.size <= holders.size { continue }
+    @smallest[(state.node, slot)] = holders
   }
 }
 
 // Follows the error that the node `call` leaves in `origin`. For each node that can lose the
-// error's last copy before any copy is examined, returns a shortest path from the call to that
-// node.
-pub fn losing_paths(nodes: [Node], call: NodeId, origin: Slot) -> List<List<NodeId>> {
+// error's last copy before any copy is examined, returns a path from the call to that node. It's a
+// shortest one, unless the search has to visit more than `patience` states.
+pub fn losing_paths(
+  nodes: [Node],
+  call: NodeId,
+  origin: Slot,
+  patience: Size = 10_000,
+) -> List<List<NodeId>> {
   claim every path in result { loses(nodes, call, origin, path) }
 
   // No place where the error can be lost is missed.
@@ -148,38 +222,37 @@ pub fn losing_paths(nodes: [Node], call: NodeId, origin: Slot) -> List<List<Node
   }
 
   start = State { node: call, holders: [origin] }
-  var done = 0
+  var expanded = Expanded {}
   var search = Search {
     visits: [Visit { state: start, parent: none, trail: proof_only([call]) }],
+    waiting: Heap(),
     seen: Map.of_pairs([(start, 0)]),
     losses: Map(),
+    patience,
   }
 
-  while done < search.visits.size {
-    invariant 0 <= done <= search.visits.size and is_sound(nodes, call, origin, search)
-    invariant is_followed_up_to(nodes, search, done)
-
-    spec before = search
-    state = copy search.visits[done].state
-    for index, next in nodes[state.node].next {
-      invariant is_sound(nodes, call, origin, search) and extends(before, search)
-      invariant every earlier in nodes[state.node].next[..index] {
-        is_followed(nodes, search, state, earlier)
-      }
-
-      spec last = search
-      search.advance(nodes, call, origin, done, next)
-      proof stays_followed(nodes, last, search)
+  search.wait_for_turn(0)
+  while not search.waiting.is_empty() {
+    invariant is_sound(nodes, call, origin, search) and has_start(call, origin, search)
+    invariant is_indexed(expanded)
+    invariant every state in expanded.all { is_expanded(nodes, search, state) }
+    invariant every at in 0..search.visits.size {
+      is_waiting(search, at) or is_covered(expanded.all, search.visits[at].state)
     }
 
+    at = search.next_turn()
+    state = copy search.visits[at].state
+    if expanded.covers(state) { continue }
+    spec before = search
+    search.expand(nodes, call, origin, at)
     proof stays_followed(nodes, before, search)
-    done += 1
+    expanded.add(state)
   }
 
   prove every path: List<NodeId> {
     if loses(nodes, call, origin, path) { search.losses.has(path[path.size - 1]) }
   } by {
-    finds_loss(nodes, call, origin, search, path)
+    finds_loss(nodes, call, origin, search, expanded.all, path)
   }
 
   search.losses.values()

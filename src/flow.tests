@@ -1,3 +1,5 @@
+import random
+
 // In these graphs, node 0 is the call, and it leaves its error in slot 0.
 fn losses(nodes: [Node]) -> List<List<NodeId>> { losing_paths(nodes, 0, 0) }
 
@@ -62,7 +64,7 @@ fn run_node(node: Node, take memory: Memory) -> Memory? {
 // Runs every path in step, and returns the size of the shortest one that ends in each loss.
 fn shortest_losses(nodes: [Node]) -> Map<NodeId, Int> {
   var runs: List<(NodeId, Memory)> = [(0, [true, false, false])], sizes = Map<NodeId, Int>()
-  for size in 2..=(node_count << slot_count) {
+  for size in 2..=(nodes.size << slot_count) {
     var longer = List<(NodeId, Memory)>()
     for (at, memory) in runs {
       for next in nodes[at].next {
@@ -81,8 +83,7 @@ fn shortest_losses(nodes: [Node]) -> Map<NodeId, Int> {
   sizes
 }
 
-test "the search finds what running every path finds" (small: [SmallNode; node_count]) {
-  nodes = small.map(node => node.node())
+fn expect_what_running_finds(nodes: [Node]) {
   found = losses(nodes)
   expect Map.of(found, path => (path[path.size - 1], path.size)) == shortest_losses(nodes)
   expect found.size == shortest_losses(nodes).size
@@ -96,4 +97,44 @@ test "the search finds what running every path finds" (small: [SmallNode; node_c
 
     expect not memory.has(true)
   }
+}
+
+test "the search finds what running every path finds" (small: [SmallNode; node_count]) {
+  expect_what_running_finds(small.map(node => node.node()))
+}
+
+// Here many paths meet with different copies, so the search finds states that others cover.
+test "so it does where each node may be skipped" (seed: u64) {
+  size = 12
+  var rng = random.new(seed), nodes = List<Node>()
+  for id in 0..size {
+    (to, from) = (rng.below(slot_count), rng.below(slot_count))
+    next: List<NodeId> = [id + 1, min(id + 1 + rng.below(3), size)]
+    nodes.push(match rng.below(6) {
+      0 => Node { examines: [to], next }
+      1 | 2 => Node { clears: [to], next }
+      else => Node { store: Store { to, from }, next }
+    })
+  }
+
+  expect_what_running_finds(nodes + [Node {}])
+}
+
+// The call is followed by `count` branches. Each either copies its error into a slot of its own, or
+// passes `detour` nodes that do nothing. Then the slots are emptied one by one.
+fn optional_copies(count: Size, detour: Size) -> List<Node> {
+  var nodes = List<Node>()
+  for to in 1..=count {
+    fork = nodes.size
+    nodes.push(Node { next: [fork + 1, fork + 2] })
+    nodes.push(Node { store: Store { to, from: 0 }, next: [fork + 2 + detour] })
+    for _ in 0..detour { nodes.push(Node { next: [nodes.size + 1] }) }
+  }
+
+  for slot in 0..=count { nodes.push(Node { clears: [slot], next: [nodes.size + 1] }) }
+  nodes + [Node {}]
+}
+
+test "optional copies don't double the search, whichever branch is the shorter" {
+  expect losing_paths(optional_copies(60, detour: each(0, 5)), 0, 0, patience: 100).size == 61
 }

@@ -36,6 +36,7 @@ spec fn is_real(nodes: [Node], call: NodeId, origin: Slot, visit: Visit) -> Bool
 // Each visit and each loss so far comes from a real path.
 spec fn is_sound(nodes: [Node], call: NodeId, origin: Slot, search: Search) -> Bool {
   are_linked(search.visits)
+    and (every entry in search.waiting.items() { entry.1 < search.visits.size })
     and (every state, at in search.seen {
       at < search.visits.size and search.visits[at].state == state
     })
@@ -73,12 +74,25 @@ spec fn is_followed(nodes: [Node], search: Search, from: State, next: NodeId) ->
     }
 }
 
-spec fn is_followed_up_to(nodes: [Node], search: Search, done: Int) -> Bool {
-  done <= search.visits.size and every at in 0..done {
-    search.visits[at].state.node < nodes.size
-      and every next in nodes[search.visits[at].state.node].next {
-        is_followed(nodes, search, search.visits[at].state, next)
-      }
+spec fn is_expanded(nodes: [Node], search: Search, state: State) -> Bool {
+  state.node < nodes.size
+    and every next in nodes[state.node].next { is_followed(nodes, search, state, next) }
+}
+
+spec fn is_covered(expanded: [State], state: State) -> Bool {
+  every slot in state.holders {
+    any part in expanded {
+      part.node == state.node
+        and part.holders.has(slot)
+        and every held in part.holders { state.holders.has(held) }
+    }
+  }
+}
+
+spec fn is_indexed(expanded: Expanded) -> Bool {
+  every key, holders in expanded.smallest {
+    holders.has(key.1)
+      and any state in expanded.all { state.node == key.0 and state.holders == holders }
   }
 }
 
@@ -97,45 +111,133 @@ proof fn stays_followed(nodes: [Node], before: Search, after: Search) {
   }
 }
 
-spec fn is_finished(nodes: [Node], call: NodeId, origin: Slot, search: Search) -> Bool {
+spec fn is_waiting(search: Search, at: Int) -> Bool {
+  any entry in search.waiting.items() { entry.1 == at }
+}
+
+// No visit has stopped waiting, and each new one waits too.
+spec fn keeps_waiting(before: Search, after: Search) -> Bool {
+  (every entry in before.waiting.items() { after.waiting.items().has(entry) })
+    and every at in before.visits.size..after.visits.size { is_waiting(after, at) }
+}
+
+spec fn has_start(call: NodeId, origin: Slot, search: Search) -> Bool {
   search.visits.size > 0
     and search.visits[0].state.node == call
     and search.visits[0].state.holders == [origin]
-    and is_followed_up_to(nodes, search, search.visits.size)
 }
 
-spec fn is_visited(nodes: [Node], origin: Slot, search: Search, path: [NodeId]) -> Bool {
-  any at in 0..search.visits.size { leads_to(nodes, origin, path, search.visits[at].state) }
+spec fn is_finished(nodes: [Node], search: Search, expanded: [State]) -> Bool {
+  (every state in expanded { is_expanded(nodes, search, state) })
+    and every at in 0..search.visits.size { is_covered(expanded, search.visits[at].state) }
 }
 
-// A path that goes one node beyond a visited one is visited too, or else ends in a known loss.
-proof fn follows_edge(nodes: [Node], call: NodeId, origin: Slot, search: Search, path: [NodeId]) {
-  require is_finished(nodes, call, origin, search) and is_unexamined(nodes, call, origin, path)
-  require path.size >= 2 and is_visited(nodes, origin, search, path[..path.size - 1])
-  claim is_visited(nodes, origin, search, path)
-    or (search.losses.has(path[path.size - 1]) and not is_held(nodes, origin, path))
+// Whether `part` has the error in `slot`, and only in slots where `path` leaves it.
+spec fn is_part(nodes: [Node], origin: Slot, path: [NodeId], slot: Slot, part: State) -> Bool {
+  path.size > 0
+    and path[path.size - 1] == part.node
+    and part.holders.has(slot)
+    and every held in part.holders { is_in(nodes, origin, path, held) }
 }
 
-proof fn visits_path(nodes: [Node], call: NodeId, origin: Slot, search: Search, path: [NodeId]) {
-  require is_finished(nodes, call, origin, search)
-  require is_unexamined(nodes, call, origin, path) and is_held(nodes, origin, path)
-  claim is_visited(nodes, origin, search, path)
+// A part of a path's state, taken one node further, is a part of the longer path's state. If that
+// leaves nothing of the part, the search has noted a loss there.
+proof fn follows_edge(
+  nodes: [Node],
+  call: NodeId,
+  origin: Slot,
+  search: Search,
+  path: [NodeId],
+  source: Slot,
+  part: State,
+) {
+  require is_unexamined(nodes, call, origin, path) and path.size >= 2
+  require is_expanded(nodes, search, part)
+  require is_part(nodes, origin, path[..path.size - 1], source, part)
+  claim every slot: Slot {
+    if is_kept(nodes[path[path.size - 1]], part.holders, slot) {
+      any visit in search.visits { is_part(nodes, origin, path, slot, visit.state) }
+    }
+  }
 
-  if path.size >= 2 {
-    visits_path(nodes, call, origin, search, path[..path.size - 1])
+  claim if is_sound(nodes, call, origin, search) and not is_held(nodes, origin, path) {
+    search.losses.has(path[path.size - 1])
+  }
 
-    // The error is still held, so the last edge led to a visit and not to a loss.
-    follows_edge(nodes, call, origin, search, path)
+  last = path[path.size - 1]
+  prove is_followed(nodes, search, part, last)
+  prove not nodes[last].examines.any(slot => part.holders.has(slot))
+  prove every slot: Slot {
+    if is_kept(nodes[last], part.holders, slot) { is_in(nodes, origin, path, slot) }
   }
 }
 
-proof fn finds_loss(nodes: [Node], call: NodeId, origin: Slot, search: Search, path: [NodeId]) {
-  require is_finished(nodes, call, origin, search) and is_sound(nodes, call, origin, search)
-  require loses(nodes, call, origin, path)
+proof fn part_is_expanded(
+  nodes: [Node],
+  origin: Slot,
+  expanded: [State],
+  path: [NodeId],
+  slot: Slot,
+  state: State,
+) {
+  require is_covered(expanded, state) and is_part(nodes, origin, path, slot, state)
+  claim any part in expanded { is_part(nodes, origin, path, slot, part) }
+}
+
+// Wherever a path leaves a copy of the error, a state that was expanded has that copy too.
+proof fn expands_part(
+  nodes: [Node],
+  call: NodeId,
+  origin: Slot,
+  search: Search,
+  expanded: [State],
+  path: [NodeId],
+  slot: Slot,
+) {
+  decreases path.size
+  require has_start(call, origin, search) and is_finished(nodes, search, expanded)
+  require is_unexamined(nodes, call, origin, path) and is_in(nodes, origin, path, slot)
+  claim any part in expanded { is_part(nodes, origin, path, slot, part) }
+
+  if path.size >= 2 {
+    before = path[..path.size - 1]
+    node = nodes[path[path.size - 1]]
+    source = if node.store is some(store) and store.to == slot { store.from } else { slot }
+    expands_part(nodes, call, origin, search, expanded, before, source)
+    if expanded.first_where(part => is_part(nodes, origin, before, source, part)) is some(part) {
+      follows_edge(nodes, call, origin, search, path, source, part)
+      prove is_kept(node, part.holders, slot)
+      if search.visits.find_where(visit => is_part(nodes, origin, path, slot, visit.state))
+          is some(at) {
+        part_is_expanded(nodes, origin, expanded, path, slot, search.visits[at].state)
+      }
+    }
+  } else {
+    part_is_expanded(nodes, origin, expanded, path, slot, search.visits[0].state)
+  }
+}
+
+proof fn finds_loss(
+  nodes: [Node],
+  call: NodeId,
+  origin: Slot,
+  search: Search,
+  expanded: [State],
+  path: [NodeId],
+) {
+  require has_start(call, origin, search) and is_finished(nodes, search, expanded)
+  require is_sound(nodes, call, origin, search) and loses(nodes, call, origin, path)
   claim search.losses.has(path[path.size - 1])
 
-  visits_path(nodes, call, origin, search, path[..path.size - 1])
-  follows_edge(nodes, call, origin, search, path)
+  before = path[..path.size - 1]
+  prove every slot: Slot {
+    if is_in(nodes, origin, before, slot) { search.losses.has(path[path.size - 1]) }
+  } by {
+    expands_part(nodes, call, origin, search, expanded, before, slot)
+    if expanded.first_where(part => is_part(nodes, origin, before, slot, part)) is some(part) {
+      follows_edge(nodes, call, origin, search, path, slot, part)
+    }
+  }
 }
 
 proof fn unexamined_throughout(nodes: [Node], call: NodeId, origin: Slot, path: [NodeId]) {

@@ -7,7 +7,7 @@ export GOROOT
 # Checks the module in the folder $1, which has to have findings, and a summary that matches $2.
 expect_findings() {
   code=0
-  "$PROGRAM" "$1" > out 2> err || code=$?
+  timeout 100 "$PROGRAM" "$1" > out 2> err || code=$?
   if [ "$code" != 1 ] || ! grep -qE "$2" err; then
     echo "$1: exit code $code: $(head -5 err)"
     exit 1
@@ -33,3 +33,18 @@ echo 'module long' > long/go.mod
   echo 'use(err) } }'
 } > long/long.go
 expect_findings long '^errtrack: 3 findings in 1 file$'
+
+# An error may or may not be copied into each of 200 variables, and any of them can lose it.
+mkdir copies
+echo 'module copies' > copies/go.mod
+{
+  echo 'package copies; func f() error; func maybe() bool'
+  for otherwise in '' 'else { for maybe() {}; for maybe() {} }'; do
+    echo 'func _() { err := f()'
+    for n in $(seq 200); do echo "var copy$n error; if maybe() { copy$n = err } $otherwise"; done
+    echo 'err = nil'
+    for n in $(seq 200); do echo "copy$n = nil"; done
+    echo '}'
+  done
+} > copies/copies.go
+expect_findings copies '^errtrack: 402 findings in 1 file$'
