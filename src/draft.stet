@@ -5,7 +5,7 @@
 // copy of a node for each stack of deferred calls that can be pending there, and no copy of one
 // that can't be reached.
 import ./flow { Node, NodeId }
-import ./graph { Graph, Step }
+import ./graph { Graph, Step, is_linked }
 import ./tree { VariableId }
 
 // The function starts at node 0.
@@ -25,12 +25,16 @@ pub data Deferred { entry: NodeId, exit: NodeId, needs: List<VariableId> }
 data Copy { of: NodeId, pending: NodeId? }
 
 // A copy's position in the list is its id in the graph.
-data Copies { list: List<Copy> = [], ids: Map<Copy, NodeId> = Map() }
+type Copies { list: List<Copy> = [], ids: Map<Copy, NodeId> = Map() }
+  claim every _, id in @ids { id < @list.size }
 
 fn Copies.id_of(edit self, wanted: Copy) -> NodeId {
-  id = @ids.get_or_insert(wanted, @list.size)
-  if id == @list.size { @list.push(wanted) }
-  id
+  claim result < @list.size and old @list.size <= @list.size
+
+  if @ids.get(wanted) is some(id) { return id }
+  @ids[wanted] = @list.size
+  @list.push(wanted)
+  @list.size - 1
 }
 
 // Returns where an edge to `target` really leads.
@@ -43,6 +47,16 @@ fn Copies.follow(self, draft: Draft, target: NodeId, pending: NodeId?) -> Copy {
   }
 
   Copy { of: target, pending }
+}
+
+fn Copies.redirect(edit self, draft: Draft, edit edges: List<NodeId>, pending: NodeId?) {
+  claim old @list.size <= @list.size and every next in edges { next < @list.size }
+
+  for at in 0..edges.size {
+    invariant every next in edges[..at] { next < @list.size }
+
+    edges[at] = @id_of(@follow(draft, edges[at], pending))
+  }
 }
 
 fn Copies.is_needed(self, draft: Draft, variable: VariableId, pending: NodeId?) -> Bool {
@@ -59,6 +73,9 @@ pub fn Draft.unfold(self) -> Graph {
   var copies = Copies {}, nodes = List<Node>(), steps = List<Step>()
   _ = copies.id_of(Copy { of: 0, pending: none })
   while nodes.size < copies.list.size {
+    invariant steps.size == nodes.size and nodes.size <= copies.list.size
+    invariant every id in 0..nodes.size { is_linked(nodes[id], steps[id].event, copies.list.size) }
+
     original = copies.list[nodes.size].of
     step = @steps[original]
     var node = copy @nodes[original], pending = copies.list[nodes.size].pending
@@ -72,7 +89,10 @@ pub fn Draft.unfold(self) -> Graph {
       node.clears.retain(variable => not copies.is_needed(self, variable, pending))
     }
 
-    for edit next in node.next { next = copies.id_of(copies.follow(self, next, pending)) }
+    copies.redirect(self, edit node.next, pending)
+
+    // The search would take a dead end for the function's end, and report a loss there.
+    if node.next.is_empty() and not step.event.may_end_path() { panic("a path was left open") }
     nodes.push(node)
     steps.push(step)
   }

@@ -7,7 +7,19 @@ pub type Graph {
   pub readonly function: Text,
   pub readonly locals: Set<VariableId>,
   pub readonly nodes: List<Node>,
-  pub readonly steps: List<Step>,  // There's one for each node.
+  pub readonly steps: List<Step>,
+}
+  claim is_well_formed(@nodes, @steps)
+
+pub spec fn is_well_formed(nodes: [Node], steps: [Step]) -> Bool {
+  steps.size == nodes.size
+    and every id in 0..nodes.size { is_linked(nodes[id], steps[id].event, nodes.size) }
+}
+
+// Each edge leads to a node, and a path only ends where its function does.
+pub spec fn is_linked(node: Node, event: Event, node_count: Int) -> Bool {
+  (every next in node.next { next < node_count })
+    and (not node.next.is_empty() or event.may_end_path())
 }
 
 // A call, and the temporary slot that it leaves an error in.
@@ -48,12 +60,18 @@ pub fn Event.ends_scopes(self) -> Bool {
   self is :ends_scope | :returns | :stops(_) | :ends_function
 }
 
+pub fn Event.may_end_path(self) -> Bool {
+  self is :returns | :stops(_) | :ends_function | :blocks_forever
+}
+
 pub fn Graph.new(
   take function: Text,
   take locals: Set<VariableId>,
   take nodes: List<Node>,
   take steps: List<Step>,
 ) -> Graph {
+  proved require is_well_formed(nodes, steps)
+
   var graph = Graph { function, locals, nodes, steps }
   graph.pass_on_shared_errors()
   graph.abandon_in_endless_loops()
