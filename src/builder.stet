@@ -1,14 +1,14 @@
 // Builds the graph of each function in a declaration.
 import ./draft { Deferred, Draft }
 import ./flow { Node, NodeId, Slot, Store }
-import ./graph { Discard, Event, Graph, Origin, Step, Write }
+import ./graph { Discard, Event, Graph, Origin, Step, Write, is_faithful }
 import ./tree {
-  Assignment, Block, ConditionId, Declaration, Defer, Destination, ExpressionId, Function,
-  FunctionId, Jump, Loop, Position, StatementId, Stop, Switch, Target, VariableId,
+  Assignment, Block, Code, ConditionId, Defer, Destination, ExpressionId, Function, FunctionId,
+  Jump, Loop, Position, StatementId, Stop, Switch, Target, VariableId,
 }
 
 type Builder {
-  source: read Declaration,
+  code: read Code,
   draft: Draft,
   open: List<NodeId> = [],  // Control goes from each of these to the next node that's added.
   slot_count: Size,
@@ -17,6 +17,8 @@ type Builder {
   inlined: List<FunctionId> = [],  // the literals that are part of this graph
   optional_defers: Size = 0,
 }
+  claim @draft.is_faithful() and @draft.variable_count <= @slot_count
+  claim every method { @draft.variable_count == old @draft.variable_count }
 
 // Each defer that a path may skip can double the graph. Any more are treated as other closures are.
 const max_optional_defers = 4
@@ -51,16 +53,16 @@ data Breakable {
   continues: List<NodeId> = [],  // to a loop's next turn, or a switch's next clause
 }
 
-pub fn build(source: Declaration) -> List<Graph> {
+pub fn build(code: Code, variable_count: Size) -> List<Graph> {
   var graphs = List<Graph>(), inlined = Set<FunctionId>()
 
   // Backwards, a function comes before the literals in it, so it's known which ones it took in.
-  for id, function in reverse source.functions {
+  for id, function in reverse code.functions {
     if inlined.has(id) { continue }
     var builder = Builder {
-      source,
-      draft: Draft { function: function.name },
-      slot_count: source.variables.size,
+      code,
+      draft: Draft { function: function.name, variable_count },
+      slot_count: variable_count,
       frame: Frame { function: id },
     }
 
@@ -81,12 +83,16 @@ fn Builder.add_unlinked(
   take event: Event,
   take node: Node = Node {},
 ) -> NodeId {
+  proved require is_faithful(node, event, @draft.variable_count)
+
   @draft.nodes.push(node)
   @draft.steps.push(Step { at, event })
   @draft.nodes.size - 1
 }
 
 fn Builder.add(edit self, at: Position, take event: Event, take node: Node = Node {}) {
+  proved require is_faithful(node, event, @draft.variable_count)
+
   @continue_at(@add_unlinked(at, event, node))
 }
 
@@ -121,7 +127,7 @@ fn Builder.leave_scopes(edit self, depth: Size, at: Position) {
 fn Builder.statements(edit self, ids: [StatementId]) {
   // A goto may come before its label, so the labels get their nodes first.
   for id in ids {
-    :label(label) = @source.statements[id] else continue
+    :label(label) = @code.statements[id] else continue
     @frame.labels[label.name] = Landing {
       node: @add_unlinked(label.at, :may_loop),
       depth: @scopes.size,
@@ -147,14 +153,14 @@ fn Builder.share(edit self, variable: VariableId, at: Position) {
 
 // Makes a closure, which may run at any time, and is checked by itself.
 fn Builder.enclose(edit self, literal: FunctionId) {
-  function = @source.functions[literal]
+  function = @code.functions[literal]
   for capture in function.captures {
     if capture.is_read { @share(capture.variable, function.at) }
   }
 }
 
 fn Builder.invoke(edit self, literal: FunctionId) {
-  function = @source.functions[literal]
+  function = @code.functions[literal]
 
   // The graph can't tell whether it would recover, and so where its panic would lead.
   if function.has_panic and function.has_defer { return @enclose(literal) }
@@ -164,7 +170,7 @@ fn Builder.invoke(edit self, literal: FunctionId) {
 
 // Evaluates an expression whose value is tested or passed on.
 fn Builder.examine(edit self, id: ExpressionId) {
-  match @source.expressions[id] {
+  match @code.expressions[id] {
     :variable(mention) => {
       @add(mention.at, :reads(mention.variable), Node { examines: [mention.variable] })
     }
@@ -183,8 +189,10 @@ fn Builder.examine(edit self, id: ExpressionId) {
 // Evaluates an expression whose value is still to be followed. Returns a temporary slot for each of
 // its results that's an error, by the result's position.
 fn Builder.load(edit self, id: ExpressionId) -> Map<Size, Slot> {
+  claim every _, slot in result { slot >= @draft.variable_count }
+
   var slots = Map<Size, Slot>()
-  match @source.expressions[id] {
+  match @code.expressions[id] {
     :variable(mention) => {
       slots[0] = @new_slot()
       store = Store { to: slots[0], from: mention.variable }
@@ -206,13 +214,13 @@ fn Builder.load(edit self, id: ExpressionId) -> Map<Size, Slot> {
 }
 
 fn Builder.discard(edit self, id: ExpressionId, how: Discard) {
-  :call(call) = @source.expressions[id] else return @examine(id)
+  :call(call) = @code.expressions[id] else return @examine(id)
   @add(call.at, :discards(how), Node { clears: @load(id).values() })
 }
 
 // Leaves open the paths on which a condition is true, and returns the ends of the others.
 fn Builder.decide(edit self, id: ConditionId) -> List<NodeId> {
-  match @source.conditions[id] {
+  match @code.conditions[id] {
     :leaf(leaf) => {
       @examine(leaf.operand)
       fork = copy @open
@@ -260,6 +268,8 @@ fn Builder.assign(edit self, assignment: Assignment, write: Write) {
 
 // `value` is none if what's stored isn't an error that's followed, as with nil.
 fn Builder.store(edit self, target: Target, value: Slot?, write: Write) {
+  proved require if value is some(slot) { slot >= @draft.variable_count }
+
   if target.place is :new_variable(variable) { @declare(variable) }
   match target.place {
     :variable(variable) | :new_variable(variable) if @draft.locals.has(variable) => {
@@ -368,7 +378,7 @@ fn Builder.jump(edit self, jump: Jump) {
 }
 
 fn Builder.statement(edit self, id: StatementId) {
-  match @source.statements[id] {
+  match @code.statements[id] {
     :evaluate(expression) => @discard(expression, :ignored)
     :launch(expression) => @discard(expression, :launched)
     :postpone(statement) => @postpone(statement)
@@ -396,20 +406,25 @@ fn Builder.statement(edit self, id: StatementId) {
 
 // Functions
 
-fn Builder.function(self) -> read Function { @source.functions[@frame.function] }
+fn Builder.function(self) -> read Function { @code.functions[@frame.function] }
 
 fn Builder.function_body(edit self) {
-  function = @source.functions[@frame.function]
+  function = @code.functions[@frame.function]
   @scopes.push([])
   for variable in function.parameters + function.results { @declare(variable) }
-  for variable in function.parameters { @add(function.at, :assigns(variable, :value)) }
+  for variable in function.parameters {
+    @add(function.at, :assigns(variable, :value), Node { clears: [variable] })
+  }
+
   @statements(function.body.statements)
   @leave_function(@frame.on_return(), function.body.end, :ends_function)
   @scopes.truncate(@frame.depth)
 }
 
 fn Builder.leave_function(edit self, way: WayOut, at: Position, take event: Event) {
-  results = @source.functions[way.function].results
+  proved require event is :returns | :stops(_) | :ends_function
+
+  results = @code.functions[way.function].results
   if way.exit is some(exit) {
     variables = @scopes[way.depth..].flat_map(scope => copy scope)
     @add(at, event, Node { clears: variables.filter(variable => not results.has(variable)) })
@@ -422,7 +437,7 @@ fn Builder.leave_function(edit self, way: WayOut, at: Position, take event: Even
 
 // Adds a node that hands a function's results to its caller.
 fn Builder.add_exit(edit self, id: FunctionId) -> NodeId {
-  function = @source.functions[id]
+  function = @code.functions[id]
   @add_unlinked(function.body.end, :ends_function, Node { examines: function.results })
 }
 
@@ -431,7 +446,7 @@ fn Builder.stop(edit self, stop: Stop) {
 
   // A deferred call may recover from a panic, and then the function returns its results.
   way = @frame.on_panic()
-  if stop.runs_deferred and (@source.functions[way.function].has_defer or way.exit is not none) {
+  if stop.runs_deferred and (@code.functions[way.function].has_defer or way.exit is not none) {
     return @leave_function(way, stop.at, :stops(stop.name))
   }
 
@@ -442,7 +457,7 @@ fn Builder.stop(edit self, stop: Stop) {
 fn Builder.postpone(edit self, statement: Defer) {
   @discard(statement.call, :deferred)
   if statement.literal is none and statement.pointers.is_empty() { return }
-  captures = if statement.literal is some(id) { copy @source.functions[id].captures } else { [] }
+  captures = if statement.literal is some(id) { copy @code.functions[id].captures } else { [] }
   pointers = statement.pointers.map(pointer => pointer.variable)
   reads = pointers + captures.filter(capture => capture.is_read).map(capture => capture.variable)
   needs = pointers + captures.map(capture => capture.variable)
@@ -460,7 +475,7 @@ fn Builder.postpone(edit self, statement: Defer) {
   @frame.exit = exit
   body = replace(edit @open, [])
   entry = @draft.nodes.size
-  if statement.literal is some(literal) and can_inline(@source.functions[literal]) {
+  if statement.literal is some(literal) and can_inline(@code.functions[literal]) {
     @add(statement.at, :runs_deferred, Node { examines: pointers })
     @inline(literal, caller: none)
   } else {

@@ -11,11 +11,14 @@ import ./tree { VariableId }
 // The function starts at node 0.
 pub data Draft {
   function: Text,
+  variable_count: Size,
   locals: Set<VariableId> = Set(),
   nodes: List<Node> = [],
   steps: List<Step> = [],                   // There's one for each node.
   deferred: Map<NodeId, Deferred> = Map(),  // by the node of the defer statement
 }
+
+pub spec fn Draft.is_faithful(self) -> Bool { graph.are_faithful(@nodes, @steps, @variable_count) }
 
 // A call's code starts at `entry`, and ends with an edge to the `exit` that it comes before.
 pub data Deferred { entry: NodeId, exit: NodeId, needs: List<VariableId> }
@@ -70,10 +73,13 @@ fn Copies.is_needed(self, draft: Draft, variable: VariableId, pending: NodeId?) 
 }
 
 pub fn Draft.unfold(self) -> Graph {
+  proved require @is_faithful()
+  claim result.variable_count == @variable_count
+
   var copies = Copies {}, nodes = List<Node>(), steps = List<Step>()
   _ = copies.id_of(Copy { of: 0, pending: none })
   while nodes.size < copies.list.size {
-    invariant steps.size == nodes.size and nodes.size <= copies.list.size
+    invariant graph.are_faithful(nodes, steps, @variable_count) and nodes.size <= copies.list.size
     invariant every id in 0..nodes.size { is_linked(nodes[id], steps[id].event, copies.list.size) }
 
     original = copies.list[nodes.size].of
@@ -97,5 +103,5 @@ pub fn Draft.unfold(self) -> Graph {
     steps.push(step)
   }
 
-  Graph.new(@function, @locals, nodes, steps)
+  Graph.new(@function, @variable_count, @locals, nodes, steps)
 }

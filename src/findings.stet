@@ -165,7 +165,7 @@ fn losses(graph: Graph) -> List<Loss> {
 // Returns a finding for each call and each place that loses its error, in the order of the source.
 pub fn find(source: Declaration) -> List<Finding> {
   var findings = List<Finding>()
-  for graph in builder.build(source) {
+  for graph in builder.build(source.code, source.variables.size) {
     nilness = mistakes.Nilness.of(source, graph)
     for loss in losses(graph) {
       stale_test = nilness.stale_test_after(graph, loss.path[0])

@@ -5,11 +5,13 @@ import ./tree { Destination, Position, Test, VariableId }
 // A variable's slot is its id, and later slots are temporary.
 pub type Graph {
   pub readonly function: Text,
+  pub readonly variable_count: Size,
   pub readonly locals: Set<VariableId>,
   pub readonly nodes: List<Node>,
   pub readonly steps: List<Step>,
 }
   claim is_well_formed(@nodes, @steps)
+  claim are_faithful(@nodes, @steps, @variable_count)
 
 pub spec fn is_well_formed(nodes: [Node], steps: [Step]) -> Bool {
   steps.size == nodes.size
@@ -20,6 +22,41 @@ pub spec fn is_well_formed(nodes: [Node], steps: [Step]) -> Bool {
 pub spec fn is_linked(node: Node, event: Event, node_count: Int) -> Bool {
   (every next in node.next { next < node_count })
     and (not node.next.is_empty() or event.may_end_path())
+}
+
+pub spec fn are_faithful(nodes: [Node], steps: [Step], variable_count: Int) -> Bool {
+  steps.size == nodes.size
+    and every id in 0..nodes.size { is_faithful(nodes[id], steps[id].event, variable_count) }
+}
+
+// Whether a node does to each variable what its event says, and nothing else.
+pub spec fn is_faithful(node: Node, event: Event, variable_count: Int) -> Bool {
+  every variable in 0..variable_count {
+    is_read = node.examines.has(variable) or (node.store is some(store) and store.from == variable)
+    is_replaced = node.clears.has(variable) or (node.store is some(store) and store.to == variable)
+    match event {
+      :reads(named) | :shares(named) => is_read == (variable == named) and not is_replaced
+      :assigns(named, _) => is_replaced == (variable == named) and not is_read
+      :runs_deferred | :calls_deferred => not is_replaced
+      :ends_scope | :may_loop => not is_read and node.store is none
+      :returns | :stops(_) | :ends_function => node.store is none
+      else => not is_read and not is_replaced
+    }
+  }
+}
+
+// Reading or assigning to one variable never examines or destroys the error in another.
+pub proof fn variables_are_kept_apart(
+  graph: Graph,
+  id: NodeId,
+  named: VariableId,
+  other: VariableId,
+) {
+  require id < graph.nodes.size and other < graph.variable_count and other != named
+  require graph.steps[id].event is :reads(variable) | :shares(variable) | :assigns(variable, _)
+    and variable == named
+  claim not graph.nodes[id].examines.has(other)
+  claim flow.holders_after(graph.nodes[id], [other]).has(other)
 }
 
 // A call, and the temporary slot that it leaves an error in.
@@ -66,13 +103,15 @@ pub fn Event.may_end_path(self) -> Bool {
 
 pub fn Graph.new(
   take function: Text,
+  variable_count: Size,
   take locals: Set<VariableId>,
   take nodes: List<Node>,
   take steps: List<Step>,
 ) -> Graph {
-  proved require is_well_formed(nodes, steps)
+  proved require is_well_formed(nodes, steps) and are_faithful(nodes, steps, variable_count)
+  claim result.variable_count == variable_count
 
-  var graph = Graph { function, locals, nodes, steps }
+  var graph = Graph { function, variable_count, locals, nodes, steps }
   graph.pass_on_shared_errors()
   graph.abandon_in_endless_loops()
   graph

@@ -67,11 +67,11 @@ pub fn Nilness.of(source: Declaration, graph: Graph) -> Nilness {
     if step.event is :assigns(variable, :value | :result) { writes[variable].push(id) }
   }
 
-  for capture in source.functions.flat_map(function => function.captures) {
+  for capture in source.code.functions.flat_map(function => function.captures) {
     if not capture.is_read { _ = writes.swap_remove(capture.variable) }
   }
 
-  for expression in source.expressions {
+  for expression in source.code.expressions {
     if expression is :address(mention) { _ = writes.swap_remove(mention.variable) }
   }
 

@@ -39,7 +39,7 @@ func (c *Checker) Check(importPath string, find func(string) (*Package, error)) 
 		for _, declaration := range file.Decls {
 			t := translator{positions: c.checker.Positions, info: info, ids: map[*types.Var]Int{}}
 			t.declaration(declaration)
-			if len(t.out.Functions) > 0 {
+			if len(t.out.Code.Functions) > 0 {
 				result.Declarations = append(result.Declarations, t.out)
 			}
 		}
@@ -135,7 +135,7 @@ func (t *translator) function(name string, start token.Pos, kind types.Type, bod
 	t.open = append(t.open, f)
 	f.Body = t.block(body)
 	t.open = t.open[:len(t.open)-1]
-	return add(&t.out.Functions, f.Function)
+	return add(&t.out.Code.Functions, f.Function)
 }
 
 func (t *translator) literal(expr *ast.FuncLit) Int {
@@ -236,7 +236,7 @@ func (t *translator) values(exprs []ast.Expr) (ids []Int) {
 
 // uses returns an expression that uses each of exprs, and has no error as its own value.
 func (t *translator) uses(exprs ...ast.Expr) Int {
-	return add[Expression](&t.out.Expressions, ExpressionOther{t.operands(exprs...)})
+	return add[Expression](&t.out.Code.Expressions, ExpressionOther{t.operands(exprs...)})
 }
 
 // operands returns the outermost essential expressions in exprs, from left to right.
@@ -262,7 +262,7 @@ func (t *translator) essential(expr ast.Expr) (Int, bool) {
 	switch expr := ast.Unparen(expr).(type) {
 	case *ast.Ident:
 		if mention, ok := t.mention(expr, true); ok {
-			return add[Expression](&t.out.Expressions, ExpressionVariable{mention}), true
+			return add[Expression](&t.out.Code.Expressions, ExpressionVariable{mention}), true
 		}
 	case *ast.UnaryExpr:
 		if expr.Op == token.AND {
@@ -282,10 +282,10 @@ func (t *translator) essential(expr ast.Expr) (Int, bool) {
 		return t.call(expr, append([]ast.Expr{expr.Fun}, expr.Args...))
 	case *ast.BinaryExpr:
 		if expr.Op == token.LAND || expr.Op == token.LOR {
-			return add[Expression](&t.out.Expressions, ExpressionLogic{t.condition(expr)}), true
+			return add[Expression](&t.out.Code.Expressions, ExpressionLogic{t.condition(expr)}), true
 		}
 	case *ast.FuncLit:
-		return add[Expression](&t.out.Expressions, ExpressionClosure{t.literal(expr)}), true
+		return add[Expression](&t.out.Code.Expressions, ExpressionClosure{t.literal(expr)}), true
 	}
 	return 0, false
 }
@@ -295,7 +295,7 @@ func (t *translator) address(expr ast.Expr) (Int, bool) {
 	if !ok {
 		return 0, false
 	}
-	return add[Expression](&t.out.Expressions, ExpressionAddress{mention}), true
+	return add[Expression](&t.out.Code.Expressions, ExpressionAddress{mention}), true
 }
 
 // calleeName returns a name such as "recover", "os.Exit" or "(*log.Logger).Fatal". It returns ""
@@ -342,7 +342,7 @@ func (t *translator) canFail(call *ast.CallExpr) bool {
 }
 
 func (t *translator) failingCall(expr *ast.CallExpr, operands []Int) Int {
-	return add[Expression](&t.out.Expressions, ExpressionCall{Call{
+	return add[Expression](&t.out.Code.Expressions, ExpressionCall{Call{
 		Name:         quote(expr.Fun),
 		At:           t.at(expr.Pos()),
 		Operands:     operands,
@@ -355,14 +355,14 @@ func (t *translator) failingCall(expr *ast.CallExpr, operands []Int) Int {
 func (t *translator) invoke(call *ast.CallExpr, literal *ast.FuncLit) Int {
 	operands := t.operands(call.Args...)
 	id := t.literal(literal)
-	caller, callee := t.innermost(), t.out.Functions[id]
+	caller, callee := t.innermost(), t.out.Code.Functions[id]
 	caller.HasPanic = caller.HasPanic || callee.HasPanic
 	caller.MayDetectPanic = caller.MayDetectPanic || callee.MayDetectPanic
-	operands = append(operands, add[Expression](&t.out.Expressions, ExpressionInvoked{id}))
+	operands = append(operands, add[Expression](&t.out.Code.Expressions, ExpressionInvoked{id}))
 	if t.canFail(call) {
 		return t.failingCall(call, operands)
 	}
-	return add[Expression](&t.out.Expressions, ExpressionOther{operands})
+	return add[Expression](&t.out.Code.Expressions, ExpressionOther{operands})
 }
 
 // laterCall translates the call in a go or a defer statement.
@@ -438,7 +438,7 @@ func (t *translator) condition(expr ast.Expr) Int {
 			NilCheck: t.nilCheck(binary),
 		}}
 	}
-	return add(&t.out.Conditions, condition)
+	return add(&t.out.Code.Conditions, condition)
 }
 
 func (t *translator) nilCheck(comparison *ast.BinaryExpr) *NilCheck {
@@ -468,7 +468,7 @@ func (t *translator) block(block *ast.BlockStmt) Block {
 func (t *translator) statements(list ...ast.Stmt) (ids []Int) {
 	for _, statement := range list {
 		for _, translated := range t.statement(statement, nil) {
-			ids = append(ids, add(&t.out.Statements, translated))
+			ids = append(ids, add(&t.out.Code.Statements, translated))
 		}
 	}
 	return ids
@@ -533,18 +533,18 @@ func (t *translator) statement(statement ast.Stmt, label *string) []Statement {
 
 // scoped wraps a statement and its setup in the implicit block that Go puts around them.
 func (t *translator) scoped(whole ast.Stmt, setup []Int, statement Statement) []Statement {
-	statements := append(setup, add(&t.out.Statements, statement))
+	statements := append(setup, add(&t.out.Code.Statements, statement))
 	return []Statement{StatementBlock{Block{Statements: statements, End: t.at(whole.End() - 1)}}}
 }
 
 func (t *translator) evaluate(exprs ...ast.Expr) Int {
-	return add[Statement](&t.out.Statements, StatementEvaluate{t.uses(exprs...)})
+	return add[Statement](&t.out.Code.Statements, StatementEvaluate{t.uses(exprs...)})
 }
 
 // beginWith has a block start by assigning to targets. Their values don't come from a call.
 func (t *translator) beginWith(block *Block, targets []Target) {
 	assignment := Assignment{Targets: targets, Values: []Int{t.uses()}}
-	id := add[Statement](&t.out.Statements, StatementAssign{assignment})
+	id := add[Statement](&t.out.Code.Statements, StatementAssign{assignment})
 	block.Statements = slices.Insert(block.Statements, 0, id)
 }
 
@@ -552,7 +552,7 @@ func (t *translator) forLoop(s *ast.ForStmt, label *string) []Statement {
 	setup := t.statements(s.Init)
 	loop := Loop{Label: label, At: t.at(s.Pos()), Body: t.block(s.Body), Post: t.statements(s.Post)}
 	if s.Cond == nil {
-		loop.Condition = add[Condition](&t.out.Conditions, ConditionConstant{true})
+		loop.Condition = add[Condition](&t.out.Code.Conditions, ConditionConstant{true})
 	} else {
 		loop.Condition = t.condition(s.Cond)
 	}
@@ -573,7 +573,7 @@ func (t *translator) rangeLoop(s *ast.RangeStmt, label *string) []Statement {
 	return t.scoped(s, []Int{setup}, StatementRepeat{Loop{
 		Label:     label,
 		At:        t.at(s.Pos()),
-		Condition: add[Condition](&t.out.Conditions, ConditionLeaf{hasItem}),
+		Condition: add[Condition](&t.out.Code.Conditions, ConditionLeaf{hasItem}),
 		Body:      body,
 	}})
 }
@@ -610,7 +610,7 @@ func (t *translator) valueSwitch(s *ast.SwitchStmt, label *string) []Statement {
 		} else if len(c.List) > 0 {
 			condition := t.condition(c.List[0])
 			for _, next := range c.List[1:] {
-				condition = add[Condition](&t.out.Conditions, ConditionEither{condition, t.condition(next)})
+				condition = add[Condition](&t.out.Code.Conditions, ConditionEither{condition, t.condition(next)})
 			}
 			clause.Guard = GuardHolds{condition}
 		}
@@ -716,7 +716,7 @@ func (t *translator) postpone(s *ast.DeferStmt) Defer {
 	if literal, ok := ast.Unparen(s.Call.Fun).(*ast.FuncLit); ok {
 		id := t.literal(literal)
 		statement.Literal = &id
-		t.innermost().HasPanic = t.innermost().HasPanic || t.out.Functions[id].HasPanic
+		t.innermost().HasPanic = t.innermost().HasPanic || t.out.Code.Functions[id].HasPanic
 	} else {
 		operands = append(operands, s.Call.Fun)
 	}

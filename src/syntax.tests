@@ -2,9 +2,11 @@ import ./samples
 
 // Returns the name of each call that returns errors, and where they are among its results.
 fn calls(sample: Str) -> List<Text> {
-  samples.declarations(sample).flat_map(declaration => declaration.expressions).filter_map(part => {
-    if part is :call(call) { "{call.name} {call.error_results}" } else { none }
-  })
+  samples.declarations(sample)
+    .flat_map(declaration => declaration.code.expressions)
+    .filter_map(part => {
+      if part is :call(call) { "{call.name} {call.error_results}" } else { none }
+    })
 }
 
 test "calls that return errors are found by their types" {
@@ -42,7 +44,7 @@ test "each declaration of a name is a variable of its own" {
 
   declaration = samples.declarations(sample)[0]
   expect declaration.variables.map(variable => variable.declared_at?.line else 0) == [2, 4]
-  uses = declaration.expressions.filter_map(part => {
+  uses = declaration.code.expressions.filter_map(part => {
     if part is :variable(mention) { (mention.at.line, mention.variable) } else { none }
   })
 

@@ -1,7 +1,7 @@
 // Go code, cut down to what matters for following errors. Only variables whose types implement
 // `error` appear, and each has its own id, so nothing that reads a tree has to look a name up.
 //
-// A part refers to the parts inside it by their positions in a Declaration's lists, since a value
+// A part refers to the parts inside it by their positions in the lists of its Code, since a value
 // from Go can't nest as deeply as a long chain of `else if` does.
 
 pub type VariableId = Size
@@ -15,9 +15,10 @@ pub data Position { line: Size, column: Size }
 pub Position is Ordered
 
 // A top-level declaration that has code in it.
-pub data Declaration {
-  file: Text,
-  variables: List<Variable>,
+pub data Declaration { file: Text, variables: List<Variable>, code: Code }
+
+// The graphs are built from this alone, so they can't depend on how a variable is spelled.
+pub data Code {
   expressions: List<Expression>,
   conditions: List<Condition>,
   statements: List<Statement>,
