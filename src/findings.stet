@@ -1,7 +1,7 @@
 // Follows every error in a declaration, and tells the story of each path that loses one.
 import ./builder
 import ./flow { NodeId, Slot }
-import ./graph { Discard, Graph, Origin }
+import ./graph { Discard, Event, Graph, Origin }
 import ./mistakes { Mistake }
 import ./tree { Declaration, Destination, Position, Question, Variable }
 
@@ -66,6 +66,8 @@ fn describe_mistake(variables: [Variable], mistake: Mistake) -> Remark {
 
 // Says what a node does to the error that's in `holders`, if it's worth a line.
 fn describe(variables: [Variable], graph: Graph, id: NodeId, holders: [Slot]) -> Text? {
+  claim if is_turn(graph.steps[id].event) { result is not none }
+
   node = graph.nodes[id]
   held_in = holders.filter_map(slot => variables.get(slot)?.name)
   names = if held_in.is_empty() { "it" } else { held_in.join(" and ") }
@@ -110,9 +112,15 @@ fn explain(
   path: [NodeId],
   stale_test: Mistake?,
 ) -> Finding {
+  proved require is_losing_path(graph, path)
+  claim shows(graph, path, result)
+
   last = path[path.size - 1]
   var steps = List<Remark>(), holders: List<Slot> = [origin.slot], mistake: Mistake? = none
-  for id in path[1..path.size - 1] {
+  between = path[1..path.size - 1]
+  for done, id in between {
+    invariant retraces(graph, between[..done], steps)
+
     if describe(source.variables, graph, id, holders) is some(text) {
       steps.push(Remark { at: graph.steps[id].at, text })
     }
@@ -144,35 +152,166 @@ fn explain(
   }
 }
 
+// An error, where its call is, and where it's lost.
+data Place { slot: Slot, call: Position, loss: Position }
+
 data Loss { origin: Origin, path: List<NodeId> }
 
 // Returns a path for each error and each place that loses it. Several nodes may stand for one
 // place, and then the shortest path is kept.
 fn losses(graph: Graph) -> List<Loss> {
-  var by_place = Map<(Slot, Position), Loss>()
-  for call, step in graph.steps {
-    :calls(origin) = step.event else continue
-    for path in flow.losing_paths(graph.nodes, call, origin.slot) {
-      place = (origin.slot, graph.steps[path[path.size - 1]].at)
-      if by_place.get(place) is some(known) and known.path.size <= path.size { continue }
-      by_place[place] = Loss { origin, path }
+  claim every loss in result { is_losing_path(graph, loss.path) }
+  claim every path: List<NodeId> {
+    if is_losing_path(graph, path) {
+      any loss in result { ends_of(graph, loss.path) == ends_of(graph, path) }
     }
   }
 
-  by_place.values()
+  var kept = Map<Place, Loss>()
+  for call, step in graph.steps {
+    invariant are_filed(graph, kept)
+    invariant every path: List<NodeId> {
+      if is_losing_path(graph, path) and path[0] < call { is_filed(graph, kept, path) }
+    }
+
+    :calls(origin) = step.event else continue
+    keep_losses(graph, call, origin, edit kept)
+  }
+
+  kept.values()
+}
+
+fn keep_losses(graph: Graph, call: NodeId, origin: Origin, edit kept: Map<Place, Loss>) {
+  proved require call < graph.steps.size and graph.steps[call].event == :calls(origin)
+  proved require are_filed(graph, kept)
+  claim are_filed(graph, kept) and every place, _ in old kept { kept.has(place) }
+  claim every path: List<NodeId> {
+    if is_losing_path(graph, path) and path[0] == call { is_filed(graph, kept, path) }
+  }
+
+  paths = flow.losing_paths(graph.nodes, call, origin.slot)
+  prove every path in paths { is_losing_path(graph, path) and path[0] == call } by {
+    flow.unexamined_throughout(graph.nodes, call, origin.slot, path)
+  }
+
+  spec before = kept
+  for done, path in paths {
+    invariant are_filed(graph, kept) and every place, _ in before { kept.has(place) }
+    invariant every earlier in paths[..done] { is_filed(graph, kept, earlier) }
+
+    last = path[path.size - 1]
+    place = Place { slot: origin.slot, call: graph.steps[call].at, loss: graph.steps[last].at }
+    if kept.get(place) is some(known) and known.path.size <= path.size { continue }
+    kept[place] = Loss { origin, path }
+  }
+}
+
+fn find_in(source: Declaration, graph: Graph) -> List<Finding> {
+  claim every finding in result { is_true_of(graph, finding) }
+  claim is_complete_for(graph, result)
+
+  nilness = mistakes.Nilness.of(source, graph)
+  found = losses(graph)
+  var findings = List<Finding>()
+  for done, loss in found {
+    invariant findings.size == done
+    invariant every at in 0..done { shows(graph, found[at].path, findings[at]) }
+
+    stale_test = nilness.stale_test_after(graph, loss.path[0])
+    findings.push(explain(source, graph, loss.origin, loss.path, stale_test))
+  }
+
+  findings
 }
 
 // Returns a finding for each call and each place that loses its error, in the order of the source.
 pub fn find(source: Declaration) -> List<Finding> {
+  // Each finding shows a path that loses an error, and each such path's ends are in a finding.
+  claim every finding in result {
+    any graph in builder.build(source.code, source.variables.size) { is_true_of(graph, finding) }
+  }
+
+  claim every graph in builder.build(source.code, source.variables.size) {
+    is_complete_for(graph, result)
+  }
+
+  graphs = builder.build(source.code, source.variables.size)
   var findings = List<Finding>()
-  for graph in builder.build(source.code, source.variables.size) {
-    nilness = mistakes.Nilness.of(source, graph)
-    for loss in losses(graph) {
-      stale_test = nilness.stale_test_after(graph, loss.path[0])
-      findings.push(explain(source, graph, loss.origin, loss.path, stale_test))
+  for done, graph in graphs {
+    invariant every finding in findings {
+      any known in graphs { is_true_of(known, finding) }
     }
+
+    invariant every earlier in graphs[..done] { is_complete_for(earlier, findings) }
+
+    findings.append(find_in(source, graph))
   }
 
   findings.sort_by(finding => (finding.call.at, finding.loss.at))
   findings
+}
+
+// What the claims mean
+
+// Whether `path` starts at a call, and loses its error without examining it.
+pub spec fn is_losing_path(graph: Graph, path: [NodeId]) -> Bool {
+  path.size >= 2
+    and (every id in path { id < graph.steps.size })
+    and graph.steps[path[0]].event is :calls(origin)
+    and flow.loses(graph.nodes, path[0], origin.slot, path)
+}
+
+pub spec fn ends_of(graph: Graph, path: [NodeId]) -> (Position?, Position?) {
+  (place_of(graph, path.first()), place_of(graph, path.last()))
+}
+
+pub spec fn place_of(graph: Graph, id: NodeId?) -> Position? { graph.steps.get(try id)?.at }
+
+pub spec fn has_ends_of(graph: Graph, path: [NodeId], finding: Finding) -> Bool {
+  ends_of(graph, path).0 == finding.call.at and ends_of(graph, path).1 == finding.loss.at
+}
+
+pub spec fn is_turn(event: Event) -> Bool {
+  event is :answers(_, _) | :takes_clause(_) | :takes_no_clause | :jumps(_) | :repeats
+}
+
+// Whether `remarks` are about some of the nodes `ids`, in order, and leave out no choice or jump.
+pub spec fn retraces(graph: Graph, ids: [NodeId], remarks: [Remark]) -> Bool {
+  id = ids.last() else return remarks.is_empty()
+  step = graph.steps.get(id) else return false
+  before = ids[..ids.size - 1]
+  (remarks.last()?.at == step.at and retraces(graph, before, remarks[..remarks.size - 1]))
+    or (not is_turn(step.event) and retraces(graph, before, remarks))
+}
+
+pub spec fn shows(graph: Graph, path: [NodeId], finding: Finding) -> Bool {
+  path.size >= 2
+    and has_ends_of(graph, path, finding)
+    and retraces(graph, path[1..path.size - 1], finding.steps)
+}
+
+pub spec fn is_true_of(graph: Graph, finding: Finding) -> Bool {
+  any path: List<NodeId> { is_losing_path(graph, path) and shows(graph, path, finding) }
+}
+
+pub spec fn is_complete_for(graph: Graph, findings: [Finding]) -> Bool {
+  every path: List<NodeId> {
+    if is_losing_path(graph, path) {
+      any finding in findings { has_ends_of(graph, path, finding) }
+    }
+  }
+}
+
+spec fn are_filed(graph: Graph, kept: Map<Place, Loss>) -> Bool {
+  every place, loss in kept {
+    is_losing_path(graph, loss.path)
+      and ends_of(graph, loss.path).0 == place.call
+      and ends_of(graph, loss.path).1 == place.loss
+  }
+}
+
+spec fn is_filed(graph: Graph, kept: Map<Place, Loss>, path: [NodeId]) -> Bool {
+  any place, _ in kept {
+    ends_of(graph, path).0 == place.call and ends_of(graph, path).1 == place.loss
+  }
 }

@@ -240,7 +240,7 @@ proof fn finds_loss(
   }
 }
 
-proof fn unexamined_throughout(nodes: [Node], call: NodeId, origin: Slot, path: [NodeId]) {
+pub proof fn unexamined_throughout(nodes: [Node], call: NodeId, origin: Slot, path: [NodeId]) {
   require is_unexamined(nodes, call, origin, path)
   claim is_connected(nodes, call, path) and not is_examined_on(nodes, origin, path)
 
