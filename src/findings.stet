@@ -251,6 +251,21 @@ pub fn find(source: Declaration) -> List<Finding> {
   findings
 }
 
+// Renaming variables, so that any of them share a spelling or stop sharing one, changes neither
+// which calls are reported nor where their errors are lost.
+pub proof fn spelling_is_ignored(source: Declaration, renamed: Declaration) {
+  require identical(source.code, renamed.code) and source.variables.size == renamed.variables.size
+  claim if find(source) returns before {
+    if find(renamed) returns after {
+      every finding in before {
+        any same in after {
+          same.call.at == finding.call.at and same.loss.at == finding.loss.at
+        }
+      }
+    }
+  }
+}
+
 // What the claims mean
 
 // Whether `path` starts at a call, and loses its error without examining it.

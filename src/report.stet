@@ -1,24 +1,41 @@
 // Lays a finding out as text.
 import printf
-import ./findings { Finding }
+import ./findings { Finding, Remark }
 import ./tree { Position }
 
 fn place(at: Position) -> Text { "{at.line}:{at.column}" }
 
-// The first line has the form that editors recognize, and each of the others is a step of the path.
-pub fn render(finding: Finding) -> Text {
-  var lines: List<Text> = [
-    "{finding.file}:{place(finding.call.at)}: {finding.kind}: "
-      + "the error from {finding.callee} is lost at line {finding.loss.at.line}, "
-      + "in {finding.function}",
-  ]
+// This has the form that editors recognize.
+fn heading(finding: Finding) -> Text {
+  "{finding.file}:{place(finding.call.at)}: {finding.kind}: "
+    + "the error from {finding.callee} is lost at line {finding.loss.at.line}, "
+    + "in {finding.function}"
+}
+
+spec fn starts_at(line: Str, at: Position) -> Bool {
+  line.starts_with("    {at.line}:{at.column} ")
+}
+
+fn path_line(remark: Remark, width: Size) -> Text {
+  claim starts_at(result, remark.at)
+
+  "    {place(remark.at).pad_end(width)}  {remark.text}"
+}
+
+fn path_lines(finding: Finding) -> List<Text> {
+  // The path starts at the call, has each step in order, and ends at the loss.
+  claim result.size == finding.steps.size + 2
+  claim starts_at(result[0], finding.call.at)
+    and starts_at(result[result.size - 1], finding.loss.at)
+  claim every at, step in finding.steps { starts_at(result[at + 1], step.at) }
 
   remarks = [finding.call] + finding.steps + [finding.loss]
   width = remarks.map(remark => place(remark.at).size).max() else panic("a path has its call")
-  for remark in remarks {
-    lines.push("    {place(remark.at).pad_end(width)}  {remark.text}")
-  }
+  remarks.map(remark => path_line(remark, width))
+}
 
+pub fn render(finding: Finding) -> Text {
+  var lines = [heading(finding)] + path_lines(finding)
   if finding.mistake is some(mistake) {
     lines.push("    note: {place(mistake.at)}: {mistake.text}")
   }
