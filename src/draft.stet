@@ -55,11 +55,7 @@ fn Copies.follow(self, draft: Draft, target: NodeId, pending: NodeId?) -> Copy {
 fn Copies.redirect(edit self, draft: Draft, edit edges: List<NodeId>, pending: NodeId?) {
   claim old @list.size <= @list.size and every next in edges { next < @list.size }
 
-  for at in 0..edges.size {
-    invariant every next in edges[..at] { next < @list.size }
-
-    edges[at] = @id_of(@follow(draft, edges[at], pending))
-  }
+  for at in 0..edges.size { edges[at] = @id_of(@follow(draft, edges[at], pending)) }
 }
 
 fn Copies.is_needed(self, draft: Draft, variable: VariableId, pending: NodeId?) -> Bool {
@@ -79,7 +75,6 @@ pub fn Draft.unfold(self) -> Graph {
   var copies = Copies {}, nodes = List<Node>(), steps = List<Step>()
   _ = copies.id_of(Copy { of: 0, pending: none })
   while nodes.size < copies.list.size {
-    invariant graph.are_faithful(nodes, steps, @variable_count) and nodes.size <= copies.list.size
     invariant every id in 0..nodes.size { is_linked(nodes[id], steps[id].event, copies.list.size) }
 
     original = copies.list[nodes.size].of

@@ -169,7 +169,6 @@ fn losses(graph: Graph) -> List<Loss> {
 
   var kept = Map<Place, Loss>()
   for call, step in graph.steps {
-    invariant are_filed(graph, kept)
     invariant every path: List<NodeId> {
       if is_losing_path(graph, path) and path[0] < call { is_filed(graph, kept, path) }
     }
@@ -214,6 +213,7 @@ fn find_in(source: Declaration, graph: Graph) -> List<Finding> {
   found = losses(graph)
   var findings = List<Finding>()
   for done, loss in found {
+    // Each finding so far tells the story of the loss in the same position.
     invariant findings.size == done
     invariant every at in 0..done { shows(graph, found[at].path, findings[at]) }
 
@@ -238,10 +238,6 @@ pub fn find(source: Declaration) -> List<Finding> {
   graphs = builder.build(source.code, source.variables.size)
   var findings = List<Finding>()
   for done, graph in graphs {
-    invariant every finding in findings {
-      any known in graphs { is_true_of(known, finding) }
-    }
-
     invariant every earlier in graphs[..done] { is_complete_for(earlier, findings) }
 
     findings.append(find_in(source, graph))

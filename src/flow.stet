@@ -157,18 +157,13 @@ fn Search.expand(edit self, nodes: [Node], call: NodeId, origin: Slot, at: Size)
   claim extends(old self, self) and keeps_waiting(old self, self)
   claim is_expanded(nodes, self, @visits[at].state)
 
-  spec before = self
   state = copy @visits[at].state
   for index, next in nodes[state.node].next {
-    invariant is_sound(nodes, call, origin, self) and extends(before, self)
-    invariant keeps_waiting(before, self)
     invariant every earlier in nodes[state.node].next[..index] {
       is_followed(nodes, self, state, earlier)
     }
 
-    spec last = self
     @advance(nodes, call, origin, at, next)
-    proof stays_followed(nodes, last, self)
   }
 }
 

@@ -172,18 +172,6 @@ proof fn follows_edge(
   }
 }
 
-proof fn part_is_expanded(
-  nodes: [Node],
-  origin: Slot,
-  expanded: [State],
-  path: [NodeId],
-  slot: Slot,
-  state: State,
-) {
-  require is_covered(expanded, state) and is_part(nodes, origin, path, slot, state)
-  claim any part in expanded { is_part(nodes, origin, path, slot, part) }
-}
-
 // Wherever a path leaves a copy of the error, a state that was expanded has that copy too.
 proof fn expands_part(
   nodes: [Node],
@@ -206,14 +194,7 @@ proof fn expands_part(
     expands_part(nodes, call, origin, search, expanded, before, source)
     if expanded.first_where(part => is_part(nodes, origin, before, source, part)) is some(part) {
       follows_edge(nodes, call, origin, search, path, source, part)
-      prove is_kept(node, part.holders, slot)
-      if search.visits.find_where(visit => is_part(nodes, origin, path, slot, visit.state))
-          is some(at) {
-        part_is_expanded(nodes, origin, expanded, path, slot, search.visits[at].state)
-      }
     }
-  } else {
-    part_is_expanded(nodes, origin, expanded, path, slot, search.visits[0].state)
   }
 }
 
