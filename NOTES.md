@@ -7,6 +7,8 @@
   are worked out, so two `if ok` in a row count as four paths, though only two can run.
 - **Is an error "returned" if a deferred function then overwrites it?** It's taken not to be, since
   the caller never gets it. So `defer func() { err = f.Close() }()` is reported at `return work()`.
+- **What if the graph can't show when a closure runs?** Then rules 1 and 4 can't both be kept. The
+  spec only promises rule 1, so such an error counts as passed on, as the other rules describe.
 
 ## Rules that must always hold
 1. An error that's examined on every path is never reported.
@@ -28,12 +30,13 @@
   variable counts as passed on.
 - A literal that's called on the spot, as in `func() { … }()`, is an exception. Its code is part of
   the path, unless it has both a `defer` and a panic.
-- A `defer` is the other exception. It runs at the end of each path that passed it, and sees only the
-  variable's last error. If it's a literal, its code is part of the path, unless it calls
+- A `defer` is the other exception. It runs at the end of each path that passed it, and sees only
+  the variable's last error. If it's a literal, its code is part of the path, unless it calls
   `recover`, tests an outer flag or has a named error result.
 - But a `defer` is like any other closure if it's in a loop or in a function with a `goto`, or if
   it's in a branch and comes after four such others that use error variables.
-- `&&` and `||` can skip their right side, so `a != nil || b != nil` loses b when a isn't nil.
+- `&&` and `||` can skip their right side, so `a != nil || b != nil` loses b when a isn't nil. In
+  the same way, `case a, b:` skips b when a matches.
 - An error is abandoned by a panic, `os.Exit`, `log.Fatal`, `t.Fatal` and their like, and by a loop
   that never ends and never touches it. The module's own functions are all taken to return.
 - A named result counts as returned by a panic if its function has a `defer`, which may recover.
@@ -41,12 +44,14 @@
   closure that's checked by itself.
 - A call gets one finding for each place that can lose its error. Its path shows each choice, jump and
   store on the way, and leaves out the statements between them.
-- A finding is "mistaken" if the path examines a variable that hides the error's, if the variable
-  that the error's had hidden is examined afterward, or if the call is followed by a nil test of
-  another variable that can only be nil.
+- A finding is "mistaken" if the path reads a variable that hides the error's, if the error's scope
+  ends and the variable that it hid is read afterward, or if the call is followed by a comparison of
+  nil with another variable that can only be nil. That's one that hasn't been assigned to since it
+  was declared or found to be nil.
 - The prints that need `--all` are fmt's Print functions, and writes to os.Stdout, os.Stderr, a
   bytes.Buffer, a strings.Builder or a hash.Hash. Once stored, their errors are like any other.
 - The packages checked are those of `./...`. Links to folders, `replace` lines, go.work and //line
   comments are ignored, and a link to a file outside the module is refused.
 - A package with a type error isn't checked, and the others still are. Unused variables, labels and
-  imports are overlooked. Calls into C through cgo aren't followed.
+  imports are overlooked. So is an error that involves one of C's types, in a package that uses
+  cgo. Calls into C aren't followed.

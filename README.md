@@ -56,28 +56,56 @@ dependencies have to be in its vendor/. The standard library is read from $GOROO
 ## How it works
 Stet finds and reads the files (src/go_module.stet). Go, in a sandbox, parses and type-checks them
 (src/typecheck), and cuts each function down to its error variables, calls and control statements
-(src/syntax.go, src/tree.stet). Stet then builds the function's graph (src/builder.stet), searches it
-for each call's error (src/flow.stet), and puts the paths into words (src/findings.stet).
+(src/syntax.go, src/tree.stet). Stet then drafts the function's graph (src/builder.stet), links in
+the deferred calls that each path has pending (src/draft.stet), searches the graph for each call's
+error (src/flow.stet), and puts the paths into words (src/findings.stet).
 
-It checks the thousand files of Go's own commands in 5 to 10 seconds. The search keeps track of which
-variables hold an error, so its time doubles with each variable that one unexamined error may or may
-not have been copied into. With 18 such copies, it takes about a second.
+It checks the thousand files of Go's own commands in about 10 seconds. The search keeps track of
+which variables hold an error, and 200 that may or may not get a copy take under half a second. Its
+time still doubles with each branch that copies one unexamined error into one variable or else
+another. With 16 of those, it takes about a second.
+
+It misses losses around a closure that may run at any time, a variable whose address is taken, and
+a `defer` that may repeat. NOTES.md says just which, and what counts as examined or lost.
 
 ## What's proved
-For any graph and any call in it, if the search returns:
+Each of these is about calls that return. It isn't proved that they end, or never panic.
 
+**The search,** on any graph:
 - It finds no path for an error that's examined on every path of the graph.
 - Each path that it finds starts at the call, follows the graph's edges, never examines the error,
   and ends at the node that destroys the error's last copy.
 - It finds a path to every node where the error can be lost in that way.
 
-## What's only tested
-- **That the graph matches the Go code,** which includes keeping variables of the same spelling
-  apart. There are examples of each construct. test/against_go.py also has Go run 2,000 random
-  functions with every sequence of up to 16 choices, and checks that the calls whose errors were
-  really lost are exactly those reported, and that each printed path was really taken.
-- That the search ends, and that its paths are the shortest.
-- Each finding's kind and words, finding the module's files, the options and the exit codes, and so
-  that code which couldn't be checked is never called clean.
+**The graphs and the findings,** for any tree that the Go side hands over:
+- Each edge of a graph leads to one of its nodes.
+- A node that reads or assigns to one variable never examines or destroys the error in another.
+- With the variables' ids as they are, their names make no difference to which calls are reported,
+  or where their errors are lost.
+- Each finding has the places of the call and the loss of such a path, in one of the graphs. Its
+  steps are on that path, in order, and leave out no choice or jump.
+- Each such path has a finding with the places of its call and its loss.
+- The lines that are laid out for a path begin with those places, in that order.
 
-NOTES.md has the finer points of what counts as examined or lost.
+**The exit code:**
+- Each package that was listed is handed to the checker, unless a failure stops the run. The code is
+  2 after such a failure, or if the checker reports a problem in any package.
+- Otherwise, a finished check gives 0 if it printed no finding, and 1 if it printed any.
+
+## What's checked as it runs
+A graph has no dead end: a path only stops at a return, a function's end, a call that never returns
+or an empty `select`. If the builder left one, or gave an edge no target, errtrack would panic.
+
+## What's only tested
+- **That the graph matches the Go code.** That includes giving variables of the same spelling
+  different ids, where each scope ends, and which deferred calls run. There are examples of each
+  construct. test/against_go.py also has Go run 2,000 random functions with every sequence of up to
+  16 choices. The lines where each call's error was really lost have to be exactly those reported,
+  and some run has to match each finding's path and kind. In 300 more, which have closures or
+  pointers that errtrack only approximates, no error may be reported that every run examined.
+- That the search ends. Its paths are the shortest until it has visited 10,000 states for one error.
+- Each finding's kind and words, the first line of its report, and that each finding is printed
+  unless it needs `--all`. A mistaken nil test has only examples.
+- Finding the module's files, the options, and which type errors are overlooked. So that unchecked
+  code is never called clean is proved only from the list of packages and the checker's answers on.
+  Tests deny each kind of file, and fail each call of the disk in turn.
