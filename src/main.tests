@@ -107,6 +107,15 @@ test "a module's packages import each other, the standard library and vendored c
   )
 }
 
+test "a package that's named vendor is checked, and the packages below it aren't" with scenarios {
+  source = `package vendor; func A(f func() error) { f() }`
+  with_files([("m/shop/vendor/a.go", source), ("m/shop/vendor/b/b.go", source)], () => {
+    result = run_command("m")
+    expect result.stderr == "errtrack: 1 finding in 1 file\n"
+    expect result.stdout.starts_with("shop/vendor/a.go:1:42: abandoned")
+  })
+}
+
 test "files whose build constraints aren't met are left out, and counted" with scenarios {
   expect_result(
     [
