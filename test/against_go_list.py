@@ -1,0 +1,60 @@
+#!/usr/bin/env python3
+"""Compares the packages that the built program, $PROGRAM, checks with those of `go list ./...`.
+
+It starts in an empty folder, and makes random modules there, out of the names that mean something
+to the go command. Every package loses one error, so the findings show which were checked.
+SEED=n gives other modules.
+"""
+import os
+import random
+import re
+import subprocess
+import sys
+from pathlib import Path
+
+MODULE_COUNT = 60
+NAMES = ["a", "b", "ab", "vendor", "vendors", "testdata", "_a", ".a", "a_", "go.mod", "b.go"]
+rng = random.Random(int(os.environ.get("SEED", "1")))
+
+
+def fill(folder, depth):
+    if rng.random() < 0.8:
+        Path(folder, "p.go").write_text("package p; func A(f func() error) { f() }\n")
+    for name in rng.sample(NAMES, depth + 1 if depth else 0):
+        below = folder / name
+        if not below.exists():
+            below.mkdir()
+            if rng.random() < 0.15:
+                Path(below, "go.mod").write_text("module example.com/inner\n")
+            fill(below, depth - 1)
+
+
+def go(module, *arguments):
+    return subprocess.run(["go", *arguments], cwd=module, stdout=subprocess.PIPE, text=True,
+                          check=True).stdout
+
+
+def differences(module):
+    module.mkdir()
+    Path(module, "go.mod").write_text("module example.com/m\ngo 1.23\n")
+    fill(module, 3)
+    folders = go(module, "list", "-f", "{{.Dir}}", "./...").splitlines()
+    listed = {Path(folder, "p.go").relative_to(module) for folder in folders}
+
+    result = subprocess.run([os.environ["PROGRAM"], module], capture_output=True, text=True)
+    if result.returncode != (1 if listed else 0):
+        yield f"exit code {result.returncode}: {result.stderr}"
+    checked = set(map(Path, re.findall(r"^(\S+):\d+:\d+: abandoned", result.stdout, re.M)))
+    yield from (f"{file} wasn't checked" for file in sorted(listed - checked))
+    yield from (f"{file} isn't in ./..." for file in sorted(checked - listed))
+
+
+def main():
+    os.environ["GOROOT"] = go(".", "env", "GOROOT").strip()
+    problems = [f"m{n}: {problem}"
+                for n in range(MODULE_COUNT) for problem in differences(Path(f"m{n}").resolve())]
+    if problems:
+        sys.exit("\n".join(problems))
+
+
+main()
