@@ -49,31 +49,28 @@ fn is_source(entry: io.Entry, with_tests: Bool) -> Bool {
   entry.name.ends_with(".go") and (with_tests or not entry.name.ends_with("_test.go"))
 }
 
-fn Module.add_packages(
-  self,
-  folder: Path,
-  import_path: Str,
-  entries: [io.Entry],
-  edit found: List<Text>,
-) {
-  if entries.any(entry => is_source(entry, @with_tests)) { found.push(import_path) }
-  for entry in entries {
-    name = entry.name
-    if entry.stat.kind != :folder or is_hidden(name) or name is "testdata" | "vendor" { continue }
+fn has_go_mod(entries: [io.Entry]) -> Bool {
+  entries.any(entry => entry.name == "go.mod" and entry.stat.kind != :folder)
+}
 
-    below: Path = "{folder}/{name}"
-    entries_below = io.list(below)
-    is_another_module = entries_below.any(inner => inner.name == "go.mod")
-    if not is_another_module {
-      @add_packages(below, "{import_path}/{name}", entries_below, edit found)
-    }
+// `relative` is the folder's path from the module's top, with a slash before each name.
+fn Module.add_packages(self, folder: Path, relative: Str, edit found: List<Text>) {
+  entries = io.list(folder)
+  if not relative.is_empty() and has_go_mod(entries) { return }
+  if entries.any(entry => is_source(entry, @with_tests)) { found.push("{@path}{relative}") }
+
+  // A folder named vendor can be a package, though what's below it is other people's code.
+  if relative.ends_with("/vendor") { return }
+  for entry in entries {
+    if entry.stat.kind != :folder or is_hidden(entry.name) or entry.name == "testdata" { continue }
+    @add_packages("{folder}/{entry.name}", "{relative}/{entry.name}", edit found)
   }
 }
 
 // Returns the import paths of the packages that `./...` means at the module's top.
 pub fn Module.packages(self) -> List<Text> {
   var found = List<Text>()
-  @add_packages(@root, @path, io.list(@root), edit found)
+  @add_packages(@root, "", edit found)
   found
 }
 
