@@ -116,6 +116,18 @@ test "a package that's named vendor is checked, and the packages below it aren't
   })
 }
 
+test "a folder that go.mod ignores isn't checked" with scenarios {
+  files = [
+    ("n/go.mod", "module example.com/n\nignore node_modules\n"),
+    ("n/a.go", "package n"),
+    ("n/web/node_modules/x/a.go", `package x; import _ "x.org/gone"`),
+  ]
+
+  with_files(files, () => {
+    expect run_command("n") == CommandResult { stderr: "errtrack: 0 findings in 1 file\n" }
+  })
+}
+
 test "files whose build constraints aren't met are left out, and counted" with scenarios {
   expect_result(
     [
