@@ -34,9 +34,20 @@ def go(module, *arguments):
                           check=True).stdout
 
 
-def differences(module):
+def ignore_lines():
+    def pattern():
+        names = "/".join(rng.choices(NAMES[:3], k=rng.randint(1, 2)))
+        path = rng.choice(["", "./"]) + names + rng.choice(["", "", "/"])
+        return rng.choice(["{}", '"{}"', "{} // why"]).format(path)
+
+    forms = ["ignore {}\n", "ignore (\n\t{}\n\n\t{}\n)\n", "// ignore {}\n", "godebug (\n)\n"]
+    return "".join(form.format(pattern(), pattern()) for form in rng.sample(forms, 2))
+
+
+def differences(module, can_ignore):
     module.mkdir()
-    Path(module, "go.mod").write_text("module example.com/m\ngo 1.23\n")
+    ignored = ignore_lines() if can_ignore else ""
+    Path(module, "go.mod").write_text(f"module example.com/m\ngo 1.23\n{ignored}")
     fill(module, 3)
     folders = go(module, "list", "-f", "{{.Dir}}", "./...").splitlines()
     listed = {Path(folder, "p.go").relative_to(module) for folder in folders}
@@ -51,8 +62,9 @@ def differences(module):
 
 def main():
     os.environ["GOROOT"] = go(".", "env", "GOROOT").strip()
-    problems = [f"m{n}: {problem}"
-                for n in range(MODULE_COUNT) for problem in differences(Path(f"m{n}").resolve())]
+    can_ignore = "go1.25" in go(".", "list", "-f", "{{context.ReleaseTags}}", "errors")
+    problems = [f"m{n}: {problem}" for n in range(MODULE_COUNT)
+                for problem in differences(Path(f"m{n}").resolve(), can_ignore)]
     if problems:
         sys.exit("\n".join(problems))
 
