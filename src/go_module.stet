@@ -9,36 +9,47 @@ pub data Package {
   files: List<SourceFile>,
 }
 
-pub type Module { pub readonly path: Text, root: Path, standard_library: Path, with_tests: Bool }
+pub type Module {
+  pub readonly path: Text,
+  ignored: List<Text>,  // the patterns on go.mod's `ignore` lines
+  root: Path,
+  standard_library: Path,
+  with_tests: Bool,
+}
 
 pub data NoModulePath {}
 
-// Returns the path on go.mod's `module` line, which may be quoted or in parentheses.
-fn module_path(go_mod: Str) -> Text? {
-  var in_module_block = false
+// Returns what follows `keyword` on go.mod's lines, and each line of a block that it opens.
+fn arguments_of(keyword: Str, go_mod: Str) -> List<Text> {
+  var arguments = List<Text>(), block: Text? = none
   for line in go_mod.lines() {
-    (code, _) = line.cut_text("//")
-    words = code.replace("(", " ( ").words().map(word => copy word.trim_chars(quotes))
-    match words {
-      ["module", "("] => in_module_block = true
-      ["module", path] => return path
-      [path] if in_module_block and path != ")" => return path
-      else => {}
+    code = line.cut_text("//").0.trim()
+    if code == ")" {
+      block = none
+    } else if block is some(opener) {
+      if opener == keyword and not code.is_empty() { arguments.push(code.trim_chars(quotes)) }
+    } else if code.strip_suffix("(") is some(opener) {
+      block = opener.trim()
+    } else if code.words().first() == keyword and code != keyword {
+      arguments.push(code.trim_prefix(keyword).trim().trim_chars(quotes))
     }
   }
 
-  none
+  arguments
 }
 
 const quotes = ascii_set("\"`")
+
+fn module_path(go_mod: Str) -> Text? { copy arguments_of("module", go_mod).first() }
 
 pub fn Module.open(
   take root: Path,
   take standard_library: Path,
   with_tests: Bool = false,
 ) -> Module {
-  path = module_path(io.read_text("{root}/go.mod")) else fail NoModulePath {}
-  Module { path, root, standard_library, with_tests }
+  go_mod = io.read_text("{root}/go.mod")
+  path = module_path(go_mod) else fail NoModulePath {}
+  Module { path, ignored: arguments_of("ignore", go_mod), root, standard_library, with_tests }
 }
 
 // The go command passes over files and folders with these names.
@@ -53,6 +64,14 @@ fn has_go_mod(entries: [io.Entry]) -> Bool {
   entries.any(entry => entry.name == "go.mod" and entry.stat.kind != :folder)
 }
 
+// The pattern ./a/b means that folder of the module's top, and a/b means one at any depth.
+fn Module.ignores(self, relative: Str) -> Bool {
+  @ignored.any(pattern => {
+    names = pattern.trim_prefix("./").trim_chars("/")
+    if pattern.starts_with("./") { relative == "/{names}" } else { relative.ends_with("/{names}") }
+  })
+}
+
 // `relative` is the folder's path from the module's top, with a slash before each name.
 fn Module.add_packages(self, folder: Path, relative: Str, edit found: List<Text>) {
   entries = io.list(folder)
@@ -63,7 +82,8 @@ fn Module.add_packages(self, folder: Path, relative: Str, edit found: List<Text>
   if relative.ends_with("/vendor") { return }
   for entry in entries {
     if entry.stat.kind != :folder or is_hidden(entry.name) or entry.name == "testdata" { continue }
-    @add_packages("{folder}/{entry.name}", "{relative}/{entry.name}", edit found)
+    below = "{relative}/{entry.name}"
+    if not @ignores(below) { @add_packages("{folder}/{entry.name}", below, edit found) }
   }
 }
 
