@@ -128,6 +128,20 @@ test "a folder that go.mod ignores isn't checked" with scenarios {
   })
 }
 
+test "a module inside this one is imported from vendor/, if it's there" with scenarios {
+  files = [
+    ("m/a.go", `package m; import "example.com/m/api"; func A() { api.Send() }`),
+    ("m/api/go.mod", "module example.com/m/api"),
+    ("m/api/api.go", "package api; func Send()"),
+  ]
+
+  vendored = ("m/vendor/example.com/m/api/api.go", "package api; func Send() error")
+  with_files(files, () => { expect run_command("m").exit_code == 0 })
+  with_files([files[0], files[1], files[2], vendored], () => {
+    expect run_command("m").stdout.contains("the error from api.Send is lost")
+  })
+}
+
 test "files whose build constraints aren't met are left out, and counted" with scenarios {
   expect_result(
     [
