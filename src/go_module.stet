@@ -94,17 +94,31 @@ pub fn Module.packages(self) -> List<Text> {
   found
 }
 
+fn list_if_there(folder: Path) -> List<io.Entry> {
+  io.list(folder) catch io.Error { reason: :missing | :not_folder, .. } { [] }
+}
+
 // Returns none if there's no such folder, or it has no Go files.
 fn read_sources(folder: Path?, with_tests: Bool = false) -> List<SourceFile>? {
   path = try folder
-  entries = io.list(path) catch io.Error { reason: :missing | :not_folder, .. } { return none }
   var files = List<SourceFile>()
-  for entry in entries {
+  for entry in list_if_there(path) {
     if not is_source(entry, with_tests) { continue }
     files.push(SourceFile { name: entry.name, contents: io.read("{path}/{entry.name}") })
   }
 
   if files.is_empty() { none } else { files }
+}
+
+fn Module.is_in_inner_module(self, folder: Str) -> Bool {
+  if @root.inside(folder) is some(path) and has_go_mod(list_if_there(path)) { return true }
+  (parent, name) = folder.cut_last('/')
+  name is not none and @is_in_inner_module(parent)
+}
+
+fn Module.find_vendored(self, import_path: Str) -> Package? {
+  folder = "vendor/{import_path}"
+  Package { folder, is_standard: false, files: try read_sources(@root.inside(folder)) }
 }
 
 // Looks for a package in the module, then in the standard library, and then in vendor/.
@@ -113,15 +127,20 @@ pub fn Module.find(self, import_path: Str) -> Package? {
     return Package { folder: "", is_standard: false, files }
   }
 
-  if import_path.strip_prefix("{@path}/") is some(folder)
-      and read_sources(@root.inside(folder), @with_tests) is some(files) {
-    return Package { folder, is_standard: false, files }
+  if import_path.strip_prefix("{@path}/") is some(folder) {
+    // An inner module is a dependency, and the version that's built may not be the one here.
+    if @is_in_inner_module(folder) and @find_vendored(import_path) is some(package) {
+      return package
+    }
+
+    if read_sources(@root.inside(folder), @with_tests) is some(files) {
+      return Package { folder, is_standard: false, files }
+    }
   }
 
   if read_sources(@standard_library.inside(import_path)) is some(files) {
     return Package { folder: "$GOROOT/src/{import_path}", is_standard: true, files }
   }
 
-  vendored = "vendor/{import_path}"
-  Package { folder: vendored, is_standard: false, files: try read_sources(@root.inside(vendored)) }
+  @find_vendored(import_path)
 }
