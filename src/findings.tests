@@ -562,6 +562,12 @@ test "a deferred function's own errors are reported once, even if the function n
   expect stories(`defer func() error { return f() }()`).size == 1
 }
 
+test "a deferred function can pass an error on, even if the function never returns" {
+  expect stories(
+    `var err error; show := func() { use(err) }; defer show(); defer func() { err = f() }(); for {}`
+  ).is_empty()
+}
+
 // Calls that never return
 
 test "a path ends at a call that never returns" {
