@@ -568,6 +568,25 @@ test "a deferred function can pass an error on, even if the function never retur
   ).is_empty()
 }
 
+test "the deferred code of a function that never returns is judged as if a panic ran it" {
+  other = each(
+    "use()",
+    `go func() { use(err) }()`,
+    `use(&err)`,
+    `err = <-c`,
+    `defer func() { use(err) }()`,
+    `for maybe() { defer use(&err) }`,
+  )
+
+  deferred = each(`err = g()`, `g(); if err != nil {}`, `e := g(); e = nil; use(&e)`)
+  postponed = "defer func() \{ {deferred} }()"
+  body =
+    each("{other}; {postponed}", "{postponed}; {other}", "{other}; if maybe() \{ {postponed} }")
+  start = "import \"os\"; func a(c chan error) \{ var err error; {body};"
+  endless = each(`for {}`, `select {}`, `os.Exit(1)`)
+  expect mix_ups("{start} {endless} }") == mix_ups("{start} panic(1) }")
+}
+
 // Calls that never return
 
 test "a path ends at a call that never returns" {
