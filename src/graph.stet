@@ -9,6 +9,7 @@ pub type Graph {
   pub readonly locals: Set<VariableId>,
   pub readonly nodes: List<Node>,
   pub readonly steps: List<Step>,
+  only_after_panic: Set<NodeId>,  // the deferred code of a function that never returns
 }
   claim is_well_formed(@nodes, @steps)
   claim are_faithful(@nodes, @steps, @variable_count)
@@ -111,7 +112,9 @@ pub fn Graph.new(
   proved require is_well_formed(nodes, steps) and are_faithful(nodes, steps, variable_count)
   claim result.variable_count == variable_count
 
-  var graph = Graph { function, variable_count, locals, nodes, steps }
+  only_after_panic = Set.of(List.filled_by(nodes.size, id => NodeId(id)))
+    .difference(reachable(nodes, [0], _ => true))
+  var graph = Graph { function, variable_count, locals, nodes, steps, only_after_panic }
   graph.pass_on_shared_errors()
   graph.abandon_in_endless_loops()
   graph
@@ -134,6 +137,17 @@ pub fn reachable(nodes: [Node], starts: [NodeId], may_pass: fn(NodeId) -> Bool) 
   reached
 }
 
+// Like `reachable`, but it knows that a panic anywhere can run deferred code that no edge leads to.
+pub fn Graph.nodes_after(self, starts: [NodeId], may_pass: fn(NodeId) -> Bool) -> Set<NodeId> {
+  var reached = reachable(@nodes, starts, may_pass)
+  if starts.any(id => not @only_after_panic.has(id)) {
+    entries = @only_after_panic.keys().filter(id => @steps[id].event is :runs_deferred)
+    reached.add_all(reachable(@nodes, entries, id => @only_after_panic.has(id) and may_pass(id)))
+  }
+
+  reached
+}
+
 // Marks an error as passed on when it's stored in a variable that a closure or a pointer may be
 // watching, since the graph can't show when they read it.
 fn Graph.pass_on_shared_errors(edit self) {
@@ -144,7 +158,7 @@ fn Graph.pass_on_shared_errors(edit self) {
 
   for variable, starts in shares {
     // When its scope is entered again, it's a new variable that nothing has seen yet.
-    watched = reachable(@nodes, starts, id => not @ends_scope_of(id, variable))
+    watched = @nodes_after(starts, id => not @ends_scope_of(id, variable))
     for id in watched {
       edit node = @nodes[id]
       if node.store is some(store) and store.to == variable { node.examines.push(store.from) }

@@ -77,7 +77,7 @@ pub fn Nilness.of(source: Declaration, graph: Graph) -> Nilness {
 
   var may_be_set_at = Map<VariableId, Set<Position>>()
   for variable, starts in writes {
-    reached = reachable(graph.nodes, starts, id => {
+    reached = graph.nodes_after(starts, id => {
       not shows_nil(graph.steps[id].event, variable) and not graph.ends_scope_of(id, variable)
     })
 
