@@ -265,6 +265,11 @@ test "a switch with no default may take no case" {
   ]
 }
 
+test "a switch on a constant takes only the case that matches" {
+  expect stories(`const os = "linux"; err := f(); switch os { case "linux": use(err) }`).is_empty()
+  expect stories(`const os = "linux"; switch os { case "plan9": f() }`).is_empty()
+}
+
 test "a case that's taken skips the tests below it" {
   expect stories(`n, err := pair(); switch { case n > 0: return; case err != nil: }`) == [
     "pair returns an error; it is stored in err; `n > 0` is true; `case n > 0` is taken; "
