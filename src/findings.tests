@@ -9,6 +9,12 @@ fn lost(sample: Str) -> List<Text> {
   })
 }
 
+// Returns the line of each finding's call, and of its loss.
+fn ends(sample: Str) -> List<(Size, Size)> {
+  findings = samples.declarations(sample).flat_map(find)
+  findings.map(finding => (finding.call.at.line, finding.loss.at.line))
+}
+
 // Checks a function whose body is one line, and returns the words of each finding's path.
 fn stories(body: Str) -> List<Text> {
   samples.declarations("func a() \{ {body} }").flat_map(find).map(finding => {
@@ -268,6 +274,27 @@ test "a switch with no default may take no case" {
 test "a switch on a constant takes only the case that matches" {
   expect stories(`const os = "linux"; err := f(); switch os { case "linux": use(err) }`).is_empty()
   expect stories(`const os = "linux"; switch os { case "plan9": f() }`).is_empty()
+}
+
+test "a switch loses just what the same chain of ifs does" {
+  (tag, values) = each(
+    ("1", ["1", "1.0 + 1", "3", "n"]),
+    ("n", ["1", "2", "3", "n"]),
+    ("1", ["2", "unknown", "3", "n"]),
+    ("unknown", ["1", "2", "3", "n"]),
+    (`"a"`, [`"b"`, `s`, `"a"`, `err.Error()`]),
+    ("false", ["true", "maybe()", "err == nil", "n > 0"]),
+    ("1 < 2", ["false", "maybe()", "any(n)", "2 > 1"]),
+  )
+
+  first = each(0..4)
+  (a, b, c) = (values[first], values[(first + 1) % 4], values[(first + 2) % 4])
+  (one, other, last) = each(("use(err)", "g()", "return"), ("g()", "use(err)", "g(); use(err)"))
+  start = "import \"C\"; const unknown int = C.N; func a(n int, s string) \{\nerr := f()\n"
+  as_switch = "switch {tag} \{ case {a}, {b}:\n{one}\ncase {c}:\n{other}\ndefault:\n{last} }"
+  as_ifs = "if ({tag}) == ({a}) || ({tag}) == ({b}) \{\n{one}\n"
+    + "} else if ({tag}) == ({c}) \{\n{other}\n} else \{\n{last} }"
+  expect ends("{start}{as_switch}\n}") == ends("{start}{as_ifs}\n}")
 }
 
 test "a case that's taken skips the tests below it" {
