@@ -413,12 +413,20 @@ func errorResults(result types.Type) (positions []Int) {
 
 // Conditions
 
+// constant returns nil unless an expression's value is known. That of a constant from C isn't.
+func (t *translator) constant(expr ast.Expr) constant.Value {
+	if value := t.info.Types[expr].Value; value != nil && value.Kind() != constant.Unknown {
+		return value
+	}
+	return nil
+}
+
 func (t *translator) condition(expr ast.Expr) Int {
 	expr = ast.Unparen(expr)
 	unary, _ := expr.(*ast.UnaryExpr)
 	binary, _ := expr.(*ast.BinaryExpr)
 	var condition Condition
-	switch value := t.info.Types[expr].Value; {
+	switch value := t.constant(expr); {
 	case value != nil && value.Kind() == constant.Bool:
 		condition = ConditionConstant{constant.BoolVal(value)}
 	case unary != nil && unary.Op == token.NOT:
@@ -597,26 +605,40 @@ func (t *translator) clause(whole ast.Stmt, exprs []ast.Expr, body []ast.Stmt) C
 
 func (t *translator) valueSwitch(s *ast.SwitchStmt, label *string) []Statement {
 	setup := t.statements(s.Init)
-	hasTag := s.Tag != nil && t.info.Types[s.Tag].Value != constant.MakeBool(true)
-	if hasTag {
+	tagVaries := s.Tag != nil && t.constant(s.Tag) == nil
+	if tagVaries {
 		setup = append(setup, t.evaluate(s.Tag))
 	}
 	choice := Switch{Label: label, At: t.at(s.Pos())}
 	for _, statement := range s.Body.List {
 		c := statement.(*ast.CaseClause)
 		clause := t.clause(c, c.List, c.Body)
-		if len(c.List) > 0 && hasTag {
+		if len(c.List) > 0 && tagVaries {
 			clause.Guard = GuardMayMatch{t.values(c.List)}
 		} else if len(c.List) > 0 {
-			condition := t.condition(c.List[0])
+			condition := t.matches(c.List[0], s.Tag)
 			for _, next := range c.List[1:] {
-				condition = add[Condition](&t.out.Code.Conditions, ConditionEither{condition, t.condition(next)})
+				either := ConditionEither{condition, t.matches(next, s.Tag)}
+				condition = add[Condition](&t.out.Code.Conditions, either)
 			}
 			clause.Guard = GuardHolds{condition}
 		}
 		choice.Clauses = append(choice.Clauses, clause)
 	}
 	return t.scoped(s, setup, StatementChoose{choice})
+}
+
+// matches returns the condition for one of a case's values, if the tag is constant or left out.
+func (t *translator) matches(value, tag ast.Expr) Int {
+	if tag == nil || t.constant(tag) == constant.MakeBool(true) {
+		return t.condition(value)
+	}
+	if known := t.constant(value); known != nil {
+		isEqual := constant.Compare(known, token.EQL, t.constant(tag))
+		return add[Condition](&t.out.Code.Conditions, ConditionConstant{isEqual})
+	}
+	inParentheses := &ast.ParenExpr{Lparen: value.Pos(), X: value}
+	return t.condition(&ast.BinaryExpr{X: inParentheses, Op: token.EQL, Y: tag})
 }
 
 func (t *translator) typeSwitch(s *ast.TypeSwitchStmt, label *string) []Statement {

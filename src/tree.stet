@@ -133,7 +133,7 @@ pub data Switch { label: Text?, at: Position, is_select: Bool, clauses: List<Cla
 pub data Clause { at: Position, title: Text, guard: Guard, body: Block }
 
 pub type Guard =
-  | holds(ConditionId)             // in a switch with no tag
+  | holds(ConditionId)             // in a switch whose tag is constant or left out
   | may_match(List<ExpressionId>)  // The first that matches skips the rest.
   | otherwise
 
