@@ -172,6 +172,19 @@ test "a constant condition goes only one way" {
   expect stories("err := f(); if false && maybe() \{ use(err) }").size == 1
 }
 
+test "a condition on a constant from C can go either way" {
+  condition = each("size == 8", "size != 8", "8 < size+1", "!(size >= 8)", "size == 8 && true")
+  expect lost("""
+    import "C"; const size int = C.SIZE
+    func a() \{
+      if {condition} \{ f() } else \{
+        g()
+      }
+    }
+    """)
+    == ["abandoned 3", "abandoned 4"]
+}
+
 // Loops
 
 test "an error that's examined in each turn, or after the last, isn't lost" {
