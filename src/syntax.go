@@ -413,12 +413,19 @@ func errorResults(result types.Type) (positions []Int) {
 
 // Conditions
 
-// constant returns nil unless an expression's value is known. That of a constant from C isn't.
+// constant returns nil unless an expression's value is known. That of a constant from C isn't, and
+// go/types takes any comparison with one to be false.
 func (t *translator) constant(expr ast.Expr) constant.Value {
-	if value := t.info.Types[expr].Value; value != nil && value.Kind() != constant.Unknown {
-		return value
+	if t.info.Types[expr].Value == nil {
+		return nil
 	}
-	return nil
+	for node := range ast.Preorder(expr) {
+		part, _ := node.(ast.Expr)
+		if value := t.info.Types[part].Value; value != nil && value.Kind() == constant.Unknown {
+			return nil
+		}
+	}
+	return t.info.Types[expr].Value
 }
 
 func (t *translator) condition(expr ast.Expr) Int {
