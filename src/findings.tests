@@ -768,6 +768,13 @@ test "a closure's own variable is shown to hide the one outside it" {
   ]
 }
 
+// Packages that use cgo
+
+test "a map's value is checked, even if its key comes from C" {
+  expect lost(`import "C"; func a() { err := f(); use(map[C.int]error{C.A: err}) }`).is_empty()
+  expect lost(`import "C"; var hooks = map[C.int]func(){C.A: func() { f() }}`) == ["abandoned 1"]
+}
+
 // Routine prints
 
 test "only the unstored error of a print to the console or to memory is routine" {
