@@ -775,6 +775,50 @@ test "a map's value is checked, even if its key comes from C" {
   expect lost(`import "C"; var hooks = map[C.int]func(){C.A: func() { f() }}`) == ["abandoned 1"]
 }
 
+test "Go code is followed wherever it stands beside C's names" {
+  form = each(
+    `use(map[C.int]any{C.A: HERE}, map[C.int]any{1: 2})`,
+    `use(map[C.int]any{1: HERE})`,
+    `use(map[int]any{1: 2, fromC: HERE, C.B: C.A})`,
+    `use(map[string]any{C.GoString(nil): HERE})`,
+    `use(map[int]any{C.key(HERE): 1})`,
+    `use(map[int]any{C.A: map[int]any{C.B: HERE}})`,
+    `use(map[int]Box{C.A: {value: HERE}, C.B: {1}})`,
+    `use(map[int][]*Box{C.A: {{HERE}, 3: {value: 1}}})`,
+    `use(map[int]map[any]int{C.A: {HERE: 1}})`,
+    `use(map[Box]C.int{{value: HERE}: C.A})`,
+    `use([]*map[int]any{{C.A: HERE}})`,
+    `use(M{C.A: HERE})`,
+    `use([]any{C.A: HERE}, [...]C.int{1: C.A}[1])`,
+    `use([C.N]any{HERE})`,
+    `use(&C.S{n: C.int(count(HERE))})`,
+    `use([]C.S{{n: C.int(count(HERE))}})`,
+    `use(p.n + C.int(count(HERE)))`,
+    `use(p.items[count(HERE):])`,
+    `use(append(p.items[:], C.int(count(HERE))))`,
+    `use(make([]C.int, p.n, count(HERE)))`,
+    `use(first(p.n, HERE))`,
+    `use(any(HERE).(*C.S))`,
+    `C.show(HERE)`,
+    `defer C.show(HERE)`,
+    `p.items[count(HERE)]++`,
+    `n, other := p.n, HERE; use(n, other)`,
+    `n, other := C.abs(HERE); use(n, other)`,
+    `switch p.n { case C.int(count(HERE)): }`,
+    `switch v := any(p.n).(type) { case C.int: use(v, HERE); default: use(err) }`,
+    `for range p.items[count(HERE):] {}`,
+  )
+
+  start = `
+    import "C"; const fromC = C.A; type Box struct{ value any }
+    func count(any) int; func first[T any](one T, _ any) T { return one }
+    func a[M ~map[int]any](p *C.S) { err := f()
+    `
+
+  expect lost("{start}\n{form.replace("HERE", "err")} }").is_empty()
+  expect lost("{start}\n{form.replace("HERE", "func() \{ g() }")}; use(err) }") == ["abandoned 4"]
+}
+
 // Routine prints
 
 test "only the unstored error of a print to the console or to memory is routine" {
