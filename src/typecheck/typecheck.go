@@ -103,6 +103,13 @@ func (c *Checker) checkTypes(importPath string, pkg *Package, find Finder, info 
 	if len(pkg.Problems) > 0 || len(pkg.Files) == 0 {
 		return
 	}
+	c.checkOnce(importPath, pkg, find, info)
+	for info != nil && len(pkg.Problems) == 0 && pkg.workAroundC(info) {
+		c.checkOnce(importPath, pkg, find, info)
+	}
+}
+
+func (c *Checker) checkOnce(importPath string, pkg *Package, find Finder, info *types.Info) {
 	var checker *types.Checker
 	config := types.Config{
 		IgnoreFuncBodies: info == nil,

@@ -1,0 +1,90 @@
+package typecheck
+
+// go/types doesn't know the types of C's names, and gives up on some of the Go code around them.
+// The functions here rewrite such code after a check, so that the next check gets further.
+
+import (
+	"go/ast"
+	"go/types"
+)
+
+// workAroundC returns whether it rewrote anything.
+func (pkg *Package) workAroundC(info *types.Info) (rewrote bool) {
+	for _, file := range pkg.Files {
+		for node := range ast.Preorder(file) {
+			if literal, ok := node.(*ast.CompositeLit); ok && exposeValues(literal, info) {
+				rewrote = true
+			}
+		}
+	}
+	return rewrote
+}
+
+// exposeValues deals with a map's values, which go/types skips where it doesn't know the key's
+// type. It does check the arguments of an unknown function, so `k: v` becomes `?(k, v): ?`.
+func exposeValues(literal *ast.CompositeLit, info *types.Info) (rewrote bool) {
+	kind, isMap := shape(info.TypeOf(literal)).(*types.Map)
+	if !isMap {
+		return false
+	}
+	for _, element := range literal.Elts {
+		pair, ok := element.(*ast.KeyValueExpr)
+		if !ok {
+			continue
+		}
+		if _, isDone := pair.Value.(*ast.BadExpr); isDone || info.Types[pair.Value].Type != nil {
+			continue
+		}
+		unknown := &ast.BadExpr{From: pair.Pos(), To: pair.End()}
+		pair.Key = &ast.CallExpr{Fun: unknown, Args: parts(pair, kind), Rparen: pair.End() - 1}
+		pair.Value, rewrote = unknown, true
+	}
+	return rewrote
+}
+
+// parts returns the expressions in one element of a literal of type container. An inner literal
+// that leaves out its type can't stand alone, so it's taken apart too.
+func parts(element ast.Expr, container types.Type) (found []ast.Expr) {
+	add := func(expr ast.Expr, kind types.Type) {
+		literal, ok := expr.(*ast.CompositeLit)
+		if !ok || literal.Type != nil {
+			found = append(found, expr)
+			return
+		}
+		for _, inner := range literal.Elts {
+			found = append(found, parts(inner, shape(kind))...)
+		}
+	}
+
+	if pair, ok := element.(*ast.KeyValueExpr); ok {
+		if kind, isMap := container.(*types.Map); isMap {
+			add(pair.Key, kind.Key())
+		}
+		element = pair.Value
+	}
+	var elementType types.Type
+	if collection, ok := container.(interface{ Elem() types.Type }); ok {
+		elementType = collection.Elem()
+	}
+	add(element, elementType)
+	return found
+}
+
+// shape returns the struct, array, slice or map that a literal of this type builds.
+func shape(kind types.Type) types.Type {
+	if kind == nil {
+		return nil
+	}
+	if pointer, ok := kind.Underlying().(*types.Pointer); ok {
+		kind = pointer.Elem()
+	}
+	switch constraint := kind.Underlying().(type) {
+	case *types.Interface:
+		if constraint.NumEmbeddeds() > 0 {
+			return shape(constraint.EmbeddedType(0))
+		}
+	case *types.Union:
+		return shape(constraint.Term(0).Type())
+	}
+	return kind.Underlying()
+}
