@@ -775,6 +775,19 @@ test "a map's value is checked, even if its key comes from C" {
   expect lost(`import "C"; var hooks = map[C.int]func(){C.A: func() { f() }}`) == ["abandoned 1"]
 }
 
+test "a variable that a call into C declares for errno is an error like any other" {
+  expect lost(`
+    import "C"
+    func a() error {
+      _, err := C.close(1)
+      if err != nil { return err }
+      err = f()
+      return nil
+    }
+    `)
+    == ["abandoned 5 6"]
+}
+
 test "Go code is followed wherever it stands beside C's names" {
   form = each(
     `use(map[C.int]any{C.A: HERE}, map[C.int]any{1: 2})`,
