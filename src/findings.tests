@@ -788,6 +788,28 @@ test "a variable that a call into C declares for errno is an error like any othe
     == ["abandoned 5 6"]
 }
 
+test "how errno's variable was declared makes no difference to what's found later" {
+  declaration = each(
+    `_, err := C.close(1)`,
+    `n, err := (C.close(1)); use(n)`,
+    `var n, err = C.close(1); use(n)`,
+    `var err error; n, err := C.close(1); use(n)`,
+    `error := 1; _, err := C.close(C.int(error))`,
+    `var C struct{ close func() (int, error) }; _, err := C.close(); use(err)`,
+  )
+
+  later = each(
+    `err = f(); err = g(); use(err)`,
+    `saved := err; saved = f()`,
+    `{ err := f() }; use(err)`,
+    `err = f(); var p *error = &err; use(p)`,
+    `use(err)`,
+  )
+
+  expect lost("import \"C\"; func a() \{ {declaration}\n{later} }")
+    == lost("func a(err error) \{\n{later} }")
+}
+
 test "Go code is followed wherever it stands beside C's names" {
   form = each(
     `use(map[C.int]any{C.A: HERE}, map[C.int]any{1: 2})`,
