@@ -802,12 +802,12 @@ test "how errno's variable was declared makes no difference to what's found late
     `err = f(); err = g(); use(err)`,
     `saved := err; saved = f()`,
     `{ err := f() }; use(err)`,
-    `err = f(); var p *error = &err; use(p)`,
+    `err = f(); keep(&err)`,
     `use(err)`,
   )
 
-  expect lost("import \"C\"; func a() \{ {declaration}\n{later} }")
-    == lost("func a(err error) \{\n{later} }")
+  expect lost("import \"C\"; func keep(*error); func a() \{ {declaration}\n{later} }")
+    == lost("func keep(*error); func a(err error) \{\n{later} }")
 }
 
 test "Go code is followed wherever it stands beside C's names" {

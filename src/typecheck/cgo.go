@@ -5,6 +5,7 @@ package typecheck
 
 import (
 	"go/ast"
+	"go/token"
 	"go/types"
 )
 
@@ -12,12 +13,47 @@ import (
 func (pkg *Package) workAroundC(info *types.Info) (rewrote bool) {
 	for _, file := range pkg.Files {
 		for node := range ast.Preorder(file) {
-			if literal, ok := node.(*ast.CompositeLit); ok && exposeValues(literal, info) {
-				rewrote = true
+			switch node := node.(type) {
+			case *ast.CompositeLit:
+				rewrote = exposeValues(node, info) || rewrote
+			case *ast.AssignStmt:
+				rewrote = len(node.Lhs) == 2 && supplyErrno(&node.Rhs, info) || rewrote
+			case *ast.ValueSpec:
+				rewrote = len(node.Names) == 2 && supplyErrno(&node.Values, info) || rewrote
 			}
 		}
 	}
 	return rewrote
+}
+
+// Every package has a variable of type error by this name, which no Go code can spell.
+const errnoName = "errno of C"
+
+func declareErrno(pkg *types.Package) {
+	pkg.Scope().Insert(types.NewVar(token.NoPos, pkg, errnoName, types.Universe.Lookup("error").Type()))
+}
+
+// supplyErrno gives err its type in `n, err := C.f()`, by adding a second value on the right.
+func supplyErrno(values *[]ast.Expr, info *types.Info) (rewrote bool) {
+	if len(*values) != 1 {
+		return false
+	}
+	call, ok := ast.Unparen((*values)[0]).(*ast.CallExpr)
+	if !ok || !isNameFromC(call.Fun, info) {
+		return false
+	}
+	*values = append(*values, &ast.Ident{NamePos: call.Pos(), Name: errnoName})
+	return true
+}
+
+func isNameFromC(expr ast.Expr, info *types.Info) bool {
+	selector, ok := ast.Unparen(expr).(*ast.SelectorExpr)
+	if !ok {
+		return false
+	}
+	qualifier, _ := selector.X.(*ast.Ident)
+	imported, ok := info.Uses[qualifier].(*types.PkgName)
+	return ok && imported.Imported().Path() == "C"
 }
 
 // exposeValues deals with a map's values, which go/types skips where it doesn't know the key's

@@ -124,6 +124,7 @@ func (c *Checker) checkOnce(importPath string, pkg *Package, find Finder, info *
 		},
 	}
 	pkg.Types = types.NewPackage(importPath, "")
+	declareErrno(pkg.Types)
 	checker = types.NewChecker(&config, c.Positions, pkg.Types, info)
 	_ = checker.Files(pkg.Files) // Error has seen them all.
 }
