@@ -194,6 +194,13 @@ test "a package that uses cgo is checked without C's types" with scenarios {
   )
 }
 
+test "a type that's defined as one of C's doesn't stop the check" with scenarios {
+  expect_result(
+    [("m/a.go", `package m; import "C"; type Code C.int; func A() Code { return 0 }`)],
+    CommandResult { stderr: "errtrack: 0 findings in 1 file\n" },
+  )
+}
+
 test "a package with a type error isn't checked, and the others are" with scenarios {
   expect_result(
     [("m/a/a.go", `package a; func A() { missing() }`), ("m/b/b.go", "package b")],
