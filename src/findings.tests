@@ -842,16 +842,29 @@ test "Go code is followed wherever it stands beside C's names" {
     `switch p.n { case C.int(count(HERE)): }`,
     `switch v := any(p.n).(type) { case C.int: use(v, HERE); default: use(err) }`,
     `for range p.items[count(HERE):] {}`,
+    `use(map[Code]any{1: HERE})`,
+    `use(Code(count(HERE)) + 1, Code(1).with(1, 2))`,
+    `use(code.with(1, HERE))`,
+    `use(code[count(HERE)])`,
+    `use(code[1:count(HERE)])`,
+    `use(Code{n: C.int(count(HERE))})`,
+    `use(code.n.items[count(HERE)])`,
+    `use([]any{1}[code:count(HERE)])`,
+    `use(min(code, 1, Code(count(HERE))))`,
+    `code, p = 1, first(p, HERE)`,
+    `switch code { case Code(count(HERE)), 1: }`,
+    `for range code { use(func() {}) }; use(HERE)`,
   )
 
   start = `
     import "C"; const fromC = C.A; type Box struct{ value any }
     func count(any) int; func first[T any](one T, _ any) T { return one }
-    func a[M ~map[int]any](p *C.S) { err := f()
+    type Code C.int; func (Code) with(Code, any) int
+    func a[M ~map[int]any](p *C.S, code Code) { err := f()
     `
 
   expect lost("{start}\n{form.replace("HERE", "err")} }").is_empty()
-  expect lost("{start}\n{form.replace("HERE", "func() \{ g() }")}; use(err) }") == ["abandoned 4"]
+  expect lost("{start}\n{form.replace("HERE", "func() \{ g() }")}; use(err) }") == ["abandoned 5"]
 }
 
 // Routine prints

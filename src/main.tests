@@ -201,6 +201,58 @@ test "a type that's defined as one of C's doesn't stop the check" with scenarios
   )
 }
 
+// A binding to a C library, and two packages that don't use cgo, though they get its types.
+fn with_binding(folder: Str, code: Str, scene: fn()) {
+  binding = `
+    package c
+    import "C"
+    type Code C.int
+    type Again Code
+    type Point C.struct_point
+    type Key [C.N]byte
+    func Get() (Code, Again, *Point, Key, C.int)
+    `
+
+  through = `package b; import "example.com/m/c"; var Get = c.Get`
+  imports = if folder == "c" { "" } else { `import . "example.com/m/b"` }
+  user = "package {folder}; {imports}\n"
+    + "func A(f func() error, use func(...any)) \{ code, again, point, key, n := Get(); {code}; f() }"
+  with_files([("m/c/c.go", binding), ("m/b/b.go", through), ("m/{folder}/user.go", user)], scene)
+}
+
+test "what C's types allow is checked, in their package and in those that use it" with scenarios {
+  code = each(
+    `code = 1; again = 2; use(code + 1, -again, !(code < 3), code & 4 != 0, 1 << code)`,
+    `use(int(code), uint64(*&n), float64(again), make([]int, code), "abc"[code])`,
+    `code++; code += 2; code <<= 1; use(code < code, min(code, 1))`,
+    `switch code { case 1, 2: }; for range code {}`,
+    `point.X = 1; use(point.X, (*point).Y)`,
+    `use(key[0], key[:], len(key), key == key); for range key {}`,
+    `use(map[int]error{int(code): f()})`,
+  )
+
+  with_binding(each("c", "a"), code, () => {
+    expect run_command("m").stderr == "errtrack: 1 finding in 3 files\n"
+  })
+}
+
+test "C's types don't excuse another type error" with scenarios {
+  code = each(
+    `use(missing)`,
+    `var s string = 1`,
+    `var s int = "Code c.Code"`,
+    `type Codes int; var s Codes = "a"`,
+    `var s struct{ Code int }; s.Code = "a"`,
+    `code := 1`,
+    `type Loop Loop`,
+  )
+
+  with_binding(each("c", "a"), code, () => {
+    result = run_command("m")
+    expect result.exit_code == 2 and result.stderr.contains("user.go:2:")
+  })
+}
+
 test "a package with a type error isn't checked, and the others are" with scenarios {
   expect_result(
     [("m/a/a.go", `package a; func A() { missing() }`), ("m/b/b.go", "package b")],
