@@ -1,21 +1,65 @@
 package typecheck
 
-// go/types doesn't know the types of C's names, and gives up on some of the Go code around them.
-// The functions here rewrite such code after a check, so that the next check gets further.
+// go/types doesn't know the types of C's names, so it finds fault with some of the Go code around
+// them, and skips some more. What's learned from one check lets the next one get further.
 
 import (
 	"go/ast"
 	"go/token"
 	"go/types"
+	"regexp"
+	"slices"
 )
 
-// workAroundC returns whether it rewrote anything.
-func (pkg *Package) workAroundC(info *types.Info) (rewrote bool) {
+func usesCgo(file *ast.File) bool {
+	return slices.ContainsFunc(file.Imports, func(spec *ast.ImportSpec) bool {
+		return spec.Path.Value == `"C"`
+	})
+}
+
+var (
+	unknownType = regexp.MustCompile(`\binvalid (type|operand)\b`)
+	misuse      = regexp.MustCompile(`^(cannot|invalid (operation|argument|case))\b| undefined \(type `)
+	dottedName  = regexp.MustCompile(`[\pL\pN_.]+`)
+)
+
+// involvesC says whether a type error is about a value whose type is one of C's.
+func (pkg *Package) involvesC(words string) bool {
+	isCType := func(name string) bool {
+		return pkg.cTypes[name] || pkg.cTypes[pkg.Types.Name()+"."+name]
+	}
+	return unknownType.MatchString(words) ||
+		misuse.MatchString(words) && slices.ContainsFunc(dottedName.FindAllString(words, -1), isCType)
+}
+
+// workAroundC returns whether the package has to be checked again.
+func (pkg *Package) workAroundC(info *types.Info) bool {
+	known := len(pkg.cTypes)
+	pkg.noteCTypes(pkg.Types.Scope())
+	return len(pkg.cTypes) > known || info != nil && len(pkg.Problems) == 0 && pkg.rewrite(info)
+}
+
+func (pkg *Package) noteCTypes(scope *types.Scope) {
+	for _, name := range scope.Names() {
+		defined, ok := scope.Lookup(name).(*types.TypeName)
+		if ok && defined.Pkg() == pkg.Types && defined.Type().Underlying() == types.Typ[types.Invalid] {
+			pkg.cTypes[pkg.Types.Name()+"."+name] = true
+		}
+	}
+	for i := range scope.NumChildren() {
+		pkg.noteCTypes(scope.Child(i))
+	}
+}
+
+// rewrite changes the code that go/types gave up on, and returns whether there was any.
+func (pkg *Package) rewrite(info *types.Info) (rewrote bool) {
 	for _, file := range pkg.Files {
 		for node := range ast.Preorder(file) {
 			switch node := node.(type) {
 			case *ast.CompositeLit:
 				rewrote = exposeValues(node, info) || rewrote
+			case *ast.SliceExpr:
+				rewrote = exposeBounds(node, info) || rewrote
 			case *ast.AssignStmt:
 				rewrote = len(node.Lhs) == 2 && supplyErrno(&node.Rhs, info) || rewrote
 			case *ast.ValueSpec:
@@ -56,8 +100,24 @@ func isNameFromC(expr ast.Expr, info *types.Info) bool {
 	return ok && imported.Imported().Path() == "C"
 }
 
+// unknownCall returns `?(arguments)`, to stand in for whole. go/types checks each of the arguments,
+// and doesn't complain of the result.
+func unknownCall(whole ast.Node, arguments ...ast.Expr) *ast.CallExpr {
+	unknown := &ast.BadExpr{From: whole.Pos(), To: whole.End()}
+	return &ast.CallExpr{Fun: unknown, Args: arguments, Rparen: whole.End() - 1}
+}
+
+// exposeBounds deals with `x[i:j]`, whose bounds are skipped if x's type is defined as one of C's.
+func exposeBounds(slice *ast.SliceExpr, info *types.Info) (rewrote bool) {
+	if info.Types[slice].Type != nil || info.Types[slice.X].Type == nil {
+		return false
+	}
+	slice.X = unknownCall(slice.X, slice.X)
+	return true
+}
+
 // exposeValues deals with a map's values, which go/types skips where it doesn't know the key's
-// type. It does check the arguments of an unknown function, so `k: v` becomes `?(k, v): ?`.
+// type. `k: v` becomes `?(k, v): ?`.
 func exposeValues(literal *ast.CompositeLit, info *types.Info) (rewrote bool) {
 	kind, isMap := shape(info.TypeOf(literal)).(*types.Map)
 	if !isMap {
@@ -71,9 +131,8 @@ func exposeValues(literal *ast.CompositeLit, info *types.Info) (rewrote bool) {
 		if _, isDone := pair.Value.(*ast.BadExpr); isDone || info.Types[pair.Value].Type != nil {
 			continue
 		}
-		unknown := &ast.BadExpr{From: pair.Pos(), To: pair.End()}
-		pair.Key = &ast.CallExpr{Fun: unknown, Args: parts(pair, kind), Rparen: pair.End() - 1}
-		pair.Value, rewrote = unknown, true
+		call := unknownCall(pair, parts(pair, kind)...)
+		pair.Key, pair.Value, rewrote = call, call.Fun, true
 	}
 	return rewrote
 }

@@ -13,6 +13,7 @@ import (
 	"go/token"
 	"go/types"
 	"io"
+	"maps"
 	"path"
 	"reflect"
 	"regexp"
@@ -43,6 +44,8 @@ type Package struct {
 	Problems []string
 
 	isStandard bool
+	seesC      bool            // It uses cgo, or depends on a package that does.
+	cTypes     map[string]bool // the types that it can see which are defined as C's, as in "db.Code"
 }
 
 type Checker struct {
@@ -103,8 +106,10 @@ func (c *Checker) checkTypes(importPath string, pkg *Package, find Finder, info 
 	if len(pkg.Problems) > 0 || len(pkg.Files) == 0 {
 		return
 	}
+	pkg.seesC, pkg.cTypes = slices.ContainsFunc(pkg.Files, usesCgo), map[string]bool{}
 	c.checkOnce(importPath, pkg, find, info)
-	for info != nil && len(pkg.Problems) == 0 && pkg.workAroundC(info) {
+	for pkg.seesC && pkg.workAroundC(info) {
+		pkg.Problems = nil
 		c.checkOnce(importPath, pkg, find, info)
 	}
 }
@@ -114,7 +119,7 @@ func (c *Checker) checkOnce(importPath string, pkg *Package, find Finder, info *
 	config := types.Config{
 		IgnoreFuncBodies: info == nil,
 		FakeImportC:      true,
-		Importer:         importer{c, find, pkg.isStandard},
+		Importer:         importer{c, find, pkg},
 		Sizes:            types.SizesFor("gc", build.Default.GOARCH),
 		Error: func(err error) {
 			problem, ok := err.(types.Error)
@@ -142,24 +147,15 @@ func forgetError(checker *types.Checker) bool {
 	return true
 }
 
-var (
-	// A long string is cut short in a message, and then has no closing quote.
-	quotation   = regexp.MustCompile("`[^`]*`?" + `|'\\?.'|"(\\.|[^"\\])*"?`)
-	unknownType = regexp.MustCompile(`\binvalid (type|operand)\b`)
-)
+// A long string is cut short in a message, and then has no closing quote.
+var quotation = regexp.MustCompile("`[^`]*`?" + `|'\\?.'|"(\\.|[^"\\])*"?`)
 
 // canIgnore accepts the error for an unused variable, label or import, which leaves types complete.
 // It also accepts one that only arises because the types of cgo's names aren't known.
 func (pkg *Package) canIgnore(problem types.Error) bool {
 	words := quotation.ReplaceAllString(problem.Msg, `""`) // What it quotes could say anything.
 	return problem.Soft && strings.HasSuffix(strings.Split(words, ":")[0], "not used") ||
-		unknownType.MatchString(words) && slices.ContainsFunc(pkg.Files, usesCgo)
-}
-
-func usesCgo(file *ast.File) bool {
-	return slices.ContainsFunc(file.Imports, func(spec *ast.ImportSpec) bool {
-		return spec.Path.Value == `"C"`
-	})
+		pkg.seesC && pkg.involvesC(words)
 }
 
 func (c *Checker) parse(importPath string, find Finder, withTests bool) *Package {
@@ -207,16 +203,16 @@ func (c *Checker) parse(importPath string, find Finder, withTests bool) *Package
 }
 
 type importer struct {
-	checker      *Checker
-	find         Finder
-	fromStandard bool
+	checker *Checker
+	find    Finder
+	from    *Package
 }
 
 func (i importer) Import(importPath string) (*types.Package, error) {
 	if importPath == "unsafe" {
 		return types.Unsafe, nil
 	}
-	if i.fromStandard && strings.HasPrefix(importPath, "golang.org/") {
+	if i.from.isStandard && strings.HasPrefix(importPath, "golang.org/") {
 		importPath = "vendor/" + importPath // The standard library has its own copies.
 	}
 
@@ -235,5 +231,7 @@ func (i importer) Import(importPath string) (*types.Package, error) {
 	case len(pkg.Files) == 0:
 		return nil, errors.New("build constraints leave out all its files")
 	}
+	i.from.seesC = i.from.seesC || pkg.seesC
+	maps.Copy(i.from.cTypes, pkg.cTypes)
 	return pkg.Types, nil
 }
