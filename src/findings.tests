@@ -412,6 +412,20 @@ test "a method can take the address of an error that's a plain value" {
     .is_empty()
 }
 
+test "looking at an error that's a plain value doesn't pass on the next one" {
+  expect lost(`
+    type Errno int
+    func (Errno) Error() string
+    func (Errno) Temporary() bool
+    func a(call func() Errno) {
+      e := call()
+      if !e.Temporary() { return }
+      e = call()
+    }
+    `)
+    == ["abandoned 7 8"]
+}
+
 test "an error can be lost before its variable is shared" {
   expect lost(`func a() { err := f(); err = g(); use(&err) }`) == ["overwritten 1"]
   expect lost(`func a() { for { err := f(); if maybe() { continue }; use(&err) } }`)
