@@ -426,6 +426,34 @@ test "looking at an error that's a plain value doesn't pass on the next one" {
     == ["abandoned 7 8"]
 }
 
+test "a variable's later errors are passed on just if something can still see them" {
+  (code, sees_later_errors) = each(
+    ("use(s.code, s.inner.n, s.array[0], s.slice[:], (s).Error(), s.Error, s.inner.Get())", false),
+    ("use(&s.next.code, &s.slice[0], s.next.Set, s.next.array[:], &s.next.array[0])", false),
+    ("s.code = 1; s.array[0]++; defer s.Error()", false),
+    ("use(p[0], p[0].n, p.Error(), &s.slice[len(p)])", false),
+    ("use(&s.code, &p)", true),
+    ("use(&(s.inner).n, &p[0].n)", true),
+    ("use(&s.array[1], p[:])", true),
+    ("use(s.array[:], p[1].Put)", true),
+    ("s.Set(); use(&(p)[len(s.slice)])", true),
+    ("use(s.inner.Put, (p)[1:])", true),
+    ("s.Put(); defer p[0].Put()", true),
+  )
+
+  found = lost("""
+    type inner struct\{ n int }; func (inner) Get() int; func (*inner) Put()
+    type Status struct\{ inner; code int; array [2]int; slice []int; next *Status }
+    type Pair [2]inner
+    func (Status) Error() string; func (*Status) Set(); func (Pair) Error() string
+    func a(s Status, p Pair, status func() Status, pair func() Pair) \{
+      {code}
+      s = status(); p = pair() }
+    """)
+
+  expect found.size == if sees_later_errors { 0 } else { 2 }
+}
+
 test "an error can be lost before its variable is shared" {
   expect lost(`func a() { err := f(); err = g(); use(&err) }`) == ["overwritten 1"]
   expect lost(`func a() { for { err := f(); if maybe() { continue }; use(&err) } }`)
