@@ -439,11 +439,12 @@ test "a variable's later errors are passed on just if something can still see th
     ("s.Set(); use(&(p)[len(s.slice)])", true),
     ("use(s.inner.Put, (p)[1:])", true),
     ("s.Put(); defer p[0].Put()", true),
+    ("use(&s.raw.items[0], &p)", true),
   )
 
   found = lost("""
-    type inner struct\{ n int }; func (inner) Get() int; func (*inner) Put()
-    type Status struct\{ inner; code int; array [2]int; slice []int; next *Status }
+    import "C"; type inner struct\{ n int }; func (inner) Get() int; func (*inner) Put()
+    type Status struct\{ inner; code int; array [2]int; slice []int; next *Status; raw C.S }
     type Pair [2]inner
     func (Status) Error() string; func (*Status) Set(); func (Pair) Error() string
     func a(s Status, p Pair, status func() Status, pair func() Pair) \{

@@ -37,7 +37,12 @@ func (c *Checker) Check(importPath string, find func(string) (*Package, error)) 
 	result.FilesChecked = len(pkg.Files)
 	for _, file := range pkg.Files {
 		for _, declaration := range file.Decls {
-			t := translator{positions: c.checker.Positions, info: info, ids: map[*types.Var]Int{}}
+			t := translator{
+				positions: c.checker.Positions,
+				info:      info,
+				ids:       map[*types.Var]Int{},
+				addressed: map[*ast.Ident]bool{},
+			}
 			t.declaration(declaration)
 			if len(t.out.Code.Functions) > 0 {
 				result.Declarations = append(result.Declarations, t.out)
@@ -70,8 +75,9 @@ type translator struct {
 	positions *token.FileSet
 	info      *types.Info
 	ids       map[*types.Var]Int
-	name      string          // of the declaration
-	open      []*openFunction // the functions around the code in hand, outermost first
+	addressed map[*ast.Ident]bool // the mentions that take a variable's address
+	name      string              // of the declaration
+	open      []*openFunction     // the functions around the code in hand, outermost first
 	out       Declaration
 }
 
@@ -261,19 +267,20 @@ func (t *translator) operands(exprs ...ast.Expr) (ids []Int) {
 func (t *translator) essential(expr ast.Expr) (Int, bool) {
 	switch expr := ast.Unparen(expr).(type) {
 	case *ast.Ident:
-		if mention, ok := t.mention(expr, true); ok {
+		if mention, ok := t.mention(expr, true); ok && t.addressed[expr] {
+			return add[Expression](&t.out.Code.Expressions, ExpressionAddress{mention}), true
+		} else if ok {
 			return add[Expression](&t.out.Code.Expressions, ExpressionVariable{mention}), true
 		}
 	case *ast.UnaryExpr:
 		if expr.Op == token.AND {
-			return t.address(expr.X)
+			t.takeAddress(expr.X)
 		}
+	case *ast.SliceExpr:
+		t.takeAddressInside(expr.X)
 	case *ast.SelectorExpr:
-		// A method of an error that's a plain value may take its address, with no & in sight.
-		if kind := t.info.TypeOf(expr.X); kind != nil && !types.IsInterface(kind) {
-			if _, isPointer := kind.Underlying().(*types.Pointer); !isPointer {
-				return t.address(expr.X)
-			}
+		if method, ok := t.info.Uses[expr.Sel].(*types.Func); ok && hasPointerReceiver(method) {
+			t.takeAddressInside(expr.X)
 		}
 	case *ast.CallExpr:
 		if literal, ok := ast.Unparen(expr.Fun).(*ast.FuncLit); ok {
@@ -290,12 +297,38 @@ func (t *translator) essential(expr ast.Expr) (Int, bool) {
 	return 0, false
 }
 
-func (t *translator) address(expr ast.Expr) (Int, bool) {
-	mention, ok := t.mention(expr, true)
-	if !ok {
-		return 0, false
+// takeAddress marks the variable that a place is part of, if any, before it's translated.
+func (t *translator) takeAddress(place ast.Expr) {
+	switch place := ast.Unparen(place).(type) {
+	case *ast.Ident:
+		t.addressed[place] = true
+	case *ast.SelectorExpr:
+		t.takeAddressInside(place.X)
+	case *ast.IndexExpr:
+		t.takeAddressInside(place.X)
 	}
-	return add[Expression](&t.out.Code.Expressions, ExpressionAddress{mention}), true
+}
+
+// takeAddressInside does nothing if value only refers to its contents.
+func (t *translator) takeAddressInside(value ast.Expr) {
+	if kind := t.info.TypeOf(value); kind != nil {
+		switch kind.Underlying().(type) {
+		case *types.Pointer, *types.Slice, *types.Map:
+			return
+		}
+		if kind.Underlying() == types.Typ[types.String] {
+			return
+		}
+	}
+	t.takeAddress(value)
+}
+
+func hasPointerReceiver(function *types.Func) bool {
+	if receiver := function.Signature().Recv(); receiver != nil {
+		_, isPointer := receiver.Type().Underlying().(*types.Pointer)
+		return isPointer
+	}
+	return false
 }
 
 // calleeName returns a name such as "recover", "os.Exit" or "(*log.Logger).Fatal". It returns ""
