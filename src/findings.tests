@@ -804,6 +804,11 @@ test "it's no mistake to test a variable that may have an error of its own" {
   expect mix_ups("func a(given error, c chan error) \{ {body} }").all(kind => kind == "abandoned")
 }
 
+test "a test isn't stale if a deferred call was given its variable's address" {
+  expect mix_ups(`func a() { var e error; defer func() { g(); if e != nil {} }(); defer use(&e) }`)
+    == ["abandoned"]
+}
+
 test "a closure's own variable is shown to hide the one outside it" {
   expect stories(`var err error; func() { err := f() }(); use(err)`) == [
     "f returns an error; it is stored in err, which hides the err declared at 1:32; "
