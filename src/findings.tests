@@ -809,6 +809,26 @@ test "a test isn't stale if a deferred call was given its variable's address" {
     == ["abandoned"]
 }
 
+test "a test isn't stale if any code that can run before it may set its variable" {
+  setter = each(
+    `use(&e)`,
+    `func(p *error) { *p = f() }(&e)`,
+    `func() { e = f(); use(e) }()`,
+    `func() { recover(); e = f() }()`,
+    `func() { defer use(&e) }()`,
+    `use(func() { e = f() })`,
+    `use(func() { defer use(&e) })`,
+  )
+
+  call = each(setter, "go {setter}", "defer {setter}", "for maybe() \{ defer {setter} }")
+  expect mix_ups("func a() \{ var e error; defer func() \{ g(); if e != nil \{} }(); {call} }")
+    == ["abandoned"]
+}
+
+test "a deferred call can't set a variable before the function's own tests" {
+  expect lost(`func a() (e error) { defer use(&e); g(); if e != nil {}; return }`) == ["mistaken 1"]
+}
+
 test "a closure's own variable is shown to hide the one outside it" {
   expect stories(`var err error; func() { err := f() }(); use(err)`) == [
     "f returns an error; it is stored in err, which hides the err declared at 1:32; "
