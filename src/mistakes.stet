@@ -67,6 +67,17 @@ pub fn Nilness.of(source: Declaration, graph: Graph) -> Nilness {
     if step.event is :assigns(variable, :value | :result) { writes[variable].push(id) }
   }
 
+  // By the time that deferred code runs, another deferred call may have used its pointers.
+  for statement in source.code.statements {
+    :postpone(call) = statement else continue
+    for pointer in call.pointers {
+      edit starts = writes.get(pointer.variable) else continue
+      for id, step in graph.steps {
+        if step.event is :runs_deferred { starts.push(id) }
+      }
+    }
+  }
+
   for capture in source.code.functions.flat_map(function => function.captures) {
     if not capture.is_read { _ = writes.swap_remove(capture.variable) }
   }

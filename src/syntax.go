@@ -785,6 +785,7 @@ func (t *translator) postpone(s *ast.DeferStmt) Defer {
 	for _, argument := range s.Call.Args {
 		if unary, ok := ast.Unparen(argument).(*ast.UnaryExpr); ok && unary.Op == token.AND {
 			if mention, ok := t.mention(unary.X, true); ok {
+				t.mention(unary.X, false) // The call may assign to it too.
 				statement.Pointers = append(statement.Pointers, mention)
 				continue
 			}
