@@ -48,3 +48,13 @@ echo 'module copies' > copies/go.mod
   done
 } > copies/copies.go
 expect_findings copies '^errtrack: 402 findings in 1 file$'
+
+# A generated table has 60,000 function literals in one declaration, and the last loses an error.
+mkdir table
+echo 'module table' > table/go.mod
+{
+  echo 'package table; func f() error; var handlers = []func() error{'
+  yes 'func() error { if err := f(); err != nil { return err }; return nil },' | head -60000
+  echo 'func() error { f(); return nil } }'
+} > table/table.go
+expect_findings table '^errtrack: 1 finding in 1 file$'
