@@ -58,3 +58,13 @@ echo 'module table' > table/go.mod
   echo 'func() error { f(); return nil } }'
 } > table/table.go
 expect_findings table '^errtrack: 1 finding in 1 file$'
+
+# One function has as many, and they add to every list that's kept for the whole declaration.
+mkdir suite
+echo 'module suite' > suite/go.mod
+{
+  echo 'package suite; func f() error; func use(any); func all() { var err error'
+  yes 'use(func() { e := f(); defer use(&e); use(&err); if err = f(); err != nil {} })' | head -60000
+  echo 'f() }'
+} > suite/suite.go
+expect_findings suite '^errtrack: 1 finding in 1 file$'
