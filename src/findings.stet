@@ -2,7 +2,7 @@
 import ./builder
 import ./flow { NodeId, Slot }
 import ./graph { Discard, Event, Graph, Origin }
-import ./mistakes { Mistake }
+import ./mistakes { Aliases, Mistake }
 import ./tree { Declaration, Destination, Position, Question, Variable }
 
 pub type Kind = overwritten | abandoned | mistaken
@@ -205,11 +205,11 @@ fn keep_losses(graph: Graph, call: NodeId, origin: Origin, edit kept: Map<Place,
   }
 }
 
-fn find_in(source: Declaration, graph: Graph) -> List<Finding> {
+fn find_in(source: Declaration, aliases: Aliases, graph: Graph) -> List<Finding> {
   claim every finding in result { is_true_of(graph, finding) }
   claim is_complete_for(graph, result)
 
-  nilness = mistakes.Nilness.of(source, graph)
+  nilness = mistakes.Nilness.of(aliases, graph)
   found = losses(graph)
   var findings = List<Finding>()
   for done, loss in found {
@@ -236,11 +236,12 @@ pub fn find(source: Declaration) -> List<Finding> {
   }
 
   graphs = builder.build(source.code, source.variables.size)
+  aliases = Aliases.of(source.code)
   var findings = List<Finding>()
   for done, graph in graphs {
     invariant every earlier in graphs[..done] { is_complete_for(earlier, findings) }
 
-    findings.append(find_in(source, graph))
+    findings.append(find_in(source, aliases, graph))
   }
 
   findings.sort_by(finding => (finding.call.at, finding.loss.at))

@@ -2,7 +2,7 @@
 // never whether there is a finding.
 import ./flow { NodeId, Slot }
 import ./graph { Event, Graph, reachable }
-import ./tree { Declaration, NilCheck, Position, VariableId }
+import ./tree { Code, Declaration, NilCheck, Position, VariableId }
 
 // A place where the code examines `other`, and seems to mean the lost error.
 pub data Mistake { at: Position, other: VariableId, mix_up: MixUp }
@@ -53,6 +53,27 @@ pub fn after_scope(source: Declaration, graph: Graph, loss: NodeId, holders: [Sl
   none
 }
 
+// The variables of a declaration that can be set where their own graph doesn't show it.
+pub type Aliases { set_at_any_time: Set<VariableId>, set_by_defer: Set<VariableId> }
+
+pub fn Aliases.of(code: Code) -> Aliases {
+  var set_at_any_time = Set<VariableId>(), set_by_defer = Set<VariableId>()
+  for capture in code.functions.flat_map(function => function.captures) {
+    if not capture.is_read { set_at_any_time.add(capture.variable) }
+  }
+
+  for expression in code.expressions {
+    if expression is :address(mention) { set_at_any_time.add(mention.variable) }
+  }
+
+  for statement in code.statements {
+    :postpone(call) = statement else continue
+    set_by_defer.extend(call.pointers.map(pointer => pointer.variable))
+  }
+
+  Aliases { set_at_any_time, set_by_defer }
+}
+
 // For each variable that only its own function assigns to, the places where it may not be nil.
 // They aren't nodes, since a test is only pointless if it's so in each of its copies.
 pub type Nilness { may_be_set_at: Map<VariableId, Set<Position>> }
@@ -61,29 +82,21 @@ fn shows_nil(event: Event, variable: VariableId) -> Bool {
   event is :answers(asked, answer) and asked.nil_check == NilCheck { variable, is_nil_when: answer }
 }
 
-pub fn Nilness.of(source: Declaration, graph: Graph) -> Nilness {
-  var writes = Map.of(graph.locals.keys(), variable => (variable, List<NodeId>()))
+pub fn Nilness.of(aliases: Aliases, graph: Graph) -> Nilness {
+  own = graph.locals.keys().filter(variable => not aliases.set_at_any_time.has(variable))
+  var writes = Map.of(own, variable => (variable, List<NodeId>())), deferred = List<NodeId>()
   for id, step in graph.steps {
-    if step.event is :assigns(variable, :value | :result) { writes[variable].push(id) }
+    if step.event is :assigns(variable, :value | :result)
+        and edit writes.get(variable) is some(ids) {
+      ids.push(id)
+    }
+
+    if step.event is :runs_deferred { deferred.push(id) }
   }
 
   // By the time that deferred code runs, another deferred call may have used its pointers.
-  for statement in source.code.statements {
-    :postpone(call) = statement else continue
-    for pointer in call.pointers {
-      edit starts = writes.get(pointer.variable) else continue
-      for id, step in graph.steps {
-        if step.event is :runs_deferred { starts.push(id) }
-      }
-    }
-  }
-
-  for capture in source.code.functions.flat_map(function => function.captures) {
-    if not capture.is_read { _ = writes.swap_remove(capture.variable) }
-  }
-
-  for expression in source.code.expressions {
-    if expression is :address(mention) { _ = writes.swap_remove(mention.variable) }
+  for variable in own {
+    if aliases.set_by_defer.has(variable) { writes[variable].extend(deferred) }
   }
 
   var may_be_set_at = Map<VariableId, Set<Position>>()
