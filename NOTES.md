@@ -4,11 +4,20 @@
 - **Is `_ = f()` a lost error?** The spec names three ways to deal with an error: test it, return it
   or pass it on. Assigning it to `_` is none of them, so it's reported, and so is `defer f.Close()`.
 - **What is "every path"?** It's every path through the function's graph. Only constant conditions
-  are worked out, so two `if ok` in a row count as four paths, though only two can run.
+  are worked out, so two `if ok` in a row count as four paths, though only two can run. Even
+  `for range 3` may take no turn, and a switch with `case true` and `case false` may take neither.
 - **Is an error "returned" if a deferred function then overwrites it?** It's taken not to be, since
   the caller never gets it. So `defer func() { err = f.Close() }()` is reported at `return work()`.
 - **What if the graph can't show when a closure runs?** Then rules 1 and 4 can't both be kept. The
   spec only promises rule 1, so such an error counts as passed on, as the other rules describe.
+  That hides real losses: both in `run(func() { err = f(); err = g() })`, and the result that a
+  deferred literal overwrites if it also has an `if verbose`. Should those be reported as doubtful?
+- **Does a deferred call keep a pointer that it's given?** It's taken not to, so an error that other
+  deferred code stores in err after `defer keep(&err)` has run is reported.
+- **Is a package that uses cgo checked well enough to be called clean?** It's taken to be. But a
+  value that's computed from one of C's has no known type, so the error of `w.Close()` is missed
+  after `w := (*W)(unsafe.Pointer(p))`. So is a branch under `const is64 = size == 8`, if size comes
+  from C. The other choice is to refuse such packages.
 
 ## Rules that must always hold
 1. An error that's examined on every path is never reported.
@@ -27,7 +36,8 @@
 - A closure may run at any time, so it's checked by itself. An error that it stores in an outer
   variable is passed on, and it's never taken to overwrite one there.
 - Once a closure that reads a variable has been made, or its address taken, every error in that
-  variable counts as passed on.
+  variable counts as passed on. Slicing an array takes its address, and so does a method with a
+  pointer receiver.
 - A literal that's called on the spot, as in `func() { … }()`, is an exception. Its code is part of
   the path, unless it has both a `defer` and a panic.
 - A `defer` is the other exception. It runs at the end of each path that passed it, and sees only
@@ -38,10 +48,12 @@
 - `&&` and `||` can skip their right side, so `a != nil || b != nil` loses b when a isn't nil. In
   the same way, `case a, b:` skips b when a matches.
 - An error is abandoned by a panic, `os.Exit`, `log.Fatal`, `t.Fatal` and their like, and by a loop
-  that never ends and never touches it. The module's own functions are all taken to return.
+  that never ends and never touches it. The module's own functions are all taken to return, and so
+  is a call that's deferred, as in `defer os.Exit(1)`.
 - A named result counts as returned by a panic if its function has a `defer`, which may recover.
 - Code that can't be reached, as under a constant that's false, has no findings, except in a
-  closure that's checked by itself.
+  closure that's checked by itself. That includes the other platforms' cases in a
+  `switch runtime.GOOS`. Deferred code is checked even if its function never returns.
 - A call gets one finding for each place that can lose its error. Its path shows each choice, jump and
   store on the way, and leaves out the statements between them.
 - A finding is "mistaken" if the path reads a variable that hides the error's, if the error's scope
@@ -50,8 +62,11 @@
   was declared or found to be nil.
 - The prints that need `--all` are fmt's Print functions, and writes to os.Stdout, os.Stderr, a
   bytes.Buffer, a strings.Builder or a hash.Hash. Once stored, their errors are like any other.
-- The packages checked are those of `./...`. Links to folders, `replace` lines, go.work and //line
-  comments are ignored, and a link to a file outside the module is refused.
+- The packages checked are those of `./...`, which leaves out what go.mod's `ignore` lines name.
+  Links to folders, `replace` lines, go.work and //line comments are ignored. A link to a file
+  outside the module is refused, and so is a link to a folder if its name ends in .go.
+- A module inside this one isn't checked. It's imported from vendor/, or else from its own folder.
 - A package with a type error isn't checked, and the others still are. Unused variables, labels and
-  imports are overlooked. So is an error that involves one of C's types, in a package that uses
-  cgo. Calls into C aren't followed.
+  imports are overlooked. So is an error that involves one of C's types, or a type that's defined as
+  one, in a package that uses cgo or depends on one that does. The errno of a call into C isn't
+  followed.

@@ -62,11 +62,12 @@ error (src/flow.stet), and puts the paths into words (src/findings.stet).
 
 It checks the thousand files of Go's own commands in about 10 seconds. The search keeps track of
 which variables hold an error, and 200 that may or may not get a copy take under half a second. Its
-time still doubles with each branch that copies one unexamined error into one variable or else
-another. With 16 of those, it takes about a second.
+time and memory still double with each branch that copies one unexamined error into one variable or
+else another. With 16 of those, it takes about a second, and with 20 it needs 4 GB.
 
-It misses losses around a closure that may run at any time, a variable whose address is taken, and
-a `defer` that may repeat. NOTES.md says just which, and what counts as examined or lost.
+It misses losses around a closure that may run at any time, a variable whose address is taken, a
+`defer` that may repeat, and a value that comes from C. NOTES.md says just which, and what counts as
+examined or lost.
 
 ## What's proved
 Each of these is about calls that return. It isn't proved that they end, or never panic.
@@ -102,10 +103,13 @@ or an empty `select`. If the builder left one, or gave an edge no target, errtra
   construct. test/against_go.py also has Go run 2,000 random functions with every sequence of up to
   16 choices. The lines where each call's error was really lost have to be exactly those reported,
   and some run has to match each finding's path and kind. In 300 more, which have closures or
-  pointers that errtrack only approximates, no error may be reported that every run examined.
+  pointers that errtrack only approximates, no error may be reported that every run examined. Those
+  functions have no constants, no cgo, no endless loops and no errors that are plain values, which
+  are tested by tables of cases.
 - That the search ends. Its paths are the shortest until it has visited 10,000 states for one error.
 - Each finding's kind and words, the first line of its report, and that each finding is printed
   unless it needs `--all`. A mistaken nil test has only examples.
 - Finding the module's files, the options, and which type errors are overlooked. So that unchecked
   code is never called clean is proved only from the list of packages and the checker's answers on.
-  Tests deny each kind of file, and fail each call of the disk in turn.
+  Tests deny each kind of file, and fail each call of the disk in turn. test/against_go_list.py
+  compares the packages that are checked and imported with `go list`'s, on 120 random modules.
