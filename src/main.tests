@@ -80,6 +80,79 @@ test "a mistaken error's finding says which variable was examined" with scenario
   with_files([("m/a.go", source)], () => { expect run_command("m").stdout == "{expected}\n\n" })
 }
 
+test "a closure that overwrites its own error in an outer variable is reported" with scenarios {
+  source = `
+    package m
+
+    import "sync"
+
+    func Open(once *sync.Once) error {
+      var err error
+      once.Do(func() {
+        err = f()
+        err = g()
+      })
+      return err
+    }
+
+    func f() error { return nil }
+    func g() error { return nil }
+    `
+
+  expected = `
+    a.go:8:11: overwritten: the error from f is lost at line 9, in a function literal in Open
+        8:11  f returns an error
+        8:5   it is stored in err
+        9:5   err is assigned again
+    `
+
+  expect_result([("m/a.go", source)], CommandResult {
+    exit_code: 1,
+    stdout: "{expected}\n\n",
+    stderr: "errtrack: 1 finding in 1 file\n",
+  })
+}
+
+test "a closure's error that's examined between its two stores isn't reported" with scenarios {
+  source = `
+    package m
+
+    import ("log"; "sync")
+
+    func Checked(once *sync.Once) error {
+      var err error
+      once.Do(func() {
+        if err = f(); err != nil { return }
+        err = g()
+      })
+      return err
+    }
+
+    func Logged(once *sync.Once) error {
+      var err error
+      report := func() { log.Println(err) }
+      once.Do(func() { err = f(); report(); err = g() })
+      return err
+    }
+
+    func Yielded() {
+      var err error
+      steps := func(yield func() bool) {
+        err = f()
+        if !yield() { return }
+        err = g()
+        yield()
+      }
+      for range steps { log.Println(err) }
+    }
+
+    func f() error { return nil }
+    func g() error { return nil }
+    `
+
+  expect_result([("m/a.go", source)], CommandResult { stderr: "errtrack: 0 findings in 1 file\n" })
+}
+
 test "routine prints are counted, and --all shows them" with scenarios {
   with_files([("m/a.go", `package m; import "fmt"; func A() { fmt.Println() }`)], () => {
     expect run_command("m")

@@ -35,7 +35,17 @@ pub const standard_library: List<(Text, Text)> = [
       package log
       type Logger struct{}
       func Fatal(v ...any)
+      func Println(v ...any)
       func (l *Logger) Panicf(format string, v ...any)
+      `,
+  ),
+  (
+    "goroot/src/sync/sync.go",
+    `
+      package sync
+      type Once struct{}
+      func (o *Once) Do(f func())
+      type Locker interface{ Lock(); Unlock() }
       `,
   ),
 ]
