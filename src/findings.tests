@@ -482,6 +482,130 @@ test "function literals and package-level variables are checked too" {
   ]
 }
 
+// Closures that store errors in outer variables
+
+test "a closure loses from an outer variable just what it would from its own result" {
+  statements = [
+    `err = f()`,
+    `_, err = pair(); use(err)`,
+    `err = nil`,
+    `if maybe() { err = g() } else { return }`,
+    `for range 3 { err = f() }`,
+    `saved := err; err = g(); use(saved)`,
+    `{ err := f() }`,
+    `func() { err = g() }()`,
+    `defer func() { err = g() }()`,
+    `if maybe() { os.Exit(1) }`,
+  ]
+
+  body = "{statements[each(0..10)]}\n{statements[each(0..10)]}\n{each("err = g();", "")} return"
+  start = `import "os"; func a() { var err error; use(func()`
+  expect ends("{start} \{ {body} }, err) }") == ends("{start} (err error) \{ {body} }) }")
+}
+
+test "an error that's in an outer variable when a closure ends is passed on" {
+  ending = each("", "return", "panic(1)", "defer func() \{}()", "func() \{ panic(1) }()", "for \{}")
+  expect stories("var err error; run := func() \{ err = f(); {ending} }; run(); run()").is_empty()
+}
+
+test "a closure's error is passed on if another literal or a pointer can read its variable" {
+  (reader, can_read) = each(
+    (`use(func() { use(err) })`, true),
+    (`use(func() { func() { use(err) }() })`, true),
+    (`defer func() { use(err) }()`, true),
+    (`use(&err)`, true),
+    (`defer use(&err)`, true),
+    (`use(err)`, false),
+    (`use(func() { err = nil })`, false),
+    (`use(func(err error) { use(err, &err) })`, false),
+  )
+
+  closure = `use(func() { err = f(); err = g() })`
+  body = each("{reader}; {closure}", "{closure}; {reader}")
+  expect stories("var err error; {body}").is_empty() == can_read
+}
+
+// Whether f's error is reported, in a goroutine whose function may read err whenever it waits.
+fn is_lost_by_goroutine(body: Str) -> Bool {
+  sample = """
+    import ("log"; "os"; "sync")
+    var c chan error; var lock sync.Locker
+    func pause() \{ handOver() }; func handOver() \{ c <- <-c }; func again() \{ again() }
+    func unseen(); func give(any) error; func pure[T any](T) int \{ use(maybe()); return 1 }
+    func a[C chan int](yield func() bool, step func() error, all func(func() bool), d C) \{
+      var err error; go func() \{ {body} }(); use(err)
+    }
+    """
+
+  samples.declarations(sample).flat_map(find).any(finding => finding.callee == "f")
+}
+
+test "a closure's error is passed on wherever the closure may wait" {
+  wait = each(
+    `yield()`,
+    `use(step())`,
+    `use(give(yield))`,
+    `use(give(c))`,
+    `use(<-c)`,
+    `c <- nil`,
+    `close(c)`,
+    `select { case c <- nil: ; default: }`,
+    `for range c {}`,
+    `for range all {}`,
+    `for range d {}`,
+    `lock.Unlock()`,
+    `pause()`,
+    `again()`,
+    `unseen()`,
+    `log.Println(yield())`,
+  )
+
+  body = each(
+    "err = f(); {wait}; err = g()",
+    "for \{ err = f(); {wait} }",
+    "err = f(); err = func() error \{ {wait}; return nil }()",
+    "err = f(); func() \{ defer recover(); {wait}; panic(1) }(); err = g()",
+    "func() \{ defer func() \{ recover(); {wait} }(); err = f() }(); err = g()",
+    "defer func() \{ err = g() }(); defer func() \{ {wait} }(); err = f()",
+  )
+
+  expect not is_lost_by_goroutine(body)
+}
+
+test "a closure may wait in a loop's head, a deferred call, or the value that it stores next" {
+  expect not is_lost_by_goroutine(
+    each(
+      `err = f(); err = <-c`,
+      `err = f(); err = step()`,
+      `err = f(); select { case err = <-c: }`,
+      `for range c { err = f() }`,
+      `for range all { err = f(); break }; err = g()`,
+      `defer func() { err = g() }(); defer pause(); err = f()`,
+      `defer func() { err = g() }(); if maybe() { defer pause(); err = f() }`,
+      `for maybe() { defer pause(); defer func() { err = f() }() }`,
+    )
+  )
+}
+
+test "a closure's error is followed past the code that doesn't wait" {
+  expect is_lost_by_goroutine(
+    each(
+      `err = f(); log.Println("next", len("a"), int64(1)); err = g()`,
+      `err = f(); pure(1); pure[int](1); err = g()`,
+      `err = f(); for range 3 {}; err = os.Stdin.Close()`,
+      `err = f(); use(give(1)); _ = func() { pause() }; err = g()`,
+      `lock.Lock(); defer lock.Unlock(); err = f(); err = g(); pause()`,
+      `err = f(); if maybe() { pause() }; err = g()`,
+      `defer pause(); defer func() { err = g(); pause() }(); err = f()`,
+    )
+  )
+}
+
+test "leaving an outer variable for other code isn't mistaken for examining it" {
+  expect mix_ups(`func a(c chan int) { var e error; use(func() { e = g(); { e := f() }; <-c }) }`)
+    == ["abandoned"]
+}
+
 // Literals that are called on the spot
 
 test "a literal that's called on the spot can overwrite an error" {

@@ -56,8 +56,8 @@ const helpers = `
   func f() error
   func g() error
   func pair() (int, error)
-  func maybe() bool
-  func use(...any)
+  func maybe() bool { return false }
+  func use(...any) {}
   `
 
 fn source_file(name: Str, text: Str) -> SourceFile {
