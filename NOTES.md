@@ -33,8 +33,9 @@
   copy to another error variable of the same function is followed instead.
 - An error is passed on when it's stored in anything else: a field, an element, a variable of another
   type, or a variable of the package. So is one that a `select` offers to send.
-- A closure may run at any time, so it's checked by itself. An error that it stores in an outer
-  variable is passed on, and it's never taken to overwrite one there.
+- A closure may run at any time, so it's checked by itself. It's never taken to overwrite an error
+  that other code stored, or that it left on an earlier run. A panic ends it, and so passes on what's
+  in its outer variables, but `os.Exit` and `log.Fatal` abandon that.
 - Once a closure that reads a variable has been made, or its address taken, every error in that
   variable counts as passed on. Slicing an array takes its address, and so does a method with a
   pointer receiver.

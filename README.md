@@ -53,6 +53,18 @@ FOLDER is the one that has go.mod, and is the working folder if you leave it out
 dependencies have to be in its vendor/. The standard library is read from $GOROOT, or else from
 /usr/local/go. errtrack writes no files, runs no other programs and doesn't use the network.
 
+## Closures
+An error that a closure stores in an outer variable is followed along the closure's own paths, and
+is **passed on as soon as other code could read it.** That's at once if another function literal
+reads the variable, or its address is taken. Otherwise it's where the closure ends or may wait,
+which is at any channel operation or call.
+
+Apart from built-ins, a call is only taken not to wait if it names a function or a method, gives it
+no function or channel, and that function:
+- returns an error, as g does in `err = f(); err = g()`,
+- is in bytes, errors, fmt, log, slog, os, path, filepath, strconv or strings, or
+- is in the same package, isn't recursive, and has nothing in it that may wait.
+
 ## How it works
 Stet finds and reads the files (src/go_module.stet). Go, in a sandbox, parses and type-checks them
 (src/typecheck), and cuts each function down to its error variables, calls and control statements

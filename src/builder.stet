@@ -14,6 +14,7 @@ type Builder {
   slot_count: Size,
   scopes: List<List<VariableId>> = [],  // the variables of each open scope, outermost first
   frame: Frame,
+  outer: List<VariableId>,         // the variables from around the graph's function that it follows
   inlined: List<FunctionId> = [],  // the literals that are part of this graph
   optional_defers: Size = 0,
 }
@@ -64,6 +65,7 @@ pub fn build(code: Code, variable_count: Size) -> List<Graph> {
       draft: Draft { function: function.name, variable_count },
       slot_count: variable_count,
       frame: Frame { function: id },
+      outer: function.unwatched,
     }
 
     builder.add(function.at, :passes)
@@ -151,6 +153,11 @@ fn Builder.share(edit self, variable: VariableId, at: Position) {
   @add(at, :shares(variable), Node { examines: [variable] })
 }
 
+// Adds a place where the function around this one may run, and read its own variables.
+fn Builder.give_way(edit self) {
+  if not @outer.is_empty() { @add(@function().at, :passes_on, Node { examines: @outer }) }
+}
+
 // Makes a closure, which may run at any time, and is checked by itself.
 fn Builder.enclose(edit self, literal: FunctionId) {
   function = @code.functions[literal]
@@ -163,7 +170,11 @@ fn Builder.invoke(edit self, literal: FunctionId) {
   function = @code.functions[literal]
 
   // The graph can't tell whether it would recover, and so where its panic would lead.
-  if function.has_panic and function.has_defer { return @enclose(literal) }
+  if function.has_panic and function.has_defer {
+    @give_way()
+    return @enclose(literal)
+  }
+
   @add(function.at, :runs_literal)
   @inline(literal, caller: @frame.on_panic())
 }
@@ -181,6 +192,10 @@ fn Builder.examine(edit self, id: ExpressionId) {
     :logic(condition) => {
       when_false = @decide(condition)
       @open.append(when_false)
+    }
+    :wait(operands) => {
+      for operand in operands { @examine(operand) }
+      @give_way()
     }
     :other(operands) => for operand in operands { @examine(operand) }
   }
@@ -266,13 +281,17 @@ fn Builder.assign(edit self, assignment: Assignment, write: Write) {
   for position, target in assignment.targets { @store(target, slots.get(position), write) }
 }
 
+fn Builder.follows(self, variable: VariableId) -> Bool {
+  @draft.locals.has(variable) or @outer.has(variable)
+}
+
 // `value` is none if what's stored isn't an error that's followed, as with nil.
 fn Builder.store(edit self, target: Target, value: Slot?, write: Write) {
   proved require if value is some(slot) { slot >= @draft.variable_count }
 
   if target.place is :new_variable(variable) { @declare(variable) }
   match target.place {
-    :variable(variable) | :new_variable(variable) if @draft.locals.has(variable) => {
+    :variable(variable) | :new_variable(variable) if @follows(variable) => {
       @add(target.at, :assigns(variable, write), match value {
         some(from) => Node { store: Store { to: variable, from }, clears: [from] }
         none => Node { clears: [variable] }
@@ -430,6 +449,7 @@ fn Builder.leave_function(edit self, way: WayOut, at: Position, take event: Even
     @add(at, event, Node { clears: variables.filter(variable => not results.has(variable)) })
     @jump_to(exit)
   } else {
+    @give_way()
     @add(at, event, Node { examines: results })
     @open = []
   }
@@ -441,6 +461,18 @@ fn Builder.add_exit(edit self, id: FunctionId) -> NodeId {
   @add_unlinked(function.body.end, :ends_function, Node { examines: function.results })
 }
 
+// Returns the node that the function's deferred calls come before. Its later returns go there too.
+fn Builder.exit(edit self) -> NodeId {
+  if @frame.exit is some(exit) { return exit }
+  var exit = @add_exit(@frame.function)
+  if not @outer.is_empty() {
+    exit = @add_unlinked(@function().at, :passes_on, Node { examines: @outer, next: [exit] })
+  }
+
+  @frame.exit = exit
+  exit
+}
+
 fn Builder.stop(edit self, stop: Stop) {
   @examine(stop.operands)
 
@@ -450,13 +482,15 @@ fn Builder.stop(edit self, stop: Stop) {
     return @leave_function(way, stop.at, :stops(stop.name))
   }
 
+  if stop.runs_deferred { @give_way() }
   @add(stop.at, :stops(stop.name))
   @open = []
 }
 
 fn Builder.postpone(edit self, statement: Defer) {
   @discard(statement.call, :deferred)
-  if statement.literal is none and statement.pointers.is_empty() { return }
+  awaited = if statement.may_wait { copy @outer } else { [] }
+  if statement.literal is none and statement.pointers.is_empty() and awaited.is_empty() { return }
   captures = if statement.literal is some(id) { copy @code.functions[id].captures } else { [] }
   pointers = statement.pointers.map(pointer => pointer.variable)
   reads = pointers + captures.filter(capture => capture.is_read).map(capture => capture.variable)
@@ -466,13 +500,12 @@ fn Builder.postpone(edit self, statement: Defer) {
   is_optional = @scopes.size > @frame.depth + 1
   is_worth_copies = not needs.is_empty() and @optional_defers < max_optional_defers
   if may_repeat or (is_optional and not is_worth_copies) {
-    for variable in reads { @share(variable, statement.at) }
+    for variable in reads + awaited { @share(variable, statement.at) }
     return
   }
 
   if is_optional { @optional_defers += 1 }
-  exit = @frame.exit else @add_exit(@frame.function)
-  @frame.exit = exit
+  exit = @exit()
   body = replace(edit @open, [])
   entry = @draft.nodes.size
   if statement.literal is some(literal) and can_inline(@code.functions[literal]) {
@@ -480,6 +513,7 @@ fn Builder.postpone(edit self, statement: Defer) {
     @inline(literal, caller: none)
   } else {
     @add(statement.at, :calls_deferred, Node { examines: reads })
+    if statement.may_wait { @give_way() }
   }
 
   @jump_to(exit)

@@ -491,7 +491,7 @@ test "a closure loses from an outer variable just what it would from its own res
     `err = nil`,
     `if maybe() { err = g() } else { return }`,
     `for range 3 { err = f() }`,
-    `saved := err; err = g(); use(saved)`,
+    `{ saved := err; err = g(); use(saved) }`,
     `{ err := f() }`,
     `func() { err = g() }()`,
     `defer func() { err = g() }()`,

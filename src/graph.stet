@@ -38,7 +38,7 @@ pub spec fn is_faithful(node: Node, event: Event, variable_count: Int) -> Bool {
     match event {
       :reads(named) | :shares(named) => is_read == (variable == named) and not is_replaced
       :assigns(named, _) => is_replaced == (variable == named) and not is_read
-      :runs_deferred | :calls_deferred => not is_replaced
+      :runs_deferred | :calls_deferred | :passes_on => not is_replaced
       :ends_scope | :may_loop => not is_read and node.store is none
       :returns | :stops(_) | :ends_function => node.store is none
       else => not is_read and not is_replaced
@@ -70,6 +70,7 @@ pub type Event =
   | calls(Origin)
   | reads(VariableId)
   | shares(VariableId)  // From here on, other code can read the variable at any time.
+  | passes_on           // Code that the graph doesn't show may read some variables here.
   | assigns(VariableId, Write)
   | discards(Discard)
   | answers(Test, Bool)

@@ -33,7 +33,9 @@ pub fn on_path(source: Declaration, graph: Graph, id: NodeId, holders: [Slot]) -
 // Returns the nearest node after `start` that reads the value which `variable` has there.
 fn next_read(graph: Graph, start: NodeId, variable: VariableId) -> NodeId? {
   reached = reachable(graph.nodes, [start], id => not graph.nodes[id].replaces(variable))
-  reached.keys().first_where(id => graph.nodes[id].reads(variable))
+  reached.keys().first_where(id => {
+    graph.nodes[id].reads(variable) and graph.steps[id].event is not :passes_on
+  })
 }
 
 // Looks past a node where the scope of the error's last holders ended.

@@ -35,15 +35,19 @@ func (c *Checker) Check(importPath string, find func(string) (*Package, error)) 
 	}
 
 	result.FilesChecked = len(pkg.Files)
+	waits := newWaits(pkg.Files, info)
 	for _, file := range pkg.Files {
 		for _, declaration := range file.Decls {
 			t := translator{
 				positions: c.checker.Positions,
 				info:      info,
+				waits:     waits,
 				ids:       map[*types.Var]Int{},
 				addressed: map[*ast.Ident]bool{},
+				readers:   map[Int]Position{},
 			}
 			t.declaration(declaration)
+			t.findUnwatched()
 			if len(t.out.Code.Functions) > 0 {
 				result.Declarations = append(result.Declarations, t.out)
 			}
@@ -74,8 +78,10 @@ func oneLine(text string) string {
 type translator struct {
 	positions *token.FileSet
 	info      *types.Info
+	waits     *waits
 	ids       map[*types.Var]Int
 	addressed map[*ast.Ident]bool // the mentions that take a variable's address
+	readers   map[Int]Position    // the literal that captures a variable to read it, or anyCode
 	name      string              // of the declaration
 	open      []*openFunction     // the functions around the code in hand, outermost first
 	out       Declaration
@@ -212,7 +218,34 @@ func (t *translator) mention(expr ast.Expr, isRead bool) (Mention, bool) {
 			f.Captures = append(f.Captures, capture)
 		}
 	}
+	if t.addressed[name] {
+		t.addReader(id, anyCode)
+	} else if isRead && t.innermost().captures(object) {
+		t.addReader(id, t.innermost().At)
+	}
 	return Mention{Variable: id, At: t.at(name.Pos())}, true
+}
+
+// anyCode is the reader of a variable whose address is taken, or that several literals read.
+var anyCode = Position{}
+
+func (t *translator) addReader(variable Int, reader Position) {
+	if other, isRead := t.readers[variable]; isRead && other != reader {
+		reader = anyCode
+	}
+	t.readers[variable] = reader
+}
+
+// findUnwatched has to wait until the declaration's last mention has been seen.
+func (t *translator) findUnwatched() {
+	for i := range t.out.Code.Functions {
+		f := &t.out.Code.Functions[i]
+		for _, capture := range f.Captures {
+			if reader, isRead := t.readers[capture.Variable]; !capture.IsRead && (!isRead || reader == f.At) {
+				f.Unwatched = append(f.Unwatched, capture.Variable)
+			}
+		}
+	}
 }
 
 func (t *translator) variables(tuple *types.Tuple) (ids []Int) {
@@ -245,6 +278,14 @@ func (t *translator) uses(exprs ...ast.Expr) Int {
 	return add[Expression](&t.out.Code.Expressions, ExpressionOther{t.operands(exprs...)})
 }
 
+// wait is like uses, for an expression that goes on to wait.
+func (t *translator) wait(exprs ...ast.Expr) Int {
+	return add[Expression](&t.out.Code.Expressions, ExpressionWait{t.operands(exprs...)})
+}
+
+// mayWait only answers for a literal's code, since no other function has outer variables.
+func (t *translator) mayWait(node ast.Node) bool { return len(t.open) > 1 && t.waits.at(node) }
+
 // operands returns the outermost essential expressions in exprs, from left to right.
 func (t *translator) operands(exprs ...ast.Expr) (ids []Int) {
 	for _, expr := range exprs {
@@ -275,6 +316,8 @@ func (t *translator) essential(expr ast.Expr) (Int, bool) {
 	case *ast.UnaryExpr:
 		if expr.Op == token.AND {
 			t.takeAddress(expr.X)
+		} else if t.mayWait(expr) {
+			return t.wait(expr.X), true
 		}
 	case *ast.SliceExpr:
 		t.takeAddressInside(expr.X)
@@ -286,7 +329,13 @@ func (t *translator) essential(expr ast.Expr) (Int, bool) {
 		if literal, ok := ast.Unparen(expr.Fun).(*ast.FuncLit); ok {
 			return t.invoke(expr, literal), true
 		}
-		return t.call(expr, append([]ast.Expr{expr.Fun}, expr.Args...))
+		operands := append([]ast.Expr{expr.Fun}, expr.Args...)
+		if !t.mayWait(expr) {
+			return t.call(expr, operands)
+		} else if t.canFail(expr) {
+			return t.failingCall(expr, []Int{t.wait(operands...)}), true
+		}
+		return t.wait(operands...), true
 	case *ast.BinaryExpr:
 		if expr.Op == token.LAND || expr.Op == token.LOR {
 			return add[Expression](&t.out.Code.Expressions, ExpressionLogic{t.condition(expr)}), true
@@ -331,18 +380,26 @@ func hasPointerReceiver(function *types.Func) bool {
 	return false
 }
 
-// calleeName returns a name such as "recover", "os.Exit" or "(*log.Logger).Fatal". It returns ""
-// for the call of a function value.
-func (t *translator) calleeName(call *ast.CallExpr) string {
+// calleeOf returns what a call names, if anything.
+func calleeOf(call *ast.CallExpr, info *types.Info) types.Object {
 	function := ast.Unparen(call.Fun)
-	if generic, ok := function.(*ast.IndexExpr); ok {
+	switch generic := function.(type) {
+	case *ast.IndexExpr:
+		function = generic.X
+	case *ast.IndexListExpr:
 		function = generic.X
 	}
 	name, _ := function.(*ast.Ident)
 	if selector, ok := function.(*ast.SelectorExpr); ok {
 		name = selector.Sel
 	}
-	switch callee := t.info.Uses[name].(type) {
+	return info.Uses[name]
+}
+
+// calleeName returns a name such as "recover", "os.Exit" or "(*log.Logger).Fatal". It returns ""
+// for the call of a function value.
+func (t *translator) calleeName(call *ast.CallExpr) string {
+	switch callee := calleeOf(call, t.info).(type) {
 	case *types.Builtin:
 		return callee.Name()
 	case *types.Func:
@@ -444,6 +501,92 @@ func errorResults(result types.Type) (positions []Int) {
 	return positions
 }
 
+// Waits
+
+// A waits knows where a package's code may wait, and so let another function's code run.
+type waits struct {
+	info   *types.Info
+	bodies map[types.Object]*ast.BlockStmt
+	known  map[*ast.BlockStmt]bool
+}
+
+func newWaits(files []*ast.File, info *types.Info) *waits {
+	w := &waits{info, map[types.Object]*ast.BlockStmt{}, map[*ast.BlockStmt]bool{}}
+	for _, file := range files {
+		for _, declaration := range file.Decls {
+			if function, ok := declaration.(*ast.FuncDecl); ok {
+				w.bodies[info.Defs[function.Name]] = function.Body
+			}
+		}
+	}
+	return w
+}
+
+// at leaves out what the node's own parts do.
+func (w *waits) at(node ast.Node) bool {
+	switch node := node.(type) {
+	case *ast.SendStmt, *ast.SelectStmt:
+		return true
+	case *ast.UnaryExpr:
+		return node.Op == token.ARROW
+	case *ast.RangeStmt:
+		_, isGeneric := types.Unalias(w.info.TypeOf(node.X)).(*types.TypeParam)
+		return isGeneric || w.mayBeFunctionOrChannel(node.X)
+	case *ast.CallExpr:
+		return w.atCall(node)
+	}
+	return false
+}
+
+var plainPackages = regexp.MustCompile(`^(bytes|errors|fmt|log(/slog)?|os|path(/filepath)?|strconv|strings)$`)
+
+func (w *waits) atCall(call *ast.CallExpr) bool {
+	if literal, ok := ast.Unparen(call.Fun).(*ast.FuncLit); ok {
+		return w.inside(literal.Body)
+	}
+	switch callee := calleeOf(call, w.info).(type) {
+	case *types.Builtin:
+		return callee.Name() == "close"
+	case *types.Func:
+		if slices.ContainsFunc(call.Args, w.mayBeFunctionOrChannel) {
+			return true
+		}
+		// The only method that has no package is error's.
+		isPlain := callee.Pkg() == nil || plainPackages.MatchString(callee.Pkg().Path())
+		if isPlain || len(errorResults(w.info.TypeOf(call))) > 0 {
+			return false
+		}
+		body := w.bodies[callee.Origin()]
+		return body == nil || w.inside(body)
+	}
+	return !w.info.Types[call.Fun].IsType()
+}
+
+func (w *waits) inside(body *ast.BlockStmt) bool {
+	if _, isKnown := w.known[body]; !isKnown {
+		w.known[body] = true // A function that calls itself is taken to wait.
+		for node := range ast.Preorder(body) {
+			if w.at(node) {
+				return true
+			}
+		}
+		w.known[body] = false
+	}
+	return w.known[body]
+}
+
+func (w *waits) mayBeFunctionOrChannel(expr ast.Expr) bool {
+	kind := w.info.TypeOf(expr)
+	if kind == nil {
+		return true
+	}
+	switch kind.Underlying().(type) {
+	case *types.Signature, *types.Chan:
+		return true
+	}
+	return false
+}
+
 // Conditions
 
 // constant returns nil unless an expression's value is known. That of a constant from C isn't, and
@@ -532,7 +675,7 @@ func (t *translator) statement(statement ast.Stmt, label *string) []Statement {
 		}
 		return []Statement{StatementEvaluate{t.value(s.X)}}
 	case *ast.SendStmt:
-		return []Statement{StatementEvaluate{t.uses(s.Chan, s.Value)}}
+		return []Statement{StatementEvaluate{t.wait(s.Chan, s.Value)}}
 	case *ast.IncDecStmt:
 		return []Statement{StatementEvaluate{t.uses(s.X)}}
 	case *ast.GoStmt:
@@ -618,12 +761,17 @@ func (t *translator) rangeLoop(s *ast.RangeStmt, label *string) []Statement {
 	body := t.block(s.Body)
 	t.beginWith(&body, targets)
 	hasItem := Test{At: t.at(s.Pos()), Question: QuestionHasItem{quote(s.X)}, Operand: t.uses()}
-	return t.scoped(s, []Int{setup}, StatementRepeat{Loop{
+	var after []Statement
+	if t.mayWait(s) {
+		// An iterator's code runs before each turn, and after a break too.
+		hasItem.Operand, after = t.wait(), []Statement{StatementEvaluate{t.wait()}}
+	}
+	return append(t.scoped(s, []Int{setup}, StatementRepeat{Loop{
 		Label:     label,
 		At:        t.at(s.Pos()),
 		Condition: add[Condition](&t.out.Code.Conditions, ConditionLeaf{hasItem}),
 		Body:      body,
-	}})
+	}}), after...)
 }
 
 // clause translates a case that may be chosen once exprs are evaluated, or else a default.
@@ -714,6 +862,7 @@ func (t *translator) selectSwitch(s *ast.SelectStmt, label *string) []Statement 
 		}
 		choice.Clauses = append(choice.Clauses, clause)
 	}
+	setup = append(setup, add[Statement](&t.out.Code.Statements, StatementEvaluate{t.wait()}))
 	return t.scoped(s, setup, StatementChoose{choice})
 }
 
@@ -773,7 +922,7 @@ func (t *translator) stop(expr ast.Expr) (Stop, bool) {
 
 func (t *translator) postpone(s *ast.DeferStmt) Defer {
 	t.innermost().HasDefer = true
-	statement := Defer{At: t.at(s.Pos())}
+	statement := Defer{At: t.at(s.Pos()), MayWait: t.mayWait(s.Call)}
 	var operands []ast.Expr
 	if literal, ok := ast.Unparen(s.Call.Fun).(*ast.FuncLit); ok {
 		id := t.literal(literal)
@@ -786,6 +935,7 @@ func (t *translator) postpone(s *ast.DeferStmt) Defer {
 		if unary, ok := ast.Unparen(argument).(*ast.UnaryExpr); ok && unary.Op == token.AND {
 			if mention, ok := t.mention(unary.X, true); ok {
 				t.mention(unary.X, false) // The call may assign to it too.
+				t.addReader(mention.Variable, anyCode)
 				statement.Pointers = append(statement.Pointers, mention)
 				continue
 			}

@@ -37,6 +37,7 @@ pub data Function {
   parameters: List<VariableId>,
   results: List<VariableId>,  // Only named results are variables.
   captures: List<Capture>,
+  unwatched: List<VariableId>,  // those that it assigns to, and no other literal or pointer reads
   has_goto: Bool,
   has_defer: Bool,
   has_panic: Bool,         // in its own code, or in a literal that it defers or calls on the spot
@@ -54,6 +55,7 @@ pub type Expression =
   | invoked(FunctionId)  // a literal that's called on the spot. It comes after its arguments.
   | call(Call)
   | logic(ConditionId)         // && or ||, which may skip its right side
+  | wait(List<ExpressionId>)   // It uses these, and then may wait while other code runs.
   | other(List<ExpressionId>)  // anything else, with the parts that it uses, in order
 
 pub data Mention { variable: VariableId, at: Position }
@@ -100,6 +102,7 @@ pub data Defer {
   literal: FunctionId?,     // the function that's called, if it's written in the statement
   pointers: List<Mention>,  // the arguments of the form &err
   call: ExpressionId,       // Its operands leave out those two.
+  may_wait: Bool,
 }
 
 pub data Block { statements: List<StatementId>, end: Position }
