@@ -153,6 +153,55 @@ test "a closure's error that's examined between its two stores isn't reported" w
   expect_result([("m/a.go", source)], CommandResult { stderr: "errtrack: 0 findings in 1 file\n" })
 }
 
+// Checks a Save whose deferred literal has three lines before it overwrites the result.
+fn expect_deferred_overwrite(lines: Str, step: Str) {
+  source = """
+    package m
+
+    import ("log"; "os")
+
+    func Save(file *os.File, verbose bool) (err error) \{
+      defer func() \{
+        {lines}
+        err = file.Close()
+      }()
+      return f()
+    }
+
+    func f() error \{ return nil }
+    """
+
+  expected = """
+    a.go:12:10: overwritten: the error from f is lost at line 10, in Save
+        12:10  f returns an error
+        12:3   it is stored in err
+        12:3   the function starts to return
+        6:3    the deferred function runs
+        {step}
+        10:5   err is assigned again
+    """
+
+  expect_result([("m/a.go", source)], CommandResult {
+    exit_code: 1,
+    stdout: "{expected}\n\n",
+    stderr: "errtrack: 1 finding in 1 file\n",
+  })
+}
+
+test "a deferred function that tests a flag can still overwrite the result" with scenarios {
+  expect_deferred_overwrite(
+    "if verbose \{\nlog.Println(\"closing\")\n}",
+    "7:8    `verbose` is false",
+  )
+}
+
+test "a deferred function that calls recover can still overwrite the result" with scenarios {
+  expect_deferred_overwrite(
+    "if r := recover(); r != nil \{\nlog.Println(r)\n}",
+    "7:24   `r != nil` is false",
+  )
+}
+
 test "routine prints are counted, and --all shows them" with scenarios {
   with_files([("m/a.go", `package m; import "fmt"; func A() { fmt.Println() }`)], () => {
     expect run_command("m")
