@@ -799,6 +799,99 @@ test "the deferred code of a function that never returns is judged as if a panic
   expect mix_ups("{start} {endless} }") == mix_ups("{start} panic(1) }")
 }
 
+// Deferred literals that test a flag or call recover
+
+fn deferring(body: Str) -> Text {
+  "import \"os\"; func a(flag bool, other error) (err error) \{ {body} }"
+}
+
+test "what else a deferred literal tests doesn't change what it always overwrites" {
+  unrelated = each(
+    `if flag { use() }`,
+    `for flag {}`,
+    `switch { case !flag && maybe(): use(other) }`,
+    `if flag { other = nil }`,
+    `if flag { os.Exit(1) }`,
+    `recover()`,
+    `if r := recover(); r != nil { panic(r) }`,
+    `if recover() != nil { select {} }`,
+    `func() { if flag { use() } }()`,
+    `defer func() { recover() }()`,
+  )
+
+  overwrite = each(
+    "err = g()",
+    "err = nil; g()",
+    "err = g()\nerr = g(); use(err)",
+    "if maybe() \{ err = g() } else \{\nerr = nil }",
+    "defer func() \{ err = g() }()",
+  )
+
+  before = each("", `defer func() { err = nil }()`, `defer func() { use(err) }()`)
+  plain = "{before}\ndefer func() \{ ABOVE\n{overwrite}; BELOW }()\nreturn f()"
+  (above, below) = each((unrelated, ""), ("", unrelated))
+  expect ends(deferring(plain.replace("ABOVE", above).replace("BELOW", below)))
+    == ends(deferring(plain.replace("ABOVE", "").replace("BELOW", "")))
+}
+
+test "a deferred literal with a result of its own can overwrite its function's" {
+  expect ends(deferring("defer func() (e error) \{\nerr = nil; return }()\nreturn f()"))
+    == [(1, 1), (3, 2)]
+}
+
+test "such a literal overwrites nothing unless it does so on every path, and unexamined" {
+  body = each(
+    `if !flag { err = g() }`,
+    `if flag { return }; err = g()`,
+    `if recover() != nil { err = g() }`,
+    `if r := recover(); r == nil { return }; err = g()`,
+    `if recover() != nil { err = g(); return }; panic(1)`,
+    `if flag { use(err) }; err = g()`,
+    `if recover() != nil { use(err) }; err = g()`,
+    `if flag { use() }; saved := err; err = g(); use(saved)`,
+    `if flag { use() }; other, err = err, g(); use(other)`,
+    `if flag { err = g() }; other = nil`,
+    `recover(); defer func() { if flag { err = g() } }()`,
+  )
+
+  expect ends(deferring("defer func() \{ {body} }(); return f()")).is_empty()
+  expect ends(deferring("defer func() \{ {body} }(); err = f(); panic(1)")).is_empty()
+}
+
+test "an assignment under a flag or a recovered panic isn't where such a literal overwrites" {
+  (first, second, places) = each(
+    (`if flag { err = nil }`, `err = nil`, [3]),
+    (`if recover() != nil { err = nil }`, `err = nil`, [3]),
+    (`if r := recover(); r != nil { err = nil; return }`, `err = nil`, [3]),
+    (`var r = recover(); if nil == r { err = nil } else {`, `err = nil }`, [2]),
+    // No flag decides these two, and one of the next two has to happen.
+    (`if maybe() { err = nil }; recover()`, `err = nil`, [2, 3]),
+    (`if flag { err = nil } else {`, `err = nil }; err = nil`, [2, 3]),
+  )
+
+  found = ends(deferring("defer func() \{\n{first}\n{second} }()\nreturn f()"))
+  expect found.map(((_, loss)) => loss) == places[..]
+}
+
+test "such a literal leaves alone the errors in its other variables" {
+  stop = each(`if flag { os.Exit(1) }`, `if recover() != nil { for {} }`, `if flag { other = nil }`)
+  literal = "defer func() \{ {stop}; err = nil }()"
+  expect ends(deferring("defer use(&other); {literal}; other = f(); return")).is_empty()
+  expect ends(deferring("defer func() \{ other = nil }()\n{literal}\nother = f(); return"))
+    == [(3, 1)]
+}
+
+test "such a literal's own errors are reported once, even where it can't be reached" {
+  literal = "defer func() \{\nf()\nif flag \{ other = f()\nother = g() }; err = nil }()"
+  expect ends(deferring(each("{literal}; return", "return; {literal}; return"))) == [(2, 2), (3, 4)]
+}
+
+test "such a literal can overwrite a closure's error in an outer variable" {
+  expect ends(
+    deferring("use(func() \{ defer func() \{ recover()\nerr = g() }()\nerr = f() }); return")
+  ) == [(3, 2)]
+}
+
 // Calls that never return
 
 test "a path ends at a call that never returns" {

@@ -310,7 +310,11 @@ def defer(outer, depth):
         return f"«postpone(@, &{name});»defer useAt(&{name})"
 
     scope = literal_scope(outer, returning, may_panic=outer.function.may_panic)
-    body = function_body([block(scope, depth)], "")
+    lines = [block(scope, depth)]
+    if rng.random() < 0.1:
+        outer.function.has_loose_closure = True
+        lines.insert(rng.randint(0, 1), f"if recover() != nil {block(scope, 0)}")
+    body = function_body(lines, "")
     outer.function.has_loose_closure |= outer.depth > 1 and not scope.function.captures
     needs = "".join(f", &{name}" for name in sorted(scope.function.captures))
     return f"«postpone(@{needs});»defer func() {body}()"
