@@ -42,8 +42,11 @@
 - A literal that's called on the spot, as in `func() { … }()`, is an exception. Its code is part of
   the path, unless it has both a `defer` and a panic.
 - A `defer` is the other exception. It runs at the end of each path that passed it, and sees only
-  the variable's last error. If it's a literal, its code is part of the path, unless it calls
-  `recover`, tests an outer flag or has a named error result.
+  the variable's last error. If it's a literal, its code is part of the path.
+- If that literal calls `recover`, tests an outer flag or has a named error result, it only
+  overwrites a variable that every path through it assigns before reading. A path that panics, exits
+  or never ends doesn't count. An assignment after `recover() != nil` isn't given as the place, and
+  one under a flag only is if they all are. To its other variables it's a closure that runs there.
 - But a `defer` is like any other closure if it's in a loop or in a function with a `goto`, or if
   it's in a branch and comes after four such others that use error variables.
 - `&&` and `||` can skip their right side, so `a != nil || b != nil` loses b when a isn't nil. In

@@ -2,13 +2,15 @@
 import ./draft { Deferred, Draft }
 import ./flow { Node, NodeId, Slot, Store }
 import ./graph { Discard, Event, Graph, Origin, Step, Write, is_faithful }
+import ./overwrites { Overwrites }
 import ./tree {
   Assignment, Block, Code, ConditionId, Defer, Destination, ExpressionId, Function, FunctionId,
-  Jump, Loop, Position, StatementId, Stop, Switch, Target, VariableId,
+  Jump, Loop, Position, StatementId, Stop, Switch, Target, Test, VariableId,
 }
 
 type Builder {
   code: read Code,
+  overwrites: read Map<FunctionId, Overwrites>,  // for each deferred literal that's doubtful
   draft: Draft,
   open: List<NodeId> = [],  // Control goes from each of these to the next node that's added.
   slot_count: Size,
@@ -17,12 +19,20 @@ type Builder {
   outer: List<VariableId>,         // the variables from around the graph's function that it follows
   inlined: List<FunctionId> = [],  // the literals that are part of this graph
   optional_defers: Size = 0,
+  gaps: Gaps = Gaps {},
 }
   claim @draft.is_faithful() and @draft.variable_count <= @slot_count
   claim every method { @draft.variable_count == old @draft.variable_count }
 
 // Each defer that a path may skip can double the graph. Any more are treated as other closures are.
 const max_optional_defers = 4
+
+// What the graph doesn't follow of the deferred literals around the code in hand.
+data Gaps {
+  variables: Set<VariableId> = Set(),
+  assignments: Set<Position> = Set(),  // They aren't taken to overwrite.
+  is_doubtful: Bool = false,           // Nor is an error lost by an exit or a recovered panic.
+}
 
 // What belongs to the function in hand, which may be a literal inside the graph's own.
 data Frame {
@@ -56,25 +66,64 @@ data Breakable {
 
 pub fn build(code: Code, variable_count: Size) -> List<Graph> {
   var graphs = List<Graph>(), inlined = Set<FunctionId>()
+  overwrites = find_overwrites(code, variable_count)
 
   // Backwards, a function comes before the literals in it, so it's known which ones it took in.
   for id, function in reverse code.functions {
     if inlined.has(id) { continue }
     var builder = Builder {
       code,
+      overwrites,
       draft: Draft { function: function.name, variable_count },
       slot_count: variable_count,
       frame: Frame { function: id },
       outer: function.unwatched,
     }
 
-    builder.add(function.at, :passes)
-    builder.function_body()
+    graphs.push(builder.graph())
     inlined.extend(builder.inlined)
-    graphs.push(builder.draft.unfold())
   }
 
   graphs
+}
+
+// What a literal does once it has detected a panic doesn't happen on a return, but the graph would
+// show a path from one to the other.
+fn is_doubtful(literal: Function) -> Bool {
+  literal.may_detect_panic or not literal.results.is_empty()
+}
+
+fn find_overwrites(code: Code, variable_count: Size) -> Map<FunctionId, Overwrites> {
+  var overwrites = Map<FunctionId, Overwrites>()
+
+  // A statement comes after those inside it, so a literal's own defers are known by its turn.
+  for statement in code.statements {
+    :postpone(Defer { literal: some(id), .. }) = statement else continue
+    literal = code.functions[id]
+    if not is_doubtful(literal) { continue }
+    assigned = literal.assigned_captures()
+    var builder = Builder {
+      code,
+      overwrites,
+      draft: Draft { function: literal.name, variable_count, locals: Set.of(assigned) },
+      slot_count: variable_count,
+      frame: Frame { function: id },
+      outer: [],
+    }
+
+    graph = builder.graph()
+    overwrites[id] = Overwrites.of(graph, assigned)
+  }
+
+  overwrites
+}
+
+fn Builder.graph(edit self) -> Graph {
+  claim result.variable_count == @draft.variable_count
+
+  @add(@function().at, :passes)
+  @function_body()
+  @draft.unfold()
 }
 
 // Nodes
@@ -158,6 +207,13 @@ fn Builder.give_way(edit self) {
   if not @outer.is_empty() { @add(@function().at, :passes_on, Node { examines: @outer }) }
 }
 
+// Passes every error on, where a doubtful literal's path may be one that no return takes.
+fn Builder.give_up_if_doubtful(edit self, at: Position) {
+  if @gaps.is_doubtful {
+    @add(at, :passes_on, Node { examines: @draft.locals.keys() + @outer })
+  }
+}
+
 // Makes a closure, which may run at any time, and is checked by itself.
 fn Builder.enclose(edit self, literal: FunctionId) {
   function = @code.functions[literal]
@@ -176,6 +232,7 @@ fn Builder.invoke(edit self, literal: FunctionId) {
   }
 
   @add(function.at, :runs_literal)
+  @inlined.push(literal)
   @inline(literal, caller: @frame.on_panic())
 }
 
@@ -233,15 +290,20 @@ fn Builder.discard(edit self, id: ExpressionId, how: Discard) {
   @add(call.at, :discards(how), Node { clears: @load(id).values() })
 }
 
+fn Builder.answer(edit self, asked: Test, answer: Bool) {
+  @add(asked.at, :answers(asked, answer))
+  if asked.subject == :panic(answer) { @give_up_if_doubtful(asked.at) }
+}
+
 // Leaves open the paths on which a condition is true, and returns the ends of the others.
 fn Builder.decide(edit self, id: ConditionId) -> List<NodeId> {
   match @code.conditions[id] {
     :leaf(leaf) => {
       @examine(leaf.operand)
       fork = copy @open
-      @add(leaf.at, :answers(leaf, false))
+      @answer(leaf, false)
       when_false = replace(edit @open, fork)
-      @add(leaf.at, :answers(leaf, true))
+      @answer(leaf, true)
       when_false
     }
     :constant(value) => if value { [] } else { replace(edit @open, []) }
@@ -282,7 +344,7 @@ fn Builder.assign(edit self, assignment: Assignment, write: Write) {
 }
 
 fn Builder.follows(self, variable: VariableId) -> Bool {
-  @draft.locals.has(variable) or @outer.has(variable)
+  (@draft.locals.has(variable) or @outer.has(variable)) and not @gaps.variables.has(variable)
 }
 
 // `value` is none if what's stored isn't an error that's followed, as with nil.
@@ -292,6 +354,10 @@ fn Builder.store(edit self, target: Target, value: Slot?, write: Write) {
   if target.place is :new_variable(variable) { @declare(variable) }
   match target.place {
     :variable(variable) | :new_variable(variable) if @follows(variable) => {
+      if @gaps.assignments.has(target.at) {
+        @add(target.at, :passes_on, Node { examines: [variable] })
+      }
+
       @add(target.at, :assigns(variable, write), match value {
         some(from) => Node { store: Store { to: variable, from }, clears: [from] }
         none => Node { clears: [variable] }
@@ -482,7 +548,7 @@ fn Builder.stop(edit self, stop: Stop) {
     return @leave_function(way, stop.at, :stops(stop.name))
   }
 
-  if stop.runs_deferred { @give_way() }
+  if stop.runs_deferred { @give_way() } else { @give_up_if_doubtful(stop.at) }
   @add(stop.at, :stops(stop.name))
   @open = []
 }
@@ -508,9 +574,15 @@ fn Builder.postpone(edit self, statement: Defer) {
   exit = @exit()
   body = replace(edit @open, [])
   entry = @draft.nodes.size
-  if statement.literal is some(literal) and can_inline(@code.functions[literal]) {
+  if statement.literal is some(literal) and not @overwrites.has(literal) {
     @add(statement.at, :runs_deferred, Node { examines: pointers })
+    @inlined.push(literal)
     @inline(literal, caller: none)
+  } else if statement.literal is some(literal) and not @overwrites[literal].variables.is_empty() {
+    unfollowed = needs.filter(variable => not @overwrites[literal].variables.has(variable))
+    examines = pointers + reads.filter(variable => unfollowed.has(variable))
+    @add(statement.at, :runs_deferred, Node { examines })
+    @inline_in_part(literal, unfollowed)
   } else {
     @add(statement.at, :calls_deferred, Node { examines: reads })
     if statement.may_wait { @give_way() }
@@ -522,15 +594,24 @@ fn Builder.postpone(edit self, statement: Defer) {
   @add(statement.at, :passes)
 }
 
-// What a literal does once it has detected a panic doesn't happen on a return, but the graph would
-// show a path from one to the other.
-fn can_inline(literal: Function) -> Bool {
-  not literal.may_detect_panic and literal.results.is_empty()
+// Adds the code of a deferred literal, with gaps for the variables that aren't followed there.
+fn Builder.inline_in_part(edit self, literal: FunctionId, unfollowed: [VariableId]) {
+  gaps = copy @gaps
+  optional_defers = @optional_defers
+  @gaps.variables.extend(unfollowed)
+  if @overwrites.get(literal) is some(overwrites) {
+    @gaps.assignments.add_all(overwrites.spared)
+    @gaps.is_doubtful = true
+  }
+
+  // It's left out of `inlined`, so that what the gaps hide is found when it's checked by itself.
+  @inline(literal, caller: none)
+  @gaps = gaps
+  @optional_defers = optional_defers  // Its own have all run.
 }
 
 // Adds a literal's code, as if it were called here.
 fn Builder.inline(edit self, literal: FunctionId, caller: WayOut?) {
-  @inlined.push(literal)
   exit = @add_exit(literal)
   outer = replace(edit @frame, Frame { function: literal, depth: @scopes.size, exit, caller })
   @function_body()

@@ -244,7 +244,9 @@ pub fn find(source: Declaration) -> List<Finding> {
     findings.append(find_in(source, aliases, graph))
   }
 
-  findings.sort_by(finding => (finding.call.at, finding.loss.at))
+  // A deferred literal may be in its function's graph, and have one of its own too.
+  findings.sort_by(finding => (finding.call.at, finding.loss.at, finding.callee[..]))
+  findings.dedup_by(finding => (finding.call.at, finding.loss.at, finding.callee[..]))
   findings
 }
 

@@ -811,7 +811,6 @@ test "what else a deferred literal tests doesn't change what it always overwrite
     `for flag {}`,
     `switch { case !flag && maybe(): use(other) }`,
     `if flag { other = nil }`,
-    `if flag { os.Exit(1) }`,
     `recover()`,
     `if r := recover(); r != nil { panic(r) }`,
     `if recover() != nil { select {} }`,
@@ -832,6 +831,12 @@ test "what else a deferred literal tests doesn't change what it always overwrite
   (above, below) = each((unrelated, ""), ("", unrelated))
   expect ends(deferring(plain.replace("ABOVE", above).replace("BELOW", below)))
     == ends(deferring(plain.replace("ABOVE", "").replace("BELOW", "")))
+}
+
+test "an exit under a flag hides no overwrite, and abandons the literal's own error" {
+  exit = `if flag { os.Exit(1) }`
+  expect ends(deferring("defer func() \{ {exit}\nerr = g()\n{exit} }()\nreturn f()"))
+    == [(2, 3), (4, 2)]
 }
 
 test "a deferred literal with a result of its own can overwrite its function's" {

@@ -60,9 +60,7 @@ pub type Aliases { set_at_any_time: Set<VariableId>, set_by_defer: Set<VariableI
 
 pub fn Aliases.of(code: Code) -> Aliases {
   var set_at_any_time = Set<VariableId>(), set_by_defer = Set<VariableId>()
-  for capture in code.functions.flat_map(function => function.captures) {
-    if not capture.is_read { set_at_any_time.add(capture.variable) }
-  }
+  for function in code.functions { set_at_any_time.extend(function.assigned_captures()) }
 
   for expression in code.expressions {
     if expression is :address(mention) { set_at_any_time.add(mention.variable) }

@@ -45,6 +45,7 @@ func (c *Checker) Check(importPath string, find func(string) (*Package, error)) 
 				ids:       map[*types.Var]Int{},
 				addressed: map[*ast.Ident]bool{},
 				readers:   map[Int]Position{},
+				recovered: map[types.Object]bool{},
 			}
 			t.declaration(declaration)
 			t.findUnwatched()
@@ -80,10 +81,11 @@ type translator struct {
 	info      *types.Info
 	waits     *waits
 	ids       map[*types.Var]Int
-	addressed map[*ast.Ident]bool // the mentions that take a variable's address
-	readers   map[Int]Position    // the literal that captures a variable to read it, or anyCode
-	name      string              // of the declaration
-	open      []*openFunction     // the functions around the code in hand, outermost first
+	addressed map[*ast.Ident]bool   // the mentions that take a variable's address
+	readers   map[Int]Position      // the literal that captures a variable to read it, or anyCode
+	recovered map[types.Object]bool // whether a variable was last given recover's result
+	name      string                // of the declaration
+	open      []*openFunction       // the functions around the code in hand, outermost first
 	out       Declaration
 }
 
@@ -619,35 +621,50 @@ func (t *translator) condition(expr ast.Expr) Int {
 	case binary != nil && binary.Op == token.LOR:
 		condition = ConditionEither{t.condition(binary.X), t.condition(binary.Y)}
 	default:
-		if flag, ok := expr.(*ast.Ident); ok && t.innermost().captures(t.info.Uses[flag]) {
-			t.innermost().MayDetectPanic = true
-		}
-		condition = ConditionLeaf{Test{
+		test := Test{
 			At:       t.at(expr.Pos()),
 			Question: QuestionIsTrue{quote(expr)},
 			Operand:  t.uses(expr),
-			NilCheck: t.nilCheck(binary),
-		}}
+			Subject:  SubjectOther{},
+		}
+		if flag, ok := expr.(*ast.Ident); ok && t.innermost().captures(t.info.Uses[flag]) {
+			t.innermost().MayDetectPanic, test.Subject = true, SubjectFlag{}
+		} else if tested := t.comparedWithNil(binary); t.isRecovered(tested) {
+			test.Subject = SubjectPanic{binary.Op == token.NEQ}
+		} else if mention, ok := t.mention(tested, true); ok {
+			test.NilCheck = &NilCheck{Variable: mention.Variable, IsNilWhen: binary.Op == token.EQL}
+		}
+		condition = ConditionLeaf{test}
 	}
 	return add(&t.out.Code.Conditions, condition)
 }
 
-func (t *translator) nilCheck(comparison *ast.BinaryExpr) *NilCheck {
-	if comparison == nil {
-		return nil
+// comparedWithNil returns the other side of a comparison with nil, if it is one.
+func (t *translator) comparedWithNil(comparison *ast.BinaryExpr) ast.Expr {
+	switch {
+	case comparison != nil && t.info.Types[comparison.X].IsNil():
+		return comparison.Y
+	case comparison != nil && t.info.Types[comparison.Y].IsNil():
+		return comparison.X
 	}
-	tested, against := comparison.X, comparison.Y
-	if t.info.Types[tested].IsNil() {
-		tested, against = against, tested
+	return nil
+}
+
+func (t *translator) isRecovered(value ast.Expr) bool {
+	switch value := ast.Unparen(value).(type) {
+	case *ast.Ident:
+		return t.recovered[t.info.Uses[value]]
+	case *ast.CallExpr:
+		return t.calleeName(value) == "recover"
 	}
-	if !t.info.Types[against].IsNil() {
-		return nil
+	return false
+}
+
+func (t *translator) noteRecovered(target ast.Expr, values []ast.Expr) {
+	name, _ := target.(*ast.Ident)
+	if object := t.info.ObjectOf(name); object != nil && len(values) == 1 {
+		t.recovered[object] = t.isRecovered(values[0])
 	}
-	mention, ok := t.mention(tested, true)
-	if !ok {
-		return nil
-	}
-	return &NilCheck{Variable: mention.Variable, IsNilWhen: comparison.Op == token.EQL}
 }
 
 // Statements
@@ -687,6 +704,7 @@ func (t *translator) statement(statement ast.Stmt, label *string) []Statement {
 		if s.Tok != token.ASSIGN && s.Tok != token.DEFINE {
 			return []Statement{StatementEvaluate{t.uses(s.Lhs[0], s.Rhs[0])}}
 		}
+		t.noteRecovered(s.Lhs[0], s.Rhs)
 		return []Statement{StatementAssign{Assignment{t.targets(s.Lhs...), t.values(s.Rhs)}}}
 	case *ast.DeclStmt:
 		return t.variableSpecs(s.Decl.(*ast.GenDecl))
@@ -760,7 +778,12 @@ func (t *translator) rangeLoop(s *ast.RangeStmt, label *string) []Statement {
 	}
 	body := t.block(s.Body)
 	t.beginWith(&body, targets)
-	hasItem := Test{At: t.at(s.Pos()), Question: QuestionHasItem{quote(s.X)}, Operand: t.uses()}
+	hasItem := Test{
+		At:       t.at(s.Pos()),
+		Question: QuestionHasItem{quote(s.X)},
+		Operand:  t.uses(),
+		Subject:  SubjectOther{},
+	}
 	var after []Statement
 	if t.mayWait(s) {
 		// An iterator's code runs before each turn, and after a break too.
@@ -952,6 +975,7 @@ func (t *translator) variableSpecs(declaration *ast.GenDecl) (statements []State
 	}
 	for _, spec := range declaration.Specs {
 		spec := spec.(*ast.ValueSpec)
+		t.noteRecovered(spec.Names[0], spec.Values)
 		assignment := Assignment{Values: t.values(spec.Values)}
 		for _, name := range spec.Names {
 			assignment.Targets = append(assignment.Targets, t.targets(name)...)

@@ -48,6 +48,10 @@ pub data Function {
 // A variable of an enclosing function that a literal mentions. It may only be assigned to.
 pub data Capture { variable: VariableId, is_read: Bool }
 
+pub fn Function.assigned_captures(self) -> List<VariableId> {
+  @captures.filter(capture => not capture.is_read).map(capture => capture.variable)
+}
+
 pub type Expression =
   | variable(Mention)
   | address(Mention)
@@ -75,7 +79,16 @@ pub type Condition =
   | both(ConditionId, ConditionId)
   | either(ConditionId, ConditionId)
 
-pub data Test { at: Position, question: Question, operand: ExpressionId, nil_check: NilCheck? }
+pub data Test {
+  at: Position,
+  question: Question,
+  operand: ExpressionId,
+  nil_check: NilCheck?,
+  subject: Subject,
+}
+
+// A test may be of an enclosing function's flag, or may compare what recover gave with nil.
+pub type Subject = flag | panic(has_panicked_when: Bool) | other
 
 // A test of the form `err == nil` or `err != nil`, with nil on either side.
 pub data NilCheck { variable: VariableId, is_nil_when: Bool }
