@@ -681,6 +681,14 @@ test "an error that a deferred call examines or returns isn't lost" {
   expect lost("func a(err error) (result error) \{ {body} }").is_empty()
 }
 
+test "a deferred literal that's given a variable's address can examine what it stores there" {
+  store = each(`err = f()`, `recover(); err = f()`, `func() { err = f() }()`, `e := f(); err = e`)
+  later = each("", "err = nil")
+  statement = "defer func(p *error) \{ {store}; use(*p); {later} }(&err)"
+  body = each(statement, "if maybe() \{ {statement} }", "for maybe() \{ {statement} }")
+  expect stories("var err error; {body}").is_empty()
+}
+
 test "a deferred call sees only the variable's last error" {
   defer = each(`func() { use(err) }()`, `use(&err)`, `func() { use(recover(), err) }()`)
   expect lost("func a(err error) \{ defer {defer}; err = f(); err = g() }") == ["overwritten 1"]
