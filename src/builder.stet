@@ -574,15 +574,19 @@ fn Builder.postpone(edit self, statement: Defer) {
   exit = @exit()
   body = replace(edit @open, [])
   entry = @draft.nodes.size
-  if statement.literal is some(literal) and not @overwrites.has(literal) {
-    @add(statement.at, :runs_deferred, Node { examines: pointers })
-    @inlined.push(literal)
-    @inline(literal, caller: none)
-  } else if statement.literal is some(literal) and not @overwrites[literal].variables.is_empty() {
-    unfollowed = needs.filter(variable => not @overwrites[literal].variables.has(variable))
+  if statement.literal is some(literal) and @can_inline(literal) {
+    unfollowed = captures.map(capture => capture.variable).filter(variable => {
+      pointers.has(variable) or @overwrites.get(literal)?.variables.has(variable) == false
+    })
+
     examines = pointers + reads.filter(variable => unfollowed.has(variable))
     @add(statement.at, :runs_deferred, Node { examines })
-    @inline_in_part(literal, unfollowed)
+    if unfollowed.is_empty() and not @overwrites.has(literal) {
+      @inlined.push(literal)
+      @inline(literal, caller: none)
+    } else {
+      @inline_in_part(literal, unfollowed)
+    }
   } else {
     @add(statement.at, :calls_deferred, Node { examines: reads })
     if statement.may_wait { @give_way() }
@@ -592,6 +596,11 @@ fn Builder.postpone(edit self, statement: Defer) {
   @open = body
   @draft.deferred[@draft.nodes.size] = Deferred { entry, exit, needs }
   @add(statement.at, :passes)
+}
+
+fn Builder.can_inline(self, literal: FunctionId) -> Bool {
+  overwrites = @overwrites.get(literal) else return true
+  not overwrites.variables.is_empty()
 }
 
 // Adds the code of a deferred literal, with gaps for the variables that aren't followed there.
