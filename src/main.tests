@@ -202,6 +202,78 @@ test "a deferred function that calls recover can still overwrite the result" wit
   )
 }
 
+test "a defer in a loop overwrites the result, and its own errors" with scenarios {
+  source = `
+    package m
+
+    import "os"
+
+    func SaveAll(files []*os.File) (err error) {
+      for _, file := range files {
+        defer func() {
+          err = file.Close()
+        }()
+      }
+      return f()
+    }
+
+    func f() error { return nil }
+    `
+
+  expected = `
+    a.go:8:13: overwritten: the error from file.Close is lost at line 8, in SaveAll
+        8:13  file.Close returns an error
+        8:7   it is stored in err
+        7:5   the deferred function runs
+        8:7   err is assigned again
+
+    a.go:11:10: overwritten: the error from f is lost at line 8, in SaveAll
+        11:10  f returns an error
+        11:3   it is stored in err
+        11:3   the function starts to return
+        7:5    the deferred function runs
+        8:7    err is assigned again
+    `
+
+  expect_result([("m/a.go", source)], CommandResult {
+    exit_code: 1,
+    stdout: "{expected}\n\n",
+    stderr: "errtrack: 2 findings in 1 file\n",
+  })
+}
+
+test "deferred functions that keep the result, or only replace it on failure, aren't reported"
+    with scenarios {
+  source = `
+    package m
+
+    import ("errors"; "fmt"; "os")
+
+    func Flagged(file *os.File) (err error) {
+      done := false
+      defer func() { if !done { err = file.Close() } }()
+      done = true
+      return f()
+    }
+
+    func Recovered() (err error) {
+      defer func() { if r := recover(); r != nil { err = fmt.Errorf("panic: %v", r) } }()
+      return f()
+    }
+
+    func Joined(files []*os.File) (err error) {
+      for _, file := range files {
+        defer func() { err = errors.Join(err, file.Close()) }()
+      }
+      return f()
+    }
+
+    func f() error { return nil }
+    `
+
+  expect_result([("m/a.go", source)], CommandResult { stderr: "errtrack: 0 findings in 1 file\n" })
+}
+
 test "routine prints are counted, and --all shows them" with scenarios {
   with_files([("m/a.go", `package m; import "fmt"; func A() { fmt.Println() }`)], () => {
     expect run_command("m")

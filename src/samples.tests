@@ -19,7 +19,12 @@ pub const standard_library: List<(Text, Text)> = [
   ),
   (
     "goroot/src/fmt/fmt.go",
-    `package fmt; func Println(...any) (int, error); func Fprint(any, ...any) (int, error)`,
+    `
+      package fmt
+      func Println(...any) (int, error)
+      func Fprint(any, ...any) (int, error)
+      func Errorf(string, ...any) error
+      `,
   ),
   (
     "goroot/src/bytes/bytes.go",
@@ -27,7 +32,7 @@ pub const standard_library: List<(Text, Text)> = [
   ),
   (
     "goroot/src/errors/errors.go",
-    `package errors; func AsType[E error](error) (e E, ok bool) { return }`,
+    `package errors; func AsType[E error](error) (e E, ok bool) { return }; func Join(...error) error`,
   ),
   (
     "goroot/src/log/log.go",
