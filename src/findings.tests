@@ -768,12 +768,22 @@ test "a test isn't stale if its variable is only set where a defer was passed" {
   ) == ["abandoned"]
 }
 
-test "a defer that may repeat, or is a fifth in a branch, is like any other closure" {
+test "a defer is like any other closure if it's a fifth in a branch or a loop, or shares a loop" {
   reads = `if maybe() { defer func() { use(other) }() };`
   writes = `if maybe() { defer func() { err = g() }() };`
   expect lost("func a(other error) (err error) \{ {reads.repeat(3)} {writes} return f() }").size
     == 1
-  before = each(reads.repeat(4) + writes, reads.repeat(60), "for maybe() \{ {writes} };")
+  looped = "for maybe() \{ {reads} };"
+  last = "for maybe() \{ defer func() \{ err = nil }() }; return f()"
+  expect lost("func a(other error) (err error) \{ {looped.repeat(3)} {last} }").size == 1
+  before = each(
+    reads.repeat(4) + writes,
+    reads.repeat(60),
+    "for maybe() \{ {writes} {reads} };",
+    "{looped.repeat(4)} for maybe() \{ {writes} };",
+    looped.repeat(60),
+  )
+
   expect lost("func a(other error) (err error) \{ {before} return f() }").is_empty()
 }
 
@@ -805,6 +815,68 @@ test "the deferred code of a function that never returns is judged as if a panic
   start = "import \"os\"; func a(c chan error) \{ var err error; {body};"
   endless = each(`for {}`, `select {}`, `os.Exit(1)`)
   expect mix_ups("{start} {endless} }") == mix_ups("{start} panic(1) }")
+}
+
+// Defers in loops
+
+test "a defer in a loop overwrites its own error just if the loop can pass it again" {
+  (start, end, can_repeat) = each(
+    (`for maybe() {`, `}`, true),
+    (`for { if maybe() { break };`, `}`, true),
+    (`for range 3 { for range 3 { if maybe() {`, `; break } } }`, true),
+    (`for range 3 { defer use();`, `; func() { defer use(&other) }() }`, true),
+    (`for maybe() {`, `; break }`, false),
+    (`for maybe() { if maybe() {`, `; return } }`, false),
+    (`for maybe() { func() {`, `}(); use(err) }`, false),
+  )
+
+  noise = each("", "recover();", "if flag \{ use() };")
+  body = "{start} defer func() \{ {noise} err = g() }() {end}; return"
+  expect lost(deferring(body)).join(", ") == if can_repeat { "overwritten 1" } else { "" }
+}
+
+test "a return above a loop's defer runs it for the turns before" {
+  expect ends(deferring("for \{ if maybe() \{ return f() }\ndefer func() \{ err = nil }() }"))
+    == [(1, 2)]
+}
+
+test "a defer in a loop may run any number of times, or none" {
+  shift = `defer func() { c, b, a = b, a, nil }()`
+  expect ends(
+    deferring(
+      "var a, b, c error; defer func() \{ use(a, b, c) }()\nfor maybe() \{ {shift} }\na = f(); return"
+    )
+  ) == [(3, 2)]
+  expect ends(deferring("for range 3 \{ defer use(&other) }\nother = f()\nreturn")) == [(2, 3)]
+}
+
+test "each turn's variable is a new one, which the other turns' defers don't see" {
+  turn = each(
+    `for maybe() { e := f(); defer func() { use(e); err = nil }() }`,
+    `for maybe() { var e error; defer func() { use(e, err) }(); e = f() }`,
+    `for maybe() { var e error; defer use(&e); defer func() { e = f(); err = nil }() }`,
+    `for maybe() { var e error; go use(&e); defer func() { e = f(); err = nil }() }`,
+    `for e := f(); e != nil; e = nil { p := &e; defer func() { e = g(); use(*p, err) }() }`,
+    `for maybe() { defer func() { if e := g(); err == nil { err = e } else { use(e) } }() }`,
+  )
+
+  expect ends(deferring("{turn}; return")).is_empty()
+}
+
+test "a test in a loop's defer isn't stale if its turn may have set the variable" {
+  body = `for maybe() { e := f(); defer func() { g(); if e != nil { use(err) } }() }; return`
+  expect mix_ups(deferring(body)) == ["abandoned"]
+}
+
+test "a loop's defer takes nothing from the four that may be in branches" {
+  loops = `for maybe() { defer func() { if maybe() { defer use(&other) } }() };`.repeat(4)
+  expect ends(deferring("{loops} if maybe() \{ defer func() \{ err = nil }() }; return f()")).size
+    == 1
+}
+
+test "a loop's defer has its own errors reported, even where it can't be reached" {
+  body = `for maybe() { defer func() { f(); use(err) }() }; return`
+  expect ends(deferring(each(body, "return; {body}"))) == [(1, 1)]
 }
 
 // Deferred literals that test a flag or call recover

@@ -42,6 +42,7 @@ class Function:
     has_defer: bool = False
     has_loose_closure: bool = False  # one that's checked by itself
     inner: list = field(default_factory=list)  # its literals
+    loops_with_defers: set = field(default_factory=set)
 
     def is_exact(self):
         """Whether NOTES.md has all of its code be part of the path."""
@@ -55,6 +56,10 @@ class Scope:
     variables: dict
     depth: int
     jumps: list  # Each makes a statement that may end a block, given that block's scope.
+    loop: int = 0  # The function's outermost loop around it. Its own variables have higher ids.
+
+    def in_loop(self):
+        return replace(self, loop=self.loop or next(numbers))
 
     def inner(self, *more_jumps):
         # A plain break or continue goes to the nearest statement that takes it.
@@ -152,7 +157,7 @@ def block(outer, depth, *more_jumps):
 
 
 def statement(scope, depth):
-    if rng.random() < 0.06 and scope.depth < 6 and scope.function.may_defer:
+    if rng.random() < (0.15 if scope.loop else 0.06) and scope.depth < 6 and scope.function.may_defer:
         return defer(scope, rng.randint(0, 1))
     if depth == 0 or rng.random() < 0.45:
         return simple_statement(scope)
@@ -173,7 +178,8 @@ def if_with_variable(outer, depth):
     return f"{start} {block(scope, depth)}{outer.resume()}"
 
 
-def for_loop(scope, depth):
+def for_loop(outer, depth):
+    scope = outer.in_loop()
     body = block(scope, depth, scope.jump("break"), scope.jump("continue"))
     return f"for ; {choice(scope)}; «func() {{»{simple_statement(scope)}«}}()» {body}"
 
@@ -183,8 +189,8 @@ def new_label():
     return label, f"«if false {{ goto {label} }};»"  # Go refuses a label that nothing names.
 
 
-def labeled_loop(scope, depth):
-    label, naming = new_label()
+def labeled_loop(outer, depth):
+    scope, (label, naming) = outer.in_loop(), new_label()
     jumps = ["break", "continue", f"break {label}", f"continue {label}"]
     body = block(scope, depth, *map(scope.jump, jumps))
     return f"{{\n{naming}{label}:\nfor {choice(scope)} {body}\n}}"
@@ -262,7 +268,7 @@ def select(outer, depth):
 
 def range_loop(outer, depth):
     items = f"items({next(numbers)})"
-    scope, target, start = receiver(outer)
+    scope, target, start = receiver(outer.in_loop())
     body = block(scope, depth, outer.jump("break"), outer.jump("continue"))
     return f"for {target}range {items} {{{start}\n{body}\n{outer.resume()}}}"
 
@@ -299,14 +305,23 @@ def literal_scope(outer, ending, **allowed):
     literal = Function(outer=outer.function, **allowed)
     outer.function.inner.append(literal)
     jumps = [ending, ending, panicking] if literal.may_panic else [ending]
-    return replace(outer.inner(), function=literal, jumps=jumps)
+    return replace(outer.inner(), function=literal, jumps=jumps, loop=0)
+
+
+def note_defer(scope, names):
+    """A loop's defer is only followed if it's alone there, and for the variables from outside."""
+    function = scope.function
+    function.has_defer = True
+    if scope.loop:
+        function.has_loose_closure |= scope.loop in function.loops_with_defers
+        function.has_loose_closure |= any(scope.variables[name].id > scope.loop for name in names)
+        function.loops_with_defers.add(scope.loop)
 
 
 def defer(outer, depth):
-    outer.function.has_defer = True
-    outer.function.has_loose_closure |= Jump("continue", outer) in outer.jumps
     if rng.random() < 0.2:
         name = outer.mention()
+        note_defer(outer, [name])
         return f"«postpone(@, &{name});»defer useAt(&{name})"
 
     scope = literal_scope(outer, returning, may_panic=outer.function.may_panic)
@@ -316,6 +331,7 @@ def defer(outer, depth):
         lines.insert(rng.randint(0, 1), f"if recover() != nil {block(scope, 0)}")
     body = function_body(lines, "")
     outer.function.has_loose_closure |= outer.depth > 1 and not scope.function.captures
+    note_defer(outer, scope.function.captures)
     needs = "".join(f", &{name}" for name in sorted(scope.function.captures))
     return f"«postpone(@{needs});»defer func() {body}()"
 
