@@ -47,8 +47,8 @@
   overwrites a variable that every path through it assigns before reading. A path that panics, exits
   or never ends doesn't count. An assignment after `recover() != nil` isn't given as the place, and
   one under a flag only is if they all are. To its other variables it's a closure that runs there.
-- But a `defer` is like any other closure if it's in a loop or in a function with a `goto`, or if
-  it's in a branch and comes after four such others that use error variables.
+- A `defer` in a loop runs once for each turn that passed it, which may be none. To a variable that
+  the loop declares, it's like any other closure.
 - `&&` and `||` can skip their right side, so `a != nil || b != nil` loses b when a isn't nil. In
   the same way, `case a, b:` skips b when a matches.
 - An error is abandoned by a panic, `os.Exit`, `log.Fatal`, `t.Fatal` and their like, and by a loop
@@ -56,7 +56,7 @@
   is a call that's deferred, as in `defer os.Exit(1)`.
 - A named result counts as returned by a panic if its function has a `defer`, which may recover.
 - Code that can't be reached, as under a constant that's false, has no findings, except in a
-  closure that's checked by itself. That includes the other platforms' cases in a
+  closure, or a deferred literal that's only followed in part or is in a loop. That includes the other platforms' cases in a
   `switch runtime.GOOS`. Deferred code is checked even if its function never returns.
 - A call gets one finding for each place that can lose its error. Its path shows each choice, jump and
   store on the way, and leaves out the statements between them.

@@ -65,6 +65,17 @@ no function or channel, and that function:
 - is in bytes, errors, fmt, log, slog, os, path, filepath, strconv or strings, or
 - is in the same package, isn't recursive, and has nothing in it that may wait.
 
+## Deferred functions
+A deferred function runs at the end of each path that passed its `defer`, so it can overwrite the
+error that's being returned. One that calls `recover` or tests an outer flag only overwrites the
+variables that it assigns on every path, before it examines them.
+
+Of the defers that use error variables, these are checked as closures are, and so are never taken
+to overwrite an error that they didn't store:
+- those in a loop that has more than one, counting the loops inside it
+- those in a function's loops after the fourth, or in its branches after the fourth
+- those in a function that has a `goto`
+
 ## How it works
 Stet finds and reads the files (src/go_module.stet). Go, in a sandbox, parses and type-checks them
 (src/typecheck), and cuts each function down to its error variables, calls and control statements

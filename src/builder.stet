@@ -18,14 +18,18 @@ type Builder {
   frame: Frame,
   outer: List<VariableId>,         // the variables from around the graph's function that it follows
   inlined: List<FunctionId> = [],  // the literals that are part of this graph
-  optional_defers: Size = 0,
+  skippable: Skippable = Skippable {},
   gaps: Gaps = Gaps {},
 }
   claim @draft.is_faithful() and @draft.variable_count <= @slot_count
   claim every method { @draft.variable_count == old @draft.variable_count }
 
-// Each defer that a path may skip can double the graph. Any more are treated as other closures are.
-const max_optional_defers = 4
+// How many of the graph's defers a path may skip.
+data Skippable { in_branches: Size = 0, in_loops: Size = 0 }
+
+// Each defer in a branch can double the graph, and each in a loop can triple it. Any more of either
+// kind are treated as other closures are.
+const max_skippable = 4
 
 // What the graph doesn't follow of the deferred literals around the code in hand.
 data Gaps {
@@ -59,7 +63,8 @@ data Landing { node: NodeId, depth: Size }
 data Breakable {
   label: Text?,
   is_loop: Bool,
-  depth: Size,  // how many scopes are open around it
+  has_one_defer: Bool = false,  // that uses error variables
+  depth: Size,                  // how many scopes are open around it
   breaks: List<NodeId> = [],
   continues: List<NodeId> = [],  // to a loop's next turn, or a switch's next clause
 }
@@ -370,10 +375,19 @@ fn Builder.store(edit self, target: Target, value: Slot?, write: Write) {
 }
 
 fn Builder.repeat(edit self, statement: Loop) {
+  // A return that's above the defer has to run it too, for the turns before.
+  has_one_defer = statement.error_defers == 1
+  if has_one_defer { _ = @exit() }
   head = @draft.nodes.size
   @add(statement.at, :may_loop)
   when_false = @decide(statement.condition)
-  @frame.enclosing.push(Breakable { label: statement.label, is_loop: true, depth: @scopes.size })
+  @frame.enclosing.push(Breakable {
+    label: statement.label,
+    is_loop: true,
+    has_one_defer,
+    depth: @scopes.size,
+  })
+
   @block(statement.body)
   jumps = @frame.enclosing.pop() else panic("the loop was pushed above")
   @open.extend(jumps.continues)
@@ -493,14 +507,16 @@ fn Builder.statement(edit self, id: StatementId) {
 
 fn Builder.function(self) -> read Function { @code.functions[@frame.function] }
 
+// Starts a variable off with a value from elsewhere, which may not be nil.
+fn Builder.receive(edit self, variable: VariableId, at: Position) {
+  @add(at, :assigns(variable, :value), Node { clears: [variable] })
+}
+
 fn Builder.function_body(edit self) {
   function = @code.functions[@frame.function]
   @scopes.push([])
   for variable in function.parameters + function.results { @declare(variable) }
-  for variable in function.parameters {
-    @add(function.at, :assigns(variable, :value), Node { clears: [variable] })
-  }
-
+  for variable in function.parameters { @receive(variable, function.at) }
   @statements(function.body.statements)
   @leave_function(@frame.on_return(), function.body.end, :ends_function)
   @scopes.truncate(@frame.depth)
@@ -553,6 +569,27 @@ fn Builder.stop(edit self, stop: Stop) {
   @open = []
 }
 
+fn Builder.outermost_loop(self) -> read Breakable? {
+  @frame.enclosing.first_where(around => around.is_loop)
+}
+
+// Whether each turn of a loop that's open has a new `variable`.
+fn Builder.is_per_turn(self, variable: VariableId) -> Bool {
+  @outermost_loop() is some(around)
+    and @scopes[around.depth - 1..].any(scope => scope.has(variable))
+}
+
+// Returns whether a defer that's here can be part of the graph, and counts it if so.
+fn Builder.admit_defer(edit self, needs: [VariableId]) -> Bool {
+  if @function().has_goto { return false }
+  if @scopes.size == @frame.depth + 1 { return true }
+  is_alone = @outermost_loop()?.has_one_defer
+  edit count = if is_alone is none { @skippable.in_branches } else { @skippable.in_loops }
+  if needs.is_empty() or is_alone == false or count == max_skippable { return false }
+  count += 1
+  true
+}
+
 fn Builder.postpone(edit self, statement: Defer) {
   @discard(statement.call, :deferred)
   awaited = if statement.may_wait { copy @outer } else { [] }
@@ -560,28 +597,32 @@ fn Builder.postpone(edit self, statement: Defer) {
   captures = if statement.literal is some(id) { copy @code.functions[id].captures } else { [] }
   pointers = statement.pointers.map(pointer => pointer.variable)
   reads = pointers + captures.filter(capture => capture.is_read).map(capture => capture.variable)
-  needs = pointers + captures.map(capture => capture.variable)
-
-  may_repeat = @function().has_goto or @frame.enclosing.any(around => around.is_loop)
-  is_optional = @scopes.size > @frame.depth + 1
-  is_worth_copies = not needs.is_empty() and @optional_defers < max_optional_defers
-  if may_repeat or (is_optional and not is_worth_copies) {
+  needs = (pointers + captures.map(capture => capture.variable)).filter(
+    variable => not @is_per_turn(variable)
+  )
+  if not @admit_defer(needs) {
     for variable in reads + awaited { @share(variable, statement.at) }
     return
   }
 
-  if is_optional { @optional_defers += 1 }
+  // One slot can't stand for every turn's variable, so to those it's like any other closure.
+  per_turn = reads.filter(variable => not needs.has(variable))
+  for variable in per_turn { @share(variable, statement.at) }
+
   exit = @exit()
   body = replace(edit @open, [])
   entry = @draft.nodes.size
   if statement.literal is some(literal) and @can_inline(literal) {
     unfollowed = captures.map(capture => capture.variable).filter(variable => {
-      pointers.has(variable) or @overwrites.get(literal)?.variables.has(variable) == false
+      pointers.has(variable)
+        or not needs.has(variable)
+        or @overwrites.get(literal)?.variables.has(variable) == false
     })
 
     examines = pointers + reads.filter(variable => unfollowed.has(variable))
     @add(statement.at, :runs_deferred, Node { examines })
-    if unfollowed.is_empty() and not @overwrites.has(literal) {
+    for variable in per_turn { @receive(variable, statement.at) }
+    if unfollowed.is_empty() and not @overwrites.has(literal) and @outermost_loop() is none {
       @inlined.push(literal)
       @inline(literal, caller: none)
     } else {
@@ -606,7 +647,7 @@ fn Builder.can_inline(self, literal: FunctionId) -> Bool {
 // Adds the code of a deferred literal, with gaps for the variables that aren't followed there.
 fn Builder.inline_in_part(edit self, literal: FunctionId, unfollowed: [VariableId]) {
   gaps = copy @gaps
-  optional_defers = @optional_defers
+  skippable = @skippable
   @gaps.variables.extend(unfollowed)
   if @overwrites.get(literal) is some(overwrites) {
     @gaps.assignments.add_all(overwrites.spared)
@@ -616,7 +657,7 @@ fn Builder.inline_in_part(edit self, literal: FunctionId, unfollowed: [VariableI
   // It's left out of `inlined`, so that what the gaps hide is found when it's checked by itself.
   @inline(literal, caller: none)
   @gaps = gaps
-  @optional_defers = optional_defers  // Its own have all run.
+  @skippable = skippable  // Its own have all run.
 }
 
 // Adds a literal's code, as if it were called here.

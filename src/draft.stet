@@ -3,7 +3,8 @@
 // In a draft, a return goes straight to its function's exit, and the code of each deferred call
 // stands apart. Which of those calls run depends on the path that came before. So the graph has a
 // copy of a node for each stack of deferred calls that can be pending there, and no copy of one
-// that can't be reached.
+// that can't be reached. A defer in a loop is on the stack at most twice, which stands for two or
+// more times.
 import ./flow { Node, NodeId }
 import ./graph { Graph, Step, is_linked }
 import ./tree { VariableId }
@@ -40,22 +41,29 @@ fn Copies.id_of(edit self, wanted: Copy) -> NodeId {
   @list.size - 1
 }
 
-// Returns where an edge to `target` really leads.
-fn Copies.follow(self, draft: Draft, target: NodeId, pending: NodeId?) -> Copy {
+// Whether the latest pending call has been deferred more than once.
+fn Copies.is_repeated(self, latest: NodeId) -> Bool {
+  @list[latest].pending is some(earlier) and @list[earlier].of == @list[latest].of
+}
+
+// Returns where an edge to `target` can really lead.
+fn Copies.follow(self, draft: Draft, target: NodeId, pending: NodeId?) -> List<Copy> {
   if pending is some(latest) {
     call = draft.deferred[@list[latest].of]
     if call.exit == target {
-      return Copy { of: call.entry, pending: @list[latest].pending }
+      entry = Copy { of: call.entry, pending: @list[latest].pending }
+      return if @is_repeated(latest) { [entry, Copy { ..entry, pending }] } else { [entry] }
     }
   }
 
-  Copy { of: target, pending }
+  [Copy { of: target, pending }]
 }
 
 fn Copies.redirect(edit self, draft: Draft, edit edges: List<NodeId>, pending: NodeId?) {
   claim old @list.size <= @list.size and every next in edges { next < @list.size }
 
-  for at in 0..edges.size { edges[at] = @id_of(@follow(draft, edges[at], pending)) }
+  targets = replace(edit edges, []).flat_map(target => @follow(draft, target, pending))
+  for target in targets { edges.push(@id_of(target)) }
 }
 
 fn Copies.is_needed(self, draft: Draft, variable: VariableId, pending: NodeId?) -> Bool {
@@ -83,7 +91,10 @@ pub fn Draft.unfold(self) -> Graph {
     if @deferred.get(original) is some(call) {
       // Its code is checked even if the function never returns, since a panic would run it.
       _ = copies.id_of(Copy { of: call.entry, pending })
-      pending = nodes.size
+      is_counted = pending is some(latest)
+        and copies.list[latest].of == original
+        and copies.is_repeated(latest)
+      if not is_counted { pending = nodes.size }
     }
 
     if step.event.ends_scopes() {

@@ -1123,8 +1123,9 @@ test "a test isn't stale if any code that can run before it may set its variable
   )
 
   call = each(setter, "go {setter}", "defer {setter}", "for maybe() \{ defer {setter} }")
-  expect mix_ups("func a() \{ var e error; defer func() \{ g(); if e != nil \{} }(); {call} }")
-    == ["abandoned"]
+  found = mix_ups("func a() \{ var e error; defer func() \{ g(); if e != nil \{} }(); {call} }")
+  overwrites_itself = call.starts_with("for") and setter.contains("recover")
+  expect found.join(", ") == if overwrites_itself { "abandoned, overwritten" } else { "abandoned" }
 }
 
 test "a deferred call can't set a variable before the function's own tests" {

@@ -91,8 +91,9 @@ type translator struct {
 
 type openFunction struct {
 	Function
-	start     token.Pos
-	signature *types.Signature
+	start       token.Pos
+	signature   *types.Signature
+	errorDefers Int // how many of its defers so far use error variables
 }
 
 // add appends an item to a list, and returns its position there.
@@ -757,9 +758,18 @@ func (t *translator) beginWith(block *Block, targets []Target) {
 	block.Statements = slices.Insert(block.Statements, 0, id)
 }
 
+// loop leaves out the condition.
+func (t *translator) loop(whole ast.Stmt, body *ast.BlockStmt, label *string) Loop {
+	before := t.innermost().errorDefers
+	loop := Loop{Label: label, At: t.at(whole.Pos()), Body: t.block(body)}
+	loop.ErrorDefers = t.innermost().errorDefers - before
+	return loop
+}
+
 func (t *translator) forLoop(s *ast.ForStmt, label *string) []Statement {
 	setup := t.statements(s.Init)
-	loop := Loop{Label: label, At: t.at(s.Pos()), Body: t.block(s.Body), Post: t.statements(s.Post)}
+	loop := t.loop(s, s.Body, label)
+	loop.Post = t.statements(s.Post)
 	if s.Cond == nil {
 		loop.Condition = add[Condition](&t.out.Code.Conditions, ConditionConstant{true})
 	} else {
@@ -776,8 +786,8 @@ func (t *translator) rangeLoop(s *ast.RangeStmt, label *string) []Statement {
 			targets = append(targets, t.targets(variable)...)
 		}
 	}
-	body := t.block(s.Body)
-	t.beginWith(&body, targets)
+	loop := t.loop(s, s.Body, label)
+	t.beginWith(&loop.Body, targets)
 	hasItem := Test{
 		At:       t.at(s.Pos()),
 		Question: QuestionHasItem{quote(s.X)},
@@ -789,12 +799,8 @@ func (t *translator) rangeLoop(s *ast.RangeStmt, label *string) []Statement {
 		// An iterator's code runs before each turn, and after a break too.
 		hasItem.Operand, after = t.wait(), []Statement{StatementEvaluate{t.wait()}}
 	}
-	return append(t.scoped(s, []Int{setup}, StatementRepeat{Loop{
-		Label:     label,
-		At:        t.at(s.Pos()),
-		Condition: add[Condition](&t.out.Code.Conditions, ConditionLeaf{hasItem}),
-		Body:      body,
-	}}), after...)
+	loop.Condition = add[Condition](&t.out.Code.Conditions, ConditionLeaf{hasItem})
+	return append(t.scoped(s, []Int{setup}, StatementRepeat{loop}), after...)
 }
 
 // clause translates a case that may be chosen once exprs are evaluated, or else a default.
@@ -964,6 +970,10 @@ func (t *translator) postpone(s *ast.DeferStmt) Defer {
 			}
 		}
 		operands = append(operands, argument)
+	}
+	hasCaptures := statement.Literal != nil && len(t.out.Code.Functions[*statement.Literal].Captures) > 0
+	if hasCaptures || len(statement.Pointers) > 0 {
+		t.innermost().errorDefers++
 	}
 	statement.Call = t.laterCall(s.Call, operands)
 	return statement

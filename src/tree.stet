@@ -134,13 +134,15 @@ pub type Place =
 // A statement that comes before the condition, as in `if x := f(); x`, is in a block around this.
 pub data If { condition: ConditionId, then: Block, otherwise: List<StatementId> }
 
-// A range loop is one whose body starts by assigning to its variables.
+// A range loop is one whose body starts by assigning to its variables. Those that a for clause
+// declares are in a block around this, which every loop has.
 pub data Loop {
   label: Text?,
   at: Position,
   condition: ConditionId,
   body: Block,
   post: List<StatementId>,
+  error_defers: Size,  // how many of the function's defers are in it, and use error variables
 }
 
 // A switch or a select. What it evaluates before it chooses is in a block around this.

@@ -400,7 +400,7 @@ def write_module(folder, source):
     Path(folder, "driver.go").write_text(driver.removeprefix("//go:build ignore"))
 
 
-Finding = namedtuple("Finding", "call line kind path")
+Finding = namedtuple("Finding", "call line kind path is_in_literal")
 
 
 def check(source):
@@ -421,7 +421,7 @@ def check(source):
         places.add((row, column, steps[-1][:2]))
         number = re.search(r"\d+", lines[int(row) - 1][int(column) - 1:])[0]
         path = f"{number} {line}" + "".join(map(traced, steps))
-        findings.append(Finding(number, line, kind, path))
+        findings.append(Finding(number, line, kind, path, "in a function literal" in text))
     return findings
 
 
@@ -459,9 +459,12 @@ def main():
     lost = set(re.findall(r"^lost (\d+) (\d+)", seen, re.M))
     taken = set(re.findall(r"^took (\w+) (.*)", seen, re.M))
     lost_calls = {number for number, _ in lost}
-    always_examined = set(re.findall(r"^ran (\d+)", seen, re.M)) - lost_calls
+    ran = set(re.findall(r"^ran (\d+)", seen, re.M))
+    always_examined = ran - lost_calls
     reported = {(finding.call, finding.line) for finding in findings}
-    exact = [finding for finding in findings if int(finding.call) < first_loose]
+    # A loop's deferred literal is checked by itself too, even if it can't be reached.
+    exact = [finding for finding in findings if int(finding.call) < first_loose
+             and (finding.call in ran or not finding.is_in_literal)]
     problems = [f"every run examines the error of {finding}"
                 for finding in findings if finding.call in always_examined]
     problems += [f"no run is like {finding}"
