@@ -958,6 +958,22 @@ test "an assignment under a flag or a recovered panic isn't where such a literal
   expect found.map(((_, loss)) => loss) == places[..]
 }
 
+test "a flag or a recovered panic doesn't overwrite such a literal's own error either" {
+  (rest, is_lost) = each(
+    (`if flag { err = nil }`, false),
+    (`if !flag { return }; err = nil`, false),
+    (`if flag { use(err) }; err = nil`, false),
+    (`if recover() != nil { err = nil }`, false),
+    (`if recover() != nil { use() }; err = nil`, true),
+    (`if flag { use() }; err = nil`, true),
+    (`if flag { err = nil } else { err = nil }`, true),
+    (`if maybe() { err = nil }; recover()`, true),
+  )
+
+  body = each("err = f(); {rest}", "if flag \{ err = f(); {rest} }")
+  expect ends(deferring("defer func() \{ {body} }(); return")).is_empty() != is_lost
+}
+
 test "such a literal leaves alone the errors in its other variables" {
   stop = each(`if flag { os.Exit(1) }`, `if recover() != nil { for {} }`, `if flag { other = nil }`)
   literal = "defer func() \{ {stop}; err = nil }()"
