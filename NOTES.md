@@ -45,8 +45,10 @@
   the variable's last error. If it's a literal, its code is part of the path.
 - If that literal calls `recover`, tests an outer flag or has a named error result, it only
   overwrites a variable that every path through it assigns before reading. A path that panics, exits
-  or never ends doesn't count. An assignment after `recover() != nil` isn't given as the place, and
-  one under a flag only is if they all are. To its other variables it's a closure that runs there.
+  or never ends doesn't count. To its other variables it's a closure that runs there.
+- An assignment that follows `recover() != nil` doesn't overwrite an error from before that test.
+  Nor does a deferred one under a flag, unless the flag's other answer overwrites it too. An error
+  from before the literal is then only reported there if no assignment is free of flags.
 - A `defer` in a loop runs once for each turn that passed it, which may be none. To a variable that
   the loop declares, it's like any other closure.
 - `&&` and `||` can skip their right side, so `a != nil || b != nil` loses b when a isn't nil. In

@@ -83,6 +83,7 @@ pub fn build(code: Code, variable_count: Size) -> List<Graph> {
       slot_count: variable_count,
       frame: Frame { function: id },
       outer: function.unwatched,
+      gaps: Gaps { assignments: overwrites.get(id)?.spared else Set() },
     }
 
     graphs.push(builder.graph())
@@ -93,7 +94,7 @@ pub fn build(code: Code, variable_count: Size) -> List<Graph> {
 }
 
 // What a literal does once it has detected a panic doesn't happen on a return, but the graph would
-// show a path from one to the other.
+// show a path from one to the other. So such a literal is only followed for what it's sure to do.
 fn is_doubtful(literal: Function) -> Bool {
   literal.may_detect_panic or not literal.results.is_empty()
 }
@@ -297,7 +298,10 @@ fn Builder.discard(edit self, id: ExpressionId, how: Discard) {
 
 fn Builder.answer(edit self, asked: Test, answer: Bool) {
   @add(asked.at, :answers(asked, answer))
-  if asked.subject == :panic(answer) { @give_up_if_doubtful(asked.at) }
+  if asked.subject == :panic(answer) {
+    @give_way()
+    @give_up_if_doubtful(asked.at)
+  }
 }
 
 // Leaves open the paths on which a condition is true, and returns the ends of the others.

@@ -962,7 +962,6 @@ test "a flag or a recovered panic doesn't overwrite such a literal's own error e
   (rest, is_lost) = each(
     (`if flag { err = nil }`, false),
     (`if !flag { return }; err = nil`, false),
-    (`if flag { use(err) }; err = nil`, false),
     (`if recover() != nil { err = nil }`, false),
     (`if recover() != nil { use() }; err = nil`, true),
     (`if flag { use() }; err = nil`, true),
@@ -972,6 +971,8 @@ test "a flag or a recovered panic doesn't overwrite such a literal's own error e
 
   body = each("err = f(); {rest}", "if flag \{ err = f(); {rest} }")
   expect ends(deferring("defer func() \{ {body} }(); return")).is_empty() != is_lost
+  expect lost(deferring(`defer func() { err = f(); if flag { use(err) }; err = nil }(); return`))
+    == ["overwritten 1"]
 }
 
 test "such a literal leaves alone the errors in its other variables" {

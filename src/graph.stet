@@ -171,15 +171,20 @@ pub fn Graph.ends_scope_of(self, id: NodeId, variable: VariableId) -> Bool {
   @steps[id].event.ends_scopes() and @nodes[id].clears.has(variable)
 }
 
-// Returns the nodes from which some path gets to the function's end.
-fn Graph.nodes_that_can_end(self) -> Set<NodeId> {
-  var reversed = @nodes.map(_ => Node {}), ends = List<NodeId>()
+// Returns nodes that do nothing, and have the graph's edges turned around.
+pub fn Graph.reversed(self) -> List<Node> {
+  var reversed = @nodes.map(_ => Node {})
   for id, node in @nodes {
-    if node.next.is_empty() { ends.push(id) }
     for next in node.next { reversed[next].next.push(id) }
   }
 
-  reachable(reversed, ends, _ => true)
+  reversed
+}
+
+// Returns the nodes from which some path gets to the function's end.
+fn Graph.nodes_that_can_end(self) -> Set<NodeId> {
+  ids = List.filled_by(@nodes.size, id => NodeId(id))
+  reachable(@reversed(), ids.filter(id => @nodes[id].next.is_empty()), _ => true)
 }
 
 // Empties each variable at the head of a loop that never ends and never touches it. Without this,

@@ -6,7 +6,7 @@ import ./tree { Position, VariableId }
 
 pub data Overwrites {
   variables: List<VariableId> = [],  // Each path through it assigns to these before it reads them.
-  spared: Set<Position> = Set(),     // the assignments under a flag, if there's one that isn't
+  spared: Set<Position> = Set(),     // the assignments under a flag that aren't taken to overwrite
 }
 
 fn assigns(event: Event, variable: VariableId) -> Bool {
@@ -17,26 +17,39 @@ fn follows_panic(event: Event) -> Bool {
   event is :answers(asked, answer) and asked.subject == :panic(answer)
 }
 
-// Returns the nodes that control can reach without passing a barrier. A path that panics or exits
-// doesn't go through the literal.
-fn before(graph: Graph, is_barrier: fn(Event) -> Bool) -> Set<NodeId> {
-  reachable(graph.nodes, [0], id => {
+// Returns the nodes that control can reach from `starts` without passing a barrier. A path that
+// panics or exits doesn't go through the literal.
+fn before(graph: Graph, starts: [NodeId], is_barrier: fn(Event) -> Bool) -> Set<NodeId> {
+  reachable(graph.nodes, starts, id => {
     graph.steps[id].event is not :stops(_) and not is_barrier(graph.steps[id].event)
   })
 }
 
-// Whether what `variable` held at the start may be read, or may still be there at the end.
-fn can_survive(graph: Graph, variable: VariableId) -> Bool {
-  before(graph, event => assigns(event, variable)).any(id => match graph.steps[id].event {
-    :returns | :ends_function => graph.nodes[id].next.is_empty()
-    :passes_on => false
-    else => graph.nodes[id].reads(variable)
+// Returns where `variable` may next be assigned to, if there was no panic.
+fn next_assignments(graph: Graph, starts: [NodeId], variable: VariableId) -> Set<Position> {
+  reached = before(graph, starts, event => assigns(event, variable) or follows_panic(event))
+  steps = reached.map(id => graph.steps[id]).filter(step => assigns(step.event, variable))
+  Set.of(steps.map(step => step.at))
+}
+
+// Returns the nodes from which what `variable` holds may be read, or may last until the end.
+fn survivors(graph: Graph, variable: VariableId) -> Set<NodeId> {
+  var ends = List<NodeId>()
+  for id, step in graph.steps {
+    is_end = step.event is :returns | :ends_function and graph.nodes[id].next.is_empty()
+    if is_end or (graph.nodes[id].reads(variable) and step.event is not :passes_on) {
+      ends.push(id)
+    }
+  }
+
+  reachable(graph.reversed(), ends, id => {
+    graph.steps[id].event is not :stops(_) and not assigns(graph.steps[id].event, variable)
   })
 }
 
 // Returns the places that can be reached if every flag has this value.
 fn places_with_flags(graph: Graph, value: Bool) -> Set<Position> {
-  reached = before(graph, event => {
+  reached = before(graph, [0], event => {
     event is :answers(asked, answer) and asked.subject == :flag and answer != value
   })
 
@@ -47,13 +60,23 @@ fn places_with_flags(graph: Graph, value: Bool) -> Set<Position> {
 pub fn Overwrites.of(graph: Graph, assigned: [VariableId]) -> Overwrites {
   var found = Overwrites {}
   unflagged = places_with_flags(graph, true).intersection(places_with_flags(graph, false))
+  flag_tests = List
+    .filled_by(graph.steps.size, id => NodeId(id))
+    .filter(id => graph.steps[id].event is :answers(asked, _) and asked.subject == :flag)
   for variable in assigned {
-    reached = before(graph, event => assigns(event, variable) or follows_panic(event))
-    steps = reached.map(id => graph.steps[id]).filter(step => assigns(step.event, variable))
-    first = Set.of(steps.map(step => step.at))
-    if first.is_empty() or can_survive(graph, variable) { continue }
-    found.variables.push(variable)
-    if first.has_any(unflagged) { found.spared.add_all(first.difference(unflagged)) }
+    // Some answer to each of these tests can save an error, whichever code stored it.
+    can_survive = survivors(graph, variable)
+    deciding = Set.of(flag_tests.filter(id => can_survive.has(id)).map(id => graph.steps[id].at))
+    starts = flag_tests.filter(id => deciding.has(graph.steps[id].at))
+    var spared = next_assignments(graph, starts, variable)
+
+    first = next_assignments(graph, [0], variable)
+    if not first.is_empty() and not can_survive.has(0) {
+      found.variables.push(variable)
+      spared = if first.has_any(unflagged) { spared.union(first) } else { spared.difference(first) }
+    }
+
+    found.spared.add_all(spared.difference(unflagged))
   }
 
   found
