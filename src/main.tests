@@ -395,6 +395,34 @@ test "a type that's defined as one of C's doesn't stop the check" with scenarios
   )
 }
 
+test "a value from C has the Go type that it's converted to" with scenarios {
+  source = `
+    package m
+
+    // #include <stdlib.h>
+    import "C"
+    import "unsafe"
+
+    type W struct{}
+
+    func (*W) Close() error { return nil }
+
+    func Release() {
+      p := C.malloc(1)
+      w := (*W)(unsafe.Pointer(p))
+      w.Close()
+    }
+    `
+
+  expected = `
+    a.go:14:3: abandoned: the error from w.Close is lost at line 14, in Release
+        14:3  w.Close returns an error
+        14:3  the result is ignored
+    `
+
+  with_files([("m/a.go", source)], () => { expect run_command("m").stdout == "{expected}\n\n" })
+}
+
 // A binding to a C library, and two packages that don't use cgo, though they get its types.
 fn with_binding(folder: Str, code: Str, scene: fn()) {
   binding = `
