@@ -1255,6 +1255,50 @@ test "Go code is followed wherever it stands beside C's names" {
   expect lost("{start}\n{form.replace("HERE", "func() \{ g() }")}; use(err) }") == ["abandoned 5"]
 }
 
+test "a conversion loses the same errors whether its operand comes from C or from Go" {
+  code = each(
+    `w := (*W)(unsafe.Pointer(p)); w.Close()`,
+    `var w = (*W)(unsafe.Add(unsafe.Pointer(p), n)); defer w.Close()`,
+    `(*W)(unsafe.Pointer(p)).Close()`,
+    `w := *(*W)(unsafe.Pointer(p)); err := w.Close(); err = w.next.Close(); use(err)`,
+    `for _, w := range (*[9]*W)(unsafe.Pointer(p))[:n] { w.Close() }`,
+    `w := (*W)(unsafe.Pointer(p)); (*W)(unsafe.Pointer(w.next)).Close()`,
+    `w := (*W)(unsafe.Pointer(p)); err := error(w.Close()); err = nil`,
+    `(*(*func() error)(unsafe.Pointer(p)))()`,
+    `(*Box[W])(unsafe.Pointer(p)).item.Close()`,
+    `h := Handle(n); h.Close()`,
+    `var h = (Handle(n + 1)); h.Close()`,
+    `Handle(n).Close()`,
+    `err := f(); Handle(n + N(count(err))).Close()`,
+    `use(func() { Handle(n + N(count(func() { f() }))).Close() })`,
+    `global.Close()`,
+  )
+
+  rest = """
+    type W struct\{ next *W }; func (*W) Close() error; type Box[T any] struct\{ item T }
+    type Handle int; func (Handle) Close() error; func count(any) int
+    var raw *N; var global = (*W)(unsafe.Pointer(raw))
+    func a(p *N, n N) \{ {code} }
+    """
+
+  in_go = samples.declarations("import \"unsafe\"; type N = int\n{rest}").flat_map(find)
+  from_c = samples.declarations("import (\"C\"; \"unsafe\"); type N = C.int\n{rest}").flat_map(find)
+  expect from_c == in_go and not in_go.is_empty()
+}
+
+test "a conversion of a constant from C is still a constant" {
+  code = each(
+    `const first = Level(C.A); use(first)`,
+    `var all [Level(C.N)]int; use(all)`,
+    `use([]string{Level(C.A): "a"})`,
+    `var size float64 = 1 << Level(C.N); use(size)`,
+    `const size = unsafe.Sizeof(*(*Level)(unsafe.Pointer(C.p))); use(size)`,
+  )
+
+  expect lost("import (\"C\"; \"unsafe\"); type Level uint; func a() \{ {code}; f() }")
+    == ["abandoned 1"]
+}
+
 // Routine prints
 
 test "only the unstored error of a print to the console or to memory is routine" {
