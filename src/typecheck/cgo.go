@@ -60,7 +60,17 @@ func (pkg *Package) rewrite(info *types.Info) (rewrote bool) {
 				rewrote = exposeValues(node, info) || rewrote
 			case *ast.SliceExpr:
 				rewrote = exposeBounds(node, info) || rewrote
+			case *ast.CallExpr:
+				// One that may be constant is only rewritten below, where it doesn't have to be.
+				rewrote = !mayBeConstant(info.TypeOf(node.Fun)) && pkg.supplyOperands(info, node) || rewrote
+			case *ast.SelectorExpr:
+				rewrote = pkg.supplyOperands(info, node.X) || rewrote
+			case *ast.GenDecl:
+				for _, spec := range node.Specs {
+					rewrote = node.Tok == token.VAR && pkg.supplyOperands(info, spec.(*ast.ValueSpec).Values...) || rewrote
+				}
 			case *ast.AssignStmt:
+				rewrote = pkg.supplyOperands(info, node.Rhs...) || rewrote
 				rewrote = len(node.Lhs) == 2 && supplyErrno(&node.Rhs, info) || rewrote
 			case *ast.ValueSpec:
 				rewrote = len(node.Names) == 2 && supplyErrno(&node.Values, info) || rewrote
@@ -105,6 +115,45 @@ func isNameFromC(expr ast.Expr, info *types.Info) bool {
 func unknownCall(whole ast.Node, arguments ...ast.Expr) *ast.CallExpr {
 	unknown := &ast.BadExpr{From: whole.Pos(), To: whole.End()}
 	return &ast.CallExpr{Fun: unknown, Args: arguments, Rparen: whole.End() - 1}
+}
+
+func mayBeConstant(kind types.Type) bool {
+	if kind == nil {
+		return true
+	}
+	_, isBasic := kind.Underlying().(*types.Basic)
+	return isBasic
+}
+
+// supplyOperands gives a conversion its type, which go/types doesn't if its operand has none. `T(x)`
+// becomes `T([]T{?(x)}[0])`. A type such as int is left alone, since no error can come of it.
+func (pkg *Package) supplyOperands(info *types.Info, exprs ...ast.Expr) (rewrote bool) {
+	for _, expr := range exprs {
+		call, ok := ast.Unparen(expr).(*ast.CallExpr)
+		if !ok || len(call.Args) != 1 || info.Types[call].Type != nil || pkg.operands[call] != nil {
+			continue
+		}
+		target := info.Types[call.Fun]
+		if _, isPlain := types.Unalias(target.Type).(*types.Basic); isPlain || !target.IsType() {
+			continue
+		}
+		operand := call.Args[0]
+		list := &ast.CompositeLit{
+			Type: &ast.ArrayType{Lbrack: operand.Pos(), Elt: call.Fun},
+			Elts: []ast.Expr{unknownCall(operand, operand)},
+		}
+		first := &ast.BasicLit{ValuePos: operand.Pos(), Kind: token.INT, Value: "0"}
+		call.Args[0] = &ast.IndexExpr{X: list, Index: first, Rbrack: operand.End() - 1}
+		pkg.operands[call], rewrote = operand, true
+	}
+	return rewrote
+}
+
+// restoreOperands puts the conversions back as they were written, for the report to quote.
+func (pkg *Package) restoreOperands() {
+	for call, operand := range pkg.operands {
+		call.Args[0] = operand
+	}
 }
 
 // exposeBounds deals with `x[i:j]`, whose bounds are skipped if x's type is defined as one of C's.

@@ -44,8 +44,9 @@ type Package struct {
 	Problems []string
 
 	isStandard bool
-	seesC      bool            // It uses cgo, or depends on a package that does.
-	cTypes     map[string]bool // the types that it can see which are defined as C's, as in "db.Code"
+	seesC      bool                       // It uses cgo, or depends on a package that does.
+	cTypes     map[string]bool            // the types that it can see which are defined as C's, as in "db.Code"
+	operands   map[*ast.CallExpr]ast.Expr // what each rewritten conversion had
 }
 
 type Checker struct {
@@ -107,6 +108,8 @@ func (c *Checker) checkTypes(importPath string, pkg *Package, find Finder, info 
 		return
 	}
 	pkg.seesC, pkg.cTypes = slices.ContainsFunc(pkg.Files, usesCgo), map[string]bool{}
+	pkg.operands = map[*ast.CallExpr]ast.Expr{}
+	defer pkg.restoreOperands()
 	c.checkOnce(importPath, pkg, find, info)
 	for pkg.seesC && pkg.workAroundC(info) {
 		pkg.Problems = nil
