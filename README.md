@@ -41,7 +41,9 @@ errtrack: 1 finding in 1 file
 ```
 
 It exits with 0 if it finds nothing, 1 if it has findings, and 2 if anything couldn't be read,
-type-checked or printed. The last line, and any type errors, go to standard error.
+type-checked or printed. The last line, and any type errors, go to standard error. If a
+package imports "C", that line ends with `; 1 package uses cgo and was checked in part`, since a
+value from C has no known type until it's converted to one of Go's. That doesn't change the exit code.
 
 | Option | What it does |
 |-|-|

@@ -27,6 +27,7 @@ data Totals {
   files_checked: Size = 0,
   files_left_out: Size = 0,
   broken_packages: Size = 0,
+  cgo_packages: Size = 0,
 }
 
 fn Totals.summary(self) -> Text {
@@ -42,6 +43,11 @@ fn Totals.summary(self) -> Text {
 
   if @broken_packages > 0 {
     summary.add("; {@broken_packages.with_noun("package", "packages")} couldn't be checked")
+  }
+
+  if @cgo_packages > 0 {
+    packages = @cgo_packages.with_noun("package uses cgo and was", "packages use cgo and were")
+    summary.add("; {packages} checked in part")
   }
 
   summary
@@ -86,6 +92,7 @@ fn check_module(options: Options) -> Totals {
     package = check_package(edit checker, module, import_path)
     for problem in package.problems { print_error(problem) }
     if not package.problems.is_empty() { totals.broken_packages += 1 }
+    if package.is_checked_in_part { totals.cgo_packages += 1 }
     for declaration in package.declarations {
       for finding in findings.find(declaration) {
         if finding.is_routine and not options.all {

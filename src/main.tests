@@ -381,17 +381,50 @@ test "an unused variable or import doesn't stop the check" with scenarios {
   })
 }
 
+const one_in_part = "1 package uses cgo and was checked in part"
+
+test "the summary ends by counting the checked packages that import C" with scenarios {
+  random = `import "C"; func Random() int { return int(C.rand()) }`
+  files = [
+    ("m/a.go", "package m; {random}"[..]),
+    ("m/b/b.go", "package b; {random}"[..]),
+    ("m/c/c.go", `package c; import "example.com/m/b"; func Roll() int { return b.Random() % 6 }`),
+  ]
+
+  expect_result(files, CommandResult {
+    stderr: "errtrack: 0 findings in 3 files; 2 packages use cgo and were checked in part\n",
+  })
+}
+
+test "a package counts as checked in part once, and only if its cgo was checked" with scenarios {
+  cgo = `package p; import "C"`
+  files = [
+    ("m/twice/a.go", cgo),
+    ("m/twice/b.go", cgo),
+    ("m/left_out/a.go", `package p; import _ "x.org/c"`),
+    ("m/left_out/a_plan9.go", cgo),
+    ("m/vendor/x.org/c/c.go", cgo),
+    ("m/broken/a.go", `package p; import "C"; var _ = missing`),
+  ]
+
+  expect_result(files, CommandResult {
+    exit_code: 2,
+    stderr: "broken/a.go:1:32: undefined: missing\nerrtrack: 0 findings in 3 files; "
+      + "build constraints left out 1 file; 1 package couldn't be checked; {one_in_part}\n",
+  })
+}
+
 test "a package that uses cgo is checked without C's types" with scenarios {
   expect_result(
     [("m/a.go", `package m; import "C"; func p() *C.int; func A() { *p() = 1; _ = uint64(*p()) }`)],
-    CommandResult { stderr: "errtrack: 0 findings in 1 file\n" },
+    CommandResult { stderr: "errtrack: 0 findings in 1 file; {one_in_part}\n" },
   )
 }
 
 test "a type that's defined as one of C's doesn't stop the check" with scenarios {
   expect_result(
     [("m/a.go", `package m; import "C"; type Code C.int; func A() Code { return 0 }`)],
-    CommandResult { stderr: "errtrack: 0 findings in 1 file\n" },
+    CommandResult { stderr: "errtrack: 0 findings in 1 file; {one_in_part}\n" },
   )
 }
 
@@ -420,7 +453,11 @@ test "a value from C has the Go type that it's converted to" with scenarios {
         14:3  the result is ignored
     `
 
-  with_files([("m/a.go", source)], () => { expect run_command("m").stdout == "{expected}\n\n" })
+  expect_result([("m/a.go", source)], CommandResult {
+    exit_code: 1,
+    stdout: "{expected}\n\n",
+    stderr: "errtrack: 1 finding in 1 file; {one_in_part}\n",
+  })
 }
 
 // A binding to a C library, and two packages that don't use cgo, though they get its types.
@@ -454,7 +491,7 @@ test "what C's types allow is checked, in their package and in those that use it
   )
 
   with_binding(each("c", "a"), code, () => {
-    expect run_command("m").stderr == "errtrack: 1 finding in 3 files\n"
+    expect run_command("m").stderr == "errtrack: 1 finding in 3 files; {one_in_part}\n"
   })
 }
 

@@ -34,7 +34,7 @@ func (c *Checker) Check(importPath string, find func(string) (*Package, error)) 
 		return result
 	}
 
-	result.FilesChecked = len(pkg.Files)
+	result.FilesChecked, result.IsCheckedInPart = len(pkg.Files), pkg.UsesCgo()
 	waits := newWaits(pkg.Files, info)
 	for _, file := range pkg.Files {
 		for _, declaration := range file.Decls {

@@ -7,7 +7,8 @@ pub data CheckedPackage {
   problems: List<Text>,             // Why it couldn't be parsed or type-checked.
   declarations: List<Declaration>,  // There are none if there's a problem.
   files_checked: Size,
-  files_left_out: Size,  // Their build constraints aren't met.
+  is_checked_in_part: Bool,  // It imports "C", so some of its values have no known type.
+  files_left_out: Size,      // Their build constraints aren't met.
 }
 
 // Remembers the types of the packages that have been imported so far.

@@ -11,9 +11,12 @@ import (
 	"slices"
 )
 
-func usesCgo(file *ast.File) bool {
-	return slices.ContainsFunc(file.Imports, func(spec *ast.ImportSpec) bool {
-		return spec.Path.Value == `"C"`
+// UsesCgo says whether one of the package's own files imports "C".
+func (pkg *Package) UsesCgo() bool {
+	return slices.ContainsFunc(pkg.Files, func(file *ast.File) bool {
+		return slices.ContainsFunc(file.Imports, func(spec *ast.ImportSpec) bool {
+			return spec.Path.Value == `"C"`
+		})
 	})
 }
 

@@ -107,7 +107,7 @@ func (c *Checker) checkTypes(importPath string, pkg *Package, find Finder, info 
 	if len(pkg.Problems) > 0 || len(pkg.Files) == 0 {
 		return
 	}
-	pkg.seesC, pkg.cTypes = slices.ContainsFunc(pkg.Files, usesCgo), map[string]bool{}
+	pkg.seesC, pkg.cTypes = pkg.UsesCgo(), map[string]bool{}
 	pkg.operands = map[*ast.CallExpr]ast.Expr{}
 	defer pkg.restoreOperands()
 	c.checkOnce(importPath, pkg, find, info)
