@@ -10,7 +10,7 @@ import ./tree {
 
 type Builder {
   code: read Code,
-  overwrites: read Map<FunctionId, Overwrites>,  // for each deferred literal that's doubtful
+  overwrites: read Map<FunctionId, Overwrites>,  // for each deferred literal that's uncertain
   draft: Draft,
   open: List<NodeId> = [],  // Control goes from each of these to the next node that's added.
   slot_count: Size,
@@ -35,7 +35,7 @@ const max_skippable = 4
 data Gaps {
   variables: Set<VariableId> = Set(),
   assignments: Set<Position> = Set(),  // They aren't taken to overwrite.
-  is_doubtful: Bool = false,           // Nor is an error lost by an exit or a recovered panic.
+  is_uncertain: Bool = false,          // Nor is an error lost by an exit or a recovered panic.
 }
 
 // What belongs to the function in hand, which may be a literal inside the graph's own.
@@ -95,7 +95,7 @@ pub fn build(code: Code, variable_count: Size) -> List<Graph> {
 
 // What a literal does once it has detected a panic doesn't happen on a return, but the graph would
 // show a path from one to the other. So such a literal is only followed for what it's sure to do.
-fn is_doubtful(literal: Function) -> Bool {
+fn is_uncertain(literal: Function) -> Bool {
   literal.may_detect_panic or not literal.results.is_empty()
 }
 
@@ -106,7 +106,7 @@ fn find_overwrites(code: Code, variable_count: Size) -> Map<FunctionId, Overwrit
   for statement in code.statements {
     :postpone(Defer { literal: some(id), .. }) = statement else continue
     literal = code.functions[id]
-    if not is_doubtful(literal) { continue }
+    if not is_uncertain(literal) { continue }
     assigned = literal.assigned_captures()
     var builder = Builder {
       code,
@@ -213,9 +213,9 @@ fn Builder.give_way(edit self) {
   if not @outer.is_empty() { @add(@function().at, :passes_on, Node { examines: @outer }) }
 }
 
-// Passes every error on, where a doubtful literal's path may be one that no return takes.
-fn Builder.give_up_if_doubtful(edit self, at: Position) {
-  if @gaps.is_doubtful {
+// Passes every error on, where an uncertain literal's path may be one that no return takes.
+fn Builder.give_up_if_uncertain(edit self, at: Position) {
+  if @gaps.is_uncertain {
     @add(at, :passes_on, Node { examines: @draft.locals.keys() + @outer })
   }
 }
@@ -300,7 +300,7 @@ fn Builder.answer(edit self, asked: Test, answer: Bool) {
   @add(asked.at, :answers(asked, answer))
   if asked.subject == :panic(answer) {
     @give_way()
-    @give_up_if_doubtful(asked.at)
+    @give_up_if_uncertain(asked.at)
   }
 }
 
@@ -568,7 +568,7 @@ fn Builder.stop(edit self, stop: Stop) {
     return @leave_function(way, stop.at, :stops(stop.name))
   }
 
-  if stop.runs_deferred { @give_way() } else { @give_up_if_doubtful(stop.at) }
+  if stop.runs_deferred { @give_way() } else { @give_up_if_uncertain(stop.at) }
   @add(stop.at, :stops(stop.name))
   @open = []
 }
@@ -601,9 +601,8 @@ fn Builder.postpone(edit self, statement: Defer) {
   captures = if statement.literal is some(id) { copy @code.functions[id].captures } else { [] }
   pointers = statement.pointers.map(pointer => pointer.variable)
   reads = pointers + captures.filter(capture => capture.is_read).map(capture => capture.variable)
-  needs = (pointers + captures.map(capture => capture.variable)).filter(
-    variable => not @is_per_turn(variable)
-  )
+  mentioned = pointers + captures.map(capture => capture.variable)
+  needs = mentioned.filter(variable => not @is_per_turn(variable))
   if not @admit_defer(needs) {
     for variable in reads + awaited { @share(variable, statement.at) }
     return
@@ -626,12 +625,7 @@ fn Builder.postpone(edit self, statement: Defer) {
     examines = pointers + reads.filter(variable => unfollowed.has(variable))
     @add(statement.at, :runs_deferred, Node { examines })
     for variable in per_turn { @receive(variable, statement.at) }
-    if unfollowed.is_empty() and not @overwrites.has(literal) and @outermost_loop() is none {
-      @inlined.push(literal)
-      @inline(literal, caller: none)
-    } else {
-      @inline_in_part(literal, unfollowed)
-    }
+    @inline_deferred(literal, unfollowed)
   } else {
     @add(statement.at, :calls_deferred, Node { examines: reads })
     if statement.may_wait { @give_way() }
@@ -648,14 +642,19 @@ fn Builder.can_inline(self, literal: FunctionId) -> Bool {
   not overwrites.variables.is_empty()
 }
 
-// Adds the code of a deferred literal, with gaps for the variables that aren't followed there.
-fn Builder.inline_in_part(edit self, literal: FunctionId, unfollowed: [VariableId]) {
+// Adds the code of a deferred literal, with gaps for what isn't followed there.
+fn Builder.inline_deferred(edit self, literal: FunctionId, unfollowed: [VariableId]) {
+  if unfollowed.is_empty() and not @overwrites.has(literal) and @outermost_loop() is none {
+    @inlined.push(literal)
+    return @inline(literal, caller: none)
+  }
+
   gaps = copy @gaps
   skippable = @skippable
   @gaps.variables.extend(unfollowed)
   if @overwrites.get(literal) is some(overwrites) {
     @gaps.assignments.add_all(overwrites.spared)
-    @gaps.is_doubtful = true
+    @gaps.is_uncertain = true
   }
 
   // It's left out of `inlined`, so that what the gaps hide is found when it's checked by itself.
@@ -667,8 +666,8 @@ fn Builder.inline_in_part(edit self, literal: FunctionId, unfollowed: [VariableI
 // Adds a literal's code, as if it were called here.
 fn Builder.inline(edit self, literal: FunctionId, caller: WayOut?) {
   exit = @add_exit(literal)
-  outer = replace(edit @frame, Frame { function: literal, depth: @scopes.size, exit, caller })
+  around = replace(edit @frame, Frame { function: literal, depth: @scopes.size, exit, caller })
   @function_body()
-  @draft.nodes[exit].clears = replace(edit @frame, outer).variables
+  @draft.nodes[exit].clears = replace(edit @frame, around).variables
   @open = [exit]
 }

@@ -244,7 +244,8 @@ func (t *translator) findUnwatched() {
 	for i := range t.out.Code.Functions {
 		f := &t.out.Code.Functions[i]
 		for _, capture := range f.Captures {
-			if reader, isRead := t.readers[capture.Variable]; !capture.IsRead && (!isRead || reader == f.At) {
+			reader, isRead := t.readers[capture.Variable]
+			if !capture.IsRead && (!isRead || reader == f.At) {
 				f.Unwatched = append(f.Unwatched, capture.Variable)
 			}
 		}
@@ -541,7 +542,9 @@ func (w *waits) at(node ast.Node) bool {
 	return false
 }
 
-var plainPackages = regexp.MustCompile(`^(bytes|errors|fmt|log(/slog)?|os|path(/filepath)?|strconv|strings)$`)
+// These packages' functions are taken not to wait.
+var plainPackages = regexp.MustCompile(
+	`^(bytes|errors|fmt|log(/slog)?|os|path(/filepath)?|strconv|strings)$`)
 
 func (w *waits) atCall(call *ast.CallExpr) bool {
 	if literal, ok := ast.Unparen(call.Fun).(*ast.FuncLit); ok {
@@ -971,8 +974,8 @@ func (t *translator) postpone(s *ast.DeferStmt) Defer {
 		}
 		operands = append(operands, argument)
 	}
-	hasCaptures := statement.Literal != nil && len(t.out.Code.Functions[*statement.Literal].Captures) > 0
-	if hasCaptures || len(statement.Pointers) > 0 {
+	literal := statement.Literal
+	if len(statement.Pointers) > 0 || literal != nil && len(t.out.Code.Functions[*literal].Captures) > 0 {
 		t.innermost().errorDefers++
 	}
 	statement.Call = t.laterCall(s.Call, operands)

@@ -65,12 +65,16 @@ func (pkg *Package) rewrite(info *types.Info) (rewrote bool) {
 				rewrote = exposeBounds(node, info) || rewrote
 			case *ast.CallExpr:
 				// One that may be constant is only rewritten below, where it doesn't have to be.
-				rewrote = !mayBeConstant(info.TypeOf(node.Fun)) && pkg.supplyOperands(info, node) || rewrote
+				if !mayBeConstant(info.TypeOf(node.Fun)) {
+					rewrote = pkg.supplyOperands(info, node) || rewrote
+				}
 			case *ast.SelectorExpr:
 				rewrote = pkg.supplyOperands(info, node.X) || rewrote
 			case *ast.GenDecl:
 				for _, spec := range node.Specs {
-					rewrote = node.Tok == token.VAR && pkg.supplyOperands(info, spec.(*ast.ValueSpec).Values...) || rewrote
+					if node.Tok == token.VAR {
+						rewrote = pkg.supplyOperands(info, spec.(*ast.ValueSpec).Values...) || rewrote
+					}
 				}
 			case *ast.AssignStmt:
 				rewrote = pkg.supplyOperands(info, node.Rhs...) || rewrote

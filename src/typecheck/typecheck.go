@@ -44,9 +44,10 @@ type Package struct {
 	Problems []string
 
 	isStandard bool
-	seesC      bool                       // It uses cgo, or depends on a package that does.
-	cTypes     map[string]bool            // the types that it can see which are defined as C's, as in "db.Code"
-	operands   map[*ast.CallExpr]ast.Expr // what each rewritten conversion had
+	seesC      bool            // It uses cgo, or depends on a package that does.
+	cTypes     map[string]bool // the types that it can see which are defined as C's, as in "db.Code"
+
+	operands map[*ast.CallExpr]ast.Expr // what each rewritten conversion had
 }
 
 type Checker struct {
