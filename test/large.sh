@@ -68,3 +68,21 @@ echo 'module suite' > suite/go.mod
   echo 'f() }'
 } > suite/suite.go
 expect_findings suite '^errtrack: 1 finding in 1 file$'
+
+# A function has all the defers in loops and branches that are followed, and each overwrites. In
+# another, a deferred literal tests a flag 20,000 times, and a closure waits as often.
+mkdir defers
+echo 'module defers' > defers/go.mod
+{
+  echo 'package defers; func f() error; func maybe() bool; func skippable() (err error) {'
+  yes 'for maybe() { defer func() { err = nil }() }' | head -4
+  yes 'if maybe() { defer func() { err = nil }() }' | head -4
+  yes 'if e := f(); e != nil { panic(e) }' | head -100
+  echo 'return f() }'
+  echo 'func long(flag bool, c chan int) (err error) { defer func() {'
+  yes 'if flag { maybe() }' | head -20000
+  echo 'err = nil }(); go func() {'
+  yes 'err = f(); <-c' | head -20000
+  echo 'err = f(); err = nil }(); return f() }'
+} > defers/defers.go
+expect_findings defers '^errtrack: 10 findings in 1 file$'
