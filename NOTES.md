@@ -1,23 +1,10 @@
 # Notes
 
 ## Open questions about the spec
-- **Is `_ = f()` a lost error?** The spec names three ways to deal with an error: test it, return it
-  or pass it on. Assigning it to `_` is none of them, so it's reported, and so is `defer f.Close()`.
-- **What is "every path"?** It's every path through the function's graph. Only constant conditions
-  are worked out, so two `if ok` in a row count as four paths, though only two can run. Even
-  `for range 3` may take no turn, and a switch with `case true` and `case false` may take neither.
-- **Is an error "returned" if a deferred function then overwrites it?** It's taken not to be, since
-  the caller never gets it. So `defer func() { err = f.Close() }()` is reported at `return work()`.
-- **What if the graph can't show when a closure runs?** Then rules 1 and 4 can't both be kept. The
-  spec only promises rule 1, so such an error counts as passed on, as the other rules describe.
-  That hides real losses: both in `run(func() { err = f(); err = g() })`, and the result that a
-  deferred literal overwrites if it also has an `if verbose`. Should those be reported as doubtful?
-- **Does a deferred call keep a pointer that it's given?** It's taken not to, so an error that other
-  deferred code stores in err after `defer keep(&err)` has run is reported.
-- **Is a package that uses cgo checked well enough to be called clean?** It's taken to be. But a
-  value that's computed from one of C's has no known type, so the error of `w.Close()` is missed
-  after `w := (*W)(unsafe.Pointer(p))`. So is a branch under `const is64 = size == 8`, if size comes
-  from C. The other choice is to refuse such packages.
+- **May a call that returns an error let other code run?** It's taken not to, unless it's given a
+  function or a channel, or `err = f(); err = g()` could never be reported in a closure. So if g
+  secretly hands control to the function around the closure, and that reads err just then, the
+  finding is false, against rule 1. The other choice is to report nothing where g's code may wait.
 
 ## Rules that must always hold
 1. An error that's examined on every path is never reported.
@@ -27,6 +14,12 @@
 5. Code that couldn't be read or type-checked is never called clean.
 
 ## Other rules
+- The paths are those of the function's graph. Only constant conditions are worked out, so two
+  `if ok` in a row count as four paths, though only two can run. Even `for range 3` may take no
+  turn, and a switch with `case true` and `case false` may take neither.
+- There are no "doubtful" findings. Where errtrack can't tell, an error counts as passed on.
+- `_ = f()` and `defer f.Close()` lose their errors. So does a return whose error a deferred function
+  then overwrites.
 - An error is any result whose type implements `error`, even one from `errors.New`. The result of
   `errors.AsType` isn't, nor is a value from a channel, a map or a range.
 - Any use of an error examines it, even a test that does nothing about it. `_ = err` doesn't, and a
@@ -43,7 +36,9 @@
   the path, unless it has both a `defer` and a panic.
 - A `defer` is the other exception. It runs at the end of each path that passed it, and sees only
   the variable's last error. If it's a literal, its code is part of the path.
-- If that literal calls `recover`, tests an outer flag or has a named error result, it only
+- A deferred call doesn't keep a pointer that it's given, so an error that other deferred code stores
+  in err after `defer keep(&err)` has run is reported. What that call itself stores is passed on.
+- If a deferred literal calls `recover`, tests an outer flag or has a named error result, it only
   overwrites a variable that every path through it assigns before reading. A path that panics, exits
   or never ends doesn't count. To its other variables it's a closure that runs there.
 - An assignment that follows `recover() != nil` doesn't overwrite an error from before that test.
@@ -58,8 +53,9 @@
   is a call that's deferred, as in `defer os.Exit(1)`.
 - A named result counts as returned by a panic if its function has a `defer`, which may recover.
 - Code that can't be reached, as under a constant that's false, has no findings, except in a
-  closure, or a deferred literal that's only followed in part or is in a loop. That includes the other platforms' cases in a
-  `switch runtime.GOOS`. Deferred code is checked even if its function never returns.
+  closure, or in a deferred literal that's in a loop or is only followed in part. That includes the
+  other platforms' cases in a `switch runtime.GOOS`. Deferred code is checked even if its function
+  never returns.
 - A call gets one finding for each place that can lose its error. Its path shows each choice, jump and
   store on the way, and leaves out the statements between them.
 - A finding is "mistaken" if the path reads a variable that hides the error's, if the error's scope
@@ -76,3 +72,7 @@
   imports are overlooked. So is an error that involves one of C's types, or a type that's defined as
   one, in a package that uses cgo or depends on one that does. The errno of a call into C isn't
   followed.
+- A conversion gives a value from C its Go type, except to a plain one such as int, or in a variable
+  that's imported from another package. A branch under a Bool constant that's worked out from C's,
+  such as `const is64 = size == 8`, may be missed.
+- The summary counts the checked packages that import "C" themselves, and not their importers.

@@ -41,9 +41,9 @@ errtrack: 1 finding in 1 file
 ```
 
 It exits with 0 if it finds nothing, 1 if it has findings, and 2 if anything couldn't be read,
-type-checked or printed. The last line, and any type errors, go to standard error. If a
-package imports "C", that line ends with `; 1 package uses cgo and was checked in part`, since a
-value from C has no known type until it's converted to one of Go's. That doesn't change the exit code.
+type-checked or printed. The last line, and any type errors, go to standard error. If a package
+imports "C", that line ends with `; 1 package uses cgo and was checked in part`, since a value from
+C has no known type until it's converted to one of Go's. That doesn't change the exit code.
 
 | Option | What it does |
 |-|-|
@@ -69,21 +69,23 @@ no function or channel, and that function:
 
 ## Deferred functions
 A deferred function runs at the end of each path that passed its `defer`, so it can overwrite the
-error that's being returned. One that calls `recover` or tests an outer flag only overwrites the
-variables that it assigns on every path, before it examines them.
+error that's being returned. In a loop, it can overwrite its own from another turn. One that calls
+`recover` or tests an outer flag only overwrites the variables that it assigns on every path, before
+it examines them.
 
 Of the defers that use error variables, these are checked as closures are, and so are never taken
 to overwrite an error that they didn't store:
-- those in a loop that has more than one, counting the loops inside it
-- those in a function's loops after the fourth, or in its branches after the fourth
+- those in a loop that has more than one, with nested loops counted as one loop
+- those that come after a function's first four in loops, or its first four in other branches
 - those in a function that has a `goto`
 
 ## How it works
 Stet finds and reads the files (src/go_module.stet). Go, in a sandbox, parses and type-checks them
 (src/typecheck), and cuts each function down to its error variables, calls and control statements
-(src/syntax.go, src/tree.stet). Stet then drafts the function's graph (src/builder.stet), links in
-the deferred calls that each path has pending (src/draft.stet), searches the graph for each call's
-error (src/flow.stet), and puts the paths into words (src/findings.stet).
+(src/syntax.go, src/tree.stet). Stet then drafts the function's graph (src/builder.stet, with
+src/overwrites.stet for deferred code that tests flags), links in the deferred calls that each path
+has pending (src/draft.stet), searches the graph for each call's error (src/flow.stet), and puts the
+paths into words (src/findings.stet).
 
 It checks the thousand files of Go's own commands in about 10 seconds. The search keeps track of
 which variables hold an error, and 200 that may or may not get a copy take under half a second. Its
@@ -91,8 +93,8 @@ time and memory still double with each branch that copies one unexamined error i
 else another. With 16 of those, it takes about a second, and with 20 it needs 4 GB.
 
 It misses losses around a closure that may run at any time, a variable whose address is taken, a
-`defer` that may repeat, and a value that comes from C. NOTES.md says just which, and what counts as
-examined or lost.
+`defer` that's past the limits above, and a value that comes from C. NOTES.md says just which, and
+what counts as examined or lost.
 
 ## What's proved
 Each of these is about calls that return. It isn't proved that they end, or never panic.
@@ -127,10 +129,10 @@ or an empty `select`. If the builder left one, or gave an edge no target, errtra
   different ids, where each scope ends, and which deferred calls run. There are examples of each
   construct. test/against_go.py also has Go run 2,000 random functions with every sequence of up to
   16 choices. The lines where each call's error was really lost have to be exactly those reported,
-  and some run has to match each finding's path and kind. In 300 more, which have closures or
-  pointers that errtrack only approximates, no error may be reported that every run examined. Those
-  functions have no constants, no cgo, no endless loops and no errors that are plain values, which
-  are tested by tables of cases.
+  and some run has to match each finding's path and kind. In 300 more, which have closures,
+  pointers or recovers that errtrack only approximates, no error may be reported that every run
+  examined. Those functions have no constants, no flags, no goroutines, no cgo, no endless loops and
+  no errors that are plain values. Tables of cases test those, and where a closure may wait.
 - That the search ends. Its paths are the shortest until it has visited 10,000 states for one error.
 - Each finding's kind and words, the first line of its report, and that each finding is printed
   unless it needs `--all`. A mistaken nil test has only examples.
