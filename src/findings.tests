@@ -531,6 +531,9 @@ fn is_lost_by_goroutine(body: Str) -> Bool {
     import ("log"; "os"; "sync")
     var c chan error; var lock sync.Locker
     func pause() \{ handOver() }; func handOver() \{ c <- <-c }; func again() \{ again() }
+    func send() error \{ pause(); return nil }
+    func ping() error \{ return pong() }; func pong() error \{ use(ping()); return send() }
+    func retry() error \{ lock.Lock(); return retry() }
     func unseen(); func give(any) error; func pure[T any](T) int \{ use(maybe()); return 1 }
     func a[C chan int](yield func() bool, step func() error, all func(func() bool), d C) \{
       var err error; go func() \{ {body} }(); use(err)
@@ -577,6 +580,8 @@ test "a closure may wait in a loop's head, a deferred call, or the value that it
     each(
       `err = f(); err = <-c`,
       `err = f(); err = step()`,
+      `err = f(); err = send()`,
+      `use(pong()); err = f(); err = ping()`,
       `err = f(); select { case err = <-c: }`,
       `for range c { err = f() }`,
       `for range all { err = f(); break }; err = g()`,
@@ -592,6 +597,7 @@ test "a closure's error is followed past the code that doesn't wait" {
     each(
       `err = f(); log.Println("next", len("a"), int64(1)); err = g()`,
       `err = f(); pure(1); pure[int](1); err = g()`,
+      `err = f(); err = retry()`,
       `err = f(); for range 3 {}; err = os.Stdin.Close()`,
       `err = f(); use(give(1)); _ = func() { pause() }; err = g()`,
       `lock.Lock(); defer lock.Unlock(); err = f(); err = g(); pause()`,
