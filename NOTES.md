@@ -2,9 +2,10 @@
 
 ## Open questions about the spec
 - **May a call that returns an error let other code run?** It's taken not to, unless it's given a
-  function or a channel, or `err = f(); err = g()` could never be reported in a closure. So if g
-  secretly hands control to the function around the closure, and that reads err just then, the
-  finding is false, against rule 1. The other choice is to report nothing where g's code may wait.
+  function or a channel, or is seen to use a channel. Otherwise `err = f(); err = g()` could hardly
+  ever be reported in a closure. So if g hands control to the function around the closure in another
+  way, as by a lock or in another package, and that reads err just then, the finding is false,
+  against rule 1. The other choice is to report nothing unless all of g's code is seen not to wait.
 
 ## Rules that must always hold
 1. An error that's examined on every path is never reported.

@@ -63,7 +63,7 @@ which is at any channel operation or call.
 
 Apart from built-ins, a call is only taken not to wait if it names a function or a method, gives it
 no function or channel, and that function:
-- returns an error, as g does in `err = f(); err = g()`,
+- returns an error, as g does in `err = f(); err = g()`, and uses no channel in this package's code,
 - is in bytes, errors, fmt, log, slog, os, path, filepath, strconv or strings, or
 - is in the same package, isn't recursive, and has nothing in it that may wait.
 

@@ -509,13 +509,19 @@ func errorResults(result types.Type) (positions []Int) {
 
 // A waits knows where a package's code may wait, and so let another function's code run.
 type waits struct {
-	info   *types.Info
-	bodies map[types.Object]*ast.BlockStmt
-	known  map[*ast.BlockStmt]bool
+	info     *types.Info
+	bodies   map[types.Object]*ast.BlockStmt
+	known    map[*ast.BlockStmt]bool // whether a body may wait
+	channels map[*ast.BlockStmt]bool // whether it uses a channel
 }
 
 func newWaits(files []*ast.File, info *types.Info) *waits {
-	w := &waits{info, map[types.Object]*ast.BlockStmt{}, map[*ast.BlockStmt]bool{}}
+	w := &waits{
+		info:     info,
+		bodies:   map[types.Object]*ast.BlockStmt{},
+		known:    map[*ast.BlockStmt]bool{},
+		channels: map[*ast.BlockStmt]bool{},
+	}
 	for _, file := range files {
 		for _, declaration := range file.Decls {
 			if function, ok := declaration.(*ast.FuncDecl); ok {
@@ -558,11 +564,13 @@ func (w *waits) atCall(call *ast.CallExpr) bool {
 			return true
 		}
 		// The only method that has no package is error's.
-		isPlain := callee.Pkg() == nil || plainPackages.MatchString(callee.Pkg().Path())
-		if isPlain || len(errorResults(w.info.TypeOf(call))) > 0 {
+		if callee.Pkg() == nil || plainPackages.MatchString(callee.Pkg().Path()) {
 			return false
 		}
 		body := w.bodies[callee.Origin()]
+		if len(errorResults(w.info.TypeOf(call))) > 0 {
+			return body != nil && w.usesChannel(body)
+		}
 		return body == nil || w.inside(body)
 	}
 	return !w.info.Types[call.Fun].IsType()
@@ -579,6 +587,37 @@ func (w *waits) inside(body *ast.BlockStmt) bool {
 		w.known[body] = false
 	}
 	return w.known[body]
+}
+
+// usesChannel also looks in each function of the package that body calls, however indirectly.
+func (w *waits) usesChannel(body *ast.BlockStmt) bool {
+	seen, pending := map[*ast.BlockStmt]bool{nil: true, body: true}, []*ast.BlockStmt{body}
+	for done := 0; done < len(pending); done++ {
+		if uses, isKnown := w.channels[pending[done]]; uses {
+			w.channels[body] = true
+			return true
+		} else if isKnown {
+			continue
+		}
+		for node := range ast.Preorder(pending[done]) {
+			expr, _ := node.(ast.Expr)
+			if kind := w.info.Types[expr].Type; kind != nil {
+				if _, isChannel := kind.Underlying().(*types.Chan); isChannel {
+					w.channels[body] = true
+					return true
+				}
+			}
+			name, _ := node.(*ast.Ident)
+			if function, ok := w.info.Uses[name].(*types.Func); ok && !seen[w.bodies[function.Origin()]] {
+				seen[w.bodies[function.Origin()]] = true
+				pending = append(pending, w.bodies[function.Origin()])
+			}
+		}
+	}
+	for _, searched := range pending {
+		w.channels[searched] = false
+	}
+	return false
 }
 
 func (w *waits) mayBeFunctionOrChannel(expr ast.Expr) bool {
