@@ -1,18 +1,21 @@
 # Notes
 
 ## Open questions about the spec
-- **May a call that returns an error let other code run?** It's taken not to, unless it's given a
-  function or a channel, or is seen to use a channel. Otherwise `err = f(); err = g()` could hardly
-  ever be reported in a closure. So if g hands control to the function around the closure in another
-  way, as by a lock or in another package, and that reads err just then, the finding is false,
-  against rule 1. The other choice is to report nothing unless all of g's code is seen not to wait.
+- **May a list spell a type by its alias?** It's taken not to. Aliases are resolved in the code, so
+  a call has one name, and a line for `os.FileInfo` or `byte` in place of `io/fs.FileInfo` or `uint8`
+  is said to accept nothing.
+- **Is a comment faulty if its call is reached everywhere, but only loses its error on another
+  platform?** It is, since the ticket only excuses a call that can't be reached. So with
+  `err := f()` above `if runtime.GOOS == "plan9" { return nil }`, no one text passes on both.
 
 ## Rules that must always hold
 1. An error that's examined on every path is never reported.
 2. Variables with the same spelling in different scopes are never confused.
 3. Each finding gives a connected path from the call to the place where its error is lost.
-4. Every place where a path loses an error is reported.
-5. Code that couldn't be read or type-checked is never called clean.
+4. Every place where a path loses an error is reported, or else counted as accepted or for `--all`.
+5. Code that couldn't be read or type-checked is never called clean, whatever is accepted.
+6. Accepting hides only what it names. Every other finding is printed exactly as it would have been,
+   and the printed, accepted and `--all` counts add up to the same total.
 
 ## Other rules
 - The paths are those of the function's graph. Only constant conditions are worked out, so two
@@ -30,6 +33,10 @@
 - A closure may run at any time, so it's checked by itself. It's never taken to overwrite an error
   that other code stored, or that it left on an earlier run. A panic ends it, and so passes on what's
   in its outer variables, but `os.Exit` and `log.Fatal` abandon that.
+- A call that returns an error is taken not to let other code run, unless it's given a function or a
+  channel, or is seen to use a channel. That's the limit of rule 1: in a closure's
+  `err = f(); err = g()`, if g hands control to the function around it in another way, as by a lock
+  or in another package, and that reads err just then, the finding is false.
 - Once a closure that reads a variable has been made, or its address taken, every error in that
   variable counts as passed on. Slicing an array takes its address, and so does a method with a
   pointer receiver.
@@ -77,3 +84,16 @@
   that's imported from another package. A branch under a Bool constant that's worked out from C's,
   such as `const is64 = size == 8`, may be missed.
 - The summary counts the checked packages that import "C" themselves, and not their importers.
+- Only spaces may come between `//` and `errtrack:accept`, and only white space or the line's end
+  after it. Any other comment, such as `//errtrack:accepted`, means nothing.
+- A comment is alone if its line has no code, even after a block comment. If two cover one line, both
+  are in use, and the upper one's reason is shown.
+- Any call that can't be reached excuses a comment, even one that returns no error on this platform,
+  or is in a closure that's never made. A conversion isn't a call.
+- A list is UTF-8. A byte-order mark, and white space at the start of a line, are ignored. Only the
+  first line that has no reason is reported.
+- A list's line doesn't cover a finding that it can't accept, so a stored error doesn't keep it in use.
+- `(*os.File).Close(f)` is named as `f.Close()` is, and its first argument is the one after f.
+- A type in a list is a declared or a predeclared one, such as `bufio.Writer` or `string`. `[]byte`
+  and a type parameter have no name. Nor has a function's own type, if its package declares that name.
+- A package that uses cgo counts as checked, so it doesn't stop a list's unused lines being named.
