@@ -5,6 +5,7 @@ import cli
 import io
 import printf
 import settings
+import ./comments { Comments }
 import ./findings
 import ./go_module { Module }
 import ./report
@@ -23,6 +24,7 @@ Options is cli.Cli { folder as "FOLDER", tags as "--tags TAGS" }
 
 data Totals {
   findings: Size = 0,
+  accepted: Size = 0,
   routine_findings: Size = 0,  // those that weren't shown
   files_checked: Size = 0,
   files_left_out: Size = 0,
@@ -33,6 +35,7 @@ data Totals {
 fn Totals.summary(self) -> Text {
   var summary = @findings.with_noun("finding", "findings")
   summary.add(" in {@files_checked.with_noun("file", "files")}")
+  if @accepted > 0 { summary.add("; {@accepted.with_commas()} accepted") }
   if @routine_findings > 0 {
     summary.add("; --all shows {@routine_findings.with_commas()} more")
   }
@@ -93,9 +96,12 @@ fn check_module(options: Options) -> Totals {
     for problem in package.problems { print_error(problem) }
     if not package.problems.is_empty() { totals.broken_packages += 1 }
     if package.is_checked_in_part { totals.cgo_packages += 1 }
+    comments = Comments(package.comments)
     for declaration in package.declarations {
       for finding in findings.find(declaration) {
-        if finding.is_routine and not options.all {
+        if comments.accept(finding) is not none {
+          totals.accepted += 1
+        } else if finding.is_routine and not options.all {
           totals.routine_findings += 1
         } else {
           io.write_stdout(report.render(finding))

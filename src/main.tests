@@ -649,3 +649,52 @@ test "a folder that isn't a module is refused" with scenarios {
       == CommandResult { exit_code: 2, stderr: "errtrack: go.mod doesn't give the module's path\n" }
   })
 }
+
+// Accepting
+
+// The samples below are indented with spaces, which this turns into Go's tabs.
+fn tabbed(source: Str) -> Text { source.replace("\n    ", "\n\t\t").replace("\n  ", "\n\t") }
+
+test "a module whose findings are all accepted by comments is clean" with scenarios {
+  source = tabbed(`
+    package m
+
+    import (
+      "fmt"
+      "os"
+    )
+
+    func Clean(name string, quiet bool) error {
+      os.Remove(name) //errtrack:accept it may be gone already
+      // errtrack:accept the lock is only a hint
+      os.Remove(name + ".lock")
+      fmt.Println("cleaned") //errtrack:accept only a greeting
+      err := os.Chdir("..")  //errtrack:accept quiet runs don't care
+      if quiet {
+        return nil
+      }
+      if name == "" {
+        err = os.ErrInvalid
+      }
+      return err
+    }
+    `)
+
+  with_files([("m/a.go", source)], () => {
+    expect run_command(each("m", "--all m"))
+      == CommandResult { stderr: "errtrack: 0 findings in 1 file; 5 accepted\n" }
+  })
+}
+
+test "a comment doesn't cover the same line of another file" with scenarios {
+  files = [
+    ("m/a.go", `package m; func A(f func() error) { f() } //errtrack:accept why`),
+    ("m/b.go", `package m; import "fmt"; func B(f func() error) { f(); fmt.Println() }`),
+  ]
+
+  with_files(files, () => {
+    result = run_command("m")
+    expect result.exit_code == 1 and result.stdout.starts_with("b.go:1:51: abandoned")
+    expect result.stderr == "errtrack: 1 finding in 2 files; 1 accepted; --all shows 1 more\n"
+  })
+}

@@ -1,6 +1,6 @@
 // What the tests need to check Go code on a simulated machine.
 import ./go_module { Package, SourceFile }
-import ./syntax { Checker }
+import ./syntax { CheckedPackage, Checker }
 import ./tree { Declaration }
 
 // Stands in for Go's standard library. test/run.sh uses the real one.
@@ -13,6 +13,8 @@ pub const standard_library: List<(Text, Text)> = [
       func Open(name string) (*File, error)
       func (f *File) Close() error
       func Remove(name string) error
+      func Chdir(name string) error
+      var ErrInvalid error
       func Exit(code int)
       var Stdin, Stdout, Stderr *File
       `,
@@ -83,9 +85,11 @@ fn find_package(import_path: Str, sample: Str) -> Package? {
 }
 
 // Type-checks a Go file that lacks only its package clause.
-pub fn declarations(sample: Str) -> List<Declaration> {
+pub fn checked(sample: Str) -> CheckedPackage {
   var checker = Checker.new([])
   package = checker.check("sample", import_path => find_package(import_path, sample))
   if package.problems.first() is some(problem) { panic("the sample doesn't compile: {problem}") }
-  package.declarations
+  package
 }
+
+pub fn declarations(sample: Str) -> List<Declaration> { checked(sample).declarations }

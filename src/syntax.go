@@ -2,14 +2,17 @@
 package main
 
 import (
+	"bytes"
 	"fmt"
 	"go/ast"
 	"go/constant"
+	"go/scanner"
 	"go/token"
 	"go/types"
 	"regexp"
 	"slices"
 	"strings"
+	"unicode"
 
 	"errtrack/src/typecheck"
 )
@@ -37,6 +40,8 @@ func (c *Checker) Check(importPath string, find func(string) (*Package, error)) 
 	result.FilesChecked, result.IsCheckedInPart = len(pkg.Files), pkg.UsesCgo()
 	waits := newWaits(pkg.Files, info)
 	for _, file := range pkg.Files {
+		comments := findComments(c.checker.Positions.File(file.Pos()).Name(), pkg.Contents[file])
+		result.Comments = append(result.Comments, comments...)
 		for _, declaration := range file.Decls {
 			t := translator{
 				positions: c.checker.Positions,
@@ -73,6 +78,42 @@ func finder(find func(string) (*Package, error)) typecheck.Finder {
 
 func oneLine(text string) string {
 	return strings.Join(strings.Fields(strings.ToValidUTF8(text, "\uFFFD")), " ")
+}
+
+const acceptWord = "errtrack:accept"
+
+// findComments goes by a file's tokens, since its tree doesn't say whether code precedes a comment.
+func findComments(name string, contents []byte) (comments []Comment) {
+	if !bytes.Contains(contents, []byte(acceptWord)) {
+		return nil
+	}
+	file := token.NewFileSet().AddFile(name, -1, len(contents))
+	var tokens scanner.Scanner
+	tokens.Init(file, contents, nil, scanner.ScanComments)
+	lastCodeLine := 0
+	for pos, kind, text := tokens.Scan(); kind != token.EOF; pos, kind, text = tokens.Scan() {
+		position := file.PositionFor(pos, false)
+		if kind != token.COMMENT {
+			if text != "\n" { // That's a semicolon which the scanner added.
+				lastCodeLine = position.Line + strings.Count(text, "\n")
+			}
+		} else if reason, ok := reasonIn(text); ok {
+			at := Position{Line: position.Line, Column: position.Column}
+			covers := Line{File: name, Number: at.Line}
+			if lastCodeLine < at.Line {
+				covers.Number++
+			}
+			comments = append(comments, Comment{At: at, Covers: covers, Reason: reason})
+		}
+	}
+	return comments
+}
+
+// reasonIn also says whether the comment is one of errtrack's.
+func reasonIn(comment string) (string, bool) {
+	rest, ok := strings.CutPrefix(strings.TrimLeft(strings.TrimPrefix(comment, "//"), " "), acceptWord)
+	endsWord := rest == "" || strings.IndexFunc(rest, unicode.IsSpace) == 0
+	return strings.TrimSpace(rest), ok && endsWord
 }
 
 // A translator turns one top-level declaration into the form that tree.stet describes.

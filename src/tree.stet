@@ -14,6 +14,11 @@ pub data Position { line: Size, column: Size }
 
 pub Position is Ordered
 
+pub data Line { file: Text, number: Size }
+
+// A comment of the form //errtrack:accept REASON. Its reason is trimmed, and may be empty.
+pub data Comment { at: Position, covers: Line, reason: Text }
+
 // A top-level declaration that has code in it.
 pub data Declaration { file: Text, variables: List<Variable>, code: Code }
 

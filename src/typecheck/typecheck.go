@@ -39,6 +39,7 @@ type Finder func(importPath string) (*Source, error)
 // Package is a checked package. Its syntax and types are only complete if it has no problems.
 type Package struct {
 	Files    []*ast.File
+	Contents map[*ast.File][]byte // It isn't kept for a package that's only imported.
 	Types    *types.Package
 	LeftOut  int // the number of files whose build constraints aren't met
 	Problems []string
@@ -171,7 +172,7 @@ func (c *Checker) parse(importPath string, find Finder, withTests bool) *Package
 		return &Package{Problems: []string{"it isn't in the module, in vendor/ or in $GOROOT/src"}}
 	}
 
-	pkg := &Package{isStandard: source.IsStandard}
+	pkg := &Package{Contents: map[*ast.File][]byte{}, isStandard: source.IsStandard}
 	context := build.Default
 	context.BuildTags = c.tags
 	// The standard library has plain Go versions of what it does with cgo.
@@ -201,7 +202,7 @@ func (c *Checker) parse(importPath string, find Finder, withTests bool) *Package
 			}
 			continue
 		}
-		pkg.Files = append(pkg.Files, tree)
+		pkg.Files, pkg.Contents[tree] = append(pkg.Files, tree), file.Contents
 	}
 	return pkg
 }
@@ -224,6 +225,7 @@ func (i importer) Import(importPath string) (*types.Package, error) {
 	if !isKnown {
 		i.checker.imported[importPath] = nil
 		pkg = i.checker.parse(importPath, i.find, false)
+		pkg.Contents = nil
 		i.checker.checkTypes(importPath, pkg, i.find, nil)
 		i.checker.imported[importPath] = pkg
 	}

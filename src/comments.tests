@@ -1,0 +1,78 @@
+import ./findings
+import ./samples
+
+// Checks a function whose body starts on line 1. Returns the line of each finding's call, and the
+// reason if it's accepted.
+fn verdicts(body: Str) -> List<Text> {
+  package = samples.checked("func a() \{ {body}\n}")
+  comments = Comments(package.comments)
+  package.declarations.flat_map(findings.find).map(finding => {
+    "{finding.call.at.line} {comments.accept(finding) else "lost"}"
+  })
+}
+
+test "a comment after code covers its own line, and one that's alone covers the next" {
+  expect verdicts("f()\nf() //errtrack:accept why\nf()") == ["1 lost", "2 why", "3 lost"]
+  expect verdicts("f()\n//errtrack:accept why\nf(); g()\nf()")
+    == ["1 lost", "3 why", "3 why", "4 lost"]
+  expect verdicts("\n//errtrack:accept why\n\nf()") == ["4 lost"]
+  expect verdicts("\n//errtrack:accept why\n// More words.\nf()") == ["4 lost"]
+}
+
+test "any token counts as code before a comment, and another comment doesn't" {
+  code = each("\{\n}", "use(\n)", "_ = `a\r\nb`", "\n;", "\nuse() /* a */", "/*\n*/ use()")
+  expect verdicts("{code} //errtrack:accept why\nf()") == ["3 lost"]
+  no_code = each("\n/* a */", "use() /* a\nb */", "use()\r\n\t")
+  expect verdicts("{no_code} //errtrack:accept why\nf()") == ["3 why"]
+}
+
+test "a comment goes by the line where a call starts, and not where its error is lost" {
+  expect verdicts("func(int) error \{ return nil }( //errtrack:accept why\n1)") == ["1 why"]
+  expect verdicts("func(int) error \{ return nil }(\n1) //errtrack:accept why") == ["1 lost"]
+  expect verdicts("err := f()\nerr = g() //errtrack:accept why") == ["1 lost", "2 why"]
+}
+
+test "a comment accepts a finding of any kind" {
+  body =
+    each("defer f()", "err := f(); err = nil; use(err)", "var err error; \{ err := f() }; use(err)")
+
+  expect verdicts("{body} //errtrack:accept why") == ["1 why"]
+}
+
+test "a reason follows white space, and is trimmed" {
+  comment = each(
+    "//errtrack:accept a  b",
+    "//   errtrack:accept \t a  b \t",
+    "//errtrack:accept\ta  b\r",
+    "//errtrack:accept\u{a0}a  b\u{3000}",
+  )
+
+  expect verdicts("f() {comment}") == ["1 a  b"]
+}
+
+test "other text accepts nothing" {
+  text = each(
+    "//errtrack:accept",
+    "//errtrack:accept \t\r",
+    "//errtrack:accepted why",
+    "//errtrack:accept: why",
+    "///errtrack:accept why",
+    "//\terrtrack:accept why",
+    "// See //errtrack:accept why",
+    "/*errtrack:accept why*/",
+    "/* //errtrack:accept why */",
+    `; use("//errtrack:accept why")`,
+    "; use(`\n//errtrack:accept why\n`)",
+  )
+
+  expect verdicts("f() {text}") == ["1 lost"]
+}
+
+test "of two comments on one line, the first that has a reason wins" {
+  expect verdicts("\n//errtrack:accept above\nf() //errtrack:accept after") == ["3 above"]
+  expect verdicts("\n//errtrack:accept\nf() //errtrack:accept after") == ["3 after"]
+}
+
+test "a //line comment doesn't move what a comment covers" {
+  expect verdicts("\n//line other.go:2\nf() //errtrack:accept why\nf()") == ["3 why", "4 lost"]
+}
