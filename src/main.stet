@@ -16,6 +16,7 @@ import ./syntax { CheckedPackage, Checker }
 data Options {
   folder: cli.File?,  // the folder that has go.mod, if it isn't this one
   all: Bool,          // also show prints to the console or to memory whose errors are ignored
+  accepted: Bool,     // also show the accepted findings, with their reasons
   tests: Bool,        // also check the _test.go files
   tags: Text = "",    // build tags, with commas between them
 }
@@ -78,7 +79,11 @@ fn check_module(options: Options) -> Totals {
   claim if succeeds { check_package never failed and io.write_stdout never failed }
 
   // The totals say what happened.
-  claim if succeeds { result.findings == io.write_stdout.calls.size }
+  claim if succeeds {
+    io.write_stdout.calls.size
+      == result.findings + if options.accepted { result.accepted } else { 0 }
+  }
+
   claim if succeeds {
     (result.broken_packages == 0)
       == every check_package returned package { package.problems.is_empty() }
@@ -99,7 +104,8 @@ fn check_module(options: Options) -> Totals {
     comments = Comments(package.comments)
     for declaration in package.declarations {
       for finding in findings.find(declaration) {
-        if comments.accept(finding) is not none {
+        if comments.accept(finding) is some(reason) {
+          if options.accepted { io.write_stdout(report.render(finding, reason)) }
           totals.accepted += 1
         } else if finding.is_routine and not options.all {
           totals.routine_findings += 1

@@ -698,3 +698,52 @@ test "a comment doesn't cover the same line of another file" with scenarios {
     expect result.stderr == "errtrack: 1 finding in 2 files; 1 accepted; --all shows 1 more\n"
   })
 }
+
+test "--accepted prints each accepted finding in its place, and ends it with its reason"
+    with scenarios {
+  source = `
+    package m
+
+    import "fmt"
+
+    func A(f func() error) {
+      var err error
+      fmt.Println() //errtrack:accept a greeting
+      f()
+      f() //errtrack:accept it's meant
+      if err != nil { fmt.Println() }
+    }
+    `
+
+  expected = `
+    a.go:7:3: abandoned: the error from fmt.Println is lost at line 7, in A
+        7:3  fmt.Println returns an error
+        7:3  the result is ignored
+        accepted: a greeting
+
+    a.go:8:3: abandoned: the error from f is lost at line 8, in A
+        8:3  f returns an error
+        8:3  the result is ignored
+
+    a.go:9:3: mistaken: the error from f is lost at line 9, in A
+        9:3  f returns an error
+        9:3  the result is ignored
+        note: 10:6: this tests the err declared at 6:7, which is always nil here
+        accepted: it's meant
+    `
+
+  with_files([("m/a.go", source)], () => {
+    plain = run_command("m")
+    expect plain.stderr == "errtrack: 1 finding in 1 file; 2 accepted; --all shows 1 more\n"
+    expect run_command("--accepted m") == CommandResult { ..plain, stdout: "{expected}\n\n" }
+  })
+}
+
+test "a reason keeps its tabs, and can't send other control characters to the terminal"
+    with scenarios {
+  source = "package m; func A(f func() error) \{ f() } //errtrack:accept a\tb\u{1b}"
+  with_files([("m/a.go", source)], () => {
+    result = run_command("--accepted m")
+    expect result.exit_code == 0 and result.stdout.ends_with("\n    accepted: a\tb\u{fffd}\n\n")
+  })
+}

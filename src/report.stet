@@ -34,12 +34,18 @@ fn path_lines(finding: Finding) -> List<Text> {
   remarks.map(remark => path_line(remark, width))
 }
 
-pub fn render(finding: Finding) -> Text {
+// `reason` is why it was accepted, if it was.
+pub fn render(finding: Finding, reason: Str? = none) -> Text {
   var lines = [heading(finding)] + path_lines(finding)
   if finding.mistake is some(mistake) {
     lines.push("    note: {place(mistake.at)}: {mistake.text}")
   }
 
-  // Names come from files that the user may not have written.
-  lines.map(line => printf.replace_control_chars(line) + "\n").join("") + "\n"
+  // Names and reasons come from files that the user may not have written. A tab does no harm.
+  lines = lines.map(line => printf.replace_control_chars(line))
+  if reason is some(text) {
+    lines.push("    accepted: {text.split('\t').map(printf.replace_control_chars).join("\t")}")
+  }
+
+  lines.join("\n") + "\n\n"
 }
