@@ -5,10 +5,18 @@ import ./samples
 // reason if it's accepted.
 fn verdicts(body: Str) -> List<Text> {
   package = samples.checked("func a() \{ {body}\n}")
-  comments = Comments(package.comments)
+  var comments = Comments(package.comments)
   package.declarations.flat_map(findings.find).map(finding => {
     "{finding.call.at.line} {comments.accept(finding) else "lost"}"
   })
+}
+
+// Returns the line and the fault of each faulty comment in such a function.
+fn faults(body: Str) -> List<Text> {
+  package = samples.checked("func a() \{ {body}\n}")
+  var comments = Comments(package.comments)
+  for finding in package.declarations.flat_map(findings.find) { _ = comments.accept(finding) }
+  comments.faulty().map(found => "{found.comment.at.line} {found.fault}")
 }
 
 test "a comment after code covers its own line, and one that's alone covers the next" {
@@ -75,4 +83,18 @@ test "of two comments on one line, the first that has a reason wins" {
 
 test "a //line comment doesn't move what a comment covers" {
   expect verdicts("\n//line other.go:2\nf() //errtrack:accept why\nf()") == ["3 why", "4 lost"]
+}
+
+// Faulty comments
+
+test "a comment with no reason has just that fault, whatever it covers" {
+  code = each("f()", "use(f())", "", "if false \{ f() }", "\n//errtrack:accept why\nf()")
+  expect faults("{code} //errtrack:accept ") == ["{code.count("\n") + 1} no_reason"]
+}
+
+test "a comment with a reason is faulty if it covers no finding" {
+  expect faults("{each("use(f())", "use()", "_ = 1", "")} //errtrack:accept why\nf()")
+    == ["1 accepts_nothing"]
+  expect faults("\n//errtrack:accept one\n//errtrack:accept two\nf()") == ["2 accepts_nothing"]
+  expect faults("\n//errtrack:accept above\nf() //errtrack:accept after").is_empty()
 }

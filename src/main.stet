@@ -5,7 +5,7 @@ import cli
 import io
 import printf
 import settings
-import ./comments { Comments }
+import ./comments { Comments, FaultyComment }
 import ./findings
 import ./go_module { Module }
 import ./report
@@ -26,6 +26,7 @@ Options is cli.Cli { folder as "FOLDER", tags as "--tags TAGS" }
 data Totals {
   findings: Size = 0,
   accepted: Size = 0,
+  faulty_comments: Size = 0,
   routine_findings: Size = 0,  // those that weren't shown
   files_checked: Size = 0,
   files_left_out: Size = 0,
@@ -37,6 +38,10 @@ fn Totals.summary(self) -> Text {
   var summary = @findings.with_noun("finding", "findings")
   summary.add(" in {@files_checked.with_noun("file", "files")}")
   if @accepted > 0 { summary.add("; {@accepted.with_commas()} accepted") }
+  if @faulty_comments > 0 {
+    summary.add("; {@faulty_comments.with_noun("faulty comment", "faulty comments")}")
+  }
+
   if @routine_findings > 0 {
     summary.add("; --all shows {@routine_findings.with_commas()} more")
   }
@@ -58,7 +63,7 @@ fn Totals.summary(self) -> Text {
 }
 
 fn Totals.exit_code(self) -> u8 {
-  if @broken_packages > 0 { 2 } else if @findings > 0 { 1 } else { 0 }
+  if @broken_packages > 0 { 2 } else if @findings > 0 or @faulty_comments > 0 { 1 } else { 0 }
 }
 
 fn print_error(message: Str) { io.print_error(printf.replace_control_chars(message)) }
@@ -81,7 +86,9 @@ fn check_module(options: Options) -> Totals {
   // The totals say what happened.
   claim if succeeds {
     io.write_stdout.calls.size
-      == result.findings + if options.accepted { result.accepted } else { 0 }
+      == result.findings
+        + result.faulty_comments
+        + if options.accepted { result.accepted } else { 0 }
   }
 
   claim if succeeds {
@@ -92,7 +99,7 @@ fn check_module(options: Options) -> Totals {
   standard_library = settings.path("GOROOT/src") else "/usr/local/go/src"
   module = Module.open(options.folder?.path() else ".", standard_library, options.tests)
   tags = options.tags.split(',').map(tag => copy tag.trim())
-  var checker = Checker.new(tags), totals = Totals {}
+  var checker = Checker.new(tags), totals = Totals {}, faulty = List<FaultyComment>()
   import_paths = module.packages()
   for done, import_path in import_paths {
     invariant every wanted in import_paths[..done] { check_package(import_path: wanted) returned _ }
@@ -101,7 +108,7 @@ fn check_module(options: Options) -> Totals {
     for problem in package.problems { print_error(problem) }
     if not package.problems.is_empty() { totals.broken_packages += 1 }
     if package.is_checked_in_part { totals.cgo_packages += 1 }
-    comments = Comments(package.comments)
+    var comments = Comments(package.comments)
     for declaration in package.declarations {
       for finding in findings.find(declaration) {
         if comments.accept(finding) is some(reason) {
@@ -116,8 +123,15 @@ fn check_module(options: Options) -> Totals {
       }
     }
 
+    faulty.append(comments.faulty())
     totals.files_checked += package.files_checked
     totals.files_left_out += package.files_left_out
+  }
+
+  faulty.sort_by(found => (found.comment.covers.file[..], found.comment.at))
+  for found in faulty {
+    io.write_stdout(report.render_faulty(found))
+    totals.faulty_comments += 1
   }
 
   totals
@@ -128,10 +142,10 @@ fn main() -> u8 {
   claim if check_module failed _ { result == 2 }
   claim every check_package returned package { package.problems.is_empty() or result == 2 }
 
-  // Otherwise it says whether a finding was printed.
+  // Otherwise it says whether there was a finding that counts, or a faulty comment.
   claim every check_module returned totals {
     if totals.broken_packages == 0 {
-      result == if totals.findings == 0 { 0 } else { 1 }
+      result == if totals.findings == 0 and totals.faulty_comments == 0 { 0 } else { 1 }
     }
   }
 

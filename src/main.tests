@@ -747,3 +747,71 @@ test "a reason keeps its tabs, and can't send other control characters to the te
     expect result.exit_code == 0 and result.stdout.ends_with("\n    accepted: a\tb\u{fffd}\n\n")
   })
 }
+
+test "a faulty comment alone makes the exit code 1" with scenarios {
+  source = tabbed(`
+    package m
+
+    import "os"
+
+    func Clean(name string) {
+      //errtrack:accept it may be gone already
+      if err := os.Remove(name); err != nil {
+        panic(err)
+      }
+    }
+    `)
+
+  unchecked = "package m\n\n//errtrack:accept\nvar fixture = 1\n"
+  expect_result([("m/a.go", source), ("m/a_test.go", unchecked)], CommandResult {
+    exit_code: 1,
+    stdout: "a.go:6:2: faulty comment: it accepts nothing\n",
+    stderr: "errtrack: 0 findings in 1 file; 1 faulty comment\n",
+  })
+}
+
+test "faulty comments follow all the findings, sorted by file and line" with scenarios {
+  files = [
+    ("m/z\u{1b}.go", "package m //errtrack:accept"),
+    ("m/b.go", "package m\n{"\n".repeat(7)}//errtrack:accept why\n//errtrack:accept"[..]),
+    ("m/a/a_test.go", "package a_test //errtrack:accept why"),
+    ("m/a/b.go", `package a; import "fmt"; func A(f func() error) { f(); fmt.Println() }`),
+  ]
+
+  expected = """
+    a/b.go:1:51: abandoned: the error from f is lost at line 1, in A
+        1:51  f returns an error
+        1:51  the result is ignored
+
+    a/a_test.go:1:16: faulty comment: it accepts nothing
+    b.go:9:1: faulty comment: it accepts nothing
+    b.go:10:1: faulty comment: it gives no reason
+    z\u{fffd}.go:1:11: faulty comment: it gives no reason
+    """
+
+  with_files(files, () => {
+    expect run_command("--tests m") == CommandResult {
+      exit_code: 1,
+      stdout: "{expected}\n",
+      stderr: "errtrack: 1 finding in 4 files; 4 faulty comments; --all shows 1 more\n",
+    }
+  })
+}
+
+test "a comment is only faulty in a file that was checked, and the exit code stays 2"
+    with scenarios {
+  files = [
+    ("m/a.go", `package m; import _ "x.org/c" //errtrack:accept`),
+    ("m/a_plan9.go", "package m //errtrack:accept"),
+    ("m/vendor/x.org/c/c.go", "package c //errtrack:accept"),
+    ("m/broken/a.go", "package p; var _ = missing //errtrack:accept why"),
+    ("m/broken/b.go", "package p //errtrack:accept"),
+  ]
+
+  expect_result(files, CommandResult {
+    exit_code: 2,
+    stdout: "a.go:1:31: faulty comment: it gives no reason\n",
+    stderr: "broken/a.go:1:20: undefined: missing\nerrtrack: 0 findings in 1 file; "
+      + "1 faulty comment; build constraints left out 1 file; 1 package couldn't be checked\n",
+  })
+}

@@ -1,5 +1,6 @@
-// Lays a finding out as text.
+// Lays a finding or a faulty comment out as text.
 import printf
+import ./comments { FaultyComment }
 import ./findings { Finding, Remark }
 import ./tree { Position }
 
@@ -48,4 +49,9 @@ pub fn render(finding: Finding, reason: Str? = none) -> Text {
   }
 
   lines.join("\n") + "\n\n"
+}
+
+pub fn render_faulty(faulty: FaultyComment) -> Text {
+  file = printf.replace_control_chars(faulty.comment.covers.file)
+  "{file}:{place(faulty.comment.at)}: faulty comment: {faulty.fault.message}\n"
 }
