@@ -1,5 +1,5 @@
 // Builds the graph of each function in a declaration.
-import ./draft { Deferred, Draft }
+import ./draft { CoveredCall, Deferred, Draft }
 import ./flow { Node, NodeId, Slot, Store }
 import ./graph { Discard, Event, Graph, Origin, Step, Write, is_faithful }
 import ./overwrites { Overwrites }
@@ -162,6 +162,13 @@ fn Builder.jump_to(edit self, target: NodeId) {
   for from in replace(edit @open, []) { @draft.nodes[from].next.push(target) }
 }
 
+// This adds no node, since a comment mustn't change which of a loss's paths is shown.
+fn Builder.note_covered_calls(edit self, lines: [Size]) {
+  for line in lines {
+    @draft.covered_calls.push(CoveredCall { line, after: @open })
+  }
+}
+
 fn Builder.new_slot(edit self) -> Slot {
   @slot_count += 1
   @slot_count - 1
@@ -223,6 +230,7 @@ fn Builder.give_up_if_uncertain(edit self, at: Position) {
 // Makes a closure, which may run at any time, and is checked by itself.
 fn Builder.enclose(edit self, literal: FunctionId) {
   function = @code.functions[literal]
+  @note_covered_calls(function.covered_calls)
   for capture in function.captures {
     if capture.is_read { @share(capture.variable, function.at) }
   }
@@ -237,6 +245,7 @@ fn Builder.invoke(edit self, literal: FunctionId) {
     return @enclose(literal)
   }
 
+  @note_covered_calls(function.covered_calls)
   @add(function.at, :runs_literal)
   @inlined.push(literal)
   @inline(literal, caller: @frame.on_panic())
@@ -251,6 +260,7 @@ fn Builder.examine(edit self, id: ExpressionId) {
     :address(mention) => @share(mention.variable, mention.at)
     :closure(literal) => @enclose(literal)
     :invoked(literal) => @invoke(literal)
+    :covered_call(line) => @note_covered_calls([line])
     :call(call) => for operand in call.operands { @examine(operand) }
     :logic(condition) => {
       when_false = @decide(condition)
@@ -595,6 +605,7 @@ fn Builder.admit_defer(edit self, needs: [VariableId]) -> Bool {
 }
 
 fn Builder.postpone(edit self, statement: Defer) {
+  if statement.literal is some(id) { @note_covered_calls(@code.functions[id].covered_calls) }
   @discard(statement.call, :deferred)
   awaited = if statement.may_wait { copy @outer } else { [] }
   if statement.literal is none and statement.pointers.is_empty() and awaited.is_empty() { return }

@@ -1,7 +1,8 @@
 // Accepts the findings that a package's //errtrack:accept comments cover, and finds the faulty
 // ones.
+import ./builder
 import ./findings { Finding }
-import ./tree { Comment, Line }
+import ./tree { Comment, Declaration, Line }
 
 pub type Comments {
   all: List<Comment>,
@@ -35,12 +36,22 @@ pub fn Comments.accept(edit self, finding: Finding) -> Text? {
   reason
 }
 
+// Another platform may need the comment on a call that can't be reached on this one.
+pub fn Comments.excuse_unreachable(edit self, source: Declaration) {
+  // Most declarations have no comment that's still in doubt, and so need no graphs.
+  covered = source.code.functions[source.code.functions.size - 1].covered_calls
+  if covered.all(number => @needed.has(Line { file: source.file, number })) { return }
+  for graph in builder.build(source.code, source.variables.size) {
+    for number in graph.unreachable_calls { @needed.add(Line { file: source.file, number }) }
+  }
+}
+
 fn Comments.fault_of(self, comment: Comment) -> Fault? {
   if comment.reason.is_empty() { return :no_reason }
   if @needed.has(comment.covers) { none } else { :accepts_nothing }
 }
 
-// This has to wait until each of the package's findings has been offered to `accept`.
+// This has to wait until all of the package's findings and declarations have been seen.
 pub fn Comments.faulty(self) -> List<FaultyComment> {
   @all.filter_map(comment => FaultyComment { comment, fault: try @fault_of(comment) })
 }

@@ -16,6 +16,7 @@ fn faults(body: Str) -> List<Text> {
   package = samples.checked("func a() \{ {body}\n}")
   var comments = Comments(package.comments)
   for finding in package.declarations.flat_map(findings.find) { _ = comments.accept(finding) }
+  for declaration in package.declarations { comments.excuse_unreachable(declaration) }
   comments.faulty().map(found => "{found.comment.at.line} {found.fault}")
 }
 
@@ -97,4 +98,55 @@ test "a comment with a reason is faulty if it covers no finding" {
     == ["1 accepts_nothing"]
   expect faults("\n//errtrack:accept one\n//errtrack:accept two\nf()") == ["2 accepts_nothing"]
   expect faults("\n//errtrack:accept above\nf() //errtrack:accept after").is_empty()
+}
+
+// None of these loses an error on the line that the % ends.
+const harmless_calls: List<Text> = [
+  "use() %",
+  "(use)() %",
+  "use(f()) %",
+  "if err := f(); err != nil \{ %\n}",
+  "_ = !maybe() %",
+  "for maybe() \{ %\n}",
+  "for ; len(\"a\") > 0; use() \{ %\n}",
+  "switch \{\ncase maybe(): %\n}",
+  "go use() %",
+  "defer use() %",
+  "panic(0) %",
+  "func() \{ %\n}()",
+  "go func() \{ %\n}()",
+  "defer func() \{ %\n}()",
+  "func() \{\nuse() %\n}()",
+  "func() \{ defer use(); panic(func() \{\nuse() %\n}) }()",
+  "_ = func() \{ _ = func() \{\nmaybe() %\n} }",
+  "var err error; defer func() \{\nuse(err) %\n}()",
+  "for maybe() \{ defer func() \{ recover()\nuse() %\n}() }",
+]
+
+test "a comment on a call is excused just if the call can't be reached" {
+  call = harmless_calls[each(0..harmless_calls.size)].replace("%", "//errtrack:accept why")
+  (around, fault_count) = each(
+    ("if false \{\n%\n}", 0),
+    ("if true \{ return }\n%", 0),
+    ("switch 1 \{ case 2:\n%\n}", 0),
+    ("for \{}\n%", 0),
+    ("func() \{ panic(0) }()\n%", 0),
+    ("_ = false && func() bool \{\n%\nreturn true }()", 0),
+    ("use(func() \{ return\n%\n})", 0),
+    ("defer func() \{ return\n%\n}()", 0),
+    ("if true \{\n%\n}", 1),
+    ("if maybe() \{ return }\n%", 1),
+    ("goto a; return; a: \{\n%\n}", 1),
+    ("use(func() \{\n%\n})", 1),
+    ("defer func() \{\n%\n}(); for \{}", 1),
+  )
+
+  expect faults(around.replace("%", call)).size == fault_count
+}
+
+test "one call that can't be reached excuses its line, and nothing else there does" {
+  expect faults("if maybe() && false \{ f() } //errtrack:accept why").is_empty()
+  expect faults("use(true ||\nf() != nil) //errtrack:accept why").is_empty()
+  expect faults("if false \{ _ = int(1) } //errtrack:accept why") == ["1 accepts_nothing"]
+  expect faults("if false \{ //errtrack:accept why\nf() }") == ["1 accepts_nothing"]
 }

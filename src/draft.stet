@@ -17,7 +17,11 @@ pub data Draft {
   nodes: List<Node> = [],
   steps: List<Step> = [],                   // There's one for each node.
   deferred: Map<NodeId, Deferred> = Map(),  // by the node of the defer statement
+  covered_calls: List<CoveredCall> = [],
 }
+
+// A call on a line that a comment covers. Control only gets to it from the nodes `after`.
+pub data CoveredCall { line: Size, after: List<NodeId> }
 
 pub spec fn Draft.is_faithful(self) -> Bool { graph.are_faithful(@nodes, @steps, @variable_count) }
 
@@ -76,6 +80,14 @@ fn Copies.is_needed(self, draft: Draft, variable: VariableId, pending: NodeId?) 
   false
 }
 
+fn Copies.unreachable_calls(self, draft: Draft) -> List<Size> {
+  if draft.covered_calls.is_empty() { return [] }
+  reached = Set.of(@list.map(made => made.of))
+  draft.covered_calls
+    .filter(call => not call.after.any(id => reached.has(id)))
+    .map(call => call.line)
+}
+
 pub fn Draft.unfold(self) -> Graph {
   proved require @is_faithful()
   claim result.variable_count == @variable_count
@@ -109,5 +121,5 @@ pub fn Draft.unfold(self) -> Graph {
     steps.push(step)
   }
 
-  Graph.new(@function, @variable_count, @locals, nodes, steps)
+  Graph.new(@function, @variable_count, @locals, nodes, steps, copies.unreachable_calls(self))
 }

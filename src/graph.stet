@@ -9,7 +9,8 @@ pub type Graph {
   pub readonly locals: Set<VariableId>,
   pub readonly nodes: List<Node>,
   pub readonly steps: List<Step>,
-  only_after_panic: Set<NodeId>,  // the deferred code of a function that never returns
+  pub readonly unreachable_calls: List<Size>,  // their lines, if comments cover them
+  only_after_panic: Set<NodeId>,               // the deferred code of a function that never returns
 }
   claim is_well_formed(@nodes, @steps)
   claim are_faithful(@nodes, @steps, @variable_count)
@@ -109,13 +110,23 @@ pub fn Graph.new(
   take locals: Set<VariableId>,
   take nodes: List<Node>,
   take steps: List<Step>,
+  take unreachable_calls: List<Size>,
 ) -> Graph {
   proved require is_well_formed(nodes, steps) and are_faithful(nodes, steps, variable_count)
   claim result.variable_count == variable_count
 
   only_after_panic = Set.of(List.filled_by(nodes.size, id => NodeId(id)))
     .difference(reachable(nodes, [0], _ => true))
-  var graph = Graph { function, variable_count, locals, nodes, steps, only_after_panic }
+  var graph = Graph {
+    function,
+    variable_count,
+    locals,
+    nodes,
+    steps,
+    unreachable_calls,
+    only_after_panic,
+  }
+
   graph.pass_on_shared_errors()
   graph.abandon_in_endless_loops()
   graph

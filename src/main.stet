@@ -121,6 +121,8 @@ fn check_module(options: Options) -> Totals {
           totals.findings += 1
         }
       }
+
+      comments.excuse_unreachable(declaration)
     }
 
     faulty.append(comments.faulty())

@@ -815,3 +815,49 @@ test "a comment is only faulty in a file that was checked, and the exit code sta
       + "1 faulty comment; build constraints left out 1 file; 1 package couldn't be checked\n",
   })
 }
+
+test "a comment that another platform needs isn't faulty" with scenarios {
+  source = tabbed(`
+    package m
+
+    import (
+      "os"
+      "runtime"
+    )
+
+    func Clean(name string) error {
+      //errtrack:accept
+      os.Remove(name)
+      os.Remove(name + ".a") //errtrack:accept it may be gone already
+      os.Remove(name + ".b")
+      os.Remove("//errtrack:accept a string") /* errtrack:accept a block */
+      if runtime.GOOS == "plan9" {
+        os.Remove(name + ".9") //errtrack:accept only made there
+      }
+      return os.Chdir("..") //errtrack:accept this was once ignored
+    }
+    `)
+
+  expected = `
+    a.go:10:2: abandoned: the error from os.Remove is lost at line 10, in Clean
+        10:2  os.Remove returns an error
+        10:2  the result is ignored
+
+    a.go:12:2: abandoned: the error from os.Remove is lost at line 12, in Clean
+        12:2  os.Remove returns an error
+        12:2  the result is ignored
+
+    a.go:13:2: abandoned: the error from os.Remove is lost at line 13, in Clean
+        13:2  os.Remove returns an error
+        13:2  the result is ignored
+
+    a.go:9:2: faulty comment: it gives no reason
+    a.go:17:24: faulty comment: it accepts nothing
+    `
+
+  expect_result([("m/a.go", source)], CommandResult {
+    exit_code: 1,
+    stdout: "{expected}\n",
+    stderr: "errtrack: 3 findings in 1 file; 1 accepted; 2 faulty comments\n",
+  })
+}

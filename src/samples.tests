@@ -46,6 +46,7 @@ pub const standard_library: List<(Text, Text)> = [
       func (l *Logger) Panicf(format string, v ...any)
       `,
   ),
+  ("goroot/src/runtime/runtime.go", `package runtime; const GOOS = "linux"`),
   (
     "goroot/src/sync/sync.go",
     `

@@ -42,11 +42,13 @@ func (c *Checker) Check(importPath string, find func(string) (*Package, error)) 
 	for _, file := range pkg.Files {
 		comments := findComments(c.checker.Positions.File(file.Pos()).Name(), pkg.Contents[file])
 		result.Comments = append(result.Comments, comments...)
+		covered := coveredCalls(c.checker.Positions, file, info, comments)
 		for _, declaration := range file.Decls {
 			t := translator{
 				positions: c.checker.Positions,
 				info:      info,
 				waits:     waits,
+				covered:   covered,
 				ids:       map[*types.Var]Int{},
 				addressed: map[*ast.Ident]bool{},
 				readers:   map[Int]Position{},
@@ -116,11 +118,31 @@ func reasonIn(comment string) (string, bool) {
 	return strings.TrimSpace(rest), ok && endsWord
 }
 
+// coveredCalls returns the line of each call that a comment covers, by what the call calls.
+func coveredCalls(positions *token.FileSet, file *ast.File, info *types.Info, comments []Comment) map[ast.Expr]Int {
+	if len(comments) == 0 {
+		return nil
+	}
+	isCovered, calls := map[Int]bool{}, map[ast.Expr]Int{}
+	for _, comment := range comments {
+		isCovered[comment.Covers.Number] = true
+	}
+	for node := range ast.Preorder(file) {
+		if call, ok := node.(*ast.CallExpr); ok && !info.Types[call.Fun].IsType() {
+			if line := positions.PositionFor(call.Pos(), false).Line; isCovered[line] {
+				calls[ast.Unparen(call.Fun)] = line
+			}
+		}
+	}
+	return calls
+}
+
 // A translator turns one top-level declaration into the form that tree.stet describes.
 type translator struct {
 	positions *token.FileSet
 	info      *types.Info
 	waits     *waits
+	covered   map[ast.Expr]Int // from coveredCalls
 	ids       map[*types.Var]Int
 	addressed map[*ast.Ident]bool   // the mentions that take a variable's address
 	readers   map[Int]Position      // the literal that captures a variable to read it, or anyCode
@@ -195,7 +217,22 @@ func (t *translator) function(name string, start token.Pos, kind types.Type, bod
 }
 
 func (t *translator) literal(expr *ast.FuncLit) Int {
-	return t.function("a function literal in "+t.name, expr.Pos(), t.info.TypeOf(expr), expr.Body)
+	id := t.function("a function literal in "+t.name, expr.Pos(), t.info.TypeOf(expr), expr.Body)
+	if line, ok := t.coveredCall(expr); ok {
+		add(&t.out.Code.Functions[id].CoveredCalls, line)
+	}
+	return id
+}
+
+// coveredCall returns the line of a covered call of callee, and tells each function around it.
+func (t *translator) coveredCall(callee ast.Expr) (Int, bool) {
+	line, ok := t.covered[ast.Unparen(callee)]
+	if ok {
+		for _, f := range t.open {
+			add(&f.CoveredCalls, line)
+		}
+	}
+	return line, ok
 }
 
 func (t *translator) innermost() *openFunction { return t.open[len(t.open)-1] }
@@ -338,6 +375,9 @@ func (t *translator) operands(exprs ...ast.Expr) (ids []Int) {
 			part, ok := node.(ast.Expr)
 			if !ok {
 				return true
+			}
+			if line, ok := t.coveredCall(part); ok {
+				ids = append(ids, add[Expression](&t.out.Code.Expressions, ExpressionCoveredCall{line}))
 			}
 			id, isEssential := t.essential(part)
 			if isEssential {

@@ -45,8 +45,9 @@ pub data Function {
   unwatched: List<VariableId>,  // those that it assigns to, and no other literal or pointer reads
   has_goto: Bool,
   has_defer: Bool,
-  has_panic: Bool,         // in its own code, or in a literal that it defers or calls on the spot
+  has_panic: Bool,  // in its own code, or in a literal that it defers or calls on the spot
   may_detect_panic: Bool,  // It calls recover, or tests a flag of the function around it.
+  covered_calls: List<Size>,  // the lines of the calls of it, or in it, that comments cover
   body: Block,
 }
 
@@ -63,6 +64,7 @@ pub type Expression =
   | closure(FunctionId)
   | invoked(FunctionId)  // a literal that's called on the spot. It comes after its arguments.
   | call(Call)
+  | covered_call(Size)         // A call of any kind starts here, and a comment covers its line.
   | logic(ConditionId)         // && or ||, which may skip its right side
   | wait(List<ExpressionId>)   // It uses these, and then may wait while other code runs.
   | other(List<ExpressionId>)  // anything else, with the parts that it uses, in order
