@@ -25,6 +25,7 @@ pub const standard_library: List<(Text, Text)> = [
       package fmt
       func Println(...any) (int, error)
       func Fprint(any, ...any) (int, error)
+      func Fprintf(any, string, ...any) (int, error)
       func Errorf(string, ...any) error
       `,
   ),
@@ -44,6 +45,16 @@ pub const standard_library: List<(Text, Text)> = [
       func Fatal(v ...any)
       func Println(v ...any)
       func (l *Logger) Panicf(format string, v ...any)
+      `,
+  ),
+  ("goroot/src/bufio/bufio.go", `package bufio; type Writer struct{}`),
+  (
+    "goroot/src/io/io.go",
+    `
+      package io
+      type Closer interface{ Close() error }
+      type ReadCloser interface{ Closer; Read([]byte) (int, error) }
+      type WriteCloser interface{ Closer; Write([]byte) (int, error) }
       `,
   ),
   ("goroot/src/runtime/runtime.go", `package runtime; const GOOS = "linux"`),

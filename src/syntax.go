@@ -519,6 +519,7 @@ func (t *translator) canFail(call *ast.CallExpr) bool {
 func (t *translator) failingCall(expr *ast.CallExpr, operands []Int) Int {
 	return add[Expression](&t.out.Code.Expressions, ExpressionCall{Call{
 		Name:         quote(expr.Fun),
+		ListNames:    t.listNames(expr),
 		At:           t.at(expr.Pos()),
 		Operands:     operands,
 		ErrorResults: errorResults(t.info.TypeOf(expr)),
@@ -584,6 +585,71 @@ func errorResults(result types.Type) (positions []Int) {
 		}
 	}
 	return positions
+}
+
+// Names in a list
+
+// listNames returns a call's name, and then that name with its first argument's type, if it has them.
+func (t *translator) listNames(call *ast.CallExpr) []string {
+	callee, ok := calleeOf(call, t.info).(*types.Func)
+	if !ok {
+		return nil
+	}
+	var owner string
+	arguments := t.argumentTypes(call)
+	if method, ok := ast.Unparen(call.Fun).(*ast.SelectorExpr); ok && callee.Signature().Recv() != nil {
+		owner = typeName(t.info.TypeOf(method.X))
+		if t.info.Types[method.X].IsType() && len(arguments) > 0 {
+			arguments = arguments[1:] // It's of the form T.Method(receiver).
+		}
+	} else {
+		owner = callee.Pkg().Path()
+	}
+	if owner == "" {
+		return nil
+	}
+
+	name := owner + "." + callee.Name()
+	if len(arguments) == 0 || typeName(arguments[0]) == "" {
+		return []string{name}
+	}
+	return []string{name, name + "(" + typeName(arguments[0]) + ")"}
+}
+
+func (t *translator) argumentTypes(call *ast.CallExpr) (kinds []types.Type) {
+	for _, argument := range call.Args {
+		results, isTuple := t.info.TypeOf(argument).(*types.Tuple)
+		if !isTuple {
+			kinds = append(kinds, t.info.TypeOf(argument))
+		}
+		for i := range results.Len() {
+			kinds = append(kinds, results.At(i).Type())
+		}
+	}
+	return kinds
+}
+
+// typeName looks through one pointer, and returns "" for a type that a list can't name.
+func typeName(kind types.Type) string {
+	if pointer, ok := types.Unalias(kind).(*types.Pointer); ok {
+		kind = pointer.Elem()
+	}
+	switch kind := types.Unalias(kind).(type) {
+	case *types.Basic:
+		if kind.Kind() != types.Invalid && kind.Kind() != types.UntypedNil {
+			return types.Typ[kind.Kind()].String() // This turns byte into uint8.
+		}
+	case *types.Named:
+		declared := kind.Obj()
+		if declared.Pkg() == nil {
+			return declared.Name()
+		}
+		// A function's own type mustn't pass for the package's type of that name.
+		if isGlobal(declared) || declared.Pkg().Scope().Lookup(declared.Name()) == nil {
+			return declared.Pkg().Path() + "." + declared.Name()
+		}
+	}
+	return ""
 }
 
 // Waits

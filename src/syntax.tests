@@ -50,3 +50,91 @@ test "each declaration of a name is a variable of its own" {
 
   expect uses == [(4, 1), (5, 0)]
 }
+
+// Returns the names by which a list can cover the last call in `code` that returns an error.
+fn list_names(code: Str) -> Text {
+  preamble = `
+    import ("io"; "os"; system "os"; . "fmt")
+    type Log struct{ *os.File; Flush func() error }
+    type Source = io.ReadCloser
+    type Handle = *os.File
+    type Stream io.ReadCloser
+    type Box[T any] struct{}
+    func (Box[T]) Put(any) error
+    func put[K, V any](K, V) error { return nil }
+    func two() (*Log, int)
+    var hook func() error
+    var hooks []func() error
+    func a[C io.Closer](file *os.File, log Log, r Source, h Handle, s Stream, box *Box[int], c C)
+    `
+
+  names = samples.declarations("{preamble} \{ {code} }")
+    .flat_map(declaration => declaration.code.expressions)
+    .filter_map(part => if part is :call(call) { call.list_names.join(" ") } else { none })
+  names.last() else panic("the sample has a call")
+}
+
+test "a function is named by its import path, however it's spelled" {
+  (code, name) = each(
+    ("f()", "sample.f"),
+    ("Println()", "fmt.Println"),
+    (`(system.Remove)("a")`, "os.Remove os.Remove(string)"),
+    ("put(1, 2)", "sample.put sample.put(int)"),
+    ("put[int](1, 2)", "sample.put sample.put(int)"),
+    ("put[any, int](1, 2)", "sample.put sample.put(int)"),
+  )
+
+  expect list_names(code) == name
+}
+
+test "a method is named by the static type of its value" {
+  (code, name) = each(
+    ("file.Close()", "os.File.Close"),
+    ("(*file).Close()", "os.File.Close"),
+    ("(h.Close)()", "os.File.Close"),
+    ("log.File.Close()", "os.File.Close"),
+    ("(*os.File).Close(file)", "os.File.Close"),
+    ("log.Close()", "sample.Log.Close"),
+    ("r.Close()", "io.ReadCloser.Close"),
+    ("s.Close()", "sample.Stream.Close"),
+    ("io.Closer(file).Close()", "io.Closer.Close"),
+    ("box.Put(nil)", "sample.Box.Put"),
+    ("type local struct\{ Log }; local\{}.Close()", "sample.local.Close"),
+  )
+
+  expect list_names(code) == name
+}
+
+test "function values and the methods of unnamed types have no name" {
+  code = each(
+    "hook()",
+    "hooks[0]()",
+    "log.Flush()",
+    "f := f; f()",
+    "shut := file.Close; shut()",
+    "func() error \{ return nil }()",
+    "struct\{ *os.File }\{}.Close()",
+    "interface\{ Close() error }(file).Close()",
+    "c.Close()",
+    "type Log struct\{ io.Closer }; Log\{}.Close()",
+  )
+
+  expect list_names(code) == ""
+}
+
+test "a call is also named with the static type of its first argument" {
+  (arguments, type_name) = each(
+    ("file, 1", "os.File"),
+    ("h", "os.File"),
+    ("log", "sample.Log"),
+    ("&r", "io.ReadCloser"),
+    ("box", "sample.Box"),
+    ("two()", "sample.Log"),
+    ("f()", "error"),
+    ("byte(1)", "uint8"),
+  )
+
+  expect list_names("Fprint({arguments})") == "fmt.Fprint fmt.Fprint({type_name})"
+  expect list_names("Fprint({each("nil", "any(file)", "&file", "hooks", "c")})") == "fmt.Fprint"
+  expect list_names("Box[int].Put(*box, file)") == "sample.Box.Put sample.Box.Put(os.File)"
+}

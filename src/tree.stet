@@ -73,6 +73,7 @@ pub data Mention { variable: VariableId, at: Position }
 
 pub data Call {
   name: Text,
+  list_names: List<Text>,  // each way that a list of accepted drops may name it
   at: Position,
   operands: List<ExpressionId>,
   error_results: List<Size>,  // the positions of the results that are errors
