@@ -292,7 +292,12 @@ fn Builder.load(edit self, id: ExpressionId) -> Map<Size, Slot> {
         slots[position] = @new_slot()
         suffix = if call.error_results.size > 1 { " (result {position + 1})" } else { "" }
         name = "{call.name}{suffix}"
-        @add(call.at, :calls(Origin { slot: slots[position], name, is_routine: call.is_routine }))
+        @add(call.at, :calls(Origin {
+          slot: slots[position],
+          name,
+          list_names: call.list_names,
+          is_routine: call.is_routine,
+        }))
       }
     }
     else => @examine(id)

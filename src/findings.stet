@@ -13,7 +13,9 @@ pub data Finding {
   file: Text,
   function: Text,
   callee: Text,
+  list_names: List<Text>,  // each way that a list may name its call
   kind: Kind,
+  is_dropped: Bool,  // Its error is thrown away on the spot, and was never in a variable.
   is_routine: Bool,  // It's a print whose error was never even stored.
   call: Remark,
   steps: List<Remark>,  // between the call and the loss
@@ -137,6 +139,7 @@ fn explain(
     file: source.file,
     function: graph.function,
     callee: origin.name,
+    list_names: origin.list_names,
     kind: if mistake is not none {
       :mistaken
     } else if is_overwritten {
@@ -144,6 +147,7 @@ fn explain(
     } else {
       :abandoned
     },
+    is_dropped: graph.steps[last].event is :discards(_) and holders.has(origin.slot),
     is_routine: origin.is_routine and steps.is_empty(),
     call: Remark { at: graph.steps[path[0]].at, text: "{origin.name} returns an error" },
     steps,

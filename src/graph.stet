@@ -62,7 +62,7 @@ pub proof fn variables_are_kept_apart(
 }
 
 // A call, and the temporary slot that it leaves an error in.
-pub data Origin { slot: Slot, name: Text, is_routine: Bool }
+pub data Origin { slot: Slot, name: Text, list_names: List<Text>, is_routine: Bool }
 
 pub data Step { at: Position, event: Event }
 

@@ -5,6 +5,7 @@ import cli
 import io
 import printf
 import settings
+import ./accept_list { AcceptList }
 import ./comments { Comments, FaultyComment }
 import ./findings
 import ./go_module { Module }
@@ -16,12 +17,15 @@ import ./syntax { CheckedPackage, Checker }
 data Options {
   folder: cli.File?,  // the folder that has go.mod, if it isn't this one
   all: Bool,          // also show prints to the console or to memory whose errors are ignored
+  accept: cli.File?,  // accept the drops of the calls that this file lists
   accepted: Bool,     // also show the accepted findings, with their reasons
   tests: Bool,        // also check the _test.go files
   tags: Text = "",    // build tags, with commas between them
 }
 
-Options is cli.Cli { folder as "FOLDER", tags as "--tags TAGS" }
+Options is cli.Cli {
+  folder as "FOLDER", accept as "--accept FILE", tags as "--tags TAGS"
+}
 
 data Totals {
   findings: Size = 0,
@@ -73,6 +77,15 @@ fn check_package(edit checker: Checker, module: Module, import_path: Str) -> Che
   checker.check(import_path, imported => module.find(imported))
 }
 
+data FaultyList { message: Text }
+
+fn read_list(file: cli.File) -> List<accept_list.Entry> {
+  text = io.read_text(file.path())
+  accept_list.parse(text) catch e {
+    fail FaultyList { message: "{file.text()}:{e.line}: {e.name} has no reason" }
+  }
+}
+
 fn check_module(options: Options) -> Totals {
   // Each package that was listed is checked, and no failure is swallowed.
   claim if succeeds {
@@ -96,6 +109,7 @@ fn check_module(options: Options) -> Totals {
       == every check_package returned package { package.problems.is_empty() }
   }
 
+  list = AcceptList(if options.accept is some(file) { read_list(file) } else { [] })
   standard_library = settings.path("GOROOT/src") else "/usr/local/go/src"
   module = Module.open(options.folder?.path() else ".", standard_library, options.tests)
   tags = options.tags.split(',').map(tag => copy tag.trim())
@@ -111,7 +125,7 @@ fn check_module(options: Options) -> Totals {
     var comments = Comments(package.comments)
     for declaration in package.declarations {
       for finding in findings.find(declaration) {
-        if comments.accept(finding) is some(reason) {
+        if (comments.accept(finding) else list.accept(finding)) is some(reason) {
           if options.accepted { io.write_stdout(report.render(finding, reason)) }
           totals.accepted += 1
         } else if finding.is_routine and not options.all {
@@ -155,6 +169,10 @@ fn main() -> u8 {
   totals = check_module(options) catch e {
     return match e {
       go_module.NoModulePath(_) => io.report(2, "errtrack: go.mod doesn't give the module's path")
+      FaultyList(faulty) => {
+        print_error("errtrack: {faulty.message}")
+        2
+      }
       io.Error(failure) => io.report(2, "errtrack: {failure}")
       settings.Invalid(failure) => io.report(2, "errtrack: {failure}")
     }

@@ -861,3 +861,151 @@ test "a comment that another platform needs isn't faulty" with scenarios {
     stderr: "errtrack: 3 findings in 1 file; 1 accepted; 2 faulty comments\n",
   })
 }
+
+// Runs errtrack on m, with a list in the working folder.
+fn expect_with_list(list: Str, files: [(Str, Str)], expected: CommandResult, options: Str = "") {
+  with_files(files, () => {
+    scenarios.write_file("accept.txt", list)
+    expect run_command("{options} --accept accept.txt m") == expected
+  })
+}
+
+test "a list accepts the drops of just the functions and methods that it names" with scenarios {
+  list = `
+    # Drops that we mean.
+    os.Remove                  leftovers are harmless
+    io.ReadCloser.Close        nothing was written
+
+    os.File.Close              we only read files
+    fmt.Fprintf(bufio.Writer)  Flush reports it
+    example.com/m/store.Put    it's only a cache
+    `
+
+  source = tabbed(`
+    package m
+
+    import (
+      "bufio"
+      "fmt"
+      "io"
+      system "os"
+
+      "example.com/m/store"
+    )
+
+    type Log struct{ *system.File }
+
+    type Source = io.ReadCloser
+
+    func Copy(r Source, w io.WriteCloser, b *bufio.Writer, f *system.File, log Log) {
+      defer r.Close()
+      defer w.Close()
+      defer f.Close()
+      defer log.Close()
+      fmt.Fprintf(b, "a")
+      fmt.Fprintf(f, "b")
+      _ = system.Remove("x")
+      go store.Put(1)
+      var os struct{ Remove func(string) error }
+      os.Remove("y")
+    }
+    `)
+
+  expected = `
+    a.go:18:8: abandoned: the error from w.Close is lost at line 18, in Copy
+        18:8  w.Close returns an error
+        18:8  the defer statement throws the result away
+
+    a.go:20:8: abandoned: the error from log.Close is lost at line 20, in Copy
+        20:8  log.Close returns an error
+        20:8  the defer statement throws the result away
+
+    a.go:22:2: abandoned: the error from fmt.Fprintf is lost at line 22, in Copy
+        22:2  fmt.Fprintf returns an error
+        22:2  the result is ignored
+
+    a.go:26:2: abandoned: the error from os.Remove is lost at line 26, in Copy
+        26:2  os.Remove returns an error
+        26:2  the result is ignored
+    `
+
+  store = `package store; func Put[T any](value T) error { return nil }`
+  expect_with_list(list, [("m/a.go", source), ("m/store/store.go", store)], CommandResult {
+    exit_code: 1,
+    stdout: "{expected}\n\n",
+    stderr: "errtrack: 4 findings in 2 files; 5 accepted\n",
+  })
+}
+
+test "a list leaves a stored error and a mistaken one as they were" with scenarios {
+  source = tabbed(`
+    package m
+
+    import "os"
+
+    func Stored() error {
+      err := os.Remove("a")
+      err = os.Remove("b")
+      return err
+    }
+
+    func Mistaken() error {
+      err := os.Chdir("..")
+      if err != nil {
+        return err
+      }
+      os.Remove("c")
+      if err != nil {
+        return err
+      }
+      os.Remove("d")
+      return nil
+    }
+    `)
+
+  expected = `
+    a.go:6:9: overwritten: the error from os.Remove is lost at line 7, in Stored
+        6:9  os.Remove returns an error
+        6:2  it is stored in err
+        7:2  err is assigned again
+
+    a.go:16:2: mistaken: the error from os.Remove is lost at line 16, in Mistaken
+        16:2  os.Remove returns an error
+        16:2  the result is ignored
+        note: 17:5: this tests the err declared at 12:2, which is always nil here
+    `
+
+  expect_with_list("os.Remove leftovers are harmless\n", [("m/a.go", source)], CommandResult {
+    exit_code: 1,
+    stdout: "{expected}\n\n",
+    stderr: "errtrack: 2 findings in 1 file; 1 accepted\n",
+  })
+}
+
+const two_removals = `
+  package m
+
+  import "os"
+
+  func Clean() {
+    os.Remove("a") //errtrack:accept it may be gone already
+    os.Remove("b")
+  }
+  `
+
+test "nothing is checked if a list's line has no reason" with scenarios {
+  expect_with_list("# Drops that we mean.\nos.Remove\n", [("m/a.go", two_removals)], CommandResult {
+    exit_code: 2,
+    stderr: "errtrack: accept.txt:2: os.Remove has no reason\n",
+  })
+}
+
+test "nothing is checked if the list can't be read" with scenarios {
+  with_files([("m/a.go", two_removals), ("m/accept.txt", "os.Remove why")], () => {
+    scenarios.write_file("latin1.txt", concat(["os.Remove d", [0xe9]]))
+    file = each("accept.txt", "m", "latin1.txt")
+    result = run_command("--accept {file} m")
+    expect result.exit_code == 2 and result.stdout == "" and result.stderr.lines().size == 1
+    expect result.stderr.contains(file) and not result.stderr.contains("finding")
+  })
+}

@@ -1,0 +1,46 @@
+// Accepts the drops that a team's list names.
+import unicode
+import ./findings { Finding }
+
+pub data Entry { line: Size, name: Text, reason: Text }
+
+pub type AcceptList {
+  entries: List<Entry>,
+  first_by_name: Map<Text, Size>,  // a position in `entries`
+}
+
+pub data NoReason { line: Size, name: Text }
+
+// Returns none for a line that's skipped.
+fn parse_entry(line: Size, text: Str) -> Entry? {
+  words = unicode.trim(text)
+  if words.is_empty() or words.starts_with("#") { return none }
+  (name_end, _) = unicode.char_indices(words).first_where(((_, c)) => c.is_space())
+    else fail NoReason { line, name: words }
+  Entry { line, name: words[..name_end], reason: unicode.trim(words[name_end..]) }
+}
+
+pub fn parse(text: Str) -> List<Entry> {
+  var entries = List<Entry>()
+  for index, line in text.trim_prefix("\u{feff}").lines() {
+    if parse_entry(index + 1, line) is some(entry) { entries.push(entry) }
+  }
+
+  entries
+}
+
+pub fn AcceptList.new(take entries: List<Entry>) -> AcceptList {
+  var first_by_name = Map<Text, Size>()
+  for at, entry in entries {
+    if not first_by_name.has(entry.name) { first_by_name[entry.name] = at }
+  }
+
+  AcceptList { entries, first_by_name }
+}
+
+// Returns the reason on the first line that accepts the finding, if any does.
+pub fn AcceptList.accept(self, finding: Finding) -> Text? {
+  if not finding.is_dropped or finding.kind == :mistaken { return none }
+  first = try finding.list_names.filter_map(name => @first_by_name.get(name)).min()
+  @entries[first].reason
+}
