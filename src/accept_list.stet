@@ -1,4 +1,4 @@
-// Accepts the drops that a team's list names.
+// Accepts the drops that a team's list names, and finds the lines that it doesn't need.
 import unicode
 import ./findings { Finding }
 
@@ -7,6 +7,7 @@ pub data Entry { line: Size, name: Text, reason: Text }
 pub type AcceptList {
   entries: List<Entry>,
   first_by_name: Map<Text, Size>,  // a position in `entries`
+  used: Set<Text> = Set(),         // the names that have covered a finding
 }
 
 pub data NoReason { line: Size, name: Text }
@@ -39,8 +40,13 @@ pub fn AcceptList.new(take entries: List<Entry>) -> AcceptList {
 }
 
 // Returns the reason on the first line that accepts the finding, if any does.
-pub fn AcceptList.accept(self, finding: Finding) -> Text? {
+pub fn AcceptList.accept(edit self, finding: Finding) -> Text? {
   if not finding.is_dropped or finding.kind == :mistaken { return none }
   first = try finding.list_names.filter_map(name => @first_by_name.get(name)).min()
+  @used.extend(finding.list_names)
   @entries[first].reason
+}
+
+pub fn AcceptList.unused(self) -> List<Entry> {
+  @entries.filter(entry => not @used.has(entry.name))
 }

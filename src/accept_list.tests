@@ -3,7 +3,7 @@ import ./samples
 
 // Checks a function, and returns each finding's reason, or "lost" if the list doesn't accept it.
 fn verdicts(text: Str, body: Str) -> List<Text> {
-  list = AcceptList(parse(text))
+  var list = AcceptList(parse(text))
   samples.declarations(`import "os"; func a() {` + body + "}")
     .flat_map(findings.find)
     .map(finding => list.accept(finding) else "lost")
@@ -75,4 +75,20 @@ test "a line covers only its whole name" {
 test "the first line that matches gives the reason, whichever is more exact" {
   expect verdicts("os.Remove(string) a\nos.Remove b\nos.Remove(string) c", `os.Remove("")`) == ["a"]
   expect verdicts("os.Remove a\nos.Remove(string) b\nos.Remove c", `os.Remove("")`) == ["a"]
+}
+
+test "a line is unused just if it covers no finding" {
+  var list = AcceptList(parse(`
+    os.Remove a
+    os.Remove(string) b
+    os.Remove c
+    os.Remove(int) the type is wrong
+    sample.f it's stored
+    sample.g it's examined
+    sample.g twice
+    `))
+
+  found = samples.declarations(`import "os"; func a() { os.Remove(""); err := f(); use(g()) }`)
+  for finding in found.flat_map(findings.find) { _ = list.accept(finding) }
+  expect list.unused().map(entry => entry.line) == [4, 5, 6, 7]
 }

@@ -109,7 +109,7 @@ fn check_module(options: Options) -> Totals {
       == every check_package returned package { package.problems.is_empty() }
   }
 
-  list = AcceptList(if options.accept is some(file) { read_list(file) } else { [] })
+  var list = AcceptList(if options.accept is some(file) { read_list(file) } else { [] })
   standard_library = settings.path("GOROOT/src") else "/usr/local/go/src"
   module = Module.open(options.folder?.path() else ".", standard_library, options.tests)
   tags = options.tags.split(',').map(tag => copy tag.trim())
@@ -125,7 +125,8 @@ fn check_module(options: Options) -> Totals {
     var comments = Comments(package.comments)
     for declaration in package.declarations {
       for finding in findings.find(declaration) {
-        if (comments.accept(finding) else list.accept(finding)) is some(reason) {
+        listed = list.accept(finding)  // Its line is in use even if a comment's reason wins.
+        if (comments.accept(finding) else listed) is some(reason) {
           if options.accepted { io.write_stdout(report.render(finding, reason)) }
           totals.accepted += 1
         } else if finding.is_routine and not options.all {
@@ -148,6 +149,13 @@ fn check_module(options: Options) -> Totals {
   for found in faulty {
     io.write_stdout(report.render_faulty(found))
     totals.faulty_comments += 1
+  }
+
+  // A package that wasn't checked may be the one that needs a line.
+  if options.accept is some(file) and totals.broken_packages == 0 {
+    for entry in list.unused() {
+      print_error("{file.text()}:{entry.line}: {entry.name} accepts nothing")
+    }
   }
 
   totals

@@ -1009,3 +1009,54 @@ test "nothing is checked if the list can't be read" with scenarios {
     expect result.stderr.contains(file) and not result.stderr.contains("finding")
   })
 }
+
+test "a comment's reason wins, and a line that covers nothing is only mentioned" with scenarios {
+  list = "os.Remove   leftovers are harmless  \nos.Remove said twice\nos.Chmod modes are a hint\n"
+  printed = `
+    a.go:6:2: abandoned: the error from os.Remove is lost at line 6, in Clean
+        6:2  os.Remove returns an error
+        6:2  the result is ignored
+        accepted: it may be gone already
+
+    a.go:7:2: abandoned: the error from os.Remove is lost at line 7, in Clean
+        7:2  os.Remove returns an error
+        7:2  the result is ignored
+        accepted: leftovers are harmless
+    `
+
+  expected = CommandResult {
+    stdout: "{printed}\n\n",
+    stderr: "accept.txt:3: os.Chmod accepts nothing\nerrtrack: 0 findings in 1 file; 2 accepted\n",
+  }
+
+  expect_with_list(list, [("m/a.go", tabbed(two_removals))], expected, "--accepted")
+}
+
+test "a line is in use if its only finding has a comment, needs --all or is in another package"
+    with scenarios {
+  files = [
+    ("m/a.go", `package m; import "os"; func A() { os.Remove("") } //errtrack:accept why`),
+    ("m/b/b.go", `package b; import "fmt"; func B() { fmt.Println() }`),
+  ]
+
+  expected = CommandResult { stderr: "errtrack: 0 findings in 2 files; 2 accepted\n" }
+  expect_with_list("os.Remove why\nfmt.Println why", files, expected, each("", "--all"))
+}
+
+test "if a package couldn't be checked, nothing makes it clean and no line is called unused"
+    with scenarios {
+  files = [
+    ("m/a.go", `package m; import "os"; func Clean() { os.Remove("a") }`),
+    (
+      "m/b/b.go",
+      "package b\n\nfunc Broken() \{\n\tmissing() //errtrack:accept it's never there\n}",
+    ),
+  ]
+
+  list = "os.Remove leftovers are harmless\n{each("", "os.Chmod modes are a hint\n")}"
+  expect_with_list(list, files, CommandResult {
+    exit_code: 2,
+    stderr: "b/b.go:4:2: undefined: missing\n"
+      + "errtrack: 0 findings in 1 file; 1 accepted; 1 package couldn't be checked\n",
+  })
+}
