@@ -9,6 +9,9 @@ and have lost the error in the way that its kind says.
 NOTES.md lets the program miss losses around some closures. Of the "loose" functions that have one,
 this only asks that no error is reported if every run examined it.
 
+It then puts an //errtrack:accept comment on half of the lines. Just the findings on those lines
+must be accepted, and a comment that covers none must be faulty just if Go ran its line's call.
+
 The code between « and » is only in the copy that runs, where it tells against_go.go what's
 happening. An @ there stands for the line's number. SEED=n gives other functions.
 """
@@ -444,6 +447,44 @@ def run(source, findings):
     return subprocess.check_output(["go", "run", "."], cwd="watched", input=paths, text=True)
 
 
+def problems_with_comments(source, ran, first_loose):
+    """`source` is the plain copy, and `ran` has the calls that some run made."""
+    lines = source.split("\n")
+    covered = {n for n in range(1, len(lines)) if rng.random() < 0.5}
+    write_module("commented", "\n".join(
+        f"{line} //errtrack:accept line {n}" if n in covered else line
+        for n, line in enumerate(lines, 1)))
+
+    def printed(*arguments):
+        checked = subprocess.run([os.environ["PROGRAM"], *arguments], capture_output=True, text=True)
+        *findings, faulty = checked.stdout.split("\n\n")
+        return findings, faulty, checked.stderr.replace(",", "")
+
+    def line_of(finding):
+        file, line, _ = finding.split(":", 2)
+        return int(line) if file == "functions.go" else None  # The driver has no comments.
+
+    before = [(line_of(text), text) for text in printed("plain")[0]]
+    left, faulty, summary = printed("commented")
+    assert left == [text for n, text in before if n not in covered], "the wrong findings are left"
+    shown = [text + f"\n    accepted: line {n}" * (n in covered) for n, text in before]
+    assert printed("--accepted", "commented") == (shown, faulty, summary), "--accepted is wrong"
+    faulty = {int(line.split(":")[1]) for line in faulty.splitlines()}
+    assert summary.startswith(f"errtrack: {len(left)} findings in 2 files; "
+                              f"{len(before) - len(left)} accepted; {len(faulty)} faulty"), summary
+
+    idle, problems, excused = covered - {n for n, _ in before}, [], 0
+    assert faulty <= idle, "a comment that accepts a finding is called faulty"
+    for n in idle:
+        call = re.fullmatch(r"[^(]*fail\((\d+)\)[^(]*", lines[n - 1])
+        if call and int(call[1]) < first_loose:
+            excused += n not in faulty
+            if (n in faulty) != (call[1] in ran):
+                problems.append(f"line {n}'s comment is {'' if n in faulty else 'not '}faulty")
+    assert excused > 20, "too few calls can't be reached to show much"
+    return problems
+
+
 def main():
     names = [f"f{n}" for n in range(EXACT_COUNT + LOOSE_COUNT)]
     source = "package main\n" + "".join(function(name, True) for name in names[:EXACT_COUNT])
@@ -453,7 +494,8 @@ def main():
     numbered = (line.replace("@", str(n)) for n, line in enumerate(source.split("\n"), 1))
 
     os.environ["GOROOT"] = subprocess.check_output(["go", "env", "GOROOT"], text=True).strip()
-    findings = check(re.sub("«.*?»", "", source))
+    plain = re.sub("«.*?»", "", source)
+    findings = check(plain)
     seen = run(re.sub("[«»]", "", "\n".join(numbered)), findings)
 
     lost = set(re.findall(r"^lost (\d+) (\d+)", seen, re.M))
@@ -471,6 +513,7 @@ def main():
                  for finding in exact if (finding.kind, finding.path) not in taken]
     problems += [f"line {line} loses call {number}'s error, but it isn't reported"
                  for number, line in lost - reported if int(number) < first_loose]
+    problems += problems_with_comments(plain, ran, first_loose)
     if problems:
         sys.exit("\n".join(problems))
 

@@ -5,11 +5,14 @@ GOROOT=$(go env GOROOT)
 export GOROOT
 
 # Checks the module in the folder $1, which has to have findings, and a summary that matches $2.
+# Any more arguments are options.
 expect_findings() {
+  folder=$1 summary=$2
+  shift 2
   code=0
-  timeout 100 "$PROGRAM" "$1" > out 2> err || code=$?
-  if [ "$code" != 1 ] || ! grep -qE "$2" err; then
-    echo "$1: exit code $code: $(head -5 err)"
+  timeout 100 "$PROGRAM" "$@" "$folder" > out 2> err || code=$?
+  if [ "$code" != 1 ] || ! grep -qE "$summary" err; then
+    echo "$folder: exit code $code: $(head -5 err)"
     exit 1
   fi
 }
@@ -86,3 +89,24 @@ echo 'module defers' > defers/go.mod
   echo 'err = f(); err = nil }(); return f() }'
 } > defers/defers.go
 expect_findings defers '^errtrack: 10 findings in 1 file$'
+
+# A list of 100,000 lines and 40,000 comments accept all but one finding. Another 20,000 comments
+# cover calls that can't be reached, and 20,000 are faulty.
+mkdir accepts
+echo 'module accepts' > accepts/go.mod
+seq -f 'accepts.f%.0f why' 100000 > list
+{
+  echo 'package accepts; func f() error; func use(func())'
+  seq -f 'func f%.0f() error' 20000
+  echo 'func all() {'
+  seq -f 'f%.0f()' 20000
+  yes 'f() //errtrack:accept why' | head -20000
+  yes 'use(func() { f() }) //errtrack:accept why' | head -20000
+  yes 'use(nil) //errtrack:accept why' | head -20000
+  echo 'f(); return'
+  yes 'f() //errtrack:accept why' | head -20000
+  echo '}'
+} > accepts/accepts.go
+expect_findings accepts '^errtrack: 1 finding in 1 file; 60,000 accepted; 20,000 faulty comments$' \
+  --accept list --accepted
+[ "$(grep -c 'accepts nothing$' err)" = 80000 ] || { echo 'accepts: wrong unused lines'; exit 1; }

@@ -47,6 +47,12 @@ GO
 expect_exit 1 "$PROGRAM"
 expect_text out 'clean.go:5:16: abandoned: the error from os.RemoveAll'
 
+# A list's path starts from the working folder, and not from the module's.
+mkdir team
+echo 'os.RemoveAll it is only a cache' > team/accept.txt
+expect_exit 0 env -C team "$PROGRAM" --accept accept.txt ..
+expect_text err '0 findings in 2 files; 1 accepted'
+
 mv clean.go clean_plan9.go
 expect_exit 0 "$PROGRAM"
 expect_exit 1 env GOOS=plan9 GOARCH=amd64 "$PROGRAM"
