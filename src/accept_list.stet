@@ -5,9 +5,18 @@ import ./findings { Finding }
 pub data Entry { line: Size, name: Text, reason: Text }
 
 pub type AcceptList {
-  entries: List<Entry>,
+  pub readonly entries: List<Entry>,
   first_by_name: Map<Text, Size>,  // a position in `entries`
   used: Set<Text> = Set(),         // the names that have covered a finding
+}
+  claim is_index_of(@entries, @first_by_name)
+  claim every method {
+    @entries == old @entries and every name in old @used { @used.has(name) }
+  }
+
+spec fn is_index_of(entries: [Entry], first_by_name: Map<Text, Size>) -> Bool {
+  (every name, at in first_by_name { at < entries.size and entries[at].name == name })
+    and every at, entry in entries { first_by_name.get(entry.name) is some(first) and first <= at }
 }
 
 pub data NoReason { line: Size, name: Text }
@@ -31,16 +40,31 @@ pub fn parse(text: Str) -> List<Entry> {
 }
 
 pub fn AcceptList.new(take entries: List<Entry>) -> AcceptList {
+  claim result.entries == entries
+
   var first_by_name = Map<Text, Size>()
   for at, entry in entries {
+    invariant is_index_of(entries[..at], first_by_name)
+
     if not first_by_name.has(entry.name) { first_by_name[entry.name] = at }
   }
 
   AcceptList { entries, first_by_name }
 }
 
+pub spec fn covers(entry: Entry, finding: Finding) -> Bool {
+  finding.list_names.has(entry.name) and finding.is_dropped and finding.kind != :mistaken
+}
+
 // Returns the reason on the first line that accepts the finding, if any does.
 pub fn AcceptList.accept(edit self, finding: Finding) -> Text? {
+  claim result == @entries.first_where(entry => covers(entry, finding))?.reason
+
+  // Each line that covers it is in use from now on, and no other line becomes so.
+  claim every entry in @entries {
+    @used.has(entry.name) == ((old @used).has(entry.name) or covers(entry, finding))
+  }
+
   if not finding.is_dropped or finding.kind == :mistaken { return none }
   first = try finding.list_names.filter_map(name => @first_by_name.get(name)).min()
   @used.extend(finding.list_names)
