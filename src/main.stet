@@ -5,9 +5,9 @@ import cli
 import io
 import printf
 import settings
-import ./accept_list { AcceptList }
-import ./comments { Comments, FaultyComment }
-import ./findings
+import ./accept_list { AcceptList, covers }
+import ./comments { Comments, FaultyComment, accepts }
+import ./findings { Finding }
 import ./go_module { Module }
 import ./report
 import ./syntax { CheckedPackage, Checker }
@@ -86,6 +86,77 @@ fn read_list(file: cli.File) -> List<accept_list.Entry> {
   }
 }
 
+spec fn Totals.found(self) -> Int { @findings + @accepted + @routine_findings }
+
+spec fn Totals.printed(self, options: Options) -> Int {
+  @findings + @faulty_comments + if options.accepted { @accepted } else { 0 }
+}
+
+fn report_finding(
+  options: Options,
+  finding: Finding,
+  edit comments: Comments,
+  edit list: AcceptList,
+  edit totals: Totals,
+) {
+  spec is_named = (any comment in (old comments).all { accepts(comment, finding) })
+    or any entry in (old list).entries { covers(entry, finding) }
+
+  // It's counted once, and as accepted just if a comment or a line names it.
+  claim if succeeds {
+    totals.found() == (old totals).found() + 1
+      and totals.accepted == old totals.accepted + if is_named { 1 } else { 0 }
+  }
+
+  // Any other is counted and printed as it would be with no comments and no list.
+  claim if succeeds and not is_named {
+    if options.all or not finding.is_routine {
+      totals.findings == old totals.findings + 1 and io.printed() == report.render(finding).bytes
+    } else {
+      totals.routine_findings == old totals.routine_findings + 1 and io.write_stdout never called
+    }
+  }
+
+  listed = list.accept(finding)  // Its line is in use even if a comment's reason wins.
+  if (comments.accept(finding) else listed) is some(reason) {
+    if options.accepted { io.write_stdout(report.render(finding, reason)) }
+    totals.accepted += 1
+  } else if finding.is_routine and not options.all {
+    totals.routine_findings += 1
+  } else {
+    io.write_stdout(report.render(finding))
+    totals.findings += 1
+  }
+}
+
+fn findings_in(package: CheckedPackage) -> List<Finding> {
+  package.declarations.flat_map(findings.find)
+}
+
+// Returns the package's faulty comments, which are printed later.
+fn report_package(
+  options: Options,
+  package: CheckedPackage,
+  edit list: AcceptList,
+  edit totals: Totals,
+) -> List<FaultyComment> {
+  // The counts grow by the number of findings, whatever is accepted.
+  claim if succeeds {
+    totals.found() == (old totals).found() + findings_in(package).size
+  }
+
+  var comments = Comments(package.comments)
+  for done, finding in findings_in(package) {
+    invariant totals.found() == (old totals).found() + done and report_finding.calls.size == done
+    invariant totals.printed(options) == (old totals).printed(options) + io.write_stdout.calls.size
+
+    report_finding(options, finding, edit comments, edit list, edit totals)
+  }
+
+  for declaration in package.declarations { comments.excuse_unreachable(declaration) }
+  comments.faulty()
+}
+
 fn check_module(options: Options) -> Totals {
   // Each package that was listed is checked, and no failure is swallowed.
   claim if succeeds {
@@ -95,14 +166,15 @@ fn check_module(options: Options) -> Totals {
   }
 
   claim if succeeds { check_package never failed and io.write_stdout never failed }
+  claim if succeeds and options.accept is not none { read_list returned _ }
+
+  claim after check_package returned checked {
+    fails or report_package(package: checked) returned _
+  }
 
   // The totals say what happened.
-  claim if succeeds {
-    io.write_stdout.calls.size
-      == result.findings
-        + result.faulty_comments
-        + if options.accepted { result.accepted } else { 0 }
-  }
+  claim if succeeds { result.found() == report_finding.calls.size }
+  claim if succeeds { io.write_stdout.calls.size == result.printed(options) }
 
   claim if succeeds {
     (result.broken_packages == 0)
@@ -117,36 +189,23 @@ fn check_module(options: Options) -> Totals {
   import_paths = module.packages()
   for done, import_path in import_paths {
     invariant every wanted in import_paths[..done] { check_package(import_path: wanted) returned _ }
+    invariant totals.found() == report_finding.calls.size
+    invariant totals.printed(options) == io.write_stdout.calls.size
 
     package = check_package(edit checker, module, import_path)
     for problem in package.problems { print_error(problem) }
     if not package.problems.is_empty() { totals.broken_packages += 1 }
     if package.is_checked_in_part { totals.cgo_packages += 1 }
-    var comments = Comments(package.comments)
-    for declaration in package.declarations {
-      for finding in findings.find(declaration) {
-        listed = list.accept(finding)  // Its line is in use even if a comment's reason wins.
-        if (comments.accept(finding) else listed) is some(reason) {
-          if options.accepted { io.write_stdout(report.render(finding, reason)) }
-          totals.accepted += 1
-        } else if finding.is_routine and not options.all {
-          totals.routine_findings += 1
-        } else {
-          io.write_stdout(report.render(finding))
-          totals.findings += 1
-        }
-      }
-
-      comments.excuse_unreachable(declaration)
-    }
-
-    faulty.append(comments.faulty())
+    faulty.append(report_package(options, package, edit list, edit totals))
     totals.files_checked += package.files_checked
     totals.files_left_out += package.files_left_out
   }
 
   faulty.sort_by(found => (found.comment.covers.file[..], found.comment.at))
   for found in faulty {
+    invariant totals.found() == report_finding.calls.size
+    invariant totals.printed(options) == io.write_stdout.calls.size
+
     io.write_stdout(report.render_faulty(found))
     totals.faulty_comments += 1
   }
