@@ -217,8 +217,9 @@ fn find_in(source: Declaration, aliases: Aliases, graph: Graph) -> List<Finding>
   found = losses(graph)
   var findings = List<Finding>()
   for done, loss in found {
-    // Each finding so far tells the story of the loss in the same position.
     invariant findings.size == done
+
+    // Each finding so far tells the story of the loss in the same position.
     invariant every at in 0..done { shows(graph, found[at].path, findings[at]) }
 
     stale_test = nilness.stale_test_after(graph, loss.path[0])
