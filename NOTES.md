@@ -91,7 +91,7 @@
 - Any call that can't be reached excuses a comment, even one that returns no error on this platform,
   or is in a closure that's never made. A conversion isn't a call.
 - A list is UTF-8. A byte-order mark, and white space at the start of a line, are ignored. Only the
-  first line that has no reason is reported.
+  first line that has no reason is reported. If `--accept` is given twice, only the last list is read.
 - A list's line doesn't cover a finding that it can't accept, so a stored error doesn't keep it in use.
 - `(*os.File).Close(f)` is named as `f.Close()` is, and its first argument is the one after f.
 - A type in a list is a declared or a predeclared one, such as `bufio.Writer` or `string`. `[]byte`

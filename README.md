@@ -40,20 +40,66 @@ config.go:7:20: mistaken: the error from os.ReadFile is lost at line 12, in Load
 errtrack: 1 finding in 1 file
 ```
 
-It exits with 0 if it finds nothing, 1 if it has findings, and 2 if anything couldn't be read,
-type-checked or printed. The last line, and any type errors, go to standard error. If a package
-imports "C", that line ends with `; 1 package uses cgo and was checked in part`, since a value from
-C has no known type until it's converted to one of Go's. That doesn't change the exit code.
+It exits with 0 if it finds nothing that isn't accepted, 1 if it has other findings or faulty
+comments, and 2 if anything couldn't be read, type-checked or printed. The last line, and any type
+errors, go to standard error. If a package imports "C", that line ends with
+`; 1 package uses cgo and was checked in part`, since a value from C has no known type until it's
+converted to one of Go's. That doesn't change the exit code.
 
 | Option | What it does |
 |-|-|
 | `--all` | Also shows the ignored errors of prints to the console or to memory, such as `fmt.Println`'s |
+| `--accept FILE` | Accepts the drops of the calls that FILE lists. Its path starts from the working folder |
+| `--accepted` | Also shows the accepted findings, each with a last line of `accepted: REASON` |
 | `--tests` | Also checks the _test.go files |
 | `--tags a,b` | Sets build tags. To check another platform's files, set GOOS and GOARCH |
 
 FOLDER is the one that has go.mod, and is the working folder if you leave it out. The module's
 dependencies have to be in its vendor/. The standard library is read from $GOROOT, or else from
 /usr/local/go. errtrack writes no files, runs no other programs and doesn't use the network.
+
+## Guarding a build
+1. Run `errtrack`, and mend the findings that are bugs.
+2. List the calls whose errors your team drops on purpose, each with its reason, in accept.txt:
+   ```
+   # Drops that we mean.
+   os.Remove                  leftovers are harmless
+   io.ReadCloser.Close        nothing was written
+   fmt.Fprintf(bufio.Writer)  Flush reports it
+   example.com/m/store.Put    it's only a cache
+   ```
+3. Put a comment on each other finding that you mean:
+   ```go
+   defer file.Close() //errtrack:accept it was only read
+
+   //errtrack:accept quiet runs don't care
+   err := os.Chdir("..")
+   ```
+4. Have the build run `errtrack --accept accept.txt`. It now exits with 0, until an error is lost
+   that nobody accepted. Add `--accepted` to review what's hidden.
+
+Accepted findings aren't printed, and the summary counts them, as in `0 findings in 9 files;
+12 accepted`. That includes accepted prints that would need `--all`.
+
+**A comment** accepts the findings, of any kind, whose calls start on the line that it covers. After
+code that's its own line, and alone it's the next. A comment is faulty if it gives no reason, or if
+it covers no finding and no call that can't be reached, such as one for another platform. Faulty
+comments in the checked files are printed after the findings, and make the exit code 1.
+
+**A list** only accepts an error that's dropped on the spot: ignored, assigned straight to `_`, or
+thrown away by `defer` or `go`. It never accepts one that was stored, or a "mistaken" finding. Its
+names match what's really called, however it's spelled:
+- A function's name has its import path.
+- A method's has the static type of the value that it's called on, pointer or not. So
+  `io.ReadCloser.Close` doesn't cover an `io.WriteCloser`, nor `os.File.Close` a struct that embeds
+  a file.
+- A type in parentheses covers only the calls whose first argument has it, pointer or not.
+- Write the type that an alias stands for, and leave out type arguments. Function values and the
+  methods of unnamed types have no name, so they need a comment.
+
+If the list can't be read, or a line has no reason, errtrack checks nothing and exits with 2. A line
+that covers no finding is named on standard error, if every package was checked. That doesn't change
+the exit code, so modules can share a list. A comment's reason wins, and then the first line's.
 
 ## Closures
 An error that a closure stores in an outer variable is followed along the closure's own paths, and
@@ -85,7 +131,8 @@ Stet finds and reads the files (src/go_module.stet). Go, in a sandbox, parses an
 (src/syntax.go, src/tree.stet). Stet then drafts the function's graph (src/builder.stet, with
 src/overwrites.stet for deferred code that tests flags), links in the deferred calls that each path
 has pending (src/draft.stet), searches the graph for each call's error (src/flow.stet), and puts the
-paths into words (src/findings.stet).
+paths into words (src/findings.stet). Last, it sets aside the accepted findings (src/comments.stet,
+src/accept_list.stet).
 
 It checks the thousand files of Go's own commands in about 10 seconds. The search keeps track of
 which variables hold an error, and 200 that may or may not get a copy take under half a second. Its
@@ -115,10 +162,20 @@ Each of these is about calls that return. It isn't proved that they end, or neve
 - Each such path has a finding with the places of its call and its loss.
 - The lines that are laid out for a path begin with those places, in that order.
 
+**Accepting,** for any comments, list entries and findings that were read:
+- A finding counts as accepted just if a comment with a reason covers its file and its call's line,
+  or else it's marked as dropped, isn't mistaken, and has a name that's in the list.
+- Any other finding is printed with just the text that it has when nothing is accepted, or else
+  counted for `--all` if it needs that.
+- The printed, accepted and `--all` counts add up to the number of findings.
+- The reason that a list gives is that of its first line that covers the finding.
+
 **The exit code:**
 - Each package that was listed is handed to the checker, unless a failure stops the run. The code is
-  2 after such a failure, or if the checker reports a problem in any package.
-- Otherwise, a finished check gives 0 if it printed no finding, and 1 if it printed any.
+  2 after such a failure, or if the checker reports a problem in any package, whatever is accepted.
+  A list that can't be loaded is such a failure.
+- Otherwise, a finished check gives 1 if it printed a faulty comment or a finding that isn't
+  accepted, and 0 if it didn't.
 
 ## What's checked as it runs
 A graph has no dead end: a path only stops at a return, a function's end, a call that never returns
@@ -134,8 +191,12 @@ or an empty `select`. If the builder left one, or gave an edge no target, errtra
   examined. Those functions have no constants, no flags, no goroutines, no cgo, no endless loops and
   no errors that are plain values. Tables of cases test those, and where a closure may wait.
 - That the search ends. Its paths are the shortest until it has visited 10,000 states for one error.
-- Each finding's kind and words, the first line of its report, and that each finding is printed
-  unless it needs `--all`. A mistaken nil test has only examples.
+- Each finding's kind and words, the first line of its report, and which findings need `--all`. A
+  mistaken nil test has only examples.
+- Reading comments and lists, each call's names, and which errors are dropped on the spot. So are
+  which comments are faulty, which lines are named as unused, and what `--accepted` prints.
+  test/against_go.py puts comments on half of its lines. The other findings have to stay the same to
+  the letter, and a comment on a call with no finding has to be faulty just if Go ran that call.
 - Finding the module's files, the options, and which type errors are overlooked. So that unchecked
   code is never called clean is proved only from the list of packages and the checker's answers on.
   Tests deny each kind of file, and fail each call of the disk in turn. test/against_go_list.py
