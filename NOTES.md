@@ -90,6 +90,7 @@
   are in use, and the upper one's reason is shown.
 - Any call that can't be reached excuses a comment, even one that returns no error on this platform,
   or is in a closure that's never made. A conversion isn't a call.
+- A reason that has only white space and zero-width characters is no reason.
 - A list is UTF-8. A byte-order mark, and white space at the start of a line, are ignored. Only the
   first line that has no reason is reported. If `--accept` is given twice, only the last list is read.
 - A list's line doesn't cover a finding that it can't accept, so a stored error doesn't keep it in use.

@@ -24,10 +24,12 @@ pub data NoReason { line: Size, name: Text }
 // Returns none for a line that's skipped.
 fn parse_entry(line: Size, text: Str) -> Entry? {
   words = unicode.trim(text)
-  if words.is_empty() or words.starts_with("#") { return none }
+  if words.is_blank() or words.starts_with("#") { return none }
   (name_end, _) = unicode.char_indices(words).first_where(((_, c)) => c.is_space())
     else fail NoReason { line, name: words }
-  Entry { line, name: words[..name_end], reason: unicode.trim(words[name_end..]) }
+  entry = Entry { line, name: words[..name_end], reason: unicode.trim(words[name_end..]) }
+  if entry.reason.is_blank() { fail NoReason { line, name: entry.name } }
+  entry
 }
 
 pub fn parse(text: Str) -> List<Entry> {

@@ -21,10 +21,9 @@ test "blank lines, comments and a byte-order mark are skipped" {
 }
 
 test "a line with no reason is refused" {
-  expect parse("a.A c\n\na.B{each("", " \t", "\r", "\u{a0}")}\na.C") fails NoReason {
-    line: 3,
-    name: "a.B",
-  }
+  expect parse(
+    "a.A c\n\na.B{each("", " \t", "\r", "\u{a0}", "\t\u{feff}", " \u{200b}")}\na.C"
+  ) fails NoReason { line: 3, name: "a.B" }
 }
 
 test "any text is read as names with reasons, or else refused" (text: Text) {

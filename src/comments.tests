@@ -63,6 +63,7 @@ test "other text accepts nothing" {
   text = each(
     "//errtrack:accept",
     "//errtrack:accept \t\r",
+    "//errtrack:accept \u{200b} \u{2060}",
     "//errtrack:accepted why",
     "//errtrack:accept: why",
     "///errtrack:accept why",

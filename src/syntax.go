@@ -115,7 +115,12 @@ func findComments(name string, contents []byte) (comments []Comment) {
 func reasonIn(comment string) (string, bool) {
 	rest, ok := strings.CutPrefix(strings.TrimLeft(strings.TrimPrefix(comment, "//"), " "), acceptWord)
 	endsWord := rest == "" || strings.IndexFunc(rest, unicode.IsSpace) == 0
-	return strings.TrimSpace(rest), ok && endsWord
+	return strings.TrimFunc(rest, isBlank), ok && endsWord
+}
+
+// isBlank includes the characters that have no width, as Stet's is_blank does for a list's reasons.
+func isBlank(r rune) bool {
+	return unicode.IsSpace(r) || strings.ContainsRune("\u200b\u200c\u200d\u2060", r)
 }
 
 // coveredCalls returns the line of each call that a comment covers, by what the call calls.
