@@ -1,12 +1,15 @@
 # Notes
 
 ## Open questions about the spec
-- **May a list spell a type by its alias?** It's taken not to. Aliases are resolved in the code, so
-  a call has one name, and a line for `os.FileInfo` or `byte` in place of `io/fs.FileInfo` or `uint8`
-  is said to accept nothing.
-- **Is a comment faulty if its call is reached everywhere, but only loses its error on another
-  platform?** It is, since the ticket only excuses a call that can't be reached. So with
-  `err := f()` above `if runtime.GOOS == "plan9" { return nil }`, no one text passes on both.
+- **Does a `die` or `fatal` that can return end the path?** The ticket goes by the name alone, but
+  rules 1 and 4 outrank it, so it's an ordinary call. Otherwise the common
+  `func fatal(err error) { if err != nil { log.Fatal(err) } }` would hide every finding below its
+  call, and have errors reported that are examined there. The price is that an error which such a
+  helper abandons when it does exit is still missed.
+- **Does deferred code run after a helper that only panics?** The ticket says that it doesn't. But it
+  really does, and may examine the error, so by rule 1 that call is treated as `log.Panic` is.
+- **Is a variable a helper,** as in `var fatalf = log.Fatalf` or `die := func…`? It's taken not to be,
+  since it can be given another value. Only a declared function is.
 
 ## Rules that must always hold
 1. An error that's examined on every path is never reported.
@@ -16,6 +19,8 @@
 5. Code that couldn't be read or type-checked is never called clean, whatever is accepted.
 6. Accepting hides only what it names. Every other finding is printed exactly as it would have been,
    and the printed, accepted and `--all` counts add up to the same total.
+7. A package that declares no `die`, `fatal` or `fatalf` gets the report that it would get if errtrack
+   knew nothing of such helpers.
 
 ## Other rules
 - The paths are those of the function's graph. Only constant conditions are worked out, so two
@@ -57,8 +62,18 @@
 - `&&` and `||` can skip their right side, so `a != nil || b != nil` loses b when a isn't nil. In
   the same way, `case a, b:` skips b when a matches.
 - An error is abandoned by a panic, `os.Exit`, `log.Fatal`, `t.Fatal` and their like, and by a loop
-  that never ends and never touches it. The module's own functions are all taken to return, and so
-  is a call that's deferred, as in `defer os.Exit(1)`.
+  that never ends and never touches it. The module's own functions are taken to return, apart from
+  the helpers below, and so is a call that's deferred, as in `defer os.Exit(1)`.
+- A helper is a function named `die`, `fatal` or `fatalf`, with or without a first capital, that no
+  path through its code returns from. Its own package's calls of it are treated as `log.Fatal`'s are,
+  even inside an expression. Package x_test is another package than x, and a dot import changes nothing.
+- In a helper's code every condition can go either way, even a constant one. A call that's a statement,
+  is returned or is deferred is followed into any package but the standard library's.
+- Where such a call has no code to follow, as with a function value or an interface's method, its name
+  decides. It exits if that's `die`, `exit` or `fatal`, in any case, with or without `os` before and `f`,
+  `ln`, `fn` or `func` after. That's a limit of rule 1: if such a call does return, a finding can be false.
+- A helper that can both exit and panic is taken to exit. One that can recover from its own panic can return.
+- In a closure, a helper that may wait passes on the errors in outer variables, as any such call does.
 - A named result counts as returned by a panic if its function has a `defer`, which may recover.
 - Code that can't be reached, as under a constant that's false, has no findings, except in a
   closure, or in a deferred literal that's in a loop or is only followed in part. That includes the
@@ -90,11 +105,14 @@
   are in use, and the upper one's reason is shown.
 - Any call that can't be reached excuses a comment, even one that returns no error on this platform,
   or is in a closure that's never made. A conversion isn't a call.
+- A comment is faulty wherever its call is reached and loses nothing, even if another platform needs it.
 - A reason that has only white space and zero-width characters is no reason.
 - A list is UTF-8. A byte-order mark, and white space at the start of a line, are ignored. Only the
   first line that has no reason is reported. If `--accept` is given twice, only the last list is read.
 - A list's line doesn't cover a finding that it can't accept, so a stored error doesn't keep it in use.
 - `(*os.File).Close(f)` is named as `f.Close()` is, and its first argument is the one after f.
+- A list spells the type that an alias stands for, so a line for `os.FileInfo` or `byte` in place of
+  `io/fs.FileInfo` or `uint8` accepts nothing.
 - A type in a list is a declared or a predeclared one, such as `bufio.Writer` or `string`. `[]byte`
   and a type parameter have no name. Nor has a function's own type, if its package declares that name.
 - A package that uses cgo counts as checked, so it doesn't stop a list's unused lines being named.

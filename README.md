@@ -86,6 +86,11 @@ code that's its own line, and alone it's the next. A comment is faulty if it giv
 it covers no finding and no call that can't be reached, such as one for another platform. Faulty
 comments in the checked files are printed after the findings, and make the exit code 1.
 
+That's a limit if you build on several platforms: a comment is faulty wherever its call is reached
+and loses nothing. With `err := f()` above `if runtime.GOOS == "plan9" { return nil }`, Plan 9 needs
+a comment that's faulty everywhere else, so no one text passes on both. Move the call into the
+platform's own branch or file, or have only one platform's check guard the build.
+
 **A list** only accepts an error that's dropped on the spot: ignored, assigned straight to `_`, or
 thrown away by `defer` or `go`. It never accepts one that was stored, or a "mistaken" finding. Its
 names match what's really called, however it's spelled:
