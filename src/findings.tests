@@ -1032,6 +1032,175 @@ test "a panic runs the deferred calls, and an exit doesn't" {
     == ["abandoned 1"]
 }
 
+// A package's own die or fatal
+
+// Checks a function that calls a helper, where it has an error to examine and another to drop.
+fn lost_around(call: Str, helpers: Str) -> List<Text> {
+  lost("""
+    import ("log"; "os")
+    func a() error \{
+      err := f()
+      if maybe() \{
+        {call}
+        g()
+      }
+      return err
+    }
+    {helpers}
+    """)
+}
+
+const when_it_stops: List<Text> = ["abandoned 3 4 5"]
+const when_it_returns: List<Text> = ["abandoned 6"]
+
+test "a helper with any of the six names ends the path" {
+  name = each("die", "fatal", "fatalf", "Die", "Fatal", "Fatalf")
+  expect lost_around("{name}()", "func {name}() \{ os.Exit(1) }") == when_it_stops
+}
+
+test "a helper ends the path however its call is written, and even if it has no body" {
+  helper = each(`func die[T any](T) { os.Exit(1) }`, `func die[T any](T) error { for {} }`)
+  expect lost_around(each("die(1)", "die[int](1)", "((die[int])(1))"), helper) == when_it_stops
+  expect lost_around("die()", "func die()") == when_it_stops
+}
+
+test "a function with another name doesn't end the path" {
+  name = each("quit", "exit", "dief", "fatalln", "DIE", "FatalF", "nonfatal", "died")
+  expect lost_around("{name}()", "func {name}() \{ os.Exit(1) }") == when_it_returns
+}
+
+test "nor does a method, a variable, a type, or a helper that's deferred, launched or hidden" {
+  call = each(
+    "T\{}.die()",
+    "T.die(T\{})",
+    "fatalf()",
+    "_ = fatal(1)",
+    "defer die()",
+    "go die()",
+    "use(die)",
+    "die := use; die()",
+  )
+
+  helpers = `
+    func die() { os.Exit(1) }
+    type T struct{}
+    func (T) die() { os.Exit(1) }
+    var fatalf = log.Fatal
+    type fatal int
+    `
+
+  expect lost_around(call, helpers) == when_it_returns
+}
+
+test "a helper ends the path if no path through its code returns" {
+  body = each(
+    `log.Println(); log.Fatal()`,
+    `os.Exit(1); return`,
+    `if maybe() { os.Exit(1) } else if maybe() { os.Exit(2) } else { log.Fatal() }`,
+    `for maybe() { if maybe() { continue }; break }; os.Exit(1)`,
+    `switch { case maybe(): fallthrough; default: os.Exit(1) }`,
+    `switch any(1).(type) { default: os.Exit(1); case int: os.Exit(2) }`,
+    `var c chan int; select { case <-c: os.Exit(1) }`,
+    `for { os.Exit(1) }`,
+    `select {}`,
+    `goto end; end: os.Exit(1)`,
+    `use(func() { return }); os.Exit(1)`,
+    `func() { os.Exit(1) }()`,
+    `defer os.Exit(1); if maybe() { return }`,
+    `if maybe() { panic(1) }; os.Exit(1)`,
+    `if maybe() { die() }; os.Exit(1)`,
+    `quit()`,
+    `T[int]{}.stop()`,
+    `osExit(1)`,
+    `var l interface{ Fatalf() }; l.Fatalf()`,
+  )
+
+  others = `
+    func quit() int { return leave() }
+    func leave() int { os.Exit(1); return 0 }
+    type T[A any] struct{}
+    func (T[A]) stop() { quit() }
+    var osExit = os.Exit
+    `
+
+  expect lost_around("die()", "func die() \{ {body} }\n{others}") == when_it_stops
+}
+
+test "a helper that can return causes no finding, and hides none" {
+  body = each(
+    "",
+    `log.Println()`,
+    `if maybe() { os.Exit(1) }`,
+    `if maybe() { return }; os.Exit(1)`,
+    `if maybe() { os.Exit(1) } else { log.Println() }`,
+    `for maybe() { os.Exit(1) }`,
+    `for range 3 { if maybe() { return } }; os.Exit(1)`,
+    `for { if maybe() { break }; os.Exit(1) }`,
+    `out: for { for { break out } }`,
+    `switch { case maybe(): os.Exit(1) }`,
+    `switch { default: if maybe() { break }; os.Exit(1) }`,
+    `switch { case maybe(): fallthrough; case maybe(): ; default: os.Exit(1) }`,
+    `var c chan int; select { case <-c: os.Exit(1); default: }`,
+    `if maybe() { goto end }; os.Exit(1); end:`,
+    `go os.Exit(1)`,
+    `use(func() { os.Exit(1) })`,
+    `if maybe() { defer os.Exit(1) }`,
+    `if maybe() { die() }`,
+    `defer func() { recover() }(); panic(1)`,
+    `exit()`,
+    `var onExit func(); onExit()`,
+    `var l interface{ Error() }; l.Error()`,
+  )
+
+  others = `func exit() { if maybe() { os.Exit(1) } }`
+  expect lost_around("die()", "func die() \{ {body} }\n{others}") == when_it_returns
+}
+
+test "a fatal that only exits if it's given an error leaves the code after it checked" {
+  expect lost(`
+    import "log"
+    func fatal(err error) { if err != nil { log.Fatal(err) } }
+    func a() error {
+      err := f()
+      fatal(nil)
+      g()
+      return err
+    }
+    `)
+    == ["abandoned 6"]
+}
+
+test "helpers that call each other in a cycle both end the path" {
+  helpers = `
+    func fatal() { clean(); os.Exit(1) }
+    func clean() { if maybe() { die() } }
+    func die() { fatal() }
+    `
+
+  expect lost_around(each("die()", "fatal()"), helpers) == when_it_stops
+}
+
+test "a helper loses just what log.Fatal does" {
+  body = each(
+    `err := f(); STOP(); use(err)`,
+    `err, other := f(), g(); STOP(err); use(other)`,
+    `STOP(f()); g()`,
+    `err := f(); defer func() { use(err) }(); STOP()`,
+    `err := f(); defer func() { STOP(); use(err) }()`,
+    `err := f(); func() { STOP() }(); use(err)`,
+    `var err error; use(func() { err = f(); STOP() }); use(err)`,
+    `err := f(); for maybe() { STOP(); err = g() }; use(err)`,
+  )
+
+  start = `import "log"; func die(v ...any) { log.Fatal(v...) }; func a() { `
+  by_helper = samples.declarations("{start}{body.replace("STOP", "      die")} }").flat_map(find)
+  by_log = samples.declarations("{start}{body.replace("STOP", "log.Fatal")} }").flat_map(find)
+  expect by_helper.map(finding => (finding.kind, finding.call, finding.steps))
+    == by_log.map(finding => (finding.kind, finding.call, finding.steps))
+  expect by_helper.map(finding => finding.loss.text)
+    == by_log.map(finding => finding.loss.text.replace("log.Fatal", "die"))
+}
+
 // Errors that are mistaken for others
 
 // Returns what each finding says about the other variable.

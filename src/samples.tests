@@ -13,6 +13,7 @@ pub const standard_library: List<(Text, Text)> = [
       func Open(name string) (*File, error)
       func (f *File) Close() error
       func Remove(name string) error
+      func ReadFile(name string) ([]byte, error)
       func Chdir(name string) error
       var ErrInvalid error
       func Exit(code int)
@@ -25,6 +26,8 @@ pub const standard_library: List<(Text, Text)> = [
       package fmt
       func Println(...any) (int, error)
       func Fprint(any, ...any) (int, error)
+      func Sprint(...any) string
+      func Fprintln(any, ...any) (int, error)
       func Fprintf(any, string, ...any) (int, error)
       func Errorf(string, ...any) error
       `,
@@ -43,6 +46,8 @@ pub const standard_library: List<(Text, Text)> = [
       package log
       type Logger struct{}
       func Fatal(v ...any)
+      func Fatalf(format string, v ...any)
+      func Print(v ...any)
       func Println(v ...any)
       func (l *Logger) Panicf(format string, v ...any)
       `,

@@ -38,7 +38,7 @@ func (c *Checker) Check(importPath string, find func(string) (*Package, error)) 
 	}
 
 	result.FilesChecked, result.IsCheckedInPart = len(pkg.Files), pkg.UsesCgo()
-	waits := newWaits(pkg.Files, info)
+	waits, helpers := newWaits(pkg.Files, info), findHelpers(pkg.Files, info)
 	for _, file := range pkg.Files {
 		comments := findComments(c.checker.Positions.File(file.Pos()).Name(), pkg.Contents[file])
 		result.Comments = append(result.Comments, comments...)
@@ -48,6 +48,7 @@ func (c *Checker) Check(importPath string, find func(string) (*Package, error)) 
 				positions: c.checker.Positions,
 				info:      info,
 				waits:     waits,
+				helpers:   helpers[file.Name.Name],
 				covered:   covered,
 				ids:       map[*types.Var]Int{},
 				addressed: map[*ast.Ident]bool{},
@@ -147,7 +148,8 @@ type translator struct {
 	positions *token.FileSet
 	info      *types.Info
 	waits     *waits
-	covered   map[ast.Expr]Int // from coveredCalls
+	helpers   map[types.Object]outcomes // those of the declaration's own package
+	covered   map[ast.Expr]Int          // from coveredCalls
 	ids       map[*types.Var]Int
 	addressed map[*ast.Ident]bool   // the mentions that take a variable's address
 	readers   map[Int]Position      // the literal that captures a variable to read it, or anyCode
@@ -486,17 +488,19 @@ func calleeOf(call *ast.CallExpr, info *types.Info) types.Object {
 	return info.Uses[name]
 }
 
-// calleeName returns a name such as "recover", "os.Exit" or "(*log.Logger).Fatal". It returns ""
-// for the call of a function value.
-func (t *translator) calleeName(call *ast.CallExpr) string {
-	switch callee := calleeOf(call, t.info).(type) {
+// fullName returns a name such as "recover", "os.Exit" or "(*log.Logger).Fatal". It returns "" for
+// a function value.
+func fullName(callee types.Object) string {
+	switch callee := callee.(type) {
 	case *types.Builtin:
 		return callee.Name()
 	case *types.Func:
-		return callee.FullName()
+		return callee.Origin().FullName()
 	}
 	return ""
 }
+
+func (t *translator) calleeName(call *ast.CallExpr) string { return fullName(calleeOf(call, t.info)) }
 
 func (t *translator) call(expr *ast.CallExpr, operands []ast.Expr) (Int, bool) {
 	if t.calleeName(expr) == "recover" {
@@ -782,6 +786,184 @@ func (w *waits) mayBeFunctionOrChannel(expr ast.Expr) bool {
 		return true
 	}
 	return false
+}
+
+// Calls that never return
+
+// These match the full names of the standard ones.
+var (
+	exits   = regexp.MustCompile(`^((os|syscall)\.Exit|(log|\(\*log\.Logger\))\.Fatal(f|ln)?)$`)
+	unwinds = regexp.MustCompile(`^(panic|runtime\.Goexit|(log|\(\*log\.Logger\))\.Panic(f|ln)?|` +
+		`\(\*?testing\.(common|TB)\)\.(Fatalf?|FailNow|Skipf?|SkipNow))$`)
+)
+
+var (
+	helperNames = regexp.MustCompile(`^([Dd]ie|[Ff]atalf?)$`)
+
+	// A helper's call is taken to exit if it has one of these names, and no code to follow.
+	exitNames = regexp.MustCompile(`(?i)^(os)?(die|exit|fatal)(f|ln|fn|func)?$`)
+)
+
+// outcomes is the set of ways in which a statement or a call may end.
+type outcomes uint8
+
+const (
+	goesOn outcomes = 1 << iota // to the next statement
+	mayBreak
+	mayReturn
+	mayExit
+)
+
+// findHelpers returns the helpers that never return, by the name of their package, since files may
+// hold both x and x_test. One that can return is left out, or the code after its calls would be lost.
+func findHelpers(files []*ast.File, info *types.Info) map[string]map[types.Object]outcomes {
+	own, helpers := codeIn(files, info), map[string]map[types.Object]outcomes{}
+	for _, file := range files {
+		if helpers[file.Name.Name] == nil {
+			helpers[file.Name.Name] = map[types.Object]outcomes{}
+		}
+		for _, declaration := range file.Decls {
+			f, ok := declaration.(*ast.FuncDecl)
+			if !ok || f.Recv != nil || !helperNames.MatchString(f.Name.Name) {
+				continue
+			}
+			// Each search starts afresh, since a cycle of calls is cut where it's entered.
+			search := endings{own: own, known: map[*ast.BlockStmt]outcomes{}}
+			if found := search.ofCallee(info.Defs[f.Name]); found&goesOn == 0 {
+				helpers[file.Name.Name][info.Defs[f.Name]] = found
+			}
+		}
+	}
+	return helpers
+}
+
+// A functionCode is a function's body, with its package's types.
+type functionCode struct {
+	body *ast.BlockStmt
+	info *types.Info
+}
+
+// codeIn returns the code of each function and method that has any, by its full name.
+func codeIn(files []*ast.File, info *types.Info) map[string]functionCode {
+	functions := map[string]functionCode{}
+	for _, file := range files {
+		for _, declaration := range file.Decls {
+			if f, ok := declaration.(*ast.FuncDecl); ok && f.Body != nil {
+				functions[fullName(info.Defs[f.Name])] = functionCode{f.Body, info}
+			}
+		}
+	}
+	return functions
+}
+
+// An endings works out how a helper's code may end. Where it's unsure, that code goes on.
+type endings struct {
+	own   map[string]functionCode
+	known map[*ast.BlockStmt]outcomes
+}
+
+func (e *endings) ofCallee(callee types.Object) outcomes {
+	if exits.MatchString(fullName(callee)) {
+		return mayExit
+	} else if code, ok := e.own[fullName(callee)]; ok {
+		return e.ofFunction(code)
+	} else if callee != nil && exitNames.MatchString(callee.Name()) && !unwinds.MatchString(fullName(callee)) {
+		return mayExit
+	}
+	return goesOn
+}
+
+func (e *endings) ofFunction(code functionCode) outcomes {
+	if _, isKnown := e.known[code.body]; !isKnown {
+		e.known[code.body] = goesOn // A function that calls itself is taken to return there.
+		found := e.ofList(code.body.List, code.info)
+		if found&mayReturn != 0 {
+			found |= goesOn
+		}
+		e.known[code.body] = found & (goesOn | mayExit)
+	}
+	return e.known[code.body]
+}
+
+func (e *endings) ofExpression(expr ast.Expr, info *types.Info) outcomes {
+	call, ok := ast.Unparen(expr).(*ast.CallExpr)
+	if !ok {
+		return goesOn
+	} else if literal, ok := ast.Unparen(call.Fun).(*ast.FuncLit); ok {
+		return e.ofFunction(functionCode{literal.Body, info})
+	}
+	return e.ofCallee(calleeOf(call, info))
+}
+
+func (e *endings) ofList(statements []ast.Stmt, info *types.Info) outcomes {
+	found := goesOn
+	for _, statement := range statements {
+		// A goto may lead to any label.
+		if _, isLabeled := statement.(*ast.LabeledStmt); isLabeled || found&goesOn != 0 {
+			found = found&^goesOn | e.ofStatement(statement, info)
+		}
+	}
+	return found
+}
+
+func (e *endings) ofStatement(statement ast.Stmt, info *types.Info) outcomes {
+	switch s := statement.(type) {
+	case *ast.ExprStmt:
+		return e.ofExpression(s.X, info)
+	case *ast.ReturnStmt:
+		if len(s.Results) == 1 && e.ofExpression(s.Results[0], info) == mayExit {
+			return mayExit
+		}
+		return mayReturn
+	case *ast.DeferStmt:
+		if e.ofExpression(s.Call, info) == mayExit {
+			return mayExit // However the rest ends, the function doesn't return.
+		}
+	case *ast.BranchStmt:
+		if s.Tok == token.BREAK {
+			return mayBreak
+		}
+		return 0 // The place that any other jump leads to is counted anyway.
+	case *ast.BlockStmt:
+		return e.ofList(s.List, info)
+	case *ast.LabeledStmt:
+		return e.ofStatement(s.Stmt, info)
+	case *ast.IfStmt:
+		return e.ofStatement(s.Body, info) | e.ofStatement(s.Else, info)
+	case *ast.ForStmt:
+		return breakable(e.ofStatement(s.Body, info)&^goesOn, s.Cond != nil)
+	case *ast.RangeStmt:
+		return breakable(e.ofStatement(s.Body, info), true)
+	case *ast.SwitchStmt:
+		return e.ofCases(s.Body, info)
+	case *ast.TypeSwitchStmt:
+		return e.ofCases(s.Body, info)
+	case *ast.SelectStmt:
+		var found outcomes
+		for _, clause := range s.Body.List {
+			found |= e.ofList(clause.(*ast.CommClause).Body, info)
+		}
+		return breakable(found, false)
+	}
+	return goesOn
+}
+
+func (e *endings) ofCases(cases *ast.BlockStmt, info *types.Info) outcomes {
+	found, hasDefault := outcomes(0), false
+	for _, statement := range cases.List {
+		clause := statement.(*ast.CaseClause)
+		found, hasDefault = found|e.ofList(clause.Body, info), hasDefault || clause.List == nil
+	}
+	return breakable(found, !hasDefault)
+}
+
+// breakable gives a loop's or a switch's outcomes from its body's. A break is taken to be able to
+// leave each of those that are around it.
+func breakable(body outcomes, mayBeSkipped bool) outcomes {
+	if mayBeSkipped || body&mayBreak != 0 {
+		return body | goesOn
+	}
+	return body
 }
 
 // Conditions
@@ -1117,13 +1299,6 @@ func (t *translator) jump(s *ast.BranchStmt) []Statement {
 	return []Statement{StatementJump{jump}}
 }
 
-// These match the names of the calls that never return.
-var (
-	exits   = regexp.MustCompile(`^((os|syscall)\.Exit|(log|\(\*log\.Logger\))\.Fatal(f|ln)?)$`)
-	unwinds = regexp.MustCompile(`^(panic|runtime\.Goexit|(log|\(\*log\.Logger\))\.Panic(f|ln)?|` +
-		`\(\*?testing\.(common|TB)\)\.(Fatalf?|FailNow|Skipf?|SkipNow))$`)
-)
-
 func (t *translator) stop(expr ast.Expr) (Stop, bool) {
 	call, ok := ast.Unparen(expr).(*ast.CallExpr)
 	if !ok {
@@ -1131,7 +1306,8 @@ func (t *translator) stop(expr ast.Expr) (Stop, bool) {
 	}
 	name := t.calleeName(call)
 	runsDeferred := unwinds.MatchString(name)
-	if !runsDeferred && !exits.MatchString(name) {
+	_, isHelper := t.helpers[calleeOf(call, t.info)]
+	if !runsDeferred && !exits.MatchString(name) && !isHelper {
 		return Stop{}, false
 	}
 	t.innermost().HasPanic = t.innermost().HasPanic || runsDeferred
