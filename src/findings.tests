@@ -1109,6 +1109,9 @@ test "a helper ends the path if no path through its code returns" {
     `defer os.Exit(1); if maybe() { return }`,
     `if maybe() { panic(1) }; os.Exit(1)`,
     `if maybe() { die() }; os.Exit(1)`,
+    `panic(1)`,
+    `defer use(); defer log.Println(); defer print(); defer func() {}(); panic(1)`,
+    `defer func() { recover() }(); os.Exit(1)`,
     `quit()`,
     `T[int]{}.stop()`,
     `osExit(1)`,
@@ -1147,12 +1150,15 @@ test "a helper that can return causes no finding, and hides none" {
     `if maybe() { defer os.Exit(1) }`,
     `if maybe() { die() }`,
     `defer func() { recover() }(); panic(1)`,
+    `defer rescue(); if maybe() { panic(1) }; os.Exit(1)`,
+    `var h func(); defer h(); panic(1)`,
+    `var c interface{ Close() }; defer c.Close(); panic(1)`,
     `exit()`,
     `var onExit func(); onExit()`,
     `var l interface{ Error() }; l.Error()`,
   )
 
-  others = `func exit() { if maybe() { os.Exit(1) } }`
+  others = `func exit() { if maybe() { os.Exit(1) } }; func rescue() { recover() }`
   expect lost_around("die()", "func die() \{ {body} }\n{others}") == when_it_returns
 }
 
@@ -1170,6 +1176,29 @@ test "a fatal that only exits if it's given an error leaves the code after it ch
     == ["abandoned 6"]
 }
 
+test "deferred code examines an error just if the helper can only panic" {
+  (body, expected) = each(
+    (`panic(1)`, List<Text>()),
+    (`func() int { return throw() }()`, []),
+    (`if maybe() { panic(1) }; new(log.Logger).Panicf("")`, []),
+    (`if maybe() { panic(1) }; log.Fatal()`, ["abandoned 4 6"]),
+    (`defer log.Fatal(); panic(1)`, ["abandoned 4 6"]),
+  )
+
+  expect lost("""
+    import "log"
+    func throw() int \{ panic(1) }
+    func a() \{
+      err := f()
+      defer func() \{ use(err) }()
+      die()
+      g()
+    }
+    func die() \{ {body} }
+    """)
+    == expected
+}
+
 test "helpers that call each other in a cycle both end the path" {
   helpers = `
     func fatal() { clean(); os.Exit(1) }
@@ -1180,7 +1209,14 @@ test "helpers that call each other in a cycle both end the path" {
   expect lost_around(each("die()", "fatal()"), helpers) == when_it_stops
 }
 
-test "a helper loses just what log.Fatal does" {
+// Returns every line of every finding's path.
+fn told(sample: Str) -> List<Text> {
+  samples.declarations(sample).flat_map(find).flat_map(finding => {
+    ([finding.call] + finding.steps + [finding.loss]).map(remark => "{finding.kind} {remark}")
+  })
+}
+
+test "a helper loses just what the log.Fatal or log.Panic in it does" {
   body = each(
     `err := f(); STOP(); use(err)`,
     `err, other := f(), g(); STOP(err); use(other)`,
@@ -1189,16 +1225,14 @@ test "a helper loses just what log.Fatal does" {
     `err := f(); defer func() { STOP(); use(err) }()`,
     `err := f(); func() { STOP() }(); use(err)`,
     `var err error; use(func() { err = f(); STOP() }); use(err)`,
+    `err := f(); func() { defer func() { recover() }(); STOP() }(); use(err)`,
     `err := f(); for maybe() { STOP(); err = g() }; use(err)`,
   )
 
-  start = `import "log"; func die(v ...any) { log.Fatal(v...) }; func a() { `
-  by_helper = samples.declarations("{start}{body.replace("STOP", "      die")} }").flat_map(find)
-  by_log = samples.declarations("{start}{body.replace("STOP", "log.Fatal")} }").flat_map(find)
-  expect by_helper.map(finding => (finding.kind, finding.call, finding.steps))
-    == by_log.map(finding => (finding.kind, finding.call, finding.steps))
-  expect by_helper.map(finding => finding.loss.text)
-    == by_log.map(finding => finding.loss.text.replace("log.Fatal", "die"))
+  stop = each("log.Fatal", "log.Panic")
+  start = "import \"log\"; func die(v ...any) \{ {stop}(v...) }; func a() \{ "
+  expect told("{start}{body.replace("STOP", "die".pad_end(stop.size))} }")
+    == told("{start}{body.replace("STOP", stop)} }").map(line => line.replace(stop, "die"))
 }
 
 // Errors that are mistaken for others

@@ -47,6 +47,7 @@ pub const standard_library: List<(Text, Text)> = [
       type Logger struct{}
       func Fatal(v ...any)
       func Fatalf(format string, v ...any)
+      func Panic(v ...any)
       func Print(v ...any)
       func Println(v ...any)
       func (l *Logger) Panicf(format string, v ...any)

@@ -812,7 +812,17 @@ const (
 	mayBreak
 	mayReturn
 	mayExit
+	mayPanic   // or end in another way that runs the deferred calls
+	mayRecover // It has deferred a call that could.
 )
+
+func standardStop(callee types.Object) (outcomes, bool) {
+	name := fullName(callee)
+	if unwinds.MatchString(name) {
+		return mayPanic, true
+	}
+	return mayExit, exits.MatchString(name)
+}
 
 // findHelpers returns the helpers that never return, by the name of their package, since files may
 // hold both x and x_test. One that can return is left out, or the code after its calls would be lost.
@@ -863,11 +873,11 @@ type endings struct {
 }
 
 func (e *endings) ofCallee(callee types.Object) outcomes {
-	if exits.MatchString(fullName(callee)) {
-		return mayExit
+	if found, ok := standardStop(callee); ok {
+		return found
 	} else if code, ok := e.own[fullName(callee)]; ok {
 		return e.ofFunction(code)
-	} else if callee != nil && exitNames.MatchString(callee.Name()) && !unwinds.MatchString(fullName(callee)) {
+	} else if callee != nil && exitNames.MatchString(callee.Name()) {
 		return mayExit
 	}
 	return goesOn
@@ -877,10 +887,10 @@ func (e *endings) ofFunction(code functionCode) outcomes {
 	if _, isKnown := e.known[code.body]; !isKnown {
 		e.known[code.body] = goesOn // A function that calls itself is taken to return there.
 		found := e.ofList(code.body.List, code.info)
-		if found&mayReturn != 0 {
+		if found&mayReturn != 0 || found&mayPanic != 0 && found&mayRecover != 0 {
 			found |= goesOn
 		}
-		e.known[code.body] = found & (goesOn | mayExit)
+		e.known[code.body] = found & (goesOn | mayExit | mayPanic)
 	}
 	return e.known[code.body]
 }
@@ -893,6 +903,26 @@ func (e *endings) ofExpression(expr ast.Expr, info *types.Info) outcomes {
 		return e.ofFunction(functionCode{literal.Body, info})
 	}
 	return e.ofCallee(calleeOf(call, info))
+}
+
+// canRecover takes a function value or an interface's method to be able to.
+func (e *endings) canRecover(deferred *ast.CallExpr, info *types.Info) bool {
+	callee := calleeOf(deferred, info)
+	code, hasCode := e.own[fullName(callee)]
+	if literal, ok := ast.Unparen(deferred.Fun).(*ast.FuncLit); ok {
+		code = functionCode{literal.Body, info}
+	} else if function, ok := callee.(*types.Func); ok && !hasCode {
+		receiver := function.Signature().Recv()
+		return receiver != nil && types.IsInterface(receiver.Type())
+	} else if !hasCode {
+		return !info.Types[deferred.Fun].IsBuiltin()
+	}
+	for node := range ast.Preorder(code.body) {
+		if call, ok := node.(*ast.CallExpr); ok && fullName(calleeOf(call, code.info)) == "recover" {
+			return true
+		}
+	}
+	return false
 }
 
 func (e *endings) ofList(statements []ast.Stmt, info *types.Info) outcomes {
@@ -911,13 +941,19 @@ func (e *endings) ofStatement(statement ast.Stmt, info *types.Info) outcomes {
 	case *ast.ExprStmt:
 		return e.ofExpression(s.X, info)
 	case *ast.ReturnStmt:
-		if len(s.Results) == 1 && e.ofExpression(s.Results[0], info) == mayExit {
-			return mayExit
+		found := goesOn
+		if len(s.Results) == 1 {
+			found = e.ofExpression(s.Results[0], info)
 		}
-		return mayReturn
+		if found&goesOn != 0 {
+			return found&^goesOn | mayReturn
+		}
+		return found
 	case *ast.DeferStmt:
 		if e.ofExpression(s.Call, info) == mayExit {
 			return mayExit // However the rest ends, the function doesn't return.
+		} else if e.canRecover(s.Call, info) {
+			return goesOn | mayRecover
 		}
 	case *ast.BranchStmt:
 		if s.Tok == token.BREAK {
@@ -1304,12 +1340,15 @@ func (t *translator) stop(expr ast.Expr) (Stop, bool) {
 	if !ok {
 		return Stop{}, false
 	}
-	name := t.calleeName(call)
-	runsDeferred := unwinds.MatchString(name)
-	_, isHelper := t.helpers[calleeOf(call, t.info)]
-	if !runsDeferred && !exits.MatchString(name) && !isHelper {
+	callee := calleeOf(call, t.info)
+	ending, stops := standardStop(callee)
+	if !stops {
+		ending, stops = t.helpers[callee]
+	}
+	if !stops {
 		return Stop{}, false
 	}
+	runsDeferred := ending == mayPanic
 	t.innermost().HasPanic = t.innermost().HasPanic || runsDeferred
 	return Stop{
 		At:           t.at(call.Pos()),
