@@ -1306,3 +1306,48 @@ test "a helper is only its own package's, despite a dot import or an external te
     expect result.stderr == "errtrack: 1 finding in 4 files\n"
   })
 }
+
+// A module whose die calls a package of its own, which calls a vendored one.
+fn with_die_calling(name: Str, vendored: Str, scene: fn()) {
+  source = """
+    package m; import "example.com/m/base"
+    func A(f func() error) error \{ e := f(); die(); return e }
+    func die() \{ base.{name}() }
+    """
+
+  base = "package base; import \"x.org/c\"; func {name}() \{ new(c.T).{name}() }"
+  last = "package c; import \"os\"; type T struct\{}; func (*T) {name}() \{ {vendored} }"
+  with_files([("m/a.go", source), ("m/base/a.go", base), ("m/vendor/x.org/c/c.go", last)], scene)
+}
+
+test "a helper's calls are followed into other packages, whatever their names" with scenarios {
+  (body, count) =
+    each(("os.Exit(1)", "1 finding"), ("if os.Stdin == nil \{ os.Exit(1) }", "0 findings"))
+
+  with_die_calling(each("Fatal", "Report"), body, () => {
+    expect run_command("m").stderr == "errtrack: {count} in 2 files\n"
+  })
+}
+
+test "a call into a dependency whose code is broken goes by its name" with scenarios {
+  (name, count) = each(("Fatal", "1 finding"), ("Report", "0 findings"))
+  with_die_calling(name, "missing()", () => {
+    expect run_command("m").stderr == "errtrack: {count} in 2 files\n"
+  })
+}
+
+test "whichever read of a helper's code fails, the module isn't called clean" with scenarios {
+  with_die_calling("Report", "os.Exit(1)", () => {
+    found = run_command("m")
+    var refusals = 0
+    loop {
+      scenarios.main_host().edit_disk(disk => { disk.failing_calls = [refusals] })
+      result = run_command("m")
+      if result == found { break }
+      expect result.exit_code == 2
+      refusals += 1
+    }
+
+    expect not scenarios.main_host().edit_disk(disk => disk.failing_calls.is_empty())
+  })
+}

@@ -17,17 +17,26 @@ import (
 	"errtrack/src/typecheck"
 )
 
-type Checker struct{ checker *typecheck.Checker }
+type Checker struct {
+	checker  *typecheck.Checker
+	followed map[string]packageCode // each package that a helper's calls have led to, by its path
+}
 
-func NewChecker(tags []string) *Checker { return &Checker{typecheck.New(tags)} }
+func NewChecker(tags []string) *Checker {
+	return &Checker{typecheck.New(tags), map[string]packageCode{}}
+}
 
-func (c *Checker) Check(importPath string, find func(string) (*Package, error)) CheckedPackage {
-	info := &types.Info{
+func newInfo() *types.Info {
+	return &types.Info{
 		Types:     map[ast.Expr]types.TypeAndValue{},
 		Defs:      map[*ast.Ident]types.Object{},
 		Uses:      map[*ast.Ident]types.Object{},
 		Implicits: map[ast.Node]types.Object{},
 	}
+}
+
+func (c *Checker) Check(importPath string, find func(string) (*Package, error)) CheckedPackage {
+	info := newInfo()
 	pkg := c.checker.Check(importPath, finder(find), info)
 	result := CheckedPackage{FilesLeftOut: pkg.LeftOut}
 	for _, problem := range pkg.Problems {
@@ -38,7 +47,10 @@ func (c *Checker) Check(importPath string, find func(string) (*Package, error)) 
 	}
 
 	result.FilesChecked, result.IsCheckedInPart = len(pkg.Files), pkg.UsesCgo()
-	waits, helpers := newWaits(pkg.Files, info), findHelpers(pkg.Files, info)
+	waits := newWaits(pkg.Files, info)
+	helpers := findHelpers(pkg.Files, info, func(imported string) packageCode {
+		return c.importedCode(imported, finder(find))
+	})
 	for _, file := range pkg.Files {
 		comments := findComments(c.checker.Positions.File(file.Pos()).Name(), pkg.Contents[file])
 		result.Comments = append(result.Comments, comments...)
@@ -63,6 +75,14 @@ func (c *Checker) Check(importPath string, find func(string) (*Package, error)) 
 		}
 	}
 	return result
+}
+
+func (c *Checker) importedCode(importPath string, find typecheck.Finder) packageCode {
+	if _, isKnown := c.followed[importPath]; !isKnown {
+		info := newInfo()
+		c.followed[importPath] = codeIn(c.checker.CheckBodies(importPath, find, info), info)
+	}
+	return c.followed[importPath]
 }
 
 func finder(find func(string) (*Package, error)) typecheck.Finder {
@@ -826,7 +846,9 @@ func standardStop(callee types.Object) (outcomes, bool) {
 
 // findHelpers returns the helpers that never return, by the name of their package, since files may
 // hold both x and x_test. One that can return is left out, or the code after its calls would be lost.
-func findHelpers(files []*ast.File, info *types.Info) map[string]map[types.Object]outcomes {
+func findHelpers(
+	files []*ast.File, info *types.Info, imported func(importPath string) packageCode,
+) map[string]map[types.Object]outcomes {
 	own, helpers := codeIn(files, info), map[string]map[types.Object]outcomes{}
 	for _, file := range files {
 		if helpers[file.Name.Name] == nil {
@@ -838,9 +860,10 @@ func findHelpers(files []*ast.File, info *types.Info) map[string]map[types.Objec
 				continue
 			}
 			// Each search starts afresh, since a cycle of calls is cut where it's entered.
-			search := endings{own: own, known: map[*ast.BlockStmt]outcomes{}}
-			if found := search.ofCallee(info.Defs[f.Name]); found&goesOn == 0 {
-				helpers[file.Name.Name][info.Defs[f.Name]] = found
+			helper := info.Defs[f.Name]
+			search := endings{helper, own, imported, map[*ast.BlockStmt]outcomes{}}
+			if found := search.ofCallee(helper); found&goesOn == 0 {
+				helpers[file.Name.Name][helper] = found
 			}
 		}
 	}
@@ -853,9 +876,11 @@ type functionCode struct {
 	info *types.Info
 }
 
-// codeIn returns the code of each function and method that has any, by its full name.
-func codeIn(files []*ast.File, info *types.Info) map[string]functionCode {
-	functions := map[string]functionCode{}
+// A packageCode has each function and method that has a body, by its full name.
+type packageCode map[string]functionCode
+
+func codeIn(files []*ast.File, info *types.Info) packageCode {
+	functions := packageCode{}
 	for _, file := range files {
 		for _, declaration := range file.Decls {
 			if f, ok := declaration.(*ast.FuncDecl); ok && f.Body != nil {
@@ -868,14 +893,24 @@ func codeIn(files []*ast.File, info *types.Info) map[string]functionCode {
 
 // An endings works out how a helper's code may end. Where it's unsure, that code goes on.
 type endings struct {
-	own   map[string]functionCode
-	known map[*ast.BlockStmt]outcomes
+	helper   types.Object
+	own      packageCode
+	imported func(importPath string) packageCode
+	known    map[*ast.BlockStmt]outcomes
+}
+
+func (e *endings) codeOf(callee types.Object) (functionCode, bool) {
+	code, ok := e.own[fullName(callee)]
+	if f, _ := callee.(*types.Func); !ok && f != nil && f.Pkg() != nil && f.Pkg() != e.helper.Pkg() {
+		code, ok = e.imported(f.Pkg().Path())[fullName(callee)]
+	}
+	return code, ok
 }
 
 func (e *endings) ofCallee(callee types.Object) outcomes {
 	if found, ok := standardStop(callee); ok {
 		return found
-	} else if code, ok := e.own[fullName(callee)]; ok {
+	} else if code, ok := e.codeOf(callee); ok {
 		return e.ofFunction(code)
 	} else if callee != nil && exitNames.MatchString(callee.Name()) {
 		return mayExit
@@ -908,7 +943,7 @@ func (e *endings) ofExpression(expr ast.Expr, info *types.Info) outcomes {
 // canRecover takes a function value or an interface's method to be able to.
 func (e *endings) canRecover(deferred *ast.CallExpr, info *types.Info) bool {
 	callee := calleeOf(deferred, info)
-	code, hasCode := e.own[fullName(callee)]
+	code, hasCode := e.codeOf(callee)
 	if literal, ok := ast.Unparen(deferred.Fun).(*ast.FuncLit); ok {
 		code = functionCode{literal.Body, info}
 	} else if function, ok := callee.(*types.Func); ok && !hasCode {

@@ -88,6 +88,20 @@ func (c *Checker) Check(importPath string, find Finder, info *types.Info) *Packa
 	return pkg
 }
 
+// CheckBodies checks a package afresh, with the function bodies that an import skips, and returns
+// its files. It returns none for a package that's standard, or has a problem.
+func (c *Checker) CheckBodies(importPath string, find Finder, info *types.Info) []*ast.File {
+	pkg := c.parse(importPath, find, false)
+	if pkg.isStandard {
+		return nil
+	}
+	c.checkTypes(importPath, pkg, find, info)
+	if len(pkg.Problems) > 0 {
+		return nil
+	}
+	return pkg.Files
+}
+
 func isTest(name string) bool { return strings.HasSuffix(name, "_test.go") }
 
 // forget drops what's known of a package, and of each one that depends on it.
