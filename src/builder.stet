@@ -262,6 +262,7 @@ fn Builder.examine(edit self, id: ExpressionId) {
     :invoked(literal) => @invoke(literal)
     :covered_call(line) => @note_covered_calls([line])
     :call(call) => for operand in call.operands { @examine(operand) }
+    :stop(stop) => @stop(stop)
     :logic(condition) => {
       when_false = @decide(condition)
       @open.append(when_false)
@@ -518,7 +519,6 @@ fn Builder.statement(edit self, id: StatementId) {
       @assign(leave.results, :result)
       @leave_function(@frame.on_return(), leave.at, :returns)
     }
-    :stop(stop) => @stop(stop)
   }
 }
 

@@ -1064,6 +1064,40 @@ test "a helper ends the path however its call is written, and even if it has no 
   expect lost_around("die()", "func die()") == when_it_stops
 }
 
+test "a helper that has a result ends the path from inside an expression" {
+  call = each(
+    "return die()",
+    "_ = die()",
+    "err = die()",
+    "use(die(), g())",
+    "if die() != nil \{ g() }",
+    "defer use(die())",
+  )
+
+  ending = each("os.Exit(1); return nil", "panic(1)")
+  expect lost_around(call, "func die() error \{ {ending} }") == when_it_stops
+}
+
+test "such a helper abandons an error that was yet to be stored, and && can skip it" {
+  helper = `func die() bool { for {} }`
+  expect told("{helper}\nfunc a() (error, bool) \{ return f(), die() }")
+      .last()
+      ?.contains("die stops the function before it is examined")
+    == true
+  expect lost_around("_ = maybe() && die()", helper) == when_it_stops + when_it_returns
+}
+
+test "a fatalf that only makes an error is a call like any other" {
+  helper = `func fatalf() error { return f() }`
+  expect lost_around("fatalf()", helper) == ["abandoned 5", "abandoned 6"]
+}
+
+test "a closure's error in an outer variable is passed on if the helper may wait" {
+  closure = `func a() { var err error; use(func() { err = f(); die() }); use(err) }`
+  expect lost("{closure}; func die() \{ for \{} }") == ["abandoned 1"]
+  expect lost("{closure}; var c chan int; func die() \{ for \{ c <- 1 } }").is_empty()
+}
+
 test "a function with another name doesn't end the path" {
   name = each("quit", "exit", "dief", "fatalln", "DIE", "FatalF", "nonfatal", "died")
   expect lost_around("{name}()", "func {name}() \{ os.Exit(1) }") == when_it_returns

@@ -442,7 +442,9 @@ func (t *translator) essential(expr ast.Expr) (Int, bool) {
 			return t.invoke(expr, literal), true
 		}
 		operands := append([]ast.Expr{expr.Fun}, expr.Args...)
-		if !t.mayWait(expr) {
+		if stop, ok := t.stop(expr, operands); ok {
+			return add[Expression](&t.out.Code.Expressions, ExpressionStop{stop}), true
+		} else if !t.mayWait(expr) {
 			return t.call(expr, operands)
 		} else if t.canFail(expr) {
 			return t.failingCall(expr, []Int{t.wait(operands...)}), true
@@ -568,6 +570,26 @@ func (t *translator) invoke(call *ast.CallExpr, literal *ast.FuncLit) Int {
 		return t.failingCall(call, operands)
 	}
 	return add[Expression](&t.out.Code.Expressions, ExpressionOther{operands})
+}
+
+// stop translates a call that never returns.
+func (t *translator) stop(call *ast.CallExpr, operands []ast.Expr) (Stop, bool) {
+	callee := calleeOf(call, t.info)
+	ending, stops := standardStop(callee)
+	if !stops {
+		ending, stops = t.helpers[callee]
+	}
+	if !stops {
+		return Stop{}, false
+	}
+	stop := Stop{At: t.at(call.Pos()), Name: quote(call.Fun), RunsDeferred: ending == mayPanic}
+	t.innermost().HasPanic = t.innermost().HasPanic || stop.RunsDeferred
+	if t.mayWait(call) {
+		stop.Operands = t.wait(operands...)
+	} else {
+		stop.Operands = t.uses(operands...)
+	}
+	return stop, true
 }
 
 // laterCall translates the call in a go or a defer statement.
@@ -1135,9 +1157,6 @@ func (t *translator) statement(statement ast.Stmt, label *string) []Statement {
 	case nil, *ast.EmptyStmt:
 		return nil
 	case *ast.ExprStmt:
-		if stop, ok := t.stop(s.X); ok {
-			return []Statement{StatementStop{stop}}
-		}
 		return []Statement{StatementEvaluate{t.value(s.X)}}
 	case *ast.SendStmt:
 		return []Statement{StatementEvaluate{t.wait(s.Chan, s.Value)}}
@@ -1368,29 +1387,6 @@ func (t *translator) jump(s *ast.BranchStmt) []Statement {
 		t.innermost().HasGoto = true
 	}
 	return []Statement{StatementJump{jump}}
-}
-
-func (t *translator) stop(expr ast.Expr) (Stop, bool) {
-	call, ok := ast.Unparen(expr).(*ast.CallExpr)
-	if !ok {
-		return Stop{}, false
-	}
-	callee := calleeOf(call, t.info)
-	ending, stops := standardStop(callee)
-	if !stops {
-		ending, stops = t.helpers[callee]
-	}
-	if !stops {
-		return Stop{}, false
-	}
-	runsDeferred := ending == mayPanic
-	t.innermost().HasPanic = t.innermost().HasPanic || runsDeferred
-	return Stop{
-		At:           t.at(call.Pos()),
-		Name:         quote(call.Fun),
-		Operands:     t.uses(call),
-		RunsDeferred: runsDeferred,
-	}, true
 }
 
 func (t *translator) postpone(s *ast.DeferStmt) Defer {

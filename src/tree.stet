@@ -64,6 +64,7 @@ pub type Expression =
   | closure(FunctionId)
   | invoked(FunctionId)  // a literal that's called on the spot. It comes after its arguments.
   | call(Call)
+  | stop(Stop)
   | covered_call(Size)         // A call of any kind starts here, and a comment covers its line.
   | logic(ConditionId)         // && or ||, which may skip its right side
   | wait(List<ExpressionId>)   // It uses these, and then may wait while other code runs.
@@ -116,7 +117,6 @@ pub type Statement =
   | label(Label)
   | jump(Jump)
   | leave(Return)
-  | stop(Stop)
 
 pub data Defer {
   at: Position,
