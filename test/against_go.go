@@ -71,6 +71,8 @@ var (
 	failures  []*failure
 	watches   []watch
 	deferred  []int // the line of each defer statement so far
+	exitLine  int
+	hasExited bool // The code that still runs wouldn't have, so it makes no errors and no choices.
 )
 
 // What's known from all the runs
@@ -85,6 +87,9 @@ var (
 // These are called by the code that errtrack sees.
 
 func fail(call int) error {
+	if hasExited {
+		return nil
+	}
 	ran[call] = true
 	failures = append(failures, &failure{call: call, start: len(trace)})
 	return failures[len(failures)-1]
@@ -101,6 +106,9 @@ func use(errs ...error) {
 func useAt(place *error) { use(peek(place)) }
 
 func pick(errs ...error) bool {
+	if hasExited {
+		return false
+	}
 	use(errs...)
 	made++
 	return made <= len(script) && script[made-1]
@@ -326,6 +334,13 @@ func panics(line int) {
 	})
 }
 
+// exit stands in for os.Exit, which would end the other runs too.
+func exit() {
+	drop(exitLine, false, func(*variable) bool { return true })
+	hasExited = true
+	panic(stopped{})
+}
+
 // finish runs after all of a function's deferred calls.
 func finish(line int) {
 	f := innermost()
@@ -348,6 +363,7 @@ func run(function func() error, choices []bool) {
 		}
 	}()
 	script, made, trace, failures, deferred = choices, 0, trace[:0], failures[:0], deferred[:0]
+	hasExited = false
 	function()
 }
 

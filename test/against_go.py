@@ -32,6 +32,13 @@ NAMES = ["err", "other"]  # With so few, inner variables often hide outer ones.
 rng = random.Random(int(os.environ.get("SEED", "1")))
 numbers = itertools.count(1)
 
+# Each has a helper's name, but one exits, one panics, and one returns.
+HELPERS = """import "os"
+func die(errs ...error) { use(errs...); «exit();»os.Exit(1) }
+func fatalf() { panic(stopped{}) }
+func fatal(errs ...error) { use(errs...); if len(errs) > 1 { os.Exit(1) } }
+"""
+
 Variable = namedtuple("Variable", "id function")
 
 
@@ -140,7 +147,7 @@ def simple_statement(scope):
 
     return one_of(
         assign, assign,
-        lambda: f"use({scope.read()})", lambda: f"use({scope.read()})",
+        lambda: f"use({scope.read()})", lambda: f"{rng.choice(['use', 'fatal'])}({scope.read()})",
         lambda: f"use({scope.read('err')}, {scope.read('other')})",
         lambda: f"{scope.mention('err')}, {scope.mention('other')} = {scope.read()}, {value(scope)}"
         + stored(*NAMES),
@@ -296,7 +303,13 @@ def giving(scope):
 
 
 def panicking(_scope):
-    return "«panics(@);»panic(stopped{})"
+    return "«panics(@);»" + rng.choice(["panic(stopped{})", "fatalf()"])
+
+
+def dying(scope, _depth):
+    # It's never certain, since NOTES.md has a defer's code checked even if no run gets to it.
+    after = one_of(str, lambda: f'_ = {call()}«; stored(@, "abandoned")»')
+    return f"if {choice(scope)} {{\n«exitLine = @;»die({one_of(str, scope.read)})\n{after}\n}}"
 
 
 def function_body(lines, frame, start=""):
@@ -372,7 +385,7 @@ def pointer(scope, depth):
 COMPOUND_STATEMENTS = [
     plain_if, if_else, if_with_variable, for_loop, labeled_loop, plain_switch, tagged_switch,
     type_switch, select, range_loop, forward_goto, backward_goto, invoked_literal, invoked_literal,
-    stored_closure, pointer,
+    stored_closure, pointer, dying, dying, dying,
 ]
 
 
@@ -487,7 +500,8 @@ def problems_with_comments(source, ran, first_loose):
 
 def main():
     names = [f"f{n}" for n in range(EXACT_COUNT + LOOSE_COUNT)]
-    source = "package main\n" + "".join(function(name, True) for name in names[:EXACT_COUNT])
+    source = "package main\n" + HELPERS
+    source += "".join(function(name, True) for name in names[:EXACT_COUNT])
     first_loose = next(numbers)
     source += "".join(function(name, False) for name in names[EXACT_COUNT:])
     source += f"var functions = []func() error{{{', '.join(names)}}}\n"
@@ -522,6 +536,8 @@ def main():
     share = len(lost_calls) / (len(lost_calls) + len(always_examined))
     assert 0.1 < share < 0.9, "too few calls are on one side to show much"
     assert len(kinds) == 3 and min(kinds.values()) > 100, "a kind of finding is too rare"
+    lines = plain.split("\n")
+    assert sum("die(" in lines[int(f.line) - 1] for f in exact) > 100, "die loses too few errors"
 
 
 main()

@@ -90,6 +90,20 @@ echo 'module defers' > defers/go.mod
 } > defers/defers.go
 expect_findings defers '^errtrack: 10 findings in 1 file$'
 
+# A helper gives up through a chain of 20,000 functions in another package, each of which calls the
+# next twice. It abandons an error in each of 20,000 functions.
+mkdir -p helpers/base
+echo 'module helpers' > helpers/go.mod
+{
+  echo 'package base; import "os"; func F0() { os.Exit(1) }; var ok bool'
+  seq 20000 | awk '{ printf "func F%d() { if ok { F%d() }; F%d() }\n", $1, $1 - 1, $1 - 1 }'
+} > helpers/base/base.go
+{
+  echo 'package helpers; import "helpers/base"; func f() error; func die() { base.F20000() }'
+  yes 'func _(ok bool) error { err := f(); if !ok { die(); f() }; return err }' | head -20000
+} > helpers/helpers.go
+expect_findings helpers '^errtrack: 20,000 findings in 2 files$'
+
 # A list of 100,000 lines and 40,000 comments accept all but one finding. Another 20,000 comments
 # cover calls that can't be reached, and 20,000 are faulty.
 mkdir accepts
