@@ -67,12 +67,15 @@
 - A helper is a function named `die`, `fatal` or `fatalf`, with or without a first capital, that no
   path through its code returns from. Its own package's calls of it are treated as `log.Fatal`'s are,
   even inside an expression. Package x_test is another package than x, and a dot import changes nothing.
-- In a helper's code every condition can go either way, even a constant one. A call that's a statement,
-  is returned or is deferred is followed into any package but the standard library's.
-- Where such a call has no code to follow, as with a function value or an interface's method, its name
-  decides. It exits if that's `die`, `exit` or `fatal`, in any case, with or without `os` before and `f`,
-  `ln`, `fn` or `func` after. That's a limit of rule 1: if such a call does return, a finding can be false.
-- A helper that can both exit and panic is taken to exit. One that can recover from its own panic can return.
+- In a helper's code every condition can go either way, even a constant one. Any label can be reached,
+  a `break` can leave each loop or switch around it, and a recursive call returns. A call that's a
+  statement, or is returned or deferred, is followed into any package but the standard library's.
+- Where such a call has no code to follow, as with a function value, an interface's method or a
+  dependency that doesn't compile, its name decides. It exits if that's `die`, `exit` or `fatal`, in
+  any case, with or without `os` before and `f`, `ln`, `fn` or `func` after. That's a limit of rule 1:
+  if such a call does return, a finding can be false.
+- A helper that can both exit and panic is taken to exit. One that may recover from its own panic can
+  return, and a deferred function value or interface method may always recover.
 - In a closure, a helper that may wait passes on the errors in outer variables, as any such call does.
 - A named result counts as returned by a panic if its function has a `defer`, which may recover.
 - Code that can't be reached, as under a constant that's false, has no findings, except in a

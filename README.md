@@ -106,6 +106,18 @@ If the list can't be read, or a line has no reason, errtrack checks nothing and 
 that covers no finding is named on standard error, if every package was checked. That doesn't change
 the exit code, so modules can share a list. A comment's reason wins, and then the first line's.
 
+## A package's own die or fatal
+A call of the package's own function `die`, `fatal` or `fatalf`, with or without a first capital, is
+treated as a call of `log.Fatal`. The path ends there, and deferred code doesn't run. An error that's
+given to the helper is examined, and any other is abandoned, with a last line such as
+`die stops the function before err is examined`. Code that only follows the call has no findings.
+Methods, variables, calls from another package, and calls by `defer` or `go` don't count.
+
+The name alone could give false findings, so errtrack also reads the helper's code and what that calls:
+- **One that can return is an ordinary call,** such as a `fatal(err)` that does nothing for nil.
+- One that can only panic, as `t.Fatal` does in effect, ends the path but runs the deferred code.
+- A call that has no code to read, such as one of `var exit = os.Exit`, is judged by its name.
+
 ## Closures
 An error that a closure stores in an outer variable is followed along the closure's own paths, and
 is **passed on as soon as other code could read it.** That's at once if another function literal
@@ -195,6 +207,9 @@ or an empty `select`. If the builder left one, or gave an edge no target, errtra
   pointers or recovers that errtrack only approximates, no error may be reported that every run
   examined. Those functions have no constants, no flags, no goroutines, no cgo, no endless loops and
   no errors that are plain values. Tables of cases test those, and where a closure may wait.
+- Which calls are of a helper, and whether its code can return, exit or panic. There are tables of
+  cases, and the random functions call one helper of each kind. That a package with no helper is
+  reported as before rests on the older tests.
 - That the search ends. Its paths are the shortest until it has visited 10,000 states for one error.
 - Each finding's kind and words, the first line of its report, and which findings need `--all`. A
   mistaken nil test has only examples.
