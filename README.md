@@ -161,7 +161,11 @@ It misses losses around a closure that may run at any time, a variable whose add
 what counts as examined or lost.
 
 ## What's proved
-Each of these is about calls that return. It isn't proved that they end, or never panic.
+errtrack turns each Go function into a graph of its paths, and the proofs start from there. That the
+graph matches your code is only tested. Nor is it proved that errtrack finishes, or never panics.
+
+The four parts below are proved one by one. Some of what joins them is only tested: that each finding
+goes on to be accepted or printed, and is judged by its own package's comments and by your list.
 
 **The search,** on any graph:
 - It finds no path for an error that's examined on every path of the graph.
@@ -169,22 +173,24 @@ Each of these is about calls that return. It isn't proved that they end, or neve
   and ends at the node that destroys the error's last copy.
 - It finds a path to every node where the error can be lost in that way.
 
-**The graphs and the findings,** for any tree that the Go side hands over:
+**The graphs and the findings,** for any function:
 - Each edge of a graph leads to one of its nodes.
 - A node that reads or assigns to one variable never examines or destroys the error in another.
-- With the variables' ids as they are, their names make no difference to which calls are reported,
-  or where their errors are lost.
-- Each finding has the places of the call and the loss of such a path, in one of the graphs. Its
-  steps are on that path, in order, and leave out no choice or jump.
-- Each such path has a finding with the places of its call and its loss.
-- The lines that are laid out for a path begin with those places, in that order.
+- Once variables have been told apart, their names make no difference to which calls are reported,
+  or where their errors are lost. Telling them apart is only tested.
+- Each finding follows a path of the graph that loses an error, from the call to the loss. Its steps
+  are in order, and leave out no choice or jump.
+- Wherever a path of the graph loses a call's error, there's a finding for that call and that place.
+- A finding's path is laid out as a line for the call, for each step and for the loss, each starting
+  with its place. That the printed report has all of those lines is only tested.
 
 **Accepting,** for any comments, list entries and findings that were read:
-- A finding counts as accepted just if a comment with a reason covers its file and its call's line,
-  or else it's marked as dropped, isn't mistaken, and has a name that's in the list.
-- Any other finding is printed with just the text that it has when nothing is accepted, or else
-  counted for `--all` if it needs that.
-- The printed, accepted and `--all` counts add up to the number of findings.
+- A finding is accepted if a comment with a reason covers its file and its call's line. So is one
+  that's marked as dropped, isn't mistaken, and has a name that's in the list. No other is.
+- Any other finding is printed unchanged, or else counted for `--all` if it needs that. That adding a
+  comment to your code doesn't change what's found is only tested.
+- Each finding is counted once: as printed, as accepted, or for `--all`. The summary line that shows
+  those counts is only tested.
 - The reason that a list gives is that of its first line that covers the finding.
 
 **The exit code:**
@@ -199,8 +205,8 @@ A graph has no dead end: a path only stops at a return, a function's end, a call
 or an empty `select`. If the builder left one, or gave an edge no target, errtrack would panic.
 
 ## What's only tested
-- **That the graph matches the Go code.** That includes giving variables of the same spelling
-  different ids, where each scope ends, and which deferred calls run. There are examples of each
+- **That the graph matches the Go code.** That includes telling apart variables of the same
+  spelling, where each scope ends, and which deferred calls run. There are examples of each
   construct. test/against_go.py also has Go run 2,000 random functions with every sequence of up to
   16 choices. The lines where each call's error was really lost have to be exactly those reported,
   and some run has to match each finding's path and kind. In 300 more, which have closures,
