@@ -1,15 +1,7 @@
 # Notes
 
 ## Open questions about the spec
-- **Does a `die` or `fatal` that can return end the path?** The ticket goes by the name alone, but
-  rules 1 and 4 outrank it, so it's an ordinary call. Otherwise the common
-  `func fatal(err error) { if err != nil { log.Fatal(err) } }` would hide every finding below its
-  call, and have errors reported that are examined there. The price is that an error which such a
-  helper abandons when it does exit is still missed.
-- **Does deferred code run after a helper that only panics?** The ticket says that it doesn't. But it
-  really does, and may examine the error, so by rule 1 that call is treated as `log.Panic` is.
-- **Is a variable a helper,** as in `var fatalf = log.Fatalf` or `die := func…`? It's taken not to be,
-  since it can be given another value. Only a declared function is.
+None.
 
 ## Rules that must always hold
 1. An error that's examined on every path is never reported.
@@ -21,6 +13,7 @@
    and the printed, accepted and `--all` counts add up to the same total.
 7. A package that declares no `die`, `fatal` or `fatalf` gets the report that it would get if errtrack
    knew nothing of such helpers.
+8. Nothing is read outside the module, the standard library and the accept list.
 
 ## Other rules
 - The paths are those of the function's graph. Only constant conditions are worked out, so two
@@ -67,6 +60,11 @@
 - A helper is a function named `die`, `fatal` or `fatalf`, with or without a first capital, that no
   path through its code returns from. Its own package's calls of it are treated as `log.Fatal`'s are,
   even inside an expression. Package x_test is another package than x, and a dot import changes nothing.
+- One of those names that can return, as `func fatal(err error) { if err != nil { log.Fatal(err) } }`
+  can, is an ordinary call. So an error that it abandons when it does exit is missed.
+- A helper that can only panic is treated as `log.Panic` is, so deferred code runs after it.
+- Only a declared function is a helper. A variable, as in `var fatalf = log.Fatalf` or `die := func…`,
+  isn't, since it can be given another value.
 - In a helper's code every condition can go either way, even a constant one. Any label can be reached,
   a `break` can leave each loop or switch around it, and a recursive call returns. A call that's a
   statement, or is returned or deferred, is followed into any package but the standard library's.
