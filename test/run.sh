@@ -57,6 +57,26 @@ mv clean.go clean_plan9.go
 expect_exit 0 "$PROGRAM"
 expect_exit 1 env GOOS=plan9 GOARCH=amd64 "$PROGRAM"
 
+# Without cgo, n.go is built in place of c.go.
+mkdir twins
+echo 'module twins' > twins/go.mod
+echo 'package twins; import "C"; func X() int { return int(C.rand()) }' > twins/c.go
+plain='package twins; import "os"; func X() int { os.Chdir("x"); return 1 }'
+printf '//go:build !cgo\n\n%s\n' "$plain" > twins/n.go
+expect_exit 0 env CGO_ENABLED=1 "$PROGRAM" twins
+expect_text err '1 package uses cgo'
+expect_plain_twin() {
+  expect_exit 1 env -u CGO_ENABLED "$@" "$PROGRAM" twins
+  expect_text out 'the error from os.Chdir'
+  [ "$(cat err)" = 'errtrack: 1 finding in 1 file; build constraints left out 1 file' ] ||
+    { echo "$*: $(cat err)"; exit 1; }
+}
+expect_plain_twin CGO_ENABLED=0
+expect_plain_twin GOOS=js GOARCH=wasm
+rm twins/n.go
+echo "$plain" > twins/n_js.go
+expect_plain_twin GOOS=js GOARCH=wasm
+
 expect_exit 2 env GOROOT=nowhere "$PROGRAM"
 expect_text err 'could not import net/http'
 
