@@ -4,9 +4,11 @@
 It starts in an empty folder, and makes random modules there, out of the names that mean something
 to the go command. Every package loses one error, so the findings show which were checked.
 Other modules have inner ones that they vendor, and each import has to get the copy that Go's does.
+In the last ones, each mix of GOOS, GOARCH and CGO_ENABLED has to get the files that Go's does.
 SEED=n gives other modules.
 """
 import itertools
+import json
 import os
 import random
 import re
@@ -31,8 +33,8 @@ def fill(folder, depth):
             fill(below, depth - 1)
 
 
-def go(module, *arguments):
-    result = subprocess.run(["go", *arguments], cwd=module, capture_output=True, text=True)
+def go(module, *arguments, env=None):
+    result = subprocess.run(["go", *arguments], cwd=module, env=env, capture_output=True, text=True)
     assert result.returncode == 0, result.stderr
     return result.stdout
 
@@ -94,6 +96,59 @@ def import_differences(module):
         yield result.stderr.splitlines()[0]
 
 
+def builds():
+    """Returns each mix of the settings. An empty one is as good as none."""
+    system, processor = go(".", "env", "GOHOSTOS", "GOHOSTARCH").split()
+    other_processor = "amd64" if processor == "arm64" else "arm64"
+    platforms = [("", ""), (system, processor), (system, ""), ("", other_processor),
+                 ("windows", ""), ("js", "wasm")]
+    return [{"GOOS": goos, "GOARCH": goarch, "CGO_ENABLED": cgo}
+            for goos, goarch in platforms for cgo in ["", "0", "1", "yes"]]
+
+
+def file_differences(module, build):
+    # With CC set, the go command doesn't look for a C compiler.
+    env = os.environ | build | {"CC": "cc", "GOENV": "off"}
+    constraints = ["", "", "cgo", "!cgo", "cgo && linux", "!cgo || js", "!windows"]
+    imports = ["", "", 'import "C"', 'import (_ "unsafe"; "C")', '// import "C"']
+
+    # Each file declares its own name, and loses one error.
+    for folder in ["own", "vendor/x.org/dep"]:
+        Path(module, folder).mkdir(parents=True)
+        Path(module, folder, "doc.go").write_text("package p\n")
+        for n in range(12):
+            constraint = rng.choice(constraints)
+            name = f"F{n}{rng.choice(['', '', '', '_js', '_linux', '_arm64'])}"
+            Path(module, folder, f"{name}.go").write_text(
+                f"//go:build {constraint}\n\n" * bool(constraint)
+                + f"package p\n{rng.choice(imports)}\nfunc {name}(f func() error) {{ f() }}\n")
+    Path(module, "go.mod").write_text("module example.com/m\ngo 1.23\nrequire x.org/dep v1.0.0\n")
+    Path(module, "vendor/modules.txt").write_text("# x.org/dep v1.0.0\n## explicit\nx.org/dep\n")
+
+    def listed(package):
+        found = json.loads(go(module, "list", "-json", package, env=env))
+        plain, cgo, left_out = (found.get(f"{kind}Files", []) for kind in ["Go", "Cgo", "IgnoredGo"])
+        return [name for name in plain + cgo if name != "doc.go"], cgo, left_out
+
+    # This only compiles if the import has just the names of the files that are built.
+    built, _, left_out = listed("x.org/dep")
+    Path(module, "use.go").write_text(
+        'package m; import . "x.org/dep"\n'
+        + "".join(f"var _ = {name.removesuffix('.go')}\n" for name in built)
+        + "".join(f"var {name.removesuffix('.go')} int\n" for name in left_out))
+
+    built, cgo, left_out = listed("./own")
+    result = subprocess.run([os.environ["PROGRAM"], module], env=env, capture_output=True, text=True)
+    checked = re.findall(r"^own/(\S+):\d+:\d+: abandoned", result.stdout, re.M)
+    if result.returncode != (1 if built else 0):
+        yield f"exit code {result.returncode}: {result.stderr.splitlines()[0]}"
+    if sorted(checked) != sorted(built):
+        yield f"it checked {sorted(checked)}, and Go builds {sorted(built)}"
+    counted = re.search(r"left out (\d+)", result.stderr)
+    if (int(counted[1]) if counted else 0, "uses cgo" in result.stderr) != (len(left_out), bool(cgo)):
+        yield f"Go leaves out {left_out} and uses cgo in {cgo}: {result.stderr.splitlines()[-1]}"
+
+
 def main():
     os.environ["GOROOT"] = go(".", "env", "GOROOT").strip()
     can_ignore = "go1.25" in go(".", "list", "-f", "{{context.ReleaseTags}}", "errors")
@@ -101,6 +156,8 @@ def main():
                 for problem in package_differences(Path(f"m{n}").resolve(), can_ignore)]
     problems += [f"i{n}: {problem}" for n in range(MODULE_COUNT)
                  for problem in import_differences(Path(f"i{n}").resolve())]
+    problems += [f"f{n}, with {build}: {problem}" for n, build in enumerate(builds() * 2)
+                 for problem in file_differences(Path(f"f{n}").resolve(), build)]
     if problems:
         sys.exit("\n".join(problems))
 
