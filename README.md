@@ -54,6 +54,11 @@ converted to one of Go's. That doesn't change the exit code.
 | `--tests` | Also checks the _test.go files |
 | `--tags a,b` | Sets build tags. To check another platform's files, set GOOS and GOARCH |
 
+cgo is off if CGO_ENABLED is 0, and on if it's 1. Otherwise it's on, unless GOOS or GOARCH names
+another platform than this machine's. errtrack doesn't look for a C compiler. With cgo off, it checks
+and imports the files that the go command would, and those that import "C" count as left out by
+build constraints.
+
 FOLDER is the one that has go.mod, and is the working folder if you leave it out. The module's
 dependencies have to be in its vendor/. The standard library is read from $GOROOT, or else from
 /usr/local/go. errtrack writes no files, runs no other programs and doesn't use the network.
@@ -226,4 +231,5 @@ or an empty `select`. If the builder left one, or gave an edge no target, errtra
 - Finding the module's files, the options, and which type errors are overlooked. So that unchecked
   code is never called clean is proved only from the list of packages and the checker's answers on.
   Tests deny each kind of file, and fail each call of the disk in turn. test/against_go_list.py
-  compares the packages that are checked and imported with `go list`'s, on 120 random modules.
+  compares the packages that are checked and imported with `go list`'s, on 120 random modules. On
+  48 more it compares the files, with cgo on and off and for several platforms.

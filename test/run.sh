@@ -77,6 +77,12 @@ rm twins/n.go
 echo "$plain" > twins/n_js.go
 expect_plain_twin GOOS=js GOARCH=wasm
 
+# Only the imports of a file that's left out are read, but those have to be sound.
+yes 'func (' | head -20 >> twins/c.go
+expect_plain_twin GOOS=js GOARCH=wasm
+echo 'package twins; import ("C"; os)' > twins/c.go
+expect_exit 2 env GOOS=js GOARCH=wasm "$PROGRAM" twins
+
 expect_exit 2 env GOROOT=nowhere "$PROGRAM"
 expect_text err 'could not import net/http'
 

@@ -5,11 +5,33 @@ package typecheck
 
 import (
 	"go/ast"
+	"go/build"
+	"go/parser"
 	"go/token"
 	"go/types"
+	"os"
 	"regexp"
+	"runtime"
 	"slices"
+	"strconv"
 )
+
+// isCgoOn follows the go command, except that it doesn't look for a C compiler.
+func isCgoOn() bool {
+	if setting := os.Getenv("CGO_ENABLED"); setting == "0" || setting == "1" {
+		return setting == "1"
+	}
+	return build.Default.GOOS == runtime.GOOS && build.Default.GOARCH == runtime.GOARCH
+}
+
+// needsCgo reads no further than the imports, since the rest of a file that's left out may be broken.
+func (file File) needsCgo() bool {
+	start, err := parser.ParseFile(token.NewFileSet(), file.Name, file.Contents, parser.ImportsOnly)
+	return err == nil && slices.ContainsFunc(start.Imports, func(spec *ast.ImportSpec) bool {
+		importPath, _ := strconv.Unquote(spec.Path.Value)
+		return importPath == "C"
+	})
+}
 
 // UsesCgo says whether one of the package's own files imports "C".
 func (pkg *Package) UsesCgo() bool {

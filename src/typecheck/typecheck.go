@@ -190,7 +190,7 @@ func (c *Checker) parse(importPath string, find Finder, withTests bool) *Package
 	context := build.Default
 	context.BuildTags = c.tags
 	// The standard library has plain Go versions of what it does with cgo.
-	context.CgoEnabled = !source.IsStandard
+	context.CgoEnabled = isCgoOn() && !source.IsStandard
 	for _, file := range source.Files {
 		if isTest(file.Name) && !withTests {
 			continue
@@ -204,7 +204,7 @@ func (c *Checker) parse(importPath string, find Finder, withTests bool) *Package
 			pkg.Problems = append(pkg.Problems, fmt.Sprintf("%s: %v", name, err))
 			continue
 		}
-		if !isBuilt {
+		if !isBuilt || !isCgoOn() && file.needsCgo() {
 			pkg.LeftOut++
 			continue
 		}
