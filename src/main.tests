@@ -1351,3 +1351,124 @@ test "whichever read of a helper's code fails, the module isn't called clean" wi
     expect not scenarios.main_host().edit_disk(disk => disk.failing_calls.is_empty())
   })
 }
+
+test "a die that returns an error of a type named exit is an ordinary call" with scenarios {
+  source = tabbed(`
+    package m
+
+    import (
+      "fmt"
+      "os"
+    )
+
+    type exit int
+
+    func (e exit) Error() string { return fmt.Sprint("exit ", int(e)) }
+
+    func die(message string) error {
+      fmt.Println(message)
+      return exit(1)
+    }
+
+    func Load() {
+      data, err := os.ReadFile("config")
+      if len(data) == 0 {
+        fmt.Println(die("no data"))
+        os.Remove("cache")
+      }
+      fmt.Println(err)
+    }
+    `)
+
+  expected = `
+    a.go:21:3: abandoned: the error from os.Remove is lost at line 21, in Load
+        21:3  os.Remove returns an error
+        21:3  the result is ignored
+    `
+
+  expect_result([("m/a.go", source)], CommandResult {
+    exit_code: 1,
+    stdout: "{expected}\n\n",
+    stderr: "errtrack: 1 finding in 1 file; --all shows 3 more\n",
+  })
+}
+
+test "so is a fatalf that returns an error of a type named fatal" with scenarios {
+  source = tabbed(`
+    package m
+
+    import (
+      "fmt"
+      "os"
+    )
+
+    type fatal string
+
+    func (e fatal) Error() string { return string(e) }
+
+    func fatalf(format string, args ...any) error {
+      return fatal(fmt.Sprintf(format, args...))
+    }
+
+    func Start(args []string) {
+      if len(args) < 2 {
+        fatalf("only %d arguments", len(args))
+        os.Remove("cache")
+      }
+    }
+    `)
+
+  expected = `
+    a.go:18:3: abandoned: the error from fatalf is lost at line 18, in Start
+        18:3  fatalf returns an error
+        18:3  the result is ignored
+
+    a.go:19:3: abandoned: the error from os.Remove is lost at line 19, in Start
+        19:3  os.Remove returns an error
+        19:3  the result is ignored
+    `
+
+  expect_result([("m/a.go", source)], CommandResult {
+    exit_code: 1,
+    stdout: "{expected}\n\n",
+    stderr: "errtrack: 2 findings in 1 file\n",
+  })
+}
+
+test "a helper that gives up through a variable named exit ends the path" with scenarios {
+  source = tabbed(`
+    package m
+
+    import "os"
+
+    var exit = os.Exit
+
+    func die(message string) {
+      println(message)
+      exit(1)
+    }
+
+    func Enter(ready bool) error {
+      err := os.Chdir("work")
+      if !ready {
+        die("not ready")
+        os.Remove("lock")
+      }
+      return err
+    }
+    `)
+
+  expected = """
+    a.go:13:9: abandoned: the error from os.Chdir is lost at line 15, in Enter
+        13:9  os.Chdir returns an error
+        13:2  it is stored in err
+        14:6  `ready` is false
+        15:3  die stops the function before err is examined
+    """
+
+  expect_result([("m/a.go", source)], CommandResult {
+    exit_code: 1,
+    stdout: "{expected}\n\n",
+    stderr: "errtrack: 1 finding in 1 file\n",
+  })
+}

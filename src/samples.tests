@@ -27,6 +27,7 @@ pub const standard_library: List<(Text, Text)> = [
       func Println(...any) (int, error)
       func Fprint(any, ...any) (int, error)
       func Sprint(...any) string
+      func Sprintf(string, ...any) string
       func Fprintln(any, ...any) (int, error)
       func Fprintf(any, string, ...any) (int, error)
       func Errorf(string, ...any) error
