@@ -1035,9 +1035,9 @@ test "a panic runs the deferred calls, and an exit doesn't" {
 // A package's own die or fatal
 
 // Checks a function that calls a helper, where it has an error to examine and another to drop.
-fn lost_around(call: Str, helpers: Str) -> List<Text> {
+fn lost_around(call: Str, helpers: Str, imports: Str = `"log"; "os"`) -> List<Text> {
   lost("""
-    import ("log"; "os")
+    import ({imports})
     func a() error \{
       err := f()
       if maybe() \{
@@ -1194,6 +1194,31 @@ test "a helper that can return causes no finding, and hides none" {
 
   others = `func exit() { if maybe() { os.Exit(1) } }; func rescue() { recover() }`
   expect lost_around("die()", "func die() \{ {body} }\n{others}") == when_it_returns
+}
+
+test "a helper that only converts a value returns, whatever the type is and whatever it's named" {
+  name = each("status", "exit", "Fatal", "dief", "osExit", "ExitFunc")
+  (declaration, conversion) = each(
+    ("type NAME int", "NAME(1)"),
+    ("type NAME = error", "(NAME)(nil)"),
+    ("type NAME func()", "NAME(nil)"),
+    ("type NAME interface\{ Error() string }", "NAME(nil)"),
+    ("type NAME[T any] int", "NAME[int](1)"),
+    ("type NAME[K, V any] int", "NAME[int, int](1)"),
+    ("type NAME C.int", "NAME(1)"),
+    ("func convert[NAME ~int]() any \{ return NAME(1) }", "convert[int]()"),
+  )
+
+  helper = each(
+    "func die() any \{ return {conversion} }",
+    "func die() any \{ if maybe() \{ os.Exit(1) }; return ({conversion}) }",
+    "func die() \{ func() any \{ return {conversion} }() }",
+    "func die() \{ defer wrap() }; func wrap() any \{ return {conversion} }",
+  )
+
+  imports = if declaration.contains("C.") { `"os"; "C"` } else { `"os"` }
+  expect lost_around("die()", "{helper}; {declaration}".replace("NAME", name), imports)
+    == when_it_returns
 }
 
 test "a fatal that only exits if it's given an error leaves the code after it checked" {
