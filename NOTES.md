@@ -71,7 +71,8 @@ None.
 - Where such a call has no code to follow, as with a function value, an interface's method or a
   dependency that doesn't compile, its name decides. It exits if that's `die`, `exit` or `fatal`, in
   any case, with or without `os` before and `f`, `ln`, `fn` or `func` after. That's a limit of rule 1:
-  if such a call does return, a finding can be false.
+  if such a call does return, a finding can be false, or be missed. A conversion isn't a call, so a
+  type's name decides nothing.
 - A helper that can both exit and panic is taken to exit. One that may recover from its own panic can
   return, and a deferred function value or interface method may always recover.
 - In a closure, a helper that may wait passes on the errors in outer variables, as any such call does.

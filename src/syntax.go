@@ -494,7 +494,7 @@ func hasPointerReceiver(function *types.Func) bool {
 	return false
 }
 
-// calleeOf returns what a call names, if anything.
+// calleeOf returns what a call names, if anything. A conversion calls nothing.
 func calleeOf(call *ast.CallExpr, info *types.Info) types.Object {
 	function := ast.Unparen(call.Fun)
 	switch generic := function.(type) {
@@ -506,6 +506,9 @@ func calleeOf(call *ast.CallExpr, info *types.Info) types.Object {
 	name, _ := function.(*ast.Ident)
 	if selector, ok := function.(*ast.SelectorExpr); ok {
 		name = selector.Sel
+	}
+	if _, isType := info.Uses[name].(*types.TypeName); isType {
+		return nil
 	}
 	return info.Uses[name]
 }
