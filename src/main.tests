@@ -653,7 +653,9 @@ test "a folder that isn't a module is refused" with scenarios {
 // Accepting
 
 // The samples below are indented with spaces, which this turns into Go's tabs.
-fn tabbed(source: Str) -> Text { source.replace("\n    ", "\n\t\t").replace("\n  ", "\n\t") }
+fn tabbed(source: Str) -> Text {
+  source.replace("\n      ", "\n\t\t\t").replace("\n    ", "\n\t\t").replace("\n  ", "\n\t")
+}
 
 test "a module whose findings are all accepted by comments is clean" with scenarios {
   source = tabbed(`
@@ -1465,6 +1467,107 @@ test "a helper that gives up through a variable named exit ends the path" with s
         14:6  `ready` is false
         15:3  die stops the function before err is examined
     """
+
+  expect_result([("m/a.go", source)], CommandResult {
+    exit_code: 1,
+    stdout: "{expected}\n\n",
+    stderr: "errtrack: 1 finding in 1 file\n",
+  })
+}
+
+// Flags that are compared or switched on
+
+test "a deferred function that compares its flag, or switches on it, keeps the result"
+    with scenarios {
+  source = tabbed(`
+    package m
+
+    import (
+      "errors"
+      "os"
+    )
+
+    func Equal() (err error) {
+      done := false
+      defer func() {
+        if done == false {
+          err = errors.New("interrupted")
+        }
+      }()
+      err = os.Chdir("missing")
+      done = true
+      return err
+    }
+
+    func Unequal() (err error) {
+      done := false
+      defer func() {
+        if done != true {
+          err = errors.New("interrupted")
+        }
+      }()
+      err = os.Chdir("missing")
+      done = true
+      return err
+    }
+
+    func Turned() (err error) {
+      done := false
+      defer func() {
+        if false == done {
+          err = errors.New("interrupted")
+        }
+      }()
+      err = os.Chdir("missing")
+      done = true
+      return err
+    }
+
+    func Switch() (err error) {
+      done := false
+      defer func() {
+        switch done {
+        case false:
+          err = errors.New("interrupted")
+        }
+      }()
+      err = os.Chdir("missing")
+      done = true
+      return err
+    }
+    `)
+
+  expect_result([("m/a.go", source)], CommandResult { stderr: "errtrack: 0 findings in 1 file\n" })
+}
+
+test "an error that's dropped under such a flag is reported" with scenarios {
+  source = tabbed(`
+    package m
+
+    import (
+      "errors"
+      "os"
+    )
+
+    func Enter() (err error) {
+      done := false
+      defer func() {
+        if done == false {
+          os.Remove("lock")
+          err = errors.New("interrupted")
+        }
+      }()
+      err = os.Chdir("missing")
+      done = true
+      return err
+    }
+    `)
+
+  expected = `
+    a.go:12:4: abandoned: the error from os.Remove is lost at line 12, in a function literal in Enter
+        12:4  os.Remove returns an error
+        12:4  the result is ignored
+    `
 
   expect_result([("m/a.go", source)], CommandResult {
     exit_code: 1,

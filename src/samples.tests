@@ -39,7 +39,12 @@ pub const standard_library: List<(Text, Text)> = [
   ),
   (
     "goroot/src/errors/errors.go",
-    `package errors; func AsType[E error](error) (e E, ok bool) { return }; func Join(...error) error`,
+    `
+      package errors
+      func AsType[E error](error) (e E, ok bool) { return }
+      func Join(...error) error
+      func New(string) error
+      `,
   ),
   (
     "goroot/src/log/log.go",
