@@ -1000,6 +1000,143 @@ test "such a literal can overwrite a closure's error in an outer variable" {
   ) == [(3, 2)]
 }
 
+// Ways to test a flag
+
+// Each is true just if FLAG is WANTED, and so isn't UNWANTED.
+const comparisons: List<Text> = [
+  "FLAG == WANTED",
+  "FLAG != UNWANTED",
+  "WANTED == FLAG",
+  "UNWANTED != FLAG",
+  "(FLAG) == (WANTED)",
+  "!FLAG == UNWANTED",
+  "!(FLAG == UNWANTED)",
+  "FLAG == !UNWANTED",
+  "FLAG == (1 < 2 == WANTED)",
+  "FLAG == UNWANTED == false",
+]
+
+// Each runs THEN if FLAG is WANTED, and ELSE if it isn't.
+const switches: List<Text> = [
+  "switch FLAG \{ case WANTED: THEN default: ELSE }",
+  "switch FLAG \{ case WANTED: THEN case UNWANTED: ELSE }",
+  "switch FLAG \{ default: THEN case UNWANTED: ELSE }",
+  "switch FLAG \{ case WANTED, WANTED: THEN case WANTED, UNWANTED: ELSE; default: g() }",
+  "switch use(); !(FLAG) \{ case UNWANTED: THEN default: ELSE }",
+  "switch FLAG == WANTED \{ case true: THEN case false: ELSE }",
+  "switch WANTED \{ case FLAG: THEN default: ELSE }",
+  "switch \{ case FLAG == WANTED: THEN default: ELSE }",
+]
+
+const flag_forms: List<Text> =
+  comparisons.map(form => "if {form} \{ THEN } else \{ ELSE }") + switches
+
+fn with_flag(form: Str, flag: Str, wanted: Bool) -> Text {
+  form.replace("FLAG", flag).replace("UNWANTED", "{not wanted}").replace("WANTED", "{wanted}")
+}
+
+table Action      | code: Str {
+  overwrite       | "err = g()"
+  clear           | "err = nil"
+  examine         | "use(err)"
+  overwrite_other | "other = g()"
+  examine_other   | "use(other)"
+  drop            | "g()"
+  leave           | "return"
+  exit            | "os.Exit(1)"
+}
+
+type FlagForm = Size where it < flag_forms.size
+type Flag = done | failed
+type Piece = act(Action) | ask(Flag, Bool, FlagForm, List<Piece>, List<Piece>)
+
+// Each action has a line of its own, which is the same however the flags are tested.
+fn code_of(pieces: [Piece], is_plain: Bool) -> Text {
+  var code = "\n"
+  for piece in pieces {
+    code.add(match piece {
+      :act(action) => "{action.code}\n"
+      :ask(flag, wanted, form, then, otherwise) => {
+        plain = "if {if wanted { "" } else { "!" }}FLAG \{ THEN } else \{ ELSE }\n"
+        with_flag(if is_plain { plain } else { "{flag_forms[form]}\n" }, flag.name, wanted)
+          .replace("THEN", code_of(then, is_plain))
+          .replace("ELSE", code_of(otherwise, is_plain))
+      }
+    })
+  }
+
+  code
+}
+
+fn ends_with_flags(literal: Str) -> List<(Size, Size)> {
+  ends(deferring("var done, failed bool; defer func() \{ {literal} }()\nother = f()\nreturn f()"))
+}
+
+test "a deferred literal loses the same errors however it tests its flags" (pieces: List<Piece>) {
+  expect ends_with_flags(code_of(pieces, is_plain: false))
+    == ends_with_flags(code_of(pieces, is_plain: true))
+}
+
+test "under each way to test a flag, an error is overwritten just if both answers overwrite it" {
+  (then, otherwise, expected) = each(
+    ("err = nil", "", List<(Size, Size)>()),
+    ("", "err = nil", []),
+    ("err = nil", "err = nil", [(1, 2), (1, 3)]),
+  )
+
+  form = with_flag(flag_forms[each(0..flag_forms.size)], "flag", each(true, false))
+  code = form.replace("THEN", "\n{then}\n").replace("ELSE", "{otherwise}\n")
+  body = each("err = f(); defer func() \{ {code} }()", "defer func() \{ err = f(); {code} }()")
+  expect ends(deferring("{body}; return")) == expected
+}
+
+test "a comparison is a test for the right value, when it's joined with another flag's" {
+  (wanted, plain) = each((true, "done"), (false, "!done"))
+  comparison = with_flag(comparisons[each(0..comparisons.size)], "done", wanted)
+  literal = "err = f(); if TEST {each("||", "&&")} {each("failed", "!failed")} \{ err = nil }"
+  expect ends_with_flags(literal.replace("TEST", comparison))
+    == ends_with_flags(literal.replace("TEST", plain))
+}
+
+test "a flag may have any Boolean type, and a switch on it may have any cases" {
+  code = each(
+    `if named == false { err = nil }`,
+    `if generic != true { err = nil }`,
+    `switch named { case false: err = nil }`,
+    `switch generic { case false: err = nil }`,
+    `switch flag { case maybe(): err = nil }`,
+    `switch flag { case maybe(), true: err = nil; case false: }`,
+  )
+
+  start = `type B bool; func a[T ~bool](flag bool, named B, generic T) (err error)`
+  expect ends("{start} \{ defer func() \{ {code} }(); return f() }").is_empty()
+}
+
+test "a test of anything but an outer flag doesn't excuse a deferred literal's overwrite" {
+  code = each(
+    `if maybe() == false { err = nil }`,
+    `own := maybe(); if own == false { err = nil }`,
+    `switch own := maybe(); own { case false: err = nil }`,
+    `if n == 0 { err = nil }`,
+    `switch n { case 0: err = nil }`,
+    `switch value { case 0: err = nil }`,
+  )
+
+  expect ends(deferring("var n int; var value any; defer func() \{ {code} }(); return f()"))
+    == [(1, 1)]
+}
+
+test "a path quotes a flag's test as it's written" {
+  (code, step) = each(
+    (`if done == true { use(e) }`, "`done == true` is false"),
+    (`switch done { case true: use(e) }`, "no case of the switch matches"),
+    (`switch done { case true: use(e); case false: }`, "`case false` is taken"),
+  )
+
+  expect stories("var done bool; defer func() \{ e := f(); {code} }()")
+    == ["f returns an error; it is stored in e; {step}; the function ends without examining e"]
+}
+
 // Calls that never return
 
 test "a path ends at a call that never returns" {
