@@ -18,7 +18,7 @@ None.
 ## Other rules
 - The paths are those of the function's graph. Only constant conditions are worked out, so two
   `if ok` in a row count as four paths, though only two can run. Even `for range 3` may take no
-  turn, and a switch with `case true` and `case false` may take neither.
+  turn, and a switch with `case true` and `case false` may take neither, unless it's on an outer flag.
 - There are no "doubtful" findings. Where errtrack can't tell, an error counts as passed on.
 - `_ = f()` and `defer f.Close()` lose their errors. So does a return whose error a deferred function
   then overwrites.
@@ -47,6 +47,9 @@ None.
 - If a deferred literal calls `recover`, tests an outer flag or has a named error result, it only
   overwrites a variable that every path through it assigns before reading. A path that panics, exits
   or never ends doesn't count. To its other variables it's a closure that runs there.
+- An outer flag is a variable of a function around the literal, and not a field or the package's. It's
+  tested by being a condition, by `==` or `!=` with a constant that's true or false, or by a switch on
+  it if it's Boolean. `done == other` tests no flag.
 - An assignment that follows `recover() != nil` doesn't overwrite an error from before that test.
   Nor does a deferred one under a flag, unless the flag's other answer overwrites it too. An error
   from before the literal is then only reported there if no assignment is free of flags.

@@ -139,7 +139,7 @@ no function or channel, and that function:
 A deferred function runs at the end of each path that passed its `defer`, so it can overwrite the
 error that's being returned. In a loop, it can overwrite its own from another turn. One that calls
 `recover` or tests an outer flag only overwrites the variables that it assigns on every path, before
-it examines them.
+it examines them. `!done`, `done == false`, `true != done` and `switch done` all test the flag `done`.
 
 Of the defers that use error variables, these are checked as closures are, and so are never taken
 to overwrite an error that they didn't store:

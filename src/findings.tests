@@ -1126,6 +1126,12 @@ test "a test of anything but an outer flag doesn't excuse a deferred literal's o
     == [(1, 1)]
 }
 
+test "a switch on a variable that has one of C's types isn't taken for a flag's" {
+  tag = each("code", "!code")
+  literal = "defer func() \{ switch {tag} \{ case C.A: err = nil } }()"
+  expect ends("import \"C\"; func a(code C.T) (err error) \{ {literal}; return f() }") == [(1, 1)]
+}
+
 test "a path quotes a flag's test as it's written" {
   (code, step) = each(
     (`if done == true { use(e) }`, "`done == true` is false"),

@@ -17,6 +17,15 @@ fn follows_panic(event: Event) -> Bool {
   event is :answers(asked, answer) and asked.subject == :panic(answer)
 }
 
+// Returns the value that a flag has on this path, if the event is an answer to a test of one.
+fn flag_value(event: Event) -> Bool? {
+  match event {
+    :answers(asked, answer) if asked.subject is :flag(is_set_when) => answer == is_set_when
+    :finds_flag(value) => value
+    else => none
+  }
+}
+
 // Returns the nodes that control can reach from `starts` without passing a barrier. A path that
 // panics or exits doesn't go through the literal.
 fn before(graph: Graph, starts: [NodeId], is_barrier: fn(Event) -> Bool) -> Set<NodeId> {
@@ -49,10 +58,7 @@ fn survivors(graph: Graph, variable: VariableId) -> Set<NodeId> {
 
 // Returns the places that can be reached if every flag has this value.
 fn places_with_flags(graph: Graph, value: Bool) -> Set<Position> {
-  reached = before(graph, [0], event => {
-    event is :answers(asked, answer) and asked.subject == :flag and answer != value
-  })
-
+  reached = before(graph, [0], event => flag_value(event) == (not value))
   Set.of(reached.map(id => graph.steps[id].at))
 }
 
@@ -62,7 +68,7 @@ pub fn Overwrites.of(graph: Graph, assigned: [VariableId]) -> Overwrites {
   unflagged = places_with_flags(graph, true).intersection(places_with_flags(graph, false))
   flag_tests = List
     .filled_by(graph.steps.size, id => NodeId(id))
-    .filter(id => graph.steps[id].event is :answers(asked, _) and asked.subject == :flag)
+    .filter(id => flag_value(graph.steps[id].event) is not none)
   for variable in assigned {
     // Some answer to each of these tests can save an error, whichever code stored it.
     can_survive = survivors(graph, variable)

@@ -1084,9 +1084,9 @@ func (t *translator) condition(expr ast.Expr) Int {
 	unary, _ := expr.(*ast.UnaryExpr)
 	binary, _ := expr.(*ast.BinaryExpr)
 	var condition Condition
-	switch value := t.constant(expr); {
-	case value != nil && value.Kind() == constant.Bool:
-		condition = ConditionConstant{constant.BoolVal(value)}
+	switch value, isKnown := t.truth(expr); {
+	case isKnown:
+		condition = ConditionConstant{value}
 	case unary != nil && unary.Op == token.NOT:
 		condition = ConditionNegation{t.condition(unary.X)}
 	case binary != nil && binary.Op == token.LAND:
@@ -1100,8 +1100,8 @@ func (t *translator) condition(expr ast.Expr) Int {
 			Operand:  t.uses(expr),
 			Subject:  SubjectOther{},
 		}
-		if flag, ok := expr.(*ast.Ident); ok && t.innermost().captures(t.info.Uses[flag]) {
-			t.innermost().MayDetectPanic, test.Subject = true, SubjectFlag{}
+		if isSetWhen, ok := t.flagTest(expr); ok {
+			t.innermost().MayDetectPanic, test.Subject = true, SubjectFlag{isSetWhen}
 		} else if tested := t.comparedWithNil(binary); t.isRecovered(tested) {
 			test.Subject = SubjectPanic{binary.Op == token.NEQ}
 		} else if mention, ok := t.mention(tested, true); ok {
@@ -1110,6 +1110,36 @@ func (t *translator) condition(expr ast.Expr) Int {
 		condition = ConditionLeaf{test}
 	}
 	return add(&t.out.Code.Conditions, condition)
+}
+
+// truth returns an expression's value, if it's a Boolean constant.
+func (t *translator) truth(expr ast.Expr) (value, ok bool) {
+	if known := t.constant(expr); known != nil && known.Kind() == constant.Bool {
+		return constant.BoolVal(known), true
+	}
+	return false, false
+}
+
+// flagTest says whether a Boolean expression only asks if an enclosing function's flag is set, and
+// which of its values means that it is.
+func (t *translator) flagTest(expr ast.Expr) (isSetWhen, ok bool) {
+	switch expr := ast.Unparen(expr).(type) {
+	case *ast.Ident:
+		return true, t.innermost().captures(t.info.Uses[expr])
+	case *ast.UnaryExpr:
+		isSetWhen, ok = t.flagTest(expr.X)
+		return !isSetWhen, ok && expr.Op == token.NOT
+	case *ast.BinaryExpr:
+		tested, other := expr.X, expr.Y
+		if _, isTurned := t.truth(tested); isTurned {
+			tested, other = other, tested
+		}
+		if value, isKnown := t.truth(other); isKnown && (expr.Op == token.EQL || expr.Op == token.NEQ) {
+			isSetWhen, ok = t.flagTest(tested)
+			return (isSetWhen == value) == (expr.Op == token.EQL), ok
+		}
+	}
+	return false, false
 }
 
 // comparedWithNil returns the other side of a comparison with nil, if it is one.
@@ -1291,27 +1321,65 @@ func (t *translator) clause(whole ast.Stmt, exprs []ast.Expr, body []ast.Stmt) C
 
 func (t *translator) valueSwitch(s *ast.SwitchStmt, label *string) []Statement {
 	setup := t.statements(s.Init)
-	tagVaries := s.Tag != nil && t.constant(s.Tag) == nil
+	varies := func(expr ast.Expr) bool { return t.constant(expr) == nil }
+	tagVaries := s.Tag != nil && varies(s.Tag)
 	if tagVaries {
 		setup = append(setup, t.evaluate(s.Tag))
 	}
+	matchesTag := func(value ast.Expr) Int { return t.matches(value, s.Tag) }
+	matchesFlag := t.flagCases(s.Tag)
 	choice := Switch{Label: label, At: t.at(s.Pos())}
 	for _, statement := range s.Body.List {
 		c := statement.(*ast.CaseClause)
 		clause := t.clause(c, c.List, c.Body)
-		if len(c.List) > 0 && tagVaries {
+		switch {
+		case len(c.List) == 0: // It's the default.
+		case !tagVaries:
+			clause.Guard = GuardHolds{t.anyOf(c.List, matchesTag)}
+		case matchesFlag != nil && !slices.ContainsFunc(c.List, varies):
+			clause.Guard = GuardHolds{t.anyOf(c.List, matchesFlag)}
+		default:
 			clause.Guard = GuardMayMatch{t.values(c.List)}
-		} else if len(c.List) > 0 {
-			condition := t.matches(c.List[0], s.Tag)
-			for _, next := range c.List[1:] {
-				either := ConditionEither{condition, t.matches(next, s.Tag)}
-				condition = add[Condition](&t.out.Code.Conditions, either)
-			}
-			clause.Guard = GuardHolds{condition}
 		}
 		choice.Clauses = append(choice.Clauses, clause)
 	}
 	return t.scoped(s, setup, StatementChoose{choice})
+}
+
+// flagCases returns nil unless a switch's tag tests a flag. What it returns gives the condition for
+// each constant case in turn. Only the first is a test, since the flag then has its other value.
+func (t *translator) flagCases(tag ast.Expr) func(ast.Expr) Int {
+	isSetWhen, ok := t.flagTest(tag)
+	if !ok || !isBoolean(t.info.TypeOf(tag)) {
+		return nil
+	}
+	t.innermost().MayDetectPanic = true
+	var first *bool
+	return func(expr ast.Expr) Int {
+		value, _ := t.truth(expr)
+		if first != nil {
+			return add[Condition](&t.out.Code.Conditions, ConditionConstant{value != *first})
+		}
+		first = &value
+		asked := FlagCase{At: t.at(tag.Pos()), IsSetWhen: value == isSetWhen}
+		return add[Condition](&t.out.Code.Conditions, ConditionFlagCase{asked})
+	}
+}
+
+// isBoolean includes a type parameter that only allows such types, and leaves out interfaces.
+func isBoolean(kind types.Type) bool {
+	return kind != nil && types.AssignableTo(types.Typ[types.UntypedBool], kind) &&
+		!types.AssignableTo(types.Typ[types.UntypedNil], kind)
+}
+
+// anyOf returns the condition that one of a case's values matches.
+func (t *translator) anyOf(values []ast.Expr, matches func(ast.Expr) Int) Int {
+	condition := matches(values[0])
+	for _, next := range values[1:] {
+		either := ConditionEither{condition, matches(next)}
+		condition = add[Condition](&t.out.Code.Conditions, either)
+	}
+	return condition
 }
 
 // matches returns the condition for one of a case's values, if the tag is constant or left out.

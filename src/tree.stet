@@ -83,6 +83,7 @@ pub data Call {
 
 pub type Condition =
   | leaf(Test)
+  | flag_case(FlagCase)
   | constant(Bool)
   | negation(ConditionId)
   | both(ConditionId, ConditionId)
@@ -97,7 +98,10 @@ pub data Test {
 }
 
 // A test may be of an enclosing function's flag, or may compare what recover gave with nil.
-pub type Subject = flag | panic(has_panicked_when: Bool) | other
+pub type Subject = flag(is_set_when: Bool) | panic(has_panicked_when: Bool) | other
+
+// Whether a switch on such a flag matches a constant. A path shows the clause, and not this.
+pub data FlagCase { at: Position, is_set_when: Bool }
 
 // A test of the form `err == nil` or `err != nil`, with nil on either side.
 pub data NilCheck { variable: VariableId, is_nil_when: Bool }
@@ -159,7 +163,7 @@ pub data Switch { label: Text?, at: Position, is_select: Bool, clauses: List<Cla
 pub data Clause { at: Position, title: Text, guard: Guard, body: Block }
 
 pub type Guard =
-  | holds(ConditionId)             // in a switch whose tag is constant or left out
+  | holds(ConditionId)             // in a switch whose tag is a flag, is constant or is left out
   | may_match(List<ExpressionId>)  // The first that matches skips the rest.
   | otherwise
 
