@@ -1000,6 +1000,15 @@ test "such a literal can overwrite a closure's error in an outer variable" {
   ) == [(3, 2)]
 }
 
+test "a closure that such a literal makes can read an error that's stored afterward" {
+  expect stories(`
+    var err error; var verbose bool; done := make(chan bool)
+    defer func() { err = f(); close(done) }()
+    defer func() { if verbose == true { use() }; go func() { <-done; use(err) }() }()
+    `)
+    .is_empty()
+}
+
 // Ways to test a flag
 
 // Each is true just if FLAG is WANTED, and so isn't UNWANTED.
