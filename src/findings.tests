@@ -1009,6 +1009,24 @@ test "a closure that such a literal makes can read an error that's stored afterw
     .is_empty()
 }
 
+test "a later error is passed on just if a deferred literal has let other code see its variable" {
+  (code, is_seen) = each(
+    (`go func() { use(other) }()`, true),
+    (`use(func() { func() { use(other) }() })`, true),
+    (`func() { use(func() { use(other) }) }()`, true),
+    (`use(&other)`, true),
+    (`defer func() { use(&other) }()`, true),
+    (`defer func() { recover(); use(&other) }()`, true),
+    (`use(other)`, false),
+    (`func() { use(other) }()`, false),
+    (`use(func() { other = nil })`, false),
+  )
+
+  unrelated = each("", "if flag \{}", "switch flag \{ case true: }", "recover()")
+  literal = "defer func() \{ {unrelated}; {code}; {each("", "err = nil")} }()"
+  expect ends(deferring("defer func() \{ other = f() }()\n{literal}; return")).is_empty() == is_seen
+}
+
 // Ways to test a flag
 
 // Each is true just if FLAG is WANTED, and so isn't UNWANTED.
