@@ -651,6 +651,11 @@ fn Builder.postpone(edit self, statement: Defer) {
     @inline_deferred(literal, unfollowed)
   } else {
     @add(statement.at, :calls_deferred, Node { examines: reads })
+    if statement.literal is some(literal) {
+      shared = reads.filter(variable => @overwrites[literal].shared.has(variable))
+      for variable in shared { @share(variable, statement.at) }
+    }
+
     if statement.may_wait { @give_way() }
   }
 
