@@ -1,4 +1,5 @@
 // These tests run the real main, with the real Go type checker, on a simulated machine.
+import file_details
 import server/scenarios { CommandResult, run_command }
 import ./samples
 
@@ -635,6 +636,30 @@ test "whichever call of the disk fails, the module isn't called clean" with scen
     // The loop ended because the run had no more calls, and not because it got over a failure.
     expect not scenarios.main_host().edit_disk(disk => disk.failing_calls.is_empty())
     expect refusals > files.size
+  })
+}
+
+const removal = `package main; import "os"; func main() { os.Remove("x") }`
+
+test "a link to another package's file is checked under its own package's path" with scenarios {
+  with_files([("m/a/main.go", removal), ("m/b/.keep", ""), ("m/z/main.go", removal)], () => {
+    file_details.make_symlink("../a/main.go", "m/b/main.go")
+    result = run_command("m")
+    expect result.exit_code == 1 and result.stderr == "errtrack: 3 findings in 3 files\n"
+    expect ["a", "b", "z"].all(name => result.stdout.contains("{name}/main.go:1:42: abandoned"))
+  })
+}
+
+test "a vendored file may be a link to another of the module's" with scenarios {
+  files = [
+    ("m/a.go", `package m; import "x.org/c"; func A() { c.F() }`),
+    ("m/c/c.go", "package c; func F() error"),
+    ("m/vendor/x.org/c/.keep", ""),
+  ]
+
+  with_files(files, () => {
+    file_details.make_symlink("../../../c/c.go", "m/vendor/x.org/c/c.go")
+    expect run_command("m").stderr == "errtrack: 1 finding in 2 files\n"
   })
 }
 
