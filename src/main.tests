@@ -1,5 +1,7 @@
 // These tests run the real main, with the real Go type checker, on a simulated machine.
 import file_details
+import io
+import system
 import server/scenarios { CommandResult, run_command }
 import ./samples
 
@@ -660,6 +662,66 @@ test "a vendored file may be a link to another of the module's" with scenarios {
   with_files(files, () => {
     file_details.make_symlink("../../../c/c.go", "m/vendor/x.org/c/c.go")
     expect run_command("m").stderr == "errtrack: 1 finding in 2 files\n"
+  })
+}
+
+// Each kind of file that's read, and the folder that a link in its place has to stay in.
+table Linked | file: Str               | top: Str {
+  go_mod     | "m/go.mod"              | "m/"
+  top_file   | "m/a.go"                | "m/"
+  deep_file  | "m/b/c/d.go"            | "m/"
+  vendored   | "m/vendor/x.org/c/c.go" | "m/"
+  standard   | "goroot/src/os/os.go"   | "goroot/src/"
+}
+
+table Stop | folder: Str {
+  top      | "m/"
+  package  | "m/b/c/"
+  hidden   | "m/.shared/"
+  vendor   | "m/vendor/"
+  library  | "goroot/src/fmt/"
+  goroot   | "goroot/"
+  neighbor | "m2/"
+  working  | ""
+}
+
+// Returns the shortest relative path from the folder of one file to another file.
+fn way_from(file: Str, to: Str) -> Text {
+  (first, some(rest)) = file.cut('/') else return to
+  if to.strip_prefix("{first}/") is some(below) { return way_from(rest, below) }
+  "../".repeat(file.count("/")) + to
+}
+
+// Moves a file along, and leaves a link behind at each place that it has been. A stop says whether
+// the link to it is absolute.
+fn move_by_links(file: Str, stops: [(Stop, Bool)]) {
+  var at: Text = file
+  for index, (stop, is_absolute) in stops {
+    next = "{stop.folder}moved{index}"
+    io.make_folders(system.any_path("./{stop.folder}"))
+    io.rename(system.any_path(at), system.any_path(next))
+    target = if is_absolute { "{io.real_path(".")}/{next}" } else { way_from(at, next) }
+    file_details.make_symlink(system.any_path(target), system.any_path(at))
+    at = next
+  }
+}
+
+test "a linked file is read just if its links stay in the module, or in the standard library" (
+  first: (Stop, Bool),
+  more: [(Stop, Bool)],
+) with scenarios {
+  linked = each(Linked.all)
+  stops = [first] + more.first_items(3)
+  with_files(clean_module + [("m/b/c/e.go", "package c; func E(f func() error) \{ f() }")], () => {
+    unlinked = run_command("m")
+    move_by_links(linked.file, stops)
+    result = run_command("m")
+    if stops.all(((stop, _)) => stop.folder.starts_with(linked.top)) {
+      expect result == unlinked
+    } else {
+      expect result.exit_code == 2 and result.stdout == ""
+      expect result.stderr == "errtrack: \"{linked.file}\": access is denied\n"
+    }
   })
 }
 
