@@ -230,6 +230,7 @@ or an empty `select`. If the builder left one, or gave an edge no target, errtra
   the letter, and a comment on a call with no finding has to be faulty just if Go ran that call.
 - Finding the module's files, the options, and which type errors are overlooked. So that unchecked
   code is never called clean is proved only from the list of packages and the checker's answers on.
-  Tests deny each kind of file, and fail each call of the disk in turn. test/against_go_list.py
+  Tests deny each kind of file, move it along random links in and out of the module, and fail each
+  call of the disk in turn. test/against_go_list.py
   compares the packages that are checked and imported with `go list`'s, on 120 random modules. On
   48 more it compares the files, with cgo on and off and for several platforms.

@@ -42,12 +42,17 @@ const quotes = ascii_set("\"`")
 
 fn module_path(go_mod: Str) -> Text? { copy arguments_of("module", go_mod).first() }
 
+// The path of a file in `top`. It follows links to anywhere in there, and is denied any other.
+fn file_in(top: Path, relative: Str) -> Path {
+  top.inside(relative) else panic("its folder was checked, and its name is a listed or a fixed one")
+}
+
 pub fn Module.open(
   take root: Path,
   take standard_library: Path,
   with_tests: Bool = false,
 ) -> Module {
-  go_mod = io.read_text("{root}/go.mod")
+  go_mod = io.read_text(file_in(root, "go.mod"))
   path = module_path(go_mod) else fail NoModulePath {}
   Module { path, ignored: arguments_of("ignore", go_mod), root, standard_library, with_tests }
 }
@@ -98,13 +103,15 @@ fn list_if_there(folder: Path) -> List<io.Entry> {
   io.list(folder) catch io.Error { reason: :missing | :not_folder, .. } { [] }
 }
 
-// Returns none if there's no such folder, or it has no Go files.
-fn read_sources(folder: Path?, with_tests: Bool = false) -> List<SourceFile>? {
-  path = try folder
+// Reads a folder below `top`, or else top itself. Returns none if there's no such folder, or it has
+// no Go files.
+fn read_sources(top: Path, folder: Str?, with_tests: Bool = false) -> List<SourceFile>? {
+  path = if folder is some(below) { try top.inside(below) } else { top }
   var files = List<SourceFile>()
   for entry in list_if_there(path) {
     if not is_source(entry, with_tests) { continue }
-    files.push(SourceFile { name: entry.name, contents: io.read("{path}/{entry.name}") })
+    relative = if folder is some(below) { "{below}/{entry.name}" } else { entry.name }
+    files.push(SourceFile { name: entry.name, contents: io.read(file_in(top, relative)) })
   }
 
   if files.is_empty() { none } else { files }
@@ -118,12 +125,12 @@ fn Module.is_in_inner_module(self, folder: Str) -> Bool {
 
 fn Module.find_vendored(self, import_path: Str) -> Package? {
   folder = "vendor/{import_path}"
-  Package { folder, is_standard: false, files: try read_sources(@root.inside(folder)) }
+  Package { folder, is_standard: false, files: try read_sources(@root, folder) }
 }
 
 // Looks for a package in the module, then in the standard library, and then in vendor/.
 pub fn Module.find(self, import_path: Str) -> Package? {
-  if import_path == @path and read_sources(@root, @with_tests) is some(files) {
+  if import_path == @path and read_sources(@root, none, @with_tests) is some(files) {
     return Package { folder: "", is_standard: false, files }
   }
 
@@ -133,12 +140,12 @@ pub fn Module.find(self, import_path: Str) -> Package? {
       return package
     }
 
-    if read_sources(@root.inside(folder), @with_tests) is some(files) {
+    if read_sources(@root, folder, @with_tests) is some(files) {
       return Package { folder, is_standard: false, files }
     }
   }
 
-  if read_sources(@standard_library.inside(import_path)) is some(files) {
+  if read_sources(@standard_library, import_path) is some(files) {
     return Package { folder: "$GOROOT/src/{import_path}", is_standard: true, files }
   }
 

@@ -665,6 +665,14 @@ test "a vendored file may be a link to another of the module's" with scenarios {
   })
 }
 
+test "a go.mod that's a link to a file outside the module is refused" with scenarios {
+  with_files([("n/a.go", "package n")], () => {
+    file_details.make_symlink("../m/go.mod", "n/go.mod")
+    expect run_command("n")
+      == CommandResult { exit_code: 2, stderr: "errtrack: \"n/go.mod\": access is denied\n" }
+  })
+}
+
 // Each kind of file that's read, and the folder that a link in its place has to stay in.
 table Linked | file: Str               | top: Str {
   go_mod     | "m/go.mod"              | "m/"

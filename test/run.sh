@@ -83,6 +83,18 @@ expect_plain_twin GOOS=js GOARCH=wasm
 echo 'package twins; import ("C"; os)' > twins/c.go
 expect_exit 2 env GOOS=js GOARCH=wasm "$PROGRAM" twins
 
+# A link may lead to any of the module's files, but not to one beside the module.
+mkdir -p links/a links/b links/z
+echo 'module links' > links/go.mod
+echo 'package main; import "os"; func main() { os.Remove("x") }' | tee links/a/main.go > beside
+ln -s ../a/main.go links/b/main.go
+ln -s "$PWD/links/b/main.go" links/z/main.go
+expect_exit 1 "$PROGRAM" links
+expect_text err '3 findings in 3 files'
+ln -sf ../../beside links/a/main.go
+expect_exit 2 "$PROGRAM" links
+expect_text err 'access is denied'
+
 expect_exit 2 env GOROOT=nowhere "$PROGRAM"
 expect_text err 'could not import net/http'
 
