@@ -378,6 +378,45 @@ test "--tests checks a package's own tests and its external ones" with scenarios
   })
 }
 
+test "an external test sees its package's own tests, even through another package" with scenarios {
+  external = tabbed(`
+    package store_test
+
+    import (
+      "testing"
+
+      "example.com/m/fake"
+      "example.com/m/store"
+    )
+
+    func TestFlush(t *testing.T) {
+      var s *store.Store = fake.New()
+      s.Flush()
+    }
+    `)
+
+  files: List<(Str, Str)> = [
+    ("m/store/store.go", `package store; type Store struct{}; func (s *Store) flush() error`),
+    ("m/store/export_test.go", `package store; func (s *Store) Flush() error { return s.flush() }`),
+    ("m/fake/fake.go", `package fake; import "example.com/m/store"; func New() *store.Store`),
+    ("m/store/store_test.go", external),
+  ]
+
+  expected = `
+    store/store_test.go:12:2: abandoned: the error from s.Flush is lost at line 12, in TestFlush
+        12:2  s.Flush returns an error
+        12:2  the result is ignored
+    `
+
+  with_files(files, () => {
+    expect run_command("--tests m") == CommandResult {
+      exit_code: 1,
+      stdout: "{expected}\n\n",
+      stderr: "errtrack: 1 finding in 4 files\n",
+    }
+  })
+}
+
 test "an unused variable or import doesn't stop the check" with scenarios {
   expect_result([("m/a.go", `package m; import "os"; func A() { unused := 1 }`)], CommandResult {
     stderr: "errtrack: 0 findings in 1 file\n",

@@ -69,6 +69,7 @@ pub const standard_library: List<(Text, Text)> = [
       type WriteCloser interface{ Closer; Write([]byte) (int, error) }
       `,
   ),
+  ("goroot/src/testing/testing.go", `package testing; type T struct{}`),
   ("goroot/src/runtime/runtime.go", `package runtime; const GOOS = "linux"`),
   (
     "goroot/src/sync/sync.go",
