@@ -1,3 +1,4 @@
+import ./go_module { SourceFile }
 import ./samples
 
 // Returns the name of each call that returns errors, and where they are among its results.
@@ -137,4 +138,101 @@ test "a call is also named with the static type of its first argument" {
   expect list_names("Fprint({arguments})") == "fmt.Fprint fmt.Fprint({type_name})"
   expect list_names("Fprint({each("nil", "any(file)", "&file", "hooks", "c")})") == "fmt.Fprint"
   expect list_names("Box[int].Put(*box, file)") == "sample.Box.Put sample.Box.Put(os.File)"
+}
+
+// External tests
+
+const package_count = 6
+
+type PackageId = Size where it < package_count
+
+// A module of packages p0 to p5, each of which has an external test.
+data Layout {
+  imports: List<(PackageId, PackageId)>,  // The higher of each pair imports the lower.
+  test_imports: List<(PackageId, PackageId)>,
+  with_own_tests: List<PackageId>,
+  checked_first: List<PackageId>,
+}
+
+fn all_packages() -> List<PackageId> { List.filled_by(package_count, id => PackageId(id)) }
+
+fn Layout.imported_by(self, id: PackageId) -> List<PackageId> {
+  all_packages().filter(other => {
+    other < id and (@imports.has((id, other)) or @imports.has((other, id)))
+  })
+}
+
+fn Layout.imported_by_test(self, id: PackageId) -> List<PackageId> {
+  all_packages().filter(other => other == id or @test_imports.has((id, other)))
+}
+
+fn Layout.reaches(self, from: PackageId, to: PackageId) -> Bool {
+  from == to or @imported_by(from).any(next => @reaches(next, to))
+}
+
+fn file_start(name: Str, imports: [PackageId]) -> Text {
+  "package {name}\n{imports.map(id => "import \"p{id}\"\n").join("")}"
+}
+
+// A package's Vn has pn's type T, and comes through its imports. The code only compiles if each way
+// to a type gives the same one, and if just pn's external test sees the method of pn's own test.
+fn Layout.source(self, id: PackageId) -> Package {
+  imports = @imported_by(id)
+  var code = file_start("p{id}", imports)
+  code.add("type T struct\{}; var V{id} T; type other struct\{ Own int }\n")
+  for below in all_packages() {
+    through = imports.filter(next => @reaches(next, below))
+    first = through.first() else continue
+    code.add("var V{below} = p{first}.V{below}\n")
+    for next in through { code.add("func _() \{ V{below} = p{next}.V{below} }\n") }
+  }
+
+  for next in imports {
+    code.add("func _() \{ _ = struct\{ p{next}.T; other }\{}.Own }\n")
+  }
+
+  var external = file_start("p{id}_test", @imported_by_test(id))
+  for next in @imported_by_test(id) {
+    for below in all_packages().filter(both => @reaches(id, both) and @reaches(next, both)) {
+      external.add("var _ = p{id}.V{below} == p{next}.V{below}\n")
+    }
+  }
+
+  var files: List<(Text, Text)> = [("a.go", code), ("x_test.go", external)]
+  if @with_own_tests.has(id) {
+    files.push(("own_test.go", "package p{id}; func (T) Own()"))
+    files.push(("y_test.go", file_start("p{id}_test", [id]) + "var _ = p{id}.T.Own"))
+  }
+
+  sources = files.map(((name, text)) => SourceFile { name, contents: copy text.bytes })
+  Package { folder: "p{id}", is_standard: false, files: sources }
+}
+
+// How many packages' own tests `id` has to be built against, since it lies between such a package
+// and its external test.
+fn Layout.variants_of(self, id: PackageId) -> Size {
+  all_packages().count(tested => {
+    @with_own_tests.has(tested)
+      and tested != id
+      and @reaches(id, tested)
+      and @imported_by_test(tested).any(next => @reaches(next, id))
+  })
+}
+
+test "external tests get the right types, and have no more read again than they need to" (
+  layout: Layout,
+) {
+  var checker = Checker.new([]), reads = [0; package_count]
+  for id in Set.of(layout.checked_first + all_packages()) {
+    package = checker.check("p{id}", import_path => {
+      wanted = PackageId(try import_path.trim_prefix("p").to_int())
+      reads[wanted] += 1
+      layout.source(wanted)
+    })
+
+    expect package.problems == []
+  }
+
+  // It's read once to be checked, and once to be imported.
+  for id in all_packages() { expect reads[id] <= 2 + layout.variants_of(id) }
 }
