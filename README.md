@@ -161,6 +161,9 @@ which variables hold an error, and 200 that may or may not get a copy take under
 time and memory still double with each branch that copies one unexamined error into one variable or
 else another. With 16 of those, it takes about a second, and with 20 it needs 4 GB.
 
+Tests in package x_test take about as long as those in x. If x has both kinds, or depends on cgo, the
+packages through which x_test imports x are checked again for it.
+
 It misses losses around a closure that may run at any time, a variable whose address is taken, a
 `defer` that's past the limits above, and a value that comes from C. NOTES.md says just which, and
 what counts as examined or lost.

@@ -417,6 +417,52 @@ test "an external test sees its package's own tests, even through another packag
   })
 }
 
+test "a package that only an external test imports may need its package's own tests"
+    with scenarios {
+  files = [
+    ("m/a_test.go", "package m; func Flush() error"),
+    ("m/testdata/b/b.go", `package b; import "example.com/m"; var Flush = m.Flush`),
+    ("m/testdata/c/c.go", `package c; import "example.com/m/testdata/b"; var Flush = b.Flush`),
+    ("m/x_test.go", `package m_test; import "example.com/m/testdata/c"; func T() { c.Flush() }`),
+  ]
+
+  with_files(files, () => {
+    expect run_command("--tests m").stderr == "errtrack: 1 finding in 2 files\n"
+  })
+}
+
+test "an external test knows which of its package's functions wait" with scenarios {
+  package = `
+    package a
+    var c chan int
+    func Pure() {}
+    func Pause() { <-c }
+    func Fail() error { return nil }
+    func Send() error { Pause(); return nil }
+    `
+
+  (call, count) = each(
+    ("a.Pure()", "1 finding"),
+    ("a.Pause()", "0 findings"),
+    ("err = a.Send(); println(err)", "0 findings"),
+  )
+
+  external = """
+    package a_test; import "example.com/m/a"
+    func T() (err error) \{ go func() \{ err = a.Fail(); {call}; err = nil }(); return }
+    """
+
+  other_test = each("package a", "package a_test")
+  files: List<(Str, Str)> = [
+    ("m/a/a.go", package),
+    ("m/a/x_test.go", external),
+    ("m/a/y_test.go", other_test),
+  ]
+  with_files(files, () => {
+    expect run_command("--tests m").stderr == "errtrack: {count} in 3 files\n"
+  })
+}
+
 test "an unused variable or import doesn't stop the check" with scenarios {
   expect_result([("m/a.go", `package m; import "os"; func A() { unused := 1 }`)], CommandResult {
     stderr: "errtrack: 0 findings in 1 file\n",
@@ -499,6 +545,18 @@ test "a value from C has the Go type that it's converted to" with scenarios {
     exit_code: 1,
     stdout: "{expected}\n\n",
     stderr: "errtrack: 1 finding in 1 file; {one_in_part}\n",
+  })
+}
+
+test "an external test sees the Go type that its package converted a value from C to"
+    with scenarios {
+  files = [
+    ("m/a.go", `package m; import "C"; type W int; func (W) Close() error; var Main = W(C.main)`),
+    ("m/x_test.go", `package m_test; import "example.com/m"; func T() { m.Main.Close() }`),
+  ]
+
+  with_files(files, () => {
+    expect run_command("--tests m").stderr == "errtrack: 1 finding in 2 files; {one_in_part}\n"
   })
 }
 

@@ -47,7 +47,7 @@ func (c *Checker) Check(importPath string, find func(string) (*Package, error)) 
 	}
 
 	result.FilesChecked, result.IsCheckedInPart = len(pkg.Files), pkg.UsesCgo()
-	waits := newWaits(pkg.Files, info)
+	waits := newWaits(c.checker.Positions, pkg.Files, info)
 	helpers := findHelpers(pkg.Files, info, func(imported string) packageCode {
 		return c.importedCode(imported, finder(find))
 	})
@@ -710,27 +710,34 @@ func typeName(kind types.Type) string {
 
 // A waits knows where a package's code may wait, and so let another function's code run.
 type waits struct {
-	info     *types.Info
-	bodies   map[types.Object]*ast.BlockStmt
-	known    map[*ast.BlockStmt]bool // whether a body may wait
-	channels map[*ast.BlockStmt]bool // whether it uses a channel
+	positions *token.FileSet
+	info      *types.Info
+	bodies    map[token.Position]*ast.BlockStmt // by where their functions' names are
+	known     map[*ast.BlockStmt]bool           // whether a body may wait
+	channels  map[*ast.BlockStmt]bool           // whether it uses a channel
 }
 
-func newWaits(files []*ast.File, info *types.Info) *waits {
+func newWaits(positions *token.FileSet, files []*ast.File, info *types.Info) *waits {
 	w := &waits{
-		info:     info,
-		bodies:   map[types.Object]*ast.BlockStmt{},
-		known:    map[*ast.BlockStmt]bool{},
-		channels: map[*ast.BlockStmt]bool{},
+		positions: positions,
+		info:      info,
+		bodies:    map[token.Position]*ast.BlockStmt{},
+		known:     map[*ast.BlockStmt]bool{},
+		channels:  map[*ast.BlockStmt]bool{},
 	}
 	for _, file := range files {
 		for _, declaration := range file.Decls {
 			if function, ok := declaration.(*ast.FuncDecl); ok {
-				w.bodies[info.Defs[function.Name]] = function.Body
+				w.bodies[positions.PositionFor(function.Name.Pos(), false)] = function.Body
 			}
 		}
 	}
 	return w
+}
+
+// bodyOf goes by a function's place, since package x_test may import another parse of x's files.
+func (w *waits) bodyOf(function *types.Func) *ast.BlockStmt {
+	return w.bodies[w.positions.PositionFor(function.Pos(), false)]
 }
 
 // at leaves out what the node's own parts do.
@@ -768,7 +775,7 @@ func (w *waits) atCall(call *ast.CallExpr) bool {
 		if callee.Pkg() == nil || plainPackages.MatchString(callee.Pkg().Path()) {
 			return false
 		}
-		body := w.bodies[callee.Origin()]
+		body := w.bodyOf(callee)
 		if len(errorResults(w.info.TypeOf(call))) > 0 {
 			return body != nil && w.usesChannel(body)
 		}
@@ -809,9 +816,10 @@ func (w *waits) usesChannel(body *ast.BlockStmt) bool {
 				}
 			}
 			name, _ := node.(*ast.Ident)
-			if function, ok := w.info.Uses[name].(*types.Func); ok && !seen[w.bodies[function.Origin()]] {
-				seen[w.bodies[function.Origin()]] = true
-				pending = append(pending, w.bodies[function.Origin()])
+			if function, ok := w.info.Uses[name].(*types.Func); ok {
+				if next := w.bodyOf(function); !seen[next] {
+					seen[next], pending = true, append(pending, next)
+				}
 			}
 		}
 	}

@@ -55,6 +55,10 @@ type Checker struct {
 	Positions *token.FileSet
 	tags      []string
 	imported  map[string]*Package // A package is nil here while its imports are being checked.
+
+	// These are only set in a checker that seeingTests made.
+	base      *Checker
+	seesTests map[string]bool // what dependsOnTested has found so far
 }
 
 // New returns a checker for a build that has these tags.
@@ -67,8 +71,7 @@ func (c *Checker) Check(importPath string, find Finder, info *types.Info) *Packa
 	pkg := c.parse(importPath, find, true)
 	external := &Package{}
 	pkg.Files = slices.DeleteFunc(pkg.Files, func(file *ast.File) bool {
-		name := c.Positions.File(file.Pos()).Name()
-		isExternal := isTest(name) && strings.HasSuffix(file.Name.Name, "_test")
+		isExternal := c.isTestFile(file) && strings.HasSuffix(file.Name.Name, "_test")
 		if isExternal {
 			external.Files = append(external.Files, file)
 		}
@@ -80,10 +83,7 @@ func (c *Checker) Check(importPath string, find Finder, info *types.Info) *Packa
 	}
 
 	// Package x_test sees x with the additions of x's own tests, and so does all that it imports.
-	c.forget(importPath)
-	c.imported[importPath] = pkg
-	c.checkTypes(importPath+"_test", external, find, info)
-	c.forget(importPath)
+	c.seeingTests(importPath, pkg).checkTypes(importPath+"_test", external, find, info)
 	pkg.Files, pkg.Problems = append(pkg.Files, external.Files...), external.Problems
 	return pkg
 }
@@ -104,18 +104,52 @@ func (c *Checker) CheckBodies(importPath string, find Finder, info *types.Info) 
 
 func isTest(name string) bool { return strings.HasSuffix(name, "_test.go") }
 
-// forget drops what's known of a package, and of each one that depends on it.
-func (c *Checker) forget(importPath string) {
-	if _, isKnown := c.imported[importPath]; !isKnown {
-		return
+func (c *Checker) isTestFile(file *ast.File) bool { return isTest(c.Positions.File(file.Pos()).Name()) }
+
+// seeingTests returns a checker in which an import of pkg has the additions of its own tests. It
+// shares each of c's packages that doesn't depend on pkg, and leaves them all as they are.
+func (c *Checker) seeingTests(importPath string, pkg *Package) *Checker {
+	// A plain import will do if there are none, unless pkg has learned more of what comes from C.
+	if !slices.ContainsFunc(pkg.Files, c.isTestFile) && !pkg.seesC {
+		return c
 	}
-	delete(c.imported, importPath)
-	isForgotten := func(imported *types.Package) bool { return imported.Path() == importPath }
-	for other, pkg := range c.imported {
-		if pkg.Types != nil && slices.ContainsFunc(pkg.Types.Imports(), isForgotten) {
-			c.forget(other)
+	return &Checker{
+		Positions: c.Positions,
+		tags:      c.tags,
+		imported:  map[string]*Package{importPath: pkg},
+		base:      c,
+		seesTests: map[string]bool{importPath: true},
+	}
+}
+
+// dependsOnTested says whether a package that base has loaded leads to the one that's being tested.
+func (c *Checker) dependsOnTested(importPath string) bool {
+	if _, isKnown := c.seesTests[importPath]; !isKnown {
+		c.seesTests[importPath] = false // The imports may have a cycle.
+		if pkg := c.base.imported[importPath]; pkg != nil && pkg.Types != nil {
+			leadsThere := func(next *types.Package) bool { return c.dependsOnTested(next.Path()) }
+			c.seesTests[importPath] = slices.ContainsFunc(pkg.Types.Imports(), leadsThere)
 		}
 	}
+	return c.seesTests[importPath]
+}
+
+// load returns a package to import, or nil if its own imports have led back to it.
+func (c *Checker) load(importPath string, find Finder) *Package {
+	if pkg, isKnown := c.imported[importPath]; isKnown {
+		return pkg
+	}
+	if c.base != nil {
+		if pkg := c.base.load(importPath, find); !c.dependsOnTested(importPath) {
+			return pkg
+		}
+	}
+	c.imported[importPath] = nil
+	pkg := c.parse(importPath, find, false)
+	pkg.Contents = nil
+	c.checkTypes(importPath, pkg, find, nil)
+	c.imported[importPath] = pkg
+	return pkg
 }
 
 // checkTypes skips function bodies if there's no info to fill in.
@@ -235,14 +269,7 @@ func (i importer) Import(importPath string) (*types.Package, error) {
 		importPath = "vendor/" + importPath // The standard library has its own copies.
 	}
 
-	pkg, isKnown := i.checker.imported[importPath]
-	if !isKnown {
-		i.checker.imported[importPath] = nil
-		pkg = i.checker.parse(importPath, i.find, false)
-		pkg.Contents = nil
-		i.checker.checkTypes(importPath, pkg, i.find, nil)
-		i.checker.imported[importPath] = pkg
-	}
+	pkg := i.checker.load(importPath, i.find)
 	switch {
 	case pkg == nil:
 		return nil, errors.New("import cycle")
