@@ -52,3 +52,20 @@ test "an import can't name a folder elsewhere" {
   import_path = each("nowhere", "example.com/shop/../secret", "../secret", "/secret", "")
   expect Module.open("shop", "std").find(import_path) is none
 }
+
+// Counts by a failure that's set further off than the search can get.
+fn disk_calls_to_find(module: Module, import_path: Str) -> Int {
+  Fs.failing_calls = [1_000_000]
+  expect module.find(import_path) is not none
+  1_000_000 - Fs.failing_calls[0]
+}
+
+test "finding a package takes no more calls of the disk when it has more neighbors" {
+  import_path =
+    each("example.com/shop/cart", "example.com/shop/internal/tax", "other.org/money", "os")
+  module = Module.open("shop", "std")
+  alone = disk_calls_to_find(module, import_path)
+  folder = each("shop", "shop/internal", "shop/vendor", "shop/vendor/other.org", "std")
+  for n in 0..20 { Fs.files["{folder}/p{n}/a.go"] = [] }
+  expect alone > 0 and disk_calls_to_find(module, import_path) == alone
+}
