@@ -1,4 +1,5 @@
 // Finds a Go module's packages on disk, and the packages that they import.
+import file_details
 import io
 
 pub data SourceFile { name: Text, contents: List<u8> }
@@ -65,8 +66,8 @@ fn is_source(entry: io.Entry, with_tests: Bool) -> Bool {
   entry.name.ends_with(".go") and (with_tests or not entry.name.ends_with("_test.go"))
 }
 
-fn has_go_mod(entries: [io.Entry]) -> Bool {
-  entries.any(entry => entry.name == "go.mod" and entry.stat.kind != :folder)
+fn has_go_mod(folder: Path) -> Bool {
+  file_details.metadata("{folder}/go.mod", follow: false) is some(found) and found.kind != :folder
 }
 
 // The pattern ./a/b means that folder of the module's top, and a/b means one at any depth.
@@ -79,8 +80,8 @@ fn Module.ignores(self, relative: Str) -> Bool {
 
 // `relative` is the folder's path from the module's top, with a slash before each name.
 fn Module.add_packages(self, folder: Path, relative: Str, edit found: List<Text>) {
+  if not relative.is_empty() and has_go_mod(folder) { return }
   entries = io.list(folder)
-  if not relative.is_empty() and has_go_mod(entries) { return }
   if entries.any(entry => is_source(entry, @with_tests)) { found.push("{@path}{relative}") }
 
   // A folder named vendor can be a package, though what's below it is other people's code.
@@ -118,7 +119,7 @@ fn read_sources(top: Path, folder: Str?, with_tests: Bool = false) -> List<Sourc
 }
 
 fn Module.is_in_inner_module(self, folder: Str) -> Bool {
-  if @root.inside(folder) is some(path) and has_go_mod(list_if_there(path)) { return true }
+  if @root.inside(folder) is some(path) and has_go_mod(path) { return true }
   (parent, name) = folder.cut_last('/')
   name is not none and @is_in_inner_module(parent)
 }
