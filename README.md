@@ -220,7 +220,8 @@ or an empty `select`. If the builder left one, or gave an edge no target, errtra
   and some run has to match each finding's path and kind. In 300 more, which have closures,
   pointers or recovers that errtrack only approximates, no error may be reported that every run
   examined. Those functions have no constants, no flags, no goroutines, no cgo, no endless loops and
-  no errors that are plain values. Tables of cases test those, and where a closure may wait.
+  no errors that are plain values. Tables of cases test those, and where a closure may wait. Random
+  deferred functions have to lose the same errors however they test their flags.
 - Which calls are of a helper, and whether its code can return, exit or panic. There are tables of
   cases, and the random functions call one helper of each kind. That a package with no helper is
   reported as before rests on the older tests.
@@ -234,6 +235,8 @@ or an empty `select`. If the builder left one, or gave an edge no target, errtra
 - Finding the module's files, the options, and which type errors are overlooked. So that unchecked
   code is never called clean is proved only from the list of packages and the checker's answers on.
   Tests deny each kind of file, move it along random links in and out of the module, and fail each
-  call of the disk in turn. test/against_go_list.py
-  compares the packages that are checked and imported with `go list`'s, on 120 random modules. On
-  48 more it compares the files, with cgo on and off and for several platforms.
+  call of the disk in turn. test/against_go_list.py compares the packages that are checked and
+  imported with `go list`'s, on 120 random modules. On 48 more it compares the files, with cgo on and
+  off and for several platforms.
+- What an external test sees, and how often each package is read for it, on random modules.
+  test/external_tests.py times 400 packages with each kind of test.
