@@ -1,10 +1,5 @@
 # Notes
 
-## Open questions about the spec
-- **Is a link read if it leaves the module and comes back,** as `../../m/a/main.go` does from m/b?
-  It's taken to lead outside, and so is refused, since following it means looking at what's out there.
-  An absolute link is read if it starts with the module's real path, or the one that errtrack was given.
-
 ## Rules that must always hold
 1. An error that's examined on every path is never reported.
 2. Variables with the same spelling in different scopes are never confused.
@@ -95,10 +90,13 @@
 - The prints that need `--all` are fmt's Print functions, and writes to os.Stdout, os.Stderr, a
   bytes.Buffer, a strings.Builder or a hash.Hash. Once stored, their errors are like any other.
 - The packages checked are those of `./...`, which leaves out what go.mod's `ignore` lines name.
-  Links to folders, `replace` lines, go.work and //line comments are ignored.
+  Links to folders, `replace` lines and go.work are ignored.
+- A `//line` comment changes the place that's given for a syntax or type error, and no other place.
 - A link to a file anywhere in the module's folder is read, and its findings have the link's own path.
   One that leads outside, directly or through other links, is refused, even if it's go.mod. So is a
   link to a folder if its name ends in .go. The standard library's links have to stay in $GOROOT/src.
+- A link that leaves the module and comes back, as `../../m/a/main.go` does from m/b, is refused. An
+  absolute link is read if it starts with the module's real path, or the one that errtrack was given.
 - A module inside this one isn't checked. It's imported from vendor/, or else from its own folder.
 - A package with a type error isn't checked, and the others still are. Unused variables, labels and
   imports are overlooked. So is an error that involves one of C's types, or a type that's defined as

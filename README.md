@@ -41,8 +41,9 @@ errtrack: 1 finding in 1 file
 ```
 
 It exits with 0 if it finds nothing that isn't accepted, 1 if it has other findings or faulty
-comments, and 2 if anything couldn't be read, type-checked or printed. The last line, and any type
-errors, go to standard error. If a package imports "C", that line ends with
+comments, and 2 if anything couldn't be read or type-checked, or the findings couldn't be printed. The
+last line, and any type errors, go to standard error, and a failure to write there doesn't change
+the exit code. If a package imports "C", that line ends with
 `; 1 package uses cgo and was checked in part`, since a value from C has no known type until it's
 converted to one of Go's. That doesn't change the exit code.
 
