@@ -14,6 +14,7 @@ import (
 	"strings"
 	"unicode"
 
+	"errtrack/src/calls"
 	"errtrack/src/typecheck"
 )
 
@@ -264,27 +265,16 @@ func (t *translator) coveredCall(callee ast.Expr) (Int, bool) {
 
 func (t *translator) innermost() *openFunction { return t.open[len(t.open)-1] }
 
-var errorInterface = types.Universe.Lookup("error").Type().Underlying().(*types.Interface)
-
-// isError avoids types.Implements, which accepts the unknown types of cgo's names.
-func isError(candidate types.Type) bool {
-	if candidate == nil {
-		return false
-	}
-	missing, _ := types.MissingMethod(candidate, errorInterface, true)
-	return missing == nil
-}
-
 // variable returns an object's id, if it's a named variable that can hold an error. Ids go by the
 // type checker's objects and never by names, which keeps variables of the same spelling apart.
 func (t *translator) variable(object types.Object) (Int, bool) {
 	v, _ := object.(*types.Var)
-	if v == nil || v.IsField() || v.Name() == "" || v.Name() == "_" || !isError(v.Type()) {
+	if v == nil || v.IsField() || v.Name() == "" || v.Name() == "_" || !calls.IsError(v.Type()) {
 		return 0, false
 	}
 	if _, isKnown := t.ids[v]; !isKnown {
 		variable := Variable{Name: v.Name()}
-		if !isGlobal(v) {
+		if !calls.IsGlobal(v) {
 			at := t.at(v.Pos())
 			variable.DeclaredAt = &at
 			variable.Hides = t.hiddenBy(v)
@@ -305,11 +295,9 @@ func (t *translator) hiddenBy(v *types.Var) *Int {
 	return nil
 }
 
-func isGlobal(object types.Object) bool { return object.Parent() == object.Pkg().Scope() }
-
 func (f *openFunction) captures(object types.Object) bool {
 	v, ok := object.(*types.Var)
-	return ok && !isGlobal(v) && v.Pos() < f.start
+	return ok && !calls.IsGlobal(v) && v.Pos() < f.start
 }
 
 // mention resolves a use of a variable, and tells each function literal that captures it.
@@ -494,45 +482,16 @@ func hasPointerReceiver(function *types.Func) bool {
 	return false
 }
 
-// calleeOf returns what a call names, if anything. A conversion calls nothing.
-func calleeOf(call *ast.CallExpr, info *types.Info) types.Object {
-	function := ast.Unparen(call.Fun)
-	switch generic := function.(type) {
-	case *ast.IndexExpr:
-		function = generic.X
-	case *ast.IndexListExpr:
-		function = generic.X
-	}
-	name, _ := function.(*ast.Ident)
-	if selector, ok := function.(*ast.SelectorExpr); ok {
-		name = selector.Sel
-	}
-	if _, isType := info.Uses[name].(*types.TypeName); isType {
-		return nil
-	}
-	return info.Uses[name]
+func (t *translator) calleeName(call *ast.CallExpr) string {
+	return calls.FullName(calls.Callee(call, t.info))
 }
-
-// fullName returns a name such as "recover", "os.Exit" or "(*log.Logger).Fatal". It returns "" for
-// a function value.
-func fullName(callee types.Object) string {
-	switch callee := callee.(type) {
-	case *types.Builtin:
-		return callee.Name()
-	case *types.Func:
-		return callee.Origin().FullName()
-	}
-	return ""
-}
-
-func (t *translator) calleeName(call *ast.CallExpr) string { return fullName(calleeOf(call, t.info)) }
 
 func (t *translator) call(expr *ast.CallExpr, operands []ast.Expr) (Int, bool) {
 	if t.calleeName(expr) == "recover" {
 		t.innermost().MayDetectPanic = true
 	}
 	callee := t.info.Types[expr.Fun]
-	if callee.IsType() && isError(callee.Type) && len(expr.Args) == 1 {
+	if callee.IsType() && calls.IsError(callee.Type) && len(expr.Args) == 1 {
 		return t.value(expr.Args[0]), true // A conversion gives the same error another type.
 	}
 	// What errors.AsType returns isn't a failure of its own, but the answer to a test.
@@ -547,17 +506,17 @@ func (t *translator) call(expr *ast.CallExpr, operands []ast.Expr) (Int, bool) {
 }
 
 func (t *translator) canFail(call *ast.CallExpr) bool {
-	return len(errorResults(t.info.TypeOf(call))) > 0
+	return len(calls.ErrorResults(t.info.TypeOf(call))) > 0
 }
 
 func (t *translator) failingCall(expr *ast.CallExpr, operands []Int) Int {
 	return add[Expression](&t.out.Code.Expressions, ExpressionCall{Call{
 		Name:         quote(expr.Fun),
-		ListNames:    t.listNames(expr),
+		ListNames:    calls.ListNames(expr, t.info),
 		At:           t.at(expr.Pos()),
 		Operands:     operands,
-		ErrorResults: errorResults(t.info.TypeOf(expr)),
-		IsRoutine:    t.isRoutine(expr),
+		ErrorResults: calls.ErrorResults(t.info.TypeOf(expr)),
+		IsRoutine:    calls.IsRoutine(expr, t.info),
 	}})
 }
 
@@ -577,7 +536,7 @@ func (t *translator) invoke(call *ast.CallExpr, literal *ast.FuncLit) Int {
 
 // stop translates a call that never returns.
 func (t *translator) stop(call *ast.CallExpr, operands []ast.Expr) (Stop, bool) {
-	callee := calleeOf(call, t.info)
+	callee := calls.Callee(call, t.info)
 	ending, stops := standardStop(callee)
 	if !stops {
 		ending, stops = t.helpers[callee]
@@ -601,109 +560,6 @@ func (t *translator) laterCall(call *ast.CallExpr, operands []ast.Expr) Int {
 		return id
 	}
 	return t.uses(operands...)
-}
-
-var (
-	memoryWriters  = regexp.MustCompile(`^(\*?(bytes\.Buffer|strings\.Builder)|hash\.Hash(32|64)?)$`)
-	writingMethods = regexp.MustCompile(`^Write(Byte|Rune|String)?$`)
-)
-
-func (t *translator) isRoutine(call *ast.CallExpr) bool {
-	switch t.calleeName(call) {
-	case "fmt.Print", "fmt.Printf", "fmt.Println":
-		return true
-	case "fmt.Fprint", "fmt.Fprintf", "fmt.Fprintln", "io.WriteString":
-		return len(call.Args) > 0 && t.isConsoleOrMemory(call.Args[0])
-	}
-	method, ok := ast.Unparen(call.Fun).(*ast.SelectorExpr)
-	return ok && writingMethods.MatchString(method.Sel.Name) && t.isConsoleOrMemory(method.X)
-}
-
-func (t *translator) isConsoleOrMemory(writer ast.Expr) bool {
-	if selector, ok := ast.Unparen(writer).(*ast.SelectorExpr); ok {
-		if v, ok := t.info.Uses[selector.Sel].(*types.Var); ok && isGlobal(v) && v.Pkg().Path() == "os" {
-			return v.Name() == "Stdout" || v.Name() == "Stderr"
-		}
-	}
-	return memoryWriters.MatchString(types.TypeString(t.info.TypeOf(writer), nil))
-}
-
-func errorResults(result types.Type) (positions []Int) {
-	tuple, isTuple := result.(*types.Tuple)
-	if !isTuple && isError(result) {
-		return []Int{0}
-	}
-	for i := range tuple.Len() {
-		if isError(tuple.At(i).Type()) {
-			positions = append(positions, i)
-		}
-	}
-	return positions
-}
-
-// Names in a list
-
-// listNames returns a call's name, and then that name with its first argument's type, if it has them.
-func (t *translator) listNames(call *ast.CallExpr) []string {
-	callee, ok := calleeOf(call, t.info).(*types.Func)
-	if !ok {
-		return nil
-	}
-	var owner string
-	arguments := t.argumentTypes(call)
-	if method, ok := ast.Unparen(call.Fun).(*ast.SelectorExpr); ok && callee.Signature().Recv() != nil {
-		owner = typeName(t.info.TypeOf(method.X))
-		if t.info.Types[method.X].IsType() && len(arguments) > 0 {
-			arguments = arguments[1:] // It's of the form T.Method(receiver).
-		}
-	} else {
-		owner = callee.Pkg().Path()
-	}
-	if owner == "" {
-		return nil
-	}
-
-	name := owner + "." + callee.Name()
-	if len(arguments) == 0 || typeName(arguments[0]) == "" {
-		return []string{name}
-	}
-	return []string{name, name + "(" + typeName(arguments[0]) + ")"}
-}
-
-func (t *translator) argumentTypes(call *ast.CallExpr) (kinds []types.Type) {
-	for _, argument := range call.Args {
-		results, isTuple := t.info.TypeOf(argument).(*types.Tuple)
-		if !isTuple {
-			kinds = append(kinds, t.info.TypeOf(argument))
-		}
-		for i := range results.Len() {
-			kinds = append(kinds, results.At(i).Type())
-		}
-	}
-	return kinds
-}
-
-// typeName looks through one pointer, and returns "" for a type that a list can't name.
-func typeName(kind types.Type) string {
-	if pointer, ok := types.Unalias(kind).(*types.Pointer); ok {
-		kind = pointer.Elem()
-	}
-	switch kind := types.Unalias(kind).(type) {
-	case *types.Basic:
-		if kind.Kind() != types.Invalid && kind.Kind() != types.UntypedNil {
-			return types.Typ[kind.Kind()].String() // This turns byte into uint8.
-		}
-	case *types.Named:
-		declared := kind.Obj()
-		if declared.Pkg() == nil {
-			return declared.Name()
-		}
-		// A function's own type mustn't pass for the package's type of that name.
-		if isGlobal(declared) || declared.Pkg().Scope().Lookup(declared.Name()) == nil {
-			return declared.Pkg().Path() + "." + declared.Name()
-		}
-	}
-	return ""
 }
 
 // Waits
@@ -764,7 +620,7 @@ func (w *waits) atCall(call *ast.CallExpr) bool {
 	if literal, ok := ast.Unparen(call.Fun).(*ast.FuncLit); ok {
 		return w.inside(literal.Body)
 	}
-	switch callee := calleeOf(call, w.info).(type) {
+	switch callee := calls.Callee(call, w.info).(type) {
 	case *types.Builtin:
 		return callee.Name() == "close"
 	case *types.Func:
@@ -776,7 +632,7 @@ func (w *waits) atCall(call *ast.CallExpr) bool {
 			return false
 		}
 		body := w.bodyOf(callee)
-		if len(errorResults(w.info.TypeOf(call))) > 0 {
+		if len(calls.ErrorResults(w.info.TypeOf(call))) > 0 {
 			return body != nil && w.usesChannel(body)
 		}
 		return body == nil || w.inside(body)
@@ -870,7 +726,7 @@ const (
 )
 
 func standardStop(callee types.Object) (outcomes, bool) {
-	name := fullName(callee)
+	name := calls.FullName(callee)
 	if unwinds.MatchString(name) {
 		return mayPanic, true
 	}
@@ -917,7 +773,7 @@ func codeIn(files []*ast.File, info *types.Info) packageCode {
 	for _, file := range files {
 		for _, declaration := range file.Decls {
 			if f, ok := declaration.(*ast.FuncDecl); ok && f.Body != nil {
-				functions[fullName(info.Defs[f.Name])] = functionCode{f.Body, info}
+				functions[calls.FullName(info.Defs[f.Name])] = functionCode{f.Body, info}
 			}
 		}
 	}
@@ -933,9 +789,9 @@ type endings struct {
 }
 
 func (e *endings) codeOf(callee types.Object) (functionCode, bool) {
-	code, ok := e.own[fullName(callee)]
+	code, ok := e.own[calls.FullName(callee)]
 	if f, _ := callee.(*types.Func); !ok && f != nil && f.Pkg() != nil && f.Pkg() != e.helper.Pkg() {
-		code, ok = e.imported(f.Pkg().Path())[fullName(callee)]
+		code, ok = e.imported(f.Pkg().Path())[calls.FullName(callee)]
 	}
 	return code, ok
 }
@@ -970,12 +826,12 @@ func (e *endings) ofExpression(expr ast.Expr, info *types.Info) outcomes {
 	} else if literal, ok := ast.Unparen(call.Fun).(*ast.FuncLit); ok {
 		return e.ofFunction(functionCode{literal.Body, info})
 	}
-	return e.ofCallee(calleeOf(call, info))
+	return e.ofCallee(calls.Callee(call, info))
 }
 
 // canRecover takes a function value or an interface's method to be able to.
 func (e *endings) canRecover(deferred *ast.CallExpr, info *types.Info) bool {
-	callee := calleeOf(deferred, info)
+	callee := calls.Callee(deferred, info)
 	code, hasCode := e.codeOf(callee)
 	if literal, ok := ast.Unparen(deferred.Fun).(*ast.FuncLit); ok {
 		code = functionCode{literal.Body, info}
@@ -986,7 +842,7 @@ func (e *endings) canRecover(deferred *ast.CallExpr, info *types.Info) bool {
 		return !info.Types[deferred.Fun].IsBuiltin()
 	}
 	for node := range ast.Preorder(code.body) {
-		if call, ok := node.(*ast.CallExpr); ok && fullName(calleeOf(call, code.info)) == "recover" {
+		if call, ok := node.(*ast.CallExpr); ok && calls.FullName(calls.Callee(call, code.info)) == "recover" {
 			return true
 		}
 	}
@@ -1526,7 +1382,7 @@ func (t *translator) place(expr ast.Expr) Place {
 		if name.Name == "_" {
 			return PlaceBlank{}
 		}
-		if id, ok := t.variable(t.info.Defs[name]); ok && !isGlobal(t.info.Defs[name]) {
+		if id, ok := t.variable(t.info.Defs[name]); ok && !calls.IsGlobal(t.info.Defs[name]) {
 			return PlaceNewVariable{id}
 		}
 		if mention, ok := t.mention(name, false); ok {
