@@ -9,7 +9,6 @@ import (
 	"go/scanner"
 	"go/token"
 	"go/types"
-	"regexp"
 	"slices"
 	"strings"
 	"unicode"
@@ -20,11 +19,11 @@ import (
 
 type Checker struct {
 	checker  *typecheck.Checker
-	followed map[string]packageCode // each package that a helper's calls have led to, by its path
+	followed map[string]calls.PackageCode // each package that a helper's calls have led to, by its path
 }
 
 func NewChecker(tags []string) *Checker {
-	return &Checker{typecheck.New(tags), map[string]packageCode{}}
+	return &Checker{typecheck.New(tags), map[string]calls.PackageCode{}}
 }
 
 func newInfo() *types.Info {
@@ -48,8 +47,8 @@ func (c *Checker) Check(importPath string, find func(string) (*Package, error)) 
 	}
 
 	result.FilesChecked, result.IsCheckedInPart = len(pkg.Files), pkg.UsesCgo()
-	waits := newWaits(c.checker.Positions, pkg.Files, info)
-	helpers := findHelpers(pkg.Files, info, func(imported string) packageCode {
+	waits := calls.NewWaits(c.checker.Positions, pkg.Files, info)
+	helpers := calls.FindHelpers(pkg.Files, info, func(imported string) calls.PackageCode {
 		return c.importedCode(imported, finder(find))
 	})
 	for _, file := range pkg.Files {
@@ -78,10 +77,10 @@ func (c *Checker) Check(importPath string, find func(string) (*Package, error)) 
 	return result
 }
 
-func (c *Checker) importedCode(importPath string, find typecheck.Finder) packageCode {
+func (c *Checker) importedCode(importPath string, find typecheck.Finder) calls.PackageCode {
 	if _, isKnown := c.followed[importPath]; !isKnown {
 		info := newInfo()
-		c.followed[importPath] = codeIn(c.checker.CheckBodies(importPath, find, info), info)
+		c.followed[importPath] = calls.CodeIn(c.checker.CheckBodies(importPath, find, info), info)
 	}
 	return c.followed[importPath]
 }
@@ -168,9 +167,9 @@ func coveredCalls(positions *token.FileSet, file *ast.File, info *types.Info, co
 type translator struct {
 	positions *token.FileSet
 	info      *types.Info
-	waits     *waits
-	helpers   map[types.Object]outcomes // those of the declaration's own package
-	covered   map[ast.Expr]Int          // from coveredCalls
+	waits     *calls.Waits
+	helpers   calls.Helpers    // those of the declaration's own package
+	covered   map[ast.Expr]Int // from coveredCalls
 	ids       map[*types.Var]Int
 	addressed map[*ast.Ident]bool   // the mentions that take a variable's address
 	readers   map[Int]Position      // the literal that captures a variable to read it, or anyCode
@@ -381,7 +380,7 @@ func (t *translator) wait(exprs ...ast.Expr) Int {
 }
 
 // mayWait only answers for a literal's code, since no other function has outer variables.
-func (t *translator) mayWait(node ast.Node) bool { return len(t.open) > 1 && t.waits.at(node) }
+func (t *translator) mayWait(node ast.Node) bool { return len(t.open) > 1 && t.waits.At(node) }
 
 // operands returns the outermost essential expressions in exprs, from left to right.
 func (t *translator) operands(exprs ...ast.Expr) (ids []Int) {
@@ -536,15 +535,11 @@ func (t *translator) invoke(call *ast.CallExpr, literal *ast.FuncLit) Int {
 
 // stop translates a call that never returns.
 func (t *translator) stop(call *ast.CallExpr, operands []ast.Expr) (Stop, bool) {
-	callee := calls.Callee(call, t.info)
-	ending, stops := standardStop(callee)
-	if !stops {
-		ending, stops = t.helpers[callee]
-	}
+	runsDeferred, stops := t.helpers.Stops(calls.Callee(call, t.info))
 	if !stops {
 		return Stop{}, false
 	}
-	stop := Stop{At: t.at(call.Pos()), Name: quote(call.Fun), RunsDeferred: ending == mayPanic}
+	stop := Stop{At: t.at(call.Pos()), Name: quote(call.Fun), RunsDeferred: runsDeferred}
 	t.innermost().HasPanic = t.innermost().HasPanic || stop.RunsDeferred
 	if t.mayWait(call) {
 		stop.Operands = t.wait(operands...)
@@ -560,370 +555,6 @@ func (t *translator) laterCall(call *ast.CallExpr, operands []ast.Expr) Int {
 		return id
 	}
 	return t.uses(operands...)
-}
-
-// Waits
-
-// A waits knows where a package's code may wait, and so let another function's code run.
-type waits struct {
-	positions *token.FileSet
-	info      *types.Info
-	bodies    map[token.Position]*ast.BlockStmt // by where their functions' names are
-	known     map[*ast.BlockStmt]bool           // whether a body may wait
-	channels  map[*ast.BlockStmt]bool           // whether it uses a channel
-}
-
-func newWaits(positions *token.FileSet, files []*ast.File, info *types.Info) *waits {
-	w := &waits{
-		positions: positions,
-		info:      info,
-		bodies:    map[token.Position]*ast.BlockStmt{},
-		known:     map[*ast.BlockStmt]bool{},
-		channels:  map[*ast.BlockStmt]bool{},
-	}
-	for _, file := range files {
-		for _, declaration := range file.Decls {
-			if function, ok := declaration.(*ast.FuncDecl); ok {
-				w.bodies[positions.PositionFor(function.Name.Pos(), false)] = function.Body
-			}
-		}
-	}
-	return w
-}
-
-// bodyOf goes by a function's place, since package x_test may import another parse of x's files.
-func (w *waits) bodyOf(function *types.Func) *ast.BlockStmt {
-	return w.bodies[w.positions.PositionFor(function.Pos(), false)]
-}
-
-// at leaves out what the node's own parts do.
-func (w *waits) at(node ast.Node) bool {
-	switch node := node.(type) {
-	case *ast.SendStmt, *ast.SelectStmt:
-		return true
-	case *ast.UnaryExpr:
-		return node.Op == token.ARROW
-	case *ast.RangeStmt:
-		_, isGeneric := types.Unalias(w.info.TypeOf(node.X)).(*types.TypeParam)
-		return isGeneric || w.mayBeFunctionOrChannel(node.X)
-	case *ast.CallExpr:
-		return w.atCall(node)
-	}
-	return false
-}
-
-// These packages' functions are taken not to wait.
-var plainPackages = regexp.MustCompile(
-	`^(bytes|errors|fmt|log(/slog)?|os|path(/filepath)?|strconv|strings)$`)
-
-func (w *waits) atCall(call *ast.CallExpr) bool {
-	if literal, ok := ast.Unparen(call.Fun).(*ast.FuncLit); ok {
-		return w.inside(literal.Body)
-	}
-	switch callee := calls.Callee(call, w.info).(type) {
-	case *types.Builtin:
-		return callee.Name() == "close"
-	case *types.Func:
-		if slices.ContainsFunc(call.Args, w.mayBeFunctionOrChannel) {
-			return true
-		}
-		// The only method that has no package is error's.
-		if callee.Pkg() == nil || plainPackages.MatchString(callee.Pkg().Path()) {
-			return false
-		}
-		body := w.bodyOf(callee)
-		if len(calls.ErrorResults(w.info.TypeOf(call))) > 0 {
-			return body != nil && w.usesChannel(body)
-		}
-		return body == nil || w.inside(body)
-	}
-	return !w.info.Types[call.Fun].IsType()
-}
-
-func (w *waits) inside(body *ast.BlockStmt) bool {
-	if _, isKnown := w.known[body]; !isKnown {
-		w.known[body] = true // A function that calls itself is taken to wait.
-		for node := range ast.Preorder(body) {
-			if w.at(node) {
-				return true
-			}
-		}
-		w.known[body] = false
-	}
-	return w.known[body]
-}
-
-// usesChannel also looks in each function of the package that body calls, however indirectly.
-func (w *waits) usesChannel(body *ast.BlockStmt) bool {
-	seen, pending := map[*ast.BlockStmt]bool{nil: true, body: true}, []*ast.BlockStmt{body}
-	for done := 0; done < len(pending); done++ {
-		if uses, isKnown := w.channels[pending[done]]; uses {
-			w.channels[body] = true
-			return true
-		} else if isKnown {
-			continue
-		}
-		for node := range ast.Preorder(pending[done]) {
-			expr, _ := node.(ast.Expr)
-			if kind := w.info.Types[expr].Type; kind != nil {
-				if _, isChannel := kind.Underlying().(*types.Chan); isChannel {
-					w.channels[body] = true
-					return true
-				}
-			}
-			name, _ := node.(*ast.Ident)
-			if function, ok := w.info.Uses[name].(*types.Func); ok {
-				if next := w.bodyOf(function); !seen[next] {
-					seen[next], pending = true, append(pending, next)
-				}
-			}
-		}
-	}
-	for _, searched := range pending {
-		w.channels[searched] = false
-	}
-	return false
-}
-
-func (w *waits) mayBeFunctionOrChannel(expr ast.Expr) bool {
-	kind := w.info.TypeOf(expr)
-	if kind == nil {
-		return true
-	}
-	switch kind.Underlying().(type) {
-	case *types.Signature, *types.Chan:
-		return true
-	}
-	return false
-}
-
-// Calls that never return
-
-// These match the full names of the standard ones.
-var (
-	exits   = regexp.MustCompile(`^((os|syscall)\.Exit|(log|\(\*log\.Logger\))\.Fatal(f|ln)?)$`)
-	unwinds = regexp.MustCompile(`^(panic|runtime\.Goexit|(log|\(\*log\.Logger\))\.Panic(f|ln)?|` +
-		`\(\*?testing\.(common|TB)\)\.(Fatalf?|FailNow|Skipf?|SkipNow))$`)
-)
-
-var (
-	helperNames = regexp.MustCompile(`^([Dd]ie|[Ff]atalf?)$`)
-
-	// A helper's call is taken to exit if it has one of these names, and no code to follow.
-	exitNames = regexp.MustCompile(`(?i)^(os)?(die|exit|fatal)(f|ln|fn|func)?$`)
-)
-
-// outcomes is the set of ways in which a statement or a call may end.
-type outcomes uint8
-
-const (
-	goesOn outcomes = 1 << iota // to the next statement
-	mayBreak
-	mayReturn
-	mayExit
-	mayPanic   // or end in another way that runs the deferred calls
-	mayRecover // It has deferred a call that could.
-)
-
-func standardStop(callee types.Object) (outcomes, bool) {
-	name := calls.FullName(callee)
-	if unwinds.MatchString(name) {
-		return mayPanic, true
-	}
-	return mayExit, exits.MatchString(name)
-}
-
-// findHelpers returns the helpers that never return, by the name of their package, since files may
-// hold both x and x_test. One that can return is left out, or the code after its calls would be lost.
-func findHelpers(
-	files []*ast.File, info *types.Info, imported func(importPath string) packageCode,
-) map[string]map[types.Object]outcomes {
-	own, helpers := codeIn(files, info), map[string]map[types.Object]outcomes{}
-	for _, file := range files {
-		if helpers[file.Name.Name] == nil {
-			helpers[file.Name.Name] = map[types.Object]outcomes{}
-		}
-		for _, declaration := range file.Decls {
-			f, ok := declaration.(*ast.FuncDecl)
-			if !ok || f.Recv != nil || !helperNames.MatchString(f.Name.Name) {
-				continue
-			}
-			// Each search starts afresh, since a cycle of calls is cut where it's entered.
-			helper := info.Defs[f.Name]
-			search := endings{helper, own, imported, map[*ast.BlockStmt]outcomes{}}
-			if found := search.ofCallee(helper); found&goesOn == 0 {
-				helpers[file.Name.Name][helper] = found
-			}
-		}
-	}
-	return helpers
-}
-
-// A functionCode is a function's body, with its package's types.
-type functionCode struct {
-	body *ast.BlockStmt
-	info *types.Info
-}
-
-// A packageCode has each function and method that has a body, by its full name.
-type packageCode map[string]functionCode
-
-func codeIn(files []*ast.File, info *types.Info) packageCode {
-	functions := packageCode{}
-	for _, file := range files {
-		for _, declaration := range file.Decls {
-			if f, ok := declaration.(*ast.FuncDecl); ok && f.Body != nil {
-				functions[calls.FullName(info.Defs[f.Name])] = functionCode{f.Body, info}
-			}
-		}
-	}
-	return functions
-}
-
-// An endings works out how a helper's code may end. Where it's unsure, that code goes on.
-type endings struct {
-	helper   types.Object
-	own      packageCode
-	imported func(importPath string) packageCode
-	known    map[*ast.BlockStmt]outcomes
-}
-
-func (e *endings) codeOf(callee types.Object) (functionCode, bool) {
-	code, ok := e.own[calls.FullName(callee)]
-	if f, _ := callee.(*types.Func); !ok && f != nil && f.Pkg() != nil && f.Pkg() != e.helper.Pkg() {
-		code, ok = e.imported(f.Pkg().Path())[calls.FullName(callee)]
-	}
-	return code, ok
-}
-
-func (e *endings) ofCallee(callee types.Object) outcomes {
-	if found, ok := standardStop(callee); ok {
-		return found
-	} else if code, ok := e.codeOf(callee); ok {
-		return e.ofFunction(code)
-	} else if callee != nil && exitNames.MatchString(callee.Name()) {
-		return mayExit
-	}
-	return goesOn
-}
-
-func (e *endings) ofFunction(code functionCode) outcomes {
-	if _, isKnown := e.known[code.body]; !isKnown {
-		e.known[code.body] = goesOn // A function that calls itself is taken to return there.
-		found := e.ofList(code.body.List, code.info)
-		if found&mayReturn != 0 || found&mayPanic != 0 && found&mayRecover != 0 {
-			found |= goesOn
-		}
-		e.known[code.body] = found & (goesOn | mayExit | mayPanic)
-	}
-	return e.known[code.body]
-}
-
-func (e *endings) ofExpression(expr ast.Expr, info *types.Info) outcomes {
-	call, ok := ast.Unparen(expr).(*ast.CallExpr)
-	if !ok {
-		return goesOn
-	} else if literal, ok := ast.Unparen(call.Fun).(*ast.FuncLit); ok {
-		return e.ofFunction(functionCode{literal.Body, info})
-	}
-	return e.ofCallee(calls.Callee(call, info))
-}
-
-// canRecover takes a function value or an interface's method to be able to.
-func (e *endings) canRecover(deferred *ast.CallExpr, info *types.Info) bool {
-	callee := calls.Callee(deferred, info)
-	code, hasCode := e.codeOf(callee)
-	if literal, ok := ast.Unparen(deferred.Fun).(*ast.FuncLit); ok {
-		code = functionCode{literal.Body, info}
-	} else if function, ok := callee.(*types.Func); ok && !hasCode {
-		receiver := function.Signature().Recv()
-		return receiver != nil && types.IsInterface(receiver.Type())
-	} else if !hasCode {
-		return !info.Types[deferred.Fun].IsBuiltin()
-	}
-	for node := range ast.Preorder(code.body) {
-		if call, ok := node.(*ast.CallExpr); ok && calls.FullName(calls.Callee(call, code.info)) == "recover" {
-			return true
-		}
-	}
-	return false
-}
-
-func (e *endings) ofList(statements []ast.Stmt, info *types.Info) outcomes {
-	found := goesOn
-	for _, statement := range statements {
-		// A goto may lead to any label.
-		if _, isLabeled := statement.(*ast.LabeledStmt); isLabeled || found&goesOn != 0 {
-			found = found&^goesOn | e.ofStatement(statement, info)
-		}
-	}
-	return found
-}
-
-func (e *endings) ofStatement(statement ast.Stmt, info *types.Info) outcomes {
-	switch s := statement.(type) {
-	case *ast.ExprStmt:
-		return e.ofExpression(s.X, info)
-	case *ast.ReturnStmt:
-		found := goesOn
-		if len(s.Results) == 1 {
-			found = e.ofExpression(s.Results[0], info)
-		}
-		if found&goesOn != 0 {
-			return found&^goesOn | mayReturn
-		}
-		return found
-	case *ast.DeferStmt:
-		if e.ofExpression(s.Call, info) == mayExit {
-			return mayExit // However the rest ends, the function doesn't return.
-		} else if e.canRecover(s.Call, info) {
-			return goesOn | mayRecover
-		}
-	case *ast.BranchStmt:
-		if s.Tok == token.BREAK {
-			return mayBreak
-		}
-		return 0 // The place that any other jump leads to is counted anyway.
-	case *ast.BlockStmt:
-		return e.ofList(s.List, info)
-	case *ast.LabeledStmt:
-		return e.ofStatement(s.Stmt, info)
-	case *ast.IfStmt:
-		return e.ofStatement(s.Body, info) | e.ofStatement(s.Else, info)
-	case *ast.ForStmt:
-		return breakable(e.ofStatement(s.Body, info)&^goesOn, s.Cond != nil)
-	case *ast.RangeStmt:
-		return breakable(e.ofStatement(s.Body, info), true)
-	case *ast.SwitchStmt:
-		return e.ofCases(s.Body, info)
-	case *ast.TypeSwitchStmt:
-		return e.ofCases(s.Body, info)
-	case *ast.SelectStmt:
-		var found outcomes
-		for _, clause := range s.Body.List {
-			found |= e.ofList(clause.(*ast.CommClause).Body, info)
-		}
-		return breakable(found, false)
-	}
-	return goesOn
-}
-
-func (e *endings) ofCases(cases *ast.BlockStmt, info *types.Info) outcomes {
-	found, hasDefault := outcomes(0), false
-	for _, statement := range cases.List {
-		clause := statement.(*ast.CaseClause)
-		found, hasDefault = found|e.ofList(clause.Body, info), hasDefault || clause.List == nil
-	}
-	return breakable(found, !hasDefault)
-}
-
-// breakable gives a loop's or a switch's outcomes from its body's. A break is taken to be able to
-// leave each of those that are around it.
-func breakable(body outcomes, mayBeSkipped bool) outcomes {
-	if mayBeSkipped || body&mayBreak != 0 {
-		return body | goesOn
-	}
-	return body
 }
 
 // Conditions

@@ -1,5 +1,5 @@
 // Package calls answers questions about the calls in type-checked Go code: what one calls, which of
-// its results are errors, and how a list names it.
+// its results are errors, how a list names it, whether it may wait, and whether it returns.
 package calls
 
 import (
