@@ -592,6 +592,17 @@ test "a closure may wait in a loop's head, a deferred call, or the value that it
   )
 }
 
+test "an interface's method may wait, though a method that doesn't has the same full name" {
+  sample = `
+    type T struct{}
+    func (T) Run() {}
+    func a(err error) { LOCAL; var t T; go func() { err = f(); t.Run(); err = nil }() }
+    `
+
+  expect lost(sample.replace("LOCAL", "")) == ["overwritten 3"]
+  expect lost(sample.replace("LOCAL", `type T interface{ Run() }`)).is_empty()
+}
+
 test "a closure's error is followed past the code that doesn't wait" {
   expect is_lost_by_goroutine(
     each(

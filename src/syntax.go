@@ -47,8 +47,9 @@ func (c *Checker) Check(importPath string, find func(string) (*Package, error)) 
 	}
 
 	result.FilesChecked, result.IsCheckedInPart = len(pkg.Files), pkg.UsesCgo()
-	waits := calls.NewWaits(c.checker.Positions, pkg.Files, info)
-	helpers := calls.FindHelpers(pkg.Files, info, func(imported string) calls.PackageCode {
+	own := calls.CodeIn(pkg.Files, info)
+	waits := calls.NewWaits(c.checker.Positions, info, own)
+	helpers := calls.FindHelpers(pkg.Files, info, own, func(imported string) calls.PackageCode {
 		return c.importedCode(imported, finder(find))
 	})
 	for _, file := range pkg.Files {

@@ -58,9 +58,9 @@ func (h Helpers) Stops(callee types.Object) (runsDeferred, stops bool) {
 // FindHelpers returns the helpers that never return, by the name of their package, since files may
 // hold both x and x_test. One that can return is left out, or the code after its calls would be lost.
 func FindHelpers(
-	files []*ast.File, info *types.Info, imported func(importPath string) PackageCode,
+	files []*ast.File, info *types.Info, own PackageCode, imported func(importPath string) PackageCode,
 ) map[string]Helpers {
-	own, helpers := CodeIn(files, info), map[string]Helpers{}
+	helpers := map[string]Helpers{}
 	for _, file := range files {
 		if helpers[file.Name.Name] == nil {
 			helpers[file.Name.Name] = Helpers{}
@@ -79,27 +79,6 @@ func FindHelpers(
 		}
 	}
 	return helpers
-}
-
-// A functionCode is a function's body, with its package's types.
-type functionCode struct {
-	body *ast.BlockStmt
-	info *types.Info
-}
-
-// A PackageCode has each function and method that has a body, by its full name.
-type PackageCode map[string]functionCode
-
-func CodeIn(files []*ast.File, info *types.Info) PackageCode {
-	functions := PackageCode{}
-	for _, file := range files {
-		for _, declaration := range file.Decls {
-			if f, ok := declaration.(*ast.FuncDecl); ok && f.Body != nil {
-				functions[FullName(info.Defs[f.Name])] = functionCode{f.Body, info}
-			}
-		}
-	}
-	return functions
 }
 
 // An endings works out how a helper's code may end. Where it's unsure, that code goes on.
@@ -146,7 +125,7 @@ func (e *endings) ofExpression(expr ast.Expr, info *types.Info) outcomes {
 	if !ok {
 		return goesOn
 	} else if literal, ok := ast.Unparen(call.Fun).(*ast.FuncLit); ok {
-		return e.ofFunction(functionCode{literal.Body, info})
+		return e.ofFunction(functionCode{body: literal.Body, info: info})
 	}
 	return e.ofCallee(Callee(call, info))
 }
@@ -156,7 +135,7 @@ func (e *endings) canRecover(deferred *ast.CallExpr, info *types.Info) bool {
 	callee := Callee(deferred, info)
 	code, hasCode := e.codeOf(callee)
 	if literal, ok := ast.Unparen(deferred.Fun).(*ast.FuncLit); ok {
-		code = functionCode{literal.Body, info}
+		code = functionCode{body: literal.Body, info: info}
 	} else if function, ok := callee.(*types.Func); ok && !hasCode {
 		receiver := function.Signature().Recv()
 		return receiver != nil && types.IsInterface(receiver.Type())

@@ -12,32 +12,29 @@ import (
 type Waits struct {
 	positions *token.FileSet
 	info      *types.Info
-	bodies    map[token.Position]*ast.BlockStmt // by where their functions' names are
-	known     map[*ast.BlockStmt]bool           // whether a body may wait
-	channels  map[*ast.BlockStmt]bool           // whether it uses a channel
+	own       PackageCode
+	known     map[*ast.BlockStmt]bool // whether a body may wait
+	channels  map[*ast.BlockStmt]bool // whether it uses a channel
 }
 
-func NewWaits(positions *token.FileSet, files []*ast.File, info *types.Info) *Waits {
-	w := &Waits{
+func NewWaits(positions *token.FileSet, info *types.Info, own PackageCode) *Waits {
+	return &Waits{
 		positions: positions,
 		info:      info,
-		bodies:    map[token.Position]*ast.BlockStmt{},
+		own:       own,
 		known:     map[*ast.BlockStmt]bool{},
 		channels:  map[*ast.BlockStmt]bool{},
 	}
-	for _, file := range files {
-		for _, declaration := range file.Decls {
-			if function, ok := declaration.(*ast.FuncDecl); ok {
-				w.bodies[positions.PositionFor(function.Name.Pos(), false)] = function.Body
-			}
-		}
-	}
-	return w
 }
 
-// bodyOf goes by a function's place, since package x_test may import another parse of x's files.
+// bodyOf returns nil unless function is one of the package's own. Another can share a full name with
+// one of those, as the method of an interface that's declared inside a function can.
 func (w *Waits) bodyOf(function *types.Func) *ast.BlockStmt {
-	return w.bodies[w.positions.PositionFor(function.Pos(), false)]
+	code, ok := w.own[FullName(function)]
+	if !ok || w.positions.PositionFor(code.namePos, false) != w.positions.PositionFor(function.Pos(), false) {
+		return nil
+	}
+	return code.body
 }
 
 // At says whether a node may wait, and leaves out what the node's own parts do.
