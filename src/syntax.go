@@ -1,21 +1,24 @@
 // The Go side of syntax.stet. stet adds its types and a main function to this package.
+//
+// It builds this one file as the package, so no other Go file can name the types of tree.stet. That's
+// why the translator is here, after the port. What needs none of them is in the packages it imports.
 package main
 
 import (
-	"bytes"
 	"fmt"
 	"go/ast"
 	"go/constant"
-	"go/scanner"
 	"go/token"
 	"go/types"
 	"slices"
 	"strings"
-	"unicode"
 
 	"errtrack/src/calls"
+	"errtrack/src/commentscan"
 	"errtrack/src/typecheck"
 )
+
+// The port
 
 type Checker struct {
 	checker  *typecheck.Checker
@@ -47,31 +50,26 @@ func (c *Checker) Check(importPath string, find func(string) (*Package, error)) 
 	}
 
 	result.FilesChecked, result.IsCheckedInPart = len(pkg.Files), pkg.UsesCgo()
-	own := calls.CodeIn(pkg.Files, info)
-	waits := calls.NewWaits(c.checker.Positions, info, own)
+	positions, own := c.checker.Positions, calls.CodeIn(pkg.Files, info)
+	waits := calls.NewWaits(positions, info, own)
 	helpers := calls.FindHelpers(pkg.Files, info, own, func(imported string) calls.PackageCode {
 		return c.importedCode(imported, finder(find))
 	})
 	for _, file := range pkg.Files {
-		comments := findComments(c.checker.Positions.File(file.Pos()).Name(), pkg.Contents[file])
-		result.Comments = append(result.Comments, comments...)
-		covered := coveredCalls(c.checker.Positions, file, info, comments)
+		comments := commentscan.Find(positions.File(file.Pos()).Name(), pkg.Contents[file])
+		for _, comment := range comments {
+			result.Comments = append(result.Comments, translateComment(comment))
+		}
+		facts := fileFacts{
+			positions: positions,
+			info:      info,
+			waits:     waits,
+			helpers:   helpers[file.Name.Name],
+			covered:   commentscan.CoveredCalls(positions, file, info, comments),
+		}
 		for _, declaration := range file.Decls {
-			t := translator{
-				positions: c.checker.Positions,
-				info:      info,
-				waits:     waits,
-				helpers:   helpers[file.Name.Name],
-				covered:   covered,
-				ids:       map[*types.Var]Int{},
-				addressed: map[*ast.Ident]bool{},
-				readers:   map[Int]Position{},
-				recovered: map[types.Object]bool{},
-			}
-			t.declaration(declaration)
-			t.findUnwatched()
-			if len(t.out.Code.Functions) > 0 {
-				result.Declarations = append(result.Declarations, t.out)
+			if translated := translate(declaration, facts); len(translated.Code.Functions) > 0 {
+				result.Declarations = append(result.Declarations, translated)
 			}
 		}
 	}
@@ -104,73 +102,41 @@ func oneLine(text string) string {
 	return strings.Join(strings.Fields(strings.ToValidUTF8(text, "\uFFFD")), " ")
 }
 
-const acceptWord = "errtrack:accept"
+// The translator
 
-// findComments goes by a file's tokens, since its tree doesn't say whether code precedes a comment.
-func findComments(name string, contents []byte) (comments []Comment) {
-	if !bytes.Contains(contents, []byte(acceptWord)) {
-		return nil
+func translateComment(comment commentscan.Comment) Comment {
+	return Comment{
+		At:     Position{Line: comment.At.Line, Column: comment.At.Column},
+		Covers: Line{File: comment.At.Filename, Number: comment.Covers},
+		Reason: comment.Reason,
 	}
-	file := token.NewFileSet().AddFile(name, -1, len(contents))
-	var tokens scanner.Scanner
-	tokens.Init(file, contents, nil, scanner.ScanComments)
-	lastCodeLine := 0
-	for pos, kind, text := tokens.Scan(); kind != token.EOF; pos, kind, text = tokens.Scan() {
-		position := file.PositionFor(pos, false)
-		if kind != token.COMMENT {
-			if text != "\n" { // That's a semicolon which the scanner added.
-				lastCodeLine = position.Line + strings.Count(text, "\n")
-			}
-		} else if reason, ok := reasonIn(text); ok {
-			at := Position{Line: position.Line, Column: position.Column}
-			covers := Line{File: name, Number: at.Line}
-			if lastCodeLine < at.Line {
-				covers.Number++
-			}
-			comments = append(comments, Comment{At: at, Covers: covers, Reason: reason})
-		}
-	}
-	return comments
 }
 
-// reasonIn also says whether the comment is one of errtrack's.
-func reasonIn(comment string) (string, bool) {
-	rest, ok := strings.CutPrefix(strings.TrimLeft(strings.TrimPrefix(comment, "//"), " "), acceptWord)
-	endsWord := rest == "" || strings.IndexFunc(rest, unicode.IsSpace) == 0
-	return strings.TrimFunc(rest, isBlank), ok && endsWord
-}
-
-// isBlank includes the characters that have no width, as Stet's is_blank does for a list's reasons.
-func isBlank(r rune) bool {
-	return unicode.IsSpace(r) || strings.ContainsRune("\u200b\u200c\u200d\u2060", r)
-}
-
-// coveredCalls returns the line of each call that a comment covers, by what the call calls.
-func coveredCalls(positions *token.FileSet, file *ast.File, info *types.Info, comments []Comment) map[ast.Expr]Int {
-	if len(comments) == 0 {
-		return nil
-	}
-	isCovered, calls := map[Int]bool{}, map[ast.Expr]Int{}
-	for _, comment := range comments {
-		isCovered[comment.Covers.Number] = true
-	}
-	for node := range ast.Preorder(file) {
-		if call, ok := node.(*ast.CallExpr); ok && !info.Types[call.Fun].IsType() {
-			if line := positions.PositionFor(call.Pos(), false).Line; isCovered[line] {
-				calls[ast.Unparen(call.Fun)] = line
-			}
-		}
-	}
-	return calls
-}
-
-// A translator turns one top-level declaration into the form that tree.stet describes.
-type translator struct {
+// fileFacts has what's known of a file before its declarations are translated.
+type fileFacts struct {
 	positions *token.FileSet
 	info      *types.Info
 	waits     *calls.Waits
-	helpers   calls.Helpers    // those of the declaration's own package
-	covered   map[ast.Expr]Int // from coveredCalls
+	helpers   calls.Helpers    // those of the file's own package
+	covered   map[ast.Expr]Int // from commentscan.CoveredCalls
+}
+
+// translate turns one top-level declaration into the form that tree.stet describes.
+func translate(declaration ast.Decl, facts fileFacts) Declaration {
+	t := translator{
+		fileFacts: facts,
+		ids:       map[*types.Var]Int{},
+		addressed: map[*ast.Ident]bool{},
+		readers:   map[Int]Position{},
+		recovered: map[types.Object]bool{},
+	}
+	t.declaration(declaration)
+	t.findUnwatched()
+	return t.out
+}
+
+type translator struct {
+	fileFacts
 	ids       map[*types.Var]Int
 	addressed map[*ast.Ident]bool   // the mentions that take a variable's address
 	readers   map[Int]Position      // the literal that captures a variable to read it, or anyCode
