@@ -6,13 +6,13 @@ import ./flow { Node, NodeId, Slot, Store }
 import ./graph { Discard, Event, Graph, Origin, Step, Write, is_faithful }
 import ./overwrites { Overwrites }
 import ./tree {
-  Assignment, Block, Code, ConditionId, Defer, Destination, ExpressionId, Function, FunctionId,
-  Jump, Loop, Position, StatementId, Stop, Switch, Target, Test, VariableId,
+  Assignment, Block, Capture, Code, ConditionId, Defer, Destination, ExpressionId, Function,
+  FunctionId, Jump, Loop, Position, StatementId, Stop, Switch, Target, Test, VariableId,
 }
 
 type Builder {
   code: read Code,
-  overwrites: read Map<FunctionId, Overwrites>,  // for each deferred literal that's uncertain
+  uncertain: read Map<FunctionId, Effects>,  // from find_uncertain
   draft: Draft,
   open: List<NodeId> = [],  // Control goes from each of these to the next node that's added.
   slot_count: Size,
@@ -66,19 +66,19 @@ data Breakable {
 
 pub fn build(code: Code, variable_count: Size) -> List<Graph> {
   var graphs = List<Graph>(), inlined = Set<FunctionId>()
-  overwrites = find_overwrites(code, variable_count)
+  uncertain = find_uncertain(code, variable_count)
 
   // Backwards, a function comes before the literals in it, so it's known which ones it took in.
   for id, function in reverse code.functions {
     if inlined.has(id) { continue }
     var builder = Builder {
       code,
-      overwrites,
+      uncertain,
       draft: Draft { function: function.name, variable_count },
       slot_count: variable_count,
       frame: Frame { function: id },
       outer: function.unwatched,
-      gaps: Gaps { assignments: overwrites.get(id)?.spared else Set() },
+      gaps: Gaps { assignments: uncertain.get(id)?.overwrites.spared else Set() },
     }
 
     graphs.push(builder.graph())

@@ -161,15 +161,20 @@ pub fn Graph.nodes_after(self, starts: [NodeId], may_pass: fn(NodeId) -> Bool) -
   reached
 }
 
-// Marks an error as passed on when it's stored in a variable that a closure or a pointer may be
-// watching, since the graph can't show when they read it.
-fn Graph.pass_on_shared_errors(edit self) {
+// Returns the nodes that let a closure or a pointer see each variable, if any do.
+pub fn Graph.shares(self) -> Map<VariableId, List<NodeId>> {
   var shares = Map<VariableId, List<NodeId>>()
   for id, step in @steps {
     if step.event is :shares(variable) { shares.get_or_insert(variable, []).push(id) }
   }
 
-  for variable, starts in shares {
+  shares
+}
+
+// Marks an error as passed on when it's stored in a variable that a closure or a pointer may be
+// watching, since the graph can't show when they read it.
+fn Graph.pass_on_shared_errors(edit self) {
+  for variable, starts in @shares() {
     // When its scope is entered again, it's a new variable that nothing has seen yet.
     watched = @nodes_after(starts, id => not @ends_scope_of(id, variable))
     for id in watched {

@@ -7,7 +7,6 @@ import ./tree { Position, VariableId }
 pub data Overwrites {
   variables: List<VariableId> = [],  // Each path through it assigns to these before it reads them.
   spared: Set<Position> = Set(),     // the assignments under a flag that aren't taken to overwrite
-  shared: Set<VariableId> = Set(),   // It may leave a closure or a pointer that can read these.
 }
 
 fn assigns(event: Event, variable: VariableId) -> Bool {
@@ -66,10 +65,6 @@ fn places_with_flags(graph: Graph, value: Bool) -> Set<Position> {
 // `graph` is the literal's own, in which each of `assigned` is followed as if it were local.
 pub fn Overwrites.of(graph: Graph, assigned: [VariableId]) -> Overwrites {
   var found = Overwrites {}
-  for step in graph.steps {
-    if step.event is :shares(variable) { found.shared.add(variable) }
-  }
-
   unflagged = places_with_flags(graph, true).intersection(places_with_flags(graph, false))
   flag_tests = List
     .filled_by(graph.steps.size, id => NodeId(id))
