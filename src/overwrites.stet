@@ -62,6 +62,18 @@ fn places_with_flags(graph: Graph, value: Bool) -> Set<Position> {
   Set.of(reached.map(id => graph.steps[id].at))
 }
 
+// Returns the assignments to `variable` that come next after a flag's test, if some answer to that
+// test can save the error, whichever code stored it.
+fn decided_by_flags(
+  graph: Graph,
+  flag_tests: [NodeId],
+  can_survive: Set<NodeId>,
+  variable: VariableId,
+) -> Set<Position> {
+  deciding = Set.of(flag_tests.filter(id => can_survive.has(id)).map(id => graph.steps[id].at))
+  next_assignments(graph, flag_tests.filter(id => deciding.has(graph.steps[id].at)), variable)
+}
+
 // `graph` is the literal's own, in which each of `assigned` is followed as if it were local.
 pub fn Overwrites.of(graph: Graph, assigned: [VariableId]) -> Overwrites {
   var found = Overwrites {}
@@ -70,18 +82,25 @@ pub fn Overwrites.of(graph: Graph, assigned: [VariableId]) -> Overwrites {
     .filled_by(graph.steps.size, id => NodeId(id))
     .filter(id => flag_value(graph.steps[id].event) is not none)
   for variable in assigned {
-    // Some answer to each of these tests can save an error, whichever code stored it.
     can_survive = survivors(graph, variable)
-    deciding = Set.of(flag_tests.filter(id => can_survive.has(id)).map(id => graph.steps[id].at))
-    starts = flag_tests.filter(id => deciding.has(graph.steps[id].at))
-    var spared = next_assignments(graph, starts, variable)
+    var spared = decided_by_flags(graph, flag_tests, can_survive, variable)
 
+    // An error from before the literal is lost at one of these, if no path lets it survive.
     first = next_assignments(graph, [0], variable)
     if not first.is_empty() and not can_survive.has(0) {
       found.variables.push(variable)
-      spared = if first.has_any(unflagged) { spared.union(first) } else { spared.difference(first) }
+      if first.has_any(unflagged) {
+        // The loss is reported at those that no flag guards, so the rest are spared, as the first
+        // is in `if flag { err = nil }; err = nil`.
+        spared = spared.union(first)
+      } else {
+        // A flag guards each, as in `if flag { err = nil } else { err = nil }`. The loss is still
+        // certain, and sparing them would leave nowhere to report it.
+        spared = spared.difference(first)
+      }
     }
 
+    // An assignment that no flag guards is never spared.
     found.spared.add_all(spared.difference(unflagged))
   }
 
