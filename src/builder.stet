@@ -295,13 +295,6 @@ fn Builder.decide(edit self, id: ConditionId) -> List<NodeId> {
       @answer(leaf, true)
       when_false
     }
-    :flag_case(asked) => {
-      fork = copy @open
-      @add(asked.at, :finds_flag(not asked.is_set_when))
-      when_false = replace(edit @open, fork)
-      @add(asked.at, :finds_flag(asked.is_set_when))
-      when_false
-    }
     :constant(value) => if value { [] } else { replace(edit @open, []) }
     :negation(inner) => {
       when_true = @decide(inner)

@@ -30,11 +30,12 @@ table describe_discard(how: Discard) -> Str {
   :launched => "the go statement throws the result away"
 }
 
-fn describe_answer(question: Question, answer: Bool) -> Text {
+fn describe_answer(question: Question, answer: Bool) -> Text? {
   match question {
     :is_true(condition) => "`{condition}` is {answer}"
     :has_item(items) if answer => "the range over `{items}` takes an item"
     :has_item(items) => "the range over `{items}` has no more items"
+    :matches_case => none
   }
 }
 
@@ -290,8 +291,10 @@ pub spec fn has_ends_of(graph: Graph, path: [NodeId], finding: Finding) -> Bool 
   ends_of(graph, path).0 == finding.call.at and ends_of(graph, path).1 == finding.loss.at
 }
 
+// A switch's choice is the clause that it takes, and not the test of its flag that leads there.
 pub spec fn is_turn(event: Event) -> Bool {
-  event is :answers(_, _) | :takes_clause(_) | :takes_no_clause | :jumps(_) | :repeats
+  if event is :answers(asked, _) { return asked.question is not :matches_case }
+  event is :takes_clause(_) | :takes_no_clause | :jumps(_) | :repeats
 }
 
 // Whether `remarks` are about some of the nodes `ids`, in order, and leave out no choice or jump.

@@ -75,7 +75,6 @@ pub type Event =
   | assigns(VariableId, Write)
   | discards(Discard)
   | answers(Test, Bool)
-  | finds_flag(Bool)  // A switch goes this way if the flag that it's on has this value.
   | takes_clause(Text)
   | takes_no_clause
   | blocks_forever

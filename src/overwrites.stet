@@ -19,11 +19,9 @@ fn follows_panic(event: Event) -> Bool {
 
 // Returns the value that a flag has on this path, if the event is an answer to a test of one.
 fn flag_value(event: Event) -> Bool? {
-  match event {
-    :answers(asked, answer) if asked.subject is :flag(is_set_when) => answer == is_set_when
-    :finds_flag(value) => value
-    else => none
-  }
+  :answers(asked, answer) = event else return none
+  :flag(is_set_when) = asked.subject else return none
+  answer == is_set_when
 }
 
 // Returns the nodes that control can reach from `starts` without passing a barrier. A path that

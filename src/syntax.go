@@ -783,13 +783,16 @@ func (t *translator) clause(whole ast.Stmt, exprs []ast.Expr, body []ast.Stmt) C
 
 func (t *translator) valueSwitch(s *ast.SwitchStmt, label *string) []Statement {
 	setup := t.statements(s.Init)
-	varies := func(expr ast.Expr) bool { return t.constant(expr) == nil }
-	tagVaries := s.Tag != nil && varies(s.Tag)
+	tagVaries := s.Tag != nil && t.varies(s.Tag)
 	if tagVaries {
 		setup = append(setup, t.evaluate(s.Tag))
 	}
+	flag, isOnFlag := t.flagSwitch(s)
+	if isOnFlag {
+		t.innermost().MayDetectPanic = true
+	}
 	matchesTag := func(value ast.Expr) Int { return t.matches(value, s.Tag) }
-	matchesFlag := t.flagCases(s.Tag)
+	matchesFlag := func(value ast.Expr) Int { return t.matchesFlag(value, flag) }
 	choice := Switch{Label: label, At: t.at(s.Pos())}
 	for _, statement := range s.Body.List {
 		c := statement.(*ast.CaseClause)
@@ -798,7 +801,7 @@ func (t *translator) valueSwitch(s *ast.SwitchStmt, label *string) []Statement {
 		case len(c.List) == 0: // It's the default.
 		case !tagVaries:
 			clause.Guard = GuardHolds{t.anyOf(c.List, matchesTag)}
-		case matchesFlag != nil && !slices.ContainsFunc(c.List, varies):
+		case isOnFlag && t.isConstantCase(c):
 			clause.Guard = GuardHolds{t.anyOf(c.List, matchesFlag)}
 		default:
 			clause.Guard = GuardMayMatch{t.values(c.List)}
@@ -808,24 +811,48 @@ func (t *translator) valueSwitch(s *ast.SwitchStmt, label *string) []Statement {
 	return t.scoped(s, setup, StatementChoose{choice})
 }
 
-// flagCases returns nil unless a switch's tag tests a flag. What it returns gives the condition for
-// each constant case in turn. Only the first is a test, since the flag then has its other value.
-func (t *translator) flagCases(tag ast.Expr) func(ast.Expr) Int {
-	isSetWhen, ok := t.flagTest(tag)
-	if !ok || !isBoolean(t.info.TypeOf(tag)) {
-		return nil
+func (t *translator) varies(expr ast.Expr) bool { return t.constant(expr) == nil }
+
+func (t *translator) isConstantCase(c *ast.CaseClause) bool {
+	return len(c.List) > 0 && !slices.ContainsFunc(c.List, t.varies)
+}
+
+// A flagSwitch is a switch whose tag tests an outer flag.
+type flagSwitch struct {
+	at        Position // of the tag
+	isSetWhen bool     // as flagTest gives it for the tag
+	first     ast.Expr // the first value of its first constant case, if it has one
+}
+
+func (t *translator) flagSwitch(s *ast.SwitchStmt) (flagSwitch, bool) {
+	isSetWhen, ok := t.flagTest(s.Tag)
+	if !ok || !isBoolean(t.info.TypeOf(s.Tag)) {
+		return flagSwitch{}, false
 	}
-	t.innermost().MayDetectPanic = true
-	var first *bool
-	return func(expr ast.Expr) Int {
-		value, _ := t.truth(expr)
-		if first != nil {
-			return add[Condition](&t.out.Code.Conditions, ConditionConstant{value != *first})
+	flag := flagSwitch{at: t.at(s.Tag.Pos()), isSetWhen: isSetWhen}
+	for _, statement := range s.Body.List {
+		if c := statement.(*ast.CaseClause); t.isConstantCase(c) {
+			flag.first = c.List[0]
+			break
 		}
-		first = &value
-		asked := FlagCase{At: t.at(tag.Pos()), IsSetWhen: value == isSetWhen}
-		return add[Condition](&t.out.Code.Conditions, ConditionFlagCase{asked})
 	}
+	return flag, true
+}
+
+// matchesFlag returns the condition for one value of a constant case. Only the switch's first is a
+// test, since the tag has the other value on any path that gets past it.
+func (t *translator) matchesFlag(value ast.Expr, flag flagSwitch) Int {
+	firstTruth, _ := t.truth(flag.first)
+	if value != flag.first {
+		truth, _ := t.truth(value)
+		return add[Condition](&t.out.Code.Conditions, ConditionConstant{truth != firstTruth})
+	}
+	return add[Condition](&t.out.Code.Conditions, ConditionLeaf{Test{
+		At:       flag.at,
+		Question: QuestionMatchesCase{},
+		Operand:  t.uses(),
+		Subject:  SubjectFlag{firstTruth == flag.isSetWhen},
+	}})
 }
 
 // isBoolean includes a type parameter that only allows such types, and leaves out interfaces.

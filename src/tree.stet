@@ -83,7 +83,6 @@ pub data Call {
 
 pub type Condition =
   | leaf(Test)
-  | flag_case(FlagCase)
   | constant(Bool)
   | negation(ConditionId)
   | both(ConditionId, ConditionId)
@@ -100,14 +99,14 @@ pub data Test {
 // A test may be of an enclosing function's flag, or may compare what recover gave with nil.
 pub type Subject = flag(is_set_when: Bool) | panic(has_panicked_when: Bool) | other
 
-// Whether a switch on such a flag matches a constant. A path shows the clause, and not this.
-pub data FlagCase { at: Position, is_set_when: Bool }
-
 // A test of the form `err == nil` or `err != nil`, with nil on either side.
 pub data NilCheck { variable: VariableId, is_nil_when: Bool }
 
 // What a test asks, with the source that the report quotes.
-pub type Question = is_true(Text) | has_item(Text)
+pub type Question =
+  | is_true(Text)
+  | has_item(Text)
+  | matches_case  // of a switch on a flag. A path shows the clause that's taken, and not this.
 
 pub type Statement =
   | evaluate(ExpressionId)  // Its value is dropped.
