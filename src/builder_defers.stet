@@ -169,10 +169,11 @@ fn Builder.inline_deferred(edit self, literal: FunctionId, usage: Usage, at: Pos
 
 // Uncertain literals
 
-// What a literal does once it has detected a panic doesn't happen on a return, but the graph would
-// show a path from one to the other. So such a literal is only followed for what it's sure to do.
+// What a literal does once recover or a flag has shown a failure doesn't happen on every return,
+// but the graph would show a path from each. So such a literal is only followed for what it's sure
+// to do.
 fn is_uncertain(literal: Function) -> Bool {
-  literal.may_detect_panic or not literal.results.is_empty()
+  literal.recovers_or_tests_flag or not literal.results.is_empty()
 }
 
 // What an uncertain literal does to the variables around it, as its own graph shows.

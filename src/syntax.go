@@ -454,7 +454,7 @@ func (t *translator) calleeName(call *ast.CallExpr) string {
 
 func (t *translator) call(expr *ast.CallExpr, operands []ast.Expr) (Int, bool) {
 	if t.calleeName(expr) == "recover" {
-		t.innermost().MayDetectPanic = true
+		t.innermost().RecoversOrTestsFlag = true
 	}
 	callee := t.info.Types[expr.Fun]
 	if callee.IsType() && calls.IsError(callee.Type) && len(expr.Args) == 1 {
@@ -492,7 +492,7 @@ func (t *translator) invoke(call *ast.CallExpr, literal *ast.FuncLit) Int {
 	id := t.literal(literal)
 	caller, callee := t.innermost(), t.out.Code.Functions[id]
 	caller.HasPanic = caller.HasPanic || callee.HasPanic
-	caller.MayDetectPanic = caller.MayDetectPanic || callee.MayDetectPanic
+	caller.RecoversOrTestsFlag = caller.RecoversOrTestsFlag || callee.RecoversOrTestsFlag
 	operands = append(operands, add[Expression](&t.out.Code.Expressions, ExpressionInvoked{id}))
 	if t.canFail(call) {
 		return t.failingCall(call, operands)
@@ -563,7 +563,7 @@ func (t *translator) condition(expr ast.Expr) Int {
 			Subject:  SubjectOther{},
 		}
 		if isSetWhen, ok := t.flagTest(expr); ok {
-			t.innermost().MayDetectPanic, test.Subject = true, SubjectFlag{isSetWhen}
+			t.innermost().RecoversOrTestsFlag, test.Subject = true, SubjectFlag{isSetWhen}
 		} else if tested := t.comparedWithNil(binary); t.isRecovered(tested) {
 			test.Subject = SubjectPanic{binary.Op == token.NEQ}
 		} else if mention, ok := t.mention(tested, true); ok {
@@ -789,7 +789,7 @@ func (t *translator) valueSwitch(s *ast.SwitchStmt, label *string) []Statement {
 	}
 	flag, isOnFlag := t.flagSwitch(s)
 	if isOnFlag {
-		t.innermost().MayDetectPanic = true
+		t.innermost().RecoversOrTestsFlag = true
 	}
 	matchesTag := func(value ast.Expr) Int { return t.matches(value, s.Tag) }
 	matchesFlag := func(value ast.Expr) Int { return t.matchesFlag(value, flag) }

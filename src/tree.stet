@@ -46,7 +46,7 @@ pub data Function {
   has_goto: Bool,
   has_defer: Bool,
   has_panic: Bool,  // in its own code, or in a literal that it defers or calls on the spot
-  may_detect_panic: Bool,  // It calls recover, or tests a flag of the function around it.
+  recovers_or_tests_flag: Bool,  // A flag is a variable of a function around it.
   covered_calls: List<Size>,  // the lines of the calls of it, or in it, that comments cover
   body: Block,
 }
