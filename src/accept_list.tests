@@ -1,11 +1,9 @@
-import ./findings
 import ./samples
 
 // Checks a function, and returns each finding's reason, or "lost" if the list doesn't accept it.
 fn verdicts(text: Str, body: Str) -> List<Text> {
   var list = AcceptList(parse(text))
-  samples.declarations(`import "os"; func a() {` + body + "}")
-    .flat_map(findings.find)
+  samples.findings_in(`import "os"; func a() {` + body + "}")
     .map(finding => list.accept(finding) else "lost")
 }
 
@@ -87,7 +85,7 @@ test "a line is unused just if it covers no finding" {
     sample.g twice
     `))
 
-  found = samples.declarations(`import "os"; func a() { os.Remove(""); err := f(); use(g()) }`)
-  for finding in found.flat_map(findings.find) { _ = list.accept(finding) }
+  found = samples.findings_in(`import "os"; func a() { os.Remove(""); err := f(); use(g()) }`)
+  for finding in found { _ = list.accept(finding) }
   expect list.unused().map(entry => entry.line) == [4, 5, 6, 7]
 }

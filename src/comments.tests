@@ -1,24 +1,29 @@
 import ./findings
 import ./samples
 
-// Checks a function whose body starts on line 1. Returns the line of each finding's call, and the
-// reason if it's accepted.
-fn verdicts(body: Str) -> List<Text> {
-  package = samples.checked("func a() \{ {body}\n}")
-  var comments = Comments(package.comments)
-  package.declarations.flat_map(findings.find).map(finding => {
-    "{finding.call.at.line} {comments.accept(finding) else "lost"}"
-  })
+data Judged {
+  verdicts: List<Text>,  // the line of each finding's call, and the reason if it's accepted
+  faults: List<Text>,    // the line and the fault of each faulty comment
 }
 
-// Returns the line and the fault of each faulty comment in such a function.
-fn faults(body: Str) -> List<Text> {
+// Checks a function whose body starts on line 1.
+fn judged(body: Str) -> Judged {
   package = samples.checked("func a() \{ {body}\n}")
   var comments = Comments(package.comments)
-  for finding in package.declarations.flat_map(findings.find) { _ = comments.accept(finding) }
+  accepted = package.declarations.flat_map(findings.find).map(finding => {
+    "{finding.call.at.line} {comments.accept(finding) else "lost"}"
+  })
+
   for declaration in package.declarations { comments.excuse_unreachable(declaration) }
-  comments.faulty().map(found => "{found.comment.at.line} {found.fault}")
+  Judged {
+    verdicts: accepted,
+    faults: comments.faulty().map(found => "{found.comment.at.line} {found.fault}"),
+  }
 }
+
+fn verdicts(body: Str) -> List<Text> { judged(body).verdicts }
+
+fn faults(body: Str) -> List<Text> { judged(body).faults }
 
 test "a comment after code covers its own line, and one that's alone covers the next" {
   expect verdicts("f()\nf() //errtrack:accept why\nf()") == ["1 lost", "2 why", "3 lost"]

@@ -1,9 +1,11 @@
 import ./samples
 
+fn path_of(finding: Finding) -> List<Remark> { [finding.call] + finding.steps + [finding.loss] }
+
 // Returns each finding's kind and the lines that its path shows, as in "abandoned 2 3 5".
 fn lost(sample: Str) -> List<Text> {
-  samples.declarations(sample).flat_map(find).map(finding => {
-    var lines = ([finding.call] + finding.steps + [finding.loss]).map(remark => remark.at.line)
+  samples.findings_in(sample).map(finding => {
+    var lines = path_of(finding).map(remark => remark.at.line)
     lines.dedup()
     "{finding.kind} {lines.map(line => "{line}").join(" ")}"
   })
@@ -11,15 +13,32 @@ fn lost(sample: Str) -> List<Text> {
 
 // Returns the line of each finding's call, and of its loss.
 fn ends(sample: Str) -> List<(Size, Size)> {
-  findings = samples.declarations(sample).flat_map(find)
-  findings.map(finding => (finding.call.at.line, finding.loss.at.line))
+  samples.findings_in(sample).map(finding => (finding.call.at.line, finding.loss.at.line))
 }
 
 // Checks a function whose body is one line, and returns the words of each finding's path.
 fn stories(body: Str) -> List<Text> {
-  samples.declarations("func a() \{ {body} }").flat_map(find).map(finding => {
-    ([finding.call] + finding.steps + [finding.loss]).map(remark => remark.text).join("; ")
+  samples.findings_in("func a() \{ {body} }")
+    .map(finding => { path_of(finding).map(remark => remark.text).join("; ") })
+}
+
+// Returns every line of every finding's path.
+fn told(sample: Str) -> List<Text> {
+  samples.findings_in(sample)
+    .flat_map(finding => path_of(finding).map(remark => "{finding.kind} {remark}"))
+}
+
+// Returns what each finding says about the other variable.
+fn mix_ups(sample: Str) -> List<Text> {
+  samples.findings_in(sample).map(finding => {
+    mistake = finding.mistake else return "{finding.kind}"
+    "{finding.kind}: line {mistake.at.line}: {mistake.text}"
   })
+}
+
+// Puts a body in a function that has a flag, an error and a named result for deferred code to use.
+fn deferring(body: Str) -> Text {
+  "import \"os\"; func a(flag bool, other error) (err error) \{ {body} }"
 }
 
 // Straight-line code
@@ -467,13 +486,12 @@ test "a closure doesn't examine a variable that it only assigns, or one that it 
 }
 
 test "function literals and package-level variables are checked too" {
-  found = samples.declarations(`
+  found = samples.findings_in(`
     var failure = f()
     var n, _ = pair()
     var hook = func() { err := f(); err = g(); use(err) }
     func a() { use(func() { f() }) }
     `)
-    .flat_map(find)
 
   expect found.map(finding => "{finding.call.at.line}: {finding.function}") == [
     "2: a var declaration",
@@ -540,7 +558,7 @@ fn is_lost_by_goroutine(body: Str) -> Bool {
     }
     """
 
-  samples.declarations(sample).flat_map(find).any(finding => finding.callee == "f")
+  samples.findings_in(sample).any(finding => finding.callee == "f")
 }
 
 test "a closure's error is passed on wherever the closure may wait" {
@@ -897,10 +915,6 @@ test "a loop's defer has its own errors reported, even where it can't be reached
 }
 
 // Deferred literals that test a flag or call recover
-
-fn deferring(body: Str) -> Text {
-  "import \"os\"; func a(flag bool, other error) (err error) \{ {body} }"
-}
 
 test "what else a deferred literal tests doesn't change what it always overwrites" {
   unrelated = each(
@@ -1449,13 +1463,6 @@ test "helpers that call each other in a cycle both end the path" {
   expect lost_around(each("die()", "fatal()"), helpers) == when_it_stops
 }
 
-// Returns every line of every finding's path.
-fn told(sample: Str) -> List<Text> {
-  samples.declarations(sample).flat_map(find).flat_map(finding => {
-    ([finding.call] + finding.steps + [finding.loss]).map(remark => "{finding.kind} {remark}")
-  })
-}
-
 test "a helper loses just what the log.Fatal or log.Panic in it does" {
   body = each(
     `err := f(); STOP(); use(err)`,
@@ -1476,14 +1483,6 @@ test "a helper loses just what the log.Fatal or log.Panic in it does" {
 }
 
 // Errors that are mistaken for others
-
-// Returns what each finding says about the other variable.
-fn mix_ups(sample: Str) -> List<Text> {
-  samples.declarations(sample).flat_map(find).map(finding => {
-    mistake = finding.mistake else return "{finding.kind}"
-    "{finding.kind}: line {mistake.at.line}: {mistake.text}"
-  })
-}
 
 test "an inner variable takes the error, and the outer one is checked" {
   sample = `
@@ -1730,8 +1729,8 @@ test "a conversion loses the same errors whether its operand comes from C or fro
     func a(p *N, n N) \{ {code} }
     """
 
-  in_go = samples.declarations("import \"unsafe\"; type N = int\n{rest}").flat_map(find)
-  from_c = samples.declarations("import (\"C\"; \"unsafe\"); type N = C.int\n{rest}").flat_map(find)
+  in_go = samples.findings_in("import \"unsafe\"; type N = int\n{rest}")
+  from_c = samples.findings_in("import (\"C\"; \"unsafe\"); type N = C.int\n{rest}")
   expect from_c == in_go and not in_go.is_empty()
 }
 
@@ -1751,14 +1750,13 @@ test "a conversion of a constant from C is still a constant" {
 // Routine prints
 
 test "only the unstored error of a print to the console or to memory is routine" {
-  found = samples.declarations(`
+  found = samples.findings_in(`
     import ("bytes"; "fmt"; "os")
     func a(file *os.File, b bytes.Buffer) {
       fmt.Println(); _, _ = fmt.Fprint(os.Stderr); fmt.Fprint(&b); b.WriteByte(0)
       fmt.Fprint(file); fmt.Fprint(os.Stdin); b.ReadByte(); _, err := fmt.Println()
     }
     `)
-    .flat_map(find)
 
   expect found.size == 8 and found.all(finding => finding.is_routine == (finding.call.at.line == 3))
 }

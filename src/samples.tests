@@ -1,4 +1,5 @@
 // What the tests need to check Go code on a simulated machine.
+import ./findings { Finding }
 import ./go_module { Package, SourceFile }
 import ./syntax { CheckedPackage, Checker }
 import ./tree { Declaration }
@@ -118,3 +119,5 @@ pub fn checked(sample: Str) -> CheckedPackage {
 }
 
 pub fn declarations(sample: Str) -> List<Declaration> { checked(sample).declarations }
+
+pub fn findings_in(sample: Str) -> List<Finding> { declarations(sample).flat_map(findings.find) }
