@@ -64,7 +64,7 @@ test "a reason follows white space, and is trimmed" {
   expect verdicts("f() {comment}") == ["1 a  b"]
 }
 
-test "other text accepts nothing" {
+test "text that only resembles an accepting comment accepts nothing" {
   text = each(
     "//errtrack:accept",
     "//errtrack:accept \t\r",

@@ -658,7 +658,7 @@ test "a literal that's called on the spot can overwrite an error" {
   expect lost("func a() error \{ err := f(); {call}; return err }") == ["overwritten 1"]
 }
 
-test "an error that such a literal examines, returns or leaves for its caller isn't lost" {
+test "a literal that's called on the spot can examine an error, return it or leave it for later" {
   body = each(
     `err := f(); func() { use(err) }()`,
     `err := f(); func(e error) { err = nil }(err)`,
@@ -674,7 +674,7 @@ test "an error that such a literal examines, returns or leaves for its caller is
   expect stories(body).is_empty()
 }
 
-test "such a literal only examines what its variable holds at the time" {
+test "a literal that's called on the spot only examines what its variable holds at the time" {
   expect lost(`
     func a(err error) {
       func() { use(err) }()
@@ -684,12 +684,12 @@ test "such a literal only examines what its variable holds at the time" {
     == ["abandoned 3 4"]
 }
 
-test "such a literal's own errors are reported once, and so is the one that it returns" {
+test "a literal that's called on the spot has its own errors and its result reported once" {
   expect stories(`func() { f() }()`) == ["f returns an error; the result is ignored"]
   expect lost(`func a() { _ = func() error { return f() }() }`) == ["abandoned 1"]
 }
 
-test "a panic in such a literal stops its caller too" {
+test "a panic in a literal that's called on the spot stops its caller too" {
   expect stories(`_, _ = f(), func() int { panic(1) }()`) == [
     "f returns an error; the function literal runs; panic stops the function before it is examined",
   ]
@@ -916,7 +916,7 @@ test "a loop's defer has its own errors reported, even where it can't be reached
 
 // Deferred literals that test a flag or call recover
 
-test "what else a deferred literal tests doesn't change what it always overwrites" {
+test "an unrelated flag or recover doesn't change what a deferred literal always overwrites" {
   unrelated = each(
     `if flag { use() }`,
     `for flag {}`,
@@ -955,7 +955,7 @@ test "a deferred literal with a result of its own can overwrite its function's" 
     == [(1, 1), (3, 2)]
 }
 
-test "such a literal overwrites nothing unless it does so on every path, and unexamined" {
+test "a defer with a flag or a recover only overwrites what it assigns unread on every path" {
   body = each(
     `if !flag { err = g() }`,
     `if flag { return }; err = g()`,
@@ -974,7 +974,7 @@ test "such a literal overwrites nothing unless it does so on every path, and une
   expect ends(deferring("defer func() \{ {body} }(); err = f(); panic(1)")).is_empty()
 }
 
-test "an assignment under a flag or a recovered panic isn't where such a literal overwrites" {
+test "a deferred overwrite isn't reported at an assignment under a flag or a recovered panic" {
   (first, second, places) = each(
     (`if flag { err = nil }`, `err = nil`, [3]),
     (`if recover() != nil { err = nil }`, `err = nil`, [3]),
@@ -989,7 +989,7 @@ test "an assignment under a flag or a recovered panic isn't where such a literal
   expect found.map(((_, loss)) => loss) == places[..]
 }
 
-test "a flag or a recovered panic doesn't overwrite such a literal's own error either" {
+test "an assignment under a flag or a recovered panic spares the deferred literal's own error" {
   (rest, is_lost) = each(
     (`if flag { err = nil }`, false),
     (`if !flag { return }; err = nil`, false),
@@ -1006,7 +1006,7 @@ test "a flag or a recovered panic doesn't overwrite such a literal's own error e
     == ["overwritten 1"]
 }
 
-test "such a literal leaves alone the errors in its other variables" {
+test "a defer with a flag or a recover spares the variables that it doesn't always overwrite" {
   stop = each(`if flag { os.Exit(1) }`, `if recover() != nil { for {} }`, `if flag { other = nil }`)
   literal = "defer func() \{ {stop}; err = nil }()"
   expect ends(deferring("defer use(&other); {literal}; other = f(); return")).is_empty()
@@ -1014,18 +1014,18 @@ test "such a literal leaves alone the errors in its other variables" {
     == [(3, 1)]
 }
 
-test "such a literal's own errors are reported once, even where it can't be reached" {
+test "a defer with a flag has its own errors reported once, even where it can't be reached" {
   literal = "defer func() \{\nf()\nif flag \{ other = f()\nother = g() }; err = nil }()"
   expect ends(deferring(each("{literal}; return", "return; {literal}; return"))) == [(2, 2), (3, 4)]
 }
 
-test "such a literal can overwrite a closure's error in an outer variable" {
+test "a defer that calls recover can overwrite a closure's error in an outer variable" {
   expect ends(
     deferring("use(func() \{ defer func() \{ recover()\nerr = g() }()\nerr = f() }); return")
   ) == [(3, 2)]
 }
 
-test "a closure that such a literal makes can read an error that's stored afterward" {
+test "a closure that's made by a defer with a flag can read an error that's stored afterward" {
   expect stories(`
     var err error; var verbose bool; done := make(chan bool)
     defer func() { err = f(); close(done) }()
@@ -1142,7 +1142,7 @@ test "under each way to test a flag, an error is overwritten just if both answer
   expect ends(deferring("{body}; return")) == expected
 }
 
-test "a comparison is a test for the right value, when it's joined with another flag's" {
+test "a flag's comparison tests for the right value, when it's joined with another flag's" {
   (wanted, plain) = each((true, "done"), (false, "!done"))
   comparison = with_flag(comparisons[each(0..comparisons.size)], "done", wanted)
   literal = "err = f(); if TEST {each("||", "&&")} {each("failed", "!failed")} \{ err = nil }"
@@ -1273,7 +1273,7 @@ test "a helper that has a result ends the path from inside an expression" {
   expect lost_around(call, "func die() error \{ {ending} }") == when_it_stops
 }
 
-test "such a helper abandons an error that was yet to be stored, and && can skip it" {
+test "a helper in an expression abandons an error that was yet to be stored, and && can skip it" {
   helper = `func die() bool { for {} }`
   expect told("{helper}\nfunc a() (error, bool) \{ return f(), die() }")
       .last()
@@ -1293,12 +1293,12 @@ test "a closure's error in an outer variable is passed on if the helper may wait
   expect lost("{closure}; var c chan int; func die() \{ for \{ c <- 1 } }").is_empty()
 }
 
-test "a function with another name doesn't end the path" {
+test "a function that exits doesn't end the path unless it has a helper's name" {
   name = each("quit", "exit", "dief", "fatalln", "DIE", "FatalF", "nonfatal", "died")
   expect lost_around("{name}()", "func {name}() \{ os.Exit(1) }") == when_it_returns
 }
 
-test "nor does a method, a variable, a type, or a helper that's deferred, launched or hidden" {
+test "no path ends at a method, a variable, a type, or a deferred, launched or hidden helper" {
   call = each(
     "T\{}.die()",
     "T.die(T\{})",
@@ -1484,7 +1484,7 @@ test "a helper loses just what the log.Fatal or log.Panic in it does" {
 
 // Errors that are mistaken for others
 
-test "an inner variable takes the error, and the outer one is checked" {
+test "it's a mistake if an inner variable takes the error, and the outer one is checked" {
   sample = `
     func a() error {
       var err error
@@ -1501,7 +1501,7 @@ test "an inner variable takes the error, and the outer one is checked" {
     == ["mistaken: line 7: this examines the err declared at 2:7, which never got the error"]
 }
 
-test "the outer variable may be a result, the package's, or several scopes out" {
+test "an error can be mistaken for a result, the package's variable, or one several scopes out" {
   sample = each(
     `func a() (err error) { { err := f() }; return }`,
     `func a() (err error) { defer func() { err := f() }(); return }`,
@@ -1512,7 +1512,7 @@ test "the outer variable may be a result, the package's, or several scopes out" 
   expect lost(sample) == ["mistaken 1"]
 }
 
-test "the outer variable takes the error, and an inner one is checked" {
+test "it's a mistake if an outer variable takes the error, and an inner one is checked" {
   expect mix_ups(`
     func a() {
       err := f()
@@ -1525,12 +1525,12 @@ test "the outer variable takes the error, and an inner one is checked" {
     ]
 }
 
-test "it's no mistake if the outer variable gets a new value first, or is declared later" {
+test "it's no mistake if a hidden variable gets a new value first, or is declared later" {
   expect mix_ups(`func a(err error) { { err := f() }; err = g(); use(err) }`) == ["abandoned"]
   expect mix_ups(`func a() { { err := f() }; var err error; use(err) }`) == ["abandoned"]
 }
 
-test "the test that follows a call looks at an older error" {
+test "it's a mistake if the test that follows a call looks at an older error" {
   expect mix_ups(`
     func a() error {
       err := f()
@@ -1547,7 +1547,7 @@ test "the test that follows a call looks at an older error" {
   expect lost("func a() \{ var err error; {body}; if err != nil \{ use() } }") == ["mistaken 1"]
 }
 
-test "a nil test counts however it's written" {
+test "a stale nil test is a mistake however it's written" {
   is_set = each(`err != nil`, `nil != err`, `(nil) != (err)`, `!(nil == err)`)
   expect mix_ups("func a() \{ err := f(); if {is_set} \{ return }; g(); if {is_set} \{} }")
     == ["mistaken: line 1: this tests the err declared at 1:28, which is always nil here"]

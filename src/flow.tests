@@ -104,7 +104,7 @@ test "the search finds what running every path finds" (small: [SmallNode; node_c
 }
 
 // Here many paths meet with different copies, so the search finds states that others cover.
-test "so it does where each node may be skipped" (seed: u64) {
+test "the search finds what running every path finds, where each node may be skipped" (seed: u64) {
   size = 12
   var rng = random.new(seed), nodes = List<Node>()
   for id in 0..size {

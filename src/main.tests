@@ -1587,7 +1587,7 @@ test "a die that returns an error of a type named exit is an ordinary call" with
   })
 }
 
-test "so is a fatalf that returns an error of a type named fatal" with scenarios {
+test "a fatalf that returns an error of a type named fatal is an ordinary call" with scenarios {
   source = tabbed(`
     package m
 
@@ -1732,7 +1732,7 @@ test "a deferred function that compares its flag, or switches on it, keeps the r
   expect_result([("m/a.go", source)], CommandResult { stderr: "errtrack: 0 findings in 1 file\n" })
 }
 
-test "an error that's dropped under such a flag is reported" with scenarios {
+test "an error that's dropped under a deferred function's flag is reported" with scenarios {
   source = tabbed(`
     package m
 
