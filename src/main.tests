@@ -1,4 +1,5 @@
-// These tests run the real main, with the real Go type checker, on a simulated machine.
+// These tests run the real main, with the real Go type checker, on a simulated machine. The other
+// subjects are in tests/command/, and use the helpers here.
 import file_details
 import io
 import system
@@ -13,7 +14,7 @@ fn with_files(files: [(Str, Str)], scene: fn()) {
   scenarios.run(main, autostart: false, settings: ["GOROOT=goroot"], files: all, scene)
 }
 
-fn expect_result(files: [(Str, Str)], expected: CommandResult) {
+pub fn expect_result(files: [(Str, Str)], expected: CommandResult) {
   with_files(files, () => { expect run_command("m") == expected })
 }
 
@@ -23,6 +24,11 @@ fn expect_refusal(files: [(Str, Str)], problem: Str) {
     expect result.exit_code == 2 and result.stdout == ""
     expect result.stderr.contains(problem)
   })
+}
+
+// The samples are indented with spaces, which this turns into Go's tabs.
+pub fn tabbed(source: Str) -> Text {
+  source.replace("\n      ", "\n\t\t\t").replace("\n    ", "\n\t\t").replace("\n  ", "\n\t")
 }
 
 test "each finding is printed with its path" with scenarios {
@@ -81,200 +87,6 @@ test "a mistaken error's finding says which variable was examined" with scenario
     `
 
   with_files([("m/a.go", source)], () => { expect run_command("m").stdout == "{expected}\n\n" })
-}
-
-test "a closure that overwrites its own error in an outer variable is reported" with scenarios {
-  source = `
-    package m
-
-    import "sync"
-
-    func Open(once *sync.Once) error {
-      var err error
-      once.Do(func() {
-        err = f()
-        err = g()
-      })
-      return err
-    }
-
-    func f() error { return nil }
-    func g() error { return nil }
-    `
-
-  expected = `
-    a.go:8:11: overwritten: the error from f is lost at line 9, in a function literal in Open
-        8:11  f returns an error
-        8:5   it is stored in err
-        9:5   err is assigned again
-    `
-
-  expect_result([("m/a.go", source)], CommandResult {
-    exit_code: 1,
-    stdout: "{expected}\n\n",
-    stderr: "errtrack: 1 finding in 1 file\n",
-  })
-}
-
-test "a closure's error that's examined between its two stores isn't reported" with scenarios {
-  source = `
-    package m
-
-    import ("log"; "sync")
-
-    func Checked(once *sync.Once) error {
-      var err error
-      once.Do(func() {
-        if err = f(); err != nil { return }
-        err = g()
-      })
-      return err
-    }
-
-    func Logged(once *sync.Once) error {
-      var err error
-      report := func() { log.Println(err) }
-      once.Do(func() { err = f(); report(); err = g() })
-      return err
-    }
-
-    func Yielded() {
-      var err error
-      steps := func(yield func() bool) {
-        err = f()
-        if !yield() { return }
-        err = g()
-        yield()
-      }
-      for range steps { log.Println(err) }
-    }
-
-    func f() error { return nil }
-    func g() error { return nil }
-    `
-
-  expect_result([("m/a.go", source)], CommandResult { stderr: "errtrack: 0 findings in 1 file\n" })
-}
-
-// Checks a Save whose deferred literal has three lines before it overwrites the result.
-fn expect_deferred_overwrite(lines: Str, step: Str) {
-  source = """
-    package m
-
-    import ("log"; "os")
-
-    func Save(file *os.File, verbose bool) (err error) \{
-      defer func() \{
-        {lines}
-        err = file.Close()
-      }()
-      return f()
-    }
-
-    func f() error \{ return nil }
-    """
-
-  expected = """
-    a.go:12:10: overwritten: the error from f is lost at line 10, in Save
-        12:10  f returns an error
-        12:3   it is stored in err
-        12:3   the function starts to return
-        6:3    the deferred function runs
-        {step}
-        10:5   err is assigned again
-    """
-
-  expect_result([("m/a.go", source)], CommandResult {
-    exit_code: 1,
-    stdout: "{expected}\n\n",
-    stderr: "errtrack: 1 finding in 1 file\n",
-  })
-}
-
-test "a deferred function that tests a flag can still overwrite the result" with scenarios {
-  expect_deferred_overwrite(
-    "if verbose \{\nlog.Println(\"closing\")\n}",
-    "7:8    `verbose` is false",
-  )
-}
-
-test "a deferred function that calls recover can still overwrite the result" with scenarios {
-  expect_deferred_overwrite(
-    "if r := recover(); r != nil \{\nlog.Println(r)\n}",
-    "7:24   `r != nil` is false",
-  )
-}
-
-test "a defer in a loop overwrites the result, and its own errors" with scenarios {
-  source = `
-    package m
-
-    import "os"
-
-    func SaveAll(files []*os.File) (err error) {
-      for _, file := range files {
-        defer func() {
-          err = file.Close()
-        }()
-      }
-      return f()
-    }
-
-    func f() error { return nil }
-    `
-
-  expected = `
-    a.go:8:13: overwritten: the error from file.Close is lost at line 8, in SaveAll
-        8:13  file.Close returns an error
-        8:7   it is stored in err
-        7:5   the deferred function runs
-        8:7   err is assigned again
-
-    a.go:11:10: overwritten: the error from f is lost at line 8, in SaveAll
-        11:10  f returns an error
-        11:3   it is stored in err
-        11:3   the function starts to return
-        7:5    the deferred function runs
-        8:7    err is assigned again
-    `
-
-  expect_result([("m/a.go", source)], CommandResult {
-    exit_code: 1,
-    stdout: "{expected}\n\n",
-    stderr: "errtrack: 2 findings in 1 file\n",
-  })
-}
-
-test "deferred functions that keep the result, or only replace it on failure, aren't reported"
-    with scenarios {
-  source = `
-    package m
-
-    import ("errors"; "fmt"; "os")
-
-    func Flagged(file *os.File) (err error) {
-      done := false
-      defer func() { if !done { err = file.Close() } }()
-      done = true
-      return f()
-    }
-
-    func Recovered() (err error) {
-      defer func() { if r := recover(); r != nil { err = fmt.Errorf("panic: %v", r) } }()
-      return f()
-    }
-
-    func Joined(files []*os.File) (err error) {
-      for _, file := range files {
-        defer func() { err = errors.Join(err, file.Close()) }()
-      }
-      return f()
-    }
-
-    func f() error { return nil }
-    `
-
-  expect_result([("m/a.go", source)], CommandResult { stderr: "errtrack: 0 findings in 1 file\n" })
 }
 
 test "routine prints are counted, and --all shows them" with scenarios {
@@ -843,11 +655,6 @@ test "a folder that isn't a module is refused" with scenarios {
 }
 
 // Accepting
-
-// The samples below are indented with spaces, which this turns into Go's tabs.
-fn tabbed(source: Str) -> Text {
-  source.replace("\n      ", "\n\t\t\t").replace("\n    ", "\n\t\t").replace("\n  ", "\n\t")
-}
 
 test "a module whose findings are all accepted by comments is clean" with scenarios {
   source = tabbed(`
@@ -1659,107 +1466,6 @@ test "a helper that gives up through a variable named exit ends the path" with s
         14:6  `ready` is false
         15:3  die stops the function before err is examined
     """
-
-  expect_result([("m/a.go", source)], CommandResult {
-    exit_code: 1,
-    stdout: "{expected}\n\n",
-    stderr: "errtrack: 1 finding in 1 file\n",
-  })
-}
-
-// Flags that are compared or switched on
-
-test "a deferred function that compares its flag, or switches on it, keeps the result"
-    with scenarios {
-  source = tabbed(`
-    package m
-
-    import (
-      "errors"
-      "os"
-    )
-
-    func Equal() (err error) {
-      done := false
-      defer func() {
-        if done == false {
-          err = errors.New("interrupted")
-        }
-      }()
-      err = os.Chdir("missing")
-      done = true
-      return err
-    }
-
-    func Unequal() (err error) {
-      done := false
-      defer func() {
-        if done != true {
-          err = errors.New("interrupted")
-        }
-      }()
-      err = os.Chdir("missing")
-      done = true
-      return err
-    }
-
-    func Turned() (err error) {
-      done := false
-      defer func() {
-        if false == done {
-          err = errors.New("interrupted")
-        }
-      }()
-      err = os.Chdir("missing")
-      done = true
-      return err
-    }
-
-    func Switch() (err error) {
-      done := false
-      defer func() {
-        switch done {
-        case false:
-          err = errors.New("interrupted")
-        }
-      }()
-      err = os.Chdir("missing")
-      done = true
-      return err
-    }
-    `)
-
-  expect_result([("m/a.go", source)], CommandResult { stderr: "errtrack: 0 findings in 1 file\n" })
-}
-
-test "an error that's dropped under a deferred function's flag is reported" with scenarios {
-  source = tabbed(`
-    package m
-
-    import (
-      "errors"
-      "os"
-    )
-
-    func Enter() (err error) {
-      done := false
-      defer func() {
-        if done == false {
-          os.Remove("lock")
-          err = errors.New("interrupted")
-        }
-      }()
-      err = os.Chdir("missing")
-      done = true
-      return err
-    }
-    `)
-
-  expected = `
-    a.go:12:4: abandoned: the error from os.Remove is lost at line 12, in a function literal in Enter
-        12:4  os.Remove returns an error
-        12:4  the result is ignored
-    `
 
   expect_result([("m/a.go", source)], CommandResult {
     exit_code: 1,
