@@ -17,12 +17,17 @@ expect_findings() {
   fi
 }
 
+# Makes the module $1, in a folder of that name. Its top package is one file, from standard input.
+write_module() {
+  mkdir -p "$1"
+  echo "module $1" > "$1/go.mod"
+  cat > "$1/$1.go"
+}
+
 # Go's own commands are a real module, with vendored packages and about a thousand files.
 expect_findings "$GOROOT/src/cmd" '^errtrack: [0-9,]+ findings in [0-9,]{3,} files'
 
 # Each of these functions is very long or very deep, and loses one error.
-mkdir long
-echo 'module long' > long/go.mod
 {
   echo 'package long; func f() error; func maybe() bool; func use(error)'
   echo 'func statements() (err error) {'
@@ -34,12 +39,10 @@ echo 'module long' > long/go.mod
   echo 'func branches() { err := f(); if maybe() {'
   yes 'use(err) } else if maybe() {' | head -2000
   echo 'use(err) } }'
-} > long/long.go
+} | write_module long
 expect_findings long '^errtrack: 3 findings in 1 file$'
 
 # An error may or may not be copied into each of 200 variables, and any of them can lose it.
-mkdir copies
-echo 'module copies' > copies/go.mod
 {
   echo 'package copies; func f() error; func maybe() bool'
   for otherwise in '' 'else { for maybe() {}; for maybe() {} }'; do
@@ -49,33 +52,27 @@ echo 'module copies' > copies/go.mod
     for n in $(seq 200); do echo "copy$n = nil"; done
     echo '}'
   done
-} > copies/copies.go
+} | write_module copies
 expect_findings copies '^errtrack: 402 findings in 1 file$'
 
 # A generated table has 60,000 function literals in one declaration, and the last loses an error.
-mkdir table
-echo 'module table' > table/go.mod
 {
   echo 'package table; func f() error; var handlers = []func() error{'
   yes 'func() error { if err := f(); err != nil { return err }; return nil },' | head -60000
   echo 'func() error { f(); return nil } }'
-} > table/table.go
+} | write_module table
 expect_findings table '^errtrack: 1 finding in 1 file$'
 
 # One function has as many, and they add to every list that's kept for the whole declaration.
-mkdir suite
-echo 'module suite' > suite/go.mod
 {
   echo 'package suite; func f() error; func use(any); func all() { var err error'
   yes 'use(func() { e := f(); defer use(&e); use(&err); if err = f(); err != nil {} })' | head -60000
   echo 'f() }'
-} > suite/suite.go
+} | write_module suite
 expect_findings suite '^errtrack: 1 finding in 1 file$'
 
 # A function has all the defers in loops and branches that are followed, and each overwrites. In
 # another, a deferred literal tests a flag 20,000 times, and a closure waits as often.
-mkdir defers
-echo 'module defers' > defers/go.mod
 {
   echo 'package defers; func f() error; func maybe() bool; func skippable() (err error) {'
   yes 'for maybe() { defer func() { err = nil }() }' | head -4
@@ -87,13 +84,12 @@ echo 'module defers' > defers/go.mod
   echo 'err = nil }(); go func() {'
   yes 'err = f(); <-c' | head -20000
   echo 'err = f(); err = nil }(); return f() }'
-} > defers/defers.go
+} | write_module defers
 expect_findings defers '^errtrack: 10 findings in 1 file$'
 
 # A helper gives up through a chain of 20,000 functions in another package, each of which calls the
 # next twice. It abandons an error in each of 20,000 functions.
 mkdir -p helpers/base
-echo 'module helpers' > helpers/go.mod
 {
   echo 'package base; import "os"; func F0() { os.Exit(1) }; var ok bool'
   seq 20000 | awk '{ printf "func F%d() { if ok { F%d() }; F%d() }\n", $1, $1 - 1, $1 - 1 }'
@@ -101,13 +97,11 @@ echo 'module helpers' > helpers/go.mod
 {
   echo 'package helpers; import "helpers/base"; func f() error; func die() { base.F20000() }'
   yes 'func _(ok bool) error { err := f(); if !ok { die(); f() }; return err }' | head -20000
-} > helpers/helpers.go
+} | write_module helpers
 expect_findings helpers '^errtrack: 20,000 findings in 2 files$'
 
 # A list of 100,000 lines and 40,000 comments accept all but one finding. Another 20,000 comments
 # cover calls that can't be reached, and 20,000 are faulty.
-mkdir accepts
-echo 'module accepts' > accepts/go.mod
 seq -f 'accepts.f%.0f why' 100000 > list
 {
   echo 'package accepts; func f() error; func use(func())'
@@ -120,7 +114,7 @@ seq -f 'accepts.f%.0f why' 100000 > list
   echo 'f(); return'
   yes 'f() //errtrack:accept why' | head -20000
   echo '}'
-} > accepts/accepts.go
+} | write_module accepts
 expect_findings accepts '^errtrack: 1 finding in 1 file; 60,000 accepted; 20,000 faulty comments$' \
   --accept list --accepted
 [ "$(grep -c 'accepts nothing$' err)" = 80000 ] || { echo 'accepts: wrong unused lines'; exit 1; }
