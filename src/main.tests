@@ -86,6 +86,102 @@ test "a mistaken error's finding says which variable was examined" with scenario
   with_files([("m/a.go", source)], () => { expect run_command("m").stdout == "{expected}\n\n" })
 }
 
+test "README.md's example is reported as it shows" with scenarios {
+  source = tabbed(`
+    package m
+
+    import "os"
+
+    func Load(path string) (data []byte, err error) {
+      if path != "" {
+        contents, err := os.ReadFile(path)
+        if len(contents) == 0 {
+          return nil, err
+        }
+        data = contents
+      }
+      return data, err
+    }
+    `)
+
+  expected = """
+    config.go:7:20: mistaken: the error from os.ReadFile is lost at line 12, in Load
+        7:20  os.ReadFile returns an error
+        7:13  it is stored in err, which hides the err declared at 5:38
+        8:6   `len(contents) == 0` is false
+        12:2  the scope of err ends
+        note: 13:15: this examines the err declared at 5:38, which never got the error
+    """
+
+  expect_result([("m/config.go", source)], CommandResult {
+    exit_code: 1,
+    stdout: "{expected}\n\n",
+    stderr: "errtrack: 1 finding in 1 file\n",
+  })
+}
+
+test "a path shows a loop's next turn, a goto, and a switch that takes no case" with scenarios {
+  source = tabbed(`
+    package m
+
+    import "os"
+
+    func Each(names []string) (err error) {
+      for _, name := range names {
+        err = os.Remove(name)
+      }
+      return err
+    }
+
+    func Retry(again func() bool) error {
+      var err error
+    top:
+      err = os.Chdir("x")
+      if again() {
+        goto top
+      }
+      return err
+    }
+
+    func Pick(mode int) error {
+      err := os.Chdir("x")
+      switch mode {
+      case 1, 2:
+        return err
+      }
+      return nil
+    }
+    `)
+
+  expected = """
+    a.go:7:9: overwritten: the error from os.Remove is lost at line 7, in Each
+        7:9  os.Remove returns an error
+        7:3  it is stored in err
+        8:2  the loop goes back to its start
+        6:2  the range over `names` takes an item
+        7:3  err is assigned again
+
+    a.go:15:8: overwritten: the error from os.Chdir is lost at line 15, in Retry
+        15:8  os.Chdir returns an error
+        15:2  it is stored in err
+        16:5  `again()` is true
+        17:3  goto top
+        15:2  err is assigned again
+
+    a.go:23:9: abandoned: the error from os.Chdir is lost at line 28, in Pick
+        23:9  os.Chdir returns an error
+        23:2  it is stored in err
+        24:2  no case of the switch matches
+        28:2  the function returns without examining err
+    """
+
+  expect_result([("m/a.go", source)], CommandResult {
+    exit_code: 1,
+    stdout: "{expected}\n\n",
+    stderr: "errtrack: 3 findings in 1 file\n",
+  })
+}
+
 test "routine prints are counted, and --all shows them" with scenarios {
   with_files([("m/a.go", `package m; import "fmt"; func A() { fmt.Println() }`)], () => {
     expect run_command("m")

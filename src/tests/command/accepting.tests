@@ -211,6 +211,32 @@ test "a comment that another platform needs isn't faulty" with scenarios {
   })
 }
 
+test "the comments under a false constant are excused, even in a literal" with scenarios {
+  source = tabbed(`
+    package m
+
+    import "os"
+
+    const legacy = false
+
+    func Clean() error {
+      if legacy {
+        os.Remove("old") //errtrack:accept it may be gone
+        func() {
+          os.Remove("older") //errtrack:accept so may this
+        }()
+      }
+      return os.Remove("new") //errtrack:accept it may be gone
+    }
+    `)
+
+  expect_result([("m/a.go", source)], CommandResult {
+    exit_code: 1,
+    stdout: "a.go:14:26: faulty comment: it accepts nothing\n",
+    stderr: "errtrack: 0 findings in 1 file; 1 faulty comment\n",
+  })
+}
+
 // Lists
 
 // Runs errtrack on m, with a list in the working folder.

@@ -298,3 +298,66 @@ test "an error that's dropped under a deferred function's flag is reported" with
     stderr: "errtrack: 1 finding in 1 file\n",
   })
 }
+
+test "a path shows the case that a flag takes, and a deferred pointer saves no earlier error"
+    with scenarios {
+  source = tabbed(`
+    package m
+
+    import "os"
+
+    func Both(quiet bool) (err error) {
+      defer func() {
+        switch quiet {
+        case true:
+          println("quiet")
+        case false:
+          println("loud")
+        }
+        err = nil
+      }()
+      return os.Chdir("x")
+    }
+
+    func One(quiet bool) (err error) {
+      defer func() {
+        switch quiet {
+        case true:
+          err = nil
+        case false:
+        }
+      }()
+      return os.Chdir("x")
+    }
+
+    func note(err *error) { println(*err) }
+
+    func Pointer() {
+      var err error
+      defer note(&err)
+      err = os.Chdir("x")
+      err = os.Chdir("y")
+    }
+    `)
+
+  expected = """
+    a.go:15:9: overwritten: the error from os.Chdir is lost at line 13, in Both
+        15:9  os.Chdir returns an error
+        15:2  it is stored in err
+        15:2  the function starts to return
+        6:2   the deferred function runs
+        10:3  `case false` is taken
+        13:3  err is assigned again
+
+    a.go:34:8: overwritten: the error from os.Chdir is lost at line 35, in Pointer
+        34:8  os.Chdir returns an error
+        34:2  it is stored in err
+        35:2  err is assigned again
+    """
+
+  expect_result([("m/a.go", source)], CommandResult {
+    exit_code: 1,
+    stdout: "{expected}\n\n",
+    stderr: "errtrack: 2 findings in 1 file\n",
+  })
+}

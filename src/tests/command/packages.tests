@@ -70,6 +70,69 @@ test "--tags brings in the files that need those tags" with scenarios {
   })
 }
 
+test "vendored code and test data aren't checked, even with --all and --tags" with scenarios {
+  source = tabbed(`
+    package m
+
+    import (
+      "fmt"
+
+      "example.org/lib"
+    )
+
+    func Greet() error {
+      fmt.Println("hello")
+      return lib.Send()
+    }
+    `)
+
+  extra = tabbed(`
+    //go:build extra
+
+    package m
+
+    import "example.org/lib"
+
+    func Extra() {
+      go lib.Send()
+    }
+    `)
+
+  files: List<(Str, Str)> = [
+    ("m/a.go", source),
+    ("m/extra.go", extra),
+    ("m/vendor/modules.txt", "# example.org/lib v1.0.0\n## explicit; go 1.23\nexample.org/lib\n"),
+    (
+      "m/vendor/example.org/lib/lib.go",
+      `package lib; import "os"; func Send() error { os.Remove("x"); return nil }`,
+    ),
+    ("m/testdata/t.go", `package t; import "os"; func T() { os.Remove("x") }`),
+  ]
+
+  expected = `
+    a.go:10:2: abandoned: the error from fmt.Println is lost at line 10, in Greet
+        10:2  fmt.Println returns an error
+        10:2  the result is ignored
+
+    extra.go:8:5: abandoned: the error from lib.Send is lost at line 8, in Extra
+        8:5  lib.Send returns an error
+        8:5  the go statement throws the result away
+    `
+
+  with_files(files, () => {
+    expect run_command("m") == CommandResult {
+      stderr: "errtrack: 0 findings in 1 file; --all shows 1 more; "
+        + "build constraints left out 1 file\n",
+    }
+
+    expect run_command("--all --tags other,extra m") == CommandResult {
+      exit_code: 1,
+      stdout: "{expected}\n\n",
+      stderr: "errtrack: 2 findings in 2 files\n",
+    }
+  })
+}
+
 // Go's own tests
 
 test "--tests checks a package's own tests and its external ones" with scenarios {

@@ -97,6 +97,15 @@ test "a folder that isn't a module is refused" with scenarios {
   })
 }
 
+test "Go files with no go.mod are refused" with scenarios {
+  with_files([("loose/a.go", `package m; import "os"; func A() { os.Remove("x") }`)], () => {
+    expect run_command("loose") == CommandResult {
+      exit_code: 2,
+      stderr: "errtrack: \"loose/go.mod\": no such file or folder\n",
+    }
+  })
+}
+
 // A module with no findings, whose check has to read one file of each kind.
 const clean_module: List<(Str, Str)> = [
   ("m/a.go", `package m; import ("os"; "x.org/c"); var _, _ = os.Stdin, c.X`),

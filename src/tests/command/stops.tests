@@ -2,6 +2,52 @@
 import server/scenarios { CommandResult, run_command }
 import /src/main { expect_result, tabbed, with_files }
 
+test "a panic runs the deferred test of an error, but an exit or an || can skip a test"
+    with scenarios {
+  source = tabbed(`
+    package m
+
+    import "os"
+
+    func Panics() {
+      err := os.Chdir("x")
+      defer func() { println(err) }()
+      panic("stop")
+    }
+
+    func Exits() {
+      err := os.Chdir("x")
+      defer func() { println(err) }()
+      os.Exit(1)
+    }
+
+    func Either() bool {
+      a := os.Chdir("x")
+      b := os.Chdir("y")
+      return a != nil || b != nil
+    }
+    `)
+
+  expected = """
+    a.go:12:9: abandoned: the error from os.Chdir is lost at line 14, in Exits
+        12:9  os.Chdir returns an error
+        12:2  it is stored in err
+        14:2  os.Exit stops the function before err is examined
+
+    a.go:19:7: abandoned: the error from os.Chdir is lost at line 20, in Either
+        19:7  os.Chdir returns an error
+        19:2  it is stored in b
+        20:9  `a != nil` is true
+        20:2  the function returns without examining b
+    """
+
+  expect_result([("m/a.go", source)], CommandResult {
+    exit_code: 1,
+    stdout: "{expected}\n\n",
+    stderr: "errtrack: 2 findings in 1 file\n",
+  })
+}
+
 const die_source = `
   package m
 
