@@ -11,6 +11,7 @@ import ./findings { Finding }
 import ./go_module { Module }
 import ./report
 import ./syntax { CheckedPackage, Checker }
+import ./totals { Totals }
 
 // Shows where the errors that a Go module's calls return are lost. Reads Go's standard library
 // from $GOROOT, or else from /usr/local/go.
@@ -25,49 +26,6 @@ data Options {
 
 Options is cli.Cli {
   folder as "FOLDER", accept as "--accept FILE", tags as "--tags TAGS"
-}
-
-data Totals {
-  findings: Size = 0,
-  accepted: Size = 0,
-  faulty_comments: Size = 0,
-  routine_findings: Size = 0,  // those that weren't shown
-  files_checked: Size = 0,
-  files_left_out: Size = 0,
-  broken_packages: Size = 0,
-  cgo_packages: Size = 0,
-}
-
-fn Totals.summary(self) -> Text {
-  var summary = @findings.with_noun("finding", "findings")
-  summary.add(" in {@files_checked.with_noun("file", "files")}")
-  if @accepted > 0 { summary.add("; {@accepted.with_commas()} accepted") }
-  if @faulty_comments > 0 {
-    summary.add("; {@faulty_comments.with_noun("faulty comment", "faulty comments")}")
-  }
-
-  if @routine_findings > 0 {
-    summary.add("; --all shows {@routine_findings.with_commas()} more")
-  }
-
-  if @files_left_out > 0 {
-    summary.add("; build constraints left out {@files_left_out.with_noun("file", "files")}")
-  }
-
-  if @broken_packages > 0 {
-    summary.add("; {@broken_packages.with_noun("package", "packages")} couldn't be checked")
-  }
-
-  if @cgo_packages > 0 {
-    packages = @cgo_packages.with_noun("package uses cgo and was", "packages use cgo and were")
-    summary.add("; {packages} checked in part")
-  }
-
-  summary
-}
-
-fn Totals.exit_code(self) -> u8 {
-  if @broken_packages > 0 { 2 } else if @findings > 0 or @faulty_comments > 0 { 1 } else { 0 }
 }
 
 fn print_error(message: Str) { io.print_error(printf.replace_control_chars(message)) }
@@ -86,10 +44,8 @@ fn read_list(file: cli.File) -> List<accept_list.Entry> {
   }
 }
 
-spec fn Totals.found(self) -> Int { @findings + @accepted + @routine_findings }
-
-spec fn Totals.printed(self, options: Options) -> Int {
-  @findings + @faulty_comments + if options.accepted { @accepted } else { 0 }
+spec fn printed(totals: Totals, options: Options) -> Int {
+  totals.findings + totals.faulty_comments + if options.accepted { totals.accepted } else { 0 }
 }
 
 fn report_finding(
@@ -148,7 +104,7 @@ fn report_package(
   var comments = Comments(package.comments)
   for done, finding in findings_in(package) {
     invariant totals.found() == (old totals).found() + done and report_finding.calls.size == done
-    invariant totals.printed(options) == (old totals).printed(options) + io.write_stdout.calls.size
+    invariant printed(totals, options) == printed(old totals, options) + io.write_stdout.calls.size
 
     report_finding(options, finding, edit comments, edit list, edit totals)
   }
@@ -174,7 +130,7 @@ fn check_module(options: Options) -> Totals {
 
   // The totals say what happened.
   claim if succeeds { result.found() == report_finding.calls.size }
-  claim if succeeds { io.write_stdout.calls.size == result.printed(options) }
+  claim if succeeds { io.write_stdout.calls.size == printed(result, options) }
 
   claim if succeeds {
     (result.broken_packages == 0)
@@ -190,21 +146,18 @@ fn check_module(options: Options) -> Totals {
   for done, import_path in import_paths {
     invariant every wanted in import_paths[..done] { check_package(import_path: wanted) returned _ }
     invariant totals.found() == report_finding.calls.size
-    invariant totals.printed(options) == io.write_stdout.calls.size
+    invariant printed(totals, options) == io.write_stdout.calls.size
 
     package = check_package(edit checker, module, import_path)
     for problem in package.problems { print_error(problem) }
-    if not package.problems.is_empty() { totals.broken_packages += 1 }
-    if package.is_checked_in_part { totals.cgo_packages += 1 }
+    totals.add_package(package)
     faulty.append(report_package(options, package, edit list, edit totals))
-    totals.files_checked += package.files_checked
-    totals.files_left_out += package.files_left_out
   }
 
   faulty.sort_by(found => (found.comment.covers.file[..], found.comment.at))
   for found in faulty {
     invariant totals.found() == report_finding.calls.size
-    invariant totals.printed(options) == io.write_stdout.calls.size
+    invariant printed(totals, options) == io.write_stdout.calls.size
 
     io.write_stdout(report.render_faulty(found))
     totals.faulty_comments += 1
@@ -245,6 +198,6 @@ fn main() -> u8 {
     }
   }
 
-  print_error("errtrack: {totals.summary()}")
+  print_error("errtrack: {report.summary(totals)}")
   totals.exit_code()
 }

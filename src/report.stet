@@ -1,7 +1,8 @@
-// Lays a finding or a faulty comment out as text.
+// Has the report's words: its findings, its faulty comments and its summary.
 import printf
 import ./comments { FaultyComment }
 import ./findings { Finding, Remark }
+import ./totals { Totals }
 import ./tree { Position }
 
 fn place(at: Position) -> Text { "{at.line}:{at.column}" }
@@ -54,4 +55,33 @@ pub fn render(finding: Finding, reason: Str? = none) -> Text {
 pub fn render_faulty(faulty: FaultyComment) -> Text {
   file = printf.replace_control_chars(faulty.comment.covers.file)
   "{file}:{place(faulty.comment.at)}: faulty comment: {faulty.fault.message}\n"
+}
+
+pub fn summary(totals: Totals) -> Text {
+  var line = totals.findings.with_noun("finding", "findings")
+  line.add(" in {totals.files_checked.with_noun("file", "files")}")
+  if totals.accepted > 0 { line.add("; {totals.accepted.with_commas()} accepted") }
+  if totals.faulty_comments > 0 {
+    line.add("; {totals.faulty_comments.with_noun("faulty comment", "faulty comments")}")
+  }
+
+  if totals.routine_findings > 0 {
+    line.add("; --all shows {totals.routine_findings.with_commas()} more")
+  }
+
+  if totals.files_left_out > 0 {
+    line.add("; build constraints left out {totals.files_left_out.with_noun("file", "files")}")
+  }
+
+  if totals.broken_packages > 0 {
+    line.add("; {totals.broken_packages.with_noun("package", "packages")} couldn't be checked")
+  }
+
+  if totals.cgo_packages > 0 {
+    packages =
+      totals.cgo_packages.with_noun("package uses cgo and was", "packages use cgo and were")
+    line.add("; {packages} checked in part")
+  }
+
+  line
 }
