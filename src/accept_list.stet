@@ -1,4 +1,6 @@
 // Accepts the drops that a team's list names, and finds the lines that it doesn't need.
+import cli
+import io
 import unicode
 import ./findings { Finding }
 
@@ -39,6 +41,15 @@ pub fn parse(text: Str) -> List<Entry> {
   }
 
   entries
+}
+
+pub data FaultyList { message: Text }
+
+pub fn load(file: cli.File) -> List<Entry> {
+  text = io.read_text(file.path())
+  parse(text) catch e {
+    fail FaultyList { message: "{file.text()}:{e.line}: {e.name} has no reason" }
+  }
 }
 
 pub fn AcceptList.new(take entries: List<Entry>) -> AcceptList {

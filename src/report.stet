@@ -1,4 +1,5 @@
 // Has the report's words: its findings, its faulty comments and its summary.
+import io
 import printf
 import ./comments { FaultyComment }
 import ./findings { Finding, Remark }
@@ -85,3 +86,5 @@ pub fn summary(totals: Totals) -> Text {
 
   line
 }
+
+pub fn print_error(message: Str) { io.print_error(printf.replace_control_chars(message)) }
