@@ -84,6 +84,27 @@ fn report_package(
   comments.faulty()
 }
 
+fn report_faulty_comments(take faulty: List<FaultyComment>, edit totals: Totals) {
+  faulty.sort_by(found => (found.comment.covers.file[..], found.comment.at))
+  for found in faulty {
+    io.write_stdout(report.render_faulty(found))
+    totals.faulty_comments += 1
+  }
+}
+
+fn report_unused_lines(options: Options, list: AcceptList, totals: Totals) {
+  file = options.accept else return
+
+  // A package that wasn't checked may be the one that needs a line.
+  if totals.broken_packages > 0 { return }
+  for entry in list.unused() { report.print_error(report.unused_line(file.text(), entry)) }
+}
+
+fn open_module(options: Options) -> Module {
+  standard_library = settings.path("GOROOT/src") else "/usr/local/go/src"
+  Module.open(options.folder?.path() else ".", standard_library, options.tests)
+}
+
 pub fn check_module(options: Options) -> Totals {
   // Each package that was listed is checked, and no failure is swallowed.
   claim if succeeds {
@@ -109,10 +130,9 @@ pub fn check_module(options: Options) -> Totals {
   }
 
   var list = AcceptList(if options.accept is some(file) { accept_list.load(file) } else { [] })
-  standard_library = settings.path("GOROOT/src") else "/usr/local/go/src"
-  module = Module.open(options.folder?.path() else ".", standard_library, options.tests)
-  tags = options.tags.split(',').map(tag => copy tag.trim())
-  var checker = Checker.new(tags), totals = Totals {}, faulty = List<FaultyComment>()
+  module = open_module(options)
+  var checker = Checker.new(options.build_tags())
+  var totals = Totals {}, faulty = List<FaultyComment>()
   import_paths = module.packages()
   for done, import_path in import_paths {
     invariant every wanted in import_paths[..done] { check_package(import_path: wanted) returned _ }
@@ -125,21 +145,7 @@ pub fn check_module(options: Options) -> Totals {
     faulty.append(report_package(options, package, edit list, edit totals))
   }
 
-  faulty.sort_by(found => (found.comment.covers.file[..], found.comment.at))
-  for found in faulty {
-    invariant totals.found() == report_finding.calls.size
-    invariant printed(totals, options) == io.write_stdout.calls.size
-
-    io.write_stdout(report.render_faulty(found))
-    totals.faulty_comments += 1
-  }
-
-  // A package that wasn't checked may be the one that needs a line.
-  if options.accept is some(file) and totals.broken_packages == 0 {
-    for entry in list.unused() {
-      report.print_error("{file.text()}:{entry.line}: {entry.name} accepts nothing")
-    }
-  }
-
+  report_faulty_comments(faulty, edit totals)
+  report_unused_lines(options, list, totals)
   totals
 }

@@ -15,3 +15,5 @@ pub data Options {
 pub Options is cli.Cli {
   folder as "FOLDER", accept as "--accept FILE", tags as "--tags TAGS"
 }
+
+pub fn Options.build_tags(self) -> List<Text> { @tags.split(',').map(tag => copy tag.trim()) }

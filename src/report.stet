@@ -1,6 +1,7 @@
-// Has the report's words: its findings, its faulty comments and its summary.
+// Has the report's words: its findings, faulty comments, unused lines and summary.
 import io
 import printf
+import ./accept_list
 import ./comments { FaultyComment }
 import ./findings { Finding, Remark }
 import ./totals { Totals }
@@ -56,6 +57,10 @@ pub fn render(finding: Finding, reason: Str? = none) -> Text {
 pub fn render_faulty(faulty: FaultyComment) -> Text {
   file = printf.replace_control_chars(faulty.comment.covers.file)
   "{file}:{place(faulty.comment.at)}: faulty comment: {faulty.fault.message}\n"
+}
+
+pub fn unused_line(list_name: Str, entry: accept_list.Entry) -> Text {
+  "{list_name}:{entry.line}: {entry.name} accepts nothing"
 }
 
 pub fn summary(totals: Totals) -> Text {
