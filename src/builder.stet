@@ -1,7 +1,8 @@
 // Builds the graph of each function in a declaration.
 part builder_defers
 
-import ./draft { CoveredCall, Deferred, Draft }
+import ./draft { Deferred, Draft }
+import ./excuses { ExcusableCall }
 import ./flow { Node, NodeId, Slot, Store }
 import ./graph { Discard, Event, Graph, Origin, Step, Write, is_faithful }
 import ./overwrites { Overwrites }
@@ -127,9 +128,9 @@ fn Builder.jump_to(edit self, target: NodeId) {
 }
 
 // This adds no node, since a comment mustn't change which of a loss's paths is shown.
-fn Builder.note_covered_calls(edit self, lines: [Size]) {
+fn Builder.note_excusable_calls(edit self, lines: [Size]) {
   for line in lines {
-    @draft.covered_calls.push(CoveredCall { line, after: @open })
+    @draft.excusable_calls.push(ExcusableCall { line, after: @open })
   }
 }
 
@@ -194,7 +195,7 @@ fn Builder.give_up_if_uncertain(edit self, at: Position) {
 // Makes a closure, which may run at any time, and is checked by itself.
 fn Builder.enclose(edit self, literal: FunctionId) {
   function = @code.functions[literal]
-  @note_covered_calls(function.covered_calls)
+  @note_excusable_calls(function.excusable_calls)
   for capture in function.captures {
     if capture.is_read { @share(capture.variable, function.at) }
   }
@@ -209,7 +210,7 @@ fn Builder.invoke(edit self, literal: FunctionId) {
     return @enclose(literal)
   }
 
-  @note_covered_calls(function.covered_calls)
+  @note_excusable_calls(function.excusable_calls)
   @add(function.at, :runs_literal)
   @inlined.push(literal)
   @inline(literal, caller: @frame.on_panic())
@@ -224,7 +225,7 @@ fn Builder.examine(edit self, id: ExpressionId) {
     :address(mention) => @share(mention.variable, mention.at)
     :closure(literal) => @enclose(literal)
     :invoked(literal) => @invoke(literal)
-    :covered_call(line) => @note_covered_calls([line])
+    :excusable_call(line) => @note_excusable_calls([line])
     :call(call) => for operand in call.operands { @examine(operand) }
     :stop(stop) => @stop(stop)
     :logic(condition) => {

@@ -9,7 +9,7 @@ type Treatment =
   | called(shares: List<VariableId>)  // One node stands for it there. It lets other code see these.
 
 fn Builder.postpone(edit self, statement: Defer) {
-  if statement.literal is some(id) { @note_covered_calls(@code.functions[id].covered_calls) }
+  if statement.literal is some(id) { @note_excusable_calls(@code.functions[id].excusable_calls) }
   @discard(statement.call, :deferred)
   usage = @usage_of(statement)
   match @choose_treatment(statement, usage) {

@@ -73,10 +73,10 @@ pub fn Comments.accept(edit self, finding: Finding) -> Text? {
 // Another platform may need the comment on a call that can't be reached on this one.
 pub fn Comments.excuse_unreachable(edit self, source: Declaration) {
   // Most declarations have no comment that's still in doubt, and so need no graphs.
-  covered = source.code.functions[source.code.functions.size - 1].covered_calls
+  covered = source.code.functions[source.code.functions.size - 1].excusable_calls
   if covered.all(number => @needed.has(Line { file: source.file, number })) { return }
   for graph in builder.build(source.code, source.variables.size) {
-    for number in graph.unreachable_calls { @needed.add(Line { file: source.file, number }) }
+    for number in graph.excused_lines { @needed.add(Line { file: source.file, number }) }
   }
 }
 

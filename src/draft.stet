@@ -5,6 +5,7 @@
 // copy of a node for each stack of deferred calls that can be pending there, and no copy of one
 // that can't be reached. A defer in a loop is on the stack at most twice, which stands for two or
 // more times.
+import ./excuses { ExcusableCall }
 import ./flow { Node, NodeId }
 import ./graph { Graph, Step, is_linked }
 import ./tree { VariableId }
@@ -17,11 +18,8 @@ pub data Draft {
   nodes: List<Node> = [],
   steps: List<Step> = [],                   // There's one for each node.
   deferred: Map<NodeId, Deferred> = Map(),  // by the node of the defer statement
-  covered_calls: List<CoveredCall> = [],
+  excusable_calls: List<ExcusableCall> = [],
 }
-
-// A call on a line that a comment covers. Control only gets to it from the nodes `after`.
-pub data CoveredCall { line: Size, after: List<NodeId> }
 
 pub spec fn Draft.is_faithful(self) -> Bool { graph.are_faithful(@nodes, @steps, @variable_count) }
 
@@ -80,12 +78,9 @@ fn Copies.is_needed(self, draft: Draft, variable: VariableId, pending: NodeId?) 
   false
 }
 
-fn Copies.unreachable_calls(self, draft: Draft) -> List<Size> {
-  if draft.covered_calls.is_empty() { return [] }
-  reached = Set.of(@list.map(made => made.of))
-  draft.covered_calls
-    .filter(call => not call.after.any(id => reached.has(id)))
-    .map(call => call.line)
+fn Copies.excused_lines(self, draft: Draft) -> List<Size> {
+  if draft.excusable_calls.is_empty() { return [] }
+  excuses.excused_lines(draft.excusable_calls, reached: Set.of(@list.map(made => made.of)))
 }
 
 pub fn Draft.unfold(self) -> Graph {
@@ -121,5 +116,5 @@ pub fn Draft.unfold(self) -> Graph {
     steps.push(step)
   }
 
-  Graph.new(@function, @variable_count, @locals, nodes, steps, copies.unreachable_calls(self))
+  Graph.new(@function, @variable_count, @locals, nodes, steps, copies.excused_lines(self))
 }

@@ -9,8 +9,8 @@ pub type Graph {
   pub readonly locals: Set<VariableId>,
   pub readonly nodes: List<Node>,
   pub readonly steps: List<Step>,
-  pub readonly unreachable_calls: List<Size>,  // their lines, if comments cover them
-  only_after_panic: Set<NodeId>,               // the deferred code of a function that never returns
+  pub readonly excused_lines: List<Size>,  // as excuses.stet explains
+  only_after_panic: Set<NodeId>,           // the deferred code of a function that never returns
 }
   claim is_well_formed(@nodes, @steps)
   claim are_faithful(@nodes, @steps, @variable_count)
@@ -110,7 +110,7 @@ pub fn Graph.new(
   take locals: Set<VariableId>,
   take nodes: List<Node>,
   take steps: List<Step>,
-  take unreachable_calls: List<Size>,
+  take excused_lines: List<Size>,
 ) -> Graph {
   proved require is_well_formed(nodes, steps) and are_faithful(nodes, steps, variable_count)
   claim result.variable_count == variable_count
@@ -123,7 +123,7 @@ pub fn Graph.new(
     locals,
     nodes,
     steps,
-    unreachable_calls,
+    excused_lines,
     only_after_panic,
   }
 

@@ -65,7 +65,7 @@ func (c *Checker) Check(importPath string, find func(string) (*Package, error)) 
 			info:      info,
 			waits:     waits,
 			helpers:   helpers[file.Name.Name],
-			covered:   commentscan.CoveredCalls(positions, file, info, comments),
+			excusable: commentscan.ExcusableCalls(positions, file, info, comments),
 		}
 		for _, declaration := range file.Decls {
 			if translated := translate(declaration, facts); len(translated.Code.Functions) > 0 {
@@ -118,7 +118,7 @@ type fileFacts struct {
 	info      *types.Info
 	waits     *calls.Waits
 	helpers   calls.Helpers    // those of the file's own package
-	covered   map[ast.Expr]Int // from commentscan.CoveredCalls
+	excusable map[ast.Expr]Int // from commentscan.ExcusableCalls
 }
 
 // translate turns one top-level declaration into the form that tree.stet describes.
@@ -212,18 +212,19 @@ func (t *translator) function(name string, start token.Pos, kind types.Type, bod
 
 func (t *translator) literal(expr *ast.FuncLit) Int {
 	id := t.function("a function literal in "+t.name, expr.Pos(), t.info.TypeOf(expr), expr.Body)
-	if line, ok := t.coveredCall(expr); ok {
-		add(&t.out.Code.Functions[id].CoveredCalls, line)
+	if line, ok := t.excusableCall(expr); ok {
+		add(&t.out.Code.Functions[id].ExcusableCalls, line)
 	}
 	return id
 }
 
-// coveredCall returns the line of a covered call of callee, and tells each function around it.
-func (t *translator) coveredCall(callee ast.Expr) (Int, bool) {
-	line, ok := t.covered[ast.Unparen(callee)]
+// excusableCall returns the line of a call of callee, if a comment covers it, and tells each function
+// around it. excuses.stet says what for.
+func (t *translator) excusableCall(callee ast.Expr) (Int, bool) {
+	line, ok := t.excusable[ast.Unparen(callee)]
 	if ok {
 		for _, f := range t.open {
-			add(&f.CoveredCalls, line)
+			add(&f.ExcusableCalls, line)
 		}
 	}
 	return line, ok
@@ -357,8 +358,8 @@ func (t *translator) operands(exprs ...ast.Expr) (ids []Int) {
 			if !ok {
 				return true
 			}
-			if line, ok := t.coveredCall(part); ok {
-				ids = append(ids, add[Expression](&t.out.Code.Expressions, ExpressionCoveredCall{line}))
+			if line, ok := t.excusableCall(part); ok {
+				ids = append(ids, add[Expression](&t.out.Code.Expressions, ExpressionExcusableCall{line}))
 			}
 			id, isEssential := t.essential(part)
 			if isEssential {

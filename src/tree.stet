@@ -47,7 +47,7 @@ pub data Function {
   has_defer: Bool,
   has_panic: Bool,  // in its own code, or in a literal that it defers or calls on the spot
   recovers_or_tests_flag: Bool,  // A flag is a variable of a function around it.
-  covered_calls: List<Size>,  // the lines of the calls of it, or in it, that comments cover
+  excusable_calls: List<Size>,  // the lines of those of it, or in it, for excuses.stet
   body: Block,
 }
 
@@ -65,7 +65,7 @@ pub type Expression =
   | invoked(FunctionId)  // a literal that's called on the spot. It comes after its arguments.
   | call(Call)
   | stop(Stop)
-  | covered_call(Size)         // A call of any kind starts here, and a comment covers its line.
+  | excusable_call(Size)       // One starts here, on this line. See excuses.stet.
   | logic(ConditionId)         // && or ||, which may skip its right side
   | wait(List<ExpressionId>)   // It uses these, and then may wait while other code runs.
   | other(List<ExpressionId>)  // anything else, with the parts that it uses, in order

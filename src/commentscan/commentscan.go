@@ -57,8 +57,9 @@ func isBlank(r rune) bool {
 	return unicode.IsSpace(r) || strings.ContainsRune("\u200b\u200c\u200d\u2060", r)
 }
 
-// CoveredCalls returns the line of each call that a comment covers, by what the call calls.
-func CoveredCalls(positions *token.FileSet, file *ast.File, info *types.Info, comments []Comment) map[ast.Expr]int {
+// ExcusableCalls returns the line of each call that a comment covers, by what the call calls. Such a
+// call excuses its comment if it can't be reached, as excuses.stet explains.
+func ExcusableCalls(positions *token.FileSet, file *ast.File, info *types.Info, comments []Comment) map[ast.Expr]int {
 	if len(comments) == 0 {
 		return nil
 	}
