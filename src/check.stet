@@ -56,10 +56,6 @@ fn report_finding(
   }
 }
 
-fn findings_in(package: CheckedPackage) -> List<Finding> {
-  package.declarations.flat_map(findings.find)
-}
-
 // Returns the package's faulty comments, which are printed later.
 fn report_package(
   options: Options,
@@ -69,18 +65,19 @@ fn report_package(
 ) -> List<FaultyComment> {
   // The counts grow by the number of findings, whatever is accepted.
   claim if succeeds {
-    totals.found() == (old totals).found() + findings_in(package).size
+    totals.found() == (old totals).found() + findings.find_all(package.declarations).findings.size
   }
 
   var comments = Comments(package.comments)
-  for done, finding in findings_in(package) {
+  found = findings.find_all(package.declarations)
+  for done, finding in found.findings {
     invariant totals.found() == (old totals).found() + done and report_finding.calls.size == done
     invariant printed(totals, options) == printed(old totals, options) + io.write_stdout.calls.size
 
     report_finding(options, finding, edit comments, edit list, edit totals)
   }
 
-  for declaration in package.declarations { comments.excuse_unreachable(declaration) }
+  comments.excuse(found.excused_lines)
   comments.faulty()
 }
 

@@ -1,8 +1,7 @@
 // Accepts the findings that a package's //errtrack:accept comments cover, and finds the faulty
 // ones.
-import ./builder
 import ./findings { Finding }
-import ./tree { Comment, Declaration, Line }
+import ./tree { Comment, Line }
 
 pub type Comments {
   pub readonly all: List<Comment>,
@@ -70,22 +69,15 @@ pub fn Comments.accept(edit self, finding: Finding) -> Text? {
   reason
 }
 
-// Another platform may need the comment on a call that can't be reached on this one.
-pub fn Comments.excuse_unreachable(edit self, source: Declaration) {
-  // Most declarations have no comment that's still in doubt, and so need no graphs.
-  covered = source.code.functions[source.code.functions.size - 1].excusable_calls
-  if covered.all(number => @needed.has(Line { file: source.file, number })) { return }
-  for graph in builder.build(source.code, source.variables.size) {
-    for number in graph.excused_lines { @needed.add(Line { file: source.file, number }) }
-  }
-}
+// Another platform may need the comments on these lines, as excuses.stet explains.
+pub fn Comments.excuse(edit self, lines: [Line]) { @needed.extend(lines) }
 
 fn Comments.fault_of(self, comment: Comment) -> Fault? {
   if comment.reason.is_empty() { return :no_reason }
   if @needed.has(comment.covers) { none } else { :accepts_nothing }
 }
 
-// This has to wait until all of the package's findings and declarations have been seen.
+// This has to wait until all of the package's findings and excused lines have been seen.
 pub fn Comments.faulty(self) -> List<FaultyComment> {
   @all.filter_map(comment => FaultyComment { comment, fault: try @fault_of(comment) })
 }

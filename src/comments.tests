@@ -10,14 +10,15 @@ data Judged {
 fn judged(body: Str) -> Judged {
   package = samples.checked("func a() \{ {body}\n}")
   var comments = Comments(package.comments)
-  accepted = package.declarations.flat_map(findings.find).map(finding => {
+  found = findings.find_all(package.declarations)
+  accepted = found.findings.map(finding => {
     "{finding.call.at.line} {comments.accept(finding) else "lost"}"
   })
 
-  for declaration in package.declarations { comments.excuse_unreachable(declaration) }
+  comments.excuse(found.excused_lines)
   Judged {
     verdicts: accepted,
-    faults: comments.faulty().map(found => "{found.comment.at.line} {found.fault}"),
+    faults: comments.faulty().map(faulty => "{faulty.comment.at.line} {faulty.fault}"),
   }
 }
 

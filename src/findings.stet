@@ -3,7 +3,7 @@ import ./builder
 import ./flow { NodeId, Slot }
 import ./graph { Discard, Event, Graph, Origin }
 import ./mistakes { Aliases, Mistake }
-import ./tree { Declaration, Destination, Position, Question, Variable }
+import ./tree { Declaration, Destination, Line, Position, Question, Variable }
 
 pub type Kind = overwritten | abandoned | mistaken
 
@@ -21,6 +21,12 @@ pub data Finding {
   steps: List<Remark>,  // between the call and the loss
   loss: Remark,
   mistake: Remark?,  // where another error is examined in its place
+}
+
+// What the graphs of some code show.
+pub data Found {
+  findings: List<Finding> = [],
+  excused_lines: List<Line> = [],  // as excuses.stet explains
 }
 
 table describe_discard(how: Discard) -> Str {
@@ -230,15 +236,19 @@ fn find_in(source: Declaration, aliases: Aliases, graph: Graph) -> List<Finding>
   findings
 }
 
-// Returns a finding for each call and each place that loses its error, in the order of the source.
-pub fn find(source: Declaration) -> List<Finding> {
+fn excused_in(file: Str, graphs: [Graph]) -> List<Line> {
+  graphs.flat_map(graph => graph.excused_lines.map(number => Line { file, number }))
+}
+
+// Gives a finding for each call and each place that loses its error, in the order of the source.
+pub fn find(source: Declaration) -> Found {
   // Each finding shows a path that loses an error, and each such path's ends are in a finding.
-  claim every finding in result {
+  claim every finding in result.findings {
     any graph in builder.build(source.code, source.variables.size) { is_true_of(graph, finding) }
   }
 
   claim every graph in builder.build(source.code, source.variables.size) {
-    is_complete_for(graph, result)
+    is_complete_for(graph, result.findings)
   }
 
   graphs = builder.build(source.code, source.variables.size)
@@ -253,7 +263,18 @@ pub fn find(source: Declaration) -> List<Finding> {
   // A deferred literal may be in its function's graph, and have one of its own too.
   findings.sort_by(finding => (finding.call.at, finding.loss.at, finding.callee[..]))
   findings.dedup_by(finding => (finding.call.at, finding.loss.at, finding.callee[..]))
-  findings
+  Found { findings, excused_lines: excused_in(source.file, graphs) }
+}
+
+pub fn find_all(sources: [Declaration]) -> Found {
+  var all = Found {}
+  for source in sources {
+    Found { findings, excused_lines } = find(source)
+    all.findings.append(findings)
+    all.excused_lines.append(excused_lines)
+  }
+
+  all
 }
 
 // Renaming variables, so that any of them share a spelling or stop sharing one, changes neither
@@ -262,8 +283,8 @@ pub proof fn spelling_is_ignored(source: Declaration, renamed: Declaration) {
   require identical(source.code, renamed.code) and source.variables.size == renamed.variables.size
   claim if find(source) returns before {
     if find(renamed) returns after {
-      every finding in before {
-        any same in after {
+      every finding in before.findings {
+        any same in after.findings {
           same.call.at == finding.call.at and same.loss.at == finding.loss.at
         }
       }

@@ -120,4 +120,6 @@ pub fn checked(sample: Str) -> CheckedPackage {
 
 pub fn declarations(sample: Str) -> List<Declaration> { checked(sample).declarations }
 
-pub fn findings_in(sample: Str) -> List<Finding> { declarations(sample).flat_map(findings.find) }
+pub fn findings_in(sample: Str) -> List<Finding> {
+  findings.find_all(declarations(sample)).findings
+}

@@ -47,7 +47,7 @@ pub data Function {
   has_defer: Bool,
   has_panic: Bool,  // in its own code, or in a literal that it defers or calls on the spot
   recovers_or_tests_flag: Bool,  // A flag is a variable of a function around it.
-  excusable_calls: List<Size>,  // the lines of those of it, or in it, for excuses.stet
+  excusable_calls: List<Size>,  // the lines of the calls of it, or in it. See excuses.stet.
   body: Block,
 }
 
