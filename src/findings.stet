@@ -267,8 +267,13 @@ pub fn find(source: Declaration) -> Found {
 }
 
 pub fn find_all(sources: [Declaration]) -> Found {
+  // No declaration's findings are left out or changed.
+  claim result.findings == sources.flat_map(source => find(source).findings)
+
   var all = Found {}
-  for source in sources {
+  for done, source in sources {
+    invariant all.findings == sources[..done].flat_map(earlier => find(earlier).findings)
+
     Found { findings, excused_lines } = find(source)
     all.findings.append(findings)
     all.excused_lines.append(excused_lines)
